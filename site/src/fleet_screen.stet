@@ -1,0 +1,47 @@
+// The first screen, which has a card for each car.
+import icons { Icon }
+import ../../src/account
+import ../../src/fleet { PoolCar }
+import ./car_forms { NewCarDialog }
+import ./layout { Shell }
+import ./parts { Odometer, Plate }
+
+view FleetScreen() at "/" in Shell {
+  live me = await Server.account.me()
+  live cars = await Server.fleet.overview()
+  var is_adding = false
+
+  <title>"Pool cars"</title>
+  <header>
+    <hgroup><h1>"Pool cars"</h1><p>"Every mile on the odometer belongs to someone."</p></hgroup>
+    if @me.is_clerk {
+      <button on.click={@is_adding = true}><Icon name={icons.plus}/>"Add a car"</button>
+    }
+  </header>
+  if @cars.is_empty() {
+    <div class="empty">
+      <Icon name={icons.car_front}/>
+      <h2>"There are no cars yet"</h2>
+      <p>
+        if @me.is_clerk {
+          "Add one, and then invite its drivers under People."
+        } else {
+          "The fleet clerk will add them."
+        }
+      </p>
+    </div>
+  }
+  <div class="car-cards">
+    for car in @cars { <CarCard car={car}/> }
+  </div>
+  if @is_adding { <NewCarDialog on.close={@is_adding = false}/> }
+}
+
+view CarCard(car: PoolCar) {
+  <article class="card stack car-card">
+    <div class="row">
+      <div><h2>{car.name}</h2><Plate text={car.plate}/></div>
+      <div class="end"><Odometer reading={car.odometer}/></div>
+    </div>
+  </article>
+}
