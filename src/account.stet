@@ -1,9 +1,8 @@
-// Joining, signing in, and a user's own account.
-import calls
+// Signing in, and a user's own account. People join by invitation, in people.stet.
+import calls { Edit }
+import unicode
 import server/backend { Password, Session, User }
-import ../share/joining { anyone_may_join }
 import ./access
-import ./account_mail
 import ./state { database, State }
 
 pub type UserName = state.UserName
@@ -17,24 +16,17 @@ export query me(user: User, db: State) -> Me {
   Me { name, is_clerk: access.is_clerk(user), is_admin: access.is_admin(user) }
 }
 
-// The page calls this twice: the first call mails a code, and the second brings it. Without that, a
-// stranger could take someone's address, and be given their records by staff who go by it. The
-// function that's passed last runs in the transaction that adds the user. It can refuse them or
-// save rows.
-export mutation join(
-  edit session: Session,
-  name: UserName,
-  email: Text,
-  password: Password,
-  code: Text?,
-) by anyone {
-  safe to repeat
+// The sheets go by names, so nobody may take a colleague's.
+export mutation rename(user: User, edit db: State, change: Edit<UserName>) -> UserName {
+  name = change.over(db.names.get(user.id) else fail calls.not_found())
+  for (id, other) in db.names.all().to_list() {
+    if id != user.id and unicode.name_key(other) == unicode.name_key(name) {
+      fail calls.invalid("Someone else has that name. Add an initial to tell you apart.")
+    }
+  }
 
-  if not anyone_may_join { fail calls.forbidden("You need an invitation to join.") }
-  account_mail.check_can_send()
-  backend.sign_up_with_code(edit session, email, password, code, database, (draft, user) => {
-    draft.state.names.insert(user.id, name)
-  })
+  db.names.put(user.id, name)
+  name
 }
 
 export mutation sign_in(edit session: Session, email: Text, password: Password) by anyone {
