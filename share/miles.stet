@@ -2,3 +2,27 @@
 
 // An odometer has six digits.
 pub type Reading = Int where 0 <= it <= 999_999, "Enter whole miles, from 0 to 999,999."
+
+// The miles between two readings. Each mile goes by the reading at which it begins, so one span can
+// start where another ends without sharing any.
+pub data Span { start: Reading, end: Reading } where start < end
+
+pub fn Span.miles(self) -> Int { @end - @start }
+
+pub fn Span.has(self, mile: Int) -> Bool { @start <= mile < @end }
+
+// Returns the miles that are in both spans, if there are any.
+pub fn Span.shared_with(self, other: Span) -> Span? {
+  claim every mile: Int {
+    (result is some(shared) and shared.has(mile)) == (@has(mile) and other.has(mile))
+  }
+
+  (start, end) = (max(@start, other.start), min(@end, other.end))
+  if start < end { Span { start, end } } else { none }
+}
+
+pub fn Span.overlaps(self, other: Span) -> Bool {
+  claim result == (@shared_with(other) is not none)
+
+  @start < other.end and other.start < @end
+}

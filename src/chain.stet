@@ -1,0 +1,121 @@
+// Lines spans up along an odometer, and finds where the chain is broken. The spans are given in the
+// order of their starts, and are known here by their positions.
+import ../share/miles { Reading, Span }
+
+// Miles that nobody has, with the spans that end and start at its edges.
+pub data Gap { span: Span, before: Size?, after: Size? }
+
+// Miles that both `earlier` and `later` have.
+pub data Overlap { span: Span, earlier: Size, later: Size }
+
+spec fn is_in_order(spans: [Span]) -> Bool {
+  every j in 0..spans.size {
+    every i in 0..j { spans[i].start <= spans[j].start }
+  }
+}
+
+spec fn are_within(spans: [Span], first: Int, last: Int) -> Bool {
+  every span in spans { first <= span.start and span.end <= last }
+}
+
+pub spec fn owner_count(spans: [Span], mile: Int) -> Int { spans.count(span => span.has(mile)) }
+
+// Every mile that two of the first `count` spans have is in one of the overlaps.
+spec fn has_every_dispute(found: [Overlap], spans: [Span], count: Int) -> Bool {
+  every j in 0..min(count, spans.size) {
+    every i in 0..j {
+      every mile: Int {
+        if spans[i].has(mile) and spans[j].has(mile) {
+          any overlap in found { overlap.span.has(mile) }
+        }
+      }
+    }
+  }
+}
+
+pub fn gaps(spans: [Span], first: Reading, last: Reading) -> List<Gap> {
+  // A mile is in a gap exactly when nobody has it.
+  claim if is_in_order(spans) {
+    every mile in first..last {
+      (any gap in result { gap.span.has(mile) }) == (every span in spans { not span.has(mile) })
+    }
+  }
+
+  var found = List<Gap>(), reach = first
+  var furthest: Size? = none
+  for i, span in spans {
+    invariant reach >= first and every j in 0..i { spans[j].end <= reach }
+    invariant every gap in found { gap.span.end <= reach }
+    invariant if is_in_order(spans) {
+      every gap in found {
+        every other in spans { not other.overlaps(gap.span) }
+      }
+    }
+
+    invariant every mile in first..reach {
+      (any gap in found { gap.span.has(mile) }) or (any other in spans { other.has(mile) })
+    }
+
+    if reach < span.start {
+      found.push(Gap { span: Span { start: reach, end: span.start }, before: furthest, after: i })
+    }
+
+    if span.end > reach { (reach, furthest) = (span.end, i) }
+  }
+
+  if reach < last {
+    found.push(Gap { span: Span { start: reach, end: last }, before: furthest, after: none })
+  }
+
+  found
+}
+
+// Each span is paired with the earlier one that reaches furthest. That shows all of the miles that
+// are in dispute, without listing every pair.
+pub fn overlaps(spans: [Span]) -> List<Overlap> {
+  // Nobody is named in an overlap unless they have all of its miles.
+  claim every overlap in result {
+    overlap.earlier < overlap.later < spans.size
+      and spans[overlap.earlier].shared_with(spans[overlap.later]) == overlap.span
+  }
+
+  claim if is_in_order(spans) { has_every_dispute(result, spans, spans.size) }
+
+  if spans.is_empty() { return [] }
+  var found = List<Overlap>()
+  var earlier: Size = 0
+  for later in 1..spans.size {
+    invariant earlier < later and every i in 0..later { spans[i].end <= spans[earlier].end }
+    invariant if is_in_order(spans) { has_every_dispute(found, spans, later) }
+
+    if spans[earlier].shared_with(spans[later]) is some(span) {
+      found.push(Overlap { span, earlier, later })
+    }
+
+    if spans[later].end > spans[earlier].end { earlier = later }
+  }
+
+  found
+}
+
+// Returns whether the spans run end to end, from `first` to `last`.
+pub fn is_unbroken(spans: [Span], first: Reading, last: Reading) -> Bool {
+  claim if result {
+    every mile in first..last { owner_count(spans, mile) == 1 }
+  }
+
+  claim if result { first <= last and are_within(spans, first, last) }
+
+  var reach = first
+  for i, span in spans {
+    invariant first <= reach and are_within(spans[..i], first, reach)
+    invariant every mile: Int {
+      owner_count(spans[..i], mile) == if first <= mile < reach { 1 } else { 0 }
+    }
+
+    if span.start != reach { return false }
+    reach = span.end
+  }
+
+  reach == last
+}
