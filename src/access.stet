@@ -1,7 +1,70 @@
 // Who may see and do what. An export that's only for clerks takes `Staff`, and every other test of
 // who the user is belongs here.
-import server/backend { User }
+import calls
+import server/backend { Staff, Tx, User }
+import server/private_rows { Private }
+import ../share/trip { TripDetails, TripLine, TripVersion }
+import ./entry { Entry }
 import ./roles { Role }
+import ./state { State }
+
+// Whoever is calling. Only this module can make one, so no export can ask as someone else.
+pub type Viewer { pub readonly id: Text, pub readonly is_clerk: Bool }
+
+pub fn viewer(user: User) -> Viewer { Viewer { id: user.id, is_clerk: is_clerk(user) } }
+pub fn clerk(staff: Staff) -> Viewer { Viewer { id: staff.id, is_clerk: true } }
 
 pub fn is_clerk(user: User) -> Bool { user.role >= Role.clerk.rank() }
 pub fn is_admin(user: User) -> Bool { user.role >= Role.admin.rank() }
+
+pub fn private_text(reader: Viewer, stored: Private<Text>?) -> Text? {
+  claim if result is not none { reader.is_clerk or stored?.owner == reader.id }
+
+  row = try stored
+  if not reader.is_clerk and row.owner != reader.id { return none }
+  copy try row.read(private_rows.read_as(row.owner))
+}
+
+pub fn Viewer.drove(self, entry: Entry) -> Bool { entry.driver_id() == @id }
+
+// Says why someone may not correct or delete a trip. The page's buttons go by this too.
+fn change_refusal(user_id: Str, entry: Entry) -> Str? {
+  if entry.driver_id() != user_id { return "Only its driver can change a trip." }
+  if entry.status is :accepted {
+    return "That trip has been accepted. It can only change if the clerk returns it."
+  }
+
+  none
+}
+
+pub fn trip_to_change(db: State, tx: Tx, id: Str) -> Entry {
+  entry = db.trip(id)
+  if change_refusal(tx.user_id, entry) is some(reason) { fail calls.forbidden(reason) }
+  entry
+}
+
+// Returns as much of a trip as the viewer may see.
+pub fn Viewer.trip_line(self, db: State, id: Str) -> TripLine {
+  entry = db.trip(id)
+  :trip(trip) = entry.kind else panic("State.trip refuses a write-off")
+  details = TripDetails {
+    date: entry.date,
+    start: entry.span.start,
+    end: entry.span.end,
+    usage: trip.usage,
+    note: private_text(self, db.notes.get((trip.driver_id, id))) else "",
+  }
+
+  TripLine {
+    version: TripVersion { id, details, status: entry.status },
+    span: entry.span,
+    car_id: entry.car_id,
+    car: db.car(entry.car_id).name,
+    driver: db.name_of(trip.driver_id),
+    clerk: entry.clerk_id.map(clerk_id => db.name_of(clerk_id)),
+    return_reason: private_text(self, db.return_reasons.get((trip.driver_id, id))),
+    is_claim: trip.is_claim,
+    is_mine: @drove(entry),
+    may_change: change_refusal(@id, entry) is none,
+  }
+}

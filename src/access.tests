@@ -1,18 +1,22 @@
+import calls { Edit }
 import server/access_test { Customer }
 import server/scenarios { anonymous }
 import server/two_worlds
 import ./account { joined, signed_in }
+import ./cars { CarDetails, golf }
 import ./main { play }
+import ./office { drive, logged }
 import ./people { invited }
+import ./trips
 
-// This fails if a user can see or change what's another's, or use what's only for staff. It finds
-// each export by itself, so keep it when you replace the example. If the app is meant to share
-// something, list that here.
+// This finds each export by itself. It fails if a driver can see or change what's another's, apart
+// from what's listed as shared, or can use what's only for clerks.
 test "each route keeps users apart" with scenarios {
   set_time_limit(5m)
   access_test.run(play, set_up_users, [
     :shared("/_calls/reset/*"),
     :shared("/_calls/fleet/overview"),
+    :shared_input("POST /_calls/trips/log", "car_id"),
   ])
 }
 
@@ -45,6 +49,12 @@ fn set_up_users(name: Str) -> Customer {
   expect signed_out.post("/_calls/sign_out", "").status() == 204
   ((clerk, _), (leaver, leaver_id)) =
     (invited("clerk-{name}", :clerk), invited("left-{name}", :clerk))
+  car = admin.send(Server.cars.add(CarDetails { ..golf(), plate: name }))
+  trip = logged(user, car, drive(1000, 1040, note: "To see {name}"))
+  _ = user.send(
+    Server.trips.correct(trip.id, Edit.of(trip.details, drive(1000, 1050, note: "For {name}")))
+  )
+  _ = logged(leaver, car, drive(1100, 1140))
   Customer {
     people: [user],
     staff: [copy admin, copy clerk],  // They may see every user's data.

@@ -1,10 +1,14 @@
 // What the server saves, and the rules that it follows. Rows are held in memory, and each change is
 // synced to a log on disk before the reply is sent.
+import calls
 import server/members
+import server/private_rows { Private }
 import server/saved_state
 import server/store
 import ./car { Car }
+import ./entry { Entry, EntryIndexes }
 import ./roles { Role }
+import ./rules
 
 // A form shows the message that follows each `where`.
 pub type UserName = Text
@@ -13,10 +17,26 @@ pub type UserName = Text
 pub type State {
   // By user id. Show these to others, and not email addresses.
   pub names: store.Table<Text, UserName> = store.Table(),
-  pub cars: store.Table<Text, Car> = store.Table(),  // by id
+  pub cars: store.Table<Text, Car> = store.Table(),
+  pub entries: store.Table<Text, Entry, store.InMemory, EntryIndexes> = store.Table(),
+
+  // These two belong to a trip's driver, and their key is the driver's id and the trip's.
+  pub notes: store.Table<(Text, Text), Private<Text>> = store.Table(),
+  pub return_reasons: store.Table<(Text, Text), Private<Text>> = store.Table(),
 }
 
 pub State is store.Tables
+
+pub fn State.name_of(self, user_id: Str) -> Text { @names.get(user_id) else "" }
+
+pub fn State.car(self, id: Str) -> Car {
+  @cars.get(id) else fail calls.not_found("There's no such car.")
+}
+
+pub fn State.trip(self, id: Str) -> Entry {
+  if @entries.get(id) is some(entry) and entry.kind is :trip(_) { return entry }
+  fail calls.not_found("That trip has been deleted.")
+}
 
 pub const database = saved_state.Database<State>.new()
 
@@ -37,7 +57,7 @@ pub State is saved_state.Stored {
 
   // This runs after every change. If a rule is broken, nothing is saved.
   fn rules(before: State, after: State, edit tx: saved_state.Tx) {
-    State { names, cars } = after
+    State { names, cars, .. } = after
     is_clerk = tx.role >= Role.clerk.rank()
 
     only_own_name = names.all_changes(before.names, (member_id, _, _) => member_id == tx.user_id)
@@ -46,5 +66,12 @@ pub State is saved_state.Stored {
     cars_are_untouched = cars.all_changes(before.cars, (_, _, _) => false)
     kept_cars = tx.keeps_rule("only a clerk changes a car", is_clerk or cars_are_untouched)
     proved require kept_cars
+
+    kept_own_trips = tx.keeps_rule(
+      "nobody changes another driver's trip",
+      rules.only_own_trips(before, after, tx.user_id)
+        and rules.only_own_notes(before, after, tx.user_id),
+    )
+    proved require kept_own_trips
   }
 }

@@ -1,0 +1,39 @@
+// What's saved in a car's log. Trips and write-offs share a table, since they share an odometer.
+import time { Date }
+import server/store
+import ../share/miles { Span }
+import ../share/trip { Reason, Status, Usage }
+
+// `is_claim` says that the trip was entered by claiming a gap.
+pub data Trip { driver_id: Text, usage: Usage, is_claim: Bool }
+
+pub type Kind = trip(Trip) | write_off(Reason)
+
+// `clerk_id` is whoever accepted, returned or wrote off the miles.
+pub data Entry {
+  car_id: Text,
+  date: Date,
+  span: Span,
+  kind: Kind,
+  status: Status = :waiting,
+  clerk_id: Text? = none,
+} where kind is :trip(_) or status is :accepted
+
+pub fn Entry.driver_id(self) -> Text? {
+  if @kind is :trip(trip) { trip.driver_id } else { none }
+}
+
+// A returned trip is off the chain until its driver sends it again.
+pub fn Entry.holds_miles(self) -> Bool { @status is not :returned }
+
+pub data EntryIndexes {
+  chain: store.Index<(Text, Int)>,  // by car and starting reading
+  driver: store.Index<Text>,
+}
+
+pub EntryIndexes is store.Indexes<Text, Entry> {
+  fn add_keys(edit self, _id: Text, entry: Entry) {
+    if entry.holds_miles() { @chain.add((entry.car_id, entry.span.start)) }
+    if entry.kind is :trip(trip) { @driver.add(trip.driver_id) }
+  }
+}

@@ -1,0 +1,63 @@
+// These tests break each rule on purpose. The mutations never do, so nothing else would notice if a
+// rule were weakened or removed.
+import server/private_rows { Private }
+import server/saved_state
+import ../share/trip { Status }
+import ./car { Car }
+import ./cars { february }
+import ./chain { span }
+import ./entry { Entry, Trip }
+import ./office { feb }
+import ./roles { Role }
+
+fn golf() -> Car {
+  Car { name: "Golf", plate: "G1", first_month: february, first_reading: 0 }
+}
+
+fn trip_by(
+  driver_id: Str,
+  start: Int,
+  end: Int,
+  status: Status = :waiting,
+  is_claim: Bool = false,
+) -> Entry {
+  trip = Trip { driver_id, usage: :business, is_claim }
+  Entry { car_id: "golf", date: feb(10), span: span(start, end), kind: :trip(trip), status }
+}
+
+// Returns the rule that an edit breaks, if any. It starts from two trips of Ann's, with a gap
+// between them. The user "clerk" is one, and the others are drivers.
+fn broken_rule(user_id: Str, make_edit: fn(edit State)) -> Text? {
+  var before = State {}
+  before.cars.insert("golf", golf())
+  before.entries.insert("accepted", trip_by("ann", 0, 10, :accepted))
+  before.entries.insert("waiting", trip_by("ann", 20, 30))
+  before.notes.insert(("ann", "waiting"), Private("ann", Text("Leeds")))
+
+  role: Role = if user_id == "clerk" { :clerk } else { :driver }
+  var after = copy before, tx = saved_state.fake_tx(user_id, Moment.epoch(), role.rank())
+  make_edit(edit after)
+  saved_state.run_rules(before, after, edit tx)
+  tx.broken_rule.map(rule => "{rule.text()}")
+}
+
+test "only a clerk can set someone else's name" {
+  expect broken_rule(each("ann", "clerk"), db => db.names.put("ann", "Ann")) is none
+  expect broken_rule("bo", db => db.names.put("ann", "Ann")) is not none
+}
+
+test "only a clerk changes a car" {
+  expect broken_rule("clerk", db => db.cars.put("polo", golf())) is none
+  expect broken_rule("ann", db => db.cars.put("polo", golf())) == "only a clerk changes a car"
+}
+
+test "nobody changes another driver's trip" {
+  (rule, other) = ("nobody changes another driver's trip", each("bo", "clerk"))
+  expect broken_rule("ann", db => db.entries.put("waiting", trip_by("ann", 20, 35))) is none
+  expect broken_rule(other, db => db.entries.put("waiting", trip_by("ann", 20, 35))) == rule
+  expect broken_rule(other, db => db.entries.put("waiting", trip_by(other, 20, 30))) == rule
+  expect broken_rule(other, db => db.entries.put("new", trip_by("ann", 30, 40))) == rule
+  expect broken_rule(other, db => db.entries.remove("waiting")) == rule
+  expect broken_rule(other, db => db.notes.put(("ann", "waiting"), Private("ann", Text("York"))))
+    == rule
+}
