@@ -1,7 +1,9 @@
 // Odometer readings, which are in whole miles.
 
 // An odometer has six digits.
-pub type Reading = Int where 0 <= it <= 999_999, "Enter whole miles, from 0 to 999,999."
+pub const max_reading = 999_999
+
+pub type Reading = Int where 0 <= it <= max_reading, "Enter whole miles, from 0 to 999,999."
 
 // The miles between two readings. Each mile goes by the reading at which it begins, so one span can
 // start where another ends without sharing any.

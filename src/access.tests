@@ -3,11 +3,12 @@ import server/access_test { Customer }
 import server/scenarios { anonymous }
 import server/two_worlds
 import ./account { joined, signed_in }
-import ./cars { CarDetails, golf }
+import ./cars { CarDetails, february, golf }
 import ./main { play }
-import ./office { drive, logged }
+import ./office { Office, drive, logged, open_office }
 import ./people { invited }
 import ./trips
+import ./sheets
 
 // This finds each export by itself. It fails if a driver can see or change what's another's, apart
 // from what's listed as shared, or can use what's only for clerks.
@@ -16,14 +17,28 @@ test "each route keeps users apart" with scenarios {
   access_test.run(play, set_up_users, [
     :shared("/_calls/reset/*"),
     :shared("/_calls/fleet/overview"),
+    :shared("/_calls/sheets/show"),
     :shared_input("POST /_calls/trips/log", "car_id"),
   ])
 }
 
 // The test above lets a `:shared` route send anything. This one plays a scene twice, changing only
-// a secret, and fails if any route then sends an outsider something different. Copy it for each
-// thing that your app hides, such as a private title or a bid.
-test "only staff can tell what a member's email address is" with scenarios {
+// a secret, and fails if any route then sends an outsider something different.
+test "another driver can't tell what a trip's note says" with scenarios {
+  set_time_limit(5m)
+  two_worlds.run(play, worlds => {
+    Office { ann, bo, car, .. } = open_office()
+    _ = worlds.secretly_either(
+      owner: ann,
+      outsiders: [bo, anonymous()],
+      () => ann.post_call(Server.trips.log(car, drive(1010, 1040, note: "Dentist"))),
+      () => ann.post_call(Server.trips.log(car, drive(1010, 1040, note: "Lawyer"))),
+    )
+    _ = bo.send(Server.sheets.show(car, february))
+  })
+}
+
+test "only a clerk can tell what a driver's email address is" with scenarios {
   set_time_limit(5m)
   two_worlds.run(play, worlds => {
     (admin, (bo, _)) = (signed_in("admin"), invited("bo"))

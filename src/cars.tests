@@ -12,6 +12,8 @@ pub fn golf() -> CarDetails {
   CarDetails { name: "Golf", plate: "AB12 CDE", first_month: february, first_reading: 1000 }
 }
 
+pub fn polo() -> CarDetails { CarDetails { ..golf(), name: "Polo", plate: "XY34 ZZZ" } }
+
 test "a clerk adds the first car" with scenarios, test_tabs {
   play(() => {
     tab = signed_in("admin").open_tab("/")

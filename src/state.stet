@@ -5,6 +5,7 @@ import server/members
 import server/private_rows { Private }
 import server/saved_state
 import server/store
+import ../share/miles { max_reading }
 import ./car { Car }
 import ./entry { Entry, EntryIndexes }
 import ./roles { Role }
@@ -36,6 +37,21 @@ pub fn State.car(self, id: Str) -> Car {
 pub fn State.trip(self, id: Str) -> Entry {
   if @entries.get(id) is some(entry) and entry.kind is :trip(_) { return entry }
   fail calls.not_found("That trip has been deleted.")
+}
+
+// Returns a car's trips and write-offs that start between two readings, in the odometer's order.
+pub fn State.chain(self, car_id: Str, from: Int, to: Int = max_reading) -> List<(Text, Entry)> {
+  @entries.all_by(it => it.chain).from((car_id, from)).before((car_id, to)).to_list()
+}
+
+// Returns the entry that reaches furthest, of those that start before a reading.
+pub fn State.entry_before(self, car_id: Str, reading: Int) -> Entry? {
+  earlier = @chain(car_id, 0, reading).map(((_, entry)) => entry)
+  earlier.max_by(entry => entry.span.end)
+}
+
+pub fn State.entry_after(self, car_id: Str, reading: Int) -> Entry? {
+  @entries.all_by(it => it.chain).under(car_id).from((car_id, reading)).limit(1).values().first()
 }
 
 pub const database = saved_state.Database<State>.new()

@@ -1,0 +1,49 @@
+// A month's sheet, as the page shows it.
+import time { Date }
+import ./miles { Span }
+import ./trip { TripLine }
+
+// What's on one side of a gap or an overlap. A write-off has no driver.
+pub data Neighbor { driver: Text?, date: Date, is_mine: Bool }
+
+pub data Sides { before: Neighbor?, after: Neighbor? }
+
+pub fn Sides.include_me(self) -> Bool { @before?.is_mine == true or @after?.is_mine == true }
+
+pub data WriteOffLine { reason: Text, clerk: Text }
+
+pub type Content = trip(TripLine) | write_off(WriteOffLine) | gap(Sides) | overlap(Sides)
+
+pub data Row { key id: Text, span: Span, content: Content }
+
+// `waiting` counts trips, and the rest count miles. Miles that overlap are in each of their trips,
+// so the first four less `overlapping` come to what the odometer shows.
+pub data Totals {
+  business: Int = 0,
+  private: Int = 0,
+  written_off: Int = 0,
+  unclaimed: Int = 0,
+  overlapping: Int = 0,
+  waiting: Int = 0,
+}
+
+pub fn add_up(rows: [Row]) -> Totals {
+  var totals = Totals {}
+  for row in rows {
+    miles = row.span.miles()
+    match row.content {
+      :trip(line) => {
+        if line.version.status is :waiting { totals.waiting += 1 }
+        match line.version.details.usage {
+          :business => totals.business += miles
+          :private => totals.private += miles
+        }
+      }
+      :write_off(_) => totals.written_off += miles
+      :gap(_) => totals.unclaimed += miles
+      :overlap(_) => totals.overlapping += miles
+    }
+  }
+
+  totals
+}

@@ -1,0 +1,53 @@
+// Divides a car's chain into months.
+import calls
+import time { YearMonth }
+import ../share/miles { Reading, Span }
+import ./calendar
+import ./chain { Gap, Overlap }
+import ./entry { Entry }
+import ./state { State }
+
+// One month of one car. `entries` has the trips and write-offs between its two readings, with their
+// ids, in the odometer's order.
+pub data Sheet { month: YearMonth, first: Reading, last: Reading, entries: List<(Text, Entry)> }
+
+pub fn Sheet.spans(self) -> List<Span> { @entries.map(((_, entry)) => entry.span) }
+pub fn Sheet.gaps(self) -> List<Gap> { chain.gaps(@spans(), @first, @last) }
+pub fn Sheet.overlaps(self) -> List<Overlap> { chain.overlaps(@spans()) }
+
+pub fn of_month(db: State, car_id: Str, month: YearMonth, now: Moment) -> Sheet {
+  open_sheets(db, car_id, now).first_where(sheet => sheet.month == month)
+    else fail calls.not_found("This car has no sheet for that month.")
+}
+
+// Returns a sheet for each month that has begun and isn't closed, oldest first.
+pub fn open_sheets(db: State, car_id: Str, now: Moment) -> List<Sheet> {
+  car = db.car(car_id)
+  var first = car.first_reading, sheets = List<Sheet>()
+  var rest = db.chain(car_id, first)
+  for month in car.first_month.through(calendar.latest_month(now)) {
+    sheet = next_sheet(rest, month, first)
+    rest.remove_range(0, sheet.entries.size)
+    first = sheet.last
+    sheets.push(sheet)
+  }
+
+  sheets
+}
+
+// A month reaches as far as the entries that are dated in it. It also takes in any other that
+// starts before then, so that no entry is split between two months and no overlap is hidden.
+fn next_sheet(rest: [(Text, Entry)], month: YearMonth, first: Reading) -> Sheet {
+  var sheet = Sheet { month, first, last: first, entries: [] }
+  for (_, entry) in rest {
+    if entry.date.year_month() <= month { sheet.last = max(sheet.last, entry.span.end) }
+  }
+
+  for (id, entry) in rest {
+    if entry.span.start >= sheet.last { break }
+    sheet.last = max(sheet.last, entry.span.end)
+    sheet.entries.push((id, entry))
+  }
+
+  sheet
+}

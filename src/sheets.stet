@@ -1,0 +1,109 @@
+// Shows a month of a car, with its gaps and overlaps among its trips.
+import time { YearMonth }
+import server/backend { Now, User }
+import ../share/sheet_rows { Content, Neighbor, Row, Sides, WriteOffLine }
+import ./access { Viewer }
+import ./calendar
+import ./entry { Entry }
+import ./sheet { Sheet }
+import ./state { State }
+
+pub data SheetPage {
+  car_id: Text,
+  car: Text,
+  plate: Text,
+  month: YearMonth,
+  months: List<YearMonth>,  // all that the car has a sheet for
+  first: Int,
+  last: Int,
+  rows: List<Row>,
+}
+
+export query show(user: User, now: Now, db: State, car_id: Text, month: YearMonth) -> SheetPage {
+  (viewer, car) = (access.viewer(user), db.car(car_id))
+  shown = sheet.of_month(db, car_id, month, now)
+  SheetPage {
+    car_id,
+    car: car.name,
+    plate: car.plate,
+    month,
+    months: car.first_month.through(calendar.latest_month(now)),
+    first: shown.first,
+    last: shown.last,
+    rows: rows_of(db, viewer, car_id, shown),
+  }
+}
+
+// A gap or an overlap comes just before the later of the entries on its two sides.
+pub fn rows_of(db: State, viewer: Viewer, car_id: Str, shown: Sheet) -> List<Row> {
+  var placed = gap_rows(db, viewer, car_id, shown) + overlap_rows(db, viewer, shown)
+  for position, (id, entry) in shown.entries {
+    placed.push((position, entry_row(db, viewer, id, entry)))
+  }
+
+  placed.sort_by(((position, _)) => position)
+  placed.map(((_, row)) => row)
+}
+
+fn gap_rows(db: State, viewer: Viewer, car_id: Str, shown: Sheet) -> List<(Int, Row)> {
+  shown.gaps().map(gap => {
+    // At either end of the sheet, the neighbor is in another month.
+    before = if gap.before is some(i) {
+      some(shown.entries[i].1)
+    } else {
+      db.entry_before(car_id, shown.first)
+    }
+
+    after = if gap.after is some(i) {
+      some(shown.entries[i].1)
+    } else {
+      db.entry_after(car_id, shown.last)
+    }
+
+    row = Row {
+      id: "gap {gap.span.start}",
+      span: gap.span,
+      content: :gap(sides(db, viewer, before, after)),
+    }
+
+    (Int(gap.after else shown.entries.size), row)
+  })
+}
+
+fn overlap_rows(db: State, viewer: Viewer, shown: Sheet) -> List<(Int, Row)> {
+  shown.overlaps().map(overlap => {
+    ((_, earlier), (id, later)) = (shown.entries[overlap.earlier], shown.entries[overlap.later])
+    row = Row {
+      id: "overlap {id}",
+      span: overlap.span,
+      content: :overlap(sides(db, viewer, earlier, later)),
+    }
+
+    (Int(overlap.later), row)
+  })
+}
+
+fn entry_row(db: State, viewer: Viewer, id: Str, entry: Entry) -> Row {
+  content: Content = match entry.kind {
+    :trip(_) => :trip(viewer.trip_line(db, id))
+    :write_off(reason) =>
+      :write_off(WriteOffLine { reason, clerk: db.name_of(entry.clerk_id else "") })
+  }
+
+  Row { id, span: entry.span, content }
+}
+
+fn sides(db: State, viewer: Viewer, before: Entry?, after: Entry?) -> Sides {
+  Sides {
+    before: before.map(entry => neighbor(db, viewer, entry)),
+    after: after.map(entry => neighbor(db, viewer, entry)),
+  }
+}
+
+pub fn neighbor(db: State, viewer: Viewer, entry: Entry) -> Neighbor {
+  Neighbor {
+    driver: entry.driver_id().map(id => db.name_of(id)),
+    date: entry.date,
+    is_mine: viewer.drove(entry),
+  }
+}

@@ -1,0 +1,80 @@
+import server/scenarios { TestClient }
+import ./cars { february, january, march }
+import ./main { play }
+import ./office { Office, drive, logged, open_office }
+
+// Describes each of a sheet's rows in a few words.
+pub fn outline(reader: TestClient, car: Str, month: YearMonth = february) -> List<Text> {
+  reader.send(Server.sheets.show(car, month)).rows.map(row => {
+    what: Text = match row.content {
+      :trip(line) => line.driver
+      :write_off(_) => "written off"
+      :gap(around) => "gap {names(around)}"
+      :overlap(around) => "overlap {names(around)}"
+    }
+
+    "{row.span.start}-{row.span.end} {what}"
+  })
+}
+
+fn names(around: Sides) -> Text {
+  "{around.before?.driver else "-"}/{around.after?.driver else "-"}"
+}
+
+test "trips are lined up by reading, whatever order they were logged in" with scenarios {
+  play(() => {
+    Office { ann, bo, car, .. } = open_office()
+    _ = logged(ann, car, drive(1090, 1120))
+    _ = logged(bo, car, drive(1060, 1100))
+    _ = logged(ann, car, drive(1010, 1040))
+    expect outline(bo, car) == [
+      "1000-1010 gap -/Ann",
+      "1010-1040 Ann",
+      "1040-1060 gap Ann/Bo",
+      "1060-1100 Bo",
+      "1090-1100 overlap Bo/Ann",
+      "1090-1120 Ann",
+    ]
+  })
+}
+
+test "the miles between two months are a gap in the later one" with scenarios {
+  play(() => {
+    Office { ann, bo, car, .. } = open_office()
+    _ = logged(ann, car, drive(1000, 1040))
+    _ = logged(bo, car, drive(1055, 1100, on: march.first_day()))
+    expect outline(bo, car) == ["1000-1040 Ann"]
+    expect outline(bo, car, march) == ["1040-1055 gap Ann/Bo", "1055-1100 Bo"]
+  })
+}
+
+test "an overlap between two months is shown in the earlier one" with scenarios {
+  play(() => {
+    Office { ann, bo, car, .. } = open_office()
+    _ = logged(ann, car, drive(1000, 1040))
+    _ = logged(bo, car, drive(1030, 1100, on: march.first_day()))
+    _ = logged(ann, car, drive(1100, 1110, on: march.first_day()))
+    expect outline(bo, car) == ["1000-1040 Ann", "1030-1040 overlap Ann/Bo", "1030-1100 Bo"]
+    expect outline(bo, car, march) == ["1100-1110 Ann"]
+  })
+}
+
+test "each car has a chain of its own" with scenarios {
+  play(() => {
+    Office { clerk, ann, bo, car } = open_office()
+    polo = clerk.send(Server.cars.add(cars.polo()))
+    _ = logged(ann, car, drive(1000, 1040))
+    _ = logged(bo, polo, drive(1020, 1050))
+    expect outline(bo, car) == ["1000-1040 Ann"]
+    expect outline(bo, polo) == ["1000-1020 gap -/Bo", "1020-1050 Bo"]
+  })
+}
+
+test "there's no sheet before a car's first month, or for one that hasn't begun" with scenarios {
+  play(() => {
+    Office { ann, car, .. } = open_office()
+    for month in [january, YearMonth { year: 2027, month: 4 }] {
+      expect ann.send(Server.sheets.show(car, month)) fails e and e.kind is :not_found
+    }
+  })
+}
