@@ -14,3 +14,13 @@ main > .sign-in { margin-top: 10vh }
 .sign-in-again[open] { display: grid; gap: 1rem }
 .sign-in-again > .row { order: -1 }
 .sign-in-again::backdrop { background: var(--background) }
+
+/* What a stretch of miles was for. Those that need attention are striped, as well as colored. */
+.business { --paint: light-dark(#2a62b8, #5b93e6) }
+.private { --paint: light-dark(#22a699, #3cc4b4) }
+.written-off { --paint: light-dark(#8b95a5, #6b7585) }
+.gap { --paint: #f2a60d }
+.overlap { --paint: #e0352b }
+.paint { background: var(--paint); print-color-adjust: exact }
+.paint.gap { background: repeating-linear-gradient(135deg, var(--paint) 0 4px, #fde9b5 4px 8px) }
+.paint.overlap { background: repeating-linear-gradient(45deg, var(--paint) 0 4px, #fbc9c5 4px 6px) }

@@ -1,7 +1,8 @@
+import test_tabs { css }
 import server/scenarios { TestClient }
 import ./cars { february, january, march }
 import ./main { play }
-import ./office { Office, drive, logged, open_office }
+import ./office { Office, drive, feb, logged, open_office }
 
 // Describes each of a sheet's rows in a few words.
 pub fn outline(reader: TestClient, car: Str, month: YearMonth = february) -> List<Text> {
@@ -76,5 +77,52 @@ test "there's no sheet before a car's first month, or for one that hasn't begun"
     for month in [january, YearMonth { year: 2027, month: 4 }] {
       expect ann.send(Server.sheets.show(car, month)) fails e and e.kind is :not_found
     }
+  })
+}
+
+// ## Through the page
+
+test "the sheet lists, adds up and draws a month" with scenarios, test_tabs {
+  play(() => {
+    Office { ann, bo, car, .. } = open_office()
+    _ = logged(ann, car, drive(1000, 1040, on: feb(3), note: "Leeds"))
+    _ = logged(bo, car, drive(1060, 1130, :private, on: feb(5), note: "Dentist"))
+    _ = logged(ann, car, drive(1120, 1200, on: feb(8)))
+    tab = ann.open_tab("/cars/{car}/2027-02")
+    expect tab.texts(css(".chain .title")) == [
+      "Ann · 40 miles, business",
+      "20 miles unclaimed",
+      "Bo · 70 miles, private",
+      "10 miles logged twice",
+      "Ann · 80 miles, business",
+    ]
+    expect tab.texts(css(".chain .detail")) == [
+      "Feb 3 · Leeds",
+      "Between your trip on Feb 3 and Bo's trip on Feb 5",
+      "Feb 5",
+      "In both Bo's trip on Feb 5 and your trip on Feb 8",
+      "Feb 8",
+    ]
+    expect tab.texts(css(".readings"))[1..3] == ["1,040 to 1,060", "1,060 to 1,130"]
+    expect tab.texts(css(".odometer")) == ["0 0 1 0 0 0", "0 0 1 2 0 0"]
+      and tab.is_visible("200 miles")
+    expect tab.texts(css(".legend dd")) == ["120 mi", "70 mi", "0 mi", "20 mi", "10 mi"]
+    expect tab.attribute(css(".strip .gap"), "style") == "inset-inline-start: 20%; width: 10%;"
+    expect tab.attribute(css(".strip .private"), "style") == "inset-inline-start: 30%; width: 35%;"
+    expect tab.attribute(css(".strip .overlap"), "style") == "inset-inline-start: 60%; width: 5%;"
+
+    tab.click("Next month")
+    expect tab.is_visible("No miles have been logged for March 2027.")
+    expect tab.texts(css(".odometer")) == ["0 0 1 2 0 0", "0 0 1 2 0 0"]
+  })
+}
+
+test "the sheet points out a trip whose date is in another month" with scenarios, test_tabs {
+  play(() => {
+    Office { ann, car, .. } = open_office()
+    _ = logged(ann, car, drive(1000, 1040, on: march.first_day()))
+    _ = logged(ann, car, drive(1040, 1050))
+    expect ann.open_tab("/cars/{car}/2027-02").texts(css(".chain .badge"))
+      == ["Dated in another month"]
   })
 }

@@ -1,4 +1,5 @@
 // Small pieces that several screens draw.
+import ../../share/trip { Status, TripLine }
 
 pub view Odometer(reading: Int) {
   <span class="odometer" role="img" aria-label="Odometer: {reading.with_commas()} miles">
@@ -7,3 +8,20 @@ pub view Odometer(reading: Int) {
 }
 
 pub view Plate(text: Str) { <span class="plate">{text}</span> }
+
+table status_tone(status: Status) -> Literal {
+  :waiting  => "muted"
+  :accepted => "success"
+  :returned => "danger"
+}
+
+pub view StatusMark(line: TripLine) {
+  live status = line.version.status
+
+  <span
+    class="status {status_tone(@status)}"
+    data-tip={line.clerk.map(clerk => "{@status.label} by {clerk}")}
+  >
+    {@status.label}
+  </span>
+}

@@ -1,0 +1,78 @@
+// A sheet's rows, down the odometer.
+import avatar { Avatar }
+import icons { Icon }
+import ../../share/sheet_rows { Row, Sides, WriteOffLine }
+import ../../share/trip { TripLine }
+import ../../share/words { day_text, miles_text }
+import ../../src/sheets { SheetPage }
+import ./neighbors { gap_sentence, overlap_sentence }
+import ./parts { StatusMark }
+import ./strip { tone }
+
+pub view ChainList(sheet: SheetPage) {
+  <ol class="chain">
+    for row in sheet.rows {
+      <li class={tone(row)} tabindex="-1">
+        <div class="readings">
+          <span>{row.span.start.with_commas()}</span>
+          <span class="sr-only">" to "</span>
+          <span>{row.span.end.with_commas()}</span>
+        </div>
+        <span class="rail paint {tone(row)}"></span>
+        <div class="body">
+          match row.content {
+            :trip(line) => <TripRow sheet={sheet} line={line}/>
+            :write_off(line) => <WriteOffRow row={row} line={line}/>
+            :gap(sides) => <GapRow row={row} sides={sides}/>
+            :overlap(sides) => <OverlapRow row={row} sides={sides}/>
+          }
+        </div>
+      </li>
+    }
+  </ol>
+}
+
+view TripRow(sheet: SheetPage, line: TripLine) {
+  live details = line.version.details
+
+  <Avatar name={line.driver} class="wide-only"/>
+  <div class="words">
+    <p class="title">
+      <strong>{line.driver}</strong>
+      " · {miles_text(line.span.miles())}, {@details.usage.name}"
+    </p>
+    <p class="detail">
+      {day_text(@details.date)}
+      if line.is_claim { " · Claimed from a gap" }
+      if not @details.note.is_blank() { " · {@details.note}" }
+    </p>
+    if @details.date.year_month() != sheet.month {
+      <span class="badge warning">"Dated in another month"</span>
+    }
+  </div>
+  <div class="actions"><StatusMark line={line}/></div>
+}
+
+view WriteOffRow(row: Row, line: WriteOffLine) {
+  <span class="mark wide-only"><Icon name={icons.eraser}/></span>
+  <div class="words">
+    <p class="title"><strong>"{miles_text(row.span.miles())} written off"</strong></p>
+    <p class="detail">"By {line.clerk} · {line.reason}"</p>
+  </div>
+}
+
+view GapRow(row: Row, sides: Sides) {
+  <span class="mark wide-only"><Icon name={icons.search}/></span>
+  <div class="words">
+    <p class="title"><strong>"{miles_text(row.span.miles())} unclaimed"</strong></p>
+    <p class="detail">{gap_sentence(sides)}</p>
+  </div>
+}
+
+view OverlapRow(row: Row, sides: Sides) {
+  <span class="mark wide-only"><Icon name={icons.triangle_alert}/></span>
+  <div class="words">
+    <p class="title"><strong>"{miles_text(row.span.miles())} logged twice"</strong></p>
+    <p class="detail">{overlap_sentence(sides)}</p>
+  </div>
+}

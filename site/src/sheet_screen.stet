@@ -1,0 +1,68 @@
+// One month of one car.
+import icons { Icon }
+import time { YearMonth }
+import widgets/menus
+import ../../share/sheet_rows { add_up }
+import ../../share/words { miles_text, month_text }
+import ../../src/sheets { SheetPage }
+import ./chain_list { ChainList }
+import ./layout { Shell }
+import ./parts { Odometer, Plate }
+import ./strip { Legend, Strip }
+
+view SheetScreen(car_id: Text, month: YearMonth) at "/cars/{car_id}/{month}" in Shell {
+  live sheet = await Server.sheets.show(car_id, month)
+
+  <title>"{@sheet.car}, {month_text(month)}"</title>
+  <header>
+    <div class="row"><h1>{@sheet.car}</h1><Plate text={@sheet.plate}/></div>
+    <MonthPicker sheet={@sheet}/>
+  </header>
+  <Summary sheet={@sheet}/>
+  <div class="sheet">
+    if @sheet.rows.is_empty() {
+      <div class="empty">
+        <Icon name={icons.route}/>
+        <p>"No miles have been logged for {month_text(month)}."</p>
+      </div>
+    } else {
+      <ChainList sheet={@sheet}/>
+    }
+  </div>
+}
+
+view MonthPicker(sheet: SheetPage) {
+  live earlier = sheet.months.last_where(month => month < sheet.month)
+  live later = sheet.months.first_where(month => month > sheet.month)
+
+  <div class="row months">
+    if @earlier is some(month) {
+      <a class="button ghost icon" href="/cars/{sheet.car_id}/{month}" aria-label="Previous month">
+        <Icon name={icons.chevron_left}/>
+      </a>
+    }
+    <menus.Menu>
+      view label() { <Icon name={icons.calendar}/>{month_text(sheet.month)} }
+      for month in sheet.months.reversed() key "{month}" {
+        <menus.MenuLink href="/cars/{sheet.car_id}/{month}">{month_text(month)}</menus.MenuLink>
+      }
+    </menus.Menu>
+    if @later is some(month) {
+      <a class="button ghost icon" href="/cars/{sheet.car_id}/{month}" aria-label="Next month">
+        <Icon name={icons.chevron_right}/>
+      </a>
+    }
+  </div>
+}
+
+view Summary(sheet: SheetPage) {
+  <div class="card stack">
+    <div class="ends">
+      <div><small>"First reading"</small><Odometer reading={sheet.first}/></div>
+      <p class="driven">{miles_text(sheet.last - sheet.first)}</p>
+      <div><small>"Last reading"</small><Odometer reading={sheet.last}/></div>
+    </div>
+    <Strip rows={sheet.rows} first={sheet.first} last={sheet.last}/>
+    <Legend totals={add_up(sheet.rows)}/>
+  </div>
+}
