@@ -17,7 +17,7 @@ test "each route keeps users apart" with scenarios {
   access_test.run(play, set_up_users, [
     :shared("/_calls/reset/*"),
     :shared("/_calls/fleet/overview"),
-    :shared("/_calls/sheets/show"),
+    :shared("/_calls/sheets/*"),
     :shared_input("POST /_calls/trips/log", "car_id"),
   ])
 }

@@ -1,6 +1,7 @@
 // Shows a month of a car, with its gaps and overlaps among its trips.
 import time { YearMonth }
 import server/backend { Now, User }
+import ../share/miles { Reading, Span }
 import ../share/sheet_rows { Content, Neighbor, Row, Sides, WriteOffLine }
 import ./access { Viewer }
 import ./calendar
@@ -31,6 +32,32 @@ export query show(user: User, now: Now, db: State, car_id: Text, month: YearMont
     first: shown.first,
     last: shown.last,
     rows: rows_of(db, viewer, car_id, shown),
+  }
+}
+
+pub data Link { span: Span, owner: Neighbor }
+
+// The miles that aren't in a closed month, and who has them.
+pub data OpenChain { first: Reading, last: Reading, links: List<Link> }
+
+// A form checks its readings against this. `without` is the id of a trip that's being corrected.
+export query open_chain(
+  user: User,
+  now: Now,
+  db: State,
+  car_id: Text,
+  without: Text?,
+) -> OpenChain {
+  viewer = access.viewer(user)
+  first = db.car(car_id).first_reading
+  others = db.chain(car_id, first).filter(((id, _)) => without != id)
+  OpenChain {
+    first,
+    last: sheet.open_sheets(db, car_id, now).last()?.last else first,
+    links: others.map(((_, entry)) => Link {
+      span: entry.span,
+      owner: neighbor(db, viewer, entry),
+    }),
   }
 }
 
@@ -100,7 +127,7 @@ fn sides(db: State, viewer: Viewer, before: Entry?, after: Entry?) -> Sides {
   }
 }
 
-pub fn neighbor(db: State, viewer: Viewer, entry: Entry) -> Neighbor {
+fn neighbor(db: State, viewer: Viewer, entry: Entry) -> Neighbor {
   Neighbor {
     driver: entry.driver_id().map(id => db.name_of(id)),
     date: entry.date,

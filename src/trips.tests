@@ -1,4 +1,5 @@
-import server/scenarios { kill, start }
+import test_tabs { css }
+import server/scenarios { kill, start, wait }
 import ./cars { january, march }
 import ./main { play }
 import ./office { Office, current, drive, logged, open_office }
@@ -62,5 +63,73 @@ test "a trip is logged once, even if it's sent again after a restart" with scena
     start([])
     _ = same_call.send(Server.trips.log(car, drive(1000, 1040)))
     expect ann.send(Server.trips.mine()).size == 1
+  })
+}
+
+// ## Through the page
+
+test "a driver logs, corrects and deletes a trip on the sheet" with scenarios, test_tabs {
+  play(() => {
+    Office { ann, bo, car, .. } = open_office()
+    _ = logged(bo, car, drive(1000, 1040))
+    tab = ann.open_tab("/cars/{car}/2027-02")
+    expect not tab.is_visible("More for 1,000 to 1,040")
+    tab.click("Log a trip")
+    tab.click("I started there")
+    tab.type("End reading", "1030")
+    tab.click("Log the trip")
+    expect tab.is_visible("The end reading has to be higher than the start.")
+    tab.type("End reading", "1065")
+    tab.click("Private")
+    tab.click("Log the trip")
+    expect tab.address() == "/cars/{car}/2027-03"
+    expect tab.texts(css(".chain .title")) == ["Ann · 25 miles, private"]
+
+    tab.click("More for 1,040 to 1,065")
+    tab.click("Correct")
+    expect tab.texts(css(".fit p")) == ["25 miles", "This joins up with the reading before it."]
+    tab.type("Start reading", "1045")
+    tab.click("Send to the clerk")
+    expect tab.texts(css(".chain .title")) == ["5 miles unclaimed", "Ann · 20 miles, private"]
+
+    tab.click("More for 1,045 to 1,065")
+    tab.click("Delete")
+    tab.click("Delete it")
+    expect tab.is_visible("No miles have been logged for March 2027.")
+  })
+}
+
+test "the form warns of a gap, an overlap or a stray digit as it's typed"
+    with scenarios, test_tabs {
+  play(() => {
+    Office { ann, bo, car, .. } = open_office()
+    _ = logged(bo, car, drive(1000, 1040))
+    tab = ann.open_tab("/cars/{car}/2027-03")
+    tab.click("Log a trip")
+    cases = [
+      ("1047", "1060", "13 miles", "This leaves 7 miles unclaimed before it."),
+      ("1039", "1060", "21 miles", "This overlaps Bo's trip on Feb 10."),
+      ("1040", "10600", "9,560 miles", "That's a very long trip. Check both readings."),
+    ]
+
+    for (from, to, miles, warning) in cases {
+      tab.type("Start reading", from)
+      tab.type("End reading", to)
+      expect tab.texts(css(".fit p")) == [miles, warning]
+    }
+  })
+}
+
+test "a trip is logged once, whatever the network does" with scenarios, test_tabs {
+  play(() => {
+    Office { ann, car, .. } = open_office()
+    tab = ann.open_tab("/cars/{car}/2027-03")
+    tab.click("Log a trip")
+    tab.type("Start reading", "1000")
+    tab.type("End reading", "1030")
+    tab.set_network(each(:lost_request(1), :lost_reply(1), :repeat(5s)))
+    tab.click("Log the trip")
+    wait(45s)
+    expect ann.send(Server.trips.mine()).size == 1 and not tab.is_visible("Log the trip")
   })
 }

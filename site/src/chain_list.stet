@@ -8,6 +8,7 @@ import ../../src/sheets { SheetPage }
 import ./neighbors { gap_sentence, overlap_sentence }
 import ./parts { StatusMark }
 import ./strip { tone }
+import ./trip_actions { TripActions }
 
 pub view ChainList(sheet: SheetPage) {
   <ol class="chain">
@@ -50,7 +51,7 @@ view TripRow(sheet: SheetPage, line: TripLine) {
       <span class="badge warning">"Dated in another month"</span>
     }
   </div>
-  <div class="actions"><StatusMark line={line}/></div>
+  <div class="actions"><StatusMark line={line}/><TripActions line={line}/></div>
 }
 
 view WriteOffRow(row: Row, line: WriteOffLine) {

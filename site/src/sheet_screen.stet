@@ -9,15 +9,23 @@ import ./chain_list { ChainList }
 import ./layout { Shell }
 import ./parts { Odometer, Plate }
 import ./strip { Legend, Strip }
+import ./trip_forms { LogTripDialog }
 
 view SheetScreen(car_id: Text, month: YearMonth) at "/cars/{car_id}/{month}" in Shell {
   live sheet = await Server.sheets.show(car_id, month)
+  var is_logging = false
 
   <title>"{@sheet.car}, {month_text(month)}"</title>
   <header>
     <div class="row"><h1>{@sheet.car}</h1><Plate text={@sheet.plate}/></div>
     <MonthPicker sheet={@sheet}/>
+    <button class="primary" on.click={@is_logging = true}>
+      <Icon name={icons.plus}/>"Log a trip"
+    </button>
   </header>
+  if @is_logging {
+    <LogTripDialog car_id={car_id} car={@sheet.car} on.close={@is_logging = false}/>
+  }
   <Summary sheet={@sheet}/>
   <div class="sheet">
     if @sheet.rows.is_empty() {

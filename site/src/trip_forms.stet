@@ -1,0 +1,117 @@
+// A driver's forms for their own trips.
+import editing { Draft }
+import router
+import widgets/dialog
+import widgets/toasts
+import ../../share/trip { TripDetails, TripLine, Usage }
+import ../../src/sheets
+import ../../src/trips
+import ./fit { FitNotes }
+import ./layout { Field }
+import ./today { today }
+
+pub view LogTripDialog(car_id: Text, car: Str, on.close) {
+  var date = today()
+  var draft = Draft<TripDetails>.blank().preset((edit trip) => {
+    trip.date.set(@date)
+    trip.usage.set(:business)
+  })
+
+  <dialog.Dialog aria-label="New trip" on.close={on.close()}>
+    <form
+      edits={edit @draft}
+      key={car_id}
+      on.submit={
+        month = (@draft.date.value() else @date).year_month()
+        _ = await Server.trips.log(car_id, form)
+        toasts.show("Your trip is logged.", kind: :success)
+        router.push("/cars/{car_id}/{month}")
+        on.close()
+      }
+    >
+      <hgroup><h2>"New trip"</h2><p>{car}</p></hgroup>
+      <TripFields trip={edit @draft} car_id={car_id}/>
+      <footer>
+        <button type="button" on.click={on.close()}>"Cancel"</button>
+        <button class="primary">"Log the trip"</button>
+      </footer>
+    </form>
+  </dialog.Dialog>
+}
+
+pub view CorrectTripDialog(line: TripLine, on.close) {
+  live id = line.version.id
+  var draft = Draft.of(line.version.details)
+
+  <dialog.Dialog aria-label="Correct your trip" on.close={on.close()}>
+    <form
+      edits={edit @draft}
+      key={@id}
+      on.submit={
+        await Server.trips.correct(@id, form)
+        toasts.show("Your trip is with the clerk.", kind: :success)
+        on.close()
+      }
+    >
+      <hgroup><h2>"Correct your trip"</h2><p>{line.car}</p></hgroup>
+      <TripFields trip={edit @draft} car_id={line.car_id} own_id={@id}/>
+      <footer>
+        <button type="button" on.click={on.close()}>"Cancel"</button>
+        <button class="primary">"Send to the clerk"</button>
+      </footer>
+    </form>
+  </dialog.Dialog>
+}
+
+view TripFields(edit trip: Draft<TripDetails>, car_id: Text, own_id: Text? = none) {
+  live chain = Server.sheets.open_chain(car_id, own_id)
+
+  <div class="pair readings">
+    <Field
+      label="Start reading"
+      inputmode="numeric"
+      autocomplete="off"
+      value={edit @trip.start}
+      required
+      autofocus
+    />
+    <Field
+      label="End reading"
+      inputmode="numeric"
+      autocomplete="off"
+      value={edit @trip.end}
+      required
+    />
+  </div>
+  <div class="fit" role="status">
+    if @chain is some(chain) {
+      if @trip.start.value() is some(start) {
+        <FitNotes chain={chain} start={start} end={@trip.end.value()}/>
+      } else {
+        // Filling this in for them would hand each driver the miles that the last one left out.
+        <p>
+          "The log ends at {chain.last.with_commas()}. "
+          <button type="button" class="link" on.click={@trip.start.set(chain.last)}>
+            "I started there"
+          </button>
+        </p>
+      }
+    }
+  </div>
+  <div class="pair">
+    <Field label="Date" type="date" value={edit @trip.date} required/>
+    <fieldset class="usage">
+      <legend>"Use"</legend>
+      for usage in Usage.all {
+        <label><input type="radio" value={usage} checked={edit @trip.usage}/>{usage.label}</label>
+      }
+    </fieldset>
+  </div>
+  <div>
+    <label>
+      "Note"
+      <input aria-label="Note" value={edit @trip.note} placeholder="Where to, or what for"/>
+      <small>"Optional. Only you and the clerks can read it."</small>
+    </label>
+  </div>
+}
