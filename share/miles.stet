@@ -28,3 +28,5 @@ pub fn Span.overlaps(self, other: Span) -> Bool {
 
   @start < other.end and other.start < @end
 }
+
+pub fn Span.covers(self, other: Span) -> Bool { @start <= other.start and other.end <= @end }

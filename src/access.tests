@@ -19,6 +19,7 @@ test "each route keeps users apart" with scenarios {
     :shared("/_calls/fleet/overview"),
     :shared("/_calls/sheets/*"),
     :shared_input("POST /_calls/trips/log", "car_id"),
+    :shared_input("POST /_calls/trips/claim_gap", "car_id"),
   ])
 }
 
@@ -70,6 +71,7 @@ fn set_up_users(name: Str) -> Customer {
     Server.trips.correct(trip.id, Edit.of(trip.details, drive(1000, 1050, note: "For {name}")))
   )
   _ = logged(leaver, car, drive(1100, 1140))
+  _ = user.send(Server.trips.claim_gap(car, drive(1050, 1060)))
   Customer {
     people: [user],
     staff: [copy admin, copy clerk],  // They may see every user's data.

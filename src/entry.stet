@@ -26,6 +26,17 @@ pub fn Entry.driver_id(self) -> Text? {
 // A returned trip is off the chain until its driver sends it again.
 pub fn Entry.holds_miles(self) -> Bool { @status is not :returned }
 
+pub spec fn Entry.is_on_chain(self, car_id: Str, from: Int, to: Int) -> Bool {
+  @car_id == car_id and @status is not :returned and from <= @span.start < to
+}
+
+// Returns whether this is a claim or a write-off with miles that its earlier version didn't hold.
+pub fn Entry.takes_from_gap(self, earlier: Entry?) -> Bool {
+  if not @holds_miles() or (@kind is :trip(trip) and not trip.is_claim) { return false }
+  was = earlier else return true
+  not (was.holds_miles() and was.car_id == @car_id and was.span.covers(@span))
+}
+
 pub data EntryIndexes {
   chain: store.Index<(Text, Int)>,  // by car and starting reading
   driver: store.Index<Text>,

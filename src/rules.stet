@@ -21,3 +21,11 @@ pub fn only_own_notes(before: State, after: State, user_id: Str) -> Bool {
     key.0 == user_id and (note is none or note?.owner == user_id)
   })
 }
+
+// A claim may keep the miles that it had, even if someone has logged a trip over them since.
+pub fn gaps_are_filled_once(before: State, after: State) -> Bool {
+  after.entries.all_changes(before.entries, (id, old_entry, new_entry) => {
+    entry = new_entry else return true
+    not entry.takes_from_gap(old_entry) or after.rival(id, entry, :all) is none
+  })
+}

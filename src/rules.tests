@@ -61,3 +61,13 @@ test "nobody changes another driver's trip" {
   expect broken_rule(other, db => db.notes.put(("ann", "waiting"), Private("ann", Text("York"))))
     == rule
 }
+
+test "a claim or a write-off takes only miles that nobody has" {
+  rule = "a claim or a write-off takes only miles that nobody has"
+  expect broken_rule("bo", db => db.entries.put("new", trip_by("bo", 10, 20, is_claim: true)))
+    is none
+  expect broken_rule("bo", db => db.entries.put("new", trip_by("bo", 9, 20, is_claim: true)))
+    == rule
+  expect broken_rule("bo", db => db.entries.put("new", trip_by("bo", 10, 21, is_claim: true)))
+    == rule
+}

@@ -34,6 +34,8 @@ pub fn State.car(self, id: Str) -> Car {
   @cars.get(id) else fail calls.not_found("There's no such car.")
 }
 
+pub fn State.open_reading(self, car_id: Str) -> Int { @cars.get(car_id)?.first_reading else 0 }
+
 pub fn State.trip(self, id: Str) -> Entry {
   if @entries.get(id) is some(entry) and entry.kind is :trip(_) { return entry }
   fail calls.not_found("That trip has been deleted.")
@@ -41,6 +43,16 @@ pub fn State.trip(self, id: Str) -> Entry {
 
 // Returns a car's trips and write-offs that start between two readings, in the odometer's order.
 pub fn State.chain(self, car_id: Str, from: Int, to: Int = max_reading) -> List<(Text, Entry)> {
+  claim every (id, entry) in result {
+    @entries.row(id) == entry and entry.is_on_chain(car_id, from, to)
+  }
+
+  claim every id: Text {
+    if @entries.row(id) is some(entry) and entry.is_on_chain(car_id, from, to) {
+      any found in result { found.0 == id }
+    }
+  }
+
   @entries.all_by(it => it.chain).from((car_id, from)).before((car_id, to)).to_list()
 }
 
@@ -52,6 +64,28 @@ pub fn State.entry_before(self, car_id: Str, reading: Int) -> Entry? {
 
 pub fn State.entry_after(self, car_id: Str, reading: Int) -> Entry? {
   @entries.all_by(it => it.chain).under(car_id).from((car_id, reading)).limit(1).values().first()
+}
+
+pub type Among = all | accepted
+
+// Returns another entry on the chain that has some of this one's miles.
+pub fn State.rival(self, id: Str, entry: Entry, among: Among) -> Entry? {
+  // The rules and the mutations both call this, so only this claim would notice if it missed one.
+  claim (result is not none) == any other_id: Text {
+    other_id != id
+      and @entries.row(other_id) is some(other)
+      and other.is_on_chain(entry.car_id, @open_reading(entry.car_id), max_reading)
+      and other.span.overlaps(entry.span)
+      and (among is :all or other.status is :accepted)
+  }
+
+  found = @chain(entry.car_id, @open_reading(entry.car_id)).first_where(((other_id, other)) => {
+    other_id != id
+      and other.span.overlaps(entry.span)
+      and (among is :all or other.status is :accepted)
+  })
+
+  found.map(((_, other)) => other)
 }
 
 pub const database = saved_state.Database<State>.new()
@@ -89,5 +123,11 @@ pub State is saved_state.Stored {
         and rules.only_own_notes(before, after, tx.user_id),
     )
     proved require kept_own_trips
+
+    kept_free_miles = tx.keeps_rule(
+      "a claim or a write-off takes only miles that nobody has",
+      rules.gaps_are_filled_once(before, after),
+    )
+    proved require kept_free_miles
   }
 }

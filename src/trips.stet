@@ -8,6 +8,7 @@ import ../share/words { month_text }
 import ./access
 import ./calendar
 import ./car { Car }
+import ./clashes
 import ./entry { Entry, Trip }
 import ./state { State }
 
@@ -31,6 +32,18 @@ export mutation log(
   add(edit db, edit tx, entry, details.note)
 }
 
+// Logs a trip in all or part of a gap, unless someone has taken any of those miles first.
+export mutation claim_gap(
+  _user: User,
+  edit db: State,
+  edit tx: Tx,
+  car_id: Text,
+  details: TripDetails,
+) -> Text {
+  entry = own_trip(db, tx, car_id, details, is_claim: true)
+  add(edit db, edit tx, entry, details.note)
+}
+
 // This also sends a returned trip to the clerk again, even if nothing in it has changed.
 export mutation correct(
   user: User,
@@ -45,6 +58,7 @@ export mutation correct(
   details = change.over(line.version.details)
   entry = own_trip(db, tx, saved.car_id, details, line.is_claim)
   db.entries.put(id, entry)
+  if entry.takes_from_gap(saved) { clashes.check_is_unclaimed(db, id, entry) }
   save_note(edit db, tx, id, details.note)
   db.return_reasons.remove((tx.user_id, id))
   details
@@ -59,9 +73,10 @@ export mutation delete(user: User, edit db: State, edit tx: Tx, seen: Seen<TripV
   db.return_reasons.remove((tx.user_id, id))
 }
 
-fn add(edit db: State, edit tx: Tx, take entry: Entry, note: Str) -> Text {
+fn add(edit db: State, edit tx: Tx, entry: Entry, note: Str) -> Text {
   id = tx.new_id()
   db.entries.insert(id, entry)
+  if entry.takes_from_gap(none) { clashes.check_is_unclaimed(db, id, entry) }
   save_note(edit db, tx, id, note)
   id
 }

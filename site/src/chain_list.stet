@@ -1,16 +1,22 @@
 // A sheet's rows, down the odometer.
 import avatar { Avatar }
 import icons { Icon }
+import time { Date, YearMonth }
+import ../../share/miles { Span }
 import ../../share/sheet_rows { Row, Sides, WriteOffLine }
 import ../../share/trip { TripLine }
-import ../../share/words { day_text, miles_text }
+import ../../share/words { day_text, miles_text, span_text }
 import ../../src/sheets { SheetPage }
 import ./neighbors { gap_sentence, overlap_sentence }
 import ./parts { StatusMark }
 import ./strip { tone }
 import ./trip_actions { TripActions }
+import ./trip_forms { ClaimDialog }
 
 pub view ChainList(sheet: SheetPage) {
+  // A gap's form outlives its row, so that it can say who got there first.
+  var claiming: (Span, Date)? = none
+
   <ol class="chain">
     for row in sheet.rows {
       <li class={tone(row)} tabindex="-1">
@@ -24,13 +30,26 @@ pub view ChainList(sheet: SheetPage) {
           match row.content {
             :trip(line) => <TripRow sheet={sheet} line={line}/>
             :write_off(line) => <WriteOffRow row={row} line={line}/>
-            :gap(sides) => <GapRow row={row} sides={sides}/>
+            :gap(sides) => <GapRow
+              row={row}
+              sides={sides}
+              on.claim={@claiming = (row.span, likely_date(sides, sheet.month))}
+            />
             :overlap(sides) => <OverlapRow row={row} sides={sides}/>
           }
         </div>
       </li>
     }
   </ol>
+  if @claiming is some((gap, date)) {
+    <ClaimDialog car_id={sheet.car_id} gap={gap} date={date} on.close={@claiming = none}/>
+  }
+}
+
+// A gap was driven between its neighbors, so this takes the date of one that's in the month.
+fn likely_date(sides: Sides, month: YearMonth) -> Date {
+  dates = [sides.before, sides.after].filter_map(side => side?.date)
+  dates.first_where(date => date.year_month() == month) else month.first_day()
 }
 
 view TripRow(sheet: SheetPage, line: TripLine) {
@@ -62,11 +81,20 @@ view WriteOffRow(row: Row, line: WriteOffLine) {
   </div>
 }
 
-view GapRow(row: Row, sides: Sides) {
+view GapRow(row: Row, sides: Sides, on.claim) {
   <span class="mark wide-only"><Icon name={icons.search}/></span>
   <div class="words">
     <p class="title"><strong>"{miles_text(row.span.miles())} unclaimed"</strong></p>
     <p class="detail">{gap_sentence(sides)}</p>
+  </div>
+  <div class="actions">
+    <button
+      class="small"
+      aria-label="Claim the gap from {span_text(row.span)}"
+      on.click={on.claim()}
+    >
+      "Claim"
+    </button>
   </div>
 }
 

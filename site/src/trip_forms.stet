@@ -1,9 +1,12 @@
 // A driver's forms for their own trips.
 import editing { Draft }
 import router
+import time { Date }
 import widgets/dialog
 import widgets/toasts
+import ../../share/miles { Span }
 import ../../share/trip { TripDetails, TripLine, Usage }
+import ../../share/words { span_text }
 import ../../src/sheets
 import ../../src/trips
 import ./fit { FitNotes }
@@ -34,6 +37,35 @@ pub view LogTripDialog(car_id: Text, car: Str, on.close) {
       <footer>
         <button type="button" on.click={on.close()}>"Cancel"</button>
         <button class="primary">"Log the trip"</button>
+      </footer>
+    </form>
+  </dialog.Dialog>
+}
+
+// `date` is a guess at when the gap was driven.
+pub view ClaimDialog(car_id: Text, gap: Span, date: Date, on.close) {
+  var draft = Draft<TripDetails>.blank().preset((edit trip) => {
+    trip.set(TripDetails { date, start: gap.start, end: gap.end, usage: :business, note: "" })
+  })
+
+  <dialog.Dialog aria-label="Claim a gap" on.close={on.close()}>
+    <form
+      edits={edit @draft}
+      key={gap.start}
+      on.submit={
+        _ = await Server.trips.claim_gap(car_id, form)
+        toasts.show("Those miles are now yours.", kind: :success)
+        on.close()
+      }
+    >
+      <hgroup>
+        <h2>"Claim {span_text(gap)}"</h2>
+        <p>"If you drove only part of it, change the readings."</p>
+      </hgroup>
+      <TripFields trip={edit @draft} car_id={car_id}/>
+      <footer>
+        <button type="button" on.click={on.close()}>"Cancel"</button>
+        <button class="primary">"Claim these miles"</button>
       </footer>
     </form>
   </dialog.Dialog>

@@ -1,0 +1,20 @@
+// Refuses an entry whose miles are taken, and says who has them.
+import calls
+import ../share/words { span_text }
+import ./entry { Entry }
+import ./state { State }
+
+pub fn check_is_unclaimed(db: State, id: Str, entry: Entry) {
+  rival = db.rival(id, entry, :all) else return
+  fail calls.invalid("Some of those miles already belong to {describe(db, rival)}.")
+}
+
+fn describe(db: State, entry: Entry) -> Text {
+  what: Text = if entry.driver_id() is some(id) {
+    "{db.name_of(id)}'s trip"
+  } else {
+    "the write-off"
+  }
+
+  "{what} from {span_text(entry.span)}"
+}

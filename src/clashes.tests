@@ -1,0 +1,91 @@
+// Claiming gaps.
+import calls { Edit }
+import tasks
+import test_tabs { css }
+import server/scenarios { becomes_true }
+import ./account { joined }
+import ./main { play }
+import ./office { Office, drive, feb, logged, open_office }
+import ./sheets { outline }
+import ./trips
+
+test "of three drivers who claim a gap at once, just one gets it" with scenarios {
+  play(() => {
+    Office { ann, bo, car, .. } = open_office()
+    _ = logged(ann, car, drive(1050, 1060))
+    drivers = [copy ann, bo, joined("Cy")]
+    replies = simulate(only: [], () => {
+      tasks.map_index(3, i => drivers[i].post_call(Server.trips.claim_gap(car, drive(1000, 1050))))
+    })
+
+    expect replies.count(reply => reply.status() == 200) == 1
+    expect replies.count(reply => reply.contains("already belong to")) == 2
+    expect outline(ann, car).size == 2
+  })
+}
+
+test "two drivers split a gap, but neither can stretch into the other's part" with scenarios {
+  play(() => {
+    Office { ann, bo, car, .. } = open_office()
+    _ = logged(ann, car, drive(1050, 1060))
+    id = ann.send(Server.trips.claim_gap(car, drive(1010, 1020)))
+    expect bo.send(Server.trips.claim_gap(car, drive(1019, 1050))) fails e
+      and e.message == "Some of those miles already belong to Ann's trip from 1,010 to 1,020."
+    _ = bo.send(Server.trips.claim_gap(car, drive(1020, 1050)))
+    expect ann.send(Server.trips.correct(id, Edit.of(drive(1010, 1020), drive(1010, 1021)))) fails e
+      and e.message.contains("Bo's trip")
+    expect outline(ann, car)
+      == ["1000-1010 gap -/Ann", "1010-1020 Ann", "1020-1050 Bo", "1050-1060 Ann"]
+  })
+}
+
+test "a claim that someone has logged a trip over can still be shortened" with scenarios {
+  play(() => {
+    Office { ann, bo, car, .. } = open_office()
+    id = ann.send(Server.trips.claim_gap(car, drive(1000, 1030)))
+    _ = logged(bo, car, drive(1020, 1050))
+    _ = ann.send(Server.trips.correct(id, Edit.of(drive(1000, 1030), drive(1000, 1025))))
+    expect outline(ann, car)[1] == "1020-1025 overlap Ann/Bo"
+  })
+}
+
+test "a claim is saved once, even if the server crashes or its disk fails" with scenarios {
+  play(() => {
+    Office { ann, car, .. } = open_office()
+    (same_call, claiming) =
+      (ann.with_header("idempotency-key", "k1"), Server.trips.claim_gap(car, drive(1000, 1030)))
+    _ = simulate(() => same_call.post_call(claiming))
+    _ = same_call.send(claiming)
+    expect outline(ann, car) == ["1000-1030 Ann"]
+  })
+}
+
+test "a driver who is beaten to a gap is told by whom, and claims the rest"
+    with scenarios, test_tabs {
+  play(() => {
+    Office { ann, bo, car, .. } = open_office()
+    _ = logged(ann, car, drive(1050, 1060, on: feb(7)))
+    (slow, quick) = (ann.open_tab("/cars/{car}/2027-02"), bo.open_tab("/cars/{car}/2027-02"))
+    slow.click("Claim the gap from 1,000 to 1,050")
+    quick.click("Claim the gap from 1,000 to 1,050")
+    expect quick.value("Date") == "2027-02-07"
+    quick.type("End reading", "1020")
+
+    slow.set_network(:late_request(2s))
+    slow.click("Claim these miles")
+    quick.click("Claim these miles")
+    expect becomes_true(
+      10s,
+      () => slow.is_visible("Some of those miles already belong to Bo's trip from 1,000 to 1,020."),
+    )
+
+    slow.set_network(:ok)
+    slow.type("Start reading", "1020")
+    slow.click("Claim these miles")
+    expect becomes_true(
+      15s,
+      () => quick.texts(css(".chain .title"))
+        == ["Bo · 20 miles, business", "Ann · 30 miles, business", "Ann · 10 miles, business"],
+    )
+  })
+}
