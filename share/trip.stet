@@ -37,4 +37,6 @@ pub data TripLine {
   is_claim: Bool,
   is_mine: Bool,
   may_change: Bool,
+  may_accept: Bool,
+  may_return: Bool,
 }

@@ -66,5 +66,7 @@ pub fn Viewer.trip_line(self, db: State, id: Str) -> TripLine {
     is_claim: trip.is_claim,
     is_mine: @drove(entry),
     may_change: change_refusal(@id, entry) is none,
+    may_accept: @is_clerk and entry.status is :waiting,
+    may_return: @is_clerk and entry.holds_miles(),
   }
 }

@@ -9,6 +9,13 @@ pub fn check_is_unclaimed(db: State, id: Str, entry: Entry) {
   fail calls.invalid("Some of those miles already belong to {describe(db, rival)}.")
 }
 
+pub fn check_is_not_accepted_twice(db: State, id: Str, entry: Entry) {
+  rival = db.rival(id, entry, :accepted) else return
+  fail calls.invalid(
+    "A mile can't be counted twice, and {describe(db, rival)} already counts some of these."
+  )
+}
+
 fn describe(db: State, entry: Entry) -> Text {
   what: Text = if entry.driver_id() is some(id) {
     "{db.name_of(id)}'s trip"

@@ -23,6 +23,11 @@ pub fn Entry.driver_id(self) -> Text? {
   if @kind is :trip(trip) { trip.driver_id } else { none }
 }
 
+// Returns whether the two differ in nothing but a clerk's decision.
+pub fn Entry.has_same_facts(self, other: Entry) -> Bool {
+  (@car_id, @date, @span, @kind) == (other.car_id, other.date, other.span, other.kind)
+}
+
 // A returned trip is off the chain until its driver sends it again.
 pub fn Entry.holds_miles(self) -> Bool { @status is not :returned }
 
@@ -39,12 +44,18 @@ pub fn Entry.takes_from_gap(self, earlier: Entry?) -> Bool {
 
 pub data EntryIndexes {
   chain: store.Index<(Text, Int)>,  // by car and starting reading
+  returned: store.Index<Text>,      // by car
   driver: store.Index<Text>,
 }
 
 pub EntryIndexes is store.Indexes<Text, Entry> {
   fn add_keys(edit self, _id: Text, entry: Entry) {
-    if entry.holds_miles() { @chain.add((entry.car_id, entry.span.start)) }
+    if entry.holds_miles() {
+      @chain.add((entry.car_id, entry.span.start))
+    } else {
+      @returned.add(entry.car_id)
+    }
+
     if entry.kind is :trip(trip) { @driver.add(trip.driver_id) }
   }
 }

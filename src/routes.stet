@@ -7,6 +7,7 @@ import ./cars
 import ./fleet
 import ./people
 import ./reset
+import ./review
 import ./sheets
 import ./state { database }
 import ./trips
@@ -25,6 +26,7 @@ pub fn add(edit router: backend.Router) {
   fleet.add_routes(edit router)
   people.add_routes(edit router)
   reset.add_routes(edit router)
+  review.add_routes(edit router)
   sheets.add_routes(edit router)
   trips.add_routes(edit router)
   backend.add_sign_out(edit router, database)

@@ -4,12 +4,7 @@ import ./state { State }
 // Anyone else can only give a trip a new status.
 pub fn only_own_trips(before: State, after: State, user_id: Str) -> Bool {
   after.entries.all_changes(before.entries, (_, old_entry, new_entry) => {
-    if old_entry is some(was)
-        and new_entry is some(now)
-        and (was.car_id, was.date, was.span, was.kind)
-          == (now.car_id, now.date, now.span, now.kind) {
-      return true
-    }
+    if old_entry is some(was) and new_entry is some(now) and was.has_same_facts(now) { return true }
 
     not (old_entry?.kind is some(:trip(old_trip)) and old_trip.driver_id != user_id)
       and not (new_entry?.kind is some(:trip(new_trip)) and new_trip.driver_id != user_id)
@@ -27,5 +22,32 @@ pub fn gaps_are_filled_once(before: State, after: State) -> Bool {
   after.entries.all_changes(before.entries, (id, old_entry, new_entry) => {
     entry = new_entry else return true
     not entry.takes_from_gap(old_entry) or after.rival(id, entry, :all) is none
+  })
+}
+
+// What's left for someone who isn't a clerk. A write-off counts as accepted.
+pub fn decides_nothing(before: State, after: State) -> Bool {
+  after.entries.all_changes(before.entries, (_, old_entry, new_entry) => {
+    old_entry?.status != :accepted and (new_entry is none or new_entry?.status == :waiting)
+  }) and after.return_reasons.all_changes(before.return_reasons, (_, _, reason) => reason is none)
+}
+
+pub fn accepted_trips_stay(before: State, after: State) -> Bool {
+  after.entries.all_changes(before.entries, (_, old_entry, new_entry) => {
+    was = old_entry else return true
+    was.status is not :accepted
+      or was.kind is :write_off(_)
+      or (new_entry is some(now) and was.has_same_facts(now))
+  })
+    and after.notes.all_changes(
+      before.notes,
+      (key, _, _) => before.entries.get(key.1)?.status != :accepted,
+    )
+}
+
+pub fn miles_are_accepted_once(before: State, after: State) -> Bool {
+  after.entries.all_changes(before.entries, (id, _, new_entry) => {
+    entry = new_entry else return true
+    entry.status is not :accepted or after.rival(id, entry, :accepted) is none
   })
 }

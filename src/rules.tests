@@ -25,13 +25,14 @@ fn trip_by(
   Entry { car_id: "golf", date: feb(10), span: span(start, end), kind: :trip(trip), status }
 }
 
-// Returns the rule that an edit breaks, if any. It starts from two trips of Ann's, with a gap
-// between them. The user "clerk" is one, and the others are drivers.
+// Returns the rule that an edit breaks, if any. The user "clerk" is one, and the others are
+// drivers.
 fn broken_rule(user_id: Str, make_edit: fn(edit State)) -> Text? {
   var before = State {}
   before.cars.insert("golf", golf())
   before.entries.insert("accepted", trip_by("ann", 0, 10, :accepted))
   before.entries.insert("waiting", trip_by("ann", 20, 30))
+  before.entries.insert("clerk's", trip_by("clerk", 50, 60, :accepted))
   before.notes.insert(("ann", "waiting"), Private("ann", Text("Leeds")))
 
   role: Role = if user_id == "clerk" { :clerk } else { :driver }
@@ -70,4 +71,31 @@ test "a claim or a write-off takes only miles that nobody has" {
     == rule
   expect broken_rule("bo", db => db.entries.put("new", trip_by("bo", 10, 21, is_claim: true)))
     == rule
+}
+
+test "only a clerk accepts, returns or writes off" {
+  rule = "only a clerk accepts, returns or writes off"
+  decided = trip_by("ann", 20, 30, each(:accepted, :returned))
+  expect broken_rule("clerk", db => db.entries.put("waiting", decided)) is none
+  expect broken_rule(each("ann", "bo"), db => db.entries.put("waiting", decided)) == rule
+  expect broken_rule("ann", db => db.entries.put("accepted", trip_by("ann", 0, 10))) == rule
+}
+
+test "an accepted trip doesn't change" {
+  // Only a clerk's own trip could get past the other rules.
+  rule = "an accepted trip doesn't change"
+  expect broken_rule("clerk", db => db.entries.put("clerk's", trip_by("clerk", 50, 61, :accepted)))
+    == rule
+  expect broken_rule("clerk", db => db.entries.remove("clerk's")) == rule
+  expect broken_rule(
+    "clerk",
+    db => db.notes.put(("clerk", "clerk's"), Private("clerk", Text("York"))),
+  ) == rule
+}
+
+test "no mile is accepted twice" {
+  expect broken_rule("clerk", db => db.entries.put("new", trip_by("clerk", 10, 25, :accepted)))
+    is none
+  expect broken_rule("clerk", db => db.entries.put("new", trip_by("clerk", 9, 20, :accepted)))
+    == "no mile is accepted twice"
 }

@@ -3,6 +3,7 @@ import time { YearMonth }
 import server/backend { Now, User }
 import ../share/miles { Reading, Span }
 import ../share/sheet_rows { Content, Neighbor, Row, Sides, WriteOffLine }
+import ../share/trip { TripLine }
 import ./access { Viewer }
 import ./calendar
 import ./entry { Entry }
@@ -18,6 +19,7 @@ pub data SheetPage {
   first: Int,
   last: Int,
   rows: List<Row>,
+  returned: List<TripLine>,
 }
 
 export query show(user: User, now: Now, db: State, car_id: Text, month: YearMonth) -> SheetPage {
@@ -32,7 +34,15 @@ export query show(user: User, now: Now, db: State, car_id: Text, month: YearMont
     first: shown.first,
     last: shown.last,
     rows: rows_of(db, viewer, car_id, shown),
+    returned: returned_in(db, viewer, car_id, month),
   }
+}
+
+fn returned_in(db: State, viewer: Viewer, car_id: Str, month: YearMonth) -> List<TripLine> {
+  returned = db.entries.all_with_key(it => it.returned, car_id).to_list()
+  returned
+    .filter(((_, entry)) => entry.date.year_month() == month)
+    .map(((id, _)) => viewer.trip_line(db, id))
 }
 
 pub data Link { span: Span, owner: Neighbor }

@@ -129,5 +129,19 @@ pub State is saved_state.Stored {
       rules.gaps_are_filled_once(before, after),
     )
     proved require kept_free_miles
+
+    kept_decisions = tx.keeps_rule(
+      "only a clerk accepts, returns or writes off",
+      is_clerk or rules.decides_nothing(before, after),
+    )
+    proved require kept_decisions
+
+    kept_accepted =
+      tx.keeps_rule("an accepted trip doesn't change", rules.accepted_trips_stay(before, after))
+    proved require kept_accepted
+
+    kept_once =
+      tx.keeps_rule("no mile is accepted twice", rules.miles_are_accepted_once(before, after))
+    proved require kept_once
   }
 }

@@ -9,6 +9,7 @@ import ./chain_list { ChainList }
 import ./layout { Shell }
 import ./parts { Odometer, Plate }
 import ./strip { Legend, Strip }
+import ./trip_actions { ReturnedTrip }
 import ./trip_forms { LogTripDialog }
 
 view SheetScreen(car_id: Text, month: YearMonth) at "/cars/{car_id}/{month}" in Shell {
@@ -28,13 +29,26 @@ view SheetScreen(car_id: Text, month: YearMonth) at "/cars/{car_id}/{month}" in 
   }
   <Summary sheet={@sheet}/>
   <div class="sheet">
-    if @sheet.rows.is_empty() {
+    <Log sheet={@sheet}/>
+  </div>
+}
+
+view Log(sheet: SheetPage) {
+  <div class="stack">
+    if not sheet.returned.is_empty() {
+      <div class="card slim">
+        <ul class="list">
+          for line in sheet.returned key line.version.id { <ReturnedTrip line={line}/> }
+        </ul>
+      </div>
+    }
+    if sheet.rows.is_empty() {
       <div class="empty">
         <Icon name={icons.route}/>
-        <p>"No miles have been logged for {month_text(month)}."</p>
+        <p>"No miles have been logged for {month_text(sheet.month)}."</p>
       </div>
     } else {
-      <ChainList sheet={@sheet}/>
+      <ChainList sheet={sheet}/>
     }
   </div>
 }

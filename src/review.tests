@@ -1,0 +1,96 @@
+import calls { Edit }
+import tasks
+import test_tabs { css }
+import server/scenarios { TestClient, becomes_true }
+import ./main { play }
+import ./office { Office, current, drive, logged, open_office }
+import ./people { invited }
+import ./sheets { outline }
+import ./trips
+
+test "an accepted trip can't be changed until the clerk returns it" with scenarios {
+  play(() => {
+    Office { clerk, ann, car, .. } = open_office()
+    trip = logged(ann, car, drive(1000, 1040))
+    correcting = Server.trips.correct(trip.id, Edit.of(trip.details, drive(1000, 1090)))
+    clerk.send(Server.review.accept(Seen.of(trip)))
+    expect ann.send(correcting) fails e and e.message.contains("has been accepted")
+    expect ann.send(Server.trips.delete(Seen.of(current(ann, trip.id)))) fails e
+      and e.kind is :forbidden
+
+    clerk.send(Server.review.return_trip(Seen.of(current(ann, trip.id)), "Too short"))
+    expect clerk.send(Server.review.accept(Seen.of(current(ann, trip.id)))) fails e
+      and e.kind is :invalid
+    _ = ann.send(correcting)
+    line = ann.send(Server.trips.mine())[0]
+    expect line.version.status is :waiting and line.return_reason is none and line.clerk is none
+  })
+}
+
+test "a trip isn't accepted or returned if it has changed since the clerk saw it" with scenarios {
+  play(() => {
+    Office { clerk, ann, car, .. } = open_office()
+    seen = logged(ann, car, drive(1000, 1040, :private))
+    _ = ann.send(Server.trips.correct(seen.id, Edit.of(seen.details, drive(1000, 1040, :business))))
+    expect clerk.send(Server.review.accept(Seen.of(seen))) fails e and e.code == "changed_elsewhere"
+    expect clerk.send(Server.review.return_trip(Seen.of(seen), "No")) fails e
+      and e.code == "changed_elsewhere"
+  })
+}
+
+test "two clerks can't accept overlapping trips, even at the same moment" with scenarios {
+  play(() => {
+    Office { clerk, ann, bo, car } = open_office()
+    clerks = [clerk, invited("Di", :clerk).0]
+    both = [logged(ann, car, drive(1000, 1040)), logged(bo, car, drive(1039, 1060))]
+    replies = simulate(only: [], () => {
+      tasks.map_index(2, i => clerks[i].post_call(Server.review.accept(Seen.of(both[i]))))
+    })
+
+    expect replies.count(reply => reply.status() == 200) == 1
+    expect replies.count(reply => reply.contains("A mile can't be counted twice")) == 1
+  })
+}
+
+test "a returned claim frees its miles, and can't take them back from someone else" with scenarios {
+  play(() => {
+    Office { clerk, ann, bo, car } = open_office()
+    _ = logged(bo, car, drive(1040, 1060))
+    id = ann.send(Server.trips.claim_gap(car, drive(1000, 1040)))
+    clerk.send(Server.review.return_trip(Seen.of(current(ann, id)), "You were away"))
+    expect outline(bo, car) == ["1000-1040 gap -/Bo", "1040-1060 Bo"]
+
+    _ = bo.send(Server.trips.claim_gap(car, drive(1000, 1040)))
+    expect ann.send(Server.trips.correct(id, Edit.of(drive(1000, 1040), drive(1000, 1040)))) fails e
+      and e.message.contains("already belong to Bo's trip")
+  })
+}
+
+// ## Through the page
+
+test "the clerk returns a trip, its driver sends it again, and it's accepted"
+    with scenarios, test_tabs {
+  play(() => {
+    Office { clerk, ann, bo, car } = open_office()
+    _ = logged(ann, car, drive(1000, 1040, note: "Leeds"))
+    address = "/cars/{car}/2027-02"
+    desk = clerk.open_tab(address)
+    expect desk.texts(css(".chain .detail")) == ["Feb 10 · Leeds"]
+    desk.click("More for 1,000 to 1,040")
+    desk.click("Return")
+    desk.type("Reason", "Was this business?")
+    desk.click("Return to Ann")
+
+    (driver, colleague) = (ann.open_tab(address), bo.open_tab(address))
+    expect driver.is_visible("Admin: “Was this business?”")
+    expect colleague.count(css(".returned")) == 1 and not colleague.screen().contains("Was this")
+    driver.click("Correct 1,000 to 1,040")
+    driver.click("Send to the clerk")
+    expect not driver.is_visible("Accept 1,000 to 1,040")
+
+    desk.reload()
+    desk.click("Accept 1,000 to 1,040")
+    expect becomes_true(15s, () => driver.texts(css(".chain .status")) == ["Accepted"])
+    expect not driver.is_visible("More for 1,000 to 1,040")
+  })
+}
