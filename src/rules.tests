@@ -25,6 +25,10 @@ fn trip_by(
   Entry { car_id: "golf", date: feb(10), span: span(start, end), kind: :trip(trip), status }
 }
 
+fn write_off(start: Int, end: Int) -> Entry {
+  Entry { ..trip_by("clerk", start, end, :accepted), kind: :write_off("Garage") }
+}
+
 // Returns the rule that an edit breaks, if any. The user "clerk" is one, and the others are
 // drivers.
 fn broken_rule(user_id: Str, make_edit: fn(edit State)) -> Text? {
@@ -65,6 +69,8 @@ test "nobody changes another driver's trip" {
 
 test "a claim or a write-off takes only miles that nobody has" {
   rule = "a claim or a write-off takes only miles that nobody has"
+  expect broken_rule("clerk", db => db.entries.put("new", write_off(10, 20))) is none
+  expect broken_rule("clerk", db => db.entries.put("new", write_off(10, 21))) == rule
   expect broken_rule("bo", db => db.entries.put("new", trip_by("bo", 10, 20, is_claim: true)))
     is none
   expect broken_rule("bo", db => db.entries.put("new", trip_by("bo", 9, 20, is_claim: true)))
@@ -79,6 +85,7 @@ test "only a clerk accepts, returns or writes off" {
   expect broken_rule("clerk", db => db.entries.put("waiting", decided)) is none
   expect broken_rule(each("ann", "bo"), db => db.entries.put("waiting", decided)) == rule
   expect broken_rule("ann", db => db.entries.put("accepted", trip_by("ann", 0, 10))) == rule
+  expect broken_rule("ann", db => db.entries.put("new", write_off(10, 20))) == rule
 }
 
 test "an accepted trip doesn't change" {

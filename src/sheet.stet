@@ -26,7 +26,7 @@ pub fn open_sheets(db: State, car_id: Str, now: Moment) -> List<Sheet> {
   var first = car.first_reading, sheets = List<Sheet>()
   var rest = db.chain(car_id, first)
   for month in car.first_month.through(calendar.latest_month(now)) {
-    sheet = next_sheet(rest, month, first)
+    sheet = next_sheet(rest, month, first, db.end_readings.get((car_id, month.last_day())))
     rest.remove_range(0, sheet.entries.size)
     first = sheet.last
     sheets.push(sheet)
@@ -35,10 +35,15 @@ pub fn open_sheets(db: State, car_id: Str, now: Moment) -> List<Sheet> {
   sheets
 }
 
-// A month reaches as far as the entries that are dated in it. It also takes in any other that
-// starts before then, so that no entry is split between two months and no overlap is hidden.
-fn next_sheet(rest: [(Text, Entry)], month: YearMonth, first: Reading) -> Sheet {
-  var sheet = Sheet { month, first, last: first, entries: [] }
+// A month reaches as far as its end reading and the entries that are dated in it. It also takes in
+// any other that starts before then, so that none is split in two and no overlap is hidden.
+fn next_sheet(
+  rest: [(Text, Entry)],
+  month: YearMonth,
+  first: Reading,
+  end_reading: Reading?,
+) -> Sheet {
+  var sheet = Sheet { month, first, last: max(first, end_reading else first), entries: [] }
   for (_, entry) in rest {
     if entry.date.year_month() <= month { sheet.last = max(sheet.last, entry.span.end) }
   }

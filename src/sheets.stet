@@ -20,6 +20,8 @@ pub data SheetPage {
   last: Int,
   rows: List<Row>,
   returned: List<TripLine>,
+  end_reading: Reading?,
+  may_settle: Bool,
 }
 
 export query show(user: User, now: Now, db: State, car_id: Text, month: YearMonth) -> SheetPage {
@@ -35,6 +37,8 @@ export query show(user: User, now: Now, db: State, car_id: Text, month: YearMont
     last: shown.last,
     rows: rows_of(db, viewer, car_id, shown),
     returned: returned_in(db, viewer, car_id, month),
+    end_reading: db.end_readings.get((car_id, month.last_day())),
+    may_settle: viewer.is_clerk,
   }
 }
 

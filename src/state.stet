@@ -1,11 +1,12 @@
 // What the server saves, and the rules that it follows. Rows are held in memory, and each change is
 // synced to a log on disk before the reply is sent.
 import calls
+import time { Date }
 import server/members
 import server/private_rows { Private }
 import server/saved_state
 import server/store
-import ../share/miles { max_reading }
+import ../share/miles { Reading, max_reading }
 import ./car { Car }
 import ./entry { Entry, EntryIndexes }
 import ./roles { Role }
@@ -20,6 +21,9 @@ pub type State {
   pub names: store.Table<Text, UserName> = store.Table(),
   pub cars: store.Table<Text, Car> = store.Table(),
   pub entries: store.Table<Text, Entry, store.InMemory, EntryIndexes> = store.Table(),
+
+  // What a clerk read from the odometer at a month's end, by car and that month's last day.
+  pub end_readings: store.Table<(Text, Date), Reading> = store.Table(),
 
   // These two belong to a trip's driver, and their key is the driver's id and the trip's.
   pub notes: store.Table<(Text, Text), Private<Text>> = store.Table(),

@@ -6,7 +6,9 @@ import ../../share/miles { Span }
 import ../../share/sheet_rows { Row, Sides, WriteOffLine }
 import ../../share/trip { TripLine }
 import ../../share/words { day_text, miles_text, span_text }
+import ../../src/months
 import ../../src/sheets { SheetPage }
+import ./month_forms { WriteOffDialog }
 import ./neighbors { gap_sentence, overlap_sentence }
 import ./parts { StatusMark }
 import ./strip { tone }
@@ -16,6 +18,7 @@ import ./trip_forms { ClaimDialog }
 pub view ChainList(sheet: SheetPage) {
   // A gap's form outlives its row, so that it can say who got there first.
   var claiming: (Span, Date)? = none
+  var writing_off: Span? = none
 
   <ol class="chain">
     for row in sheet.rows {
@@ -29,11 +32,13 @@ pub view ChainList(sheet: SheetPage) {
         <div class="body">
           match row.content {
             :trip(line) => <TripRow sheet={sheet} line={line}/>
-            :write_off(line) => <WriteOffRow row={row} line={line}/>
+            :write_off(line) => <WriteOffRow row={row} line={line} may_undo={sheet.may_settle}/>
             :gap(sides) => <GapRow
               row={row}
               sides={sides}
               on.claim={@claiming = (row.span, likely_date(sides, sheet.month))}
+              may_write_off={sheet.may_settle}
+              on.write_off={@writing_off = row.span}
             />
             :overlap(sides) => <OverlapRow row={row} sides={sides}/>
           }
@@ -43,6 +48,9 @@ pub view ChainList(sheet: SheetPage) {
   </ol>
   if @claiming is some((gap, date)) {
     <ClaimDialog car_id={sheet.car_id} gap={gap} date={date} on.close={@claiming = none}/>
+  }
+  if @writing_off is some(gap) {
+    <WriteOffDialog sheet={sheet} gap={gap} on.close={@writing_off = none}/>
   }
 }
 
@@ -73,15 +81,24 @@ view TripRow(sheet: SheetPage, line: TripLine) {
   <div class="actions"><StatusMark line={line}/><TripActions line={line}/></div>
 }
 
-view WriteOffRow(row: Row, line: WriteOffLine) {
+view WriteOffRow(row: Row, line: WriteOffLine, may_undo: Bool) {
   <span class="mark wide-only"><Icon name={icons.eraser}/></span>
   <div class="words">
     <p class="title"><strong>"{miles_text(row.span.miles())} written off"</strong></p>
     <p class="detail">"By {line.clerk} · {line.reason}"</p>
   </div>
+  if may_undo {
+    <button
+      class="ghost small"
+      aria-label="Undo the write-off from {span_text(row.span)}"
+      on.click={await Server.months.undo_write_off(row.id)}
+    >
+      "Undo"
+    </button>
+  }
 }
 
-view GapRow(row: Row, sides: Sides, on.claim) {
+view GapRow(row: Row, sides: Sides, may_write_off: Bool, on.claim, on.write_off) {
   <span class="mark wide-only"><Icon name={icons.search}/></span>
   <div class="words">
     <p class="title"><strong>"{miles_text(row.span.miles())} unclaimed"</strong></p>
@@ -95,6 +112,15 @@ view GapRow(row: Row, sides: Sides, on.claim) {
     >
       "Claim"
     </button>
+    if may_write_off {
+      <button
+        class="small"
+        aria-label="Write off the gap from {span_text(row.span)}"
+        on.click={on.write_off()}
+      >
+        "Write off"
+      </button>
+    }
   </div>
 }
 

@@ -7,6 +7,7 @@ import ../../share/words { miles_text, month_text }
 import ../../src/sheets { SheetPage }
 import ./chain_list { ChainList }
 import ./layout { Shell }
+import ./month_panel { MonthPanel }
 import ./parts { Odometer, Plate }
 import ./strip { Legend, Strip }
 import ./trip_actions { ReturnedTrip }
@@ -30,6 +31,7 @@ view SheetScreen(car_id: Text, month: YearMonth) at "/cars/{car_id}/{month}" in 
   <Summary sheet={@sheet}/>
   <div class="sheet">
     <Log sheet={@sheet}/>
+    <aside class="stack"><MonthPanel sheet={@sheet}/></aside>
   </div>
 }
 
