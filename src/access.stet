@@ -40,6 +40,7 @@ fn change_refusal(user_id: Str, entry: Entry) -> Str? {
 pub fn trip_to_change(db: State, tx: Tx, id: Str) -> Entry {
   entry = db.trip(id)
   if change_refusal(tx.user_id, entry) is some(reason) { fail calls.forbidden(reason) }
+  db.check_is_open(entry)
   entry
 }
 
@@ -67,6 +68,6 @@ pub fn Viewer.trip_line(self, db: State, id: Str) -> TripLine {
     is_mine: @drove(entry),
     may_change: change_refusal(@id, entry) is none,
     may_accept: @is_clerk and entry.status is :waiting,
-    may_return: @is_clerk and entry.holds_miles(),
+    may_return: @is_clerk and entry.holds_miles() and not db.is_closed(entry),
   }
 }

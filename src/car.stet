@@ -8,5 +8,21 @@ pub type CarName = Text
 pub type Plate = Text
   where not it.is_blank() and it.char_count() <= 12, "Enter a plate of up to 12 characters."
 
-// The car's log begins in `first_month`, at `first_reading`.
-pub data Car { name: CarName, plate: Plate, first_month: YearMonth, first_reading: Reading }
+// A month that has been closed, between two readings.
+pub data Closing { month: YearMonth, first: Reading, last: Reading, clerk_id: Text, at: Moment }
+
+// The car's log begins in `first_month`, at `first_reading`. Its months close in order.
+pub data Car {
+  name: CarName,
+  plate: Plate,
+  first_month: YearMonth,
+  first_reading: Reading,
+  closings: List<Closing> = [],
+}
+
+// Where the miles that can still change begin.
+pub fn Car.open_reading(self) -> Reading { @closings.last()?.last else @first_reading }
+
+pub fn Car.closing(self, month: YearMonth) -> Closing? {
+  @closings.first_where(closing => closing.month == month)
+}

@@ -14,12 +14,6 @@ spec fn is_in_order(spans: [Span]) -> Bool {
   }
 }
 
-spec fn are_within(spans: [Span], first: Int, last: Int) -> Bool {
-  every span in spans { first <= span.start and span.end <= last }
-}
-
-pub spec fn owner_count(spans: [Span], mile: Int) -> Int { spans.count(span => span.has(mile)) }
-
 // Every mile that two of the first `count` spans have is in one of the overlaps.
 spec fn has_every_dispute(found: [Overlap], spans: [Span], count: Int) -> Bool {
   every j in 0..min(count, spans.size) {
@@ -100,22 +94,28 @@ pub fn overlaps(spans: [Span]) -> List<Overlap> {
 
 // Returns whether the spans run end to end, from `first` to `last`.
 pub fn is_unbroken(spans: [Span], first: Reading, last: Reading) -> Bool {
-  claim if result {
-    every mile in first..last { owner_count(spans, mile) == 1 }
-  }
-
-  claim if result { first <= last and are_within(spans, first, last) }
+  claim if result { are_a_tiling(spans, spans.size, first, last) }
 
   var reach = first
   for i, span in spans {
-    invariant first <= reach and are_within(spans[..i], first, reach)
-    invariant every mile: Int {
-      owner_count(spans[..i], mile) == if first <= mile < reach { 1 } else { 0 }
-    }
+    invariant are_a_tiling(spans, i, first, reach)
 
     if span.start != reach { return false }
     reach = span.end
   }
 
   reach == last
+}
+
+// The first `count` spans have every mile between two readings, no other, and none twice.
+pub spec fn are_a_tiling(spans: [Span], count: Int, first: Int, last: Int) -> Bool {
+  first <= last
+    and count <= spans.size
+    and (every mile in first..last {
+      any i in 0..count { spans[i].has(mile) }
+    })
+    and (every i in 0..count { first <= spans[i].start and spans[i].end <= last })
+    and (every j in 0..count {
+      every i in 0..j { spans[i].end <= spans[j].start }
+    })
 }

@@ -21,7 +21,7 @@ export mutation set_end_reading(
   month: YearMonth,
   change: Edit<EndReading>,
 ) -> EndReading {
-  open = sheet.of_month(db, car_id, month, tx.now)
+  open = sheet.of_open_month(db, car_id, month, tx.now)
   key = (car_id, month.last_day())
   entered = change.over(EndReading { reading: db.end_readings.get(key) })
   if entered.reading is some(reading) {
@@ -49,7 +49,7 @@ export mutation write_off(
   details: WriteOffDetails,
 ) -> Text {
   WriteOffDetails { start, end, reason } = details
-  open = sheet.of_month(db, car_id, month, tx.now)
+  open = sheet.of_open_month(db, car_id, month, tx.now)
   if end <= start {
     fail calls.invalid("The end reading has to be higher than the start.", field: "end")
   }
@@ -68,6 +68,7 @@ export mutation write_off(
     clerk_id: tx.user_id,
   }
 
+  db.check_is_open(entry)
   db.entries.insert(id, entry)
   clashes.check_is_unclaimed(db, id, entry)
   id
@@ -78,5 +79,6 @@ export mutation write_off(
 export mutation undo_write_off(_clerk: Staff, edit db: State, id: Text) {
   entry = db.entries.get(id) else return
   if entry.kind is :trip(_) { fail calls.forbidden("Only its driver can delete a trip.") }
+  db.check_is_open(entry)
   db.entries.remove(id)
 }

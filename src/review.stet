@@ -24,6 +24,7 @@ export mutation return_trip(
   id = seen.value.id
   seen.check_unchanged(access.clerk(staff).trip_line(db, id).version)
   entry = db.trip(id)
+  db.check_is_open(entry)
   if entry.status is :returned {
     fail calls.invalid("That trip is already back with its driver.")
   }
@@ -35,6 +36,7 @@ export mutation return_trip(
 
 fn accept_trip(edit db: State, tx: Tx, id: Str) {
   entry = db.trip(id)
+  db.check_is_open(entry)
   if entry.status is not :waiting {
     fail calls.invalid("That trip isn't waiting for a decision.")
   }

@@ -4,6 +4,7 @@ import server/http
 import ./account
 import ./account_mail
 import ./cars
+import ./closing
 import ./fleet
 import ./months
 import ./people
@@ -24,6 +25,7 @@ pub fn config() -> http.Config {
 pub fn add(edit router: backend.Router) {
   account.add_routes(edit router)
   cars.add_routes(edit router)
+  closing.add_routes(edit router)
   fleet.add_routes(edit router)
   months.add_routes(edit router)
   people.add_routes(edit router)

@@ -1,4 +1,5 @@
 // The rules that every change has to pass, whichever mutation made it. `State.rules` names them.
+import ./entry { Entry }
 import ./state { State }
 
 // Anyone else can only give a trip a new status.
@@ -50,4 +51,37 @@ pub fn miles_are_accepted_once(before: State, after: State) -> Bool {
     entry = new_entry else return true
     entry.status is not :accepted or after.rival(id, entry, :accepted) is none
   })
+}
+
+// A change closes one month of a car at most, which starts where the one before it ended.
+pub fn only_settled_months_close(before: State, after: State) -> Bool {
+  after.cars.all_changes(before.cars, (id, old_car, new_car) => {
+    car = new_car else return true
+    closing = car.closings.last() else return true
+    was = old_car else return false
+    car.closings.size <= was.closings.size
+      or (car.closings.size == was.closings.size + 1
+        and closing.first == was.open_reading()
+        and after.is_settled(id, closing.first, closing.last))
+  })
+}
+
+pub fn closings_stay(before: State, after: State) -> Bool {
+  after.cars.all_changes(before.cars, (_, old_car, new_car) => {
+    was = old_car else return true
+    car = new_car else return was.closings.is_empty()
+    car.closings.size >= was.closings.size and car.closings[..was.closings.size] == was.closings
+  })
+}
+
+pub fn closed_miles_stay(before: State, after: State) -> Bool {
+  after.entries.all_changes(before.entries, (_, old_entry, new_entry) => {
+    not has_closed_miles(before, old_entry) and not has_closed_miles(before, new_entry)
+  })
+}
+
+fn has_closed_miles(db: State, changed: Entry?) -> Bool {
+  changed is some(entry)
+    and entry.holds_miles()
+    and entry.span.start < db.open_reading(entry.car_id)
 }

@@ -3,7 +3,7 @@
 import server/private_rows { Private }
 import server/saved_state
 import ../share/trip { Status }
-import ./car { Car }
+import ./car { Car, Closing }
 import ./cars { february }
 import ./chain { span }
 import ./entry { Entry, Trip }
@@ -12,6 +12,13 @@ import ./roles { Role }
 
 fn golf() -> Car {
   Car { name: "Golf", plate: "G1", first_month: february, first_reading: 0 }
+}
+
+fn closed(first: Int, last: Int) -> Car {
+  Car {
+    ..golf(),
+    closings: [Closing { month: february, first, last, clerk_id: "clerk", at: Moment.epoch() }],
+  }
 }
 
 fn trip_by(
@@ -34,6 +41,8 @@ fn write_off(start: Int, end: Int) -> Entry {
 fn broken_rule(user_id: Str, make_edit: fn(edit State)) -> Text? {
   var before = State {}
   before.cars.insert("golf", golf())
+  before.cars.insert("van", closed(0, 10))
+  before.entries.insert("closed", Entry { ..write_off(0, 10), car_id: "van" })
   before.entries.insert("accepted", trip_by("ann", 0, 10, :accepted))
   before.entries.insert("waiting", trip_by("ann", 20, 30))
   before.entries.insert("clerk's", trip_by("clerk", 50, 60, :accepted))
@@ -105,4 +114,40 @@ test "no mile is accepted twice" {
     is none
   expect broken_rule("clerk", db => db.entries.put("new", trip_by("clerk", 9, 20, :accepted)))
     == "no mile is accepted twice"
+}
+
+test "a month closes only when every mile has one owner" {
+  rule = "a month closes only when every mile has one owner"
+  expect broken_rule("clerk", db => db.cars.put("golf", closed(0, 10))) is none
+  expect broken_rule("clerk", db => db.cars.put("golf", closed(0, each(9, 11)))) == rule
+  expect broken_rule("clerk", db => db.cars.put("golf", closed(50, 60))) == rule
+
+  with_waiting_trip = broken_rule("clerk", db => {
+    db.entries.put("new", write_off(10, 20))
+    db.cars.put("golf", closed(0, 30))
+  })
+
+  with_overlap = broken_rule("clerk", db => {
+    db.entries.put("new", trip_by("clerk", 5, 10))
+    db.cars.put("golf", closed(0, 10))
+  })
+
+  expect with_waiting_trip == rule and with_overlap == rule
+}
+
+test "a closed month never changes" {
+  rule = "a closed month never changes"
+  expect broken_rule("ann", db => db.entries.put("new", Entry {
+    ..trip_by("ann", 10, 20),
+    car_id: "van",
+  })) is none
+
+  expect broken_rule("ann", db => db.entries.put("new", Entry {
+    ..trip_by("ann", 9, 20),
+    car_id: "van",
+  })) == rule
+
+  expect broken_rule("clerk", db => db.entries.remove("closed")) == rule
+  expect broken_rule("clerk", db => db.cars.put("van", each(golf(), closed(0, 9)))) == rule
+  expect broken_rule("clerk", db => db.cars.remove("van")) == rule
 }

@@ -2,7 +2,10 @@
 import calls
 import time { YearMonth }
 import ../share/miles { Reading, Span }
+import ../share/readiness { Readiness }
+import ../share/words { month_text }
 import ./calendar
+import ./car { Car, Closing }
 import ./chain { Gap, Overlap }
 import ./entry { Entry }
 import ./state { State }
@@ -15,7 +18,38 @@ pub fn Sheet.spans(self) -> List<Span> { @entries.map(((_, entry)) => entry.span
 pub fn Sheet.gaps(self) -> List<Gap> { chain.gaps(@spans(), @first, @last) }
 pub fn Sheet.overlaps(self) -> List<Overlap> { chain.overlaps(@spans()) }
 
+pub fn Sheet.readiness(self, car: Car, now: Moment) -> Readiness {
+  Readiness {
+    month: @month,
+    is_over: calendar.is_over(@month, now),
+    open_before: open_months(car, now).first_where(month => month < @month),
+    gaps: @gaps().size,
+    overlaps: @overlaps().size,
+    waiting: @entries.count(((_, entry)) => entry.status is :waiting),
+  }
+}
+
+pub fn months(car: Car, now: Moment) -> List<YearMonth> {
+  car.first_month.through(calendar.latest_month(now))
+}
+
+fn open_months(car: Car, now: Moment) -> List<YearMonth> {
+  months(car, now).filter(month => car.closing(month) is none)
+}
+
 pub fn of_month(db: State, car_id: Str, month: YearMonth, now: Moment) -> Sheet {
+  if db.car(car_id).closing(month) is some(Closing { first, last, .. }) {
+    return Sheet { month, first, last, entries: db.chain(car_id, first, last) }
+  }
+
+  of_open_month(db, car_id, month, now)
+}
+
+pub fn of_open_month(db: State, car_id: Str, month: YearMonth, now: Moment) -> Sheet {
+  if db.car(car_id).closing(month) is not none {
+    fail calls.invalid("{month_text(month)} is already closed.")
+  }
+
   open_sheets(db, car_id, now).first_where(sheet => sheet.month == month)
     else fail calls.not_found("This car has no sheet for that month.")
 }
@@ -23,9 +57,9 @@ pub fn of_month(db: State, car_id: Str, month: YearMonth, now: Moment) -> Sheet 
 // Returns a sheet for each month that has begun and isn't closed, oldest first.
 pub fn open_sheets(db: State, car_id: Str, now: Moment) -> List<Sheet> {
   car = db.car(car_id)
-  var first = car.first_reading, sheets = List<Sheet>()
+  var first = car.open_reading(), sheets = List<Sheet>()
   var rest = db.chain(car_id, first)
-  for month in car.first_month.through(calendar.latest_month(now)) {
+  for month in open_months(car, now) {
     sheet = next_sheet(rest, month, first, db.end_readings.get((car_id, month.last_day())))
     rest.remove_range(0, sheet.entries.size)
     first = sheet.last

@@ -2,13 +2,15 @@
 import time { YearMonth }
 import server/backend { Now, User }
 import ../share/miles { Reading, Span }
+import ../share/readiness { Readiness }
 import ../share/sheet_rows { Content, Neighbor, Row, Sides, WriteOffLine }
 import ../share/trip { TripLine }
 import ./access { Viewer }
-import ./calendar
 import ./entry { Entry }
 import ./sheet { Sheet }
 import ./state { State }
+
+pub data Closed { clerk: Text, at: Moment }
 
 pub data SheetPage {
   car_id: Text,
@@ -21,6 +23,8 @@ pub data SheetPage {
   rows: List<Row>,
   returned: List<TripLine>,
   end_reading: Reading?,
+  readiness: Readiness,
+  closed: Closed?,
   may_settle: Bool,
 }
 
@@ -32,13 +36,15 @@ export query show(user: User, now: Now, db: State, car_id: Text, month: YearMont
     car: car.name,
     plate: car.plate,
     month,
-    months: car.first_month.through(calendar.latest_month(now)),
+    months: sheet.months(car, now),
     first: shown.first,
     last: shown.last,
     rows: rows_of(db, viewer, car_id, shown),
     returned: returned_in(db, viewer, car_id, month),
     end_reading: db.end_readings.get((car_id, month.last_day())),
-    may_settle: viewer.is_clerk,
+    readiness: shown.readiness(car, now),
+    closed: car.closing(month).map(it => Closed { clerk: db.name_of(it.clerk_id), at: it.at }),
+    may_settle: viewer.is_clerk and car.closing(month) is none,
   }
 }
 
@@ -63,7 +69,7 @@ export query open_chain(
   without: Text?,
 ) -> OpenChain {
   viewer = access.viewer(user)
-  first = db.car(car_id).first_reading
+  first = db.car(car_id).open_reading()
   others = db.chain(car_id, first).filter(((id, _)) => without != id)
   OpenChain {
     first,

@@ -1,5 +1,7 @@
 // What the server saves, and the rules that it follows. Rows are held in memory, and each change is
 // synced to a log on disk before the reply is sent.
+part state_chain
+
 import calls
 import time { Date }
 import server/members
@@ -8,6 +10,7 @@ import server/saved_state
 import server/store
 import ../share/miles { Reading, max_reading }
 import ./car { Car }
+import ./chain
 import ./entry { Entry, EntryIndexes }
 import ./roles { Role }
 import ./rules
@@ -38,58 +41,21 @@ pub fn State.car(self, id: Str) -> Car {
   @cars.get(id) else fail calls.not_found("There's no such car.")
 }
 
-pub fn State.open_reading(self, car_id: Str) -> Int { @cars.get(car_id)?.first_reading else 0 }
+pub fn State.open_reading(self, car_id: Str) -> Int { @cars.get(car_id)?.open_reading() else 0 }
+
+pub fn State.is_closed(self, entry: Entry) -> Bool {
+  entry.holds_miles() and entry.span.start < @open_reading(entry.car_id)
+}
+
+pub fn State.check_is_open(self, entry: Entry) {
+  if @is_closed(entry) {
+    fail calls.invalid("That month is closed, so it can't be changed.")
+  }
+}
 
 pub fn State.trip(self, id: Str) -> Entry {
   if @entries.get(id) is some(entry) and entry.kind is :trip(_) { return entry }
   fail calls.not_found("That trip has been deleted.")
-}
-
-// Returns a car's trips and write-offs that start between two readings, in the odometer's order.
-pub fn State.chain(self, car_id: Str, from: Int, to: Int = max_reading) -> List<(Text, Entry)> {
-  claim every (id, entry) in result {
-    @entries.row(id) == entry and entry.is_on_chain(car_id, from, to)
-  }
-
-  claim every id: Text {
-    if @entries.row(id) is some(entry) and entry.is_on_chain(car_id, from, to) {
-      any found in result { found.0 == id }
-    }
-  }
-
-  @entries.all_by(it => it.chain).from((car_id, from)).before((car_id, to)).to_list()
-}
-
-// Returns the entry that reaches furthest, of those that start before a reading.
-pub fn State.entry_before(self, car_id: Str, reading: Int) -> Entry? {
-  earlier = @chain(car_id, 0, reading).map(((_, entry)) => entry)
-  earlier.max_by(entry => entry.span.end)
-}
-
-pub fn State.entry_after(self, car_id: Str, reading: Int) -> Entry? {
-  @entries.all_by(it => it.chain).under(car_id).from((car_id, reading)).limit(1).values().first()
-}
-
-pub type Among = all | accepted
-
-// Returns another entry on the chain that has some of this one's miles.
-pub fn State.rival(self, id: Str, entry: Entry, among: Among) -> Entry? {
-  // The rules and the mutations both call this, so only this claim would notice if it missed one.
-  claim (result is not none) == any other_id: Text {
-    other_id != id
-      and @entries.row(other_id) is some(other)
-      and other.is_on_chain(entry.car_id, @open_reading(entry.car_id), max_reading)
-      and other.span.overlaps(entry.span)
-      and (among is :all or other.status is :accepted)
-  }
-
-  found = @chain(entry.car_id, @open_reading(entry.car_id)).first_where(((other_id, other)) => {
-    other_id != id
-      and other.span.overlaps(entry.span)
-      and (among is :all or other.status is :accepted)
-  })
-
-  found.map(((_, other)) => other)
 }
 
 pub const database = saved_state.Database<State>.new()
@@ -111,13 +77,14 @@ pub State is saved_state.Stored {
 
   // This runs after every change. If a rule is broken, nothing is saved.
   fn rules(before: State, after: State, edit tx: saved_state.Tx) {
-    State { names, cars, .. } = after
+    State { names, cars, end_readings, .. } = after
     is_clerk = tx.role >= Role.clerk.rank()
 
     only_own_name = names.all_changes(before.names, (member_id, _, _) => member_id == tx.user_id)
     tx.guard_rule("only a clerk can set someone else's name", is_clerk or only_own_name)
 
     cars_are_untouched = cars.all_changes(before.cars, (_, _, _) => false)
+      and end_readings.all_changes(before.end_readings, (_, _, _) => false)
     kept_cars = tx.keeps_rule("only a clerk changes a car", is_clerk or cars_are_untouched)
     proved require kept_cars
 
@@ -147,5 +114,17 @@ pub State is saved_state.Stored {
     kept_once =
       tx.keeps_rule("no mile is accepted twice", rules.miles_are_accepted_once(before, after))
     proved require kept_once
+
+    kept_settled = tx.keeps_rule(
+      "a month closes only when every mile has one owner",
+      rules.only_settled_months_close(before, after),
+    )
+    proved require kept_settled
+
+    kept_closed = tx.keeps_rule(
+      "a closed month never changes",
+      rules.closings_stay(before, after) and rules.closed_miles_stay(before, after),
+    )
+    proved require kept_closed
   }
 }

@@ -114,5 +114,19 @@ fn checked_span(car: Car, details: TripDetails, now: Moment) -> Span {
     fail calls.invalid("This car's log starts in {month_text(car.first_month)}.", field: "date")
   }
 
+  if start < car.open_reading() {
+    fail calls.invalid(
+      "The miles up to {car.open_reading().with_commas()} are in a closed month.",
+      field: "start",
+    )
+  }
+
+  if car.closing(date.year_month()) is not none {
+    fail calls.invalid(
+      "{month_text(date.year_month())} is closed. Choose a later day, and put the real one in the note.",
+      field: "date",
+    )
+  }
+
   Span { start, end }
 }

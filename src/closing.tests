@@ -1,0 +1,97 @@
+import calls { Edit, ExportCall }
+import tasks
+import server/scenarios { TestClient, kill, start, wait }
+import ./cars { february, march }
+import ./main { play }
+import ./months { EndReading, garage }
+import ./office { Office, current, drive, logged, open_office }
+import ./review
+import ./sheets { outline }
+import ./trips
+
+// Returns the call that would close a month as it stands now.
+pub fn closing_call(clerk: TestClient, car: Str, month: YearMonth = february) -> ExportCall<()> {
+  Server.closing.close(car, month, Seen.of(add_up(clerk.send(Server.sheets.show(car, month)).rows)))
+}
+
+test "a month closes once its gaps, overlaps and waiting trips are dealt with" with scenarios {
+  play(() => {
+    Office { clerk, ann, bo, car } = open_office()
+    (anns, bos) = (logged(ann, car, drive(1010, 1040)), logged(bo, car, drive(1030, 1040)))
+    expect clerk.send(closing_call(clerk, car)) fails e
+      and e.message.contains("1 gap to claim or write off, 1 overlap to correct, 2 trips to accept")
+
+    clerk.send(Server.review.accept(Seen.of(anns)))
+    clerk.send(Server.review.return_trip(Seen.of(bos), "Wrong car"))
+    expect clerk.send(closing_call(clerk, car)) fails e
+      and e.message == "The month can't close: 1 gap to claim or write off."
+
+    _ = clerk.send(Server.months.write_off(car, february, garage(1000, 1010)))
+    expect ann.send(closing_call(ann, car)) fails e and e.kind is :forbidden
+    clerk.send(closing_call(clerk, car))
+  })
+}
+
+test "months close in order, and not before they're over" with scenarios {
+  play(() => {
+    Office { clerk, car, .. } = open_office()
+    expect clerk.send(closing_call(clerk, car, march)) fails e
+      and e.message.contains("March 2027 isn't over yet, February 2027 has to close first")
+    clerk.send(closing_call(clerk, car))
+    expect clerk.send(closing_call(clerk, car, march)) fails e
+      and e.message == "The month can't close: March 2027 isn't over yet."
+  })
+}
+
+test "nothing in a closed month can change, even after a restart" with scenarios {
+  play(() => {
+    Office { clerk, ann, bo, car } = open_office()
+    trip = logged(ann, car, drive(1010, 1040))
+    clerk.send(Server.review.accept(Seen.of(trip)))
+    write_off = clerk.send(Server.months.write_off(car, february, garage(1000, 1010)))
+    clerk.send(closing_call(clerk, car))
+    kill()
+    start([])
+
+    reading = Edit.of(EndReading { reading: none }, EndReading { reading: 1050 })
+    replies = [
+      bo.post_call(Server.trips.log(car, drive(1039, 1050, on: march.first_day()))),
+      bo.post_call(Server.trips.claim_gap(car, drive(1040, 1050))),
+      clerk.post_call(Server.review.return_trip(Seen.of(current(ann, trip.id)), "Oops")),
+      clerk.post_call(Server.months.undo_write_off(write_off)),
+      clerk.post_call(Server.months.write_off(car, february, garage(1040, 1050))),
+      clerk.post_call(Server.months.set_end_reading(car, february, reading)),
+      clerk.post_call(closing_call(clerk, car)),
+    ]
+
+    for reply in replies { expect reply.status() != 200 and reply.contains("closed") }
+    _ = logged(bo, car, drive(1045, 1050, on: march.first_day()))
+    expect outline(bo, car) == ["1000-1010 written off", "1010-1040 Ann"]
+    expect outline(bo, car, march) == ["1040-1045 gap Ann/Bo", "1045-1050 Bo"]
+  })
+}
+
+test "a month isn't closed on totals that the clerk hasn't seen" with scenarios {
+  play(() => {
+    Office { clerk, ann, car, .. } = open_office()
+    stale = closing_call(clerk, car)
+    clerk.send(Server.review.accept(Seen.of(logged(ann, car, drive(1000, 1040)))))
+    expect clerk.send(stale) fails e and e.code == "changed_elsewhere"
+  })
+}
+
+test "a late trip and the closing of its month don't both succeed" with scenarios {
+  play(() => {
+    Office { clerk, ann, car, .. } = open_office()
+    closing = closing_call(clerk, car)
+    replies = simulate(only: [], () => tasks.map_index(2, i => {
+      if i == 0 {
+        clerk.post_call(closing)
+      } else {
+        ann.post_call(Server.trips.log(car, drive(1000, 1020)))
+      }
+    }))
+
+    expect replies.count(reply => reply.status() == 200) == 1
+  })
+}

@@ -1,0 +1,92 @@
+// Reads a car's chain from the saved entries.
+part of state
+
+// Returns a car's trips and write-offs that start between two readings, in the odometer's order.
+pub fn State.chain(self, car_id: Str, from: Int, to: Int = max_reading) -> List<(Text, Entry)> {
+  claim every (id, entry) in result {
+    @entries.row(id) == entry and entry.is_on_chain(car_id, from, to)
+  }
+
+  claim every id: Text {
+    if @entries.row(id) is some(entry) and entry.is_on_chain(car_id, from, to) {
+      any found in result { found.0 == id }
+    }
+  }
+
+  @entries.all_by(it => it.chain).from((car_id, from)).before((car_id, to)).to_list()
+}
+
+// Returns the entry that reaches furthest, of those that start before a reading.
+pub fn State.entry_before(self, car_id: Str, reading: Int) -> Entry? {
+  open = @chain(car_id, @open_reading(car_id), reading).map(((_, entry)) => entry)
+  if open.max_by(entry => entry.span.end) is some(furthest) { return furthest }
+
+  // Closed months have no overlaps, so the last to start is the last to end.
+  @entries
+    .all_by(it => it.chain)
+    .under(car_id)
+    .before((car_id, reading))
+    .reversed()
+    .limit(1)
+    .values()
+    .first()
+}
+
+pub fn State.entry_after(self, car_id: Str, reading: Int) -> Entry? {
+  @entries.all_by(it => it.chain).under(car_id).from((car_id, reading)).limit(1).values().first()
+}
+
+pub type Among = all | accepted
+
+// Returns another entry on the chain that has some of this one's miles.
+pub fn State.rival(self, id: Str, entry: Entry, among: Among) -> Entry? {
+  // The rules and the mutations both call this, so only this claim would notice if it missed one.
+  claim (result is not none) == any other_id: Text {
+    other_id != id
+      and @entries.row(other_id) is some(other)
+      and other.is_on_chain(entry.car_id, @open_reading(entry.car_id), max_reading)
+      and other.span.overlaps(entry.span)
+      and (among is :all or other.status is :accepted)
+  }
+
+  found = @chain(entry.car_id, @open_reading(entry.car_id)).first_where(((other_id, other)) => {
+    other_id != id
+      and other.span.overlaps(entry.span)
+      and (among is :all or other.status is :accepted)
+  })
+
+  found.map(((_, other)) => other)
+}
+
+// Returns whether a month could close between these readings.
+pub fn State.is_settled(self, car_id: Str, first: Reading, last: Reading) -> Bool {
+  // This is the brief's rule, about every saved row.
+  claim if result {
+    every mile in first..last {
+      any id: Text {
+        @has_mile(id, car_id, mile) and @entries.row(id)?.status == :accepted
+      }
+    }
+  }
+
+  claim if result {
+    every mile in first..last {
+      every id: Text {
+        every other_id: Text {
+          if @has_mile(id, car_id, mile) and @has_mile(other_id, car_id, mile) { id == other_id }
+        }
+      }
+    }
+  }
+
+  entries = @chain(car_id, 0, last).filter(((_, entry)) => entry.span.end > first)
+  entries.all(((_, entry)) => entry.status is :accepted)
+    and chain.is_unbroken(entries.map(((_, entry)) => entry.span), first, last)
+}
+
+spec fn State.has_mile(self, id: Str, car_id: Str, mile: Int) -> Bool {
+  @entries.row(id) is some(entry)
+    and entry.car_id == car_id
+    and entry.status is not :returned
+    and entry.span.start <= mile < entry.span.end
+}
