@@ -47,3 +47,34 @@ pub fn add_up(rows: [Row]) -> Totals {
 
   totals
 }
+
+// `unaccepted` is the part of the total that's still waiting for the clerk.
+pub data DriverMiles {
+  key id: Text,
+  name: Text,
+  trips: Int = 0,
+  business: Int = 0,
+  private: Int = 0,
+  total: Int = 0,
+  unaccepted: Int = 0,
+}
+
+// Gives whoever drove furthest first.
+pub fn miles_by_driver(rows: [Row]) -> List<DriverMiles> {
+  var drivers = Map<Text, DriverMiles>()
+  for row in rows {
+    :trip(line) = row.content else continue
+    miles = row.span.miles()
+    edit driver =
+      drivers.get_or_insert(line.driver_id, DriverMiles { id: line.driver_id, name: line.driver })
+    driver.trips += 1
+    driver.total += miles
+    if line.version.status is :waiting { driver.unaccepted += miles }
+    match line.version.details.usage {
+      :business => driver.business += miles
+      :private => driver.private += miles
+    }
+  }
+
+  drivers.values().sorted_by(driver => -driver.total)
+}

@@ -31,6 +31,7 @@ pub data TripLine {
   span: Span,
   car_id: Text,
   car: Text,
+  driver_id: Text,
   driver: Text,
   clerk: Text?,
   return_reason: Text?,

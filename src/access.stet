@@ -61,6 +61,7 @@ pub fn Viewer.trip_line(self, db: State, id: Str) -> TripLine {
     span: entry.span,
     car_id: entry.car_id,
     car: db.car(entry.car_id).name,
+    driver_id: trip.driver_id,
     driver: db.name_of(trip.driver_id),
     clerk: entry.clerk_id.map(clerk_id => db.name_of(clerk_id)),
     return_reason: private_text(self, db.return_reasons.get((trip.driver_id, id))),

@@ -1,5 +1,6 @@
 import calls { Edit, ExportCall }
 import tasks
+import test_tabs { css }
 import server/scenarios { TestClient, kill, start, wait }
 import ./cars { february, march }
 import ./main { play }
@@ -93,5 +94,29 @@ test "a late trip and the closing of its month don't both succeed" with scenario
     }))
 
     expect replies.count(reply => reply.status() == 200) == 1
+  })
+}
+
+test "the clerk works through the checklist, and closes the month" with scenarios, test_tabs {
+  play(() => {
+    Office { clerk, ann, car, .. } = open_office()
+    _ = logged(ann, car, drive(1010, 1040))
+    clerk.send(Server.review.return_trip(Seen.of(logged(ann, car, drive(1040, 1050))), "Really?"))
+    tab = clerk.open_tab("/cars/{car}/2027-02")
+    expect tab.texts(css(".to-do")) == ["1 gap to claim or write off", "1 trip to accept or return"]
+    tab.click("Accept 1,010 to 1,040")
+    expect tab.is_disabled("Close February 2027")
+    tab.click("Write off the gap from 1,000 to 1,010")
+    tab.type("Reason", "Delivery")
+    tab.click("Write off these miles")
+    expect not ann.open_tab("/cars/{car}/2027-02").is_visible("Close February 2027")
+
+    tab.click("Close February 2027")
+    expect tab.is_visible(
+      "This locks 40 miles, up to 1,040. It leaves out 1 returned trip. It can't be undone."
+    )
+    tab.click("Close the month")
+    expect tab.is_visible("Every mile is accounted for. Admin closed it on Mar 1, 2027.")
+    expect tab.count(css(".chain button")) == 0
   })
 }

@@ -1,13 +1,67 @@
 // Says what's left to do before a month can close.
-import ../../share/words { miles_text }
+import calls
+import icons { Icon }
+import locale
+import widgets/dialog
+import ../../share/readiness { Check }
+import ../../share/sheet_rows { add_up }
+import ../../share/words { miles_text, month_text }
+import ../../src/closing
 import ../../src/sheets { SheetPage }
 import ./month_forms { EndReadingDialog }
 
 pub view MonthPanel(sheet: SheetPage) {
   <div class="card stack">
-    <h2>"Closing the month"</h2>
-    <EndReadingNote sheet={sheet}/>
+    if sheet.closed is some(closed) {
+      <h2 class="row"><Icon name={icons.lock} class="success"/>"This month is closed"</h2>
+      <p>
+        "Every mile is accounted for. {closed.clerk} closed it on {locale.moment_date(closed.at)}."
+      </p>
+    } else {
+      <h2>"Closing the month"</h2>
+      <ul class="checks">
+        for i, check in sheet.readiness.checks() key i { <CheckItem check={check}/> }
+      </ul>
+      <EndReadingNote sheet={sheet}/>
+      if sheet.may_settle { <CloseButton sheet={sheet}/> }
+    }
   </div>
+}
+
+view CheckItem(check: Check) {
+  <li class={if check.is_done { "muted" } else { "to-do" }}>
+    if check.is_done {
+      <Icon name={icons.circle_check} class="success"/>
+    } else {
+      <Icon name={icons.circle_dashed} class="warning"/>
+    }
+    {check.text}
+  </li>
+}
+
+view CloseButton(sheet: SheetPage) {
+  live decision = calls.deciding_on(add_up(sheet.rows))
+  live label = "Close {month_text(sheet.month)}"
+
+  <button
+    disabled={not sheet.readiness.is_ready()}
+    on.click={
+      if await dialog.confirm("{@label}?", detail: consequences(sheet), accept: "Close the month") {
+        await Server.closing.close(sheet.car_id, sheet.month, @decision.seen)
+      }
+    }
+  >
+    <Icon name={icons.lock}/>{@label}
+  </button>
+}
+
+fn consequences(sheet: SheetPage) -> Text {
+  var text = "This locks {miles_text(sheet.last - sheet.first)}, up to {sheet.last.with_commas()}."
+  if not sheet.returned.is_empty() {
+    text += " It leaves out {sheet.returned.size.with_noun("returned trip", "returned trips")}."
+  }
+
+  text + " It can't be undone."
 }
 
 view EndReadingNote(sheet: SheetPage) {

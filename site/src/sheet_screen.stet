@@ -6,6 +6,7 @@ import ../../share/sheet_rows { add_up }
 import ../../share/words { miles_text, month_text }
 import ../../src/sheets { SheetPage }
 import ./chain_list { ChainList }
+import ./driver_bars { DriverBars }
 import ./layout { Shell }
 import ./month_panel { MonthPanel }
 import ./parts { Odometer, Plate }
@@ -31,7 +32,7 @@ view SheetScreen(car_id: Text, month: YearMonth) at "/cars/{car_id}/{month}" in 
   <Summary sheet={@sheet}/>
   <div class="sheet">
     <Log sheet={@sheet}/>
-    <aside class="stack"><MonthPanel sheet={@sheet}/></aside>
+    <aside class="stack"><MonthPanel sheet={@sheet}/><DriverBars rows={@sheet.rows}/></aside>
   </div>
 }
 
