@@ -1,4 +1,4 @@
-import calls { Edit }
+import calls { Edit, Seen }
 import server/access_test { Customer }
 import server/scenarios { anonymous }
 import server/two_worlds
@@ -9,6 +9,7 @@ import ./office { Office, drive, logged, open_office }
 import ./people { invited }
 import ./trips
 import ./sheets
+import ./review
 
 // This finds each export by itself. It fails if a driver can see or change what's another's, apart
 // from what's listed as shared, or can use what's only for clerks.
@@ -72,6 +73,7 @@ fn set_up_users(name: Str) -> Customer {
   )
   _ = logged(leaver, car, drive(1100, 1140))
   _ = user.send(Server.trips.claim_gap(car, drive(1050, 1060)))
+  admin.send(Server.review.return_trip(Seen.of(logged(user, car, drive(1070, 1080))), "Ask {name}"))
   Customer {
     people: [user],
     staff: [copy admin, copy clerk],  // They may see every user's data.

@@ -1,14 +1,45 @@
 // The pool at a glance.
-import server/backend { User }
+import time { YearMonth }
+import server/backend { Now, User }
+import ../share/readiness { Readiness }
+import ../share/sheet_rows { Row }
+import ./access { Viewer }
+import ./car { Car }
+import ./sheet
+import ./sheets
 import ./state { State }
 
-pub data PoolCar { key id: Text, name: Text, plate: Text, odometer: Int }
+pub data OpenMonth { month: YearMonth, rows: List<Row>, readiness: Readiness }
 
-export query overview(_user: User, db: State) -> List<PoolCar> {
-  db.cars.all().to_list().map(((id, car)) => PoolCar {
+// `month` is the sheet to open first, which is the latest that has any miles.
+pub data PoolCar {
+  key id: Text,
+  name: Text,
+  plate: Text,
+  open_reading: Int,
+  odometer: Int,
+  month: YearMonth,
+  open_months: List<OpenMonth>,
+}
+
+export query overview(user: User, now: Now, db: State) -> List<PoolCar> {
+  db.cars.all().to_list().map(((id, car)) => pool_car(db, access.viewer(user), id, car, now))
+}
+
+fn pool_car(db: State, viewer: Viewer, id: Str, car: Car, now: Moment) -> PoolCar {
+  open = sheet.open_sheets(db, id, now)
+  PoolCar {
     id,
     name: car.name,
     plate: car.plate,
-    odometer: car.first_reading,
-  })
+    open_reading: car.open_reading(),
+    odometer: open.last()?.last else car.open_reading(),
+    month: open.last_where(it => it.first < it.last)?.month
+      else max(car.first_month, time.date(now).year_month()),
+    open_months: open.map(it => OpenMonth {
+      month: it.month,
+      rows: sheets.rows_of(db, viewer, id, it),
+      readiness: it.readiness(car, now),
+    }),
+  }
 }

@@ -20,6 +20,14 @@ export query mine(user: User, db: State) -> List<TripLine> {
   lines.sorted_by(line => (line.version.details.date, line.span.start)).reversed()
 }
 
+export query returned(user: User, db: State) -> List<TripLine> {
+  viewer = access.viewer(user)
+  all_returned = db.entries.all_by(it => it.returned).to_list()
+  all_returned
+    .filter(((_, entry)) => viewer.drove(entry))
+    .map(((id, _)) => viewer.trip_line(db, id))
+}
+
 // A trip may overlap another, since it could be the other one that's wrong. Returns its id.
 export mutation log(
   _user: User,

@@ -2,13 +2,16 @@
 import icons { Icon }
 import ../../src/account
 import ../../src/fleet { PoolCar }
+import ../../src/trips
+import ./car_card { CarCard }
 import ./car_forms { NewCarDialog }
 import ./layout { Shell }
-import ./parts { Odometer, Plate }
+import ./reminders { Reminders }
 
 view FleetScreen() at "/" in Shell {
   live me = await Server.account.me()
   live cars = await Server.fleet.overview()
+  live returned = await Server.trips.returned()
   var is_adding = false
 
   <title>"Pool cars"</title>
@@ -34,14 +37,6 @@ view FleetScreen() at "/" in Shell {
   <div class="car-cards">
     for car in @cars { <CarCard car={car}/> }
   </div>
+  <Reminders cars={@cars} returned={@returned}/>
   if @is_adding { <NewCarDialog on.close={@is_adding = false}/> }
-}
-
-view CarCard(car: PoolCar) {
-  <article class="card stack car-card">
-    <div class="row">
-      <div><h2>{car.name}</h2><Plate text={car.plate}/></div>
-      <div class="end"><Odometer reading={car.odometer}/></div>
-    </div>
-  </article>
 }

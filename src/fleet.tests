@@ -1,0 +1,45 @@
+import calls { Seen }
+import test_tabs { css }
+import server/scenarios
+import ./cars { march, polo }
+import ./main { play }
+import ./office { Office, drive, logged, open_office }
+import ./review
+
+test "the first screen sums up each car, and reminds only the drivers concerned"
+    with scenarios, test_tabs {
+  play(() => {
+    Office { clerk, ann, bo, car } = open_office()
+    other_car = clerk.send(Server.cars.add(polo()))
+    _ = logged(ann, car, drive(1010, 1040))
+    _ = logged(bo, car, drive(1037, 1060))
+    _ = logged(bo, car, drive(1060, 1100, on: march.first_day()))
+    clerk.send(
+      Server.review.return_trip(Seen.of(logged(ann, other_car, drive(1000, 1900))), "Typo?")
+    )
+
+    tab = ann.open_tab("/")
+    expect tab.texts(css(".odometer")) == ["0 0 1 1 0 0", "0 0 1 0 0 0"]
+    expect tab.texts(css(".open-months li")) == [
+      "March 2027 Unbroken",
+      "February 2027 10 mi unclaimed 3 mi twice",
+      "March 2027 No trips",
+      "February 2027 No trips",
+    ]
+    expect tab.attribute(css(".strip .overlap"), "style") == "inset-inline-start: 37%; width: 3%;"
+    expect tab.texts(css(".reminders strong")) == [
+      "Your trip on Feb 10 was returned",
+      "Golf: 10 miles unclaimed",
+      "Golf: 3 miles logged twice",
+    ]
+    expect bo.open_tab("/").texts(css(".reminders strong")) == ["Golf: 3 miles logged twice"]
+    expect not clerk.open_tab("/").is_visible("For you to check")
+
+    tab.click("Log a trip in Polo")
+    tab.type("Start reading", "1000")
+    tab.type("End reading", "1020")
+    tab.click("Log the trip")
+    expect tab.address() == "/cars/{other_car}/2027-03"
+      and tab.is_visible("Ann · 20 miles, business")
+  })
+}
