@@ -6,6 +6,9 @@
 :root { --font-digits: ui-monospace, "SF Mono", Menlo, Consolas, "DejaVu Sans Mono", monospace }
 
 .card.slim { padding-block: 0.25rem }
+.slim .list > li { align-items: center; gap: 0.75rem }
+.slim .list > li > div > * { white-space: normal; overflow-wrap: anywhere }
+
 .pair { display: grid; grid-template-columns: repeat(2, minmax(0, 1fr)); gap: 1rem; align-items: start }
 
 .sign-in { width: 100%; max-width: 24rem; margin-inline: auto }

@@ -17,8 +17,6 @@
   color: #f8fafc;
 }
 
-.odometer span:last-child { background: linear-gradient(#a9afba, #fff 40%, #fff 60%, #a9afba); color: #0b0e14 }
-
 .plate {
   display: inline-block;
   padding: 0.1em 0.5em;

@@ -1,3 +1,4 @@
+.name { flex: 1 1 auto; overflow-wrap: anywhere }
 .months { --gap: 0.25rem }
 
 .ends { display: flex; align-items: end; justify-content: space-between; gap: 0.5rem }

@@ -20,7 +20,7 @@ view SheetScreen(car_id: Text, month: YearMonth) at "/cars/{car_id}/{month}" in 
 
   <title>"{@sheet.car}, {month_text(month)}"</title>
   <header>
-    <div class="row"><h1>{@sheet.car}</h1><Plate text={@sheet.plate}/></div>
+    <div class="row name"><h1>{@sheet.car}</h1><Plate text={@sheet.plate}/></div>
     <MonthPicker sheet={@sheet}/>
     <button class="primary" on.click={@is_logging = true}>
       <Icon name={icons.plus}/>"Log a trip"

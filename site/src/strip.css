@@ -7,5 +7,5 @@
 .legend { display: grid; grid-template-columns: repeat(auto-fit, minmax(6rem, 1fr)); gap: 0.75rem 0.5rem; margin: 0 }
 dt { display: flex; align-items: center; gap: 0.4rem; color: var(--muted-foreground); font-size: 0.8125rem; white-space: nowrap }
 dd { margin: 0; font-size: 1.4rem; font-weight: 600; font-variant-numeric: tabular-nums }
-dd small { font-size: 0.8125rem; font-weight: 400 }
+dd small { display: inline; font-size: 0.8125rem; font-weight: 400 }
 .swatch { flex: none; width: 0.75rem; height: 0.75rem; border-radius: 3px }
