@@ -9,6 +9,9 @@
 .slim .list > li { align-items: center; gap: 0.75rem }
 .slim .list > li > div > * { white-space: normal; overflow-wrap: anywhere }
 
+.row-actions { display: flex; align-items: center; justify-content: end; gap: 0.25rem }
+.row-actions dialog { text-align: start; white-space: normal }
+
 .pair { display: grid; grid-template-columns: repeat(2, minmax(0, 1fr)); gap: 1rem; align-items: start }
 
 .sign-in { width: 100%; max-width: 24rem; margin-inline: auto }

@@ -12,7 +12,7 @@ pub fn check_is_unclaimed(db: State, id: Str, entry: Entry) {
 pub fn check_is_not_accepted_twice(db: State, id: Str, entry: Entry) {
   rival = db.rival(id, entry, :accepted) else return
   fail calls.invalid(
-    "A mile can't be counted twice, and {describe(db, rival)} already counts some of these."
+    "A mile can't be counted twice, and {describe(db, rival)} has some of the same ones."
   )
 }
 

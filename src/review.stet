@@ -10,7 +10,22 @@ import ./state { State }
 
 export mutation accept(staff: Staff, edit db: State, edit tx: Tx, seen: Seen<TripVersion>) {
   seen.check_unchanged(access.clerk(staff).trip_line(db, seen.value.id).version)
-  accept_trip(edit db, tx, seen.value.id)
+  accept_trips(edit db, tx, [seen.value.id])
+}
+
+// If any of the trips can't be accepted, none is.
+export mutation accept_all(
+  staff: Staff,
+  edit db: State,
+  edit tx: Tx,
+  seen: Seen<List<TripVersion>>,
+) {
+  seen.check_unchanged(
+    seen.value.map(trip => access.clerk(staff).trip_line(db, trip.id).version),
+    message: "One of those trips has changed since you selected it, so none was accepted.",
+  )
+
+  accept_trips(edit db, tx, seen.value.map(trip => trip.id))
 }
 
 // An accepted trip can be returned too, which is how a mistake is undone.
@@ -34,14 +49,34 @@ export mutation return_trip(
   db.return_reasons.put((driver_id, id), Private(driver_id, Text(reason)))
 }
 
-fn accept_trip(edit db: State, tx: Tx, id: Str) {
-  entry = db.trip(id)
-  db.check_is_open(entry)
-  if entry.status is not :waiting {
-    fail calls.invalid("That trip isn't waiting for a decision.")
+fn accept_trips(edit db: State, tx: Tx, ids: [Text]) {
+  for id in ids {
+    invariant every other_id: Text {
+      identical(db.entries.row(other_id), (old db).entries.row(other_id))
+        or (ids.has(other_id) and is_newly_accepted(old db, db, other_id))
+    }
+
+    entry = db.trip(id)
+    db.check_is_open(entry)
+    if entry.status is not :waiting {
+      fail calls.invalid("That trip isn't waiting for a decision.")
+    }
+
+    db.entries.put(id, Entry { ..entry, status: :accepted, clerk_id: tx.user_id })
   }
 
-  accepted = Entry { ..entry, status: :accepted, clerk_id: tx.user_id }
-  db.entries.put(id, accepted)
-  clashes.check_is_not_accepted_twice(db, id, accepted)
+  for done, id in ids {
+    invariant every i in 0..done {
+      db.entries.row(ids[i]) is some(entry) and db.rival(ids[i], entry, :accepted) is none
+    }
+
+    clashes.check_is_not_accepted_twice(db, id, db.trip(id))
+  }
+}
+
+spec fn is_newly_accepted(before: State, after: State, id: Str) -> Bool {
+  before.entries.row(id) is some(was)
+    and after.entries.row(id) is some(now)
+    and (was.status, now.status) is (:waiting, :accepted)
+    and was.has_same_facts(now)
 }

@@ -5,6 +5,7 @@ import ./account
 import ./account_mail
 import ./cars
 import ./closing
+import ./desk
 import ./fleet
 import ./months
 import ./people
@@ -26,6 +27,7 @@ pub fn add(edit router: backend.Router) {
   account.add_routes(edit router)
   cars.add_routes(edit router)
   closing.add_routes(edit router)
+  desk.add_routes(edit router)
   fleet.add_routes(edit router)
   months.add_routes(edit router)
   people.add_routes(edit router)

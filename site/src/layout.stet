@@ -27,7 +27,6 @@ pub view Narrow(children: view()) in Layout { <main class="flow narrow">children
 // Goes around the screens that need an account.
 pub view Shell(children: view()) in Layout {
   live me = await Server.account.me()
-  live section = router.segments().first() else "cars"
 
   task live { await Server.follow_changes() }
 
@@ -35,13 +34,10 @@ pub view Shell(children: view()) in Layout {
     <header>
       <a class="brand" href="/"><Icon name={icons.gauge}/>"Car Log"</a>
       <nav>
-        <a href="/" aria-current={if @section == "cars" { "page" }}>
-          <Icon name={icons.car_front}/>"Cars"
-        </a>
+        <NavLink section=""><Icon name={icons.car_front}/>"Cars"</NavLink>
         if @me.is_clerk {
-          <a href="/people" aria-current={if @section == "people" { "page" }}>
-            <Icon name={icons.users}/>"People"
-          </a>
+          <NavLink section="review"><Icon name={icons.clipboard_check}/>"Review"</NavLink>
+          <NavLink section="people"><Icon name={icons.users}/>"People"</NavLink>
         }
       </nav>
       <div class="row"><AccountMenu name={@me.name}/></div>
@@ -51,6 +47,18 @@ pub view Shell(children: view()) in Layout {
   <dialog.ConfirmDialog/>
   <toasts.ToastList/>
   <tooltips.Tooltips/>
+}
+
+view NavLink(section: Str, children: view()) {
+  // A car's sheets are under the first screen.
+  live current = match router.segments() {
+    [] | ["cars", ..] => ""
+    [first, ..] => Text(first)
+  }
+
+  <a href="/{section}" aria-current={if @current == section { "page" }}>
+    children()
+  </a>
 }
 
 view AccountMenu(name: Str) {

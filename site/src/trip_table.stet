@@ -1,0 +1,46 @@
+// What the tables of trips share.
+import fields
+import time { Date }
+import extra/data_table { Column, column }
+import ../../share/trip { TripLine }
+
+// A table sorts, searches and filters by these fields.
+pub data TripRecord {
+  date: Date,
+  driver: Text,
+  car: Text,
+  start: Int,
+  miles: Int,
+  usage: Text,
+  note: Text,
+  status: Text,
+  line: TripLine,
+}
+
+pub TripRecord is fields.Fields
+
+pub fn record_of(line: TripLine) -> TripRecord {
+  details = line.version.details
+  TripRecord {
+    date: details.date,
+    driver: line.driver,
+    car: line.car,
+    start: details.start,
+    miles: line.span.miles(),
+    usage: details.usage.label,
+    note: details.note,
+    status: line.version.status.label,
+    line,
+  }
+}
+
+pub fn trip_columns() -> List<Column> {
+  [
+    column("date", "Date"),
+    column("car", "Car", filter: true),
+    column("start", "Readings"),
+    column("miles", "Miles"),
+    column("usage", "Use", filter: true),
+    column("note", "Note", cell_class: "wrap"),
+  ]
+}

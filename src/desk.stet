@@ -1,0 +1,42 @@
+// The clerk's work across the whole pool.
+import time { YearMonth }
+import server/backend { Now, Staff }
+import ../share/readiness { Readiness }
+import ../share/trip { TripLine }
+import ./access
+import ./calendar
+import ./sheet
+import ./state { State }
+
+pub data WaitingTrip { line: TripLine, month: YearMonth, overlaps: Bool }
+
+// A month that's over, but isn't closed.
+pub data DueMonth { car_id: Text, car: Text, readiness: Readiness }
+
+pub data Desk { trips: List<WaitingTrip> = [], months: List<DueMonth> = [] }
+
+export query to_do(staff: Staff, now: Now, db: State) -> Desk {
+  var desk = Desk {}
+  for (car_id, car) in db.cars.all().to_list() {
+    for open in sheet.open_sheets(db, car_id, now) {
+      desk.trips += waiting_trips(db, access.clerk(staff), open)
+      if calendar.is_over(open.month, now) {
+        desk.months.push(DueMonth { car_id, car: car.name, readiness: open.readiness(car, now) })
+      }
+    }
+  }
+
+  desk
+}
+
+fn waiting_trips(db: State, clerk: access.Viewer, open: sheet.Sheet) -> List<WaitingTrip> {
+  disputes = open.overlaps()
+  var waiting = List<WaitingTrip>()
+  for i, (id, entry) in open.entries {
+    if entry.status is not :waiting { continue }
+    overlaps = disputes.any(overlap => overlap.earlier == i or overlap.later == i)
+    waiting.push(WaitingTrip { line: clerk.trip_line(db, id), month: open.month, overlaps })
+  }
+
+  waiting
+}
