@@ -3,6 +3,7 @@ import server/scenarios { kill, start, wait }
 import ./cars { january, march }
 import ./main { play }
 import ./office { Office, current, drive, logged, open_office }
+import ./review
 
 test "a driver logs a trip, corrects it and deletes it" with scenarios {
   play(() => {
@@ -131,5 +132,29 @@ test "a trip is logged once, whatever the network does" with scenarios, test_tab
     tab.click("Log the trip")
     wait(45s)
     expect ann.send(Server.trips.mine()).size == 1 and not tab.is_visible("Log the trip")
+  })
+}
+
+test "a driver's totals have only their own trips, apart from returned ones"
+    with scenarios, test_tabs {
+  play(() => {
+    Office { clerk, ann, bo, car } = open_office()
+    clerk.send(Server.review.accept(Seen.of(logged(ann, car, drive(1000, 1040, note: "Leeds")))))
+    _ = logged(bo, car, drive(1040, 1100))
+    _ = logged(ann, car, drive(1100, 1107, :private))
+    _ = logged(ann, car, drive(1107, 1120, on: march.first_day()))
+    clerk.send(Server.review.return_trip(Seen.of(logged(ann, car, drive(1120, 1900))), "Typo?"))
+    tab = ann.open_tab("/trips")
+    expect tab.texts(css(".stats dd")) == ["53", "7", "2"]
+    expect tab.texts(css("tbody tr")) == [
+      "Mar 1, 2027 Golf 1,107 to 1,120 13 Business Waiting",
+      "Feb 10, 2027 Golf 1,120 to 1,900 780 Business Returned Correct",
+      "Feb 10, 2027 Golf 1,100 to 1,107 7 Private Waiting",
+      "Feb 10, 2027 Golf 1,000 to 1,040 40 Business Leeds Accepted",
+    ]
+
+    tab.type("Search", "leeds")
+    wait(1s)
+    expect tab.texts(css(".stats dd")) == ["40", "0", "0"]
   })
 }

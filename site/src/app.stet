@@ -5,6 +5,7 @@ import site
 import ./layout { Layout }
 import ./account_screen
 import ./fleet_screen
+import ./my_trips_screen
 import ./people_screen
 import ./reset_screens
 import ./review_screen

@@ -35,6 +35,7 @@ pub view Shell(children: view()) in Layout {
       <a class="brand" href="/"><Icon name={icons.gauge}/>"Car Log"</a>
       <nav>
         <NavLink section=""><Icon name={icons.car_front}/>"Cars"</NavLink>
+        <NavLink section="trips"><Icon name={icons.route}/>"My trips"</NavLink>
         if @me.is_clerk {
           <NavLink section="review"><Icon name={icons.clipboard_check}/>"Review"</NavLink>
           <NavLink section="people"><Icon name={icons.users}/>"People"</NavLink>

@@ -25,3 +25,8 @@ pub view StatusMark(line: TripLine) {
     {@status.label}
   </span>
 }
+
+// A figure for a `stats` list.
+pub view Stat(label: Str, count: Int) {
+  <div><dt>{label}</dt><dd>{count.with_commas()}</dd></div>
+}

@@ -86,6 +86,9 @@ pub view CorrectTripDialog(line: TripLine, on.close) {
       }
     >
       <hgroup><h2>"Correct your trip"</h2><p>{line.car}</p></hgroup>
+      if line.return_reason is some(reason) {
+        <p class="alert warning">"It was returned: “{reason}”"</p>
+      }
       <TripFields trip={edit @draft} car_id={line.car_id} own_id={@id}/>
       <footer>
         <button type="button" on.click={on.close()}>"Cancel"</button>

@@ -3,10 +3,12 @@ import fields
 import time { Date }
 import extra/data_table { Column, column }
 import ../../share/trip { TripLine }
+import ../../share/words { month_text }
 
 // A table sorts, searches and filters by these fields.
 pub data TripRecord {
   date: Date,
+  month: Text,
   driver: Text,
   car: Text,
   start: Int,
@@ -23,6 +25,7 @@ pub fn record_of(line: TripLine) -> TripRecord {
   details = line.version.details
   TripRecord {
     date: details.date,
+    month: month_text(details.date.year_month()),
     driver: line.driver,
     car: line.car,
     start: details.start,

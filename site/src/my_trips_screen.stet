@@ -1,0 +1,56 @@
+// A driver's own trips, in every car.
+import locale
+import extra/data_table { DataTable, actions_column, column }
+import ../../share/trip { TripLine, Usage }
+import ../../share/words { span_text }
+import ../../src/trips
+import ./layout { Shell }
+import ./parts { Stat, StatusMark }
+import ./trip_actions { TripActions }
+import ./trip_table { record_of, trip_columns }
+
+view MyTripsScreen() at "/trips" in Shell {
+  live lines = await Server.trips.mine()
+  live columns = trip_columns() + [
+    column("month", "Month", sortable: false, filter: true, hidden: true),
+    column("status", "Status", filter: true),
+    actions_column("Actions", width: 130),
+  ]
+  live table = data_table.table(@lines.map(record_of), record => record.line.version.id, @columns)
+  live counted = @table.matching_rows()
+    .map(record => record.line)
+    .filter(line => line.version.status is not :returned)
+
+  <title>"My trips"</title>
+  <header>
+    <hgroup>
+      <h1>"My trips"</h1>
+      <p>"The totals follow the filters, and leave out returned trips."</p>
+    </hgroup>
+  </header>
+  <dl class="stats">
+    <Stat label="Business miles" count={miles_for(@counted, :business)}/>
+    <Stat label="Private miles" count={miles_for(@counted, :private)}/>
+    <Stat label="Trips waiting" count={@counted.count(line => line.version.status is :waiting)}/>
+  </dl>
+  <DataTable
+    table={@table}
+    label="My trips"
+    empty="You haven't logged a trip yet. Start from a car."
+  >
+    view cell(record, field) {
+      match field {
+        "date" => "{locale.date(record.date)}"
+        "car" => <a href="/cars/{record.line.car_id}/{record.date.year_month()}">{record.car}</a>
+        "start" => "{span_text(record.line.span)}"
+        "status" => <StatusMark line={record.line}/>
+        "actions" => <div class="row-actions"><TripActions line={record.line}/></div>
+        else => "{@table.cell_text(record, field)}"
+      }
+    }
+  </DataTable>
+}
+
+fn miles_for(lines: [TripLine], usage: Usage) -> Int {
+  lines.filter(line => line.version.details.usage == usage).sum(line => line.span.miles())
+}
