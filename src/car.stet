@@ -11,17 +11,23 @@ pub type Plate = Text
 // A month that has been closed, between two readings.
 pub data Closing { month: YearMonth, first: Reading, last: Reading, clerk_id: Text, at: Moment }
 
-// The car's log begins in `first_month`, at `first_reading`. Its months close in order.
+// The car's log begins in `first_month`, at `first_reading`. Its months close in order. It has a
+// `last_month` if it's leaving the pool.
 pub data Car {
   name: CarName,
   plate: Plate,
   first_month: YearMonth,
   first_reading: Reading,
+  last_month: YearMonth? = none,
   closings: List<Closing> = [],
 }
 
 // Where the miles that can still change begin.
 pub fn Car.open_reading(self) -> Reading { @closings.last()?.last else @first_reading }
+
+pub fn Car.is_in_pool(self, month: YearMonth) -> Bool {
+  @first_month <= month and month <= (@last_month else month)
+}
 
 pub fn Car.closing(self, month: YearMonth) -> Closing? {
   @closings.first_where(closing => closing.month == month)

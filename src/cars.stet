@@ -1,26 +1,86 @@
 // How clerks look after the cars in the pool.
-import calls
+import calls { Edit }
 import time { YearMonth }
 import unicode
 import server/backend { Staff, Tx }
 import ../share/miles { Reading }
+import ../share/words { month_text }
 import ./calendar
-import ./car { Car, CarName, Plate }
+import ./car { Car, CarName, Closing, Plate }
 import ./state { State }
 
 // A mistyped year would otherwise leave the clerk with hundreds of months to close.
 const max_months_back = 12
 
-pub data CarDetails { name: CarName, plate: Plate, first_month: YearMonth, first_reading: Reading }
+pub data CarDetails {
+  name: CarName,
+  plate: Plate,
+  first_month: YearMonth,
+  first_reading: Reading,
+  last_month: YearMonth? = none,
+}
+
+pub fn details_of(car: Car) -> CarDetails {
+  Car { name, plate, first_month, first_reading, last_month, .. } = car
+  CarDetails { name, plate, first_month, first_reading, last_month }
+}
+
+fn car_from(details: CarDetails, closings: [Closing]) -> Car {
+  CarDetails { name, plate, first_month, first_reading, last_month } = details
+  Car { name, plate, first_month, first_reading, last_month, closings }
+}
 
 // Returns the new car's id.
 export mutation add(_clerk: Staff, edit db: State, edit tx: Tx, details: CarDetails) -> Text {
-  CarDetails { name, plate, first_month, first_reading } = details
-  id = tx.new_id()
-  check_plate_is_free(db, id, plate)
-  check_first_month(first_month, tx.now)
-  db.cars.insert(id, Car { name, plate, first_month, first_reading })
+  (id, car) = (tx.new_id(), car_from(details, []))
+  check_plate_is_free(db, id, car.plate)
+  check_first_month(car.first_month, tx.now)
+  check_log_fits(db, id, car)
+  db.cars.insert(id, car)
   id
+}
+
+export mutation update(
+  _clerk: Staff,
+  edit db: State,
+  edit tx: Tx,
+  id: Text,
+  change: Edit<CarDetails>,
+) -> CarDetails {
+  saved = db.car(id)
+  car = car_from(change.over(details_of(saved)), saved.closings)
+  has_new_opening = car.first_month != saved.first_month or car.first_reading != saved.first_reading
+  if has_new_opening and not car.closings.is_empty() {
+    fail calls.invalid("A month has been closed, so the start of the log can't move.")
+  }
+
+  check_plate_is_free(db, id, car.plate)
+  if car.first_month != saved.first_month { check_first_month(car.first_month, tx.now) }
+  check_log_fits(db, id, car)
+  db.cars.put(id, car)
+  details_of(car)
+}
+
+// Refuses a start or an end that would leave some of the log on no sheet.
+fn check_log_fits(db: State, id: Str, car: Car) {
+  needed = car.closings.last()?.month else car.first_month
+  if not car.is_in_pool(needed) {
+    fail calls.invalid("Choose {month_text(needed)} or later.", field: "last_month")
+  }
+
+  for (_, entry) in db.chain(id, 0) {
+    if entry.span.start < car.first_reading {
+      fail calls.invalid(
+        "The log already has miles from {entry.span.start.with_commas()}.",
+        field: "first_reading",
+      )
+    }
+
+    month = entry.date.year_month()
+    if not car.is_in_pool(month) {
+      fail calls.invalid("The log already has miles in {month_text(month)}.")
+    }
+  }
 }
 
 fn check_plate_is_free(db: State, id: Str, plate: Str) {

@@ -1,7 +1,11 @@
 import test_tabs { css }
 import server/scenarios { TestClient }
 import ./account { signed_in }
+import ./closing { closing_call }
 import ./main { play }
+import ./office { Office, drive, logged, open_office }
+import ./sheets { outline }
+import ./trips
 
 // Scenes start on March 1, 2027, so February has just ended.
 pub const january = YearMonth { year: 2027, month: 1 }
@@ -43,4 +47,58 @@ test "a log starts this month or in the past year" {
   check_first_month(YearMonth { year: 2026, month: 3 }, now)
   expect check_first_month(YearMonth { year: 2026, month: 2 }, now) fails _
   expect check_first_month(YearMonth { year: 2027, month: 4 }, now) fails _
+}
+
+test "the start and end of a log can move, but not past its trips" with scenarios {
+  play(() => {
+    Office { clerk, ann, car, .. } = open_office()
+    _ = logged(ann, car, drive(1010, 1040))
+    _ = logged(ann, car, drive(1040, 1050, on: march.first_day()))
+    mistakes = [
+      (CarDetails { ..golf(), first_reading: 1011 }, "The log already has miles from 1,010."),
+      (CarDetails { ..golf(), first_month: march }, "The log already has miles in February 2027."),
+      (CarDetails { ..golf(), last_month: february }, "The log already has miles in March 2027."),
+      (CarDetails { ..golf(), last_month: january }, "Choose February 2027 or later."),
+    ]
+
+    for (details, reason) in mistakes {
+      expect clerk.send(Server.cars.update(car, Edit.of(golf(), details))) fails e
+        and e.message == reason
+    }
+
+    _ = clerk.send(Server.cars.update(car, Edit.of(golf(), CarDetails {
+      ..golf(),
+      first_reading: 1010,
+    })))
+
+    expect outline(ann, car) == ["1010-1040 Ann"]
+  })
+}
+
+test "the start of a log can't move once a month has closed" with scenarios {
+  play(() => {
+    Office { clerk, car, .. } = open_office()
+    clerk.send(closing_call(clerk, car))
+    moved = each(
+      CarDetails { ..golf(), first_reading: 900 },
+      CarDetails { ..golf(), first_month: january },
+    )
+    expect clerk.send(Server.cars.update(car, Edit.of(golf(), moved))) fails e
+      and e.message.contains("can't move")
+  })
+}
+
+test "a car that has left the pool takes no more trips" with scenarios, test_tabs {
+  play(() => {
+    Office { clerk, ann, car, .. } = open_office()
+    clerk.send(closing_call(clerk, car))
+    tab = clerk.open_tab("/")
+    tab.click("Edit Golf")
+    tab.type("Last month", "2027-02")
+    tab.click("Save")
+    expect tab.is_visible("Cars that have left the pool")
+      and not tab.is_visible("Log a trip in Golf")
+    expect ann.send(Server.trips.log(car, drive(1000, 1010, on: march.first_day()))) fails e
+      and e.message == "This car's log ended in February 2027."
+  })
 }

@@ -5,6 +5,7 @@ import ../share/readiness { Readiness }
 import ../share/sheet_rows { Row }
 import ./access { Viewer }
 import ./car { Car }
+import ./cars { CarDetails }
 import ./sheet
 import ./sheets
 import ./state { State }
@@ -14,8 +15,8 @@ pub data OpenMonth { month: YearMonth, rows: List<Row>, readiness: Readiness }
 // `month` is the sheet to open first, which is the latest that has any miles.
 pub data PoolCar {
   key id: Text,
-  name: Text,
-  plate: Text,
+  details: CarDetails,
+  has_closed_month: Bool,
   open_reading: Int,
   odometer: Int,
   month: YearMonth,
@@ -30,12 +31,13 @@ fn pool_car(db: State, viewer: Viewer, id: Str, car: Car, now: Moment) -> PoolCa
   open = sheet.open_sheets(db, id, now)
   PoolCar {
     id,
-    name: car.name,
-    plate: car.plate,
+    details: cars.details_of(car),
+    has_closed_month: not car.closings.is_empty(),
     open_reading: car.open_reading(),
     odometer: open.last()?.last else car.open_reading(),
     month: open.last_where(it => it.first < it.last)?.month
-      else max(car.first_month, time.date(now).year_month()),
+      else sheet.months(car, now).last()
+      else car.first_month,
     open_months: open.map(it => OpenMonth {
       month: it.month,
       rows: sheets.rows_of(db, viewer, id, it),

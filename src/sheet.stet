@@ -30,7 +30,7 @@ pub fn Sheet.readiness(self, car: Car, now: Moment) -> Readiness {
 }
 
 pub fn months(car: Car, now: Moment) -> List<YearMonth> {
-  car.first_month.through(calendar.latest_month(now))
+  car.first_month.through(calendar.latest_month(now)).filter(month => car.is_in_pool(month))
 }
 
 fn open_months(car: Car, now: Moment) -> List<YearMonth> {

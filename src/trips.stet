@@ -122,6 +122,10 @@ fn checked_span(car: Car, details: TripDetails, now: Moment) -> Span {
     fail calls.invalid("This car's log starts in {month_text(car.first_month)}.", field: "date")
   }
 
+  if car.last_month is some(last_month) and date.year_month() > last_month {
+    fail calls.invalid("This car's log ended in {month_text(last_month)}.", field: "date")
+  }
+
   if start < car.open_reading() {
     fail calls.invalid(
       "The miles up to {car.open_reading().with_commas()} are in a closed month.",

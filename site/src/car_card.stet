@@ -3,18 +3,21 @@ import icons { Icon }
 import ../../share/sheet_rows { Totals, add_up }
 import ../../share/words { miles_text, month_text }
 import ../../src/fleet { PoolCar }
+import ./car_forms { EditCarDialog }
 import ./parts { Odometer, Plate }
 import ./strip { Strip }
 import ./trip_forms { LogTripDialog }
 
-pub view CarCard(car: PoolCar) {
+pub view CarCard(car: PoolCar, may_edit: Bool) {
+  live name = car.details.name
+  var is_editing = false
   var is_logging = false
 
   <article class="card stack car-card">
     <div class="top">
       <div>
-        <h2><a href="/cars/{car.id}/{car.month}">{car.name}</a></h2>
-        <Plate text={car.plate}/>
+        <h2><a href="/cars/{car.id}/{car.month}">{@name}</a></h2>
+        <Plate text={car.details.plate}/>
       </div>
       <Odometer reading={car.odometer}/>
     </div>
@@ -35,15 +38,28 @@ pub view CarCard(car: PoolCar) {
         </li>
       }
     </ul>
+    if car.details.last_month is some(month) {
+      <p class="muted">"Its last month in the pool is {month_text(month)}."</p>
+    }
     <div class="row buttons">
-      <button class="primary" aria-label="Log a trip in {car.name}" on.click={@is_logging = true}>
-        <Icon name={icons.plus}/>"Log a trip"
-      </button>
+      if not car.open_months.is_empty() {
+        <button class="primary" aria-label="Log a trip in {@name}" on.click={@is_logging = true}>
+          <Icon name={icons.plus}/>"Log a trip"
+        </button>
+      }
       <a class="button" href="/cars/{car.id}/{car.month}">"Open the sheet"</a>
+      if may_edit {
+        <button class="ghost icon end" aria-label="Edit {@name}" on.click={@is_editing = true}>
+          <Icon name={icons.pencil}/>
+        </button>
+      }
     </div>
   </article>
+  if @is_editing {
+    <EditCarDialog car={car} on.close={@is_editing = false}/>
+  }
   if @is_logging {
-    <LogTripDialog car_id={car.id} car={car.name} on.close={@is_logging = false}/>
+    <LogTripDialog car_id={car.id} car={@name} on.close={@is_logging = false}/>
   }
 }
 

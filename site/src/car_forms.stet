@@ -2,6 +2,7 @@
 import editing { Draft }
 import widgets/dialog
 import ../../src/cars { CarDetails }
+import ../../src/fleet { PoolCar }
 import ./layout { Field }
 import ./today { today }
 
@@ -24,6 +25,31 @@ pub view NewCarDialog(on.close) {
       <footer>
         <button type="button" on.click={on.close()}>"Cancel"</button>
         <button class="primary">"Add the car"</button>
+      </footer>
+    </form>
+  </dialog.Dialog>
+}
+
+pub view EditCarDialog(car: PoolCar, on.close) {
+  var draft = Draft.of(car.details)
+
+  <dialog.Dialog aria-label="Edit a car" on.close={on.close()}>
+    <form
+      edits={edit @draft}
+      key={car.id}
+      on.submit={
+        await Server.cars.update(car.id, form)
+        on.close()
+      }
+    >
+      <h2>"Edit a car"</h2>
+      <NameFields car={edit @draft}/>
+      if not car.has_closed_month { <OpeningFields car={edit @draft}/> }
+      <Field label="Last month" type="month" placeholder="YYYY-MM" value={edit @draft.last_month}/>
+      <p class="muted">"Leave that blank until the car leaves the pool."</p>
+      <footer>
+        <button type="button" on.click={on.close()}>"Cancel"</button>
+        <button class="primary">"Save"</button>
       </footer>
     </form>
   </dialog.Dialog>

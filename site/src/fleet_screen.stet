@@ -12,6 +12,7 @@ view FleetScreen() at "/" in Shell {
   live me = await Server.account.me()
   live cars = await Server.fleet.overview()
   live returned = await Server.trips.returned()
+  live former_cars = @cars.filter(car => car.open_months.is_empty())
   var is_adding = false
 
   <title>"Pool cars"</title>
@@ -35,8 +36,18 @@ view FleetScreen() at "/" in Shell {
     </div>
   }
   <div class="car-cards">
-    for car in @cars { <CarCard car={car}/> }
+    for car in @cars if not car.open_months.is_empty() {
+      <CarCard car={car} may_edit={@me.is_clerk}/>
+    }
   </div>
   <Reminders cars={@cars} returned={@returned}/>
+  if not @former_cars.is_empty() {
+    <details>
+      <summary>"Cars that have left the pool"</summary>
+      <div class="car-cards">
+        for car in @former_cars { <CarCard car={car} may_edit={@me.is_clerk}/> }
+      </div>
+    </details>
+  }
   if @is_adding { <NewCarDialog on.close={@is_adding = false}/> }
 }

@@ -19,7 +19,7 @@ fn reminders_for(car: PoolCar) -> List<Reminder> {
         else => continue
       }
 
-      title = "{car.name}: {miles_text(row.span.miles())} {what}"
+      title = "{car.details.name}: {miles_text(row.span.miles())} {what}"
       found.push(Reminder {
         car_id: car.id,
         month: open.month,
