@@ -1,4 +1,5 @@
 // A month's sheet, as the page shows it.
+import fields
 import time { Date }
 import ./miles { Span }
 import ./trip { TripLine }
@@ -58,6 +59,8 @@ pub data DriverMiles {
   total: Int = 0,
   unaccepted: Int = 0,
 }
+
+pub DriverMiles is fields.Fields
 
 // Gives whoever drove furthest first.
 pub fn miles_by_driver(rows: [Row]) -> List<DriverMiles> {

@@ -1,6 +1,7 @@
 // The server's routes.
 import server/backend
 import server/http
+import server/verbs { Verbs }
 import ./account
 import ./account_mail
 import ./cars
@@ -9,6 +10,7 @@ import ./desk
 import ./fleet
 import ./months
 import ./people
+import ./report
 import ./reset
 import ./review
 import ./sheets
@@ -31,10 +33,12 @@ pub fn add(edit router: backend.Router) {
   fleet.add_routes(edit router)
   months.add_routes(edit router)
   people.add_routes(edit router)
+  report.add_routes(edit router)
   reset.add_routes(edit router)
   review.add_routes(edit router)
   sheets.add_routes(edit router)
   trips.add_routes(edit router)
+  router.read("GET /downloads/:month", report.download)
   backend.add_sign_out(edit router, database)
   router.background(() => account_mail.send_links(database))
 }

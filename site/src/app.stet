@@ -7,6 +7,7 @@ import ./account_screen
 import ./fleet_screen
 import ./my_trips_screen
 import ./people_screen
+import ./report_screen
 import ./reset_screens
 import ./review_screen
 import ./sheet_screen

@@ -38,6 +38,7 @@ pub view Shell(children: view()) in Layout {
         <NavLink section="trips"><Icon name={icons.route}/>"My trips"</NavLink>
         if @me.is_clerk {
           <NavLink section="review"><Icon name={icons.clipboard_check}/>"Review"</NavLink>
+          <NavLink section="report"><Icon name={icons.file_spreadsheet}/>"Report"</NavLink>
           <NavLink section="people"><Icon name={icons.users}/>"People"</NavLink>
         }
       </nav>

@@ -1,0 +1,54 @@
+import calls { Seen }
+import test_tabs { css }
+import server/scenarios { anonymous }
+import ./cars { february, march, polo }
+import ./closing { closing_call }
+import ./main { play }
+import ./months { garage }
+import ./office { Office, drive, logged, open_office }
+import ./review
+
+// The Polo is closed, and the Golf has a gap and an overlap. The last two trips shouldn't count.
+fn busy_february() -> Office {
+  Office { clerk, ann, bo, car } = open_office()
+  other_car = clerk.send(Server.cars.add(polo()))
+  clerk.send(Server.review.accept(Seen.of(logged(ann, other_car, drive(1005, 1025, :private)))))
+  _ = clerk.send(Server.months.write_off(other_car, february, garage(1000, 1005)))
+  clerk.send(closing_call(clerk, other_car))
+  _ = logged(ann, car, drive(1010, 1040, note: "=1+1"))
+  _ = logged(bo, car, drive(1037, 1100))
+  _ = logged(bo, car, drive(1100, 1200, on: march.first_day()))
+  clerk.send(Server.review.return_trip(Seen.of(logged(bo, car, drive(1000, 1010))), "No"))
+  Office { clerk, ann, bo, car }
+}
+
+test "the report adds up last month by driver and by car" with scenarios, test_tabs {
+  play(() => {
+    tab = busy_february().clerk.open_tab("/report")
+    expect tab.has_text(css("hgroup"), "1 of 2 cars closed")
+    expect tab.texts(css(".legend dd")) == ["93 mi", "20 mi", "5 mi", "10 mi", "3 mi"]
+    expect tab.texts(css(".by-driver tbody tr")) == ["Bo 1 63 0 63 63", "Ann 2 30 20 50 30"]
+    expect tab.texts(css(".by-car tbody tr"))
+      == ["Golf 93 0 0 10 3 100 Open", "Polo 0 20 5 0 0 25 Closed"]
+
+    tab.click("February 2027")
+    tab.click("March 2027")
+    expect tab.texts(css(".by-driver tbody tr")) == ["Bo 1 100 0 100 100"]
+  })
+}
+
+test "only a clerk can download a month, and a note can't run as a formula" with scenarios {
+  play(() => {
+    Office { clerk, ann, .. } = busy_february()
+    expect ann.get("/downloads/2027-02").status() == 403
+    expect anonymous().get("/downloads/2027-02").status() == 401
+    expect clerk.get("/downloads/2027-02").body.replace(`"`, "").lines()[1..] == [
+      "Golf,AB12 CDE,1000,1010,10,Unclaimed,,,,",
+      "Golf,AB12 CDE,1010,1040,30,Business,2027-02-10,Ann,Waiting,'=1+1",
+      "Golf,AB12 CDE,1037,1040,-3,Logged twice,,,,",
+      "Golf,AB12 CDE,1037,1100,63,Business,2027-02-10,Bo,Waiting,",
+      "Polo,XY34 ZZZ,1000,1005,5,Written off,,,,Garage",
+      "Polo,XY34 ZZZ,1005,1025,20,Private,2027-02-10,Ann,Accepted,",
+    ]
+  })
+}
