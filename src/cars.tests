@@ -94,7 +94,7 @@ test "a car that has left the pool takes no more trips" with scenarios, test_tab
     clerk.send(closing_call(clerk, car))
     tab = clerk.open_tab("/")
     tab.click("Edit Golf")
-    tab.type("Last month", "2027-02")
+    tab.type("Its log ends in", "February 2027")
     tab.click("Save")
     expect tab.is_visible("Cars that have left the pool")
       and not tab.is_visible("Log a trip in Golf")

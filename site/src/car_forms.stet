@@ -1,6 +1,8 @@
 // The clerk's forms for a car.
 import editing { Draft }
+import time { YearMonth }
 import widgets/dialog
+import ../../share/words { month_text }
 import ../../src/cars { CarDetails }
 import ../../src/fleet { PoolCar }
 import ./layout { Field }
@@ -45,8 +47,7 @@ pub view EditCarDialog(car: PoolCar, on.close) {
       <h2>"Edit a car"</h2>
       <NameFields car={edit @draft}/>
       if not car.has_closed_month { <OpeningFields car={edit @draft}/> }
-      <Field label="Last month" type="month" placeholder="YYYY-MM" value={edit @draft.last_month}/>
-      <p class="muted">"Leave that blank until the car leaves the pool."</p>
+      <LastMonthField car={edit @draft}/>
       <footer>
         <button type="button" on.click={on.close()}>"Cancel"</button>
         <button class="primary">"Save"</button>
@@ -63,15 +64,40 @@ view NameFields(edit car: Draft<CarDetails>) {
 }
 
 view OpeningFields(edit car: Draft<CarDetails>) {
+  var months = past_year(@car.first_month.value())
+
   <div class="pair">
-    <Field
-      label="First month"
-      type="month"
-      placeholder="YYYY-MM"
-      value={edit @car.first_month}
-      required
-    />
+    <div>
+      <label>
+        "Its log starts in"
+        <select value={edit @car.first_month}>
+          for month in @months key "{month}" { <option value={month}>{month_text(month)}</option> }
+        </select>
+      </label>
+    </div>
     <Field label="Opening reading" inputmode="numeric" value={edit @car.first_reading} required/>
   </div>
-  <p class="muted">"Every mile after the opening reading will have to be accounted for."</p>
+  <p class="muted">"Every mile after that has to be accounted for."</p>
+}
+
+view LastMonthField(edit car: Draft<CarDetails>) {
+  var months = past_year(@car.last_month.value())
+
+  <div>
+    <label>
+      "Its log ends in"
+      <select value={edit @car.last_month}>
+        <option value="">"It's still in the pool"</option>
+        for month in @months key "{month}" { <option value={month}>{month_text(month)}</option> }
+      </select>
+    </label>
+  </div>
+}
+
+// Returns the months to choose from, newest first. They include the saved one, however old it is.
+fn past_year(saved: YearMonth?) -> List<YearMonth> {
+  this_month = today().year_month()
+  var months = (this_month.plus_months(-11) else this_month).through(this_month)
+  if saved is some(month) and not months.has(month) { months.push(month) }
+  months.sorted().reversed()
 }
