@@ -9,6 +9,13 @@
 .slim .list > li { align-items: center; gap: 0.75rem }
 .slim .list > li > div > * { white-space: normal; overflow-wrap: anywhere }
 
+@media (max-width: 40rem) {
+  .slim .list > li { flex-wrap: wrap }
+  .slim .list > li > div { flex: 1 1 80% }
+}
+
+.stats { margin-bottom: 1.5rem }
+
 .row-actions { display: flex; align-items: center; justify-content: end; gap: 0.25rem }
 .row-actions dialog { text-align: start; white-space: normal }
 

@@ -1,15 +1,19 @@
 import calls { Edit, Seen }
 import server/access_test { Customer }
-import server/scenarios { anonymous }
+import server/request_search
+import server/scenarios { TestClient, anonymous }
 import server/two_worlds
 import ./account { joined, signed_in }
 import ./cars { CarDetails, february, golf }
+import ./closing { closing_call }
 import ./main { play }
+import ./months { garage }
 import ./office { Office, drive, logged, open_office }
 import ./people { invited }
 import ./trips
 import ./sheets
 import ./review
+import ./report
 
 // This finds each export by itself. It fails if a driver can see or change what's another's, apart
 // from what's listed as shared, or can use what's only for clerks.
@@ -37,7 +41,30 @@ test "another driver can't tell what a trip's note says" with scenarios {
       () => ann.post_call(Server.trips.log(car, drive(1010, 1040, note: "Lawyer"))),
     )
     _ = bo.send(Server.sheets.show(car, february))
+    _ = bo.post_call(Server.trips.claim_gap(car, drive(1000, 1020)))
+    _ = bo.send(Server.trips.claim_gap(car, drive(1000, 1010)))
   })
+}
+
+test "another driver can't tell why a trip was returned" with scenarios {
+  set_time_limit(5m)
+  two_worlds.run(play, worlds => {
+    Office { clerk, ann, bo, car } = open_office()
+    seen = Seen.of(logged(ann, car, drive(1010, 1040)))
+    _ = worlds.secretly_either(
+      owner: ann,
+      outsiders: [bo, anonymous()],
+      () => clerk.post_call(Server.review.return_trip(seen, "You were ill")),
+      () => clerk.post_call(Server.review.return_trip(seen, "A typo")),
+    )
+    _ = bo.send(Server.sheets.show(car, february))
+    _ = bo.send(Server.trips.claim_gap(car, drive(1000, 1010)))
+  })
+}
+
+test "no request breaks a rule or panics" (seed: request_search.Seed) with scenarios {
+  set_time_limit(10m)
+  request_search.run(play, seed, set_up_users)
 }
 
 test "only a clerk can tell what a driver's email address is" with scenarios {
@@ -74,6 +101,7 @@ fn set_up_users(name: Str) -> Customer {
   _ = logged(leaver, car, drive(1100, 1140))
   _ = user.send(Server.trips.claim_gap(car, drive(1050, 1060)))
   admin.send(Server.review.return_trip(Seen.of(logged(user, car, drive(1070, 1080))), "Ask {name}"))
+  close_a_month(admin, user, name)
   Customer {
     people: [user],
     staff: [copy admin, copy clerk],  // They may see every user's data.
@@ -84,4 +112,12 @@ fn set_up_users(name: Str) -> Customer {
     refused: [(signed_out, "/_calls/account/me"), (clerk, only_for_admins)],
     leavers: [(leaver, admin.new_call(Server.people.set_disabled(leaver_id, true)))],
   }
+}
+
+fn close_a_month(clerk: TestClient, driver: TestClient, name: Str) {
+  van = clerk.send(Server.cars.add(CarDetails { ..golf(), plate: "V {name}" }))
+  clerk.send(Server.review.accept(Seen.of(logged(driver, van, drive(1005, 1010)))))
+  _ = clerk.send(Server.months.write_off(van, february, garage(1000, 1005)))
+  clerk.send(closing_call(clerk, van))
+  _ = clerk.send(Server.report.show(february))
 }

@@ -56,7 +56,8 @@ pub view ChainList(sheet: SheetPage) {
 
 // A gap was driven between its neighbors, so this takes the date of one that's in the month.
 fn likely_date(sides: Sides, month: YearMonth) -> Date {
-  dates = [sides.before, sides.after].filter_map(side => side?.date)
+  trips = [sides.before, sides.after].filter(side => side?.driver is not none)
+  dates = trips.filter_map(side => side?.date)
   dates.first_where(date => date.year_month() == month) else month.first_day()
 }
 

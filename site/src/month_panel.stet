@@ -61,6 +61,12 @@ fn consequences(sheet: SheetPage) -> Text {
     text += " It leaves out {sheet.returned.size.with_noun("returned trip", "returned trips")}."
   }
 
+  if sheet.rows.any(
+    row => row.content is :trip(line) and line.version.details.date.year_month() != sheet.month
+  ) {
+    text += " Some of its trips are dated in another month."
+  }
+
   text + " It can't be undone."
 }
 

@@ -41,6 +41,7 @@ view MyTripsScreen() at "/trips" in Shell {
     view cell(record, field) {
       match field {
         "date" => "{locale.date(record.date)}"
+        "miles" => "{record.miles.with_commas()}"
         "car" => <a href="/cars/{record.line.car_id}/{record.date.year_month()}">{record.car}</a>
         "start" => "{span_text(record.line.span)}"
         "status" => <StatusMark line={record.line}/>

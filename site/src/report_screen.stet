@@ -19,7 +19,7 @@ view ReportScreen(month: YearMonth? = none) at "/report" in Shell {
     <hgroup>
       <h1>"Report"</h1>
       <p>
-        "{@shown.cars.count(car => car.is_closed)} of {@shown.cars.size.with_noun("car", "cars")} closed. A car's figures can change until it is."
+        "{@shown.cars.count(car => car.is_closed)} of {@shown.cars.size.with_noun("car", "cars")} closed. An open month's figures can still change."
       </p>
     </hgroup>
     <menus.Menu>
@@ -48,15 +48,19 @@ view DriverTable(rows: [Row]) {
     column("total", "Total"),
     column("unaccepted", "Not yet accepted"),
   ]
-  live table =
-    data_table.table(miles_by_driver(rows), driver => driver.id, @columns, is_paged: false)
+  live table = data_table.table(miles_by_driver(rows), driver => driver.id, @columns)
 
   <Table
     table={@table}
     label="Miles by driver"
     empty="Nobody logged a trip in this month."
     class="by-driver"
-  />
+  >
+    view cell(driver, field) {
+      if field == "name" { "{driver.name}" } else { "{figure(@table.cell_text(driver, field))}" }
+    }
+  </Table>
+  if @table.page_count > 1 { <data_table.Footer table={@table}/> }
 }
 
 data CarRecord { id: Text, name: Text, miles: Int, totals: Totals, is_closed: Bool }
@@ -82,7 +86,7 @@ view CarTable(shown: Report) {
     is_closed: car.is_closed,
   })
 
-  live table = data_table.table(@records, car => car.id, @columns, is_paged: false)
+  live table = data_table.table(@records, car => car.id, @columns)
 
   <Table
     table={@table}
@@ -98,8 +102,12 @@ view CarTable(shown: Report) {
         } else {
           <span class="badge">"Open"</span>
         }
-        else => "{@table.cell_text(car, field)}"
+        else => "{figure(@table.cell_text(car, field))}"
       }
     }
   </Table>
+  if @table.page_count > 1 { <data_table.Footer table={@table}/> }
 }
+
+// Adds thousands separators to what a table has in a numeric cell.
+fn figure(cell_text: Str) -> Text { cell_text.to_int()?.with_commas() else Text(cell_text) }

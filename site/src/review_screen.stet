@@ -69,10 +69,11 @@ view WaitingTable(waiting: [WaitingTrip]) {
       trip = @by_id.get(record.line.version.id) else return
       match field {
         "date" => "{locale.date(record.date)}"
+        "miles" => "{record.miles.with_commas()}"
         "car" => <a href="/cars/{record.line.car_id}/{trip.month}">{record.car}</a>
         "start" => {
-          <div>{span_text(record.line.span)}</div>
           if trip.overlaps { <span class="badge danger">"Overlaps"</span> }
+          " {span_text(record.line.span)}"
         }
         "actions" => <div class="row-actions"><TripActions line={record.line}/></div>
         else => "{@table.cell_text(record, field)}"
