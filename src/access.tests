@@ -7,7 +7,7 @@ import ./account { joined, signed_in }
 import ./cars { CarDetails, february, golf }
 import ./closing { closing_call }
 import ./main { play }
-import ./months { garage }
+import ./months { EndReading, garage }
 import ./office { Office, drive, logged, open_office }
 import ./people { invited }
 import ./trips
@@ -28,7 +28,25 @@ test "each route keeps users apart" with scenarios {
   ])
 }
 
-// The test above lets a `:shared` route send anything. This one plays a scene twice, changing only
+test "a driver can't do the clerk's work, even on their own trip" with scenarios {
+  play(() => {
+    Office { ann, car, .. } = open_office()
+    trip = logged(ann, car, drive(1010, 1040))
+    reading = Edit.of(EndReading { reading: none }, EndReading { reading: 1050 })
+    replies = [
+      ann.post_call(Server.review.accept(Seen.of(trip))),
+      ann.post_call(Server.review.accept_all(Seen.of([trip]))),
+      ann.post_call(Server.review.return_trip(Seen.of(trip), "No")),
+      ann.post_call(Server.months.write_off(car, february, garage(1000, 1010))),
+      ann.post_call(Server.months.set_end_reading(car, february, reading)),
+      ann.post_call(closing_call(ann, car)),
+    ]
+
+    for reply in replies { expect reply.status() == 403 }
+  })
+}
+
+// The first test lets a `:shared` route send anything. This one plays a scene twice, changing only
 // a secret, and fails if any route then sends an outsider something different.
 test "another driver can't tell what a trip's note says" with scenarios {
   set_time_limit(5m)
@@ -117,6 +135,7 @@ fn set_up_users(name: Str) -> Customer {
 fn close_a_month(clerk: TestClient, driver: TestClient, name: Str) {
   van = clerk.send(Server.cars.add(CarDetails { ..golf(), plate: "V {name}" }))
   clerk.send(Server.review.accept(Seen.of(logged(driver, van, drive(1005, 1010)))))
+  clerk.send(Server.review.accept_all(Seen.of([logged(driver, van, drive(1010, 1020))])))
   _ = clerk.send(Server.months.write_off(van, february, garage(1000, 1005)))
   clerk.send(closing_call(clerk, van))
   _ = clerk.send(Server.report.show(february))

@@ -23,7 +23,12 @@ pub data Car {
 }
 
 // Where the miles that can still change begin.
-pub fn Car.open_reading(self) -> Reading { @closings.last()?.last else @first_reading }
+pub fn Car.open_reading(self) -> Reading {
+  // The rule that protects closed months rests on this.
+  claim if @closings.size > 0 { result == @closings[@closings.size - 1].last }
+
+  @closings.last()?.last else @first_reading
+}
 
 pub fn Car.is_in_pool(self, month: YearMonth) -> Bool {
   @first_month <= month and month <= (@last_month else month)

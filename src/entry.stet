@@ -37,6 +37,16 @@ pub spec fn Entry.is_on_chain(self, car_id: Str, from: Int, to: Int) -> Bool {
 
 // Returns whether this is a claim or a write-off with miles that its earlier version didn't hold.
 pub fn Entry.takes_from_gap(self, earlier: Entry?) -> Bool {
+  // The rules and the mutations both call this, so only this claim would notice if it let one off.
+  claim if not result
+      and @status is not :returned
+      and (@kind is :write_off(_) | :trip(Trip { is_claim: true, .. })) {
+    earlier is some(held)
+      and held.status is not :returned
+      and held.car_id == @car_id
+      and every mile in @span.start..@span.end { held.span.has(mile) }
+  }
+
   if not @holds_miles() or (@kind is :trip(trip) and not trip.is_claim) { return false }
   was = earlier else return true
   not (was.holds_miles() and was.car_id == @car_id and was.span.covers(@span))

@@ -38,7 +38,7 @@ pub fn State.entry_after(self, car_id: Str, reading: Int) -> Entry? {
 
 pub type Among = all | accepted
 
-// Returns another entry on the chain that has some of this one's miles.
+// Returns another entry in an open month that has some of this one's miles.
 pub fn State.rival(self, id: Str, entry: Entry, among: Among) -> Entry? {
   // The rules and the mutations both call this, so only this claim would notice if it missed one.
   claim (result is not none) == any other_id: Text {
