@@ -120,3 +120,15 @@ test "the clerk works through the checklist, and closes the month" with scenario
     expect tab.count(css(".chain button")) == 0
   })
 }
+
+test "the clerk is warned before closing a month that has another's trip"
+    with scenarios, test_tabs {
+  play(() => {
+    Office { clerk, ann, car, .. } = open_office()
+    stray = logged(ann, car, drive(1000, 1040, on: march.first_day()))
+    clerk.send(Server.review.accept_all(Seen.of([stray, logged(ann, car, drive(1040, 1050))])))
+    tab = clerk.open_tab("/cars/{car}/2027-02")
+    tab.click("Close February 2027")
+    expect tab.has_text(css("dialog"), "Some of its trips are dated in another month.")
+  })
+}

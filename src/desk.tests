@@ -24,7 +24,8 @@ test "the clerk accepts several trips at once, and sees which months can close"
   })
 }
 
-test "overlapping trips are marked, and a batch that has both accepts neither" with scenarios {
+test "overlapping trips are marked, and a batch that has both accepts neither"
+    with scenarios, test_tabs {
   play(() => {
     Office { clerk, ann, bo, car } = open_office()
     all = [
@@ -34,6 +35,7 @@ test "overlapping trips are marked, and a batch that has both accepts neither" w
     ]
     expect clerk.send(Server.review.accept_all(Seen.of(all))) fails e and e.kind is :invalid
     expect clerk.send(Server.desk.to_do()).trips.map(trip => trip.overlaps) == [true, true, false]
+    expect clerk.open_tab("/review").texts(css("tbody .badge")) == ["Overlaps", "Overlaps"]
   })
 }
 

@@ -1,7 +1,7 @@
 import calls { Seen }
 import test_tabs { css }
 import server/scenarios
-import ./cars { march, polo }
+import ./cars { february, march, polo }
 import ./main { play }
 import ./office { Office, drive, logged, open_office }
 import ./review
@@ -41,5 +41,14 @@ test "the first screen sums up each car, and reminds only the drivers concerned"
     tab.click("Log the trip")
     expect tab.address() == "/cars/{other_car}/2027-03"
       and tab.is_visible("Ann · 20 miles, business")
+  })
+}
+
+test "a car opens at its latest month that has any miles" with scenarios {
+  play(() => {
+    Office { ann, car, .. } = open_office()
+    expect ann.send(Server.fleet.overview())[0].month == march
+    _ = logged(ann, car, drive(1000, 1040))
+    expect ann.send(Server.fleet.overview())[0].month == february
   })
 }

@@ -50,17 +50,22 @@ test "if a gap is claimed and written off at once, just one succeeds" with scena
 test "a month-end reading reveals a gap, which the clerk writes off and restores"
     with scenarios, test_tabs {
   play(() => {
-    Office { clerk, ann, car, .. } = open_office()
+    Office { clerk, ann, bo, car } = open_office()
     _ = logged(ann, car, drive(1000, 1040))
-    _ = logged(ann, car, drive(1070, 1080, on: march.first_day()))
+    _ = logged(bo, car, drive(1070, 1080, on: march.first_day()))
     tab = clerk.open_tab("/cars/{car}/2027-02")
     tab.click("Enter a reading")
     tab.type("Reading", "999")
     tab.click("Save the reading")
     expect tab.is_visible("The month began at 1,000.")
+    tab.type("Reading", "1034")
+    tab.click("Save the reading")
+    expect tab.is_visible("The log runs 6 miles past that.")
+    tab.click("Change the reading")
     tab.type("Reading", "1052")
     tab.click("Save the reading")
-    expect outline(ann, car, march) == ["1052-1070 gap Ann/Ann", "1070-1080 Ann"]
+    expect outline(ann, car) == ["1000-1040 Ann", "1040-1052 gap Ann/Bo"]
+    expect outline(ann, car, march) == ["1052-1070 gap Ann/Bo", "1070-1080 Bo"]
     expect not ann.open_tab("/cars/{car}/2027-02")
       .is_visible("Write off the gap from 1,040 to 1,052")
 

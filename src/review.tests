@@ -84,6 +84,7 @@ test "the clerk returns a trip, its driver sends it again, and it's accepted"
     (driver, colleague) = (ann.open_tab(address), bo.open_tab(address))
     expect driver.is_visible("Admin: “Was this business?”")
     expect colleague.count(css(".returned")) == 1 and not colleague.screen().contains("Was this")
+    expect bo.open_tab("/cars/{car}/2027-03").count(css(".returned")) == 0
     driver.click("Correct 1,000 to 1,040")
     driver.click("Send to the clerk")
     expect not driver.is_visible("Accept 1,000 to 1,040")

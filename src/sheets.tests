@@ -112,6 +112,7 @@ test "the sheet lists, adds up and draws a month" with scenarios, test_tabs {
     expect tab.attribute(css(".strip .overlap"), "style") == "inset-inline-start: 60%; width: 5%;"
     expect tab.texts(css(".driver p")) == ["Ann 120 miles", "Bo 70 miles"]
     expect tab.attribute(css(".driver:last-child .private"), "style") == "width: 58.33%;"
+    expect tab.attribute(css(".driver:last-child .business"), "style") == "width: 0%;"
 
     tab.click("Next month")
     expect tab.is_visible("No miles have been logged for March 2027.")
