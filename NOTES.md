@@ -11,7 +11,7 @@ The brief is silent on these. Each has the answer that the app gives today.
 ## Rules that must always hold
 
 ### Who may see and do what
-- A **visitor** sees only the sign-in form. Nobody joins without an invitation.
+- A **visitor** can only sign in or reset a password. Nobody joins without an invitation.
 - A **driver** sees every car's sheets: who drove, when, between which readings, and whether it was business or private. They log their own trips, claim gaps, and correct or delete their own trips until those are accepted.
 - A **clerk** is a driver too. They also look after the cars, accept and return trips, write off gaps, close months, read the fleet's report and invite drivers.
 - An **admin** is a clerk who also gives out roles.
@@ -27,3 +27,16 @@ The brief is silent on these. Each has the answer that the app gives today.
 8. Only its driver and the clerks can read a trip's note, or why it was returned.
 
 ## Other rules that you'd notice
+- Readings are whole miles, from 0 to 999,999, and a trip is at least a mile long. The form warns about one of over 1,000 miles, but takes it.
+- Logging a trip over someone else's miles is allowed, and shows as an overlap, since either could be the wrong one. Only claims and write-offs are refused for that.
+- A claim stays a claim when it's corrected or sent again, so it can't grow into miles that are taken.
+- Each car closes its months separately, in order, and only once they're over in UTC. A month with no miles can close.
+- A month's first reading is the last one of the month before, so the miles between two months' trips are a gap in the later month.
+- A month's last reading is the furthest that its trips and write-offs reach, or the clerk's month-end reading if that's higher. A later month's trip that starts before then goes on this month's sheet, whole.
+- A trip can't be dated in a closed month, or on a day that hasn't begun anywhere in the world.
+- A returned trip is in no total, and doesn't stop a month from closing. The clerk is told that it's being left out.
+- A clerk can undo a write-off until its month closes. Every driver can read its reason.
+- If one of a batch of trips can't be accepted, none is.
+- A car's log starts this month or in the past year. That month and the opening reading can be corrected until a month has closed, as long as no trip is left outside.
+- A car is never deleted. Its log is given a last month, and its sheets stay.
+- Two cars can't share a plate, and nobody can change their name to a colleague's.
