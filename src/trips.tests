@@ -105,7 +105,7 @@ test "the form warns of a gap, an overlap or a stray digit as it's typed"
   play(() => {
     Office { ann, bo, car, .. } = open_office()
     _ = logged(bo, car, drive(1000, 1040))
-    _ = logged(bo, car, drive(20_000, 20_010))
+    _ = logged(bo, car, drive(10_600, 10_610))
     tab = ann.open_tab("/cars/{car}/2027-03")
     tab.click("Log a trip")
     cases = [
