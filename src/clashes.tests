@@ -1,11 +1,12 @@
 // Claiming gaps.
-import calls { Edit }
+import calls { Edit, Seen }
 import tasks
 import test_tabs { css }
 import server/scenarios { becomes_true }
 import ./account { joined }
 import ./main { play }
-import ./office { Office, drive, feb, logged, open_office }
+import ./office { Office, current, drive, feb, logged, open_office }
+import ./review
 import ./sheets { outline }
 import ./trips
 
@@ -46,6 +47,20 @@ test "a claim that someone has logged a trip over can still be shortened" with s
     _ = logged(bo, car, drive(1020, 1050))
     _ = ann.send(Server.trips.correct(id, Edit.of(drive(1000, 1030), drive(1000, 1025))))
     expect outline(ann, car)[1] == "1020-1025 overlap Ann/Bo"
+  })
+}
+
+test "a returned claim can't be sent again once someone else has claimed its miles" with scenarios {
+  play(() => {
+    Office { clerk, ann, bo, car } = open_office()
+    id = ann.send(Server.trips.claim_gap(car, drive(1000, 1030)))
+    _ = ann.send(Server.trips.correct(id, Edit.of(drive(1000, 1030), drive(1000, 1025))))
+    clerk.send(Server.review.return_trip(Seen.of(current(ann, id)), "Was it you?"))
+    _ = bo.send(Server.trips.claim_gap(car, drive(1020, 1030)))
+    expect ann.send(Server.trips.correct(id, Edit.of(drive(1000, 1025), drive(1000, 1025)))) fails e
+      and e.message.contains("Bo's trip")
+    _ = ann.send(Server.trips.correct(id, Edit.of(drive(1000, 1025), drive(1000, 1020))))
+    expect outline(ann, car) == ["1000-1020 Ann", "1020-1030 Bo"]
   })
 }
 

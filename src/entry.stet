@@ -23,6 +23,8 @@ pub fn Entry.driver_id(self) -> Text? {
   if @kind is :trip(trip) { trip.driver_id } else { none }
 }
 
+pub fn Entry.is_claim(self) -> Bool { @kind is :trip(trip) and trip.is_claim }
+
 // Returns whether the two differ in nothing but a clerk's decision.
 pub fn Entry.has_same_facts(self, other: Entry) -> Bool {
   (@car_id, @date, @span, @kind) == (other.car_id, other.date, other.span, other.kind)

@@ -26,6 +26,15 @@ pub fn gaps_are_filled_once(before: State, after: State) -> Bool {
   })
 }
 
+// Otherwise a correction could turn a claim into a plain trip, which may take anyone's miles.
+pub fn claims_stay_claims(before: State, after: State) -> Bool {
+  after.entries.all_changes(before.entries, (_, old_entry, new_entry) => {
+    was = old_entry else return true
+    now = new_entry else return true
+    was.is_claim() == now.is_claim()
+  })
+}
+
 // What's left for someone who isn't a clerk. A write-off counts as accepted.
 pub fn decides_nothing(before: State, after: State) -> Bool {
   after.entries.all_changes(before.entries, (_, old_entry, new_entry) => {

@@ -46,6 +46,7 @@ fn broken_rule(user_id: Str, make_edit: fn(edit State)) -> Text? {
   before.entries.insert("accepted", trip_by("ann", 0, 10, :accepted))
   before.entries.insert("waiting", trip_by("ann", 20, 30))
   before.entries.insert("clerk's", trip_by("clerk", 50, 60, :accepted))
+  before.entries.insert("claim", trip_by("bo", 70, 80, is_claim: true))
   before.notes.insert(("ann", "waiting"), Private("ann", Text("Leeds")))
 
   role: Role = if user_id == "clerk" { :clerk } else { :driver }
@@ -85,6 +86,15 @@ test "a claim or a write-off takes only miles that nobody has" {
   expect broken_rule("bo", db => db.entries.put("new", trip_by("bo", 9, 20, is_claim: true)))
     == rule
   expect broken_rule("bo", db => db.entries.put("new", trip_by("bo", 10, 21, is_claim: true)))
+    == rule
+}
+
+test "a claim stays a claim" {
+  rule = "a claim stays a claim"
+  expect broken_rule("bo", db => db.entries.put("claim", trip_by("bo", 70, 75, is_claim: true)))
+    is none
+  expect broken_rule("bo", db => db.entries.put("claim", trip_by("bo", each(55, 70), 80))) == rule
+  expect broken_rule("ann", db => db.entries.put("waiting", trip_by("ann", 20, 30, is_claim: true)))
     == rule
 }
 

@@ -101,6 +101,9 @@ pub State is saved_state.Stored {
     )
     proved require kept_free_miles
 
+    kept_claims = tx.keeps_rule("a claim stays a claim", rules.claims_stay_claims(before, after))
+    proved require kept_claims
+
     kept_decisions = tx.keeps_rule(
       "only a clerk accepts, returns or writes off",
       is_clerk or rules.decides_nothing(before, after),

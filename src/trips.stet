@@ -36,6 +36,10 @@ export mutation log(
   car_id: Text,
   details: TripDetails,
 ) -> Text {
+  claim if succeeds {
+    is_saved(db, result, tx.user_id, car_id, details, is_claim: false)
+  }
+
   entry = own_trip(db, tx, car_id, details, is_claim: false)
   add(edit db, edit tx, entry, details.note)
 }
@@ -48,6 +52,20 @@ export mutation claim_gap(
   car_id: Text,
   details: TripDetails,
 ) -> Text {
+  claim if succeeds {
+    is_saved(db, result, tx.user_id, car_id, details, is_claim: true)
+  }
+
+  // It gets no mile that's in a closed month, or that anyone has in an open one.
+  claim if succeeds { are_free(old db, car_id, details) }
+
+  // A valid claim to free miles is never refused.
+  claim if (old db).cars.row(car_id) is some(car)
+      and checked_span(car, details, tx.now) succeeds
+      and are_free(old db, car_id, details) {
+    succeeds
+  }
+
   entry = own_trip(db, tx, car_id, details, is_claim: true)
   add(edit db, edit tx, entry, details.note)
 }
@@ -60,6 +78,11 @@ export mutation correct(
   id: Text,
   change: Edit<TripDetails>,
 ) -> TripDetails {
+  claim if succeeds {
+    (old db).entries.row(id) is some(was)
+      and is_saved(db, id, tx.user_id, was.car_id, result, was.is_claim())
+  }
+
   viewer = access.viewer(user)
   saved = access.trip_to_change(db, tx, id)
   line = viewer.trip_line(db, id)
@@ -79,6 +102,53 @@ export mutation delete(user: User, edit db: State, edit tx: Tx, seen: Seen<TripV
   db.entries.remove(id)
   db.notes.remove((tx.user_id, id))
   db.return_reasons.remove((tx.user_id, id))
+}
+
+// Whether a trip is saved as it was entered, and waits for the clerk. This leaves out its note.
+spec fn is_saved(
+  db: State,
+  id: Str,
+  driver_id: Str,
+  car_id: Str,
+  details: TripDetails,
+  is_claim: Bool,
+) -> Bool {
+  db.entries.row(id) is some(entry)
+    and entry.kind is :trip(trip)
+    and entry.car_id == car_id
+    and trip.driver_id == driver_id
+    and (entry.span.start, entry.span.end) == (details.start, details.end)
+    and (entry.date, trip.usage) == (details.date, details.usage)
+    and trip.is_claim == is_claim
+    and entry.status is :waiting
+}
+
+spec fn are_free(db: State, car_id: Str, details: TripDetails) -> Bool {
+  db.open_reading(car_id) <= details.start and every id: Text {
+    if db.entries.row(id) is some(other)
+        and other.is_on_chain(car_id, db.open_reading(car_id), details.end) {
+      other.span.end <= details.start
+    }
+  }
+}
+
+// The brief's race, which is proved and never called. The store makes one change at a time, so of
+// two claims that are sent at once, one comes first.
+pub fn only_one_gets_a_mile(
+  edit db: State,
+  car_id: Text,
+  ann: User,
+  edit anns_tx: Tx,
+  anns: TripDetails,
+  bo: User,
+  edit bos_tx: Tx,
+  bos: TripDetails,
+) -> Bool fails nothing {
+  claim result
+
+  _ = claim_gap(ann, edit db, edit anns_tx, car_id, anns) catch _ { return true }
+  _ = claim_gap(bo, edit db, edit bos_tx, car_id, bos) catch _ { return true }
+  anns.end <= bos.start or bos.end <= anns.start
 }
 
 fn add(edit db: State, edit tx: Tx, entry: Entry, note: Str) -> Text {
