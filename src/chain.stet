@@ -8,10 +8,14 @@ pub data Gap { span: Span, before: Size?, after: Size? }
 // Miles that both `earlier` and `later` have.
 pub data Overlap { span: Span, earlier: Size, later: Size }
 
-spec fn is_in_order(spans: [Span]) -> Bool {
+pub spec fn is_in_order(spans: [Span]) -> Bool {
   every j in 0..spans.size {
     every i in 0..j { spans[i].start <= spans[j].start }
   }
+}
+
+pub spec fn are_between(spans: [Span], first: Int, last: Int) -> Bool {
+  first <= last and every span in spans { first <= span.start and span.end <= last }
 }
 
 // Every mile that two of the first `count` spans have is in one of the overlaps.
@@ -28,11 +32,11 @@ spec fn has_every_dispute(found: [Overlap], spans: [Span], count: Int) -> Bool {
 }
 
 pub fn gaps(spans: [Span], first: Reading, last: Reading) -> List<Gap> {
+  proved require is_in_order(spans) and are_between(spans, first, last)
+
   // A mile is in a gap exactly when nobody has it.
-  claim if is_in_order(spans) {
-    every mile in first..last {
-      (any gap in result { gap.span.has(mile) }) == (every span in spans { not span.has(mile) })
-    }
+  claim every mile in first..last {
+    (any gap in result { gap.span.has(mile) }) == (every span in spans { not span.has(mile) })
   }
 
   var found = List<Gap>(), reach = first
@@ -40,10 +44,8 @@ pub fn gaps(spans: [Span], first: Reading, last: Reading) -> List<Gap> {
   for i, span in spans {
     invariant reach >= first and every j in 0..i { spans[j].end <= reach }
     invariant every gap in found { gap.span.end <= reach }
-    invariant if is_in_order(spans) {
-      every gap in found {
-        every other in spans { not other.overlaps(gap.span) }
-      }
+    invariant every gap in found {
+      every other in spans { not other.overlaps(gap.span) }
     }
 
     invariant every mile in first..reach {
@@ -67,20 +69,22 @@ pub fn gaps(spans: [Span], first: Reading, last: Reading) -> List<Gap> {
 // Each span is paired with the earlier one that reaches furthest. That shows all of the miles that
 // are in dispute, without listing every pair.
 pub fn overlaps(spans: [Span]) -> List<Overlap> {
+  proved require is_in_order(spans)
+
   // Nobody is named in an overlap unless they have all of its miles.
   claim every overlap in result {
     overlap.earlier < overlap.later < spans.size
       and spans[overlap.earlier].shared_with(spans[overlap.later]) == overlap.span
   }
 
-  claim if is_in_order(spans) { has_every_dispute(result, spans, spans.size) }
+  claim has_every_dispute(result, spans, spans.size)
 
   if spans.is_empty() { return [] }
   var found = List<Overlap>()
   var earlier: Size = 0
   for later in 1..spans.size {
     invariant earlier < later and every i in 0..later { spans[i].end <= spans[earlier].end }
-    invariant if is_in_order(spans) { has_every_dispute(found, spans, later) }
+    invariant has_every_dispute(found, spans, later)
 
     if spans[earlier].shared_with(spans[later]) is some(span) {
       found.push(Overlap { span, earlier, later })

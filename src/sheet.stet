@@ -10,11 +10,20 @@ import ./chain { Gap, Overlap }
 import ./entry { Entry }
 import ./state { State }
 
-// One month of one car. `entries` has the trips and write-offs between its two readings, with their
-// ids, in the odometer's order.
-pub data Sheet { month: YearMonth, first: Reading, last: Reading, entries: List<(Text, Entry)> }
+// One month of one car. `entries` has its trips and write-offs, with their ids.
+pub type Sheet {
+  pub readonly month: YearMonth,
+  pub readonly first: Reading,
+  pub readonly last: Reading,
+  pub readonly entries: List<(Text, Entry)>,
+}
+  // They're in the odometer's order, and none reaches outside the month's two readings.
+  claim chain.is_in_order(spans_of(@entries))
+  claim chain.are_between(spans_of(@entries), @first, @last)
 
-pub fn Sheet.spans(self) -> List<Span> { @entries.map(((_, entry)) => entry.span) }
+fn spans_of(entries: [(Text, Entry)]) -> List<Span> { entries.map(((_, entry)) => entry.span) }
+
+pub fn Sheet.spans(self) -> List<Span> { spans_of(@entries) }
 pub fn Sheet.gaps(self) -> List<Gap> { chain.gaps(@spans(), @first, @last) }
 pub fn Sheet.overlaps(self) -> List<Overlap> { chain.overlaps(@spans()) }
 
@@ -39,7 +48,11 @@ fn open_months(car: Car, now: Moment) -> List<YearMonth> {
 
 pub fn of_month(db: State, car_id: Str, month: YearMonth, now: Moment) -> Sheet {
   if db.car(car_id).closing(month) is some(Closing { first, last, .. }) {
-    return Sheet { month, first, last, entries: db.chain(car_id, first, last) }
+    entries = db.chain(car_id, first, last)
+
+    // The rules keep this true, but a proof about a query starts from any rows at all.
+    if not chain.is_unbroken(spans_of(entries), first, last) { panic("a closed month has changed") }
+    return Sheet { month, first, last, entries }
   }
 
   of_open_month(db, car_id, month, now)
@@ -60,6 +73,9 @@ pub fn open_sheets(db: State, car_id: Str, now: Moment) -> List<Sheet> {
   var first = car.open_reading(), sheets = List<Sheet>()
   var rest = db.chain(car_id, first)
   for month in open_months(car, now) {
+    invariant chain.is_in_order(spans_of(rest))
+    invariant every (_, entry) in rest { first <= entry.span.start }
+
     sheet = next_sheet(rest, month, first, db.end_readings.get((car_id, month.last_day())))
     rest.remove_range(0, sheet.entries.size)
     first = sheet.last
@@ -77,16 +93,23 @@ fn next_sheet(
   first: Reading,
   end_reading: Reading?,
 ) -> Sheet {
-  var sheet = Sheet { month, first, last: max(first, end_reading else first), entries: [] }
+  proved require chain.is_in_order(spans_of(rest))
+  proved require every (_, entry) in rest { first <= entry.span.start }
+  claim result.month == month and result.first == first
+  claim result.entries.size <= rest.size and result.entries == rest[..result.entries.size]
+  claim every i in result.entries.size..rest.size { result.last <= rest[i].1.span.start }
+
+  var last = max(first, end_reading else first), count: Size = 0
   for (_, entry) in rest {
-    if entry.date.year_month() <= month { sheet.last = max(sheet.last, entry.span.end) }
+    if entry.date.year_month() <= month { last = max(last, entry.span.end) }
   }
 
-  for (id, entry) in rest {
-    if entry.span.start >= sheet.last { break }
-    sheet.last = max(sheet.last, entry.span.end)
-    sheet.entries.push((id, entry))
+  while rest.get(count) is some((_, entry)) and entry.span.start < last {
+    invariant count <= rest.size and every i in 0..count { rest[i].1.span.end <= last }
+
+    last = max(last, entry.span.end)
+    count += 1
   }
 
-  sheet
+  Sheet { month, first, last, entries: rest[..count] }
 }

@@ -1,4 +1,6 @@
-import ./car { Car }
+import sim
+import tasks
+import ./car { Car, Closing }
 import ./cars { january, march }
 import ./chain { span }
 import ./entry { Trip }
@@ -42,4 +44,20 @@ test "each trip is on exactly one sheet, however its date and readings disagree"
   }
 
   expect ids.sorted() == db.entries.all().keys()
+}
+
+test "a closed month isn't shown if its saved trips don't account for it" {
+  now = march.first_day().start_of_day()
+  closing = Closing { month: january, first: 0, last: 10, clerk_id: "clerk", at: now }
+  var db = State {}
+  db.cars.insert("golf", Car {
+    name: "Golf",
+    plate: "G1",
+    first_month: january,
+    first_reading: 0,
+    closings: [closing],
+  })
+
+  sim.allow_panics(1)
+  expect tasks.isolated(() => of_month(db, "golf", january, now)) fails tasks.StopReport(_)
 }

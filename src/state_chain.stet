@@ -13,6 +13,10 @@ pub fn State.chain(self, car_id: Str, from: Int, to: Int = max_reading) -> List<
     }
   }
 
+  claim every j in 0..result.size {
+    every i in 0..j { result[i].1.span.start <= result[j].1.span.start }
+  }
+
   @entries.all_by(it => it.chain).from((car_id, from)).before((car_id, to)).to_list()
 }
 
