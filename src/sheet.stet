@@ -1,7 +1,7 @@
 // Divides a car's chain into months.
 import calls
 import time { YearMonth }
-import ../share/miles { Reading, Span }
+import ../share/miles { Reading, Span, max_reading }
 import ../share/readiness { Readiness }
 import ../share/words { month_text }
 import ./calendar
@@ -22,6 +22,10 @@ pub type Sheet {
   claim chain.are_between(spans_of(@entries), @first, @last)
 
 fn spans_of(entries: [(Text, Entry)]) -> List<Span> { entries.map(((_, entry)) => entry.span) }
+
+pub spec fn Sheet.is_from(self, db: State, car_id: Str) -> Bool {
+  db.has_just(@entries, car_id, @first, @last)
+}
 
 pub fn Sheet.spans(self) -> List<Span> { spans_of(@entries) }
 pub fn Sheet.gaps(self) -> List<Gap> { chain.gaps(@spans(), @first, @last) }
@@ -47,6 +51,8 @@ fn open_months(car: Car, now: Moment) -> List<YearMonth> {
 }
 
 pub fn of_month(db: State, car_id: Str, month: YearMonth, now: Moment) -> Sheet {
+  claim if succeeds { result.month == month and result.is_from(db, car_id) }
+
   if db.car(car_id).closing(month) is some(Closing { first, last, .. }) {
     entries = db.chain(car_id, first, last)
 
@@ -59,6 +65,8 @@ pub fn of_month(db: State, car_id: Str, month: YearMonth, now: Moment) -> Sheet 
 }
 
 pub fn of_open_month(db: State, car_id: Str, month: YearMonth, now: Moment) -> Sheet {
+  claim if succeeds { result.month == month and result.is_from(db, car_id) }
+
   if db.car(car_id).closing(month) is not none {
     fail calls.invalid("{month_text(month)} is already closed.")
   }
@@ -69,12 +77,22 @@ pub fn of_open_month(db: State, car_id: Str, month: YearMonth, now: Moment) -> S
 
 // Returns a sheet for each month that has begun and isn't closed, oldest first.
 pub fn open_sheets(db: State, car_id: Str, now: Moment) -> List<Sheet> {
+  claim if succeeds {
+    every sheet in result { sheet.is_from(db, car_id) }
+  }
+
+  // No mile falls between two sheets, or is on both.
+  claim if succeeds { follow_on(result, db.open_reading(car_id)) }
+
   car = db.car(car_id)
   var first = car.open_reading(), sheets = List<Sheet>()
   var rest = db.chain(car_id, first)
   for month in open_months(car, now) {
     invariant chain.is_in_order(spans_of(rest))
-    invariant every (_, entry) in rest { first <= entry.span.start }
+    invariant db.has_just(rest, car_id, first, max_reading)
+    invariant every sheet in sheets { sheet.is_from(db, car_id) }
+    invariant follow_on(sheets, car.open_reading())
+    invariant first == (sheets.last()?.last else car.open_reading())
 
     sheet = next_sheet(rest, month, first, db.end_readings.get((car_id, month.last_day())))
     rest.remove_range(0, sheet.entries.size)
@@ -83,6 +101,12 @@ pub fn open_sheets(db: State, car_id: Str, now: Moment) -> List<Sheet> {
   }
 
   sheets
+}
+
+spec fn follow_on(sheets: [Sheet], first: Int) -> Bool {
+  every i, sheet in sheets {
+    sheet.first == if i == 0 { first } else { sheets[i - 1].last }
+  }
 }
 
 // A month reaches as far as its end reading and the entries that are dated in it. It also takes in

@@ -17,7 +17,24 @@ pub fn State.chain(self, car_id: Str, from: Int, to: Int = max_reading) -> List<
     every i in 0..j { result[i].1.span.start <= result[j].1.span.start }
   }
 
+  // The store's own claims don't say that an index lists a row just once.
+  tested claim every j in 0..result.size {
+    every i in 0..j { result[i].0 != result[j].0 }
+  }
+
   @entries.all_by(it => it.chain).from((car_id, from)).before((car_id, to)).to_list()
+}
+
+// Whether a list has each saved entry that starts between two readings, and nothing else.
+pub spec fn State.has_just(self, listed: [(Text, Entry)], car_id: Str, from: Int, to: Int) -> Bool {
+  (every (id, entry) in listed {
+    @entries.row(id) == entry and entry.is_on_chain(car_id, from, to)
+  })
+    and (every id: Text {
+      if @entries.row(id) is some(entry) and entry.is_on_chain(car_id, from, to) {
+        any found in listed { found.0 == id }
+      }
+    })
 }
 
 // Returns the entry that reaches furthest, of those that start before a reading.
