@@ -15,6 +15,8 @@ import ./sheets
 import ./review
 import ./report
 
+pub fn driver(id: Str) -> Viewer { Viewer { id, is_clerk: false } }
+
 // This finds each export by itself. It fails if a driver can see or change what's another's, apart
 // from what's listed as shared, or can use what's only for clerks.
 test "each route keeps users apart" with scenarios {

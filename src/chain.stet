@@ -18,6 +18,12 @@ pub spec fn are_between(spans: [Span], first: Int, last: Int) -> Bool {
   first <= last and every span in spans { first <= span.start and span.end <= last }
 }
 
+// A gap touches the span on each side of it. It only lacks one at an end of the chain.
+pub spec fn Gap.has_its_sides(self, spans: [Span], first: Int, last: Int) -> Bool {
+  (if @before is some(i) { spans.get(i)?.end == @span.start } else { @span.start == first })
+    and (if @after is some(i) { spans.get(i)?.start == @span.end } else { @span.end == last })
+}
+
 // Every mile that two of the first `count` spans have is in one of the overlaps.
 spec fn has_every_dispute(found: [Overlap], spans: [Span], count: Int) -> Bool {
   every j in 0..min(count, spans.size) {
@@ -39,11 +45,17 @@ pub fn gaps(spans: [Span], first: Reading, last: Reading) -> List<Gap> {
     (any gap in result { gap.span.has(mile) }) == (every span in spans { not span.has(mile) })
   }
 
+  claim every gap in result { gap.has_its_sides(spans, first, last) }
+
   var found = List<Gap>(), reach = first
   var furthest: Size? = none
   for i, span in spans {
     invariant reach >= first and every j in 0..i { spans[j].end <= reach }
-    invariant every gap in found { gap.span.end <= reach }
+    invariant if furthest is some(j) { j < i and spans[j].end == reach } else { reach == first }
+    invariant every gap in found {
+      gap.span.end <= reach and gap.has_its_sides(spans, first, last)
+    }
+
     invariant every gap in found {
       every other in spans { not other.overlaps(gap.span) }
     }

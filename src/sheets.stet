@@ -1,4 +1,6 @@
 // Shows a month of a car, with its gaps and overlaps among its trips.
+part sheets_truth
+
 import time { YearMonth }
 import server/backend { Now, User }
 import ../share/miles { Reading, Span }
@@ -83,8 +85,15 @@ export query open_chain(
 
 // A gap or an overlap comes just before the later of the entries on its two sides.
 pub fn rows_of(db: State, viewer: Viewer, car_id: Str, shown: Sheet) -> List<Row> {
+  proved require shown.is_from(db, car_id)
+  claim if succeeds {
+    every row in result { is_true(db, viewer, car_id, shown, row) }
+  }
+
   var placed = gap_rows(db, viewer, car_id, shown) + overlap_rows(db, viewer, shown)
   for position, (id, entry) in shown.entries {
+    invariant every (_, row) in placed { is_true(db, viewer, car_id, shown, row) }
+
     placed.push((position, entry_row(db, viewer, id, entry)))
   }
 
@@ -93,6 +102,8 @@ pub fn rows_of(db: State, viewer: Viewer, car_id: Str, shown: Sheet) -> List<Row
 }
 
 fn gap_rows(db: State, viewer: Viewer, car_id: Str, shown: Sheet) -> List<(Int, Row)> {
+  claim every (_, row) in result { is_true(db, viewer, car_id, shown, row) }
+
   shown.gaps().map(gap => {
     // At either end of the sheet, the neighbor is in another month.
     before = if gap.before is some(i) {
@@ -118,6 +129,10 @@ fn gap_rows(db: State, viewer: Viewer, car_id: Str, shown: Sheet) -> List<(Int, 
 }
 
 fn overlap_rows(db: State, viewer: Viewer, shown: Sheet) -> List<(Int, Row)> {
+  claim every (_, row) in result {
+    row.content is :overlap(around) and both_have(db, viewer, shown, around, row.span)
+  }
+
   shown.overlaps().map(overlap => {
     ((_, earlier), (id, later)) = (shown.entries[overlap.earlier], shown.entries[overlap.later])
     row = Row {

@@ -1,6 +1,10 @@
 import test_tabs { css }
 import server/scenarios { TestClient }
+import ./access { driver }
+import ./car { Car, Closing }
 import ./cars { february, january, march }
+import ./chain { span }
+import ./entry { Trip }
 import ./main { play }
 import ./office { Office, drive, feb, logged, open_office }
 
@@ -78,6 +82,60 @@ test "there's no sheet before a car's first month, or for one that hasn't begun"
       expect ann.send(Server.sheets.show(car, month)) fails e and e.kind is :not_found
     }
   })
+}
+
+type Small = Int where 0 <= it <= 12
+type Short = Int where 1 <= it <= 4
+
+// January is closed at 10. Each trip's driver is named after the trip's id.
+fn closed_january() -> State {
+  closing = Closing { month: january, first: 0, last: 10, clerk_id: "", at: Moment.epoch() }
+  car = Car {
+    name: "Golf",
+    plate: "G1",
+    first_month: january,
+    first_reading: 0,
+    closings: [closing],
+  }
+
+  var db = State {}
+  db.cars.insert("golf", car)
+  add_trip(edit db, "early", "golf", january, span(0, 4))
+  add_trip(edit db, "late", "golf", january, span(4, 10))
+  add_trip(edit db, "in a car that sorts first", "audi", february, span(0, 50))
+  add_trip(edit db, "in a car that sorts last", "polo", february, span(40, 50))
+  db
+}
+
+fn add_trip(edit db: State, id: Str, car_id: Str, month: YearMonth, miles: Span) {
+  trip = Trip { driver_id: id, usage: :business, is_claim: false }
+  db.names.insert(id, id)
+  db.entries.insert(id, Entry { car_id, date: month.first_day(), span: miles, kind: :trip(trip) })
+}
+
+test "a gap names the nearest drivers, even if they're in another month" (
+  trips: List<(Small, Short, Bool)>,
+  end_reading: Small,
+) {
+  var db = closed_january()
+  db.end_readings.put(("golf", february.last_day()), 10 + end_reading)
+  for i, (start, miles, is_later) in trips {
+    month = if is_later { march } else { february }
+    add_trip(edit db, "{i}", "golf", month, span(10 + 2 * start, 10 + 2 * start + miles))
+  }
+
+  golfs = db.entries.all().values().filter(entry => entry.car_id == "golf")
+  for open in sheet.open_sheets(db, "golf", march.first_day().start_of_day()) {
+    for row in rows_of(db, driver("ann"), "golf", open) {
+      :gap(around) = row.content else continue
+      before = db.entries.get(around.before?.driver else "")
+      after = db.entries.get(around.after?.driver else "")
+      expect before?.span.end
+        == golfs.map(it => it.span.end).filter(end => end <= row.span.start).max()
+      expect after?.span.start
+        == golfs.map(it => it.span.start).filter(start => start >= row.span.end).min()
+    }
+  }
 }
 
 // ## Through the page

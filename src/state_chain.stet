@@ -39,6 +39,18 @@ pub spec fn State.has_just(self, listed: [(Text, Entry)], car_id: Str, from: Int
 
 // Returns the entry that reaches furthest, of those that start before a reading.
 pub fn State.entry_before(self, car_id: Str, reading: Int) -> Entry? {
+  claim if result is some(entry) { @has_entry(entry) and entry.is_on_chain(car_id, 0, reading) }
+  claim every id: Text {
+    if @entries.row(id) is some(other) and other.is_on_chain(car_id, 0, reading) {
+      result is some(entry) and (@is_closed(other) or other.span.end <= entry.span.end)
+    }
+  }
+
+  // The prover can't tell which row a walk's `limit` leaves.
+  tested claim every (_, other) in @chain(car_id, 0, reading) {
+    result is some(entry) and (not @is_closed(other) or other.span.start <= entry.span.start)
+  }
+
   open = @chain(car_id, @open_reading(car_id), reading).map(((_, entry)) => entry)
   if open.max_by(entry => entry.span.end) is some(furthest) { return furthest }
 
@@ -53,8 +65,25 @@ pub fn State.entry_before(self, car_id: Str, reading: Int) -> Entry? {
     .first()
 }
 
+// Returns the first entry that starts at a reading or after it.
 pub fn State.entry_after(self, car_id: Str, reading: Int) -> Entry? {
+  claim if result is some(entry) {
+    @has_entry(entry) and entry.is_on_chain(car_id, reading, max_reading)
+  }
+
+  claim every id: Text {
+    if @entries.row(id) is some(other) and other.is_on_chain(car_id, reading, max_reading) {
+      result is not none
+    }
+  }
+
+  tested claim result == @chain(car_id, reading).first()?.1
+
   @entries.all_by(it => it.chain).under(car_id).from((car_id, reading)).limit(1).values().first()
+}
+
+spec fn State.has_entry(self, entry: Entry) -> Bool {
+  any id: Text { @entries.row(id) == entry }
 }
 
 pub type Among = all | accepted

@@ -1,0 +1,83 @@
+// What it means for a sheet's rows to be right. Only claims use this, and it shares no code with
+// the functions that make the rows.
+part of sheets
+
+// Whether a row says what's saved, and names the right people.
+pub spec fn is_true(db: State, viewer: Viewer, car_id: Str, shown: Sheet, row: Row) -> Bool {
+  match row.content {
+    :trip(line) => db.entries.row(row.id) is some(entry)
+      and entry.span == row.span
+      and describes(db, line, entry)
+    :write_off(line) => db.entries.row(row.id) is some(entry)
+      and entry.span == row.span
+      and entry.kind is :write_off(reason)
+      and line.reason == reason
+    :gap(around) => is_before(db, viewer, car_id, shown, around.before, row.span.start)
+      and is_after(db, viewer, car_id, shown, around.after, row.span.end)
+    :overlap(around) => both_have(db, viewer, shown, around, row.span)
+  }
+}
+
+spec fn both_have(db: State, viewer: Viewer, shown: Sheet, around: Sides, span: Span) -> Bool {
+  any j, (_, later) in shown.entries {
+    any i, (_, earlier) in shown.entries {
+      i < j
+        and earlier.span.shared_with(later.span) == span
+        and stands_for(db, viewer, around.before, earlier)
+        and stands_for(db, viewer, around.after, later)
+    }
+  }
+}
+
+spec fn describes(db: State, line: TripLine, entry: Entry) -> Bool {
+  entry.kind is :trip(trip)
+    and line.driver_id == trip.driver_id
+    and line.driver == (db.names.row(trip.driver_id) else "")
+    and line.version.details.usage == trip.usage
+    and line.version.details.date == entry.date
+    and line.version.status == entry.status
+}
+
+spec fn is_before(
+  db: State,
+  viewer: Viewer,
+  car_id: Str,
+  shown: Sheet,
+  side: Neighbor?,
+  edge: Reading,
+) -> Bool {
+  if edge == shown.first {
+    return stands_for(db, viewer, side, db.entry_before(car_id, edge))
+  }
+
+  any (_, entry) in shown.entries {
+    entry.span.end == edge and stands_for(db, viewer, side, entry)
+  }
+}
+
+spec fn is_after(
+  db: State,
+  viewer: Viewer,
+  car_id: Str,
+  shown: Sheet,
+  side: Neighbor?,
+  edge: Reading,
+) -> Bool {
+  if edge == shown.last {
+    return stands_for(db, viewer, side, db.entry_after(car_id, edge))
+  }
+
+  any (_, entry) in shown.entries {
+    entry.span.start == edge and stands_for(db, viewer, side, entry)
+  }
+}
+
+spec fn stands_for(db: State, viewer: Viewer, side: Neighbor?, found: Entry?) -> Bool {
+  entry = found else return side is none
+  named = side else return false
+  named.date == entry.date and match entry.kind {
+    :trip(trip) => named.driver == (db.names.row(trip.driver_id) else "")
+      and named.is_mine == (trip.driver_id == viewer.id)
+    :write_off(_) => named.driver is none and not named.is_mine
+  }
+}
