@@ -39,6 +39,9 @@ fn check(is_done: Bool, if_done: Str, if_not: Str) -> Check {
 }
 
 pub fn Readiness.obstacles(self) -> List<Text> {
+  claim result.is_empty()
+    == (@is_over and @open_before is none and @gaps == 0 and @overlaps == 0 and @waiting == 0)
+
   @checks().filter(it => not it.is_done).map(it => it.text)
 }
 

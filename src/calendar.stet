@@ -6,4 +6,28 @@ pub fn latest_day(now: Moment) -> Date { time.date(now + 14h) }
 
 pub fn latest_month(now: Moment) -> YearMonth { latest_day(now).year_month() }
 
-pub fn is_over(month: YearMonth, now: Moment) -> Bool { time.date(now) > month.last_day() }
+pub fn is_over(month: YearMonth, now: Moment) -> Bool {
+  claim result == (month < time.date(now).year_month())
+
+  time.date(now) > month.last_day()
+}
+
+pub fn months_between(first: YearMonth, last: YearMonth) -> List<YearMonth> {
+  claim every month: YearMonth { result.has(month) == (first <= month <= last) }
+  claim are_in_order(result)
+
+  months = first.through(last)
+  prove months.size == max(0, first.months_until(last) + 1)
+  prove every i, month in months { first.months_until(month) == i }
+  prove every month: YearMonth {
+    if first <= month <= last { months[first.months_until(month)] == month }
+  }
+
+  months
+}
+
+pub spec fn are_in_order(months: [YearMonth]) -> Bool {
+  every j in 0..months.size {
+    every i in 0..j { months[i] < months[j] }
+  }
+}

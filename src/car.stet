@@ -34,6 +34,12 @@ pub fn Car.is_in_pool(self, month: YearMonth) -> Bool {
   @first_month <= month and month <= (@last_month else month)
 }
 
+pub spec fn Car.has_closed(self, month: YearMonth) -> Bool {
+  any closing in @closings { closing.month == month }
+}
+
 pub fn Car.closing(self, month: YearMonth) -> Closing? {
+  claim (result is not none) == @has_closed(month)
+
   @closings.first_where(closing => closing.month == month)
 }

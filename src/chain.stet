@@ -91,12 +91,23 @@ pub fn overlaps(spans: [Span]) -> List<Overlap> {
 
   claim has_every_dispute(result, spans, spans.size)
 
+  claim if result.is_empty() {
+    every j in 0..spans.size {
+      every i in 0..j { spans[i].end <= spans[j].start }
+    }
+  }
+
   if spans.is_empty() { return [] }
   var found = List<Overlap>()
   var earlier: Size = 0
   for later in 1..spans.size {
     invariant earlier < later and every i in 0..later { spans[i].end <= spans[earlier].end }
     invariant has_every_dispute(found, spans, later)
+    invariant if found.is_empty() {
+      every j in 0..later {
+        every i in 0..j { spans[i].end <= spans[j].start }
+      }
+    }
 
     if spans[earlier].shared_with(spans[later]) is some(span) {
       found.push(Overlap { span, earlier, later })

@@ -1,4 +1,7 @@
 // The rules that every change has to pass, whichever mutation made it. `State.rules` names them.
+import time { YearMonth }
+import ./calendar
+import ./car { Car, Closing }
 import ./entry { Entry }
 import ./state { State }
 
@@ -62,16 +65,59 @@ pub fn miles_are_accepted_once(before: State, after: State) -> Bool {
   })
 }
 
-// A change closes one month of a car at most, which starts where the one before it ended.
+// It starts where the month before it ended.
 pub fn only_settled_months_close(before: State, after: State) -> Bool {
+  all_new_closings(before, after, (id, car, closing) => {
+    closing.first == car.open_reading() and after.is_settled(id, closing.first, closing.last)
+  })
+}
+
+// The month is in the car's log, and is the first there that's open.
+pub fn months_close_in_order(before: State, after: State) -> Bool {
+  all_new_closings(before, after, (id, was, closing) => {
+    car = after.cars.get(id) else return false
+    car.first_month <= closing.month <= (car.last_month else closing.month)
+      and calendar.months_between(car.first_month, closing.month).all(month => {
+        was.closings.any(earlier => earlier.month == month) == (month != closing.month)
+      })
+  })
+}
+
+pub fn only_past_months_close(before: State, after: State, now: Moment) -> Bool {
+  all_new_closings(before, after, (_, _, closing) => closing.month < time.date(now).year_month())
+}
+
+pub fn months_close_at_their_ends(before: State, after: State) -> Bool {
+  all_new_closings(before, after, (id, _, closing) => {
+    end_reading = after.end_readings.get((id, closing.month.last_day())) else 0
+    is_the_end(closing.last, closing.month, end_reading, after.chain(id, closing.first))
+  })
+}
+
+// A last reading reaches the month-end reading, and the end of all that's dated by then. It only
+// goes further to finish a trip that has begun.
+pub fn is_the_end(last: Int, month: YearMonth, end_reading: Int, open: [(Text, Entry)]) -> Bool {
+  end_reading <= last and open.all(((_, entry)) => {
+    if entry.date.year_month() <= month { return entry.span.end <= last }
+    entry.span.start >= last
+      or entry.span.start < end_reading
+      or open.any(((_, own)) => own.date.year_month() <= month and entry.span.start < own.span.end)
+  })
+}
+
+// Tests each month that a change closes, given its car's id and the car as it was. A change may
+// close one month of a car at most.
+fn all_new_closings(
+  before: State,
+  after: State,
+  is_allowed: fn(Str, Car, Closing) -> Bool,
+) -> Bool {
   after.cars.all_changes(before.cars, (id, old_car, new_car) => {
     car = new_car else return true
     closing = car.closings.last() else return true
     was = old_car else return false
     car.closings.size <= was.closings.size
-      or (car.closings.size == was.closings.size + 1
-        and closing.first == was.open_reading()
-        and after.is_settled(id, closing.first, closing.last))
+      or (car.closings.size == was.closings.size + 1 and is_allowed(id, was, closing))
   })
 }
 

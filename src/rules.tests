@@ -1,26 +1,37 @@
 // These tests break each rule on purpose. The mutations never do, so nothing else would notice if a
 // rule were weakened or removed.
+import time { YearMonth }
 import server/private_rows { Private }
 import server/saved_state
 import ../share/trip { Status }
 import ./car { Car, Closing }
-import ./cars { february }
+import ./cars { february, january, march }
 import ./chain { span }
 import ./entry { Entry, Trip }
 import ./office { feb }
 import ./roles { Role }
 
+const april = YearMonth { year: 2027, month: 4 }
+const summer = YearMonth { year: 2027, month: 7 }.first_day().start_of_day()
+
 fn golf() -> Car {
   Car { name: "Golf", plate: "G1", first_month: february, first_reading: 0 }
 }
 
-fn closed(first: Int, last: Int) -> Car {
-  Car {
-    ..golf(),
-    closings: [Closing { month: february, first, last, clerk_id: "clerk", at: Moment.epoch() }],
-  }
+fn closing(month: YearMonth, first: Int, last: Int) -> Closing {
+  Closing { month, first, last, clerk_id: "clerk", at: Moment.epoch() }
 }
 
+fn closed(first: Int, last: Int, month: YearMonth = february) -> Car {
+  Car { ..golf(), closings: [closing(month, first, last)] }
+}
+
+// The van, after it has also closed some months in which it didn't move.
+fn idle_van(months: [YearMonth]) -> Car {
+  Car { ..golf(), closings: closed(0, 10).closings + months.map(month => closing(month, 10, 10)) }
+}
+
+// February's trips are those that start in the first ten miles.
 fn trip_by(
   driver_id: Str,
   start: Int,
@@ -29,7 +40,8 @@ fn trip_by(
   is_claim: Bool = false,
 ) -> Entry {
   trip = Trip { driver_id, usage: :business, is_claim }
-  Entry { car_id: "golf", date: feb(10), span: span(start, end), kind: :trip(trip), status }
+  date = if start < 10 { feb(10) } else { march.first_day() }
+  Entry { car_id: "golf", date, span: span(start, end), kind: :trip(trip), status }
 }
 
 fn write_off(start: Int, end: Int) -> Entry {
@@ -38,7 +50,7 @@ fn write_off(start: Int, end: Int) -> Entry {
 
 // Returns the rule that an edit breaks, if any. The user "clerk" is one, and the others are
 // drivers.
-fn broken_rule(user_id: Str, make_edit: fn(edit State)) -> Text? {
+fn broken_rule(user_id: Str, make_edit: fn(edit State), now: Moment = summer) -> Text? {
   var before = State {}
   before.cars.insert("golf", golf())
   before.cars.insert("van", closed(0, 10))
@@ -50,7 +62,7 @@ fn broken_rule(user_id: Str, make_edit: fn(edit State)) -> Text? {
   before.notes.insert(("ann", "waiting"), Private("ann", Text("Leeds")))
 
   role: Role = if user_id == "clerk" { :clerk } else { :driver }
-  var after = copy before, tx = saved_state.fake_tx(user_id, Moment.epoch(), role.rank())
+  var after = copy before, tx = saved_state.fake_tx(user_id, now, role.rank())
   make_edit(edit after)
   saved_state.run_rules(before, after, edit tx)
   tx.broken_rule.map(rule => "{rule.text()}")
@@ -143,6 +155,49 @@ test "a month closes only when every mile has one owner" {
   })
 
   expect with_waiting_trip == rule and with_overlap == rule
+}
+
+test "each month closes once, and in order" {
+  rule = "each month closes once, and in order"
+  expect broken_rule("clerk", db => db.cars.put("van", idle_van([march]))) is none
+  for month in [january, february, april] {
+    expect broken_rule("clerk", db => db.cars.put("van", idle_van([month]))) == rule
+  }
+
+  retired = Car { ..idle_van([march]), last_month: february }
+  expect broken_rule("clerk", db => db.cars.put("van", retired)) == rule
+  expect broken_rule("clerk", db => db.cars.put("golf", closed(0, 10, march))) == rule
+  expect broken_rule("clerk", db => db.cars.put("golf", Car {
+    ..closed(0, 10),
+    first_month: january,
+  })) == rule
+
+  expect broken_rule("clerk", db => db.cars.put("van", idle_van([february, march]))) is not none
+}
+
+test "a month closes only once it's over" {
+  midnight = march.first_day().start_of_day()
+  expect broken_rule("clerk", db => db.cars.put("golf", closed(0, 10)), now: midnight) is none
+  expect broken_rule("clerk", db => db.cars.put("golf", closed(0, 10)), now: midnight - 1ms)
+    == "a month closes only once it's over"
+}
+
+test "a month closes where its miles end" {
+  rule = "a month closes where its miles end"
+  expect broken_rule("clerk", db => db.cars.put("golf", closed(0, 0))) == rule
+
+  // February's own trip ends at 10, and one of March's runs from there to 20.
+  for (reading, last, is_right) in [
+    (5, 10, true), (10, 10, true), (11, 10, false), (10, 20, false), (11, 20, true),
+  ] {
+    broken = broken_rule("clerk", db => {
+      db.entries.put("new", trip_by("clerk", 10, 20, :accepted))
+      db.end_readings.put(("golf", february.last_day()), reading)
+      db.cars.put("golf", closed(0, last))
+    })
+
+    expect if is_right { broken is none } else { broken == rule }
+  }
 }
 
 test "a closed month never changes" {

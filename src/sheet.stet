@@ -27,11 +27,50 @@ pub spec fn Sheet.is_from(self, db: State, car_id: Str) -> Bool {
   db.has_just(@entries, car_id, @first, @last)
 }
 
+// Whether the last reading is just where the open entries and the month-end reading put it.
+pub spec fn Sheet.ends_by(self, open: [(Text, Entry)], end_reading: Reading?) -> Bool {
+  (end_reading else 0) <= @last
+    and (every (_, entry) in open {
+      if entry.date.year_month() <= @month { entry.span.end <= @last }
+    })
+    and (every j, (_, entry) in @entries {
+      entry.span.start < (end_reading else 0)
+        or (any (_, own) in open {
+          own.date.year_month() <= @month and entry.span.start < own.span.end
+        })
+        or (any i in 0..j { entry.span.start < @entries[i].1.span.end })
+    })
+}
+
+pub spec fn Sheet.ends_right(self, db: State, car_id: Str) -> Bool {
+  @ends_by(
+    db.chain(car_id, db.open_reading(car_id)),
+    db.end_readings.row((car_id, @month.last_day())),
+  )
+}
+
+// The earliest open month starts where the closed ones end.
+pub spec fn Sheet.starts_right(self, car: Car, now: Moment) -> Bool {
+  @first == car.open_reading() or any earlier in open_months(car, now) { earlier < @month }
+}
+
 pub fn Sheet.spans(self) -> List<Span> { spans_of(@entries) }
 pub fn Sheet.gaps(self) -> List<Gap> { chain.gaps(@spans(), @first, @last) }
 pub fn Sheet.overlaps(self) -> List<Overlap> { chain.overlaps(@spans()) }
 
 pub fn Sheet.readiness(self, car: Car, now: Moment) -> Readiness {
+  claim if result.open_before is none and @month <= calendar.latest_month(now) {
+    every earlier: YearMonth {
+      if car.is_in_pool(earlier) and earlier < @month { car.has_closed(earlier) }
+    }
+  }
+
+  claim if result.overlaps == 0 {
+    every j, (_, later) in @entries {
+      every i in 0..j { @entries[i].1.span.end <= later.span.start }
+    }
+  }
+
   Readiness {
     month: @month,
     is_over: calendar.is_over(@month, now),
@@ -43,10 +82,26 @@ pub fn Sheet.readiness(self, car: Car, now: Moment) -> Readiness {
 }
 
 pub fn months(car: Car, now: Moment) -> List<YearMonth> {
-  car.first_month.through(calendar.latest_month(now)).filter(month => car.is_in_pool(month))
+  claim every month: YearMonth {
+    result.has(month) == (car.is_in_pool(month) and month <= calendar.latest_month(now))
+  }
+
+  claim calendar.are_in_order(result)
+
+  calendar.months_between(car.first_month, calendar.latest_month(now))
+    .filter(month => car.is_in_pool(month))
 }
 
 fn open_months(car: Car, now: Moment) -> List<YearMonth> {
+  claim every month: YearMonth {
+    result.has(month)
+      == (car.is_in_pool(month)
+        and month <= calendar.latest_month(now)
+        and not car.has_closed(month))
+  }
+
+  claim calendar.are_in_order(result)
+
   months(car, now).filter(month => car.closing(month) is none)
 }
 
@@ -66,6 +121,11 @@ pub fn of_month(db: State, car_id: Str, month: YearMonth, now: Moment) -> Sheet 
 
 pub fn of_open_month(db: State, car_id: Str, month: YearMonth, now: Moment) -> Sheet {
   claim if succeeds { result.month == month and result.is_from(db, car_id) }
+  claim if succeeds {
+    result.ends_right(db, car_id) and open_months(db.car(car_id), now).has(month)
+  }
+
+  claim if succeeds { result.starts_right(db.car(car_id), now) }
 
   if db.car(car_id).closing(month) is not none {
     fail calls.invalid("{month_text(month)} is already closed.")
@@ -78,7 +138,15 @@ pub fn of_open_month(db: State, car_id: Str, month: YearMonth, now: Moment) -> S
 // Returns a sheet for each month that has begun and isn't closed, oldest first.
 pub fn open_sheets(db: State, car_id: Str, now: Moment) -> List<Sheet> {
   claim if succeeds {
-    every sheet in result { sheet.is_from(db, car_id) }
+    every sheet in result {
+      sheet.is_from(db, car_id)
+        and sheet.ends_right(db, car_id)
+        and open_months(db.car(car_id), now).has(sheet.month)
+    }
+  }
+
+  claim if succeeds {
+    every sheet in result { sheet.starts_right(db.car(car_id), now) }
   }
 
   // No mile falls between two sheets, or is on both.
@@ -87,10 +155,16 @@ pub fn open_sheets(db: State, car_id: Str, now: Moment) -> List<Sheet> {
   car = db.car(car_id)
   var first = car.open_reading(), sheets = List<Sheet>()
   var rest = db.chain(car_id, first)
-  for month in open_months(car, now) {
+  spec open = rest
+  for done, month in open_months(car, now) {
+    invariant sheets.size == done and every sheet in sheets { sheet.starts_right(car, now) }
     invariant chain.is_in_order(spans_of(rest))
     invariant db.has_just(rest, car_id, first, max_reading)
     invariant every sheet in sheets { sheet.is_from(db, car_id) }
+    invariant every sheet in sheets { sheet.ends_right(db, car_id) }
+    invariant every sheet in sheets { open_months(car, now).has(sheet.month) }
+    invariant rest.size <= open.size and rest == open[open.size - rest.size..]
+    invariant every i in 0..open.size - rest.size { open[i].1.span.end <= first }
     invariant follow_on(sheets, car.open_reading())
     invariant first == (sheets.last()?.last else car.open_reading())
 
@@ -119,17 +193,32 @@ fn next_sheet(
 ) -> Sheet {
   proved require chain.is_in_order(spans_of(rest))
   proved require every (_, entry) in rest { first <= entry.span.start }
-  claim result.month == month and result.first == first
+  claim result.month == month and result.first == first and result.ends_by(rest, end_reading)
   claim result.entries.size <= rest.size and result.entries == rest[..result.entries.size]
   claim every i in result.entries.size..rest.size { result.last <= rest[i].1.span.start }
 
   var last = max(first, end_reading else first), count: Size = 0
-  for (_, entry) in rest {
+  for done, (_, entry) in rest {
+    invariant first <= last and (end_reading else 0) <= last
+    invariant every (_, own) in rest[..done] {
+      if own.date.year_month() <= month { own.span.end <= last }
+    }
+
+    invariant last == first
+      or last == end_reading
+      or any (_, own) in rest { own.date.year_month() <= month and own.span.end == last }
+
     if entry.date.year_month() <= month { last = max(last, entry.span.end) }
   }
 
+  spec own_end = last
   while rest.get(count) is some((_, entry)) and entry.span.start < last {
     invariant count <= rest.size and every i in 0..count { rest[i].1.span.end <= last }
+    invariant own_end <= last
+      and (last == own_end or any i in 0..count { rest[i].1.span.end == last })
+    invariant every j in 0..count {
+      rest[j].1.span.start < own_end or any i in 0..j { rest[j].1.span.start < rest[i].1.span.end }
+    }
 
     last = max(last, entry.span.end)
     count += 1

@@ -124,6 +124,24 @@ pub State is saved_state.Stored {
     )
     proved require kept_settled
 
+    kept_order = tx.keeps_rule(
+      "each month closes once, and in order",
+      rules.months_close_in_order(before, after),
+    )
+    proved require kept_order
+
+    kept_past = tx.keeps_rule(
+      "a month closes only once it's over",
+      rules.only_past_months_close(before, after, tx.now),
+    )
+    proved require kept_past
+
+    kept_ends = tx.keeps_rule(
+      "a month closes where its miles end",
+      rules.months_close_at_their_ends(before, after),
+    )
+    proved require kept_ends
+
     kept_closed = tx.keeps_rule(
       "a closed month never changes",
       rules.closings_stay(before, after) and rules.closed_miles_stay(before, after),
