@@ -1,5 +1,5 @@
 // The rules that every change has to pass, whichever mutation made it. `State.rules` names them.
-import time { YearMonth }
+import time { Date, YearMonth }
 import ./calendar
 import ./car { Car, Closing }
 import ./entry { Entry }
@@ -127,6 +127,38 @@ pub fn closings_stay(before: State, after: State) -> Bool {
     car = new_car else return was.closings.is_empty()
     car.closings.size >= was.closings.size and car.closings[..was.closings.size] == was.closings
   })
+}
+
+// The start and end of a log decide which months are on its sheets, and in the report.
+pub fn closed_months_stay_in_the_log(before: State, after: State) -> Bool {
+  after.cars.all_changes(before.cars, (_, old_car, new_car) => {
+    was = old_car else return true
+    latest = was.closings.last() else return true
+    new_car is some(car)
+      and (car.first_month, car.first_reading) == (was.first_month, was.first_reading)
+      and (car.last_month == was.last_month or latest.month <= (car.last_month else latest.month))
+  })
+}
+
+pub fn closed_end_readings_stay(before: State, after: State) -> Bool {
+  after.end_readings.all_changes(
+    before.end_readings,
+    ((car_id, day), _, _) => not is_closed_day(before, car_id, day),
+  )
+}
+
+// A clerk's decision doesn't count as giving a trip its date.
+pub fn nothing_is_dated_in_a_closed_month(before: State, after: State) -> Bool {
+  after.entries.all_changes(before.entries, (_, old_entry, new_entry) => {
+    entry = new_entry else return true
+    if old_entry is some(was) and was.holds_miles() and was.has_same_facts(entry) { return true }
+    not is_closed_day(before, entry.car_id, entry.date)
+  })
+}
+
+fn is_closed_day(db: State, car_id: Str, day: Date) -> Bool {
+  db.cars.get(car_id) is some(car)
+    and car.closings.any(closing => closing.month == day.year_month())
 }
 
 pub fn closed_miles_stay(before: State, after: State) -> Bool {

@@ -216,3 +216,26 @@ test "a closed month never changes" {
   expect broken_rule("clerk", db => db.cars.put("van", each(golf(), closed(0, 9)))) == rule
   expect broken_rule("clerk", db => db.cars.remove("van")) == rule
 }
+
+test "a closed month keeps its place in the log, its month-end reading and its days" {
+  rule = "a closed month never changes"
+  van = closed(0, 10)
+  expect broken_rule("clerk", db => db.cars.put("van", Car { ..van, last_month: february })) is none
+  for moved in [
+    Car { ..van, first_month: january },
+    Car { ..van, first_reading: 5 },
+    Car { ..van, last_month: january },
+  ] {
+    expect broken_rule("clerk", db => db.cars.put("van", moved)) == rule
+  }
+
+  expect broken_rule("clerk", db => db.end_readings.put(("van", march.last_day()), 20)) is none
+  expect broken_rule("clerk", db => db.end_readings.put(("van", february.last_day()), 20)) == rule
+
+  backdated = Entry { ..trip_by("ann", 10, 20), car_id: "van", date: feb(28) }
+  expect broken_rule("ann", db => db.entries.put("new", backdated)) == rule
+}
+
+test "a car is never deleted" {
+  expect broken_rule("clerk", db => db.cars.remove("golf")) == "a car is never deleted"
+}

@@ -144,8 +144,18 @@ pub State is saved_state.Stored {
 
     kept_closed = tx.keeps_rule(
       "a closed month never changes",
-      rules.closings_stay(before, after) and rules.closed_miles_stay(before, after),
+      rules.closings_stay(before, after)
+        and rules.closed_miles_stay(before, after)
+        and rules.closed_months_stay_in_the_log(before, after)
+        and rules.closed_end_readings_stay(before, after)
+        and rules.nothing_is_dated_in_a_closed_month(before, after),
     )
     proved require kept_closed
+
+    kept_logs = tx.keeps_rule(
+      "a car is never deleted",
+      cars.all_changes(before.cars, (_, _, car) => car is not none),
+    )
+    proved require kept_logs
   }
 }
