@@ -9,7 +9,12 @@ pub type Reading = Int where 0 <= it <= max_reading, "Enter whole miles, from 0 
 // start where another ends without sharing any.
 pub data Span { start: Reading, end: Reading } where start < end
 
-pub fn Span.miles(self) -> Int { @end - @start }
+pub fn Span.miles(self) -> Int {
+  // Every total and its claim both call this.
+  claim @start + result == @end
+
+  @end - @start
+}
 
 pub fn Span.has(self, mile: Int) -> Bool { @start <= mile < @end }
 

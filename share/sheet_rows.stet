@@ -2,7 +2,7 @@
 import fields
 import time { Date }
 import ./miles { Span }
-import ./trip { TripLine }
+import ./trip { TripLine, Usage }
 
 // What's on one side of a gap or an overlap. A write-off has no driver.
 pub data Neighbor { driver: Text?, date: Date, is_mine: Bool }
@@ -16,6 +16,21 @@ pub data WriteOffLine { reason: Text, clerk: Text }
 pub type Content = trip(TripLine) | write_off(WriteOffLine) | gap(Sides) | overlap(Sides)
 
 pub data Row { key id: Text, span: Span, content: Content }
+
+// What a row adds to the odometer. An overlap takes back the miles that two trips have counted.
+pub spec fn net_miles(row: Row) -> Int {
+  if row.content is :overlap(_) { -row.span.miles() } else { row.span.miles() }
+}
+
+// A row's miles, if it's a trip of this driver's and of this kind.
+pub spec fn Row.miles_of(self, driver_id: Str, usage: Usage) -> Int {
+  :trip(line) = @content else return 0
+  if line.driver_id == driver_id and line.version.details.usage == usage {
+    @span.miles()
+  } else {
+    0
+  }
+}
 
 // `waiting` counts trips, and the rest count miles. Miles that overlap are in each of their trips,
 // so the first four less `overlapping` come to what the odometer shows.

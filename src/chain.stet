@@ -37,6 +37,19 @@ spec fn has_every_dispute(found: [Overlap], spans: [Span], count: Int) -> Bool {
   }
 }
 
+// The furthest reading of the first `count` spans.
+pub spec fn reach_of(spans: [Span], count: Int) -> Int {
+  if not (0 < count <= spans.size) { return 0 }
+  max(reach_of(spans, count - 1), spans[count - 1].end)
+}
+
+// How many different miles the first `count` spans have, if they're in order.
+pub spec fn miles_covered(spans: [Span], count: Int) -> Int {
+  if not (0 < count <= spans.size) { return 0 }
+  span = spans[count - 1]
+  miles_covered(spans, count - 1) + max(0, span.end - max(span.start, reach_of(spans, count - 1)))
+}
+
 pub fn gaps(spans: [Span], first: Reading, last: Reading) -> List<Gap> {
   proved require is_in_order(spans) and are_between(spans, first, last)
 
@@ -45,12 +58,19 @@ pub fn gaps(spans: [Span], first: Reading, last: Reading) -> List<Gap> {
     (any gap in result { gap.span.has(mile) }) == (every span in spans { not span.has(mile) })
   }
 
+  claim every gap in result {
+    every span in spans { not span.overlaps(gap.span) }
+  }
+
   claim every gap in result { gap.has_its_sides(spans, first, last) }
+  claim result.sum(gap => gap.span.miles()) == last - first - miles_covered(spans, spans.size)
 
   var found = List<Gap>(), reach = first
   var furthest: Size? = none
   for i, span in spans {
     invariant reach >= first and every j in 0..i { spans[j].end <= reach }
+    invariant reach == max(first, reach_of(spans, i)) and reach <= last
+    invariant found.sum(gap => gap.span.miles()) == reach - first - miles_covered(spans, i)
     invariant if furthest is some(j) { j < i and spans[j].end == reach } else { reach == first }
     invariant every gap in found {
       gap.span.end <= reach and gap.has_its_sides(spans, first, last)
@@ -90,6 +110,8 @@ pub fn overlaps(spans: [Span]) -> List<Overlap> {
   }
 
   claim has_every_dispute(result, spans, spans.size)
+  claim result.sum(it => it.span.miles())
+    == spans.sum(it => it.miles()) - miles_covered(spans, spans.size)
 
   claim if result.is_empty() {
     every j in 0..spans.size {
@@ -103,6 +125,9 @@ pub fn overlaps(spans: [Span]) -> List<Overlap> {
   for later in 1..spans.size {
     invariant earlier < later and every i in 0..later { spans[i].end <= spans[earlier].end }
     invariant has_every_dispute(found, spans, later)
+    invariant spans[earlier].end == reach_of(spans, later)
+    invariant found.sum(it => it.span.miles())
+      == spans[..later].sum(it => it.miles()) - miles_covered(spans, later)
     invariant if found.is_empty() {
       every j in 0..later {
         every i in 0..j { spans[i].end <= spans[j].start }

@@ -5,8 +5,8 @@ import time { YearMonth }
 import server/backend { Now, User }
 import ../share/miles { Reading, Span }
 import ../share/readiness { Readiness }
-import ../share/sheet_rows { Content, Neighbor, Row, Sides, WriteOffLine }
-import ../share/trip { TripLine }
+import ../share/sheet_rows { Content, Neighbor, Row, Sides, WriteOffLine, net_miles }
+import ../share/trip { TripLine, Usage }
 import ./access { Viewer }
 import ./entry { Entry }
 import ./sheet { Sheet }
@@ -31,6 +31,12 @@ pub data SheetPage {
 }
 
 export query show(user: User, now: Now, db: State, car_id: Text, month: YearMonth) -> SheetPage {
+  claim if succeeds {
+    sheet.of_month(db, car_id, month, now) returns saved
+      and (result.first, result.last) == (saved.first, saved.last)
+      and are_right(db, access.viewer(user), car_id, saved, result.rows)
+  }
+
   (viewer, car) = (access.viewer(user), db.car(car_id))
   shown = sheet.of_month(db, car_id, month, now)
   SheetPage {
@@ -86,13 +92,19 @@ export query open_chain(
 // A gap or an overlap comes just before the later of the entries on its two sides.
 pub fn rows_of(db: State, viewer: Viewer, car_id: Str, shown: Sheet) -> List<Row> {
   proved require shown.is_from(db, car_id)
-  claim if succeeds {
-    every row in result { is_true(db, viewer, car_id, shown, row) }
-  }
+  claim if succeeds { are_right(db, viewer, car_id, shown, result) }
 
   var placed = gap_rows(db, viewer, car_id, shown) + overlap_rows(db, viewer, shown)
   for position, (id, entry) in shown.entries {
     invariant every (_, row) in placed { is_true(db, viewer, car_id, shown, row) }
+    invariant placed.sum(it => net_miles(it.1)) + shown.spans()[position..].sum(it => it.miles())
+      == shown.last - shown.first
+    invariant every driver_id: Text {
+      every usage: Usage {
+        placed.sum(it => it.1.miles_of(driver_id, usage))
+          == shown.entries[..position].sum(it => saved_miles(it.1, driver_id, usage))
+      }
+    }
 
     placed.push((position, entry_row(db, viewer, id, entry)))
   }
@@ -103,6 +115,8 @@ pub fn rows_of(db: State, viewer: Viewer, car_id: Str, shown: Sheet) -> List<Row
 
 fn gap_rows(db: State, viewer: Viewer, car_id: Str, shown: Sheet) -> List<(Int, Row)> {
   claim every (_, row) in result { is_true(db, viewer, car_id, shown, row) }
+  claim every (_, row) in result { row.content is :gap(_) }
+  claim result.sum(it => net_miles(it.1)) == shown.gaps().sum(gap => gap.span.miles())
 
   shown.gaps().map(gap => {
     // At either end of the sheet, the neighbor is in another month.
@@ -132,6 +146,8 @@ fn overlap_rows(db: State, viewer: Viewer, shown: Sheet) -> List<(Int, Row)> {
   claim every (_, row) in result {
     row.content is :overlap(around) and both_have(db, viewer, shown, around, row.span)
   }
+
+  claim result.sum(it => net_miles(it.1)) == -shown.overlaps().sum(it => it.span.miles())
 
   shown.overlaps().map(overlap => {
     ((_, earlier), (id, later)) = (shown.entries[overlap.earlier], shown.entries[overlap.later])

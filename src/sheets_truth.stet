@@ -2,8 +2,26 @@
 // the functions that make the rows.
 part of sheets
 
+// Each row is true, they add up to what the odometer shows, and each driver has just their own
+// business and private miles.
+pub spec fn are_right(db: State, viewer: Viewer, car_id: Str, shown: Sheet, rows: [Row]) -> Bool {
+  (every row in rows { is_true(db, viewer, car_id, shown, row) })
+    and rows.sum(net_miles) == shown.last - shown.first
+    and (every driver_id: Text {
+      every usage: Usage {
+        rows.sum(row => row.miles_of(driver_id, usage))
+          == shown.entries.sum(it => saved_miles(it.1, driver_id, usage))
+      }
+    })
+}
+
+spec fn saved_miles(entry: Entry, driver_id: Str, usage: Usage) -> Int {
+  :trip(trip) = entry.kind else return 0
+  if trip.driver_id == driver_id and trip.usage == usage { entry.span.miles() } else { 0 }
+}
+
 // Whether a row says what's saved, and names the right people.
-pub spec fn is_true(db: State, viewer: Viewer, car_id: Str, shown: Sheet, row: Row) -> Bool {
+spec fn is_true(db: State, viewer: Viewer, car_id: Str, shown: Sheet, row: Row) -> Bool {
   match row.content {
     :trip(line) => db.entries.row(row.id) is some(entry)
       and entry.span == row.span
@@ -12,7 +30,8 @@ pub spec fn is_true(db: State, viewer: Viewer, car_id: Str, shown: Sheet, row: R
       and entry.span == row.span
       and entry.kind is :write_off(reason)
       and line.reason == reason
-    :gap(around) => is_before(db, viewer, car_id, shown, around.before, row.span.start)
+    :gap(around) => (every (_, entry) in shown.entries { not entry.span.overlaps(row.span) })
+      and is_before(db, viewer, car_id, shown, around.before, row.span.start)
       and is_after(db, viewer, car_id, shown, around.after, row.span.end)
     :overlap(around) => both_have(db, viewer, shown, around, row.span)
   }
