@@ -32,6 +32,14 @@ pub spec fn Row.miles_of(self, driver_id: Str, usage: Usage) -> Int {
   }
 }
 
+spec fn Row.trip(self) -> TripLine? {
+  if @content is :trip(line) { line } else { none }
+}
+
+spec fn miles_where(rows: [Row], counts: fn(Row) -> Bool) -> Int {
+  rows.sum(row => if counts(row) { row.span.miles() } else { 0 })
+}
+
 // `waiting` counts trips, and the rest count miles. Miles that overlap are in each of their trips,
 // so the first four less `overlapping` come to what the odometer shows.
 pub data Totals {
@@ -43,9 +51,28 @@ pub data Totals {
   waiting: Int = 0,
 }
 
+spec fn Totals.are_of(self, rows: [Row]) -> Bool {
+  @business == miles_where(rows, row => row.trip()?.version.details.usage == :business)
+    and @private == miles_where(rows, row => row.trip()?.version.details.usage == :private)
+    and @written_off == miles_where(rows, row => row.content is :write_off(_))
+    and @unclaimed == miles_where(rows, row => row.content is :gap(_))
+    and @overlapping == miles_where(rows, row => row.content is :overlap(_))
+    and @waiting == rows.count(row => row.trip()?.version.status == :waiting)
+}
+
+pub spec fn Totals.driven(self) -> Int {
+  @business + @private + @written_off + @unclaimed - @overlapping
+}
+
 pub fn add_up(rows: [Row]) -> Totals {
+  claim result.are_of(rows)
+  claim result.driven() == rows.sum(net_miles)
+
   var totals = Totals {}
-  for row in rows {
+  for done, row in rows {
+    invariant totals.are_of(rows[..done])
+    invariant totals.driven() == rows[..done].sum(net_miles)
+
     miles = row.span.miles()
     match row.content {
       :trip(line) => {
@@ -77,10 +104,48 @@ pub data DriverMiles {
 
 pub DriverMiles is fields.Fields
 
+spec fn DriverMiles.are_of(self, rows: [Row]) -> Bool {
+  @business == rows.sum(row => row.miles_of(@id, :business))
+    and @private == rows.sum(row => row.miles_of(@id, :private))
+    and @total == @business + @private
+    and @unaccepted == miles_where(
+      rows,
+      row => row.trip()?.driver_id == @id and row.trip()?.version.status == :waiting,
+    )
+    and @trips == rows.count(row => row.trip()?.driver_id == @id)
+    and any row in rows {
+      row.content is :trip(line) and line.driver_id == @id and line.driver == @name
+    }
+}
+
 // Gives whoever drove furthest first.
 pub fn miles_by_driver(rows: [Row]) -> List<DriverMiles> {
+  claim every driver in result { driver.are_of(rows) }
+
+  // Everyone who drove is listed, and just once.
+  claim every row in rows {
+    if row.content is :trip(line) {
+      any driver in result { driver.id == line.driver_id }
+    }
+  }
+
+  claim every j in 0..result.size {
+    every i in 0..j { result[i].id != result[j].id }
+  }
+
+  // Between them, they have all the miles of the trips.
+  claim result.sum(driver => driver.total) == miles_where(rows, row => row.content is :trip(_))
+
   var drivers = Map<Text, DriverMiles>()
-  for row in rows {
+  for done, row in rows {
+    invariant every id, driver in drivers { driver.id == id and driver.are_of(rows[..done]) }
+    invariant every earlier in rows[..done] {
+      if earlier.content is :trip(line) { drivers.has(line.driver_id) }
+    }
+
+    invariant drivers.values().sum(driver => driver.total)
+      == miles_where(rows[..done], it => it.content is :trip(_))
+
     :trip(line) = row.content else continue
     miles = row.span.miles()
     edit driver =
