@@ -5,7 +5,7 @@ import time { YearMonth }
 import server/backend { Now, Request, Staff }
 import server/http
 import server/sheets as spreadsheets
-import ../share/sheet_rows { Row }
+import ../share/sheet_rows { Row, net_miles }
 import ./access
 import ./calendar
 import ./sheet
@@ -24,8 +24,42 @@ pub data CarMonth {
 // `months` has every month that there's a report for, newest first.
 pub data Report { month: YearMonth, months: List<YearMonth>, cars: List<CarMonth> }
 
+// Whether a report has each car that was in the pool that month, once, with its right rows.
+spec fn is_complete(
+  cars: [CarMonth],
+  staff: Staff,
+  db: State,
+  month: YearMonth,
+  now: Moment,
+) -> Bool {
+  (every car in cars { car.is_right(staff, db, month, now) })
+    and (every id: Text {
+      if db.cars.row(id) is some(saved)
+          and saved.is_in_pool(month)
+          and month <= calendar.latest_month(now) {
+        any car in cars { car.car_id == id }
+      }
+    })
+    and (every j in 0..cars.size {
+      every i in 0..j { cars[i].car_id != cars[j].car_id }
+    })
+}
+
+spec fn CarMonth.is_right(self, staff: Staff, db: State, month: YearMonth, now: Moment) -> Bool {
+  opaque
+
+  db.cars.row(@car_id) is some(car)
+    and (@car, @plate, @is_closed) == (car.name, car.plate, car.has_closed(month))
+    and sheet.of_month(db, @car_id, month, now) returns saved
+    and @miles == saved.last - saved.first
+    and sheets.are_right(db, access.clerk(staff), @car_id, saved, @rows)
+}
+
 // With no month, this gives the latest that's over, if there is one.
 export query show(staff: Staff, now: Now, db: State, chosen: YearMonth?) -> Report {
+  claim if succeeds { is_complete(result.cars, staff, db, result.month, now) }
+  claim if succeeds and chosen is some(month) { result.month == month }
+
   latest = calendar.latest_month(now)
   earliest = db.cars.all().values().map(car => car.first_month).min() else latest
   months = earliest.through(latest).reversed()
@@ -34,38 +68,94 @@ export query show(staff: Staff, now: Now, db: State, chosen: YearMonth?) -> Repo
 }
 
 fn car_months(staff: Staff, db: State, month: YearMonth, now: Moment) -> List<CarMonth> {
+  claim if succeeds { is_complete(result, staff, db, month, now) }
+
   in_pool = db.cars.all().to_list().filter(((_, car)) => sheet.months(car, now).has(month))
-  in_pool.map(((car_id, car)) => {
-    shown = sheet.of_month(db, car_id, month, now)
-    CarMonth {
-      car_id,
-      car: car.name,
-      plate: car.plate,
-      miles: shown.last - shown.first,
-      is_closed: car.closing(month) is not none,
-      rows: sheets.rows_of(db, access.clerk(staff), car_id, shown),
-    }
-  })
+  prove every j in 0..in_pool.size {
+    every i in 0..j { in_pool[i].0 != in_pool[j].0 }
+  }
+
+  in_pool.map(((car_id, _)) => car_month(staff, db, car_id, month, now))
+}
+
+fn car_month(staff: Staff, db: State, car_id: Str, month: YearMonth, now: Moment) -> CarMonth {
+  claim if succeeds {
+    result.car_id == car_id and result.is_right(staff, db, month, now)
+  }
+
+  (car, shown) = (db.car(car_id), sheet.of_month(db, car_id, month, now))
+  CarMonth {
+    car_id,
+    car: car.name,
+    plate: car.plate,
+    miles: shown.last - shown.first,
+    is_closed: car.closing(month) is not none,
+    rows: sheets.rows_of(db, access.clerk(staff), car_id, shown),
+  }
 }
 
 pub fn download(staff: Staff, request: Request, month: YearMonth) -> http.Response {
   now = Clock.now()
   database.read(request, db => {
     var writer = csv.Writer.for_people(',', [:words, :words])
-    writer.write_row([
-      "Car", "Plate", "Start", "End", "Miles", "Kind", "Date", "Driver", "Status", "Note",
-    ])
+    writer.write_row(headings)
     cars = car_months(staff, db, month, now) catch _ { fail error.not_found() }
-    for car in cars {
-      for row in car.rows { writer.write_row(cells(car, row)) }
-    }
+    for line in lines(cars) { writer.write_row(line) }
 
     spreadsheets.download("mileage-{month}.csv", writer)
   })
 }
 
-// An overlap's miles are negative, so that the column adds up to what the odometers show.
+const headings: List<Text> = [
+  "Car", "Plate", "Start", "End", "Miles", "Kind", "Date", "Driver", "Status", "Note",
+]
+
+// A claim reads the file as payroll would, by its headings.
+spec fn cell(line: [Text], heading: Str) -> Str {
+  at = headings.find(heading) else return ""
+  line.get(at) else ""
+}
+
+spec fn miles_in(line: [Text]) -> Int { parsed_int(cell(line, "Miles")) else 0 }
+
+fn lines(cars: [CarMonth]) -> List<List<Text>> {
+  proved require every car in cars { car.rows.sum(net_miles) == car.miles }
+
+  // The Miles column adds up to what the odometers show.
+  claim result.sum(line => miles_in(line)) == cars.sum(car => car.miles)
+
+  var all = List<List<Text>>()
+  for i, car in cars {
+    invariant all.sum(line => miles_in(line)) == cars[..i].sum(it => it.miles)
+
+    for j, row in car.rows {
+      invariant all.sum(line => miles_in(line))
+        == cars[..i].sum(it => it.miles) + car.rows[..j].sum(net_miles)
+
+      all.push(cells(car, row))
+    }
+  }
+
+  all
+}
+
+// An overlap's miles are negative, since they're also in both of its trips.
 fn cells(car: CarMonth, row: Row) -> List<Text> {
+  claim result.size == headings.size and miles_in(result) == net_miles(row)
+  claim cell(result, "Car") == car.car and cell(result, "Plate") == car.plate
+  claim parsed_int(cell(result, "Start")) == row.span.start
+    and parsed_int(cell(result, "End")) == row.span.end
+
+  // Only a trip is charged to anyone, and then to its own driver.
+  claim if row.content is :trip(line) {
+    cell(result, "Driver") == line.driver
+      and cell(result, "Kind")
+        == (if line.version.details.usage is :private { "Private" } else { "Business" })
+      and (cell(result, "Status") == "Accepted") == (line.version.status is :accepted)
+  } else {
+    cell(result, "Driver") == ""
+  }
+
   miles = row.span.miles()
   place: List<Text> = [car.car, car.plate, "{row.span.start}", "{row.span.end}"]
   rest: List<Text> = match row.content {

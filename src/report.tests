@@ -1,6 +1,7 @@
-import calls { Seen }
+import calls { Edit, Seen }
 import test_tabs { css }
-import server/scenarios { anonymous }
+import server/scenarios { TestClient, anonymous }
+import ./account
 import ./cars { february, march, polo }
 import ./closing { closing_call }
 import ./main { play }
@@ -51,4 +52,28 @@ test "only a clerk can download a month, and a note can't run as a formula" with
       "Polo,XY34 ZZZ,1005,1025,20,Private,2027-02-10,Ann,Accepted,",
     ]
   })
+}
+
+test "nothing that a driver types can add a line to the file, or move a column" with scenarios {
+  play(() => {
+    Office { clerk, ann, car, .. } = open_office()
+    (name, note) = (`Lee, Ann "Annie"`, "x\"\r\nGolf,AB12 CDE,1040,1900,860,Business")
+    _ = ann.send(Server.account.rename(Edit.of("Ann", name)))
+    _ = logged(ann, car, drive(1000, 1040, :private, note: note))
+    expect downloaded(clerk, february)[1..] == [
+      ["Golf", "AB12 CDE", "1000", "1040", "40", "Private", "2027-02-10", name, "Waiting", note],
+    ]
+  })
+}
+
+test "a month with no miles gives a file with just its headings" with scenarios {
+  play(() => {
+    expect downloaded(open_office().clerk, february).map(line => line.join(","))
+      == ["Car,Plate,Start,End,Miles,Kind,Date,Driver,Status,Note"]
+  })
+}
+
+pub fn downloaded(clerk: TestClient, month: YearMonth) -> List<List<Text>> {
+  file = clerk.get("/downloads/{month}").body
+  csv.rows(file, ',') catch e { panic("the file isn't CSV: {e}") }
 }
