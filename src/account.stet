@@ -14,17 +14,20 @@ export query me(user: User, db: State) -> Me {
   Me { name, is_clerk: access.is_clerk(user), is_admin: access.is_admin(user) }
 }
 
-// The sheets go by names, so nobody may take a colleague's.
 export mutation rename(user: User, edit db: State, change: Edit<UserName>) -> UserName {
   name = change.over(db.names.get(user.id) else fail calls.not_found())
-  for (id, other) in db.names.all().to_list() {
-    if id != user.id and unicode.name_key(other) == unicode.name_key(name) {
-      fail calls.invalid("Someone else has that name. Add an initial to tell you apart.")
-    }
-  }
-
+  check_name_is_free(db, user.id, name)
   db.names.put(user.id, name)
   name
+}
+
+// The sheets and payroll's file go by names, so nobody may have a colleague's.
+pub fn check_name_is_free(db: State, user_id: Str, name: Str) {
+  for (id, other) in db.names.all().to_list() {
+    if id != user_id and unicode.name_key(other) == unicode.name_key(name) {
+      fail calls.invalid("Someone else has that name. Add an initial to tell the two apart.")
+    }
+  }
 }
 
 export mutation sign_in(edit session: Session, email: Text, password: Password) by anyone {

@@ -50,7 +50,7 @@ test "someone changes their name, but not to a colleague's" with scenarios, test
     tab = ann.open_tab("/account")
     tab.type("Your name", "BO")
     tab.click("Save name")
-    expect tab.is_visible("Someone else has that name. Add an initial to tell you apart.")
+    expect tab.is_visible("Someone else has that name. Add an initial to tell the two apart.")
     tab.type("Your name", "Ann Lee")
     tab.click("Save name")
     expect ann.send(Server.account.me()).name == "Ann Lee"

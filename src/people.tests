@@ -61,3 +61,16 @@ test "an admin can disable another, even the first, but not themselves" with sce
     expect ann.send(Server.people.set_disabled(ann_id, true)) fails e and e.kind is :forbidden
   })
 }
+
+test "nobody is invited under a colleague's name, since payroll goes by names" with scenarios {
+  play(() => {
+    admin = signed_in("admin")
+    admin.send(Server.people.invite("Ann", "ann@example.com", :driver))
+    expect admin.send(Server.people.invite("ANN", "other@example.com", :driver)) fails e
+      and e.message.contains("Someone else has that name")
+    expect admin.send(Server.people.list()).size == 2
+
+    // Inviting the same person again is how they get a new link.
+    admin.send(Server.people.invite("Ann", "ann@example.com", :driver))
+  })
+}
