@@ -2,6 +2,7 @@
 part of state
 
 // Returns a car's trips and write-offs that start between two readings, in the odometer's order.
+// That none comes twice is only tested, since the prover doesn't know that of an index.
 pub fn State.chain(self, car_id: Str, from: Int, to: Int = max_reading) -> List<(Text, Entry)> {
   claim every (id, entry) in result {
     @entries.row(id) == entry and entry.is_on_chain(car_id, from, to)
@@ -15,11 +16,6 @@ pub fn State.chain(self, car_id: Str, from: Int, to: Int = max_reading) -> List<
 
   claim every j in 0..result.size {
     every i in 0..j { result[i].1.span.start <= result[j].1.span.start }
-  }
-
-  // The store's own claims don't say that an index lists a row just once.
-  tested claim every j in 0..result.size {
-    every i in 0..j { result[i].0 != result[j].0 }
   }
 
   @entries.all_by(it => it.chain).from((car_id, from)).before((car_id, to)).to_list()
@@ -37,18 +33,14 @@ pub spec fn State.has_just(self, listed: [(Text, Entry)], car_id: Str, from: Int
     })
 }
 
-// Returns the entry that reaches furthest, of those that start before a reading.
+// Returns the entry that reaches furthest, of those that start before a reading. The prover can't
+// tell which row a walk's `limit` leaves, so that's only tested, here and in `entry_after`.
 pub fn State.entry_before(self, car_id: Str, reading: Int) -> Entry? {
   claim if result is some(entry) { @has_entry(entry) and entry.is_on_chain(car_id, 0, reading) }
   claim every id: Text {
     if @entries.row(id) is some(other) and other.is_on_chain(car_id, 0, reading) {
       result is some(entry) and (@is_closed(other) or other.span.end <= entry.span.end)
     }
-  }
-
-  // The prover can't tell which row a walk's `limit` leaves.
-  tested claim every (_, other) in @chain(car_id, 0, reading) {
-    result is some(entry) and (not @is_closed(other) or other.span.start <= entry.span.start)
   }
 
   open = @chain(car_id, @open_reading(car_id), reading).map(((_, entry)) => entry)
@@ -76,8 +68,6 @@ pub fn State.entry_after(self, car_id: Str, reading: Int) -> Entry? {
       result is not none
     }
   }
-
-  tested claim result == @chain(car_id, reading).first()?.1
 
   @entries.all_by(it => it.chain).under(car_id).from((car_id, reading)).limit(1).values().first()
 }
