@@ -1,0 +1,81 @@
+// A plain model of one car's log, written from NOTES.md. It goes mile by mile, and shares no code
+// with the server. Months are numbered from 0 for January, and it's now March.
+import ../share/trip { Status, Usage }
+
+pub const this_month = 2
+
+// A trip, or with no driver, a write-off.
+pub data Line {
+  id: Text = "",
+  driver: Text?,
+  start: Int,
+  end: Int,
+  month: Int,
+  usage: Usage = :business,
+  status: Status = :waiting,
+  is_claim: Bool = false,
+}
+
+pub fn Line.has(self, mile: Int) -> Bool { @status is not :returned and @start <= mile < @end }
+
+// `closed` has each closed month's last reading.
+pub data Logbook { lines: List<Line> = [], end_readings: [Int?; 3] = [none; 3], closed: List<Int> = [] }
+
+pub fn Logbook.owners(self, mile: Int) -> List<Line> { @lines.filter(line => line.has(mile)) }
+
+// Returns a month's first and last readings.
+pub fn Logbook.readings(self, month: Int) -> (Int, Int) {
+  first = if month == 0 { 0 } else { @readings(month - 1).1 }
+  if @closed.get(month) is some(closed_at) { return (first, closed_at) }
+  var last = max(first, @end_readings[month] else 0)
+  for line in @lines {
+    if line.status is not :returned and line.month <= month { last = max(last, line.end) }
+  }
+
+  while @lines.any(line => line.has(last - 1) and line.has(last)) { last += 1 }
+  (first, last)
+}
+
+fn Logbook.is_open(self, line: Line) -> Bool { line.month >= @closed.size and line.start >= (@closed.last() else 0) }
+
+fn Logbook.rivals(self, line: Line) -> List<Line> {
+  var found = List<Line>()
+  for mile in line.start..line.end { found += @owners(mile).filter(other => other.id != line.id) }
+  found
+}
+
+pub fn Logbook.may_add(self, line: Line) -> Bool {
+  @is_open(line) and (not line.is_claim or @rivals(line).is_empty())
+}
+
+pub fn may_change(line: Line, user: Str) -> Bool { line.driver == user and line.status is not :accepted }
+
+pub fn Logbook.may_correct(self, was: Line, now: Line) -> Bool {
+  @may_add(now) or (@is_open(now) and was.has(now.start) and was.has(now.end - 1))
+}
+
+pub fn Logbook.may_accept(self, line: Line) -> Bool {
+  line.status is :waiting and @rivals(line).all(other => other.status is not :accepted)
+}
+
+// This is for returning a trip, or undoing a write-off.
+pub fn Logbook.may_take_back(self, line: Line) -> Bool { line.status is not :returned and @is_open(line) }
+
+pub fn Logbook.may_write_off(self, line: Line) -> Bool {
+  (first, last) = @readings(line.month)
+  @is_open(line) and first <= line.start and line.end <= last and @rivals(line).is_empty()
+}
+
+pub fn Logbook.may_end_at(self, month: Int, reading: Int?) -> Bool {
+  first = @readings(month).0
+  month >= @closed.size and (reading else first) >= first
+}
+
+pub fn Logbook.may_close(self, month: Int) -> Bool {
+  (first, last) = @readings(month)
+  for mile in first..last {
+    if @owners(mile).map(line => line.status) != [:accepted] { return false }
+  }
+
+  month == @closed.size and month < this_month
+}
