@@ -1,7 +1,6 @@
 // Plays generated histories on both the server and a plain logbook. A server that refused
 // everything would keep every proved rule, so this also checks that each fair request succeeds.
 import calls { Edit, ExportCall, Seen }
-import time { YearMonth }
 import server/scenarios { TestClient, kill, start }
 import ../share/trip { TripDetails, TripVersion, Usage }
 import ./account { joined, signed_in }

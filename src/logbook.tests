@@ -19,7 +19,11 @@ pub data Line {
 pub fn Line.has(self, mile: Int) -> Bool { @status is not :returned and @start <= mile < @end }
 
 // `closed` has each closed month's last reading.
-pub data Logbook { lines: List<Line> = [], end_readings: [Int?; 3] = [none; 3], closed: List<Int> = [] }
+pub data Logbook {
+  lines: List<Line> = [],
+  end_readings: [Int?; 3] = [none; 3],
+  closed: List<Int> = [],
+}
 
 pub fn Logbook.owners(self, mile: Int) -> List<Line> { @lines.filter(line => line.has(mile)) }
 
@@ -36,7 +40,9 @@ pub fn Logbook.readings(self, month: Int) -> (Int, Int) {
   (first, last)
 }
 
-fn Logbook.is_open(self, line: Line) -> Bool { line.month >= @closed.size and line.start >= (@closed.last() else 0) }
+fn Logbook.is_open(self, line: Line) -> Bool {
+  line.month >= @closed.size and line.start >= (@closed.last() else 0)
+}
 
 fn Logbook.rivals(self, line: Line) -> List<Line> {
   var found = List<Line>()
@@ -48,7 +54,9 @@ pub fn Logbook.may_add(self, line: Line) -> Bool {
   @is_open(line) and (not line.is_claim or @rivals(line).is_empty())
 }
 
-pub fn may_change(line: Line, user: Str) -> Bool { line.driver == user and line.status is not :accepted }
+pub fn may_change(line: Line, user: Str) -> Bool {
+  line.driver == user and line.status is not :accepted
+}
 
 pub fn Logbook.may_correct(self, was: Line, now: Line) -> Bool {
   @may_add(now) or (@is_open(now) and was.has(now.start) and was.has(now.end - 1))
@@ -59,7 +67,9 @@ pub fn Logbook.may_accept(self, line: Line) -> Bool {
 }
 
 // This is for returning a trip, or undoing a write-off.
-pub fn Logbook.may_take_back(self, line: Line) -> Bool { line.status is not :returned and @is_open(line) }
+pub fn Logbook.may_take_back(self, line: Line) -> Bool {
+  line.status is not :returned and @is_open(line)
+}
 
 pub fn Logbook.may_write_off(self, line: Line) -> Bool {
   (first, last) = @readings(line.month)

@@ -14,11 +14,13 @@ import server/private_rows
 import server/saved_state
 import ./access
 import ./people
+import ./privacy
 import ./routes
 import ./state { database }
 
 // Nothing else can look inside a trip's note, or the reason why it was returned.
 claim never uses private_rows.read_as except [access.private_text]
+claim never uses access.private_text except [access.Viewer.trip_line]
 
 fn main() {
   system.private_file_modes()  // so that this machine's other users can't read what it saves

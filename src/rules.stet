@@ -21,6 +21,16 @@ pub fn only_own_notes(before: State, after: State, user_id: Str) -> Bool {
   })
 }
 
+// Its owner can read it, so that has to be the trip's driver.
+pub fn reasons_go_to_their_drivers(before: State, after: State) -> Bool {
+  after.return_reasons.all_changes(before.return_reasons, ((driver_id, trip_id), _, new_reason) => {
+    reason = new_reason else return true
+    reason.owner == driver_id
+      and after.entries.get(trip_id)?.kind is some(:trip(trip))
+      and trip.driver_id == driver_id
+  })
+}
+
 // A claim may keep the miles that it had, even if someone has logged a trip over them since.
 pub fn gaps_are_filled_once(before: State, after: State) -> Bool {
   after.entries.all_changes(before.entries, (id, old_entry, new_entry) => {

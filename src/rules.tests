@@ -89,6 +89,19 @@ test "nobody changes another driver's trip" {
     == rule
 }
 
+test "only its driver is told why a trip was returned" {
+  (filed_under, owner) = (each("ann", "bo"), each("ann", "bo"))
+  broken = broken_rule(
+    "clerk",
+    db => db.return_reasons.put((filed_under, "waiting"), Private(owner, Text("Ill"))),
+  )
+  expect if filed_under == "ann" and owner == "ann" {
+    broken is none
+  } else {
+    broken == "only its driver is told why a trip was returned"
+  }
+}
+
 test "a claim or a write-off takes only miles that nobody has" {
   rule = "a claim or a write-off takes only miles that nobody has"
   expect broken_rule("clerk", db => db.entries.put("new", write_off(10, 20))) is none

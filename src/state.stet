@@ -95,6 +95,12 @@ pub State is saved_state.Stored {
     )
     proved require kept_own_trips
 
+    kept_reasons = tx.keeps_rule(
+      "only its driver is told why a trip was returned",
+      rules.reasons_go_to_their_drivers(before, after),
+    )
+    proved require kept_reasons
+
     kept_free_miles = tx.keeps_rule(
       "a claim or a write-off takes only miles that nobody has",
       rules.gaps_are_filled_once(before, after),

@@ -1,0 +1,38 @@
+// Proves that a trip's note, and the reason why it was returned, make no difference to what another
+// driver is told about a trip. Nothing calls this.
+import calls { CallError }
+import server/backend { User }
+import server/private_rows { Private }
+import ../share/trip { TripLine }
+import ./access
+import ./roles { Role }
+import ./state { State }
+
+type Outcome = shown(TripLine) | refused(CallError)
+
+fn outcome(db: State, user: User, id: Str) -> Outcome {
+  :shown(access.viewer(user).trip_line(db, id) catch refusal { return :refused(refusal) })
+}
+
+pub fn keeps_notes_private(
+  edit db: State,
+  user: User,
+  asked_id: Str,
+  driver_id: Text,
+  trip_id: Text,
+  note: Text,
+  reason: Text,
+) -> ProofOnly<Bool> fails nothing {
+  claim result
+
+  // This doesn't ask access.stet who's a clerk, or a mistake there would change the rule too.
+  if user.id == driver_id or user.role >= Role.clerk.rank() { return proof_only(true) }
+  key = (driver_id, trip_id)
+  db.notes.remove(key)
+  db.return_reasons.remove(key)
+  without_secrets = outcome(db, user, asked_id)
+  db.notes.put(key, Private(driver_id, note))
+  db.return_reasons.put(key, Private(driver_id, reason))
+  with_secrets = outcome(db, user, asked_id)
+  proof_only(identical(without_secrets, with_secrets))
+}
