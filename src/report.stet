@@ -121,14 +121,31 @@ spec fn miles_in(line: [Text]) -> Int { parsed_int(cell(line, "Miles")) else 0 }
 fn lines(cars: [CarMonth]) -> List<List<Text>> {
   proved require every car in cars { car.rows.sum(net_miles) == car.miles }
 
+  // Each row has its line, and there's no other.
+  claim result.size == cars.sum(car => car.rows.size)
+  claim every car in cars {
+    every row in car.rows { result.has(cells(car, row)) }
+  }
+
   // The Miles column adds up to what the odometers show.
   claim result.sum(line => miles_in(line)) == cars.sum(car => car.miles)
 
   var all = List<List<Text>>()
   for i, car in cars {
+    invariant all.size == cars[..i].sum(it => it.rows.size)
+    invariant every done in cars[..i] {
+      every it in done.rows { all.has(cells(done, it)) }
+    }
+
     invariant all.sum(line => miles_in(line)) == cars[..i].sum(it => it.miles)
 
     for j, row in car.rows {
+      invariant all.size == cars[..i].sum(it => it.rows.size) + j
+      invariant every done in cars[..i] {
+        every it in done.rows { all.has(cells(done, it)) }
+      }
+
+      invariant every it in car.rows[..j] { all.has(cells(car, it)) }
       invariant all.sum(line => miles_in(line))
         == cars[..i].sum(it => it.miles) + car.rows[..j].sum(net_miles)
 

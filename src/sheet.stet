@@ -108,6 +108,17 @@ fn open_months(car: Car, now: Moment) -> List<YearMonth> {
 pub fn of_month(db: State, car_id: Str, month: YearMonth, now: Moment) -> Sheet {
   claim if succeeds { result.month == month and result.is_from(db, car_id) }
 
+  // Its readings are those that it closed at, or else those of its turn among the open months.
+  claim if succeeds {
+    if db.car(car_id).has_closed(month) {
+      any it in db.car(car_id).closings {
+        (it.month, it.first, it.last) == (month, result.first, result.last)
+      }
+    } else {
+      open_sheets(db, car_id, now).has(result)
+    }
+  }
+
   if db.car(car_id).closing(month) is some(Closing { first, last, .. }) {
     entries = db.chain(car_id, first, last)
 
@@ -149,6 +160,10 @@ pub fn open_sheets(db: State, car_id: Str, now: Moment) -> List<Sheet> {
     every sheet in result { sheet.starts_right(db.car(car_id), now) }
   }
 
+  claim if succeeds {
+    result.map(sheet => sheet.month) == open_months(db.car(car_id), now)
+  }
+
   // No mile falls between two sheets, or is on both.
   claim if succeeds { follow_on(result, db.open_reading(car_id)) }
 
@@ -165,6 +180,7 @@ pub fn open_sheets(db: State, car_id: Str, now: Moment) -> List<Sheet> {
     invariant every sheet in sheets { open_months(car, now).has(sheet.month) }
     invariant rest.size <= open.size and rest == open[open.size - rest.size..]
     invariant every i in 0..open.size - rest.size { open[i].1.span.end <= first }
+    invariant sheets.map(sheet => sheet.month) == open_months(car, now)[..done]
     invariant follow_on(sheets, car.open_reading())
     invariant first == (sheets.last()?.last else car.open_reading())
 
