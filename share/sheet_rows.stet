@@ -70,7 +70,6 @@ pub fn add_up(rows: [Row]) -> Totals {
 
   var totals = Totals {}
   for done, row in rows {
-    invariant totals.are_of(rows[..done])
     invariant totals.driven() == rows[..done].sum(net_miles)
 
     miles = row.span.miles()

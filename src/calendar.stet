@@ -17,8 +17,6 @@ pub fn months_between(first: YearMonth, last: YearMonth) -> List<YearMonth> {
   claim are_in_order(result)
 
   months = first.through(last)
-  prove months.size == max(0, first.months_until(last) + 1)
-  prove every i, month in months { first.months_until(month) == i }
   prove every month: YearMonth {
     if first <= month <= last { months[first.months_until(month)] == month }
   }

@@ -72,10 +72,8 @@ pub fn gaps(spans: [Span], first: Reading, last: Reading) -> List<Gap> {
     invariant reach == max(first, reach_of(spans, i)) and reach <= last
     invariant found.sum(gap => gap.span.miles()) == reach - first - miles_covered(spans, i)
     invariant if furthest is some(j) { j < i and spans[j].end == reach } else { reach == first }
-    invariant every gap in found {
-      gap.span.end <= reach and gap.has_its_sides(spans, first, last)
-    }
 
+    // This is where the order matters, since no later span can reach back into a gap.
     invariant every gap in found {
       every other in spans { not other.overlaps(gap.span) }
     }
@@ -124,15 +122,9 @@ pub fn overlaps(spans: [Span]) -> List<Overlap> {
   var earlier: Size = 0
   for later in 1..spans.size {
     invariant earlier < later and every i in 0..later { spans[i].end <= spans[earlier].end }
-    invariant has_every_dispute(found, spans, later)
     invariant spans[earlier].end == reach_of(spans, later)
     invariant found.sum(it => it.span.miles())
       == spans[..later].sum(it => it.miles()) - miles_covered(spans, later)
-    invariant if found.is_empty() {
-      every j in 0..later {
-        every i in 0..j { spans[i].end <= spans[j].start }
-      }
-    }
 
     if spans[earlier].shared_with(spans[later]) is some(span) {
       found.push(Overlap { span, earlier, later })

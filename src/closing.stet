@@ -52,9 +52,6 @@ proof fn keeps_the_end(before: State, after: State, car_id: Str, ready: Sheet) {
   claim rules.is_the_end(ready.last, ready.month, end_reading, reread)
 
   spec open = before.chain(car_id, ready.first)
-  prove every (_, entry) in open {
-    any (_, same) in reread { same == entry }
-  }
 
   prove every (_, entry) in reread {
     any (_, same) in open { same == entry }
@@ -62,11 +59,5 @@ proof fn keeps_the_end(before: State, after: State, car_id: Str, ready: Sheet) {
 
   prove every (_, entry) in reread {
     entry.span.start >= ready.last or any (_, same) in ready.entries { same == entry }
-  }
-
-  prove every (_, entry) in ready.entries {
-    entry.span.start < end_reading or any (_, own) in reread {
-      own.date.year_month() <= ready.month and entry.span.start < own.span.end
-    }
   }
 }

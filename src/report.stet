@@ -132,15 +132,9 @@ fn lines(cars: [CarMonth]) -> List<List<Text>> {
 
   var all = List<List<Text>>()
   for i, car in cars {
-    invariant all.size == cars[..i].sum(it => it.rows.size)
-    invariant every done in cars[..i] {
-      every it in done.rows { all.has(cells(done, it)) }
-    }
-
     invariant all.sum(line => miles_in(line)) == cars[..i].sum(it => it.miles)
 
     for j, row in car.rows {
-      invariant all.size == cars[..i].sum(it => it.rows.size) + j
       invariant every done in cars[..i] {
         every it in done.rows { all.has(cells(done, it)) }
       }

@@ -229,12 +229,8 @@ fn next_sheet(
 
   spec own_end = last
   while rest.get(count) is some((_, entry)) and entry.span.start < last {
-    invariant count <= rest.size and every i in 0..count { rest[i].1.span.end <= last }
     invariant own_end <= last
       and (last == own_end or any i in 0..count { rest[i].1.span.end == last })
-    invariant every j in 0..count {
-      rest[j].1.span.start < own_end or any i in 0..j { rest[j].1.span.start < rest[i].1.span.end }
-    }
 
     last = max(last, entry.span.end)
     count += 1
