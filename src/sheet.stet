@@ -1,4 +1,6 @@
 // Divides a car's chain into months.
+part sheet_bounds
+
 import calls
 import time { YearMonth }
 import ../share/miles { Reading, Span, max_reading }
@@ -22,37 +24,6 @@ pub type Sheet {
   claim chain.are_between(spans_of(@entries), @first, @last)
 
 fn spans_of(entries: [(Text, Entry)]) -> List<Span> { entries.map(((_, entry)) => entry.span) }
-
-pub spec fn Sheet.is_from(self, db: State, car_id: Str) -> Bool {
-  db.has_just(@entries, car_id, @first, @last)
-}
-
-// Whether the last reading is just where the open entries and the month-end reading put it.
-pub spec fn Sheet.ends_by(self, open: [(Text, Entry)], end_reading: Reading?) -> Bool {
-  (end_reading else 0) <= @last
-    and (every (_, entry) in open {
-      if entry.date.year_month() <= @month { entry.span.end <= @last }
-    })
-    and (every j, (_, entry) in @entries {
-      entry.span.start < (end_reading else 0)
-        or (any (_, own) in open {
-          own.date.year_month() <= @month and entry.span.start < own.span.end
-        })
-        or (any i in 0..j { entry.span.start < @entries[i].1.span.end })
-    })
-}
-
-pub spec fn Sheet.ends_right(self, db: State, car_id: Str) -> Bool {
-  @ends_by(
-    db.chain(car_id, db.open_reading(car_id)),
-    db.end_readings.row((car_id, @month.last_day())),
-  )
-}
-
-// The earliest open month starts where the closed ones end.
-pub spec fn Sheet.starts_right(self, car: Car, now: Moment) -> Bool {
-  @first == car.open_reading() or any earlier in open_months(car, now) { earlier < @month }
-}
 
 pub fn Sheet.spans(self) -> List<Span> { spans_of(@entries) }
 pub fn Sheet.gaps(self) -> List<Gap> { chain.gaps(@spans(), @first, @last) }
@@ -131,12 +102,9 @@ pub fn of_month(db: State, car_id: Str, month: YearMonth, now: Moment) -> Sheet 
 }
 
 pub fn of_open_month(db: State, car_id: Str, month: YearMonth, now: Moment) -> Sheet {
-  claim if succeeds { result.month == month and result.is_from(db, car_id) }
   claim if succeeds {
-    result.ends_right(db, car_id) and open_months(db.car(car_id), now).has(month)
+    result.month == month and result.is_an_open_month(db, car_id, db.car(car_id), now)
   }
-
-  claim if succeeds { result.starts_right(db.car(car_id), now) }
 
   if db.car(car_id).closing(month) is not none {
     fail calls.invalid("{month_text(month)} is already closed.")
@@ -149,15 +117,7 @@ pub fn of_open_month(db: State, car_id: Str, month: YearMonth, now: Moment) -> S
 // Returns a sheet for each month that has begun and isn't closed, oldest first.
 pub fn open_sheets(db: State, car_id: Str, now: Moment) -> List<Sheet> {
   claim if succeeds {
-    every sheet in result {
-      sheet.is_from(db, car_id)
-        and sheet.ends_right(db, car_id)
-        and open_months(db.car(car_id), now).has(sheet.month)
-    }
-  }
-
-  claim if succeeds {
-    every sheet in result { sheet.starts_right(db.car(car_id), now) }
+    every sheet in result { sheet.is_an_open_month(db, car_id, db.car(car_id), now) }
   }
 
   claim if succeeds {
@@ -191,12 +151,6 @@ pub fn open_sheets(db: State, car_id: Str, now: Moment) -> List<Sheet> {
   }
 
   sheets
-}
-
-spec fn follow_on(sheets: [Sheet], first: Int) -> Bool {
-  every i, sheet in sheets {
-    sheet.first == if i == 0 { first } else { sheets[i - 1].last }
-  }
 }
 
 // A month reaches as far as its end reading and the entries that are dated in it. It also takes in
