@@ -7,6 +7,8 @@ The brief is silent on these. Each has the answer that the app gives today.
 - **Can a closed month be reopened?** No. Someone may have been charged by it.
 - **Does a returned trip keep its miles?** No. They become a gap until it's sent again, so a driver who has left can't hold up a month for ever.
 - **Which month has a trip whose date and readings disagree?** The readings decide, and the sheet points out the date.
+- **May two people have the same name?** No, since payroll's CSV goes by names. The second has to add an initial.
+- **Does a month-end reading stop a clerk from moving the log's start or end past its month?** No. Only trips and write-offs do, so miles that just that reading showed are then on no sheet.
 
 ## Rules that must always hold
 
@@ -18,19 +20,21 @@ The brief is silent on these. Each has the answer that the app gives today.
 
 ### The rules
 1. Nobody can edit another driver's readings, delete their trip, or log one in their name. That includes clerks and admins.
-2. A month closes only when every mile between its first and last readings belongs to exactly one accepted trip or write-off.
-3. A claim or a write-off takes only miles that nobody has. So if two drivers claim the same gap at once, only one succeeds.
+2. A month closes only when every mile between its first and last readings belongs to exactly one accepted trip or write-off. It closes once, in order, when it's over in UTC, and leaves out none of its own trips or of the miles up to its month-end reading.
+3. A claim or a write-off takes only miles that nobody has. So if two drivers claim the same gap at once, only one succeeds. A claim stays a claim when it's corrected or sent again.
 4. No mile is accepted twice, or both accepted and written off.
 5. What the clerk accepted is what stays on the sheet. An accepted trip can't change unless a clerk returns it first.
 6. A closed month never changes, and the next month starts at the reading where it ended.
 7. Only a clerk accepts or returns a trip, writes off miles, changes a car or closes a month.
 8. Only its driver and the clerks can read a trip's note, or why it was returned.
+9. The totals and the CSV add up to what the odometer shows, and each driver is given just their own miles.
+10. A gap names the nearest trip or write-off on each side of it, even if that's in another month.
 
 ## Other rules that you'd notice
 - Readings are whole miles, from 0 to 999,999, and a trip is at least a mile long. The form warns about one of over 1,000 miles, but takes it.
 - Logging a trip over someone else's miles is allowed, and shows as an overlap, since either could be the wrong one. Only claims and write-offs are refused for that.
-- A claim stays a claim when it's corrected or sent again, so it can't grow into miles that are taken.
-- Each car closes its months separately, in order, and only once they're over in UTC. A month with no miles can close.
+- A corrected claim can't grow into miles that are taken. It may keep those that it had, even if someone has logged a trip over them since.
+- Each car closes its months separately. A month with no miles can close.
 - A month's first reading is the last one of the month before, so the miles between two months' trips are a gap in the later month.
 - A month's last reading is the furthest that its trips and write-offs reach, or the clerk's month-end reading if that's higher. A later month's trip that starts before then goes on this month's sheet, whole.
 - A trip can't be dated in a closed month, or on a day that hasn't begun anywhere in the world.

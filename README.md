@@ -11,22 +11,45 @@ Sign in at http://127.0.0.1:8081, add a car, and invite its drivers under People
 NOTES.md has the rules in a user's words. src/ is the server, site/ is the page, and share/ is what both use. Start reading at src/chain.stet, which finds gaps and overlaps, and then src/state.stet, src/rules.stet and src/access.stet.
 
 ## What's proved
-These are proved for every mutation, given that Stet's store works as it says. They're also checked on every call.
+Every proof takes it that Stet's store and sign-in work as they say.
+
+### Every change to the saved data
+These are proved for every mutation, and are also checked on every call. They're about changes, so they say nothing of rows that some other build saved.
 
 - Nobody edits or deletes another driver's trip, or logs one in their name.
-- A month closes only if each mile between its readings belongs to exactly one accepted trip or write-off, and to no waiting trip. This holds because closing checks the saved rows on every call, and gives up if they fail. What's proved is that the check can't pass a bad month, or be skipped. Choosing the last reading, and that a good month does close, are only tested.
-- A closed month's readings, trips and write-offs never change, and the next month to close starts where it ended.
-- Among the open months, a claim or a write-off takes only miles that nobody has, and no mile is accepted twice. That the Claim button saves its trip as a claim is only tested.
+- Among the open months, a claim or a write-off takes only miles that nobody has, and no mile is accepted twice. A claim stays a claim.
 - An accepted trip doesn't change until it's returned.
-- Only a clerk accepts, returns, writes off, changes a car or closes a month.
+- Only a clerk accepts, returns, writes off, changes a car or closes a month. No car is deleted.
+- Each month of a car's log closes at most once, in order, and only when it's over in UTC.
+- A month closes from where the one before it ended. Its last reading reaches its month-end reading, and the end of every trip or write-off that's dated by then and isn't returned. It only goes further to finish one that has begun.
+- A closed month's readings, trips and write-offs never change. Nothing more can be dated in it, and the car's log can't be moved to leave it out.
 
-Two more things are proved about single functions.
+One more rule is **checked on every call**: a month closes only if each mile between its readings belongs to exactly one accepted trip or write-off, and to no waiting trip. Closing checks the saved rows, and gives up if they fail. What's proved is that the check can't pass a bad month, or be skipped.
 
-- Given trips in the odometer's order, the gaps are exactly the miles that nobody has. Every mile that two trips share is in an overlap, and the two trips that an overlap names both have its miles. Putting them in order, dividing them into months and naming a gap's neighbors are only tested.
-- One function can read a saved note or the reason for a return, and it only answers the driver or a clerk. That each query tells it who is really asking is only tested.
+### Logging and claiming
+- Logging, claiming and correcting save the readings, date and use that were entered, in the caller's name. Claiming saves a claim. Saving the note is only tested.
+- Of two claims that share a mile, one straight after the other, at most one succeeds. The store takes claims that are sent at once in turn.
+- A claim to free miles succeeds if its date and readings pass the checks for any trip. That those checks pass a fair one is only tested.
+
+### A month's sheet
+- It has the car's saved trips and write-offs that start between its readings, apart from returned trips, and no others. They're in the odometer's order, and no code can look for gaps or overlaps in a list that isn't. That the store lists each one just once is only tested.
+- Each open month starts where the one before it ends, and no trip reaches outside its sheet. For a closed month, that's checked whenever it's read.
+- The gaps are exactly the miles that nobody has. Every mile that two trips share is in an overlap, and the two trips that an overlap names both have its miles.
+- A gap names the driver whose trip ends where it starts, and the one whose trip starts where it ends. At either end of a sheet, it names a trip or write-off of the same car from further that way, if there is one. That this is the nearest one is only tested.
+
+### What payroll gets
+- The report has each car that was in the pool that month, once, with the rows of its sheet.
+- Each total is the sum of its kind of row. For each car, business, private, written-off and unclaimed miles, less those logged twice, come to the last reading less the first.
+- Everyone who drove is listed once, with the business and private miles of just their own trips on those sheets.
+- The CSV has a line for each row, and its Miles column adds up to what the odometers show. A trip's line has its readings, its driver's name, its use and whether it's accepted, and no other line has a driver. This is proved of the cells. Writing them to the file is only tested.
+
+### Notes
+One function can read a saved note or the reason for a return. What it tells another driver, or how it refuses them, is the same with them or without. That each query passes it the real caller, and that no whole reply gives one away by some other means, is only tested.
 
 ## What's only tested
-Everything else, including all that the page shows, the totals, the report and its CSV, the rules about dates, and the wording of refusals. The tests run the real page against the real server, with people acting at once, screens that are out of date, lost replies, crashes and direct calls.
+Everything else, including all that the page shows and which call each button makes, that a fair request such as closing a good month succeeds, the other rules about dates, that names and plates are unique, and the wording of refusals. That only a clerk can set someone else's name is checked on every call.
+
+The tests run the real page against the real server, with people acting at once, screens that are out of date, lost replies, crashes and direct calls. src/history.tests plays generated histories on both the server and a plain model. They have to allow the same requests, and agree about every mile in the downloaded files.
 
 ## Stet's parts
 The page uses Stet's look, data_table, dialog, menus, toasts, tooltips, avatar and icons. A sheet's chain is a list and not a data_table, since a gap only makes sense between its neighbors, and sorting or filtering would lose them. Months are links in a menu and not tabs, since each has an address and there are more every year.
