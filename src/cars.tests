@@ -3,6 +3,7 @@ import server/scenarios { TestClient }
 import ./account { signed_in }
 import ./closing { closing_call }
 import ./main { play }
+import ./months { EndReading }
 import ./office { Office, drive, logged, open_office }
 import ./sheets { outline }
 import ./trips
@@ -72,6 +73,23 @@ test "the start and end of a log can move, but not past its trips" with scenario
     })))
 
     expect outline(ann, car) == ["1010-1040 Ann"]
+  })
+}
+
+test "a car can't leave the pool with miles that only a month-end reading shows" with scenarios {
+  play(() => {
+    Office { clerk, car, .. } = open_office()
+    (blank, entered) = (EndReading { reading: none }, EndReading { reading: 1300 })
+    _ = clerk.send(Server.months.set_end_reading(car, march, Edit.of(blank, entered)))
+    retiring =
+      Server.cars.update(car, Edit.of(golf(), CarDetails { ..golf(), last_month: february }))
+    expect clerk.send(retiring) fails e
+      and e.message == "That would leave out the reading of 1,300 at the end of March 2027."
+    expect outline(clerk, car, march) == ["1000-1300 gap -/-"]
+
+    // If the reading was the mistake, the clerk clears it first.
+    _ = clerk.send(Server.months.set_end_reading(car, march, Edit.of(entered, blank)))
+    _ = clerk.send(retiring)
   })
 }
 
