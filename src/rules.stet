@@ -182,3 +182,37 @@ fn has_closed_miles(db: State, changed: Entry?) -> Bool {
     and entry.holds_miles()
     and entry.span.start < db.open_reading(entry.car_id)
 }
+
+// Only the months of a car's log have sheets.
+pub fn nothing_is_dated_outside_a_log(before: State, after: State) -> Bool {
+  after.entries.all_changes(before.entries, (_, old_entry, new_entry) => {
+    entry = new_entry else return true
+    if old_entry is some(was) and was.holds_miles() and was.has_same_facts(entry) { return true }
+    after.cars.get(entry.car_id) is some(car) and has_day(car, entry.date)
+  })
+    and after.end_readings.all_changes(before.end_readings, ((car_id, day), _, reading) => {
+      reading is none or (after.cars.get(car_id) is some(car) and has_day(car, day))
+    })
+}
+
+// Moving the start or the end of a log leaves out no trip, write-off or month-end reading.
+pub fn logs_keep_their_miles(before: State, after: State) -> Bool {
+  after.cars.all_changes(before.cars, (id, old_car, new_car) => {
+    was = old_car else return true
+    car = new_car else return true
+    after.chain(id, 0).all(((_, entry)) => stays_in_log(was, car, entry.date, entry.span.start))
+      and after.end_readings.all()
+        .under(id)
+        .to_list()
+        .all(((key, reading)) => { stays_in_log(was, car, key.1, reading) })
+  })
+}
+
+fn stays_in_log(was: Car, car: Car, day: Date, reading: Int) -> Bool {
+  (has_day(car, day) and car.first_reading <= reading)
+    or not (has_day(was, day) and was.first_reading <= reading)
+}
+
+fn has_day(car: Car, day: Date) -> Bool {
+  car.first_month <= day.year_month() <= (car.last_month else day.year_month())
+}

@@ -59,6 +59,7 @@ fn broken_rule(user_id: Str, make_edit: fn(edit State), now: Moment = summer) ->
   before.entries.insert("waiting", trip_by("ann", 20, 30))
   before.entries.insert("clerk's", trip_by("clerk", 50, 60, :accepted))
   before.entries.insert("claim", trip_by("bo", 70, 80, is_claim: true))
+  before.end_readings.insert(("golf", april.last_day()), 90)
   before.notes.insert(("ann", "waiting"), Private("ann", Text("Leeds")))
 
   role: Role = if user_id == "clerk" { :clerk } else { :driver }
@@ -247,6 +248,23 @@ test "a closed month keeps its place in the log, its month-end reading and its d
 
   backdated = Entry { ..trip_by("ann", 10, 20), car_id: "van", date: feb(28) }
   expect broken_rule("ann", db => db.entries.put("new", backdated)) == rule
+}
+
+test "no miles are left outside their car's log" {
+  rule = "no miles are left outside their car's log"
+  expect broken_rule("clerk", db => db.cars.put("golf", Car { ..golf(), last_month: april }))
+    is none
+  for moved in [
+    Car { ..golf(), first_month: march },
+    Car { ..golf(), first_reading: 1 },
+    Car { ..golf(), last_month: march },
+  ] {
+    expect broken_rule("clerk", db => db.cars.put("golf", moved)) == rule
+  }
+
+  early = Entry { ..trip_by("ann", 30, 40), date: january.last_day() }
+  expect broken_rule("ann", db => db.entries.put("new", early)) == rule
+  expect broken_rule("clerk", db => db.end_readings.put(("golf", early.date), 5)) == rule
 }
 
 test "a car is never deleted" {

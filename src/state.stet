@@ -158,6 +158,13 @@ pub State is saved_state.Stored {
     )
     proved require kept_closed
 
+    kept_miles = tx.keeps_rule(
+      "no miles are left outside their car's log",
+      rules.nothing_is_dated_outside_a_log(before, after)
+        and rules.logs_keep_their_miles(before, after),
+    )
+    proved require kept_miles
+
     kept_logs = tx.keeps_rule(
       "a car is never deleted",
       cars.all_changes(before.cars, (_, _, car) => car is not none),
