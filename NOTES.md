@@ -8,7 +8,6 @@ The brief is silent on these. Each has the answer that the app gives today.
 - **Does a returned trip keep its miles?** No. They become a gap until it's sent again, so a driver who has left can't hold up a month for ever.
 - **Which month has a trip whose date and readings disagree?** The readings decide, and the sheet points out the date.
 - **May two people have the same name?** No, since payroll's CSV goes by names. The second has to add an initial.
-- **Does a month-end reading stop a clerk from moving the log's start or end past its month?** No. Only trips and write-offs do, so miles that just that reading showed are then on no sheet.
 
 ## Rules that must always hold
 
@@ -29,6 +28,7 @@ The brief is silent on these. Each has the answer that the app gives today.
 8. Only its driver and the clerks can read a trip's note, or why it was returned.
 9. The totals and the CSV add up to what the odometer shows, and each driver is given just their own miles.
 10. A gap names the nearest trip or write-off on each side of it, even if that's in another month.
+11. A car's log can't be moved so as to leave out a trip, a write-off or a month-end reading. A returned trip has no miles, and doesn't count.
 
 ## Other rules that you'd notice
 - Readings are whole miles, from 0 to 999,999, and a trip is at least a mile long. The form warns about one of over 1,000 miles, but takes it.
@@ -41,6 +41,6 @@ The brief is silent on these. Each has the answer that the app gives today.
 - A returned trip is in no total, and doesn't stop a month from closing. The clerk is told that it's being left out.
 - A clerk can undo a write-off until its month closes. Every driver can read its reason.
 - If one of a batch of trips can't be accepted, none is.
-- A car's log starts this month or in the past year. That month and the opening reading can be corrected until a month has closed, as long as no trip is left outside.
+- A car's log starts this month or in the past year. That month and the opening reading can be corrected until a month has closed.
 - A car is never deleted. Its log is given a last month, and its sheets stay.
 - Two cars can't share a plate, and nobody can be invited under a colleague's name, or change theirs to it. That includes a colleague who has left.

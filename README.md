@@ -20,6 +20,7 @@ These are proved for every mutation, and are also checked on every call. They're
 - Among the open months, a claim or a write-off takes only miles that nobody has, and no mile is accepted twice. A claim stays a claim.
 - An accepted trip doesn't change until it's returned.
 - Only a clerk accepts, returns, writes off, changes a car or closes a month. No car is deleted.
+- No trip, write-off or month-end reading is dated outside its car's log, or left out when the log's start or end is moved. A returned trip can be left out.
 - Each month of a car's log closes at most once, in order, and only when it's over in UTC.
 - A month closes from where the one before it ended. Its last reading reaches its month-end reading, and the end of every trip or write-off that's dated by then and isn't returned. It only goes further to finish one that has begun.
 - A closed month's readings, trips and write-offs never change. Nothing more can be dated in it, and the car's log can't be moved to leave it out.

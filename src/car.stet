@@ -34,6 +34,10 @@ pub fn Car.is_in_pool(self, month: YearMonth) -> Bool {
   @first_month <= month and month <= (@last_month else month)
 }
 
+pub fn Car.has_place_for(self, month: YearMonth, reading: Reading) -> Bool {
+  @is_in_pool(month) and @first_reading <= reading
+}
+
 pub spec fn Car.has_closed(self, month: YearMonth) -> Bool {
   any closing in @closings { closing.month == month }
 }

@@ -57,6 +57,7 @@ export mutation update(
   check_plate_is_free(db, id, car.plate)
   if car.first_month != saved.first_month { check_first_month(car.first_month, tx.now) }
   check_log_fits(db, id, car)
+  check_end_readings_fit(db, id, saved, car)
   db.cars.put(id, car)
   details_of(car)
 }
@@ -79,6 +80,19 @@ fn check_log_fits(db: State, id: Str, car: Car) {
     month = entry.date.year_month()
     if not car.is_in_pool(month) {
       fail calls.invalid("The log already has miles in {month_text(month)}.")
+    }
+  }
+}
+
+// A month-end reading may be all that shows some miles. One that's already outside the log has no
+// sheet to clear it from, so it doesn't hold up a change.
+fn check_end_readings_fit(db: State, id: Str, saved: Car, car: Car) {
+  for ((_, day), reading) in db.end_readings.all().under(id).to_list() {
+    month = day.year_month()
+    if saved.has_place_for(month, reading) and not car.has_place_for(month, reading) {
+      fail calls.invalid(
+        "That would leave out the reading of {reading.with_commas()} at the end of {month_text(month)}."
+      )
     }
   }
 }
