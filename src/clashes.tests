@@ -50,6 +50,18 @@ test "a claim that someone has logged a trip over can still be shortened" with s
   })
 }
 
+test "a claim that someone has logged a trip over can still grow into free miles" with scenarios {
+  play(() => {
+    Office { ann, bo, car, .. } = open_office()
+    id = ann.send(Server.trips.claim_gap(car, drive(1010, 1030)))
+    _ = logged(bo, car, drive(1020, 1050))
+    _ = ann.send(Server.trips.correct(id, Edit.of(drive(1010, 1030), drive(1000, 1030))))
+    expect ann.send(Server.trips.correct(id, Edit.of(drive(1000, 1030), drive(1000, 1031)))) fails e
+      and e.message.contains("Bo's trip")
+    expect outline(ann, car) == ["1000-1030 Ann", "1020-1030 overlap Ann/Bo", "1020-1050 Bo"]
+  })
+}
+
 test "a returned claim can't be sent again once someone else has claimed its miles" with scenarios {
   play(() => {
     Office { clerk, ann, bo, car } = open_office()
