@@ -59,7 +59,11 @@ pub fn may_change(line: Line, user: Str) -> Bool {
 }
 
 pub fn Logbook.may_correct(self, was: Line, now: Line) -> Bool {
-  @may_add(now) or (@is_open(now) and was.has(now.start) and was.has(now.end - 1))
+  for mile in now.start..now.end {
+    if now.is_claim and not was.has(mile) and not @owners(mile).is_empty() { return false }
+  }
+
+  @is_open(now)
 }
 
 pub fn Logbook.may_accept(self, line: Line) -> Bool {

@@ -83,6 +83,14 @@ export mutation correct(
       and is_saved(db, id, tx.user_id, was.car_id, result, was.is_claim())
   }
 
+  // A valid correction is refused just when a claim would gain a mile that someone has.
+  claim if access.trip_to_change(old db, tx, id) returns was
+      and access.viewer(user).trip_line(old db, id) returns shown
+      and change.over(shown.version.details) returns wanted
+      and own_trip(old db, tx, was.car_id, wanted, was.is_claim()) succeeds {
+    fails == (was.is_claim() and gains_a_taken_mile(old db, was, wanted))
+  }
+
   viewer = access.viewer(user)
   saved = access.trip_to_change(db, tx, id)
   line = viewer.trip_line(db, id)
@@ -129,6 +137,16 @@ spec fn are_free(db: State, car_id: Str, details: TripDetails) -> Bool {
         and other.is_on_chain(car_id, db.open_reading(car_id), details.end) {
       other.span.end <= details.start
     }
+  }
+}
+
+spec fn gains_a_taken_mile(db: State, was: Entry, wanted: TripDetails) -> Bool {
+  any id: Text {
+    db.entries.row(id) is some(other)
+      and other.is_on_chain(was.car_id, db.open_reading(was.car_id), wanted.end)
+      and any mile in wanted.start..wanted.end {
+        other.span.has(mile) and (was.status is :returned or not was.span.has(mile))
+      }
   }
 }
 
