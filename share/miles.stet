@@ -34,4 +34,16 @@ pub fn Span.overlaps(self, other: Span) -> Bool {
   @start < other.end and other.start < @end
 }
 
-pub fn Span.covers(self, other: Span) -> Bool { @start <= other.start and other.end <= @end }
+// Returns the parts of this span that come before and after the other.
+pub fn Span.without(self, other: Span) -> List<Span> {
+  var parts = List<Span>()
+  if @start < other.start {
+    parts.push(Span { start: @start, end: min(@end, other.start) })
+  }
+
+  if other.end < @end {
+    parts.push(Span { start: max(@start, other.end), end: @end })
+  }
+
+  parts
+}

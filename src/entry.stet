@@ -37,21 +37,26 @@ pub spec fn Entry.is_on_chain(self, car_id: Str, from: Int, to: Int) -> Bool {
   @car_id == car_id and @status is not :returned and from <= @span.start < to
 }
 
-// Returns whether this is a claim or a write-off with miles that its earlier version didn't hold.
-pub fn Entry.takes_from_gap(self, earlier: Entry?) -> Bool {
+// Returns the miles of a claim or a write-off that its earlier version didn't hold.
+pub fn Entry.taken_from_gaps(self, earlier: Entry?) -> List<Span> {
   // The rules and the mutations both call this, so only this claim would notice if it let one off.
-  claim if not result
-      and @status is not :returned
-      and (@kind is :write_off(_) | :trip(Trip { is_claim: true, .. })) {
-    earlier is some(held)
-      and held.status is not :returned
-      and held.car_id == @car_id
-      and every mile in @span.start..@span.end { held.span.has(mile) }
+  claim every mile: Int {
+    (any taken in result { taken.has(mile) })
+      == (@span.has(mile)
+        and @status is not :returned
+        and (@kind is :write_off(_) | :trip(Trip { is_claim: true, .. }))
+        and not (earlier is some(held)
+          and held.status is not :returned
+          and held.car_id == @car_id
+          and held.span.has(mile)))
   }
 
-  if not @holds_miles() or (@kind is :trip(trip) and not trip.is_claim) { return false }
-  was = earlier else return true
-  not (was.holds_miles() and was.car_id == @car_id and was.span.covers(@span))
+  if not @holds_miles() or (@kind is :trip(trip) and not trip.is_claim) { return [] }
+  if earlier is some(was) and was.holds_miles() and was.car_id == @car_id {
+    return @span.without(was.span)
+  }
+
+  [@span]
 }
 
 pub data EntryIndexes {

@@ -70,7 +70,7 @@ export mutation write_off(
 
   db.check_is_open(entry)
   db.entries.insert(id, entry)
-  clashes.check_is_unclaimed(db, id, entry)
+  clashes.check_takes_free_miles(db, id, entry)
   id
 }
 

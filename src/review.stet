@@ -67,7 +67,8 @@ fn accept_trips(edit db: State, tx: Tx, ids: [Text]) {
 
   for done, id in ids {
     invariant every i in 0..done {
-      db.entries.row(ids[i]) is some(entry) and db.rival(ids[i], entry, :accepted) is none
+      db.entries.row(ids[i]) is some(entry)
+        and db.rival(ids[i], entry.car_id, entry.span, :accepted) is none
     }
 
     clashes.check_is_not_accepted_twice(db, id, db.trip(id))

@@ -35,7 +35,7 @@ pub fn reasons_go_to_their_drivers(before: State, after: State) -> Bool {
 pub fn gaps_are_filled_once(before: State, after: State) -> Bool {
   after.entries.all_changes(before.entries, (id, old_entry, new_entry) => {
     entry = new_entry else return true
-    not entry.takes_from_gap(old_entry) or after.rival(id, entry, :all) is none
+    entry.taken_from_gaps(old_entry).all(span => after.rival(id, entry.car_id, span, :all) is none)
   })
 }
 
@@ -71,7 +71,7 @@ pub fn accepted_trips_stay(before: State, after: State) -> Bool {
 pub fn miles_are_accepted_once(before: State, after: State) -> Bool {
   after.entries.all_changes(before.entries, (id, _, new_entry) => {
     entry = new_entry else return true
-    entry.status is not :accepted or after.rival(id, entry, :accepted) is none
+    entry.status is not :accepted or after.rival(id, entry.car_id, entry.span, :accepted) is none
   })
 }
 

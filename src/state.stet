@@ -8,7 +8,7 @@ import server/members
 import server/private_rows { Private }
 import server/saved_state
 import server/store
-import ../share/miles { Reading, max_reading }
+import ../share/miles { Reading, Span, max_reading }
 import ./car { Car }
 import ./chain
 import ./entry { Entry, EntryIndexes }

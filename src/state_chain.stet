@@ -78,21 +78,19 @@ spec fn State.has_entry(self, entry: Entry) -> Bool {
 
 pub type Among = all | accepted
 
-// Returns another entry in an open month that has some of this one's miles.
-pub fn State.rival(self, id: Str, entry: Entry, among: Among) -> Entry? {
+// Returns an entry in an open month that has some of these miles, other than the one with this id.
+pub fn State.rival(self, id: Str, car_id: Str, span: Span, among: Among) -> Entry? {
   // The rules and the mutations both call this, so only this claim would notice if it missed one.
   claim (result is not none) == any other_id: Text {
     other_id != id
       and @entries.row(other_id) is some(other)
-      and other.is_on_chain(entry.car_id, @open_reading(entry.car_id), max_reading)
-      and other.span.overlaps(entry.span)
+      and other.is_on_chain(car_id, @open_reading(car_id), max_reading)
+      and other.span.overlaps(span)
       and (among is :all or other.status is :accepted)
   }
 
-  found = @chain(entry.car_id, @open_reading(entry.car_id)).first_where(((other_id, other)) => {
-    other_id != id
-      and other.span.overlaps(entry.span)
-      and (among is :all or other.status is :accepted)
+  found = @chain(car_id, @open_reading(car_id)).first_where(((other_id, other)) => {
+    other_id != id and other.span.overlaps(span) and (among is :all or other.status is :accepted)
   })
 
   found.map(((_, other)) => other)

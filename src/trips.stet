@@ -97,7 +97,7 @@ export mutation correct(
   details = change.over(line.version.details)
   entry = own_trip(db, tx, saved.car_id, details, line.is_claim)
   db.entries.put(id, entry)
-  if entry.takes_from_gap(saved) { clashes.check_is_unclaimed(db, id, entry) }
+  clashes.check_takes_free_miles(db, id, entry, earlier: saved)
   save_note(edit db, tx, id, details.note)
   db.return_reasons.remove((tx.user_id, id))
   details
@@ -172,7 +172,7 @@ pub fn only_one_gets_a_mile(
 fn add(edit db: State, edit tx: Tx, entry: Entry, note: Str) -> Text {
   id = tx.new_id()
   db.entries.insert(id, entry)
-  if entry.takes_from_gap(none) { clashes.check_is_unclaimed(db, id, entry) }
+  clashes.check_takes_free_miles(db, id, entry)
   save_note(edit db, tx, id, note)
   id
 }
