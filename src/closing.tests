@@ -132,3 +132,18 @@ test "the clerk is warned before closing a month that has another's trip"
     expect tab.has_text(css("dialog"), "Some of its trips are dated in another month.")
   })
 }
+
+test "the clerk is told of a returned trip that has this month's miles and another's date"
+    with scenarios, test_tabs {
+  play(() => {
+    Office { clerk, ann, bo, car } = open_office()
+    clerk.send(Server.review.accept(Seen.of(logged(bo, car, drive(1040, 1060)))))
+    late = logged(ann, car, drive(1000, 1040, on: march.first_day()))
+    clerk.send(Server.review.return_trip(Seen.of(late), "Wasn't this in February?"))
+    _ = clerk.send(Server.months.write_off(car, february, garage(1000, 1040)))
+    tab = clerk.open_tab("/cars/{car}/2027-02")
+    expect tab.is_visible("Ann's trip on Mar 1 was returned")
+    tab.click("Close February 2027")
+    expect tab.has_text(css("dialog"), "It leaves out 1 returned trip.")
+  })
+}
