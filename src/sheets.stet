@@ -37,6 +37,17 @@ export query show(user: User, now: Now, db: State, car_id: Text, month: YearMont
       and are_right(db, access.viewer(user), car_id, saved, result.rows)
   }
 
+  // Closing a month shuts out a returned trip that starts or is dated in it, so each is shown.
+  claim if succeeds {
+    every id: Text {
+      if db.entries.row(id) is some(entry)
+          and (entry.car_id, entry.status) == (car_id, :returned)
+          and (entry.date.year_month() == month or result.first <= entry.span.start < result.last) {
+        any line in result.returned { line.version.id == id }
+      }
+    }
+  }
+
   (viewer, car) = (access.viewer(user), db.car(car_id))
   shown = sheet.of_month(db, car_id, month, now)
   SheetPage {
