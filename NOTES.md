@@ -38,7 +38,7 @@ The brief is silent on these. Each has the answer that the app gives today.
 - A month's first reading is the last one of the month before, so the miles between two months' trips are a gap in the later month.
 - A month's last reading is the furthest that its trips and write-offs reach, or the clerk's month-end reading if that's higher. A later month's trip that starts before then goes on this month's sheet, whole.
 - A trip can't be dated in a closed month, or on a day that hasn't begun anywhere in the world.
-- A returned trip is in no total, and doesn't stop a month from closing. The clerk is told that it's being left out.
+- A returned trip is in no total, and doesn't stop a month from closing. It's listed on the sheet for its date and on the one that has its start reading, and the clerk is told that it's being left out.
 - A clerk can undo a write-off until its month closes. Every driver can read its reason.
 - If one of a batch of trips can't be accepted, none is.
 - A car's log starts this month or in the past year. That month and the opening reading can be corrected until a month has closed.

@@ -35,6 +35,7 @@ One more rule is **checked on every call**: a month closes only if each mile bet
 
 ### A month's sheet
 - It has the car's saved trips and write-offs that start between its readings, apart from returned trips, and no others. They're in the odometer's order, and no code can look for gaps or overlaps in a list that isn't. That the store lists each one just once is only tested.
+- It lists each returned trip that starts between its readings, or is dated in its month.
 - Each open month starts where the one before it ends, and no trip reaches outside its sheet. For a closed month, that's checked whenever it's read.
 - The gaps are exactly the miles that nobody has. Every mile that two trips share is in an overlap, and the two trips that an overlap names both have its miles.
 - A gap names the driver whose trip ends where it starts, and the one whose trip starts where it ends. At either end of a sheet, it names a trip or write-off of the same car from further that way, if there is one. That this is the nearest one is only tested.

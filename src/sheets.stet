@@ -35,17 +35,7 @@ export query show(user: User, now: Now, db: State, car_id: Text, month: YearMont
     sheet.of_month(db, car_id, month, now) returns saved
       and (result.first, result.last) == (saved.first, saved.last)
       and are_right(db, access.viewer(user), car_id, saved, result.rows)
-  }
-
-  // Closing a month shuts out a returned trip that starts or is dated in it, so each is shown.
-  claim if succeeds {
-    every id: Text {
-      if db.entries.row(id) is some(entry)
-          and (entry.car_id, entry.status) == (car_id, :returned)
-          and (entry.date.year_month() == month or result.first <= entry.span.start < result.last) {
-        any line in result.returned { line.version.id == id }
-      }
-    }
+      and has_each_returned(db, car_id, saved, result.returned)
   }
 
   (viewer, car) = (access.viewer(user), db.car(car_id))
@@ -59,7 +49,7 @@ export query show(user: User, now: Now, db: State, car_id: Text, month: YearMont
     first: shown.first,
     last: shown.last,
     rows: rows_of(db, viewer, car_id, shown),
-    returned: returned_in(db, viewer, car_id, month),
+    returned: returned_in(db, viewer, car_id, shown),
     end_reading: db.end_readings.get((car_id, month.last_day())),
     readiness: shown.readiness(car, now),
     closed: car.closing(month).map(it => Closed { clerk: db.name_of(it.clerk_id), at: it.at }),
@@ -67,11 +57,17 @@ export query show(user: User, now: Now, db: State, car_id: Text, month: YearMont
   }
 }
 
-fn returned_in(db: State, viewer: Viewer, car_id: Str, month: YearMonth) -> List<TripLine> {
-  returned = db.entries.all_with_key(it => it.returned, car_id).to_list()
-  returned
-    .filter(((_, entry)) => entry.date.year_month() == month)
-    .map(((id, _)) => viewer.trip_line(db, id))
+fn returned_in(db: State, viewer: Viewer, car_id: Str, shown: Sheet) -> List<TripLine> {
+  claim if succeeds { has_each_returned(db, car_id, shown, result) }
+
+  var lines = List<TripLine>()
+  for (id, entry) in db.entries.all_with_key(it => it.returned, car_id).to_list() {
+    if entry.date.year_month() == shown.month or shown.first <= entry.span.start < shown.last {
+      lines.push(viewer.trip_line(db, id))
+    }
+  }
+
+  lines
 }
 
 pub data Link { span: Span, owner: Neighbor }

@@ -15,6 +15,19 @@ pub spec fn are_right(db: State, viewer: Viewer, car_id: Str, shown: Sheet, rows
     })
 }
 
+// Closing a month shuts out a returned trip that starts or is dated in it, so each has to be shown.
+spec fn has_each_returned(db: State, car_id: Str, shown: Sheet, lines: [TripLine]) -> Bool {
+  every id: Text {
+    if db.entries.row(id) is some(entry)
+        and entry.car_id == car_id
+        and entry.status is :returned
+        and (entry.date.year_month() == shown.month
+          or shown.first <= entry.span.start < shown.last) {
+      any line in lines { line.version.id == id }
+    }
+  }
+}
+
 spec fn saved_miles(entry: Entry, driver_id: Str, usage: Usage) -> Int {
   :trip(trip) = entry.kind else return 0
   if trip.driver_id == driver_id and trip.usage == usage { entry.span.miles() } else { 0 }
