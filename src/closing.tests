@@ -81,6 +81,19 @@ test "a month isn't closed on totals that the clerk hasn't seen" with scenarios 
   })
 }
 
+test "a month isn't closed if its miles have gone to another driver since the clerk looked"
+    with scenarios {
+  play(() => {
+    Office { clerk, ann, bo, car } = open_office()
+    anns = logged(ann, car, drive(1000, 1040, :private))
+    clerk.send(Server.review.accept(Seen.of(anns)))
+    stale = closing_call(clerk, car)
+    clerk.send(Server.review.return_trip(Seen.of(current(ann, anns.id)), "It was Bo"))
+    clerk.send(Server.review.accept(Seen.of(logged(bo, car, anns.details))))
+    expect clerk.send(stale) fails e and e.code == "changed_elsewhere"
+  })
+}
+
 test "a late trip and the closing of its month don't both succeed" with scenarios {
   play(() => {
     Office { clerk, ann, car, .. } = open_office()
