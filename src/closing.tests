@@ -2,10 +2,12 @@ import calls { Edit, ExportCall }
 import tasks
 import test_tabs { css }
 import server/scenarios { TestClient, kill, start, wait }
+import ../share/trip { TripDetails }
+import ./account
 import ./cars { february, march }
 import ./main { play }
-import ./months { EndReading, garage }
-import ./office { Office, current, drive, logged, open_office }
+import ./months { EndReading, WriteOffDetails, garage }
+import ./office { Office, current, drive, feb, logged, open_office }
 import ./review
 import ./sheets { outline }
 import ./trips
@@ -92,6 +94,77 @@ test "a month isn't closed if its miles have gone to another driver since the cl
     clerk.send(Server.review.accept(Seen.of(logged(bo, car, anns.details))))
     expect clerk.send(stale) fails e and e.code == "changed_elsewhere"
   })
+}
+
+// What can happen to a settled month without changing its totals.
+type Meanwhile =
+  | swapped_uses
+  | moved_reading
+  | moved_write_off
+  | new_date
+  | new_note
+  | new_reason
+  | returned_trip
+  | end_reading
+  | later_trip
+  | new_name
+
+test "a month closes just if its log is as the clerk saw it" with scenarios {
+  meanwhile = each(Meanwhile.all)
+  play(() => {
+    Office { clerk, ann, bo, car } = open_office()
+    (anns, bos) =
+      (logged(ann, car, drive(1000, 1020)), logged(bo, car, drive(1020, 1040, :private)))
+    clerk.send(Server.review.accept_all(Seen.of([anns, bos, logged(ann, car, drive(1050, 1060))])))
+    write_off = clerk.send(Server.months.write_off(car, february, garage(1040, 1050)))
+    stale = closing_call(clerk, car)
+
+    match meanwhile {
+      :swapped_uses => {
+        redo(clerk, ann, anns.id, drive(1000, 1020, :private))
+        redo(clerk, bo, bos.id, drive(1020, 1040))
+      }
+      :moved_reading => {
+        redo(clerk, ann, anns.id, drive(1010, 1020))
+        clerk.send(Server.review.accept(Seen.of(logged(bo, car, drive(1000, 1010)))))
+      }
+      :moved_write_off => {
+        clerk.send(Server.months.undo_write_off(write_off))
+        redo(clerk, bo, bos.id, drive(1030, 1050, :private))
+        _ = clerk.send(Server.months.write_off(car, february, garage(1020, 1030)))
+      }
+      :new_date => redo(clerk, ann, anns.id, drive(1000, 1020, on: feb(11)))
+      :new_note => redo(clerk, ann, anns.id, drive(1000, 1020, note: "The beach"))
+      :new_reason => {
+        clerk.send(Server.months.undo_write_off(write_off))
+        stolen = WriteOffDetails { ..garage(1040, 1050), reason: "Stolen" }
+        _ = clerk.send(Server.months.write_off(car, february, stolen))
+      }
+      :returned_trip =>
+        clerk.send(Server.review.return_trip(Seen.of(logged(bo, car, drive(1060, 1070))), "No"))
+      :end_reading => {
+        reading = Edit.of(EndReading { reading: none }, EndReading { reading: 1055 })
+        _ = clerk.send(Server.months.set_end_reading(car, february, reading))
+      }
+      :later_trip => _ = logged(bo, car, drive(1060, 1070, on: march.first_day()))
+      :new_name => _ = ann.send(Server.account.rename(Edit.of("Ann", "Ann Lee")))
+    }
+
+    if meanwhile is :later_trip | :new_name {
+      clerk.send(stale)
+    } else {
+      expect clerk.send(stale) fails e and e.code == "changed_elsewhere"
+      clerk.send(closing_call(clerk, car))
+    }
+  })
+}
+
+// Has an accepted trip returned, corrected and accepted again.
+fn redo(clerk: TestClient, driver: TestClient, id: Str, details: TripDetails) {
+  was = current(driver, id)
+  clerk.send(Server.review.return_trip(Seen.of(was), "Please check"))
+  _ = driver.send(Server.trips.correct(id, Edit.of(was.details, details)))
+  clerk.send(Server.review.accept(Seen.of(current(driver, id))))
 }
 
 test "a late trip and the closing of its month don't both succeed" with scenarios {
