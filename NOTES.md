@@ -40,6 +40,7 @@ The brief is silent on these. Each has the answer that the app gives today.
 - A trip can't be dated in a closed month, or on a day that hasn't begun anywhere in the world.
 - A returned trip is in no total, and doesn't stop a month from closing. It's listed on the sheet for its date and on the one that has its start reading, and the clerk is told that it's being left out.
 - A clerk can undo a write-off until its month closes. Every driver can read its reason.
+- A month isn't closed if its readings, trips or write-offs have changed since the clerk saw them.
 - If one of a batch of trips can't be accepted, none is.
 - A car's log starts this month or in the past year. That month and the opening reading can be corrected until a month has closed.
 - A car is never deleted. Its log is given a last month, and its sheets stay.

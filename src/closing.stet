@@ -2,7 +2,7 @@
 import calls { Seen }
 import time { YearMonth }
 import server/backend { Staff, Tx }
-import ../share/sheet_rows { Totals, add_up }
+import ../share/sign_off { SignOff }
 import ./access
 import ./car { Closing }
 import ./rules
@@ -10,14 +10,13 @@ import ./sheet { Sheet }
 import ./sheets
 import ./state { State }
 
-// `seen` has the totals that the clerk is signing off.
 export mutation close(
   staff: Staff,
   edit db: State,
   edit tx: Tx,
   car_id: Text,
   month: YearMonth,
-  seen: Seen<Totals>,
+  seen: Seen<SignOff>,
 ) {
   var car = db.car(car_id)
   open = sheet.of_open_month(db, car_id, month, tx.now)
@@ -26,7 +25,15 @@ export mutation close(
     fail calls.invalid("The month can't close: {obstacles.join(", ")}.")
   }
 
-  seen.check_unchanged(add_up(sheets.rows_of(db, access.clerk(staff), car_id, open)))
+  clerk = access.clerk(staff)
+  seen.check_unchanged(
+    SignOff(
+      (open.first, open.last),
+      db.end_readings.get((car_id, month.last_day())),
+      sheets.rows_of(db, clerk, car_id, open),
+      sheets.returned_in(db, clerk, car_id, open),
+    )
+  )
 
   (first, last) = (car.open_reading(), open.last)
   car.closings.push(Closing { month, first, last, clerk_id: tx.user_id, at: tx.now })

@@ -14,7 +14,9 @@ import ./trips
 
 // Returns the call that would close a month as it stands now.
 pub fn closing_call(clerk: TestClient, car: Str, month: YearMonth = february) -> ExportCall<()> {
-  Server.closing.close(car, month, Seen.of(add_up(clerk.send(Server.sheets.show(car, month)).rows)))
+  shown = clerk.send(Server.sheets.show(car, month))
+  seen = SignOff((shown.first, shown.last), shown.end_reading, shown.rows, shown.returned)
+  Server.closing.close(car, month, Seen.of(seen))
 }
 
 test "a month closes once its gaps, overlaps and waiting trips are dealt with" with scenarios {

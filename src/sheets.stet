@@ -57,7 +57,7 @@ export query show(user: User, now: Now, db: State, car_id: Text, month: YearMont
   }
 }
 
-fn returned_in(db: State, viewer: Viewer, car_id: Str, shown: Sheet) -> List<TripLine> {
+pub fn returned_in(db: State, viewer: Viewer, car_id: Str, shown: Sheet) -> List<TripLine> {
   claim if succeeds { has_each_returned(db, car_id, shown, result) }
 
   var lines = List<TripLine>()

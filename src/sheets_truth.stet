@@ -16,7 +16,7 @@ pub spec fn are_right(db: State, viewer: Viewer, car_id: Str, shown: Sheet, rows
 }
 
 // Closing a month shuts out a returned trip that starts or is dated in it, so each has to be shown.
-spec fn has_each_returned(db: State, car_id: Str, shown: Sheet, lines: [TripLine]) -> Bool {
+pub spec fn has_each_returned(db: State, car_id: Str, shown: Sheet, lines: [TripLine]) -> Bool {
   every id: Text {
     if db.entries.row(id) is some(entry)
         and entry.car_id == car_id

@@ -4,7 +4,7 @@ import icons { Icon }
 import locale
 import widgets/dialog
 import ../../share/readiness { Check }
-import ../../share/sheet_rows { add_up }
+import ../../share/sign_off { SignOff }
 import ../../share/words { miles_text, month_text }
 import ../../src/closing
 import ../../src/sheets { SheetPage }
@@ -40,7 +40,9 @@ view CheckItem(check: Check) {
 }
 
 view CloseButton(sheet: SheetPage) {
-  live decision = calls.deciding_on(add_up(sheet.rows))
+  live decision = calls.deciding_on(
+    SignOff((sheet.first, sheet.last), sheet.end_reading, sheet.rows, sheet.returned)
+  )
   live label = "Close {month_text(sheet.month)}"
 
   <button
