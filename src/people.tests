@@ -1,5 +1,5 @@
 import test_tabs { open_tab }
-import server/scenarios { TestClient, anonymous, checkpoint }
+import server/scenarios { TestClient, anonymous, checkpoint, kill, start }
 import ./account { email_of, mailed_code, signed_in }
 import ./main { play }
 import ./people
@@ -72,5 +72,15 @@ test "nobody is invited under a colleague's name, since payroll goes by names" w
 
     // Inviting the same person again is how they get a new link.
     admin.send(Server.people.invite("Ann", "ann@example.com", :driver))
+  })
+}
+
+test "each admin from the settings gets a name of their own" with scenarios {
+  play(() => {
+    _ = invited("admin 2")
+    kill()
+    start(["ADMIN_EMAIL=next@example.com"])
+    expect signed_in("next").send(Server.people.list()).map(person => person.name)
+      == ["Admin", "admin 2", "Admin 3"]
   })
 }
