@@ -52,6 +52,7 @@ fn write_off(start: Int, end: Int) -> Entry {
 // drivers.
 fn broken_rule(user_id: Str, make_edit: fn(edit State), now: Moment = summer) -> Text? {
   var before = State {}
+  before.names.insert("bo", "Bo")
   before.cars.insert("golf", golf())
   before.cars.insert("van", closed(0, 10))
   before.entries.insert("closed", Entry { ..write_off(0, 10), car_id: "van" })
@@ -72,6 +73,12 @@ fn broken_rule(user_id: Str, make_edit: fn(edit State), now: Moment = summer) ->
 test "only a clerk can set someone else's name" {
   expect broken_rule(each("ann", "clerk"), db => db.names.put("ann", "Ann")) is none
   expect broken_rule("bo", db => db.names.put("ann", "Ann")) is not none
+}
+
+test "nobody is given a colleague's name" {
+  expect broken_rule("clerk", db => db.names.put("bo", "BO")) is none
+  expect broken_rule("clerk", db => db.names.put("ann", "BO"))
+    == "nobody is given a colleague's name"
 }
 
 test "only a clerk changes a car" {

@@ -82,6 +82,7 @@ pub State is saved_state.Stored {
 
     only_own_name = names.all_changes(before.names, (member_id, _, _) => member_id == tx.user_id)
     tx.guard_rule("only a clerk can set someone else's name", is_clerk or only_own_name)
+    tx.guard_rule("nobody is given a colleague's name", rules.names_differ(before, after))
 
     cars_are_untouched = cars.all_changes(before.cars, (_, _, _) => false)
       and end_readings.all_changes(before.end_readings, (_, _, _) => false)
