@@ -23,11 +23,14 @@ export mutation rename(user: User, edit db: State, change: Edit<UserName>) -> Us
 
 // The sheets and payroll's file go by names, so nobody may have a colleague's.
 pub fn check_name_is_free(db: State, user_id: Str, name: Str) {
-  for (id, other) in db.names.all().to_list() {
-    if id != user_id and unicode.name_key(other) == unicode.name_key(name) {
-      fail calls.invalid("Someone else has that name. Add an initial to tell the two apart.")
-    }
+  if is_name_taken(db, user_id, name) {
+    fail calls.invalid("Someone else has that name. Add an initial to tell the two apart.")
   }
+}
+
+pub fn is_name_taken(db: State, user_id: Str, name: Str) -> Bool {
+  key = unicode.name_key(name)
+  db.names.all().to_list().any(((id, other)) => id != user_id and unicode.name_key(other) == key)
 }
 
 export mutation sign_in(edit session: Session, email: Text, password: Password) by anyone {
