@@ -56,3 +56,11 @@ test "someone changes their name, but not to a colleague's" with scenarios, test
     expect ann.send(Server.account.me()).name == "Ann Lee"
   })
 }
+
+test "a second space doesn't make a colleague's name someone's own" with scenarios {
+  play(() => {
+    (_, bo) = (joined("Ann Lee"), joined("Bo"))
+    expect bo.send(Server.account.rename(Edit.of("Bo", "Ann  Lee"))) fails e
+      and e.message.contains("Someone else has that name")
+  })
+}
