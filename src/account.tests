@@ -1,6 +1,7 @@
 // Scenes get their users from `joined` and `signed_in`, and from people.tests.
 import test_tabs { BrowserTab, open_tab }
 import server/scenarios { Checkpoint, TestClient, anonymous, as_user, becomes_true, last_as_reply }
+import ./cars { CarDetails, golf }
 import ./main { play }
 import ./people { invited }
 
@@ -62,5 +63,28 @@ test "a second space doesn't make a colleague's name someone's own" with scenari
     (_, bo) = (joined("Ann Lee"), joined("Bo"))
     expect bo.send(Server.account.rename(Edit.of("Bo", "Ann  Lee"))) fails e
       and e.message.contains("Someone else has that name")
+  })
+}
+
+test "no name or plate differs from another just by what can't be seen" with scenarios {
+  play(() => {
+    (clerk, _, bo) = (signed_in("admin"), joined("Ann Lee"), joined("Bo"))
+    _ = clerk.send(Server.cars.add(CarDetails { ..golf(), plate: "Ann Lee" }))
+    var twins: List<Text> = ["\u{1d5a0}nn Lee", "\u{ff21}nn Lee"]
+    for space in " \t\n\u{a0}\u{2009}\u{2028}\u{3000}".chars {
+      twins += ["Ann{space}Lee", "{space}Ann {space}Lee{space}"]
+    }
+
+    for unseen in "\u{1}\u{ad}\u{34f}\u{200b}\u{200d}\u{2060}\u{3164}\u{fe0f}\u{feff}".chars {
+      twins += ["A{unseen}nn Lee", "{unseen} Ann {unseen} Lee{unseen}"]
+    }
+
+    for twin in twins {
+      expect bo.post_call(Server.account.rename(Edit.of("Bo", twin))).contains("has that name")
+      expect clerk.post_call(Server.people.invite(twin, "cy@example.com", :driver))
+        .contains("has that name")
+      expect clerk.post_call(Server.cars.add(CarDetails { ..golf(), plate: twin }))
+        .contains("has that plate")
+    }
   })
 }
