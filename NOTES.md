@@ -44,5 +44,5 @@ The brief is silent on these. Each has the answer that the app gives today.
 - If one of a batch of trips can't be accepted, none is.
 - A car's log starts this month or in the past year. That month and the opening reading can be corrected until a month has closed.
 - A car is never deleted. Its log is given a last month, and its sheets stay.
-- Two cars can't share a plate, and nobody can be invited under a colleague's name, or change theirs to it. That includes a colleague who has left.
+- Two cars can't share a plate, and nobody can be invited under a colleague's name, or change theirs to it. That includes a colleague who has left. Case, spacing and invisible characters don't make a difference.
 - An admin from the settings is called Admin, or if that's taken, Admin 2 and so on.

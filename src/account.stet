@@ -1,8 +1,8 @@
 // Signing in, and a user's own account. People join by invitation, in people.stet.
 import calls { Edit }
-import unicode
 import server/backend { Password, Session, User }
 import ./access
+import ./spelling
 import ./state { database, State }
 
 pub type UserName = state.UserName
@@ -29,8 +29,8 @@ pub fn check_name_is_free(db: State, user_id: Str, name: Str) {
 }
 
 pub fn is_name_taken(db: State, user_id: Str, name: Str) -> Bool {
-  key = unicode.name_key(name)
-  db.names.all().to_list().any(((id, other)) => id != user_id and unicode.name_key(other) == key)
+  key = spelling.name_key(name)
+  db.names.all().to_list().any(((id, other)) => id != user_id and spelling.name_key(other) == key)
 }
 
 export mutation sign_in(edit session: Session, email: Text, password: Password) by anyone {

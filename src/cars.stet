@@ -1,12 +1,12 @@
 // How clerks look after the cars in the pool.
 import calls { Edit }
 import time { YearMonth }
-import unicode
 import server/backend { Staff, Tx }
 import ../share/miles { Reading }
 import ../share/words { month_text }
 import ./calendar
 import ./car { Car, CarName, Closing, Plate }
+import ./spelling { plate_key }
 import ./state { State }
 
 // A mistyped year would otherwise leave the clerk with hundreds of months to close.
@@ -104,9 +104,6 @@ fn check_plate_is_free(db: State, id: Str, plate: Str) {
     }
   }
 }
-
-// People write one plate in several ways.
-fn plate_key(plate: Str) -> Text { unicode.lower(plate).replace(" ", "").replace("-", "") }
 
 fn check_first_month(month: YearMonth, now: Moment) {
   if not (0 <= month.months_until(calendar.latest_month(now)) <= max_months_back) {

@@ -1,17 +1,17 @@
 // The rules that every change has to pass, whichever mutation made it. `State.rules` names them.
 import time { Date, YearMonth }
-import unicode
 import ./calendar
 import ./car { Car, Closing }
 import ./entry { Entry }
+import ./spelling
 import ./state { State }
 
 // This only tests a name as it's given, since earlier builds saved some twice.
 pub fn names_differ(before: State, after: State) -> Bool {
   after.names.all_new_values(
     before.names,
-    name => unicode.name_key(name),
-    key => after.names.all().values().count(name => unicode.name_key(name) == key) == 1,
+    name => spelling.name_key(name),
+    key => after.names.all().values().count(name => spelling.name_key(name) == key) == 1,
   )
 }
 
