@@ -66,6 +66,19 @@ test "nothing that a driver types can add a line to the file, or move a column" 
   })
 }
 
+test "a driver can't pass their private miles off as a colleague's by changing their name"
+    with scenarios {
+  play(() => {
+    Office { clerk, bo, car, .. } = open_office()
+    clerk.send(Server.review.accept(Seen.of(logged(bo, car, drive(1000, 1040, :private)))))
+    clerk.send(closing_call(clerk, car))
+
+    // That's a Cyrillic A.
+    _ = bo.send(Server.account.rename(Edit.of("Bo", "\u{410}nn")))
+    expect downloaded(clerk, february)[1].has("bo@example.com")
+  })
+}
+
 test "a month with no miles gives a file with just its headings" with scenarios {
   play(() => {
     expect downloaded(open_office().clerk, february).map(line => line.join(","))
