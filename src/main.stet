@@ -10,6 +10,7 @@ import server/compression
 import server/config
 import server/earlier_pages
 import server/http
+import server/members
 import server/private_rows
 import server/saved_state
 import ./access
@@ -21,6 +22,10 @@ import ./state { database }
 // Nothing else can look inside a trip's note, or the reason why it was returned.
 claim never uses private_rows.read_as except [access.private_text]
 claim never uses access.private_text except [access.Viewer.trip_line]
+
+// Payroll's file knows a driver by their address, so nothing may change one.
+claim never uses members.change_name
+claim never uses members.set_name
 
 fn main() {
   system.private_file_modes()  // so that this machine's other users can't read what it saves

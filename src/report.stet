@@ -4,6 +4,7 @@ import error
 import time { YearMonth }
 import server/backend { Now, Request, Staff }
 import server/http
+import server/members { Members }
 import server/sheets as spreadsheets
 import ../share/sheet_rows { Row, net_miles }
 import ./access
@@ -96,14 +97,15 @@ fn car_month(staff: Staff, db: State, car_id: Str, month: YearMonth, now: Moment
 
 pub fn download(staff: Staff, request: Request, month: YearMonth) -> http.Response {
   now = Clock.now()
-  database.read(request, db => {
-    var writer = csv.Writer.for_people(',', [:words, :words])
-    writer.write_row(headings)
-    cars = car_months(staff, db, month, now) catch _ { fail error.not_found() }
-    for line in lines(cars) { writer.write_row(line) }
-
-    spreadsheets.download("mileage-{month}.csv", writer)
+  cars = database.read(request, db => {
+    car_months(staff, db, month, now) catch _ { fail error.not_found() }
   })
+
+  var writer = csv.Writer.for_people(',', [:words, :words])
+  writer.write_row(headings)
+  for line in lines(cars, database.members()) { writer.write_row(line) }
+
+  spreadsheets.download("mileage-{month}.csv", writer)
 }
 
 const headings: List<Text> = [
@@ -118,13 +120,13 @@ spec fn cell(line: [Text], heading: Str) -> Str {
 
 spec fn miles_in(line: [Text]) -> Int { parsed_int(cell(line, "Miles")) else 0 }
 
-fn lines(cars: [CarMonth]) -> List<List<Text>> {
+fn lines(cars: [CarMonth], accounts: Members) -> List<List<Text>> {
   proved require every car in cars { car.rows.sum(net_miles) == car.miles }
 
   // Each row has its line, and there's no other.
   claim result.size == cars.sum(car => car.rows.size)
   claim every car in cars {
-    every row in car.rows { result.has(cells(car, row)) }
+    every row in car.rows { result.has(cells(car, row, accounts)) }
   }
 
   // The Miles column adds up to what the odometers show.
@@ -136,14 +138,14 @@ fn lines(cars: [CarMonth]) -> List<List<Text>> {
 
     for j, row in car.rows {
       invariant every done in cars[..i] {
-        every it in done.rows { all.has(cells(done, it)) }
+        every it in done.rows { all.has(cells(done, it, accounts)) }
       }
 
-      invariant every it in car.rows[..j] { all.has(cells(car, it)) }
+      invariant every it in car.rows[..j] { all.has(cells(car, it, accounts)) }
       invariant all.sum(line => miles_in(line))
         == cars[..i].sum(it => it.miles) + car.rows[..j].sum(net_miles)
 
-      all.push(cells(car, row))
+      all.push(cells(car, row, accounts))
     }
   }
 
@@ -151,7 +153,7 @@ fn lines(cars: [CarMonth]) -> List<List<Text>> {
 }
 
 // An overlap's miles are negative, since they're also in both of its trips.
-fn cells(car: CarMonth, row: Row) -> List<Text> {
+fn cells(car: CarMonth, row: Row, accounts: Members) -> List<Text> {
   claim result.size == headings.size and miles_in(result) == net_miles(row)
   claim cell(result, "Car") == car.car and cell(result, "Plate") == car.plate
   claim parsed_int(cell(result, "Start")) == row.span.start
@@ -165,6 +167,13 @@ fn cells(car: CarMonth, row: Row) -> List<Text> {
       and (cell(result, "Status") == "Accepted") == (line.version.status is :accepted)
   } else {
     cell(result, "Driver") == ""
+  }
+
+  // A driver can call themselves anything, so a line also has their account's address.
+  claim if row.content is :trip(line) {
+    accounts.get(line.driver_id) is some(driver) and cell(result, "Email") == driver.name
+  } else {
+    cell(result, "Email") == ""
   }
 
   miles = row.span.miles()
