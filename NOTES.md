@@ -7,7 +7,7 @@ The brief is silent on these. Each has the answer that the app gives today.
 - **Can a closed month be reopened?** No. Someone may have been charged by it.
 - **Does a returned trip keep its miles?** No. They become a gap until it's sent again, so a driver who has left can't hold up a month for ever.
 - **Which month has a trip whose date and readings disagree?** The readings decide, and the sheet points out the date.
-- **May two people have the same name?** No, since payroll's CSV goes by names. The second has to add an initial.
+- **May two people have the same name?** No, since the sheets go by names. The second has to add an initial.
 
 ## Rules that must always hold
 

@@ -44,7 +44,8 @@ One more rule is **checked on every call**: a month closes only if each mile bet
 - The report has each car that was in the pool that month, once, with the rows of its sheet.
 - Each total is the sum of its kind of row. For each car, business, private, written-off and unclaimed miles, less those logged twice, come to the last reading less the first.
 - Everyone who drove is listed once, with the business and private miles of just their own trips on those sheets.
-- The CSV has a line for each row, and its Miles column adds up to what the odometers show. A trip's line has its readings, its driver's name, its use and whether it's accepted, and no other line has a driver. This is proved of the cells. Writing them to the file is only tested.
+- The CSV has a line for each row, and its Miles column adds up to what the odometers show. A trip's line has its readings, its driver's name and email address, its use and whether it's accepted, and no other line has a driver. This is proved of the cells. Writing them to the file is only tested.
+- No code calls the functions that change an account's address. A driver can change their name, so payroll should go by the Email column.
 
 ### Notes
 One function can read a saved note or the reason for a return. What it tells another driver, or how it refuses them, is the same with them or without. That each query passes it the real caller, and that no whole reply gives one away by some other means, is only tested.

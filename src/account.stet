@@ -21,7 +21,7 @@ export mutation rename(user: User, edit db: State, change: Edit<UserName>) -> Us
   name
 }
 
-// The sheets and payroll's file go by names, so nobody may have a colleague's.
+// The sheets go by names, so nobody may have a colleague's.
 pub fn check_name_is_free(db: State, user_id: Str, name: Str) {
   if is_name_taken(db, user_id, name) {
     fail calls.invalid("Someone else has that name. Add an initial to tell the two apart.")

@@ -62,7 +62,7 @@ test "an admin can disable another, even the first, but not themselves" with sce
   })
 }
 
-test "nobody is invited under a colleague's name, since payroll goes by names" with scenarios {
+test "nobody is invited under a colleague's name, since the sheets go by names" with scenarios {
   play(() => {
     admin = signed_in("admin")
     admin.send(Server.people.invite("Ann", "ann@example.com", :driver))

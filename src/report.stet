@@ -1,6 +1,5 @@
 // One month of the whole pool, for the clerk to pass on to payroll or the accountant.
 import csv
-import error
 import time { YearMonth }
 import server/backend { Now, Request, Staff }
 import server/http
@@ -96,20 +95,19 @@ fn car_month(staff: Staff, db: State, car_id: Str, month: YearMonth, now: Moment
 }
 
 pub fn download(staff: Staff, request: Request, month: YearMonth) -> http.Response {
-  now = Clock.now()
-  cars = database.read(request, db => {
-    car_months(staff, db, month, now) catch _ { fail error.not_found() }
+  (now, accounts) = (Clock.now(), database.members())
+  database.read(request, db => {
+    var writer = csv.Writer.for_people(',', [:words, :words])
+    writer.write_row(headings)
+    cars = car_months(staff, db, month, now) catch _ { panic("a car in the pool has a sheet") }
+    for line in lines(cars, accounts) { writer.write_row(line) }
+
+    spreadsheets.download("mileage-{month}.csv", writer)
   })
-
-  var writer = csv.Writer.for_people(',', [:words, :words])
-  writer.write_row(headings)
-  for line in lines(cars, database.members()) { writer.write_row(line) }
-
-  spreadsheets.download("mileage-{month}.csv", writer)
 }
 
 const headings: List<Text> = [
-  "Car", "Plate", "Start", "End", "Miles", "Kind", "Date", "Driver", "Status", "Note",
+  "Car", "Plate", "Start", "End", "Miles", "Kind", "Date", "Driver", "Status", "Note", "Email",
 ]
 
 // A claim reads the file as payroll would, by its headings.
@@ -181,6 +179,7 @@ fn cells(car: CarMonth, row: Row, accounts: Members) -> List<Text> {
   rest: List<Text> = match row.content {
     :trip(line) => {
       trip = line.version.details
+      account = accounts.get(line.driver_id) else panic("an account that has been used is kept")
       [
         "{miles}",
         trip.usage.label,
@@ -188,11 +187,12 @@ fn cells(car: CarMonth, row: Row, accounts: Members) -> List<Text> {
         line.driver,
         line.version.status.label,
         trip.note,
+        account.name,
       ]
     }
-    :write_off(line) => ["{miles}", "Written off", "", "", "", line.reason]
-    :gap(_) => ["{miles}", "Unclaimed", "", "", "", ""]
-    :overlap(_) => ["{-miles}", "Logged twice", "", "", "", ""]
+    :write_off(line) => ["{miles}", "Written off", "", "", "", line.reason, ""]
+    :gap(_) => ["{miles}", "Unclaimed", "", "", "", "", ""]
+    :overlap(_) => ["{-miles}", "Logged twice", "", "", "", "", ""]
   }
 
   place + rest

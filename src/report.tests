@@ -44,12 +44,12 @@ test "only a clerk can download a month, and a note can't run as a formula" with
     expect ann.get("/downloads/2027-02").status() == 403
     expect anonymous().get("/downloads/2027-02").status() == 401
     expect clerk.get("/downloads/2027-02").body.replace(`"`, "").lines()[1..] == [
-      "Golf,AB12 CDE,1000,1010,10,Unclaimed,,,,",
-      "Golf,AB12 CDE,1010,1040,30,Business,2027-02-10,Ann,Waiting,'=1+1",
-      "Golf,AB12 CDE,1037,1040,-3,Logged twice,,,,",
-      "Golf,AB12 CDE,1037,1100,63,Business,2027-02-10,Bo,Waiting,",
-      "Polo,XY34 ZZZ,1000,1005,5,Written off,,,,Garage",
-      "Polo,XY34 ZZZ,1005,1025,20,Private,2027-02-10,Ann,Accepted,",
+      "Golf,AB12 CDE,1000,1010,10,Unclaimed,,,,,",
+      "Golf,AB12 CDE,1010,1040,30,Business,2027-02-10,Ann,Waiting,'=1+1,ann@example.com",
+      "Golf,AB12 CDE,1037,1040,-3,Logged twice,,,,,",
+      "Golf,AB12 CDE,1037,1100,63,Business,2027-02-10,Bo,Waiting,,bo@example.com",
+      "Polo,XY34 ZZZ,1000,1005,5,Written off,,,,Garage,",
+      "Polo,XY34 ZZZ,1005,1025,20,Private,2027-02-10,Ann,Accepted,,ann@example.com",
     ]
   })
 }
@@ -61,7 +61,19 @@ test "nothing that a driver types can add a line to the file, or move a column" 
     _ = ann.send(Server.account.rename(Edit.of("Ann", name)))
     _ = logged(ann, car, drive(1000, 1040, :private, note: note))
     expect downloaded(clerk, february)[1..] == [
-      ["Golf", "AB12 CDE", "1000", "1040", "40", "Private", "2027-02-10", name, "Waiting", note],
+      [
+        "Golf",
+        "AB12 CDE",
+        "1000",
+        "1040",
+        "40",
+        "Private",
+        "2027-02-10",
+        name,
+        "Waiting",
+        note,
+        "ann@example.com",
+      ],
     ]
   })
 }
@@ -82,7 +94,7 @@ test "a driver can't pass their private miles off as a colleague's by changing t
 test "a month with no miles gives a file with just its headings" with scenarios {
   play(() => {
     expect downloaded(open_office().clerk, february).map(line => line.join(","))
-      == ["Car,Plate,Start,End,Miles,Kind,Date,Driver,Status,Note"]
+      == ["Car,Plate,Start,End,Miles,Kind,Date,Driver,Status,Note,Email"]
   })
 }
 
