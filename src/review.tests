@@ -1,10 +1,16 @@
 import calls { Edit }
 import tasks
 import test_tabs { css }
+import server/saved_state
 import server/scenarios { TestClient, becomes_true }
+import ./car { Car }
+import ./cars { february, march }
+import ./chain { span }
+import ./entry { Trip }
 import ./main { play }
-import ./office { Office, current, drive, logged, open_office }
+import ./office { Office, current, drive, feb, logged, open_office }
 import ./people { invited }
+import ./roles { Role }
 import ./sheets { outline }
 import ./trips
 
@@ -63,6 +69,40 @@ test "a returned claim frees its miles, and can't take them back from someone el
     _ = bo.send(Server.trips.claim_gap(car, drive(1000, 1040)))
     expect ann.send(Server.trips.correct(id, Edit.of(drive(1000, 1040), drive(1000, 1040)))) fails e
       and e.message.contains("already belong to Bo's trip")
+  })
+}
+
+// ## A backlog
+// Changes are made one at a time, so a slow one holds up every driver.
+
+fn backlog(trip_count: Int) -> State {
+  var db = State {}
+  db.cars.insert("golf", Car { name: "Golf", plate: "G1", first_month: february, first_reading: 0 })
+  for i in 0..trip_count {
+    db.entries.insert("{i}", Entry {
+      car_id: "golf",
+      date: feb(10),
+      span: span(i * 30, i * 30 + 25),
+      kind: :trip(Trip { driver_id: "ann", usage: :business, is_claim: false }),
+    })
+  }
+
+  db
+}
+
+// Makes a change as the server would, with its rules.
+fn change_as_clerk(before: State, change: fn(edit State, edit Tx) fails calls.CallError) {
+  var after = copy before
+  var tx = saved_state.fake_tx("clerk", march.first_day().start_of_day(), Role.clerk.rank())
+  change(edit after, edit tx)
+  saved_state.run_rules(before, after, edit tx)
+  expect tx.broken_rule is none
+}
+
+test "a long backlog is accepted within a second" {
+  set_time_limit(2m)
+  tasks.isolated(limits: tasks.Limits { cpu: :total(1s) }, () => {
+    change_as_clerk(backlog(3000), (db, tx) => accept_trips(edit db, tx, db.entries.all().keys()))
   })
 }
 
