@@ -1,4 +1,5 @@
 import calls { Edit }
+import sim
 import tasks
 import test_tabs { css }
 import server/saved_state
@@ -91,7 +92,7 @@ fn backlog(trip_count: Int) -> State {
 }
 
 // Makes a change as the server would, with its rules.
-fn change_as_clerk(before: State, change: fn(edit State, edit Tx) fails calls.CallError) {
+fn change_as_clerk<E>(before: State, change: fn(edit State, edit Tx) fails E) {
   var after = copy before
   var tx = saved_state.fake_tx("clerk", march.first_day().start_of_day(), Role.clerk.rank())
   change(edit after, edit tx)
@@ -104,6 +105,21 @@ test "a long backlog is accepted within a second" {
   tasks.isolated(limits: tasks.Limits { cpu: :total(1s) }, () => {
     change_as_clerk(backlog(3000), (db, tx) => accept_trips(edit db, tx, db.entries.all().keys()))
   })
+}
+
+test "a change to one trip costs no more in a long log than in a short one" {
+  expect bytes_to_claim_and_accept(backlog(1000)) < 2 * bytes_to_claim_and_accept(backlog(50))
+}
+
+// Reading a row copies it, so the bytes stand for the work.
+fn bytes_to_claim_and_accept(before: State) -> Int {
+  end = before.entries.size() * 15
+  (user, part, whole) = (backend.fake_user("clerk"), drive(end - 2, end), drive(end - 5, end))
+  sim.bytes_allocated(() => change_as_clerk(before, (db, tx) => {
+    id = trips.claim_gap(user, edit db, edit tx, "golf", part)
+    _ = trips.correct(user, edit db, edit tx, id, Edit.of(part, whole))
+    accept_trips(edit db, tx, [id])
+  }))
 }
 
 // ## Through the page
