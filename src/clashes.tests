@@ -4,6 +4,7 @@ import tasks
 import test_tabs { css }
 import server/scenarios { becomes_true }
 import ./account { joined }
+import ./entry { max_short_miles }
 import ./main { play }
 import ./office { Office, current, drive, feb, logged, open_office }
 import ./review
@@ -37,6 +38,17 @@ test "two drivers split a gap, but neither can stretch into the other's part" wi
       and e.message.contains("Bo's trip")
     expect outline(ann, car)
       == ["1000-1010 gap -/Ann", "1010-1020 Ann", "1020-1050 Bo", "1050-1060 Ann"]
+  })
+}
+
+test "the last mile of a trip can't be claimed, however long the trip is" with scenarios {
+  end = 1000 + each(max_short_miles, max_short_miles + 1, max_short_miles + 2, 900_000)
+  play(() => {
+    Office { ann, bo, car, .. } = open_office()
+    _ = logged(ann, car, drive(1000, end))
+    expect bo.send(Server.trips.claim_gap(car, drive(end - 1, end + 5))) fails e
+      and e.message.contains("Ann's trip")
+    _ = bo.send(Server.trips.claim_gap(car, drive(end, end + 5)))
   })
 }
 

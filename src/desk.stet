@@ -30,11 +30,11 @@ export query to_do(staff: Staff, now: Now, db: State) -> Desk {
 }
 
 fn waiting_trips(db: State, clerk: access.Viewer, open: sheet.Sheet) -> List<WaitingTrip> {
-  disputes = open.overlaps()
+  disputed = Set.of(open.overlaps().flat_map(overlap => [overlap.earlier, overlap.later]))
   var waiting = List<WaitingTrip>()
   for i, (id, entry) in open.entries {
     if entry.status is not :waiting { continue }
-    overlaps = disputes.any(overlap => overlap.earlier == i or overlap.later == i)
+    overlaps = disputed.has(i)
     waiting.push(WaitingTrip { line: clerk.trip_line(db, id), month: open.month, overlaps })
   }
 

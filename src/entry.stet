@@ -59,8 +59,13 @@ pub fn Entry.taken_from_gaps(self, earlier: Entry?) -> List<Span> {
   [@span]
 }
 
+// Few entries are longer than this. Those have an index of their own, so a search for whoever has a
+// mile only goes this far back along the chain.
+pub const max_short_miles = 250
+
 pub data EntryIndexes {
   chain: store.Index<(Text, Int)>,  // by car and starting reading
+  long: store.Index<(Text, Int)>,  // likewise
   returned: store.Index<Text>,      // by car
   driver: store.Index<Text>,
 }
@@ -69,6 +74,7 @@ pub EntryIndexes is store.Indexes<Text, Entry> {
   fn add_keys(edit self, _id: Text, entry: Entry) {
     if entry.holds_miles() {
       @chain.add((entry.car_id, entry.span.start))
+      if entry.span.miles() > max_short_miles { @long.add((entry.car_id, entry.span.start)) }
     } else {
       @returned.add(entry.car_id)
     }

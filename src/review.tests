@@ -108,13 +108,18 @@ test "a long backlog is accepted within a second" {
 }
 
 test "a change to one trip costs no more in a long log than in a short one" {
-  expect bytes_to_claim_and_accept(backlog(1000)) < 2 * bytes_to_claim_and_accept(backlog(50))
+  expect bytes_to_claim_and_accept(1000) < bytes_to_claim_and_accept(50) + 10_000
 }
 
-// Reading a row copies it, so the bytes stand for the work.
-fn bytes_to_claim_and_accept(before: State) -> Int {
-  end = before.entries.size() * 15
-  (user, part, whole) = (backend.fake_user("clerk"), drive(end - 2, end), drive(end - 5, end))
+// Reading a row copies it, so the bytes stand for the work. A test also copies whole tables, so
+// another car has the rest of the trips, which keeps the table the same size.
+fn bytes_to_claim_and_accept(trip_count: Int) -> Int {
+  var before = backlog(1000)
+  for i in trip_count..1000 {
+    _ = before.entries.update("{i}", entry => { entry.car_id = "polo" })
+  }
+
+  (user, part, whole) = (backend.fake_user("clerk"), drive(748, 750), drive(745, 750))
   sim.bytes_allocated(() => change_as_clerk(before, (db, tx) => {
     id = trips.claim_gap(user, edit db, edit tx, "golf", part)
     _ = trips.correct(user, edit db, edit tx, id, Edit.of(part, whole))

@@ -11,7 +11,7 @@ import server/store
 import ../share/miles { Reading, Span, max_reading }
 import ./car { Car }
 import ./chain
-import ./entry { Entry, EntryIndexes }
+import ./entry { Entry, EntryIndexes, max_short_miles }
 import ./roles { Role }
 import ./rules
 

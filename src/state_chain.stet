@@ -89,11 +89,31 @@ pub fn State.rival(self, id: Str, car_id: Str, span: Span, among: Among) -> Entr
       and (among is :all or other.status is :accepted)
   }
 
-  found = @chain(car_id, @open_reading(car_id)).first_where(((other_id, other)) => {
+  first = @open_reading(car_id)
+  near = max(first, span.start - max_short_miles)
+  candidates = @long_entries(car_id, first, near) + @chain(car_id, near, span.end)
+  found = candidates.first_where(((other_id, other)) => {
     other_id != id and other.span.overlaps(span) and (among is :all or other.status is :accepted)
   })
 
   found.map(((_, other)) => other)
+}
+
+// Like `chain`, but returns just the entries that are longer than `max_short_miles`.
+fn State.long_entries(self, car_id: Str, from: Int, to: Int) -> List<(Text, Entry)> {
+  claim every (id, entry) in result {
+    @entries.row(id) == entry and entry.is_on_chain(car_id, from, to)
+  }
+
+  claim every id: Text {
+    if @entries.row(id) is some(entry)
+        and entry.is_on_chain(car_id, from, to)
+        and entry.span.miles() > max_short_miles {
+      any found in result { found.0 == id }
+    }
+  }
+
+  @entries.all_by(it => it.long).from((car_id, from)).before((car_id, to)).to_list()
 }
 
 // Returns whether a month could close between these readings.
