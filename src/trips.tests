@@ -100,6 +100,19 @@ test "a driver logs, corrects and deletes a trip on the sheet" with scenarios, t
   })
 }
 
+test "a driver who logs last month's miles today is shown their trip" with scenarios, test_tabs {
+  play(() => {
+    Office { ann, bo, car, .. } = open_office()
+    _ = logged(bo, car, drive(1040, 1060))
+    tab = ann.open_tab("/cars/{car}/2027-02")
+    tab.click("Log a trip")
+    tab.type("Start reading", "1000")
+    tab.type("End reading", "1040")
+    tab.click("Log the trip")
+    expect tab.is_visible("Ann · 40 miles, business") and tab.is_visible("Dated in another month")
+  })
+}
+
 test "the form warns of a gap, an overlap or a stray digit as it's typed"
     with scenarios, test_tabs {
   play(() => {
