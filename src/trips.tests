@@ -113,6 +113,32 @@ test "a driver who logs last month's miles today is shown their trip" with scena
   })
 }
 
+test "each way to a trip's sheet leads to the trip, whatever its date and readings"
+    with scenarios, test_tabs {
+  (date, from) = (each("2027-02-20", "2027-03-01"), each(1000, 1050, 1060))
+  play(() => {
+    Office { clerk, ann, bo, car } = open_office()
+    _ = logged(bo, car, drive(1040, 1060))
+    tab = ann.open_tab("/")
+    tab.click("Log a trip in Golf")
+    tab.type("Start reading", "{from}")
+    tab.type("End reading", "{from + 15}")
+    tab.type("Date", date)
+    tab.click("Log the trip")
+    expect tab.is_visible("Ann · 15 miles, business")
+
+    tab.click("My trips")
+    tab.click(css("tbody a"))
+    expect tab.is_visible("Ann · 15 miles, business")
+    tab.back()
+    expect tab.address() == "/trips"
+
+    clerk.send(Server.review.return_trip(Seen.of(ann.send(Server.trips.mine())[0].version), "No"))
+    tab.click(css("tbody a"))
+    expect tab.count(css(".returned")) == 1
+  })
+}
+
 test "the form warns of a gap, an overlap or a stray digit as it's typed"
     with scenarios, test_tabs {
   play(() => {
