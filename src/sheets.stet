@@ -70,6 +70,21 @@ pub fn returned_in(db: State, viewer: Viewer, car_id: Str, shown: Sheet) -> List
   lines
 }
 
+pub data Place { car_id: Text, month: YearMonth }
+
+// Says which sheet shows a trip. That's an earlier one than its date's if the readings say so.
+export query find_trip(_user: User, now: Now, db: State, id: Text) -> Place {
+  Entry { car_id, date, status, .. } = db.trip(id)
+  if status is :returned { return Place { car_id, month: date.year_month() } }
+  for month in sheet.months(db.car(car_id), now).reversed() {
+    if sheet.of_month(db, car_id, month, now).entries.any(((other_id, _)) => other_id == id) {
+      return Place { car_id, month }
+    }
+  }
+
+  panic("every trip that has miles is on a sheet")
+}
+
 pub data Link { span: Span, owner: Neighbor }
 
 // The miles that aren't in a closed month, and who has them.

@@ -12,6 +12,7 @@ import ./reset_screens
 import ./review_screen
 import ./sheet_screen
 import ./sign_in { SignInForm }
+import ./trip_link
 
 // The page's settings, which an ordinary app leaves as they are.
 const config = site.Config {}

@@ -42,7 +42,7 @@ view MyTripsScreen() at "/trips" in Shell {
       match field {
         "date" => "{locale.date(record.date)}"
         "miles" => "{record.miles.with_commas()}"
-        "car" => <a href="/cars/{record.line.car_id}/{record.date.year_month()}">{record.car}</a>
+        "car" => <a href="/trips/{record.line.version.id}">{record.car}</a>
         "start" => "{span_text(record.line.span)}"
         "status" => <StatusMark line={record.line}/>
         "actions" => <div class="row-actions"><TripActions line={record.line}/></div>

@@ -25,10 +25,9 @@ pub view LogTripDialog(car_id: Text, car: Str, on.close) {
       edits={edit @draft}
       key={car_id}
       on.submit={
-        month = (@draft.date.value() else @date).year_month()
-        _ = await Server.trips.log(car_id, form)
+        id = await Server.trips.log(car_id, form)
         toasts.show("Your trip is logged.", kind: :success)
-        router.push("/cars/{car_id}/{month}")
+        router.push("/trips/{id}")
         on.close()
       }
     >
