@@ -3,7 +3,7 @@ import sim
 import tasks
 import test_tabs { css }
 import server/saved_state
-import server/scenarios { TestClient, becomes_true }
+import server/scenarios { TestClient, becomes_true, wait }
 import ./car { Car }
 import ./cars { february, march }
 import ./chain { span }
@@ -154,5 +154,23 @@ test "the clerk returns a trip, its driver sends it again, and it's accepted"
     desk.click("Accept 1,000 to 1,040")
     expect becomes_true(15s, () => driver.texts(css(".chain .status")) == ["Accepted"])
     expect not driver.is_visible("More for 1,000 to 1,040")
+  })
+}
+
+test "the keyboard can find who accepted a trip, and each driver's private miles"
+    with scenarios, test_tabs {
+  play(() => {
+    Office { clerk, ann, bo, car } = open_office()
+    clerk.send(Server.review.accept(Seen.of(logged(ann, car, drive(1000, 1040)))))
+    _ = logged(ann, car, drive(1040, 1047, :private))
+    tab = bo.open_tab("/cars/{car}/2027-02")
+    var tips = List<Text>()
+    for _ in 0..20 {
+      tab.press("tab")
+      wait(1s)
+      tips += tab.texts(css("[role=tooltip]"))
+    }
+
+    expect tips.has("Accepted by Admin") and tips.has("40 business, 7 private")
   })
 }
