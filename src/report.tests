@@ -102,3 +102,22 @@ pub fn downloaded(clerk: TestClient, month: YearMonth) -> List<List<Text>> {
   file = clerk.get("/downloads/{month}").body
   csv.rows(file, ',') catch e { panic("the file isn't CSV: {e}") }
 }
+
+// A strip is left out, since it only draws the rows that a sheet lists.
+test "no screen has a tooltip that the keyboard can't reach" with scenarios, test_tabs {
+  play(() => {
+    Office { clerk, ann, .. } = busy_february()
+    var screens: List<Text> = ["/", "/trips", "/review", "/report", "/people", "/account"]
+    screens += clerk.send(Server.report.show(february)).cars
+      .map(car => "/cars/{car.car_id}/2027-02")
+    for user in [clerk, ann] {
+      for screen in screens {
+        tab = user.open_tab(screen)
+        reachable =
+          css(`[data-tip][tabindex="0"], a[data-tip], button[data-tip], .strip [data-tip]`)
+        expect tab.count(css("[data-tip]")) == tab.count(reachable)
+        tab.close()
+      }
+    }
+  })
+}
