@@ -11,23 +11,12 @@ pub view DriverBars(rows: [Row]) {
     <div class="card stack">
       <h2>"Miles by driver"</h2>
       for driver in @drivers {
+        split = "{driver.business.with_commas()} business, {driver.private.with_commas()} private"
         <div class="driver">
           <p><span>{driver.name}</span><span class="number">{miles_text(driver.total)}</span></p>
-          <div
-            class="bar"
-            role="img"
-            aria-label="{driver.business} business, {driver.private} private"
-          >
-            <span
-              class="paint business"
-              style.width="{percent(driver.business, @most)}%"
-              data-tip="Business: {miles_text(driver.business)}"
-            ></span>
-            <span
-              class="paint private"
-              style.width="{percent(driver.private, @most)}%"
-              data-tip="Private: {miles_text(driver.private)}"
-            ></span>
+          <div class="bar" role="img" tabindex="0" aria-label={split} data-tip={split}>
+            <span class="paint business" style.width="{percent(driver.business, @most)}%"></span>
+            <span class="paint private" style.width="{percent(driver.private, @most)}%"></span>
           </div>
         </div>
       }

@@ -20,6 +20,7 @@ pub view StatusMark(line: TripLine) {
 
   <span
     class="status {status_tone(@status)}"
+    tabindex={if line.clerk is not none { 0 }}
     data-tip={line.clerk.map(clerk => "{@status.label} by {clerk}")}
   >
     {@status.label}
