@@ -65,7 +65,7 @@ pub const max_short_miles = 250
 
 pub data EntryIndexes {
   chain: store.Index<(Text, Int)>,  // by car and starting reading
-  long: store.Index<(Text, Int)>,  // likewise
+  long: store.Index<(Text, Int)>,   // likewise
   returned: store.Index<Text>,      // by car
   driver: store.Index<Text>,
 }
