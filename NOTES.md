@@ -22,9 +22,9 @@ The brief is silent on these. Each has the answer that the app gives today.
 2. A month closes only when every mile between its first and last readings belongs to exactly one accepted trip or write-off. It closes once, in order, when it's over in UTC, and leaves out none of its own trips or of the miles up to its month-end reading.
 3. A claim or a write-off takes only miles that nobody has. So if two drivers claim the same gap at once, only one succeeds. A claim stays a claim when it's corrected or sent again.
 4. No mile is accepted twice, or both accepted and written off.
-5. What the clerk accepted is what stays on the sheet. An accepted trip can't change unless a clerk returns it first.
+5. What the clerk accepted is what stays on the sheet. An accepted trip can't change unless a clerk returns it first, and only its driver can send it again.
 6. A closed month never changes, and the next month starts at the reading where it ended.
-7. Only a clerk accepts or returns a trip, writes off miles, changes a car or closes a month.
+7. Only a clerk accepts or returns a trip, writes off miles, changes a car or closes a month. Each decision about miles is saved in that clerk's name.
 8. Only its driver and the clerks can read a trip's note, or why it was returned.
 9. The totals and the CSV add up to what the odometer shows, and each driver is given just their own miles.
 10. A gap names the nearest trip or write-off on each side of it, even if that's in another month.

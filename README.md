@@ -18,7 +18,8 @@ These are proved for every mutation, and are also checked on every call. They're
 
 - Nobody edits or deletes another driver's trip, or logs one in their name.
 - Among the open months, a claim or a write-off takes only miles that nobody has, and no mile is accepted twice. A claim stays a claim.
-- An accepted trip doesn't change until it's returned.
+- An accepted trip doesn't change until it's returned, and only its driver can put a returned one back on the sheet.
+- Each acceptance, return, write-off and closing is saved in the name of whoever made it.
 - Only a clerk accepts, returns, writes off, changes a car or closes a month. No car is deleted.
 - No trip, write-off or month-end reading is dated outside its car's log, or left out when the log's start or end is moved. A returned trip can be left out.
 - Each month of a car's log closes at most once, in order, and only when it's over in UTC.

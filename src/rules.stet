@@ -65,6 +65,26 @@ pub fn decides_nothing(before: State, after: State) -> Bool {
   }) and after.return_reasons.all_changes(before.return_reasons, (_, _, reason) => reason is none)
 }
 
+// Otherwise a clerk could put a returned trip back on the sheet, and charge its driver for it.
+pub fn trips_move_in_turn(before: State, after: State, user_id: Str) -> Bool {
+  after.entries.all_changes(before.entries, (_, old_entry, new_entry) => {
+    was = old_entry else return true
+    now = new_entry else return true
+    match (was.status, now.status) {
+      (:returned, :waiting) => now.kind is :trip(trip) and trip.driver_id == user_id
+      (:returned, :accepted) | (:accepted, :waiting) => false
+      else => true
+    }
+  })
+}
+
+pub fn decisions_are_signed(before: State, after: State, user_id: Str) -> Bool {
+  after.entries.all_changes(before.entries, (_, _, new_entry) => {
+    entry = new_entry else return true
+    entry.status is :waiting or entry.clerk_id == user_id
+  }) and all_new_closings(before, after, (_, _, closing) => closing.clerk_id == user_id)
+}
+
 pub fn accepted_trips_stay(before: State, after: State) -> Bool {
   after.entries.all_changes(before.entries, (_, old_entry, new_entry) => {
     was = old_entry else return true

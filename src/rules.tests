@@ -41,7 +41,8 @@ fn trip_by(
 ) -> Entry {
   trip = Trip { driver_id, usage: :business, is_claim }
   date = if start < 10 { feb(10) } else { march.first_day() }
-  Entry { car_id: "golf", date, span: span(start, end), kind: :trip(trip), status }
+  clerk_id: Text? = if status is :waiting { none } else { "clerk" }
+  Entry { car_id: "golf", date, span: span(start, end), kind: :trip(trip), status, clerk_id }
 }
 
 fn write_off(start: Int, end: Int) -> Entry {
@@ -60,6 +61,7 @@ fn broken_rule(user_id: Str, make_edit: fn(edit State), now: Moment = summer) ->
   before.entries.insert("waiting", trip_by("ann", 20, 30))
   before.entries.insert("clerk's", trip_by("clerk", 50, 60, :accepted))
   before.entries.insert("claim", trip_by("bo", 70, 80, is_claim: true))
+  before.entries.insert("returned", trip_by("ann", 80, 90, :returned))
   before.end_readings.insert(("golf", april.last_day()), 90)
   before.notes.insert(("ann", "waiting"), Private("ann", Text("Leeds")))
 
@@ -138,6 +140,29 @@ test "only a clerk accepts, returns or writes off" {
   expect broken_rule(each("ann", "bo"), db => db.entries.put("waiting", decided)) == rule
   expect broken_rule("ann", db => db.entries.put("accepted", trip_by("ann", 0, 10))) == rule
   expect broken_rule("ann", db => db.entries.put("new", write_off(10, 20))) == rule
+}
+
+test "a trip only waits again when it's returned and its driver sends it" {
+  rule = "a trip only waits again when it's returned and its driver sends it"
+  sent_again = trip_by("ann", 80, 90)
+  expect broken_rule("ann", db => db.entries.put("returned", sent_again)) is none
+  expect broken_rule(each("bo", "clerk"), db => db.entries.put("returned", sent_again)) == rule
+  expect broken_rule("clerk", db => db.entries.put("returned", trip_by("ann", 80, 90, :accepted)))
+    == rule
+  expect broken_rule("clerk", db => db.entries.put("accepted", trip_by("ann", 0, 10))) == rule
+}
+
+test "a decision is saved in the name of whoever made it" {
+  rule = "a decision is saved in the name of whoever made it"
+  decided = Entry { ..trip_by("ann", 20, 30, each(:accepted, :returned)), clerk_id: "bo" }
+  expect broken_rule("clerk", db => db.entries.put("waiting", decided)) == rule
+  expect broken_rule("clerk", db => db.entries.put("new", Entry {
+    ..write_off(10, 20),
+    clerk_id: none,
+  })) == rule
+
+  forged = Car { ..golf(), closings: [Closing { ..closing(february, 0, 10), clerk_id: "bo" }] }
+  expect broken_rule("clerk", db => db.cars.put("golf", forged)) == rule
 }
 
 test "an accepted trip doesn't change" {

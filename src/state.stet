@@ -117,6 +117,18 @@ pub State is saved_state.Stored {
     )
     proved require kept_decisions
 
+    kept_turns = tx.keeps_rule(
+      "a trip only waits again when it's returned and its driver sends it",
+      rules.trips_move_in_turn(before, after, tx.user_id),
+    )
+    proved require kept_turns
+
+    kept_signatures = tx.keeps_rule(
+      "a decision is saved in the name of whoever made it",
+      rules.decisions_are_signed(before, after, tx.user_id),
+    )
+    proved require kept_signatures
+
     kept_accepted =
       tx.keeps_rule("an accepted trip doesn't change", rules.accepted_trips_stay(before, after))
     proved require kept_accepted
