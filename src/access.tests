@@ -91,12 +91,16 @@ test "only a clerk can tell what a driver's email address is" with scenarios {
   set_time_limit(5m)
   two_worlds.run(play, worlds => {
     (admin, (bo, _)) = (signed_in("admin"), invited("bo"))
+    car = admin.send(Server.cars.add(golf()))
     _ = worlds.secretly_either(
       owner: admin,
       outsiders: [bo, anonymous()],
       () => admin.post_call(Server.people.invite("Ann", "ann@example.com", :driver)),
       () => admin.post_call(Server.people.invite("Ann", "amy@example.com", :driver)),
     )
+    _ = logged(bo, car, drive(1010, 1020))
+    _ = bo.send(Server.trips.claim_gap(car, drive(1000, 1010)))
+    _ = bo.post_call(Server.cars.update(car, Edit.of(golf(), golf())))
   })
 }
 

@@ -75,6 +75,17 @@ test "nobody is invited under a colleague's name, since the sheets go by names" 
   })
 }
 
+test "only an unused invitation can be withdrawn, so no trip loses its driver" with scenarios {
+  play(() => {
+    ((_, ann_id), admin) = (invited("ann"), signed_in("admin"))
+    admin.send(Server.people.invite("bo", "bo@example.com", :driver))
+    admin.send(Server.people.withdraw(id_of(admin, "bo")))
+    admin.send(Server.people.set_disabled(ann_id, true))
+    expect admin.send(Server.people.withdraw(ann_id)) fails e and e.code == "in_use"
+    expect admin.send(Server.people.list()).map(person => person.name) == ["Admin", "ann"]
+  })
+}
+
 test "each admin from the settings gets a name of their own" with scenarios {
   play(() => {
     _ = invited("admin 2")
