@@ -115,6 +115,7 @@ test "a change to one trip costs no more in a long log than in a short one" {
 // another car has the rest of the trips, which keeps the table the same size.
 fn bytes_to_claim_and_accept(trip_count: Int) -> Int {
   var before = backlog(1000)
+  before.names.insert("clerk", "Di")
   for i in trip_count..1000 {
     _ = before.entries.update("{i}", entry => { entry.car_id = "polo" })
   }

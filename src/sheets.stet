@@ -186,8 +186,10 @@ fn overlap_rows(db: State, viewer: Viewer, shown: Sheet) -> List<(Int, Row)> {
 fn entry_row(db: State, viewer: Viewer, id: Str, entry: Entry) -> Row {
   content: Content = match entry.kind {
     :trip(_) => :trip(viewer.trip_line(db, id))
-    :write_off(reason) =>
-      :write_off(WriteOffLine { reason, clerk: db.name_of(entry.clerk_id else "") })
+    :write_off(reason) => :write_off(WriteOffLine {
+      reason,
+      clerk: db.name_of(entry.clerk_id else panic("a write-off is signed")),
+    })
   }
 
   Row { id, span: entry.span, content }

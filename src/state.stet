@@ -35,7 +35,9 @@ pub type State {
 
 pub State is store.Tables
 
-pub fn State.name_of(self, user_id: Str) -> Text { @names.get(user_id) else "" }
+pub fn State.name_of(self, user_id: Str) -> Text {
+  @names.get(user_id) else panic("every account is made with a name")
+}
 
 pub fn State.car(self, id: Str) -> Car {
   @cars.get(id) else fail calls.not_found("There's no such car.")
