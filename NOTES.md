@@ -8,6 +8,11 @@ The brief is silent on these. Each has the answer that the app gives today.
 - **Does a returned trip keep its miles?** No. They become a gap until it's sent again, so a driver who has left can't hold up a month for ever.
 - **Which month has a trip whose date and readings disagree?** The readings decide, and the sheet points out the date.
 - **May two people have the same name?** No, since the sheets go by names. The second has to add an initial.
+- **May drivers change their own names?** Yes. So one can pose on the screens as someone who has no account, or as a colleague by using a look-alike letter from another alphabet. The CSV's Email column still says who drove. The alternative is that only clerks set names.
+- **Does a closed month keep the names and the plate that it closed with?** No, its sheet and its CSV show today's. The alternative is to save them when it closes.
+- **Does a month need a month-end reading to close?** No. Miles after its last trip then turn up in the next month, or never if the car has left the pool. The alternative is to require one, at least for a car's last month.
+- **May a clerk raise the opening reading over a gap?** Yes, until a month has closed, and unlike a write-off it leaves no record.
+- **Is there a limit on a driver's trips?** No. A script that logs 100,000 makes everyone's first screen a 50 MB download, and a clerk can only return them one at a time. The alternative is a cap on each driver's waiting trips.
 
 ## Rules that must always hold
 
@@ -23,7 +28,7 @@ The brief is silent on these. Each has the answer that the app gives today.
 3. A claim or a write-off takes only miles that nobody has. So if two drivers claim the same gap at once, only one succeeds. A claim stays a claim when it's corrected or sent again.
 4. No mile is accepted twice, or both accepted and written off.
 5. What the clerk accepted is what stays on the sheet. An accepted trip can't change unless a clerk returns it first, and only its driver can send it again.
-6. A closed month never changes, and the next month starts at the reading where it ended.
+6. A closed month's readings, trips and write-offs never change, and the next month starts at the reading where it ended.
 7. Only a clerk accepts or returns a trip, writes off miles, changes a car or closes a month. Each decision about miles is saved in that clerk's name.
 8. Only its driver and the clerks can read a trip's note, or why it was returned.
 9. The totals and the CSV add up to what the odometer shows, and each driver is given just their own miles.

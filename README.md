@@ -52,7 +52,7 @@ One more rule is **checked on every call**: a month closes only if each mile bet
 One function can read a saved note or the reason for a return. What it tells another driver, or how it refuses them, is the same with them or without. That each query passes it the real caller, and that no whole reply gives one away by some other means, is only tested.
 
 ## What's only tested
-Everything else, including all that the page shows and which call each button makes, that a fair request such as closing a good month succeeds, the other rules about dates, that plates are unique, and the wording of refusals. That only a clerk can set someone else's name, and that nobody is given a colleague's, is checked on every call.
+Everything else, including all that the page shows and which call each button makes, that a fair request such as closing a good month succeeds, that a clerk's decision applies to just what they saw or entered, the CSV's dates and notes and its words for the lines that aren't trips, the other rules about dates, that plates are unique, and the wording of refusals. That only a clerk can set someone else's name, and that nobody is given a colleague's, is checked on every call.
 
 The tests run the real page against the real server, with people acting at once, screens that are out of date, lost replies, crashes and direct calls. src/history.tests plays generated histories on both the server and a plain model. They have to allow the same requests, and agree about every mile in the downloaded files.
 

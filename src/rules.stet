@@ -6,7 +6,7 @@ import ./entry { Entry }
 import ./spelling
 import ./state { State }
 
-// This only tests a name as it's given, since earlier builds saved some twice.
+// This only tests a name as it's given, so two people who already share one can go on working.
 pub fn names_differ(before: State, after: State) -> Bool {
   after.names.all_new_values(
     before.names,
