@@ -101,6 +101,7 @@ test "only a clerk can tell what a driver's email address is" with scenarios {
     _ = logged(bo, car, drive(1010, 1020))
     _ = bo.send(Server.trips.claim_gap(car, drive(1000, 1010)))
     _ = bo.post_call(Server.cars.update(car, Edit.of(golf(), golf())))
+    _ = bo.post_call(closing_call(bo, car))
   })
 }
 
