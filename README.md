@@ -32,7 +32,7 @@ One more rule is **checked on every call**: a month closes only if each mile bet
 - Logging, claiming and correcting save the readings, date and use that were entered, in the caller's name. Claiming saves a claim. Saving the note is only tested.
 - Of two claims that share a mile, one straight after the other, at most one succeeds. The store takes claims that are sent at once in turn.
 - A claim to free miles succeeds if its date and readings pass the checks for any trip. That those checks pass a fair one is only tested.
-- A driver's correction that passes those checks, to an open trip that's unaccepted and as they saw it, is refused just when a claim would gain a mile that someone has.
+- Once a correction has passed those checks, and the ones on who may change the trip and whether it's as they saw it, it's refused just when a claim would gain a mile that someone has.
 
 ### A month's sheet
 - It has the car's saved trips and write-offs that start between its readings, apart from returned trips, and no others. They're in the odometer's order, and no code can look for gaps or overlaps in a list that isn't. That the store lists each one just once is only tested.
