@@ -11,8 +11,8 @@ The brief is silent on these. Each has the answer that the app gives today.
 ### Who may see and do what
 - A **visitor** can only sign in or reset a password. Nobody joins without an invitation.
 - A **driver** sees every car's sheets: who drove, when, between which readings, and whether it was business or private. They log their own trips, claim gaps, and correct or delete their own trips until those are accepted.
-- A **clerk** is a driver too. They also look after the cars, accept and return trips, write off gaps, close months, read the fleet's report and invite drivers.
-- An **admin** is a clerk who also gives out roles.
+- A **clerk** is a driver too. They also look after the cars, accept and return trips, write off gaps, close months, read the fleet's report and invite drivers. They can change their own name, and any driver's.
+- An **admin** is a clerk who also gives out roles, and can change anyone's name.
 
 ### The rules
 1. Nobody can edit another driver's readings, delete their trip, or log one in their name. That includes clerks and admins.
@@ -47,4 +47,5 @@ The brief is silent on these. Each has the answer that the app gives today.
 - A car's log starts this month or in the past year. A clerk may correct that month and the opening reading until a month has closed, even over a gap, since that's how a typing slip is mended.
 - A car is never deleted. Its log is given a last month, and its sheets stay.
 - No two cars have the same plate, and no two people have the same name. That includes someone who's only invited or has left. Case, spacing and invisible characters don't make a difference.
+- A name can be changed under People even if its owner is only invited, or has left.
 - An admin from the settings is called Admin, or if that's taken, Admin 2 and so on.

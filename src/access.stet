@@ -2,6 +2,7 @@
 // who the user is belongs here.
 import calls
 import server/backend { Staff, Tx, User }
+import server/members { Member }
 import server/private_rows { Private }
 import ../share/trip { TripDetails, TripLine, TripVersion }
 import ./entry { Entry }
@@ -16,6 +17,11 @@ pub fn clerk(staff: Staff) -> Viewer { Viewer { id: staff.id, is_clerk: true } }
 
 pub fn is_clerk(user: User) -> Bool { user.role >= Role.clerk.rank() }
 pub fn is_admin(user: User) -> Bool { user.role >= Role.admin.rank() }
+
+// The People screen's menus go by this too.
+pub fn may_rename(staff: Staff, member: Member) -> Bool {
+  member.id == staff.id or member.role < Role.clerk.rank() or staff.role >= Role.admin.rank()
+}
 
 pub fn private_text(reader: Viewer, stored: Private<Text>?) -> Text? {
   claim if result is not none { reader.is_clerk or stored?.owner == reader.id }

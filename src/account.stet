@@ -15,9 +15,13 @@ export query me(user: User, db: State) -> Me {
 }
 
 export mutation rename(user: User, edit db: State, change: Edit<UserName>) -> UserName {
-  name = change.over(db.names.get(user.id) else fail calls.not_found())
-  check_name_is_free(db, user.id, name)
-  db.names.put(user.id, name)
+  change_name(edit db, user.id, change)
+}
+
+pub fn change_name(edit db: State, user_id: Str, change: Edit<UserName>) -> UserName {
+  name = change.over(db.names.get(user_id) else fail calls.not_found())
+  check_name_is_free(db, user_id, name)
+  db.names.put(user_id, name)
   name
 }
 

@@ -1,13 +1,15 @@
 // What clerks and admins do to other people's accounts. Each can change those of a lower rank, and
 // admins can also demote or disable each other. Nobody can change their own, so an admin is always
-// left.
+// left. Names are the exception, and go by `access.may_rename`.
 //
 // Nothing here sets a password or an address, since whoever can do that can sign in as anyone, and
 // read what's private to them. People choose their own passwords, by a link that's mailed to them.
+import calls { Edit }
 import fields
 import server/backend { After, Staff, Tx }
 import server/members
 import server/password_reset
+import ./access
 import ./account
 import ./account { UserName }
 import ./account_mail
@@ -41,12 +43,13 @@ fn admin_name(db: State, id: Str) -> Text {
 
 pub data Person {
   key id: Text,
-  name: Text,
+  name: UserName,
   email: Text,
   role: Role,
   is_invited: Bool,
   is_disabled: Bool,
   may_change: Bool,
+  may_rename: Bool,
 }
 
 pub Person is fields.Fields
@@ -61,6 +64,7 @@ export query list(staff: Staff) -> List<Person> {
     is_disabled: member.disabled,
     may_change: member.role < staff.role
       or (member.role == staff.role and staff.role >= Role.admin.rank() and member.id != staff.id),
+    may_rename: access.may_rename(staff, member),
   })
 }
 
@@ -88,6 +92,30 @@ Invitation is backend.Change {
 export mutation withdraw(staff: Staff, edit db: State, edit tx: Tx, id: Text) {
   members.withdraw_invitation(edit tx, id, members.as_staff(staff), database)
   db.names.remove(id)
+}
+
+export mutation rename(
+  staff: Staff,
+  edit db: State,
+  edit tx: Tx,
+  id: Text,
+  change: Edit<UserName>,
+) -> UserName {
+  claim if succeeds {
+    db.names.row(id) == result and db.names.differs_only_at(old db.names, id)
+  }
+
+  // A clerk can't rename another clerk, or an admin.
+  claim if succeeds and id != staff.id and staff.role < Role.admin.rank() {
+    (old tx).members.get(id) is some(renamed) and renamed.role < Role.clerk.rank()
+  }
+
+  member = tx.members.get(id) else fail calls.not_found("There's no such person.")
+  if not access.may_rename(staff, member) {
+    fail calls.forbidden("Only an admin can change another clerk's or an admin's name.")
+  }
+
+  account.change_name(edit db, id, change)
 }
 
 export mutation set_role(staff: Staff, edit _db: State, edit tx: Tx, id: Text, role: Role) {

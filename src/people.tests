@@ -1,10 +1,18 @@
-import test_tabs { open_tab }
+import calls { Seen }
+import tasks
+import test_tabs { css, open_tab }
 import server/scenarios { TestClient, anonymous, checkpoint, kill, start }
 import ./account { email_of, mailed_code, signed_in }
+import ./cars { february, march }
+import ./closing { closing_call }
 import ./main { play }
+import ./office { Office, drive, logged, open_office }
 import ./people
+import ./report { downloaded }
 import ./reset
+import ./review
 import ./roles { Role }
+import ./sheets { outline }
 
 // Returns someone whom the admin has invited, and their account's id.
 pub fn invited(name: Str, role: Role = :driver) -> (TestClient, Text) {
@@ -14,9 +22,12 @@ pub fn invited(name: Str, role: Role = :driver) -> (TestClient, Text) {
   (signed_in(name), id_of(admin, name))
 }
 
-fn id_of(staff: TestClient, name: Str) -> Text {
+pub fn id_of(staff: TestClient, name: Str) -> Text { listed(staff, name).id }
+
+// This goes by the name that they were invited under.
+fn listed(staff: TestClient, name: Str) -> Person {
   everyone = staff.send(Server.people.list())
-  copy (everyone.first_where(it => it.email == email_of(name)) else panic("not listed")).id
+  everyone.first_where(it => it.email == email_of(name)) else panic("not listed")
 }
 
 test "an admin invites someone as a clerk, demotes them, and disables them"
@@ -93,5 +104,86 @@ test "each admin from the settings gets a name of their own" with scenarios {
     start(["ADMIN_EMAIL=next@example.com"])
     expect signed_in("next").send(Server.people.list()).map(person => person.name)
       == ["Admin", "admin 2", "Admin 3"]
+  })
+}
+
+// ## Changing names
+
+test "a clerk changes a driver's name, on every sheet and in the CSV" with scenarios, test_tabs {
+  play(() => {
+    Office { ann, bo, car, .. } = open_office()
+    (cat, _) = invited("Cat", :clerk)
+    cat.send(Server.review.accept(Seen.of(logged(bo, car, drive(1000, 1100, :private)))))
+    cat.send(closing_call(cat, car))
+    _ = logged(bo, car, drive(1100, 1150, on: march.first_day()))
+
+    tab = cat.open_tab("/people")
+    tab.click("More for bo@example.com")
+    tab.click("Change name")
+    expect tab.value("New name") == "Bo"
+    tab.type("New name", "ann")
+    tab.click("Save name")
+    expect tab.is_visible("Someone else has that name. Add an initial to tell the two apart.")
+    tab.type("New name", "Bo Lee")
+    tab.click("Save name")
+    expect tab.has_text(css("tbody"), "Bo Lee") and not tab.is_visible("Save name")
+
+    expect outline(ann, car) == ["1000-1100 Bo Lee"]
+    expect outline(ann, car, march) == ["1100-1150 Bo Lee"]
+    for month in [february, march] {
+      line = downloaded(cat, month)[1]
+      expect line[7] == "Bo Lee" and line[10] == "bo@example.com"
+    }
+
+    // All that she can do to her own account here is to rename it.
+    expect not tab.is_visible("More for admin@example.com")
+    tab.click("More for cat@example.com")
+    expect tab.is_visible("Change name") and not tab.is_visible("Disable")
+  })
+}
+
+type Standing = only_invited | working | gone
+
+test "a clerk can rename any driver and themselves, and an admin anyone" with scenarios {
+  (own_role, standing) = (each(Role.clerk, Role.admin), each(Standing.all))
+  play(() => {
+    (admin, (cat, cat_id)) = (signed_in("admin"), invited("Cat", own_role))
+    expect cat.send(Server.people.rename(cat_id, Edit.of("Cat", "Cat Lee"))) == "Cat Lee"
+    for role in Role.all {
+      name: Text = "Dee {role.name}"
+      match standing {
+        :only_invited => admin.send(Server.people.invite(name, email_of(name), role))
+        :working => _ = invited(name, role)
+        :gone => admin.send(Server.people.set_disabled(invited(name, role).1, true))
+      }
+
+      person = listed(cat, name)
+      renaming = Server.people.rename(person.id, Edit.of(name, "New {name}"))
+      if own_role is :admin or role is :driver {
+        _ = cat.send(renaming)
+        expect person.may_rename and listed(cat, name).name == "New {name}"
+      } else {
+        expect cat.send(renaming) fails e and e.kind is :forbidden
+
+        // Inviting someone again sets their name too.
+        expect cat.send(Server.people.invite("New {name}", person.email, :driver)) fails e
+          and e.code == if standing is :only_invited { "outranked" } else { "taken" }
+        expect not person.may_rename and listed(cat, name) == person
+      }
+    }
+  })
+}
+
+test "two clerks can't give two people one name, even at the same moment" with scenarios {
+  play(() => {
+    clerks = [invited("Cat", :clerk).0, invited("Dee", :clerk).0]
+    renamings = [
+      Server.people.rename(invited("Ann").1, Edit.of("Ann", "Lee")),
+      Server.people.rename(invited("Bo").1, Edit.of("Bo", "Lee")),
+    ]
+    replies = simulate(only: [], () => tasks.map_index(2, i => clerks[i].post_call(renamings[i])))
+
+    expect replies.count(reply => reply.status() == 200) == 1
+    expect replies.count(reply => reply.contains("Someone else has that name")) == 1
   })
 }

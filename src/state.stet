@@ -35,7 +35,7 @@ pub type State {
 
 pub State is store.Tables
 
-pub fn State.name_of(self, user_id: Str) -> Text {
+pub fn State.name_of(self, user_id: Str) -> UserName {
   @names.get(user_id) else panic("every account is made with a name")
 }
 
