@@ -3,7 +3,9 @@ import test_tabs { BrowserTab, open_tab }
 import server/scenarios { Checkpoint, TestClient, anonymous, as_user, becomes_true, last_as_reply }
 import ./cars { CarDetails, golf }
 import ./main { play }
+import ./office { Office, drive, logged, open_office }
 import ./people { invited }
+import ./sheets { outline }
 
 pub fn email_of(name: Str) -> Text { "{name.lower_ascii().replace(" ", ".")}@example.com" }
 
@@ -42,6 +44,19 @@ test "signing in takes the right password, which its owner can change" with scen
     tab.type("New password", "another-password")
     tab.click("Change password")
     expect tab.is_visible("Your password has been changed.")
+  })
+}
+
+test "a driver can't pose as a colleague, or take any other name" with scenarios {
+  play(() => {
+    Office { ann, bo, car, .. } = open_office()
+    _ = logged(bo, car, drive(1000, 1100, :private))
+
+    // That's a Cyrillic A.
+    for name in ["\u{410}nn", "Robert"] {
+      expect bo.send(Server.account.rename(Edit.of("Bo", name))) fails e and e.kind is :forbidden
+      expect outline(ann, car) == ["1000-1100 Bo"]
+    }
   })
 }
 
