@@ -72,9 +72,11 @@ fn broken_rule(user_id: Str, make_edit: fn(edit State), now: Moment = summer) ->
   tx.broken_rule.map(rule => "{rule.text()}")
 }
 
-test "only a clerk can set someone else's name" {
-  expect broken_rule(each("ann", "clerk"), db => db.names.put("ann", "Ann")) is none
-  expect broken_rule("bo", db => db.names.put("ann", "Ann")) is not none
+test "only a clerk changes a name" {
+  (rule, whose) = ("only a clerk changes a name", each("ann", "bo", "clerk"))
+  expect broken_rule("clerk", db => db.names.put(whose, "Lee")) is none
+  expect broken_rule("bo", db => db.names.put(whose, "Lee")) == rule
+  expect broken_rule("bo", db => db.names.remove("bo")) == rule
 }
 
 test "nobody is given a colleague's name" {

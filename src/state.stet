@@ -82,8 +82,10 @@ pub State is saved_state.Stored {
     State { names, cars, end_readings, .. } = after
     is_clerk = tx.role >= Role.clerk.rank()
 
-    only_own_name = names.all_changes(before.names, (member_id, _, _) => member_id == tx.user_id)
-    tx.guard_rule("only a clerk can set someone else's name", is_clerk or only_own_name)
+    names_are_untouched = names.all_changes(before.names, (_, _, _) => false)
+    kept_names = tx.keeps_rule("only a clerk changes a name", is_clerk or names_are_untouched)
+    proved require kept_names
+
     tx.guard_rule("nobody is given a colleague's name", rules.names_differ(before, after))
 
     cars_are_untouched = cars.all_changes(before.cars, (_, _, _) => false)
