@@ -3,7 +3,6 @@
 ## Open questions
 The brief is silent on these. Each has the answer that the app gives today.
 
-- **May drivers change their own names?** Yes. So one can pose on the screens as someone who has no account, or as a colleague by using a look-alike letter from another alphabet. The CSV's Email column still says who drove. The alternative is that only clerks set names.
 - **Does a month need a month-end reading to close?** No. Miles after its last trip then turn up in the next month, or never if the car has left the pool. The alternative is to require one, at least for a car's last month.
 
 ## Rules that must always hold
@@ -27,6 +26,7 @@ The brief is silent on these. Each has the answer that the app gives today.
 10. A gap names the nearest trip or write-off on each side of it, even if that's in another month.
 11. A car's log can't be moved so as to leave out a trip, a write-off or a month-end reading. A returned trip has no miles, and doesn't count.
 12. Nobody who has 500 trips waiting gets another, even from requests sent at once. That's over all cars together, and includes clerks. Claims count, and accepted and returned trips don't.
+13. Only a clerk or an admin ever changes a person's name.
 
 ## Other rules that you'd notice
 - Readings are whole miles, from 0 to 999,999, and a trip is at least a mile long. The form warns about one of over 1,000 miles, but takes it.
@@ -42,10 +42,10 @@ The brief is silent on these. Each has the answer that the app gives today.
 - A returned trip gives up its miles until it's sent again. It's in no total, and doesn't stop a month from closing. It's listed on the sheet for its date and on the one that has its start reading, and the clerk is told that it's being left out.
 - A clerk can undo a write-off until its month closes. Every driver can read its reason.
 - A month isn't closed if its readings, trips or write-offs have changed since the clerk saw them.
-- A closed month's sheet and CSV show today's names and plate.
+- A closed month's sheet and CSV show today's names and plate, since only clerks set them.
 - If one of a batch of trips can't be accepted, none is.
 - A car's log starts this month or in the past year. A clerk may correct that month and the opening reading until a month has closed, even over a gap, since that's how a typing slip is mended.
 - A car is never deleted. Its log is given a last month, and its sheets stay.
 - No two cars have the same plate, and no two people have the same name. That includes someone who's only invited or has left. Case, spacing and invisible characters don't make a difference.
-- A name can be changed under People even if its owner is only invited, or has left.
+- A driver's account screen shows their name, and says to ask a clerk. A name can be changed under People even if its owner is only invited, or has left.
 - An admin from the settings is called Admin, or if that's taken, Admin 2 and so on.

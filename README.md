@@ -20,6 +20,7 @@ These are proved for every mutation, and are also checked on every call. They're
 - Among the open months, a claim or a write-off takes only miles that nobody has, and no mile is accepted twice. A claim stays a claim.
 - An accepted trip doesn't change until it's returned, and only its driver can put a returned one back on the sheet.
 - Each acceptance, return, write-off and closing is saved in the name of whoever made it.
+- Only a clerk or an admin sets or changes a person's name.
 - Only a clerk accepts, returns, writes off, changes a car or closes a month. No car is deleted.
 - No trip, write-off or month-end reading is dated outside its car's log, or left out when the log's start or end is moved. A returned trip can be left out.
 - Each month of a car's log closes at most once, in order, and only when it's over in UTC.
@@ -46,13 +47,16 @@ One more rule is **checked on every call**: a month closes only if each mile bet
 - Each total is the sum of its kind of row. For each car, business, private, written-off and unclaimed miles, less those logged twice, come to the last reading less the first.
 - Everyone who drove is listed once, with the business and private miles of just their own trips on those sheets.
 - The CSV has a line for each row, and its Miles column adds up to what the odometers show. A trip's line has its readings, its driver's name and email address, its use and whether it's accepted, and no other line has a driver. This is proved of the cells. Writing them to the file is only tested.
-- No code calls the functions that change an account's address. A driver can change their name, so payroll should go by the Email column.
+- No code calls the functions that change an account's address. Names can change or look alike, so payroll should go by the Email column.
+
+### Names
+Renaming someone under People changes no other name, and a clerk can't rename another clerk or an admin that way. That they can't do it by inviting them again is only tested.
 
 ### Notes
 One function can read a saved note or the reason for a return. What it tells another driver, or how it refuses them, is the same with them or without. That each query passes it the real caller, and that no whole reply gives one away by some other means, is only tested.
 
 ## What's only tested
-Everything else, including all that the page shows and which call each button makes, that a fair request such as closing a good month succeeds, that a clerk's decision applies to just what they saw or entered, the CSV's dates and notes and its words for the lines that aren't trips, the other rules about dates, that plates are unique, and the wording of refusals. That only a clerk can set someone else's name, and that nobody is given a colleague's, is checked on every call.
+Everything else, including all that the page shows and which call each button makes, that a fair request such as closing a good month succeeds, that a clerk's decision applies to just what they saw or entered, the CSV's dates and notes and its words for the lines that aren't trips, the other rules about dates, that plates are unique, and the wording of refusals. That nobody is given a colleague's name is checked on every call.
 
 The tests run the real page against the real server, with people acting at once, screens that are out of date, lost replies, crashes and direct calls. src/history.tests plays generated histories on both the server and a plain model. They have to allow the same requests, and agree about every mile in the downloaded files.
 

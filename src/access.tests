@@ -133,6 +133,7 @@ fn set_up_users(name: Str) -> Customer {
     staff_only: [
       "/_calls/people/*", "/_calls/cars/*", "/_calls/review/*", "/_calls/months/*",
       "/_calls/closing/*", "/_calls/desk/*", "/_calls/report/*", "/downloads/*",
+      "/_calls/account/rename",
     ],
     refused: [(signed_out, "/_calls/account/me"), (clerk, only_for_admins)],
     leavers: [(leaver, admin.new_call(Server.people.set_disabled(leaver_id, true)))],

@@ -1,6 +1,6 @@
 // Signing in, and a user's own account. People join by invitation, in people.stet.
 import calls { Edit }
-import server/backend { Password, Session, User }
+import server/backend { Password, Session, Staff, User }
 import ./access
 import ./spelling
 import ./state { database, State }
@@ -14,8 +14,9 @@ export query me(user: User, db: State) -> Me {
   Me { name, is_clerk: access.is_clerk(user), is_admin: access.is_admin(user) }
 }
 
-export mutation rename(user: User, edit db: State, change: Edit<UserName>) -> UserName {
-  change_name(edit db, user.id, change)
+// A driver who could choose their name could pose as a colleague.
+export mutation rename(staff: Staff, edit db: State, change: Edit<UserName>) -> UserName {
+  change_name(edit db, staff.id, change)
 }
 
 pub fn change_name(edit db: State, user_id: Str, change: Edit<UserName>) -> UserName {

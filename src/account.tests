@@ -1,5 +1,5 @@
 // Scenes get their users from `joined` and `signed_in`, and from people.tests.
-import test_tabs { BrowserTab, open_tab }
+import test_tabs { BrowserTab, css, open_tab }
 import server/scenarios { Checkpoint, TestClient, anonymous, as_user, becomes_true, last_as_reply }
 import ./cars { CarDetails, golf }
 import ./main { play }
@@ -60,9 +60,19 @@ test "a driver can't pose as a colleague, or take any other name" with scenarios
   })
 }
 
-test "someone changes their name, but not to a colleague's" with scenarios, test_tabs {
+test "a driver's account screen shows their name, and says to ask a clerk"
+    with scenarios, test_tabs {
   play(() => {
-    (ann, _) = (joined("ann"), joined("bo"))
+    tab = joined("Bo").open_tab("/account")
+    expect tab.is_visible("Your name is Bo") and tab.screen().contains("To change it, ask a clerk.")
+    expect tab.texts(css("main button")) == ["Change password"]
+    expect tab.count(css("main input")) == tab.count(css("main input[type=password]"))
+  })
+}
+
+test "a clerk or an admin changes their name, but not to a colleague's" with scenarios, test_tabs {
+  play(() => {
+    ((ann, _), _) = (invited("ann", each(:clerk, :admin)), joined("bo"))
     tab = ann.open_tab("/account")
     tab.type("Your name", "BO")
     tab.click("Save name")
@@ -75,7 +85,7 @@ test "someone changes their name, but not to a colleague's" with scenarios, test
 
 test "a second space doesn't make a colleague's name someone's own" with scenarios {
   play(() => {
-    (_, bo) = (joined("Ann Lee"), joined("Bo"))
+    (_, (bo, _)) = (joined("Ann Lee"), invited("Bo", :clerk))
     expect bo.send(Server.account.rename(Edit.of("Bo", "Ann  Lee"))) fails e
       and e.message.contains("Someone else has that name")
   })
@@ -83,7 +93,7 @@ test "a second space doesn't make a colleague's name someone's own" with scenari
 
 test "no name or plate differs from another just by what can't be seen" with scenarios {
   play(() => {
-    (clerk, _, bo) = (signed_in("admin"), joined("Ann Lee"), joined("Bo"))
+    (clerk, _, (bo, bo_id)) = (signed_in("admin"), joined("Ann Lee"), invited("Bo", :clerk))
     _ = clerk.send(Server.cars.add(CarDetails { ..golf(), plate: "Ann Lee" }))
     var twins: List<Text> = ["\u{1d5a0}nn Lee", "\u{ff21}nn Lee"]
     for space in " \t\n\u{a0}\u{2009}\u{2028}\u{3000}".chars {
@@ -96,6 +106,8 @@ test "no name or plate differs from another just by what can't be seen" with sce
 
     for twin in twins {
       expect bo.post_call(Server.account.rename(Edit.of("Bo", twin))).contains("has that name")
+      expect clerk.post_call(Server.people.rename(bo_id, Edit.of("Bo", twin)))
+        .contains("has that name")
       expect clerk.post_call(Server.people.invite(twin, "cy@example.com", :driver))
         .contains("has that name")
       expect clerk.post_call(Server.cars.add(CarDetails { ..golf(), plate: twin }))

@@ -3,11 +3,11 @@ import tasks
 import test_tabs { css }
 import server/scenarios { TestClient, kill, start, wait }
 import ../share/trip { TripDetails }
-import ./account
 import ./cars { february, march }
 import ./main { play }
 import ./months { EndReading, WriteOffDetails, garage }
 import ./office { Office, current, drive, feb, logged, open_office }
+import ./people { rename_to }
 import ./review
 import ./sheets { outline }
 import ./trips
@@ -149,7 +149,7 @@ test "a month closes just if its log is as the clerk saw it" with scenarios {
         _ = clerk.send(Server.months.set_end_reading(car, february, reading))
       }
       :later_trip => _ = logged(bo, car, drive(1060, 1070, on: march.first_day()))
-      :new_name => _ = ann.send(Server.account.rename(Edit.of("Ann", "Ann Lee")))
+      :new_name => rename_to(clerk, "Ann", "Ann Lee")
     }
 
     if meanwhile is :later_trip | :new_name {

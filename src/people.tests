@@ -22,7 +22,11 @@ pub fn invited(name: Str, role: Role = :driver) -> (TestClient, Text) {
   (signed_in(name), id_of(admin, name))
 }
 
-pub fn id_of(staff: TestClient, name: Str) -> Text { listed(staff, name).id }
+pub fn rename_to(staff: TestClient, name: Text, new_name: Text) {
+  _ = staff.send(Server.people.rename(id_of(staff, name), Edit.of(name, new_name)))
+}
+
+fn id_of(staff: TestClient, name: Str) -> Text { listed(staff, name).id }
 
 // This goes by the name that they were invited under.
 fn listed(staff: TestClient, name: Str) -> Person {

@@ -167,7 +167,7 @@ fn cells(car: CarMonth, row: Row, accounts: Members) -> List<Text> {
     cell(result, "Driver") == ""
   }
 
-  // A driver can call themselves anything, so a line also has their account's address.
+  // Names can change, or look alike, so a line also has its driver's address.
   claim if row.content is :trip(line) {
     accounts.get(line.driver_id) is some(driver) and cell(result, "Email") == driver.name
   } else {

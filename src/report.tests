@@ -1,12 +1,12 @@
 import calls { Edit, Seen }
 import test_tabs { css }
 import server/scenarios { TestClient, anonymous }
-import ./account
 import ./cars { february, march, polo }
 import ./closing { closing_call }
 import ./main { play }
 import ./months { garage }
 import ./office { Office, drive, logged, open_office }
+import ./people { rename_to }
 import ./review
 
 // The Polo is closed, and the Golf has a gap and an overlap. The last two trips shouldn't count.
@@ -58,7 +58,7 @@ test "nothing that a driver types can add a line to the file, or move a column" 
   play(() => {
     Office { clerk, ann, car, .. } = open_office()
     (name, note) = (`Lee, Ann "Annie"`, "x\"\r\nGolf,AB12 CDE,1040,1900,860,Business")
-    _ = ann.send(Server.account.rename(Edit.of("Ann", name)))
+    rename_to(clerk, "Ann", name)
     _ = logged(ann, car, drive(1000, 1040, :private, note: note))
     expect downloaded(clerk, february)[1..] == [
       [
@@ -78,15 +78,14 @@ test "nothing that a driver types can add a line to the file, or move a column" 
   })
 }
 
-test "a driver can't pass their private miles off as a colleague's by changing their name"
-    with scenarios {
+test "payroll can tell who drove, even if two names look alike" with scenarios {
   play(() => {
     Office { clerk, bo, car, .. } = open_office()
     clerk.send(Server.review.accept(Seen.of(logged(bo, car, drive(1000, 1040, :private)))))
     clerk.send(closing_call(clerk, car))
 
     // That's a Cyrillic A.
-    _ = bo.send(Server.account.rename(Edit.of("Bo", "\u{410}nn")))
+    rename_to(clerk, "Bo", "\u{410}nn")
     expect downloaded(clerk, february)[1].has("bo@example.com")
   })
 }

@@ -10,8 +10,15 @@ view AccountScreen() at "/account" in Shell {
   <title>"Your account"</title>
   <h1>"Your account"</h1>
   <div class="columns">
-    <NameForm name={@me.name}/>
+    if @me.is_clerk { <NameForm name={@me.name}/> } else { <NameCard name={@me.name}/> }
     <PasswordForm/>
+  </div>
+}
+
+view NameCard(name: Str) {
+  <div class="card stack">
+    <p>"Your name is " <strong>{name}</strong></p>
+    <p class="muted">"Your colleagues see this beside your trips. To change it, ask a clerk."</p>
   </div>
 }
 

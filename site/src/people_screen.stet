@@ -64,14 +64,18 @@ view PersonName(person: Person) {
 view PersonMenu(person: Person, is_admin: Bool, on.rename) {
   <menus.Menu class="ghost icon small" aria-label="More for {person.email}">
     view label() { <Icon name={icons.ellipsis}/> }
-    if person.may_rename { <menus.MenuItem on.click={on.rename()}>"Change name"</menus.MenuItem> }
+    if person.may_rename {
+      <menus.MenuItem on.click={on.rename()}>"Change name"</menus.MenuItem>
+    }
     if person.may_change {
       for role in Role.all.filter(it => is_admin and it != person.role) key role {
         <menus.MenuItem on.click={await Server.people.set_role(person.id, role)}>
           "Make {role.name}"
         </menus.MenuItem>
       }
-      <menus.MenuItem on.click={await Server.people.set_disabled(person.id, not person.is_disabled)}>
+      <menus.MenuItem
+        on.click={await Server.people.set_disabled(person.id, not person.is_disabled)}
+      >
         if person.is_disabled { "Enable" } else { "Disable" }
       </menus.MenuItem>
       if person.is_invited {
