@@ -2,6 +2,7 @@ import test_tabs { css }
 import server/scenarios { TestClient }
 import ./account { signed_in }
 import ./closing { closing_call }
+import ./fleet
 import ./main { play }
 import ./months { EndReading }
 import ./office { Office, drive, logged, open_office }
@@ -9,6 +10,8 @@ import ./sheets { outline }
 import ./trips
 
 // Scenes start on March 1, 2027, so February has just ended.
+pub const november = YearMonth { year: 2026, month: 11 }
+pub const december = YearMonth { year: 2026, month: 12 }
 pub const january = YearMonth { year: 2027, month: 1 }
 pub const february = YearMonth { year: 2027, month: 2 }
 pub const march = YearMonth { year: 2027, month: 3 }
@@ -18,6 +21,13 @@ pub fn golf() -> CarDetails {
 }
 
 pub fn polo() -> CarDetails { CarDetails { ..golf(), name: "Polo", plate: "XY34 ZZZ" } }
+
+// Gives a car a last month, or with none, puts it back in the pool.
+pub fn end_log(clerk: TestClient, car: Str, month: YearMonth?) {
+  shown = clerk.send(Server.fleet.overview()).first_where(it => it.id == car) else panic("no car")
+  ended = CarDetails { ..shown.details, last_month: month }
+  _ = clerk.send(Server.cars.update(car, Edit.of(shown.details, ended)))
+}
 
 test "a clerk adds the first car" with scenarios, test_tabs {
   play(() => {

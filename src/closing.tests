@@ -3,11 +3,12 @@ import tasks
 import test_tabs { css }
 import server/scenarios { TestClient, kill, start, wait }
 import ../share/trip { TripDetails }
-import ./cars { february, march }
+import ./account { joined }
+import ./cars { CarDetails, december, end_log, february, golf, march, november }
 import ./main { play }
-import ./months { EndReading, WriteOffDetails, garage }
+import ./months { EndReading, WriteOffDetails, garage, read_odometer }
 import ./office { Office, current, drive, feb, logged, open_office }
-import ./people { rename_to }
+import ./people { invited, rename_to }
 import ./review
 import ./sheets { outline }
 import ./trips
@@ -233,5 +234,56 @@ test "the clerk is told of a returned trip that has this month's miles and anoth
     expect tab.is_visible("Ann's trip on Mar 1 was returned")
     tab.click("Close February 2027")
     expect tab.has_text(css("dialog"), "It leaves out 1 returned trip.")
+  })
+}
+
+// ## A car's last month
+
+const wants_a_reading = "The month can't close: The car's last month needs a month-end reading."
+
+fn november_car(clerk: TestClient, plate: Text = "G1", last_month: YearMonth? = none) -> Text {
+  clerk.send(Server.cars.add(CarDetails { ..golf(), plate, first_month: november, last_month }))
+}
+
+fn accept_anns_trip(clerk: TestClient, car: Str) {
+  trip = logged(joined("Ann"), car, drive(1000, 1100, on: november.first_day()))
+  clerk.send(Server.review.accept(Seen.of(trip)))
+}
+
+test "a car's last month waits for the reading that shows its last miles" with scenarios {
+  play(() => {
+    (cat, _) = invited("Cat", :clerk)
+    car = november_car(cat, last_month: november)
+    accept_anns_trip(cat, car)
+    expect cat.send(closing_call(cat, car, november)) fails e and e.message == wants_a_reading
+
+    read_odometer(cat, car, november, 1400)
+    expect outline(cat, car, november) == ["1000-1100 Ann", "1100-1400 gap Ann/-"]
+    _ = cat.send(Server.months.write_off(car, november, garage(1100, 1400)))
+    cat.send(closing_call(cat, car, november))
+    shown = cat.send(Server.sheets.show(car, november))
+    expect shown.closed is not none and (shown.first, shown.last) == (1000, 1400)
+  })
+}
+
+test "a closed month can be made a car's last only if it has a month-end reading" with scenarios {
+  play(() => {
+    (cat, _) = invited("Cat", :clerk)
+    car = november_car(cat)
+    accept_anns_trip(cat, car)
+    cat.send(closing_call(cat, car, november))
+    expect end_log(cat, car, november) fails e
+      and e.message
+        == "November 2026 closed with no month-end reading. Choose December 2026, and give the final reading there."
+
+    end_log(cat, car, december)
+    expect cat.send(closing_call(cat, car, december)) fails e and e.message == wants_a_reading
+    read_odometer(cat, car, december, 1100)
+    cat.send(closing_call(cat, car, december))
+
+    other = november_car(cat, plate: "G2")
+    read_odometer(cat, other, november, 1000)
+    cat.send(closing_call(cat, other, november))
+    end_log(cat, other, november)
   })
 }

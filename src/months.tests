@@ -1,6 +1,6 @@
 import tasks
 import test_tabs { css }
-import server/scenarios
+import server/scenarios { TestClient }
 import ./cars { february, march }
 import ./main { play }
 import ./office { Office, drive, logged, open_office }
@@ -9,6 +9,11 @@ import ./trips
 
 pub fn garage(start: Int, end: Int) -> WriteOffDetails {
   WriteOffDetails { start, end, reason: "Garage" }
+}
+
+pub fn read_odometer(clerk: TestClient, car: Str, month: YearMonth, reading: Reading?) {
+  was = EndReading { reading: clerk.send(Server.sheets.show(car, month)).end_reading }
+  _ = clerk.send(Server.months.set_end_reading(car, month, Edit.of(was, EndReading { reading })))
 }
 
 test "a write-off has to fit in a gap, and undoing one can't remove a trip" with scenarios {
