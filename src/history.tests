@@ -33,6 +33,7 @@ type Action =
   | write_off(Stretch)
   | change(u8, Change)
   | set_end_reading(Month, Mile?)
+  | end_log(Month?)
   | close(Month)
   | settle_and_close
   | restart
@@ -47,16 +48,20 @@ test "the server allows just what a plain logbook does, and tells payroll the sa
   set_time_limit(5m)
   play(() => {
     clerk = signed_in("admin")
-    car = clerk.send(Server.cars.add(CarDetails {
-      ..golf(),
-      first_month: january,
-      first_reading: 0,
-    }))
-
+    car = clerk.send(Server.cars.add(pool_car(none)))
     var pool = Pool { people: [joined("Ann"), joined("Bo"), copy clerk], clerk, car }
     for action in history { pool.act(action) }
     for month in 0..quarter.size { pool.check_download(month) }
   })
+}
+
+fn pool_car(last_month: Int?) -> CarDetails {
+  CarDetails {
+    ..golf(),
+    first_month: january,
+    first_reading: 0,
+    last_month: last_month.map(month => quarter[month]),
+  }
 }
 
 fn Pool.act(edit self, action: Action) {
@@ -68,6 +73,7 @@ fn Pool.act(edit self, action: Action) {
       @change(Int(which) % @book.lines.size, change)
     }
     :set_end_reading(month, reading) => @set_end_reading(month, reading.map(it => Int(it)))
+    :end_log(month) => @end_log(month.map(it => Int(it)))
     :close(month) => @close(month)
     :settle_and_close => @settle_and_close(@book.closed.size)
     :restart => {
@@ -87,6 +93,13 @@ fn attempt<T: Owned>(user: TestClient, call: ExportCall<T>, is_allowed: Bool) ->
 
   expect is_allowed
   some(answer)
+}
+
+// Like `attempt`, for the clerk's work on a month that may be past the end of the log.
+fn Pool.attempt_in<T: Owned>(self, month: Int, call: ExportCall<T>, is_allowed: Bool) -> T? {
+  if @book.has_sheet(month) { return attempt(@clerk, call, is_allowed) }
+  expect @clerk.send(call) fails e and e.kind is :not_found
+  none
 }
 
 fn details(line: Line) -> TripDetails {
@@ -112,7 +125,7 @@ fn Pool.add_trip(edit self, person: Person, stretch: Stretch, is_claim: Bool) {
 fn Pool.write_off(edit self, month: Int, from: Int, to: Int) {
   line = Line { driver: none, start: from, end: to, month, status: :accepted }
   call = Server.months.write_off(@car, quarter[month], garage(from, to))
-  id = attempt(@clerk, call, @book.may_write_off(line)) else return
+  id = @attempt_in(month, call, @book.may_write_off(line)) else return
   @book.lines.push(Line { ..line, id })
 }
 
@@ -158,12 +171,22 @@ fn Pool.correct(edit self, person: Int, at: Int, now: Line) {
 fn Pool.set_end_reading(edit self, month: Month, reading: Int?) {
   change = Edit.of(EndReading { reading: @book.end_readings[month] }, EndReading { reading })
   call = Server.months.set_end_reading(@car, quarter[month], change)
-  if attempt(@clerk, call, @book.may_end_at(month, reading)) is not none {
+  if @attempt_in(month, call, @book.may_end_at(month, reading)) is not none {
     @book.end_readings[month] = reading
   }
 }
 
+fn Pool.end_log(edit self, month: Int?) {
+  call = Server.cars.update(@car, Edit.of(pool_car(@book.last_month), pool_car(month)))
+  if attempt(@clerk, call, @book.may_end_log(month)) is not none { @book.last_month = month }
+}
+
 fn Pool.close(edit self, month: Int) {
+  if not @book.has_sheet(month) {
+    expect closing_call(@clerk, @car, quarter[month]) fails e and e.kind is :not_found
+    return
+  }
+
   call = closing_call(@clerk, @car, quarter[month])
   if attempt(@clerk, call, @book.may_close(month)) is not none {
     @book.closed.push(@book.readings(month).1)

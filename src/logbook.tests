@@ -23,7 +23,10 @@ pub data Logbook {
   lines: List<Line> = [],
   end_readings: [Int?; 3] = [none; 3],
   closed: List<Int> = [],
+  last_month: Int? = none,
 }
+
+pub fn Logbook.has_sheet(self, month: Int) -> Bool { month <= (@last_month else this_month) }
 
 pub fn Logbook.owners(self, mile: Int) -> List<Line> { @lines.filter(line => line.has(mile)) }
 
@@ -41,7 +44,7 @@ pub fn Logbook.readings(self, month: Int) -> (Int, Int) {
 }
 
 fn Logbook.is_open(self, line: Line) -> Bool {
-  line.month >= @closed.size and line.start >= (@closed.last() else 0)
+  @has_sheet(line.month) and line.month >= @closed.size and line.start >= (@closed.last() else 0)
 }
 
 fn Logbook.rivals(self, line: Line) -> List<Line> {
@@ -91,5 +94,14 @@ pub fn Logbook.may_close(self, month: Int) -> Bool {
     if @owners(mile).map(line => line.status) != [:accepted] { return false }
   }
 
+  if @last_month == month and @end_readings[month] is none { return false }
   month == @closed.size and month < this_month
+}
+
+pub fn Logbook.may_end_log(self, last_month: Int?) -> Bool {
+  month = last_month else return true
+  if month < @closed.size and @end_readings[month] is none { return false }
+  @closed.size <= month + 1
+    and @lines.all(line => line.status is :returned or line.month <= month)
+    and @end_readings[month + 1..].all(reading => reading is none)
 }

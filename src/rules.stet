@@ -246,3 +246,23 @@ fn stays_in_log(was: Car, car: Car, day: Date, reading: Int) -> Bool {
 fn has_day(car: Car, day: Date) -> Bool {
   car.first_month <= day.year_month() <= (car.last_month else day.year_month())
 }
+
+// No later sheet could show the miles after the last trip. A log that already ends that way may
+// stay as it is.
+pub fn logs_end_with_a_reading(before: State, after: State) -> Bool {
+  after.cars.all_changes(before.cars, (id, _, _) => {
+    month = unread_last_month(after, id) else return true
+    unread_last_month(before, id) == month
+  })
+}
+
+// Returns a car's last month, if that has closed with no month-end reading.
+fn unread_last_month(db: State, car_id: Str) -> YearMonth? {
+  month = try db.cars.get(car_id)?.last_month
+  day = month.last_day()
+  if is_closed_day(db, car_id, day) and not db.end_readings.has((car_id, day)) {
+    month
+  } else {
+    none
+  }
+}

@@ -31,6 +31,9 @@ fn idle_van(months: [YearMonth]) -> Car {
   Car { ..golf(), closings: closed(0, 10).closings + months.map(month => closing(month, 10, 10)) }
 }
 
+// Only an earlier build could have saved this.
+fn left_unread() -> Car { Car { ..closed(0, 0), last_month: february } }
+
 // February's trips are those that start in the first ten miles.
 fn trip_by(
   driver_id: Str,
@@ -56,6 +59,8 @@ fn broken_rule(user_id: Str, make_edit: fn(edit State), now: Moment = summer) ->
   before.names.insert("bo", "Bo")
   before.cars.insert("golf", golf())
   before.cars.insert("van", closed(0, 10))
+  before.cars.insert("unread", closed(0, 0))
+  before.cars.insert("left unread", left_unread())
   before.entries.insert("closed", Entry { ..write_off(0, 10), car_id: "van" })
   before.entries.insert("accepted", trip_by("ann", 0, 10, :accepted))
   before.entries.insert("waiting", trip_by("ann", 20, 30))
@@ -63,6 +68,7 @@ fn broken_rule(user_id: Str, make_edit: fn(edit State), now: Moment = summer) ->
   before.entries.insert("claim", trip_by("bo", 70, 80, is_claim: true))
   before.entries.insert("returned", trip_by("ann", 80, 90, :returned))
   before.end_readings.insert(("golf", april.last_day()), 90)
+  before.end_readings.insert(("van", february.last_day()), 10)
   before.notes.insert(("ann", "waiting"), Private("ann", Text("Leeds")))
 
   role: Role = if user_id == "clerk" { :clerk } else { :driver }
@@ -299,6 +305,24 @@ test "no miles are left outside their car's log" {
   early = Entry { ..trip_by("ann", 30, 40), date: january.last_day() }
   expect broken_rule("ann", db => db.entries.put("new", early)) == rule
   expect broken_rule("clerk", db => db.end_readings.put(("golf", early.date), 5)) == rule
+}
+
+test "no log comes to end in a closed month that has no month-end reading" {
+  rule = "no log comes to end in a closed month that has no month-end reading"
+  ended = Car { ..idle_van([march]), last_month: march }
+  expect broken_rule("clerk", db => db.cars.put("van", ended)) == rule
+  expect broken_rule("clerk", db => db.cars.put("unread", left_unread())) == rule
+  expect broken_rule("clerk", db => {
+    db.end_readings.put(("van", march.last_day()), 10)
+    db.cars.put("van", ended)
+  }) is none
+
+  // A log that already ends that way can't do it again in another month.
+  var car = Car { ..left_unread(), name: "Old Golf", plate: "G2" }
+  expect broken_rule("clerk", db => db.cars.put("left unread", car)) is none
+  car.last_month = march
+  car.closings.push(closing(march, 0, 0))
+  expect broken_rule("clerk", db => db.cars.put("left unread", car)) == rule
 }
 
 test "a car is never deleted" {

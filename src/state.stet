@@ -182,6 +182,12 @@ pub State is saved_state.Stored {
     )
     proved require kept_miles
 
+    kept_last_readings = tx.keeps_rule(
+      "no log comes to end in a closed month that has no month-end reading",
+      rules.logs_end_with_a_reading(before, after),
+    )
+    proved require kept_last_readings
+
     kept_logs = tx.keeps_rule(
       "a car is never deleted",
       cars.all_changes(before.cars, (_, _, car) => car is not none),
