@@ -1,9 +1,7 @@
 # Notes
 
 ## Open questions
-The brief is silent on these. Each has the answer that the app gives today.
-
-- **Does a month need a month-end reading to close?** No. Miles after its last trip then turn up in the next month, or never if the car has left the pool. The alternative is to require one, at least for a car's last month.
+None.
 
 ## Rules that must always hold
 
@@ -27,6 +25,7 @@ The brief is silent on these. Each has the answer that the app gives today.
 11. A car's log can't be moved so as to leave out a trip, a write-off or a month-end reading. A returned trip has no miles, and doesn't count.
 12. Nobody who has 500 trips waiting gets another, even from requests sent at once. That's over all cars together, and includes clerks. Claims count, and accepted and returned trips don't.
 13. Only a clerk or an admin ever changes a person's name.
+14. Whichever is done first, closing a month or making it the car's last, no log comes to end in a closed month that has no month-end reading.
 
 ## Other rules that you'd notice
 - Readings are whole miles, from 0 to 999,999, and a trip is at least a mile long. The form warns about one of over 1,000 miles, but takes it.
@@ -46,6 +45,9 @@ The brief is silent on these. Each has the answer that the app gives today.
 - If one of a batch of trips can't be accepted, none is.
 - A car's log starts this month or in the past year. A clerk may correct that month and the opening reading until a month has closed, even over a gap, since that's how a typing slip is mended.
 - A car is never deleted. Its log is given a last month, and its sheets stay.
+- A car's last month can't close without a month-end reading. Its checklist and the refusal say so, and no screen calls it ready until then. Other months need none.
+- A closed month with no month-end reading can't be made a car's last. The clerk is told to choose the next month, and give the final reading there.
+- A car whose last month had already closed without a reading stays as it is, and its name and plate can still be changed. If a clerk gives it a later last month, or puts it back in the pool, its log can't end in the old month again.
 - No two cars have the same plate, and no two people have the same name. That includes someone who's only invited or has left. Case, spacing and invisible characters don't make a difference.
 - A driver's account screen shows their name, and says to ask a clerk. A name can be changed under People even if its owner is only invited, or has left.
 - An admin from the settings is called Admin, or if that's taken, Admin 2 and so on.

@@ -25,6 +25,7 @@ These are proved for every mutation, and are also checked on every call. They're
 - No trip, write-off or month-end reading is dated outside its car's log, or left out when the log's start or end is moved. A returned trip can be left out.
 - Each month of a car's log closes at most once, in order, and only when it's over in UTC.
 - A month closes from where the one before it ended. Its last reading reaches its month-end reading, and the end of every trip or write-off that's dated by then and isn't returned. It only goes further to finish one that has begun.
+- No log comes to end in a closed month that has no month-end reading, whether the month is closed first or made the last first. One that already ends that way can stay so.
 - A closed month's readings, trips and write-offs never change. Nothing more can be dated in it, and the car's log can't be moved to leave it out.
 
 One more rule is **checked on every call**: a month closes only if each mile between its readings belongs to exactly one accepted trip or write-off, and to no waiting trip. Closing checks the saved rows, and gives up if they fail. What's proved is that the check can't pass a bad month, or be skipped.

@@ -2,11 +2,14 @@
 import time { YearMonth }
 import ./words { month_text }
 
-// `open_before` is an earlier month that has to close first.
+// `open_before` is an earlier month that has to close first. `is_last` says that the car's log ends
+// with this month.
 pub data Readiness {
   month: YearMonth,
   is_over: Bool,
   open_before: YearMonth?,
+  is_last: Bool,
+  has_end_reading: Bool,
   gaps: Int,
   overlaps: Int,
   waiting: Int,
@@ -27,6 +30,16 @@ pub fn Readiness.checks(self) -> List<Check> {
     ),
   ]
 
+  if @is_last {
+    checks.push(
+      check(
+        @has_end_reading,
+        "The car's last month has a month-end reading",
+        "The car's last month needs a month-end reading",
+      )
+    )
+  }
+
   if @open_before is some(earlier) {
     checks.push(Check { is_done: false, text: "{month_text(earlier)} has to close first" })
   }
@@ -40,7 +53,12 @@ fn check(is_done: Bool, if_done: Str, if_not: Str) -> Check {
 
 pub fn Readiness.obstacles(self) -> List<Text> {
   claim result.is_empty()
-    == (@is_over and @open_before is none and @gaps == 0 and @overlaps == 0 and @waiting == 0)
+    == (@is_over
+      and @open_before is none
+      and (@has_end_reading or not @is_last)
+      and @gaps == 0
+      and @overlaps == 0
+      and @waiting == 0)
 
   @checks().filter(it => not it.is_done).map(it => it.text)
 }

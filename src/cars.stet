@@ -58,6 +58,7 @@ export mutation update(
   if car.first_month != saved.first_month { check_first_month(car.first_month, tx.now) }
   check_log_fits(db, id, car)
   check_end_readings_fit(db, id, saved, car)
+  check_final_reading(db, id, saved, car)
   db.cars.put(id, car)
   details_of(car)
 }
@@ -95,6 +96,19 @@ fn check_end_readings_fit(db: State, id: Str, saved: Car, car: Car) {
       )
     }
   }
+}
+
+// Only the final reading shows the miles after the last trip, and a closed month can't be given
+// one. A log that has already ended without one can stay as it is.
+fn check_final_reading(db: State, id: Str, saved: Car, car: Car) {
+  if car.last_month == saved.last_month { return }
+  month = car.last_month else return
+  if car.closing(month) is none or db.end_readings.has((id, month.last_day())) { return }
+  next = month.plus_months(1) else panic("a closed month is in the past")
+  fail calls.invalid(
+    "{month_text(month)} closed with no month-end reading. Choose {month_text(next)}, and give the final reading there.",
+    field: "last_month",
+  )
 }
 
 fn check_plate_is_free(db: State, id: Str, plate: Str) {

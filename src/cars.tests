@@ -4,7 +4,7 @@ import ./account { signed_in }
 import ./closing { closing_call }
 import ./fleet
 import ./main { play }
-import ./months { EndReading }
+import ./months { EndReading, read_odometer }
 import ./office { Office, drive, logged, open_office }
 import ./sheets { outline }
 import ./trips
@@ -119,6 +119,7 @@ test "the start of a log can't move once a month has closed" with scenarios {
 test "a car that has left the pool takes no more trips" with scenarios, test_tabs {
   play(() => {
     Office { clerk, ann, car, .. } = open_office()
+    read_odometer(clerk, car, february, 1000)
     clerk.send(closing_call(clerk, car))
     tab = clerk.open_tab("/")
     tab.click("Edit Golf")
@@ -129,4 +130,35 @@ test "a car that has left the pool takes no more trips" with scenarios, test_tab
     expect ann.send(Server.trips.log(car, drive(1000, 1010, on: march.first_day()))) fails e
       and e.message == "This car's log ended in February 2027."
   })
+}
+
+test "the form sends the clerk to the next month for a final reading" with scenarios, test_tabs {
+  play(() => {
+    Office { clerk, car, .. } = open_office()
+    clerk.send(closing_call(clerk, car))
+    tab = clerk.open_tab("/")
+    tab.click("Edit Golf")
+    tab.type("Its log ends in", "February 2027")
+    tab.click("Save")
+    expect tab.has_text(css("dialog"), "Choose March 2027, and give the final reading there.")
+    tab.type("Its log ends in", "March 2027")
+    tab.click("Save")
+    expect tab.is_visible("Its last month in the pool is March 2027.")
+  })
+}
+
+// Only an earlier build could have saved such a car, so no scene can make one.
+test "a car whose log has already ended with no reading can get a new name and plate" {
+  closing = Closing {
+    month: february,
+    first: 1000,
+    last: 1000,
+    clerk_id: "cat",
+    at: Moment.epoch(),
+  }
+
+  saved = car_from(CarDetails { ..golf(), last_month: february }, [closing])
+  renamed = Car { ..saved, name: "Old Golf", plate: "G2" }
+  check_final_reading(State {}, "golf", saved, renamed)
+  expect check_final_reading(State {}, "golf", Car { ..saved, last_month: none }, renamed) fails _
 }

@@ -29,7 +29,7 @@ export mutation close(
   seen.check_unchanged(
     SignOff(
       (open.first, open.last),
-      db.end_readings.get((car_id, month.last_day())),
+      open.end_reading,
       sheets.rows_of(db, clerk, car_id, open),
       sheets.returned_in(db, clerk, car_id, open),
     )

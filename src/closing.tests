@@ -287,3 +287,45 @@ test "a closed month can be made a car's last only if it has a month-end reading
     end_log(cat, other, november)
   })
 }
+
+test "no screen calls a car's last month ready while it has no reading" with scenarios, test_tabs {
+  play(() => {
+    (cat, _) = invited("Cat", :clerk)
+    car = november_car(cat, last_month: november)
+    read_odometer(cat, car, november, 1000)
+    read_odometer(cat, car, november, none)
+    expect cat.send(closing_call(cat, car, november)) fails e and e.message == wants_a_reading
+
+    tab = cat.open_tab("/review")
+    expect tab.texts(css(".list small")) == ["The car's last month needs a month-end reading"]
+    tab.click("See the sheet")
+    expect tab.texts(css(".to-do")) == ["The car's last month needs a month-end reading"]
+    expect tab.is_disabled("Close November 2026")
+    tab.click("Enter a reading")
+    expect tab.has_text(css("dialog"), "it can't close without a reading")
+    tab.type("Reading", "1000")
+    tab.click("Save the reading")
+
+    tab.click("Review")
+    expect tab.texts(css(".list small")) == ["Ready to close"]
+    tab.click("See the sheet")
+    tab.click("Close November 2026")
+    expect tab.is_visible("This locks 0 miles, up to 1,000. It can't be undone.")
+    tab.click("Close the month")
+    expect tab.is_visible("This month is closed")
+  })
+}
+
+test "a month with no reading can't be closed and made the last at the same moment" with scenarios {
+  play(() => {
+    clerks = [invited("Cat", :clerk).0, invited("Dee", :clerk).0]
+    car = clerks[0].send(Server.cars.add(golf()))
+    ending = Server.cars.update(car, Edit.of(golf(), CarDetails { ..golf(), last_month: february }))
+    both = [clerks[0].new_call(closing_call(clerks[0], car)), clerks[1].new_call(ending)]
+    replies = simulate(only: [], () => tasks.map_index(2, i => both[i].send()))
+
+    expect replies.count(reply => reply.status() == 200) == 1
+    expect replies.count(reply => reply.status() == 400 and reply.contains("month-end reading"))
+      == 1
+  })
+}

@@ -17,6 +17,7 @@ pub type Sheet {
   pub readonly month: YearMonth,
   pub readonly first: Reading,
   pub readonly last: Reading,
+  pub readonly end_reading: Reading?,
   pub readonly entries: List<(Text, Entry)>,
 }
   // They're in the odometer's order, and none reaches outside the month's two readings.
@@ -46,6 +47,8 @@ pub fn Sheet.readiness(self, car: Car, now: Moment) -> Readiness {
     month: @month,
     is_over: calendar.is_over(@month, now),
     open_before: open_months(car, now).first_where(month => month < @month),
+    is_last: car.last_month == @month,
+    has_end_reading: @end_reading is not none,
     gaps: @gaps().size,
     overlaps: @overlaps().size,
     waiting: @entries.count(((_, entry)) => entry.status is :waiting),
@@ -95,7 +98,8 @@ pub fn of_month(db: State, car_id: Str, month: YearMonth, now: Moment) -> Sheet 
 
     // The rules keep this true, but a proof about a query starts from any rows at all.
     if not chain.is_unbroken(spans_of(entries), first, last) { panic("a closed month has changed") }
-    return Sheet { month, first, last, entries }
+    end_reading = db.end_readings.get((car_id, month.last_day()))
+    return Sheet { month, first, last, end_reading, entries }
   }
 
   of_open_month(db, car_id, month, now)
@@ -190,5 +194,5 @@ fn next_sheet(
     count += 1
   }
 
-  Sheet { month, first, last, entries: rest[..count] }
+  Sheet { month, first, last, end_reading, entries: rest[..count] }
 }

@@ -7,7 +7,8 @@ pub spec fn Sheet.is_from(self, db: State, car_id: Str) -> Bool {
 
 // Whether the last reading is just where the open entries and the month-end reading put it.
 pub spec fn Sheet.ends_by(self, open: [(Text, Entry)], end_reading: Reading?) -> Bool {
-  (end_reading else 0) <= @last
+  @end_reading == end_reading
+    and (end_reading else 0) <= @last
     and (every (_, entry) in open {
       if entry.date.year_month() <= @month { entry.span.end <= @last }
     })

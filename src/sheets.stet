@@ -50,7 +50,7 @@ export query show(user: User, now: Now, db: State, car_id: Text, month: YearMont
     last: shown.last,
     rows: rows_of(db, viewer, car_id, shown),
     returned: returned_in(db, viewer, car_id, shown),
-    end_reading: db.end_readings.get((car_id, month.last_day())),
+    end_reading: shown.end_reading,
     readiness: shown.readiness(car, now),
     closed: car.closing(month).map(it => Closed { clerk: db.name_of(it.clerk_id), at: it.at }),
     may_settle: viewer.is_clerk and car.closing(month) is none,

@@ -55,7 +55,12 @@ pub view EndReadingDialog(sheet: SheetPage, on.close) {
       <hgroup>
         <h2>"The odometer at the end of {month_text(sheet.month)}"</h2>
         <p>
-          "Any miles after the last trip will show as a gap. Leave it blank to go by the trips alone."
+          "Any miles after the last trip will show as a gap. "
+          if sheet.readiness.is_last {
+            "This is the car's last month, so it can't close without a reading."
+          } else {
+            "Leave it blank to go by the trips alone."
+          }
         </p>
       </hgroup>
       <Field label="Reading" inputmode="numeric" value={edit @draft.reading} autofocus/>
