@@ -2,6 +2,8 @@
 
 A mileage sheet for pool cars. It chains everyone's trips along the odometer, and shows the miles that nobody has claimed or that two people have logged. Drivers log trips and claim gaps. The fleet clerk accepts or returns trips, writes off what's left, closes each month and downloads its report.
 
+Each person, clerks included, can have at most 500 trips waiting for a clerk, over all cars together.
+
     ADMIN_EMAIL=you@example.com ADMIN_PASSWORD=choose-a-long-one stet run --watch
 
 Sign in at http://127.0.0.1:8081, add a car, and invite its drivers under People. With no mail settings, each invitation's link is printed in the terminal. That command and the tests need Node 22.15 or later.
@@ -19,6 +21,7 @@ These are proved for every mutation, and are also checked on every call. They're
 - Nobody edits or deletes another driver's trip, or logs one in their name.
 - Among the open months, a claim or a write-off takes only miles that nobody has, and no mile is accepted twice. A claim stays a claim.
 - An accepted trip doesn't change until it's returned, and only its driver can put a returned one back on the sheet.
+- Nobody who has 500 trips waiting gets another. That counts their claims and all cars, and no accepted or returned trip.
 - Each acceptance, return, write-off and closing is saved in the name of whoever made it.
 - Only a clerk or an admin sets or changes a person's name.
 - Only a clerk accepts, returns, writes off, changes a car or closes a month. No car is deleted.
@@ -33,8 +36,8 @@ One more rule is **checked on every call**: a month closes only if each mile bet
 ### Logging and claiming
 - Logging, claiming and correcting save the readings, date and use that were entered, in the caller's name. Claiming saves a claim. Saving the note is only tested.
 - Of two claims that share a mile, one straight after the other, at most one succeeds. The store takes claims that are sent at once in turn.
-- A claim to free miles succeeds if its date and readings pass the checks for any trip. That those checks pass a fair one is only tested.
-- Once a correction has passed those checks, and the ones on who may change the trip and whether it's as they saw it, it's refused just when a claim would gain a mile that someone has.
+- A claim to free miles succeeds if its date and readings pass the checks for any trip, and its driver has fewer than 500 waiting. That those checks pass a fair one is only tested.
+- Once a correction has passed those checks, and the ones on who may change the trip and whether it's as they saw it, it's refused just when a claim would gain a mile that someone has, or the trip was returned and its driver has 500 or more waiting.
 
 ### A month's sheet
 - It has the car's saved trips and write-offs that start between its readings, apart from returned trips, and no others. They're in the odometer's order, and no code can look for gaps or overlaps in a list that isn't. That the store lists each one just once is only tested.

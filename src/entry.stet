@@ -68,6 +68,7 @@ pub data EntryIndexes {
   long: store.Index<(Text, Int)>,   // likewise
   returned: store.Index<Text>,      // by car
   driver: store.Index<Text>,
+  waiting: store.Index<Text>,  // by driver
 }
 
 pub EntryIndexes is store.Indexes<Text, Entry> {
@@ -79,6 +80,9 @@ pub EntryIndexes is store.Indexes<Text, Entry> {
       @returned.add(entry.car_id)
     }
 
-    if entry.kind is :trip(trip) { @driver.add(trip.driver_id) }
+    if entry.kind is :trip(trip) {
+      @driver.add(trip.driver_id)
+      if entry.status is :waiting { @waiting.add(trip.driver_id) }
+    }
   }
 }

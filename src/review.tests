@@ -76,7 +76,7 @@ test "a returned claim frees its miles, and can't take them back from someone el
 // ## A backlog
 // Changes are made one at a time, so a slow one holds up every driver.
 
-fn backlog(trip_count: Int) -> State {
+pub fn backlog(trip_count: Int) -> State {
   var db = State {}
   db.cars.insert("golf", Car { name: "Golf", plate: "G1", first_month: february, first_reading: 0 })
   for i in 0..trip_count {

@@ -78,6 +78,14 @@ pub fn trips_move_in_turn(before: State, after: State, user_id: Str) -> Bool {
   })
 }
 
+// Someone who already has more than the limit keeps them.
+pub fn waiting_trips_are_limited(before: State, after: State) -> Bool {
+  after.entries.all_changes(before.entries, (_, _, new_entry) => {
+    some(Entry { kind: :trip(trip), status: :waiting, .. }) = new_entry else return true
+    after.count_waiting(trip.driver_id) <= max(500, before.count_waiting(trip.driver_id))
+  })
+}
+
 pub fn decisions_are_signed(before: State, after: State, user_id: Str) -> Bool {
   after.entries.all_changes(before.entries, (_, _, new_entry) => {
     entry = new_entry else return true

@@ -160,6 +160,22 @@ test "a trip only waits again when it's returned and its driver sends it" {
   expect broken_rule("clerk", db => db.entries.put("accepted", trip_by("ann", 0, 10))) == rule
 }
 
+test "nobody who has 500 trips waiting gets another" {
+  // Ann has a trip waiting and Bo a claim. Accepted and returned trips don't count.
+  ((driver_id, room), extra) = (each(("ann", 499), ("bo", 499), ("clerk", 500)), each(0, 1))
+  broken = broken_rule(driver_id, db => {
+    for i in 0..room + extra {
+      db.entries.put("{i}", Entry { ..trip_by(driver_id, 30, 40), car_id: "van" })
+    }
+  })
+
+  expect if extra == 0 {
+    broken is none
+  } else {
+    broken == "nobody who has 500 trips waiting gets another"
+  }
+}
+
 test "a decision is saved in the name of whoever made it" {
   rule = "a decision is saved in the name of whoever made it"
   decided = Entry { ..trip_by("ann", 20, 30, each(:accepted, :returned)), clerk_id: "bo" }

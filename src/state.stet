@@ -60,6 +60,22 @@ pub fn State.trip(self, id: Str) -> Entry {
   fail calls.not_found("That trip has been deleted.")
 }
 
+// This counts over all cars, and includes claims.
+pub fn State.count_waiting(self, driver_id: Text) -> Int {
+  // The rules and the mutations both call this, so only these claims would notice a miscount.
+  spec counted = @entries.rows_with(it => it.waiting, driver_id)
+  claim result == min(counted.size(), 1 << 50)  // The store counts no further.
+  claim every id: Text {
+    counted.has(id)
+      == (@entries.row(id) is some(entry)
+        and entry.status is :waiting
+        and entry.kind is :trip(trip)
+        and trip.driver_id == driver_id)
+  }
+
+  @entries.count_by(it => it.waiting, driver_id)
+}
+
 pub const database = saved_state.Database<State>.new()
 
 // Users sign in with an email address that they've shown is theirs. Their session is in a cookie.
@@ -126,6 +142,12 @@ pub State is saved_state.Stored {
       rules.trips_move_in_turn(before, after, tx.user_id),
     )
     proved require kept_turns
+
+    kept_limit = tx.keeps_rule(
+      "nobody who has 500 trips waiting gets another",
+      rules.waiting_trips_are_limited(before, after),
+    )
+    proved require kept_limit
 
     kept_signatures = tx.keeps_rule(
       "a decision is saved in the name of whoever made it",

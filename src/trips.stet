@@ -12,6 +12,10 @@ import ./clashes
 import ./entry { Entry, Trip }
 import ./state { State }
 
+// Everyone's first screen has every waiting trip, so one account could otherwise swamp it. The rule
+// and the claims write the number out, so that they'd notice a slip here.
+const max_waiting = 500
+
 // Gives the newest first.
 export query mine(user: User, db: State) -> List<TripLine> {
   viewer = access.viewer(user)
@@ -59,10 +63,11 @@ export mutation claim_gap(
   // It gets no mile that's in a closed month, or that anyone has in an open one.
   claim if succeeds { are_free(old db, car_id, details) }
 
-  // A valid claim to free miles is never refused.
+  // A valid claim to free miles is never refused, if its driver has room for it.
   claim if (old db).cars.row(car_id) is some(car)
       and checked_span(car, details, tx.now) succeeds
-      and are_free(old db, car_id, details) {
+      and are_free(old db, car_id, details)
+      and (old db).count_waiting(tx.user_id) < 500 {
     succeeds
   }
 
@@ -83,12 +88,15 @@ export mutation correct(
       and is_saved(db, id, tx.user_id, was.car_id, result, was.is_claim())
   }
 
-  // A valid correction is refused just when a claim would gain a mile that someone has.
+  // A valid correction is refused just when a claim would gain a mile that someone has, or its
+  // driver has no room for a returned trip.
   claim if access.trip_to_change(old db, tx, id) returns was
       and access.viewer(user).trip_line(old db, id) returns shown
       and change.over(shown.version.details) returns wanted
       and own_trip(old db, tx, was.car_id, wanted, was.is_claim()) succeeds {
-    fails == (was.is_claim() and gains_a_taken_mile(old db, was, wanted))
+    fails
+      == ((was.is_claim() and gains_a_taken_mile(old db, was, wanted))
+        or (was.status is :returned and (old db).count_waiting(tx.user_id) >= 500))
   }
 
   viewer = access.viewer(user)
@@ -96,6 +104,7 @@ export mutation correct(
   line = viewer.trip_line(db, id)
   details = change.over(line.version.details)
   entry = own_trip(db, tx, saved.car_id, details, line.is_claim)
+  if saved.status is :returned { check_has_room(db, tx.user_id) }
   db.entries.put(id, entry)
   clashes.check_takes_free_miles(db, id, entry, earlier: saved)
   save_note(edit db, tx, id, details.note)
@@ -170,11 +179,20 @@ pub fn only_one_gets_a_mile(
 }
 
 fn add(edit db: State, edit tx: Tx, entry: Entry, note: Str) -> Text {
+  check_has_room(db, tx.user_id)
   id = tx.new_id()
   db.entries.insert(id, entry)
   clashes.check_takes_free_miles(db, id, entry)
   save_note(edit db, tx, id, note)
   id
+}
+
+fn check_has_room(db: State, driver_id: Text) {
+  if db.count_waiting(driver_id) >= max_waiting {
+    fail calls.invalid(
+      "You've reached the limit of {max_waiting} waiting trips. Ask a clerk to go through them."
+    )
+  }
 }
 
 fn save_note(edit db: State, tx: Tx, id: Str, note: Str) {

@@ -1,9 +1,11 @@
+import tasks
 import test_tabs { css }
-import server/scenarios { kill, start, wait }
-import ./cars { january, march }
+import server/saved_state
+import server/scenarios { TestClient, kill, start, wait }
+import ./cars { january, march, polo }
 import ./main { play }
 import ./office { Office, current, drive, logged, open_office }
-import ./review
+import ./review { backlog }
 
 test "a driver logs a trip, corrects it and deletes it" with scenarios {
   play(() => {
@@ -65,6 +67,88 @@ test "a trip is logged once, even if it's sent again after a restart" with scena
     _ = same_call.send(Server.trips.log(car, drive(1000, 1040)))
     expect ann.send(Server.trips.mine()).size == 1
   })
+}
+
+// ## The limit on waiting trips
+
+const at_the_limit =
+  "You've reached the limit of 500 waiting trips. Ask a clerk to go through them."
+
+// Each is a mile long, and they leave a gap from 1,000 to 2,000.
+fn log_many(driver: TestClient, car: Str, count: Int) {
+  for i in 0..count {
+    _ = driver.send(Server.trips.log(car, drive(2000 + i, 2001 + i)))
+  }
+}
+
+test "nobody gets a 501st waiting trip, in any car, even by sending two at once" with scenarios {
+  set_time_limit(5m)
+  play(() => {
+    Office { clerk, ann, bo, car } = open_office()
+    both = [copy car, clerk.send(Server.cars.add(polo()))]
+    log_many(ann, both[0], 300)
+    log_many(ann, both[1], 199)
+    replies = simulate(only: [], () => {
+      tasks.map_index(2, i => ann.post_call(Server.trips.log(both[i], drive(3000, 3010))))
+    })
+
+    expect replies.count(reply => reply.status() == 200) == 1
+    expect replies.count(reply => reply.contains(at_the_limit)) == 1
+    hers = ann.send(Server.trips.mine())
+    expect hers.size == 500
+
+    claiming = Server.trips.claim_gap(car, drive(1000, 1010))
+    expect ann.send(claiming) fails e and e.message == at_the_limit
+    _ = bo.send(claiming)
+
+    trip = hers[0].version
+    _ = ann.send(Server.trips.correct(trip.id, Edit.of(trip.details, drive(3000, 3020))))
+    ann.send(Server.trips.delete(Seen.of(current(ann, trip.id))))
+
+    // That made room for one, and a claim fills it.
+    _ = ann.send(Server.trips.claim_gap(car, drive(1010, 1020)))
+    expect ann.send(Server.trips.log(car, drive(1020, 1030))) fails e and e.message == at_the_limit
+  })
+}
+
+test "a returned trip doesn't count, and can't be sent again until there's room"
+    with scenarios, test_tabs {
+  set_time_limit(5m)
+  play(() => {
+    Office { clerk, ann, car, .. } = open_office()
+    driver = if each(false, true) { copy clerk } else { ann }
+    (first, second) =
+      (logged(driver, car, drive(1000, 1010)), logged(driver, car, drive(1010, 1020)))
+    log_many(driver, clerk.send(Server.cars.add(polo())), 498)
+    clerk.send(Server.review.return_trip(Seen.of(first), "Which day?"))
+    _ = logged(driver, car, drive(1020, 1030))
+
+    tab = driver.open_tab("/cars/{car}/2027-02")
+    tab.click("Correct 1,000 to 1,010")
+    tab.click("Send to the clerk")
+    expect tab.is_visible(at_the_limit)
+    expect driver.send(Server.trips.returned()) is [line]
+      and line.version.status is :returned
+      and line.return_reason == "Which day?"
+
+    clerk.send(Server.review.accept(Seen.of(second)))
+    tab.click("Send to the clerk")
+    expect current(driver, first.id).status is :waiting
+  })
+}
+
+test "someone who already has over 500 waiting can correct and delete them, but gets no more" {
+  var before = backlog(502)
+  before.names.insert("ann", "Ann")
+  var db = copy before, tx = saved_state.fake_tx("ann", march.first_day().start_of_day())
+  ann = backend.fake_user("ann")
+  _ = correct(ann, edit db, edit tx, "0", Edit.of(drive(0, 25), drive(0, 20)))
+  second = TripVersion { id: "1", details: drive(30, 55), status: :waiting }
+  delete(ann, edit db, edit tx, Seen.of(second))
+  saved_state.run_rules(before, db, edit tx)
+  expect tx.broken_rule is none and mine(ann, db).size == 501
+  expect log(ann, edit db, edit tx, "golf", drive(20, 30)) fails calls.CallError(e)
+    and e.message == at_the_limit
 }
 
 // ## Through the page
