@@ -4,7 +4,7 @@ import calls { Edit, ExportCall, Seen }
 import server/scenarios { TestClient, kill, start }
 import ../share/trip { TripDetails, TripVersion, Usage }
 import ./account { joined, signed_in }
-import ./cars { CarDetails, february, golf, january, march }
+import ./cars { CarDetails, december, february, golf, january, march, polo }
 import ./closing { closing_call }
 import ./logbook { Line, Logbook, may_change }
 import ./main { play }
@@ -12,7 +12,7 @@ import ./months { EndReading, garage }
 import ./office { drive }
 import ./report { downloaded }
 import ./review
-import ./trips
+import ./trips { log_many }
 
 const quarter = [january, february, march]
 const names: [Str; 3] = ["Ann", "Bo", "Admin"]
@@ -47,12 +47,41 @@ test "the server allows just what a plain logbook does, and tells payroll the sa
 ) with scenarios {
   set_time_limit(5m)
   play(() => {
-    clerk = signed_in("admin")
-    car = clerk.send(Server.cars.add(pool_car(none)))
-    var pool = Pool { people: [joined("Ann"), joined("Bo"), copy clerk], clerk, car }
-    for action in history { pool.act(action) }
-    for month in 0..quarter.size { pool.check_download(month) }
+    var pool = open_pool()
+    pool.play_out(history)
   })
+}
+
+type Room = Int where 0 <= it <= 2
+
+test "the server and the logbook agree about a driver who's near the limit on waiting trips" (
+  history: History,
+  room: Room,
+) with scenarios {
+  set_time_limit(10m)
+  play(() => {
+    var pool = open_pool()
+    pool.give_ann_a_backlog(500 - room)
+    pool.play_out(history)
+  })
+}
+
+fn open_pool() -> Pool {
+  clerk = signed_in("admin")
+  car = clerk.send(Server.cars.add(pool_car(none)))
+  Pool { people: [joined("Ann"), joined("Bo"), copy clerk], clerk, car }
+}
+
+// Its car left in December, so it isn't in the quarter's downloads.
+fn Pool.give_ann_a_backlog(edit self, count: Int) {
+  gone = CarDetails { ..polo(), first_month: december, last_month: december }
+  log_many(@people[0], @clerk.send(Server.cars.add(gone)), count, on: december.first_day())
+  @book.waiting_elsewhere["Ann"] = count
+}
+
+fn Pool.play_out(edit self, history: History) {
+  for action in history { @act(action) }
+  for month in 0..quarter.size { @check_download(month) }
 }
 
 fn pool_car(last_month: Int?) -> CarDetails {

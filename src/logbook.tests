@@ -18,12 +18,14 @@ pub data Line {
 
 pub fn Line.has(self, mile: Int) -> Bool { @status is not :returned and @start <= mile < @end }
 
-// `closed` has each closed month's last reading.
+// `closed` has each closed month's last reading, and `waiting_elsewhere` how many trips each driver
+// has waiting in other cars.
 pub data Logbook {
   lines: List<Line> = [],
   end_readings: [Int?; 3] = [none; 3],
   closed: List<Int> = [],
   last_month: Int? = none,
+  waiting_elsewhere: Map<Text, Int> = Map(),
 }
 
 pub fn Logbook.has_sheet(self, month: Int) -> Bool { month <= (@last_month else this_month) }
@@ -53,8 +55,14 @@ fn Logbook.rivals(self, line: Line) -> List<Line> {
   found
 }
 
+fn Logbook.has_room_for(self, trip: Line) -> Bool {
+  driver = trip.driver else panic("a write-off doesn't wait")
+  here = @lines.count(line => line.driver == driver and line.status is :waiting)
+  here + (@waiting_elsewhere.get(driver) else 0) < 500
+}
+
 pub fn Logbook.may_add(self, line: Line) -> Bool {
-  @is_open(line) and (not line.is_claim or @rivals(line).is_empty())
+  @is_open(line) and @has_room_for(line) and (not line.is_claim or @rivals(line).is_empty())
 }
 
 pub fn may_change(line: Line, user: Str) -> Bool {
@@ -66,7 +74,7 @@ pub fn Logbook.may_correct(self, was: Line, now: Line) -> Bool {
     if now.is_claim and not was.has(mile) and not @owners(mile).is_empty() { return false }
   }
 
-  @is_open(now)
+  @is_open(now) and (was.status is :waiting or @has_room_for(now))
 }
 
 pub fn Logbook.may_accept(self, line: Line) -> Bool {

@@ -1,10 +1,11 @@
 import tasks
 import test_tabs { css }
+import time { Date }
 import server/saved_state
 import server/scenarios { TestClient, kill, start, wait }
 import ./cars { january, march, polo }
 import ./main { play }
-import ./office { Office, current, drive, logged, open_office }
+import ./office { Office, current, drive, feb, logged, open_office }
 import ./review { backlog }
 
 test "a driver logs a trip, corrects it and deletes it" with scenarios {
@@ -75,9 +76,9 @@ const at_the_limit =
   "You've reached the limit of 500 waiting trips. Ask a clerk to go through them."
 
 // Each is a mile long, and they leave a gap from 1,000 to 2,000.
-fn log_many(driver: TestClient, car: Str, count: Int) {
+pub fn log_many(driver: TestClient, car: Str, count: Int, on: Date = feb(10)) {
   for i in 0..count {
-    _ = driver.send(Server.trips.log(car, drive(2000 + i, 2001 + i)))
+    _ = driver.send(Server.trips.log(car, drive(2000 + i, 2001 + i, on: on)))
   }
 }
 
