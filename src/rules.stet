@@ -80,9 +80,10 @@ pub fn trips_move_in_turn(before: State, after: State, user_id: Str) -> Bool {
 
 // Someone who already has more than the limit keeps them.
 pub fn waiting_trips_are_limited(before: State, after: State) -> Bool {
-  after.entries.all_changes(before.entries, (_, _, new_entry) => {
+  after.entries.all_changes(before.entries, (_, old_entry, new_entry) => {
+    if old_entry?.status == :waiting { return true }
     some(Entry { kind: :trip(trip), status: :waiting, .. }) = new_entry else return true
-    after.count_waiting(trip.driver_id) <= max(500, before.count_waiting(trip.driver_id))
+    before.count_waiting(trip.driver_id) < 500 and after.count_waiting(trip.driver_id) <= 500
   })
 }
 

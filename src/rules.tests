@@ -9,6 +9,7 @@ import ./cars { february, january, march }
 import ./chain { span }
 import ./entry { Entry, Trip }
 import ./office { feb }
+import ./review { backlog }
 import ./roles { Role }
 
 const april = YearMonth { year: 2027, month: 4 }
@@ -174,6 +175,14 @@ test "nobody who has 500 trips waiting gets another" {
   } else {
     broken == "nobody who has 500 trips waiting gets another"
   }
+}
+
+test "someone at the limit can't swap a waiting trip for a new one in a single change" {
+  count = each(499, 500, 600)
+  var after = backlog(count)
+  after.entries.remove("0")
+  after.entries.insert("new", trip_by("ann", 0, 25))
+  expect waiting_trips_are_limited(backlog(count), after) == (count == 499)
 }
 
 test "a decision is saved in the name of whoever made it" {
