@@ -3,13 +3,13 @@ import server/access_test { Customer }
 import server/request_search
 import server/scenarios { TestClient, anonymous }
 import server/two_worlds
-import ./account { joined, signed_in }
+import ./account { email_of, joined, signed_in }
 import ./cars { CarDetails, february, golf }
 import ./closing { closing_call }
 import ./main { play }
 import ./months { EndReading, garage }
 import ./office { Office, drive, logged, open_office }
-import ./people { invited }
+import ./people { id_of, invited }
 import ./trips
 import ./sheets
 import ./review
@@ -127,6 +127,11 @@ fn set_up_users(name: Str) -> Customer {
   _ = user.send(Server.trips.claim_gap(car, drive(1050, 1060)))
   admin.send(Server.review.return_trip(Seen.of(logged(user, car, drive(1070, 1080))), "Ask {name}"))
   close_a_month(admin, user, name)
+  admin.send(Server.people.invite("new-{name}", email_of("new-{name}"), :driver))
+  admin.send(Server.people.withdraw(id_of(admin, "new-{name}")))
+
+  // This keeps the name, so that it works again when it's replayed.
+  _ = admin.send(Server.people.rename(leaver_id, Edit.of("left-{name}", "left-{name}")))
   Customer {
     people: [user],
     staff: [copy admin, copy clerk],  // They may see every user's data.

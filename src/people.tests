@@ -26,7 +26,7 @@ pub fn rename_to(staff: TestClient, name: Text, new_name: Text) {
   _ = staff.send(Server.people.rename(id_of(staff, name), Edit.of(name, new_name)))
 }
 
-fn id_of(staff: TestClient, name: Str) -> Text { listed(staff, name).id }
+pub fn id_of(staff: TestClient, name: Str) -> Text { listed(staff, name).id }
 
 // This goes by the name that they were invited under.
 fn listed(staff: TestClient, name: Str) -> Person {
