@@ -7,8 +7,8 @@ None.
 
 ### Who may see and do what
 - A **visitor** can only sign in or reset a password. Nobody joins without an invitation.
-- A **driver** sees every car's sheets: who drove, when, between which readings, and whether it was business or private. They log their own trips, claim gaps, and correct or delete their own trips until those are accepted.
-- A **clerk** is a driver too. They also look after the cars, accept and return trips, write off gaps, close months, read the fleet's report and invite drivers. They can change their own name, and any driver's.
+- A **driver** sees every car's sheets: who drove, when, between which readings, and whether it was business or private. They log their own trips, claim gaps, and correct or delete their own trips until those are accepted. They ask to amend closed months, and see their own lines of issued statements.
+- A **clerk** is a driver too. They also look after the cars, accept and return trips, write off gaps, close months, read the fleet's report, set rates, decide requests, issue statements and invite drivers. They can change their own name, and any driver's.
 - An **admin** is a clerk who also gives out roles, and can change anyone's name.
 
 ### The rules
@@ -17,28 +17,35 @@ None.
 3. A claim or a write-off takes only miles that nobody has. So if two drivers claim the same gap at once, only one succeeds. A claim stays a claim when it's corrected or sent again.
 4. No mile is accepted twice, or both accepted and written off.
 5. What the clerk accepted is what stays on the sheet. An accepted trip can't change unless a clerk returns it first, and only its driver can send it again.
-6. A closed month is never reopened. Its readings, trips and write-offs never change, and the next month starts at the reading where it ended.
-7. Only a clerk accepts or returns a trip, writes off miles, changes a car or closes a month. Each decision about miles is saved in that clerk's name.
-8. Only its driver and the clerks can read a trip's note, or why it was returned.
+6. A closed month is never reopened. Its readings, trips and write-offs never change, and the next month starts at the reading where it ended. An amendment changes only what's charged, and not the sheet's rows and totals, the mileage report or its CSV.
+7. Only a clerk accepts or returns a trip, writes off miles, changes a car or its rate, closes a month, approves or declines a request, or issues a statement. Each decision about miles, and each statement, is saved in that clerk's name.
+8. Only its driver and the clerks can read a trip's note, or why it was returned. The same goes for a request's reason, and why it was declined.
 9. The totals and the CSV add up to what the odometer shows, and each driver is given just their own miles.
 10. A gap names the nearest trip or write-off on each side of it, even if that's in another month.
 11. A car's log can't be moved so as to leave out a trip, a write-off or a month-end reading. A returned trip has no miles, and doesn't count.
-12. Nobody who has 500 trips waiting gets another, even from requests sent at once. That's over all cars together, and includes clerks. Claims count, and accepted and returned trips don't.
+12. Nobody who has 500 trips and requests waiting gets another of either, even by sending several at once. That's over all cars together, and includes clerks. Claims count, and accepted and returned trips don't.
 13. Only a clerk or an admin ever changes a person's name.
 14. Whichever is done first, closing a month or making it the car's last, no log comes to end in a closed month that has no month-end reading.
+15. Nobody asks for an amendment for someone else. A driver can ask to take over all or part of one write-off in a closed month, or to switch one of their own trips or approved takeovers there between business and private. Only they can withdraw a request, and only while it waits. Approving or declining it is final.
+16. No written-off mile is taken over twice, even by requests sent at once: a takeover is refused if a waiting or approved one has any of its miles. A switch is refused while another waits for the same miles.
+17. Each private mile is charged exactly once. After each issue, a driver's totals over all statements equal their private miles in the issued months, as amended, at those months' rates. Months before the first statement, and their amendments, are never charged.
+18. An issued statement's figures never change. A rate can't start in or before a month that a statement has covered for that car.
+19. A month's statement is issued once, when the month is over. The first can be for any month, and the rest follow month by month. A statement covers every month from the first statement's to its own, and each car must have closed, and have a rate for, each of those that's in its log.
 
 ## Other rules that you'd notice
 - Readings are whole miles, from 0 to 999,999, and a trip is at least a mile long. The form warns about one of over 1,000 miles, but takes it.
 - Logging a trip over someone else's miles is allowed, and shows as an overlap, since either could be the wrong one. Only claims and write-offs are refused for that.
 - A corrected claim can't grow into miles that are taken. It may keep those that it had, even if someone has logged a trip over them since.
-- With 500 or more trips waiting, logging, claiming and sending a returned trip again are refused, with a message that says to ask a clerk to go through them. Correcting or deleting a waiting trip still works, and someone who already has more than 500 keeps them.
-- A clerk may accept their own trips. The sheet says who accepted each trip.
+- With 500 or more trips and requests waiting, logging, claiming, asking for an amendment and sending a returned trip again are refused, with a message that says to ask a clerk to go through them. Correcting or deleting a waiting trip and withdrawing a request still work, and someone who already has more than 500 keeps them.
+- A clerk may accept their own trips, and approve their own requests. The sheet says who accepted or approved each.
 - Each car closes its months separately. A month with no miles can close.
 - A month's first reading is the last one of the month before, so the miles between two months' trips are a gap in the later month.
 - A month's last reading is the furthest that its trips and write-offs reach, or the clerk's month-end reading if that's higher. A later month's trip that starts before then goes on this month's sheet, whole.
 - Where a trip's date and readings disagree, the readings decide its month, and the sheet points out the date.
 - A trip can't be dated in a closed month, or on a day that hasn't begun anywhere in the world.
 - A returned trip gives up its miles until it's sent again. It's in no total, and doesn't stop a month from closing. It's listed on the sheet for its date and on the one that has its start reading, and the clerk is told that it's being left out.
+- A gap's row names each returned trip that shares miles with it, whichever sheet lists that trip. Its driver is reminded of the trip, and not of the gap too.
+- The closing dialog warns if the log runs past the month-end reading, but the month can still close.
 - A clerk can undo a write-off until its month closes. Every driver can read its reason.
 - A month isn't closed if its readings, trips or write-offs have changed since the clerk saw them.
 - A closed month's sheet and CSV show today's names and plate, since only clerks set them.
@@ -51,3 +58,14 @@ None.
 - No two cars have the same plate, and no two people have the same name. That includes someone who's only invited or has left. Case, spacing and invisible characters don't make a difference.
 - A driver's account screen shows their name, and says to ask a clerk. A name can be changed under People even if its owner is only invited, or has left.
 - An admin from the settings is called Admin, or if that's taken, Admin 2 and so on.
+
+### Rates, amendments and statements
+- A rate is 0 to 999 whole pence a private mile, and lasts from its month until the car's next rate. It can be set ahead of time. Setting a month again replaces its rate, and none is ever removed. Every driver sees a sheet's rate.
+- Miles are charged, and amended, in the month whose sheet has them, whatever their date.
+- A switch is of a whole trip or a whole takeover, and can be switched back by another.
+- Waiting and approved amendments are listed beneath their sheet for everyone. A driver finds all their own requests, with the outcomes, under My trips. The trips and totals there stay as they were logged. A withdrawn request is deleted.
+- A preview has no figures until nothing is missing. It counts every waiting request, whatever its month.
+- A statement isn't issued if its figures have changed since the clerk saw them. A new name or a new request doesn't count as a change.
+- A line's adjustments are what's still to charge or refund for months already issued, at the rate of the car and month that have the miles. They come from amendments approved since, and from months added to a car's log since.
+- There's a line for everyone with private miles that month, even at 0p, or whose adjustments don't come to zero, even if they've left. Adjustments that come to zero with no line are settled, and don't show on a later statement.
+- An issued statement shows today's names. Its CSV is in order of email address, with amounts in pounds.
