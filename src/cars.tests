@@ -10,6 +10,7 @@ import ./sheets { outline }
 import ./trips
 
 // Scenes start on March 1, 2027, so February has just ended.
+pub const october = YearMonth { year: 2026, month: 10 }
 pub const november = YearMonth { year: 2026, month: 11 }
 pub const december = YearMonth { year: 2026, month: 12 }
 pub const january = YearMonth { year: 2027, month: 1 }

@@ -4,7 +4,8 @@ import test_tabs { css }
 import server/scenarios { TestClient, kill, start, wait }
 import ../share/trip { TripDetails }
 import ./account { joined }
-import ./cars { CarDetails, december, end_log, february, golf, march, november }
+import ./autumn { Autumn, open_autumn }
+import ./cars { CarDetails, december, end_log, february, golf, march, november, october }
 import ./main { play }
 import ./months { EndReading, WriteOffDetails, garage, read_odometer }
 import ./office { Office, current, drive, feb, logged, open_office }
@@ -327,5 +328,41 @@ test "a month with no reading can't be closed and made the last at the same mome
     expect replies.count(reply => reply.status() == 200) == 1
     expect replies.count(reply => reply.status() == 400 and reply.contains("month-end reading"))
       == 1
+  })
+}
+
+test "a gap names the returned trip that left it, and closing warns of a log that runs too far"
+    with scenarios, test_tabs {
+  play(() => {
+    pool = open_autumn()
+    (ann, bo, cat, car, day) = (pool.ann, pool.bo, pool.cat, pool.golf, december.first_day())
+    pool.close(car, [october, november])
+    read_odometer(cat, car, december, 1280)
+    trips = [
+      logged(ann, car, drive(1210, 1230, on: day)),
+      logged(ann, car, drive(1230, 1260, on: day)),
+      logged(bo, car, drive(1260, 1300, on: day)),
+    ]
+    cat.send(Server.review.return_trip(Seen.of(trips[1]), "You were ill"))
+
+    bos_tab = bo.open_tab("/cars/{car}/2026-12")
+    expect bos_tab.texts(css("li.gap p")) == [
+      "30 miles unclaimed",
+      "Between Ann's trip on Dec 1 and your trip on Dec 1",
+      "Shares miles with Ann's trip on Dec 1, from 1,230 to 1,260, which was returned",
+    ]
+    expect not bos_tab.screen().contains("You were ill")
+    expect ann.open_tab("/").texts(css(".reminders strong")) == ["Your trip on Dec 1 was returned"]
+    expect bo.open_tab("/").texts(css(".reminders strong")) == ["Golf: 30 miles unclaimed"]
+
+    _ = ann.send(Server.trips.correct(trips[1].id, Edit.of(trips[1].details, trips[1].details)))
+    cat.send(Server.review.accept_all(Seen.of(trips)))
+    tab = cat.open_tab("/cars/{car}/2026-12")
+    tab.click("Close December 2026")
+    expect tab.is_visible(
+      "This locks 90 miles, up to 1,300. The log runs 20 miles past the month-end reading. It can't be undone."
+    )
+    tab.click("Close the month")
+    expect tab.is_visible("This month is closed")
   })
 }

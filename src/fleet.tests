@@ -52,3 +52,30 @@ test "a car opens at its latest month that has any miles" with scenarios {
     expect ann.send(Server.fleet.overview())[0].month == february
   })
 }
+
+test "a returned trip stands for just the gaps that it shares miles with, on whichever sheet"
+    with scenarios, test_tabs {
+  play(() => {
+    Office { clerk, ann, car, .. } = open_office()
+    _ = logged(ann, car, drive(1000, 1020))
+    for start in [1030, 1050] {
+      _ = logged(ann, car, drive(start, start + 10, on: march.first_day()))
+    }
+
+    // The first is listed only on February's sheet, and the others share no mile with a gap.
+    for (car_id, start, end) in [
+      (copy car, 1010, 1025),
+      (copy car, 1030, 1040),
+      (clerk.send(Server.cars.add(polo())), 1040, 1050),
+    ] {
+      clerk.send(Server.review.return_trip(Seen.of(logged(ann, car_id, drive(start, end))), "No"))
+    }
+
+    expect ann.open_tab("/").texts(css(".reminders strong"))[3..] == ["Golf: 10 miles unclaimed"]
+    expect ann.open_tab("/cars/{car}/2027-03").texts(css("li.gap .detail")) == [
+      "Between your trip on Feb 10 and your trip on Mar 1",
+      "Shares miles with your trip on Feb 10, from 1,010 to 1,025, which was returned",
+      "Between your trip on Mar 1 and your trip on Mar 1",
+    ]
+  })
+}

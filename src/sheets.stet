@@ -24,6 +24,7 @@ pub data SheetPage {
   last: Int,
   rows: List<Row>,
   returned: List<TripLine>,
+  given_up: List<Link>,  // the returned trips that had any of these miles, wherever they're listed
   end_reading: Reading?,
   readiness: Readiness,
   closed: Closed?,
@@ -50,6 +51,7 @@ export query show(user: User, now: Now, db: State, car_id: Text, month: YearMont
     last: shown.last,
     rows: rows_of(db, viewer, car_id, shown),
     returned: returned_in(db, viewer, car_id, shown),
+    given_up: given_up_in(db, viewer, car_id, shown),
     end_reading: shown.end_reading,
     readiness: shown.readiness(car, now),
     closed: car.closing(month).map(it => Closed { clerk: db.name_of(it.clerk_id), at: it.at }),
@@ -68,6 +70,13 @@ pub fn returned_in(db: State, viewer: Viewer, car_id: Str, shown: Sheet) -> List
   }
 
   lines
+}
+
+fn given_up_in(db: State, viewer: Viewer, car_id: Str, shown: Sheet) -> List<Link> {
+  db.entries.all_with_key(it => it.returned, car_id)
+    .values()
+    .filter(entry => entry.span.start < shown.last and shown.first < entry.span.end)
+    .map(entry => Link { span: entry.span, owner: neighbor(db, viewer, entry) })
 }
 
 pub data Place { car_id: Text, month: YearMonth }

@@ -7,9 +7,9 @@ import ../../share/sheet_rows { Row, Sides, WriteOffLine }
 import ../../share/trip { TripLine }
 import ../../share/words { day_text, miles_text, span_text }
 import ../../src/months
-import ../../src/sheets { SheetPage }
+import ../../src/sheets { Link, SheetPage }
 import ./month_forms { WriteOffDialog }
-import ./neighbors { gap_sentence, overlap_sentence }
+import ./neighbors { describe, gap_sentence, overlap_sentence }
 import ./parts { StatusMark }
 import ./strip { tone }
 import ./trip_actions { TripActions }
@@ -36,6 +36,7 @@ pub view ChainList(sheet: SheetPage) {
             :gap(sides) => <GapRow
               row={row}
               sides={sides}
+              returned={sheet.given_up.filter(trip => trip.span.overlaps(row.span))}
               on.claim={@claiming = (row.span, likely_date(sides, sheet.month))}
               may_write_off={sheet.may_settle}
               on.write_off={@writing_off = row.span}
@@ -99,11 +100,16 @@ view WriteOffRow(row: Row, line: WriteOffLine, may_undo: Bool) {
   }
 }
 
-view GapRow(row: Row, sides: Sides, may_write_off: Bool, on.claim, on.write_off) {
+view GapRow(row: Row, sides: Sides, returned: [Link], may_write_off: Bool, on.claim, on.write_off) {
   <span class="mark wide-only"><Icon name={icons.search}/></span>
   <div class="words">
     <p class="title"><strong>"{miles_text(row.span.miles())} unclaimed"</strong></p>
     <p class="detail">{gap_sentence(sides)}</p>
+    for i, trip in returned key i {
+      <p class="detail">
+        "Shares miles with {describe(trip.owner)}, from {span_text(trip.span)}, which was returned"
+      </p>
+    }
   </div>
   <div class="actions">
     <button

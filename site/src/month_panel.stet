@@ -59,6 +59,10 @@ view CloseButton(sheet: SheetPage) {
 
 fn consequences(sheet: SheetPage) -> Text {
   var text = "This locks {miles_text(sheet.last - sheet.first)}, up to {sheet.last.with_commas()}."
+  if sheet.end_reading is some(reading) and reading < sheet.last {
+    text += " The log runs {miles_text(sheet.last - reading)} past the month-end reading."
+  }
+
   if not sheet.returned.is_empty() {
     text += " It leaves out {sheet.returned.size.with_noun("returned trip", "returned trips")}."
   }

@@ -9,11 +9,14 @@ import ./trip_actions { ReturnedTrip }
 
 data Reminder { car_id: Text, month: YearMonth, is_gap: Bool, title: Text, detail: Text }
 
-fn reminders_for(car: PoolCar) -> List<Reminder> {
+// `returned` has the driver's returned trips. Each has a reminder, which stands for its gap too.
+fn reminders_for(car: PoolCar, returned: [TripLine]) -> List<Reminder> {
+  given_up = returned.filter(line => line.car_id == car.id).map(line => line.span)
   var found = List<Reminder>()
   for open in car.open_months {
     for row in open.rows {
       (what, detail) = match row.content {
+        :gap(_) if given_up.any(span => span.overlaps(row.span)) => continue
         :gap(sides) if sides.include_me() => ("unclaimed", gap_sentence(sides))
         :overlap(sides) if sides.include_me() => ("logged twice", overlap_sentence(sides))
         else => continue
@@ -34,7 +37,7 @@ fn reminders_for(car: PoolCar) -> List<Reminder> {
 }
 
 pub view Reminders(cars: [PoolCar], returned: [TripLine]) {
-  live reminders = cars.flat_map(reminders_for)
+  live reminders = cars.flat_map(car => reminders_for(car, returned))
 
   if not @reminders.is_empty() or not returned.is_empty() {
     <h2>"For you to check"</h2>

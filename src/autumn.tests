@@ -1,0 +1,61 @@
+// What the scenes about charges share: two clerks, two drivers, and a Golf and a Polo whose logs
+// start in October, at 1,000.
+import calls { Seen }
+import time { YearMonth }
+import server/scenarios { TestClient }
+import ../share/trip { Usage }
+import ./account { joined }
+import ./cars { CarDetails, december, november, october }
+import ./closing { closing_call }
+import ./months { garage }
+import ./office { drive, logged }
+import ./people { invited }
+import ./review
+
+// The last four are ids on the Golf's October sheet.
+pub data Autumn {
+  ann: TestClient,
+  bo: TestClient,
+  cat: TestClient,
+  dee: TestClient,
+  golf: Text,
+  polo: Text,
+  anns_business: Text,
+  bos_private: Text,
+  write_off: Text,
+  anns_private: Text,
+}
+
+// All the miles are accepted, and no month is closed.
+pub fn open_autumn() -> Autumn {
+  (ann, bo) = (joined("Ann"), joined("Bo"))
+  ((cat, _), (dee, _)) = (invited("Cat", :clerk), invited("Dee", :clerk))
+  golf = cat.send(Server.cars.add(CarDetails { ..cars.golf(), first_month: october }))
+  polo = cat.send(Server.cars.add(CarDetails { ..cars.polo(), first_month: october }))
+  anns_business = accepted(cat, ann, golf, october, 1000, 1100, :business)
+  bos_private = accepted(cat, bo, golf, october, 1100, 1133, :private)
+  anns_private = accepted(cat, ann, golf, october, 1173, 1200, :private)
+  write_off = cat.send(Server.months.write_off(golf, october, garage(1133, 1173)))
+  _ = accepted(cat, bo, polo, october, 1000, 1050, :private)
+  _ = accepted(cat, ann, golf, november, 1200, 1210, :private)
+  Autumn { ann, bo, cat, dee, golf, polo, anns_business, bos_private, write_off, anns_private }
+}
+
+pub fn Autumn.close(self, car: Str, months: [YearMonth] = [october, november, december]) {
+  for month in months { @cat.send(closing_call(@cat, car, month)) }
+}
+
+// Logs a trip and accepts it. Returns its id.
+pub fn accepted(
+  clerk: TestClient,
+  driver: TestClient,
+  car: Str,
+  month: YearMonth,
+  start: Int,
+  end: Int,
+  usage: Usage,
+) -> Text {
+  trip = logged(driver, car, drive(start, end, usage, on: month.first_day()))
+  clerk.send(Server.review.accept(Seen.of(trip)))
+  trip.id
+}
