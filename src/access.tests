@@ -10,6 +10,7 @@ import ./main { play }
 import ./months { EndReading, garage }
 import ./office { Office, drive, logged, open_office }
 import ./people { id_of, invited }
+import ./rates { set_rate }
 import ./trips
 import ./sheets
 import ./review
@@ -138,7 +139,7 @@ fn set_up_users(name: Str) -> Customer {
     staff_only: [
       "/_calls/people/*", "/_calls/cars/*", "/_calls/review/*", "/_calls/months/*",
       "/_calls/closing/*", "/_calls/desk/*", "/_calls/report/*", "/downloads/*",
-      "/_calls/account/rename",
+      "/_calls/account/rename", "/_calls/rates/*",
     ],
     refused: [(signed_out, "/_calls/account/me"), (clerk, only_for_admins)],
     leavers: [(leaver, admin.new_call(Server.people.set_disabled(leaver_id, true)))],
@@ -151,5 +152,6 @@ fn close_a_month(clerk: TestClient, driver: TestClient, name: Str) {
   clerk.send(Server.review.accept_all(Seen.of([logged(driver, van, drive(1010, 1020))])))
   _ = clerk.send(Server.months.write_off(van, february, garage(1000, 1005)))
   clerk.send(closing_call(clerk, van))
+  set_rate(clerk, van, february, 10)
   _ = clerk.send(Server.report.show(february))
 }

@@ -10,6 +10,7 @@ import ./closing { closing_call }
 import ./months { garage }
 import ./office { drive, logged }
 import ./people { invited }
+import ./rates { set_rate }
 import ./review
 
 // The last four are ids on the Golf's October sheet.
@@ -27,11 +28,14 @@ pub data Autumn {
 }
 
 // All the miles are accepted, and no month is closed.
-pub fn open_autumn() -> Autumn {
+pub fn open_autumn(polo_rate: Int? = 12) -> Autumn {
   (ann, bo) = (joined("Ann"), joined("Bo"))
   ((cat, _), (dee, _)) = (invited("Cat", :clerk), invited("Dee", :clerk))
   golf = cat.send(Server.cars.add(CarDetails { ..cars.golf(), first_month: october }))
   polo = cat.send(Server.cars.add(CarDetails { ..cars.polo(), first_month: october }))
+  set_rate(cat, golf, october, 15)
+  set_rate(cat, golf, november, 20)
+  if polo_rate is some(rate) { set_rate(cat, polo, october, rate) }
   anns_business = accepted(cat, ann, golf, october, 1000, 1100, :business)
   bos_private = accepted(cat, bo, golf, october, 1100, 1133, :private)
   anns_private = accepted(cat, ann, golf, october, 1173, 1200, :private)

@@ -10,6 +10,7 @@ import ./desk
 import ./fleet
 import ./months
 import ./people
+import ./rates
 import ./report
 import ./reset
 import ./review
@@ -33,6 +34,7 @@ pub fn add(edit router: backend.Router) {
   fleet.add_routes(edit router)
   months.add_routes(edit router)
   people.add_routes(edit router)
+  rates.add_routes(edit router)
   report.add_routes(edit router)
   reset.add_routes(edit router)
   review.add_routes(edit router)

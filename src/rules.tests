@@ -95,6 +95,9 @@ test "nobody is given a colleague's name" {
 test "only a clerk changes a car" {
   expect broken_rule("clerk", db => db.cars.put("polo", golf())) is none
   expect broken_rule("ann", db => db.cars.put("polo", golf())) == "only a clerk changes a car"
+  expect broken_rule("clerk", db => db.rates.put(("golf", april.first_day()), 9)) is none
+  expect broken_rule("ann", db => db.rates.put(("golf", april.first_day()), 9))
+    == "only a clerk changes a car"
 }
 
 test "nobody changes another driver's trip" {

@@ -4,6 +4,7 @@ part sheets_truth
 import time { YearMonth }
 import server/backend { Now, User }
 import ../share/miles { Reading, Span }
+import ../share/money { Rate }
 import ../share/readiness { Readiness }
 import ../share/sheet_rows { Content, Neighbor, Row, Sides, WriteOffLine, net_miles }
 import ../share/trip { TripLine, Usage }
@@ -29,6 +30,8 @@ pub data SheetPage {
   readiness: Readiness,
   closed: Closed?,
   may_settle: Bool,
+  rate: Rate?,
+  may_set_rate: Bool,
 }
 
 export query show(user: User, now: Now, db: State, car_id: Text, month: YearMonth) -> SheetPage {
@@ -56,6 +59,8 @@ export query show(user: User, now: Now, db: State, car_id: Text, month: YearMont
     readiness: shown.readiness(car, now),
     closed: car.closing(month).map(it => Closed { clerk: db.name_of(it.clerk_id), at: it.at }),
     may_settle: viewer.is_clerk and car.closing(month) is none,
+    rate: db.rate(car_id, month),
+    may_set_rate: viewer.is_clerk,
   }
 }
 
@@ -73,7 +78,8 @@ pub fn returned_in(db: State, viewer: Viewer, car_id: Str, shown: Sheet) -> List
 }
 
 fn given_up_in(db: State, viewer: Viewer, car_id: Str, shown: Sheet) -> List<Link> {
-  db.entries.all_with_key(it => it.returned, car_id)
+  db.entries
+    .all_with_key(it => it.returned, car_id)
     .values()
     .filter(entry => entry.span.start < shown.last and shown.first < entry.span.end)
     .map(entry => Link { span: entry.span, owner: neighbor(db, viewer, entry) })

@@ -3,12 +3,13 @@
 part state_chain
 
 import calls
-import time { Date }
+import time { Date, YearMonth }
 import server/members
 import server/private_rows { Private }
 import server/saved_state
 import server/store
 import ../share/miles { Reading, Span, max_reading }
+import ../share/money { Rate }
 import ./car { Car }
 import ./chain
 import ./entry { Entry, EntryIndexes, max_short_miles }
@@ -31,6 +32,9 @@ pub type State {
   // These two belong to a trip's driver, and their key is the driver's id and the trip's.
   pub notes: store.Table<(Text, Text), Private<Text>> = store.Table(),
   pub return_reasons: store.Table<(Text, Text), Private<Text>> = store.Table(),
+
+  // By car, and the first day of the month that the rate starts in.
+  pub rates: store.Table<(Text, Date), Rate> = store.Table(),
 }
 
 pub State is store.Tables
@@ -76,6 +80,11 @@ pub fn State.count_waiting(self, driver_id: Text) -> Int {
   @entries.count_by(it => it.waiting, driver_id)
 }
 
+pub fn State.rate(self, car_id: Str, month: YearMonth) -> Rate? {
+  started = @rates.all().under(car_id).to_list().filter(((key, _)) => key.1 <= month.first_day())
+  started.max_by(((key, _)) => key.1).map(((_, rate)) => rate)
+}
+
 pub const database = saved_state.Database<State>.new()
 
 // Users sign in with an email address that they've shown is theirs. Their session is in a cookie.
@@ -95,7 +104,7 @@ pub State is saved_state.Stored {
 
   // This runs after every change. If a rule is broken, nothing is saved.
   fn rules(before: State, after: State, edit tx: saved_state.Tx) {
-    State { names, cars, end_readings, .. } = after
+    State { names, cars, end_readings, rates, .. } = after
     is_clerk = tx.role >= Role.clerk.rank()
 
     names_are_untouched = names.all_changes(before.names, (_, _, _) => false)
@@ -106,6 +115,7 @@ pub State is saved_state.Stored {
 
     cars_are_untouched = cars.all_changes(before.cars, (_, _, _) => false)
       and end_readings.all_changes(before.end_readings, (_, _, _) => false)
+      and rates.all_changes(before.rates, (_, _, _) => false)
     kept_cars = tx.keeps_rule("only a clerk changes a car", is_clerk or cars_are_untouched)
     proved require kept_cars
 

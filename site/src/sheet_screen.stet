@@ -10,6 +10,7 @@ import ./driver_bars { DriverBars }
 import ./layout { Shell }
 import ./month_panel { MonthPanel }
 import ./parts { Odometer, Plate }
+import ./rate_card { RateCard }
 import ./strip { Legend, Strip }
 import ./trip_actions { ReturnedTrip }
 import ./trip_forms { LogTripDialog }
@@ -32,7 +33,11 @@ view SheetScreen(car_id: Text, month: YearMonth) at "/cars/{car_id}/{month}" in 
   <Summary sheet={@sheet}/>
   <div class="sheet">
     <Log sheet={@sheet}/>
-    <aside class="stack"><MonthPanel sheet={@sheet}/><DriverBars rows={@sheet.rows}/></aside>
+    <aside class="stack">
+      <MonthPanel sheet={@sheet}/>
+      <RateCard sheet={@sheet}/>
+      <DriverBars rows={@sheet.rows}/>
+    </aside>
   </div>
 }
 
