@@ -4,7 +4,9 @@ import calls
 import server/backend { Staff, Tx, User }
 import server/members { Member }
 import server/private_rows { Private }
+import ../share/amendment_line { AmendmentLine }
 import ../share/trip { TripDetails, TripLine, TripVersion }
+import ./amendment { Amendment }
 import ./entry { Entry }
 import ./roles { Role }
 import ./state { State }
@@ -76,5 +78,35 @@ pub fn Viewer.trip_line(self, db: State, id: Str) -> TripLine {
     may_change: change_refusal(@id, entry) is none,
     may_accept: @is_clerk and entry.status is :waiting,
     may_return: @is_clerk and entry.holds_miles() and not db.is_closed(entry),
+  }
+}
+
+// The page's button goes by this too.
+fn withdrawal_refusal(user_id: Str, request: Amendment) -> Str? {
+  if request.driver_id != user_id { return "Only its driver can withdraw a request." }
+  if request.outcome is not :waiting { return "A clerk has already decided that request." }
+  none
+}
+
+pub fn check_may_withdraw(tx: Tx, request: Amendment) {
+  if withdrawal_refusal(tx.user_id, request) is some(reason) { fail calls.forbidden(reason) }
+}
+
+// Returns as much of an amendment as the viewer may see.
+pub fn Viewer.amendment_line(self, db: State, id: Str) -> AmendmentLine {
+  request = db.amendment(id)
+  car = db.car(request.car_id)
+  AmendmentLine {
+    id,
+    kind: request.kind,
+    car_id: request.car_id,
+    car: car.name,
+    month: car.month_closed_with(request.span.start) else panic("only a closed month is amended"),
+    span: request.span,
+    usage: request.usage,
+    driver: db.name_of(request.driver_id),
+    reason: private_text(self, db.request_reasons.get((request.driver_id, id))),
+    outcome: request.outcome,
+    may_withdraw: withdrawal_refusal(@id, request) is none,
   }
 }

@@ -45,6 +45,12 @@ pub fn open_autumn(polo_rate: Int? = 12) -> Autumn {
   Autumn { ann, bo, cat, dee, golf, polo, anns_business, bos_private, write_off, anns_private }
 }
 
+pub fn closed_autumn(polo_rate: Int? = 12) -> Autumn {
+  pool = open_autumn(polo_rate: polo_rate)
+  for car in [pool.golf, pool.polo] { pool.close(car) }
+  pool
+}
+
 pub fn Autumn.close(self, car: Str, months: [YearMonth] = [october, november, december]) {
   for month in months { @cat.send(closing_call(@cat, car, month)) }
 }

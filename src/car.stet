@@ -47,3 +47,8 @@ pub fn Car.closing(self, month: YearMonth) -> Closing? {
 
   @closings.first_where(closing => closing.month == month)
 }
+
+// Returns the closed month whose sheet has a mile.
+pub fn Car.month_closed_with(self, mile: Int) -> YearMonth? {
+  @closings.first_where(closing => closing.first <= mile < closing.last)?.month
+}

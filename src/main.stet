@@ -19,9 +19,10 @@ import ./privacy
 import ./routes
 import ./state { database }
 
-// Nothing else can look inside a trip's note, or the reason why it was returned.
+// Nothing else can look inside a trip's note, the reason why it was returned, or a request's
+// reasons.
 claim never uses private_rows.read_as except [access.private_text]
-claim never uses access.private_text except [access.Viewer.trip_line]
+claim never uses access.private_text except [access.Viewer.trip_line, access.Viewer.amendment_line]
 
 // Payroll's file knows a driver by their address, so nothing may change one.
 claim never uses members.change_name

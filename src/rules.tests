@@ -4,6 +4,8 @@ import time { YearMonth }
 import server/private_rows { Private }
 import server/saved_state
 import ../share/trip { Status }
+import ./amendment { Amendment }
+import ./amendment_rules
 import ./car { Car, Closing }
 import ./cars { february, january, march }
 import ./chain { span }
@@ -53,6 +55,18 @@ fn write_off(start: Int, end: Int) -> Entry {
   Entry { ..trip_by("clerk", start, end, :accepted), kind: :write_off("Garage") }
 }
 
+// A request for some of the van's write-off.
+fn takeover(driver_id: Str, start: Int, end: Int) -> Amendment {
+  Amendment {
+    kind: :takeover,
+    subject_id: "closed",
+    car_id: "van",
+    span: span(start, end),
+    driver_id,
+    usage: :private,
+  }
+}
+
 // Returns the rule that an edit breaks, if any. The user "clerk" is one, and the others are
 // drivers.
 fn broken_rule(user_id: Str, make_edit: fn(edit State), now: Moment = summer) -> Text? {
@@ -71,6 +85,7 @@ fn broken_rule(user_id: Str, make_edit: fn(edit State), now: Moment = summer) ->
   before.end_readings.insert(("golf", april.last_day()), 90)
   before.end_readings.insert(("van", february.last_day()), 10)
   before.notes.insert(("ann", "waiting"), Private("ann", Text("Leeds")))
+  before.amendments.insert("asked", takeover("cy", 0, 2))
 
   role: Role = if user_id == "clerk" { :clerk } else { :driver }
   var after = copy before, tx = saved_state.fake_tx(user_id, now, role.rank())
@@ -355,4 +370,49 @@ test "no log comes to end in a closed month that has no month-end reading" {
 
 test "a car is never deleted" {
   expect broken_rule("clerk", db => db.cars.remove("golf")) == "a car is never deleted"
+}
+
+test "nobody makes or withdraws a request for someone else" {
+  (rule, other) = ("nobody makes or withdraws a request for someone else", each("bo", "clerk"))
+  expect broken_rule("cy", db => db.amendments.put("new", takeover("cy", 8, 10))) is none
+  expect broken_rule("cy", db => db.amendments.remove("asked")) is none
+  expect broken_rule(other, db => db.amendments.put("new", takeover("cy", 8, 10))) == rule
+  expect broken_rule(other, db => db.amendments.remove("asked")) == rule
+  expect broken_rule("cy", db => db.amendments.put("asked", takeover("cy", 0, 3))) == rule
+  for (filed_under, owner) in [("cy", "cy"), (other, "cy"), ("cy", other)] {
+    reason = Private(owner, Text("Ill"))
+    expect broken_rule(other, db => db.request_reasons.put((filed_under, "asked"), reason)) == rule
+  }
+}
+
+test "a waiting request counts toward the limit" {
+  (rule, count) = ("nobody who has 500 trips waiting gets another", each(498, 499))
+  broken = broken_rule("cy", db => {
+    for i in 0..count { db.entries.put("{i}", trip_by("cy", 30, 40)) }
+    db.amendments.put("new", takeover("cy", 8, 10))
+  })
+
+  expect if count == 498 { broken is none } else { broken == rule }
+
+  var after = backlog(count + 1)
+  after.amendments.insert("new", takeover("ann", 8, 10))
+  expect amendment_rules.waiting_requests_are_limited(backlog(count + 1), after) == (count == 498)
+}
+
+test "a takeover is of one write-off's miles, in a closed month" {
+  for request in [
+    takeover("bo", 8, 11),
+    Amendment { ..takeover("bo", 8, 10), car_id: "golf" },
+    Amendment { ..takeover("bo", 8, 10), car_id: "golf", subject_id: "accepted" },
+    Amendment { ..takeover("bo", 8, 10), subject_id: "nothing" },
+  ] {
+    expect broken_rule("bo", db => db.amendments.put("new", request))
+      == "a takeover is of one write-off's miles, in a closed month"
+  }
+}
+
+test "no written-off mile is taken over twice" {
+  expect broken_rule("bo", db => db.amendments.put("new", takeover("bo", 2, 4))) is none
+  expect broken_rule("bo", db => db.amendments.put("new", takeover("bo", 1, 4)))
+    == "no written-off mile is taken over twice"
 }

@@ -3,6 +3,7 @@ part sheets_truth
 
 import time { YearMonth }
 import server/backend { Now, User }
+import ../share/amendment_line { AmendmentLine }
 import ../share/miles { Reading, Span }
 import ../share/money { Rate }
 import ../share/readiness { Readiness }
@@ -32,6 +33,7 @@ pub data SheetPage {
   may_settle: Bool,
   rate: Rate?,
   may_set_rate: Bool,
+  amendments: List<AmendmentLine>,  // waiting and approved
 }
 
 export query show(user: User, now: Now, db: State, car_id: Text, month: YearMonth) -> SheetPage {
@@ -61,6 +63,8 @@ export query show(user: User, now: Now, db: State, car_id: Text, month: YearMont
     may_settle: viewer.is_clerk and car.closing(month) is none,
     rate: db.rate(car_id, month),
     may_set_rate: viewer.is_clerk,
+    amendments: db.standing(car_id, shown.first, shown.last)
+      .map(((id, _)) => viewer.amendment_line(db, id)),
   }
 }
 

@@ -1,5 +1,6 @@
 // What the server saves, and the rules that it follows. Rows are held in memory, and each change is
 // synced to a log on disk before the reply is sent.
+part state_amendments
 part state_chain
 
 import calls
@@ -10,6 +11,8 @@ import server/saved_state
 import server/store
 import ../share/miles { Reading, Span, max_reading }
 import ../share/money { Rate }
+import ./amendment { Amendment, AmendmentIndexes }
+import ./amendment_rules
 import ./car { Car }
 import ./chain
 import ./entry { Entry, EntryIndexes, max_short_miles }
@@ -35,6 +38,10 @@ pub type State {
 
   // By car, and the first day of the month that the rate starts in.
   pub rates: store.Table<(Text, Date), Rate> = store.Table(),
+  pub amendments: store.Table<Text, Amendment, store.InMemory, AmendmentIndexes> = store.Table(),
+
+  // This belongs to whoever asked, and its key is their id and the amendment's.
+  pub request_reasons: store.Table<(Text, Text), Private<Text>> = store.Table(),
 }
 
 pub State is store.Tables
@@ -64,8 +71,14 @@ pub fn State.trip(self, id: Str) -> Entry {
   fail calls.not_found("That trip has been deleted.")
 }
 
-// This counts over all cars, and includes claims.
+// This counts trips, claims and requests, over all cars.
 pub fn State.count_waiting(self, driver_id: Text) -> Int {
+  claim result == @count_waiting_trips(driver_id) + @count_waiting_requests(driver_id)
+
+  @count_waiting_trips(driver_id) + @count_waiting_requests(driver_id)
+}
+
+fn State.count_waiting_trips(self, driver_id: Text) -> Int {
   // The rules and the mutations both call this, so only these claims would notice a miscount.
   spec counted = @entries.rows_with(it => it.waiting, driver_id)
   claim result == min(counted.size(), 1 << 50)  // The store counts no further.
@@ -78,6 +91,19 @@ pub fn State.count_waiting(self, driver_id: Text) -> Int {
   }
 
   @entries.count_by(it => it.waiting, driver_id)
+}
+
+pub fn State.count_waiting_requests(self, driver_id: Text) -> Int {
+  spec counted = @amendments.rows_with(it => it.waiting, driver_id)
+  claim result == min(counted.size(), 1 << 50)
+  claim every id: Text {
+    counted.has(id)
+      == (@amendments.row(id) is some(asked)
+        and asked.outcome is :waiting
+        and asked.driver_id == driver_id)
+  }
+
+  @amendments.count_by(it => it.waiting, driver_id)
 }
 
 pub fn State.rate(self, car_id: Str, month: YearMonth) -> Rate? {
@@ -155,7 +181,8 @@ pub State is saved_state.Stored {
 
     kept_limit = tx.keeps_rule(
       "nobody who has 500 trips waiting gets another",
-      rules.waiting_trips_are_limited(before, after),
+      rules.waiting_trips_are_limited(before, after)
+        and amendment_rules.waiting_requests_are_limited(before, after),
     )
     proved require kept_limit
 
@@ -225,5 +252,23 @@ pub State is saved_state.Stored {
       cars.all_changes(before.cars, (_, _, car) => car is not none),
     )
     proved require kept_logs
+
+    kept_own_requests = tx.keeps_rule(
+      "nobody makes or withdraws a request for someone else",
+      amendment_rules.only_own_requests(before, after, tx.user_id),
+    )
+    proved require kept_own_requests
+
+    kept_write_offs = tx.keeps_rule(
+      "a takeover is of one write-off's miles, in a closed month",
+      amendment_rules.takeovers_fit(before, after),
+    )
+    proved require kept_write_offs
+
+    kept_taken_once = tx.keeps_rule(
+      "no written-off mile is taken over twice",
+      amendment_rules.miles_are_taken_over_once(before, after),
+    )
+    proved require kept_taken_once
   }
 }

@@ -187,10 +187,11 @@ fn add(edit db: State, edit tx: Tx, entry: Entry, note: Str) -> Text {
   id
 }
 
-fn check_has_room(db: State, driver_id: Text) {
+pub fn check_has_room(db: State, driver_id: Text) {
   if db.count_waiting(driver_id) >= max_waiting {
+    what = if db.count_waiting_requests(driver_id) > 0 { "trips and requests" } else { "trips" }
     fail calls.invalid(
-      "You've reached the limit of {max_waiting} waiting trips. Ask a clerk to go through them."
+      "You've reached the limit of {max_waiting} waiting {what}. Ask a clerk to go through them."
     )
   }
 }

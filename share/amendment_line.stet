@@ -1,0 +1,27 @@
+// A request to amend a closed month, as the page shows it.
+import time { YearMonth }
+import ./miles { Span }
+import ./trip { Usage }
+
+pub type AmendmentKind = takeover
+
+pub table Outcome | label: Str {
+  waiting         | "Waiting"
+  approved        | "Approved"
+  declined        | "Declined"
+}
+
+// There's no `reason` for someone who may not read it.
+pub data AmendmentLine {
+  key id: Text,
+  kind: AmendmentKind,
+  car_id: Text,
+  car: Text,
+  month: YearMonth,
+  span: Span,
+  usage: Usage,
+  driver: Text,
+  reason: Text?,
+  outcome: Outcome,
+  may_withdraw: Bool,
+}

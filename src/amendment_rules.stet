@@ -1,0 +1,47 @@
+// The rules about amendments that every change has to pass. `State.rules` names them.
+import ./amendment { Amendment }
+import ./state { State }
+
+pub fn only_own_requests(before: State, after: State, user_id: Str) -> Bool {
+  after.amendments.all_changes(before.amendments, (_, old_request, new_request) => {
+    match (old_request, new_request) {
+      (none, some(request)) | (some(request), none) =>
+        request.driver_id == user_id and request.outcome is :waiting
+      else => false
+    }
+  })
+    and after.request_reasons.all_changes(before.request_reasons, (key, _, reason) => {
+      key.0 == user_id and (reason is none or reason?.owner == user_id)
+    })
+}
+
+pub fn waiting_requests_are_limited(before: State, after: State) -> Bool {
+  all_new_requests(before, after, request => {
+    before.count_waiting(request.driver_id) < 500 and after.count_waiting(request.driver_id) <= 500
+  })
+}
+
+pub fn takeovers_fit(before: State, after: State) -> Bool {
+  all_new_requests(before, after, request => {
+    entry = before.entries.get(request.subject_id) else return false
+    entry.kind is :write_off(_)
+      and entry.car_id == request.car_id
+      and entry.span.start < before.open_reading(entry.car_id)
+      and entry.span.start <= request.span.start
+      and request.span.end <= entry.span.end
+  })
+}
+
+pub fn miles_are_taken_over_once(before: State, after: State) -> Bool {
+  after.amendments.all_changes(before.amendments, (id, _, new_request) => {
+    request = new_request else return true
+    after.rival_takeover(id, request.car_id, request.span) is none
+  })
+}
+
+fn all_new_requests(before: State, after: State, is_allowed: fn(Amendment) -> Bool) -> Bool {
+  after.amendments.all_changes(before.amendments, (_, old_request, new_request) => {
+    request = new_request else return true
+    old_request is not none or is_allowed(request)
+  })
+}

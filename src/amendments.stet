@@ -1,0 +1,70 @@
+// How drivers ask to put a closed month right.
+import calls
+import server/backend { Tx, User }
+import server/private_rows { Private }
+import ../share/miles { Reading, Span }
+import ../share/trip { Reason, Usage }
+import ../share/words { span_text }
+import ./access
+import ./amendment { Amendment }
+import ./state { State }
+import ./trips
+
+pub data TakeoverDetails { start: Reading, end: Reading, usage: Usage, reason: Reason }
+
+// Asks for all or part of a write-off. Returns the request's id.
+export mutation take_over(
+  _user: User,
+  edit db: State,
+  edit tx: Tx,
+  write_off_id: Text,
+  details: TakeoverDetails,
+) -> Text {
+  TakeoverDetails { start, end, usage, reason } = details
+  write_off = db.entries.get(write_off_id) else fail calls.not_found("There's no such write-off.")
+  if write_off.kind is :trip(_) or not db.is_closed(write_off) {
+    fail calls.invalid("Only a write-off in a closed month can be taken over.")
+  }
+
+  if end <= start {
+    fail calls.invalid("The end reading has to be higher than the start.", field: "end")
+  }
+
+  if start < write_off.span.start or end > write_off.span.end {
+    fail calls.invalid("The write-off only runs from {span_text(write_off.span)}.")
+  }
+
+  (car_id, span) = (write_off.car_id, Span { start, end })
+  request = Amendment {
+    kind: :takeover,
+    subject_id: write_off_id,
+    car_id,
+    span,
+    driver_id: tx.user_id,
+    usage,
+  }
+
+  id = add(edit db, edit tx, request, reason)
+  if db.rival_takeover(id, car_id, span) is some(rival) {
+    fail calls.invalid(
+      "{db.name_of(rival.driver_id)} has already asked for {span_text(rival.span)}."
+    )
+  }
+
+  id
+}
+
+// A request is never edited, so its id is enough to say what the driver saw.
+export mutation withdraw(_user: User, edit db: State, edit tx: Tx, id: Text) {
+  access.check_may_withdraw(tx, db.amendment(id))
+  db.amendments.remove(id)
+  db.request_reasons.remove((tx.user_id, id))
+}
+
+fn add(edit db: State, edit tx: Tx, request: Amendment, reason: Str) -> Text {
+  trips.check_has_room(db, tx.user_id)
+  id = tx.new_id()
+  db.amendments.insert(id, request)
+  db.request_reasons.put((tx.user_id, id), Private(tx.user_id, Text(reason)))
+  id
+}

@@ -1,0 +1,102 @@
+import tasks
+import time { YearMonth }
+import server/scenarios { TestClient }
+import ./autumn { Autumn, closed_autumn, open_autumn }
+import ./cars { march, november, october }
+import ./main { play }
+import ./office { drive }
+import ./sheets
+import ./trips { log_many }
+
+pub fn forgot(start: Int, end: Int, usage: Usage = :private) -> TakeoverDetails {
+  TakeoverDetails { start, end, usage, reason: "I forgot" }
+}
+
+// Describes each amendment beneath a sheet in a few words.
+pub fn beneath(reader: TestClient, car: Str, month: YearMonth = october) -> List<Text> {
+  reader.send(Server.sheets.show(car, month)).amendments.map(line => {
+    "{line.span.start}-{line.span.end} {line.driver} {line.usage.name} {line.outcome.name}"
+  })
+}
+
+test "a takeover has to fit in one write-off, in a closed month" with scenarios {
+  play(() => {
+    pool = open_autumn()
+    Autumn { ann, golf, write_off, bos_private, .. } = pool
+    only_closed = "Only a write-off in a closed month can be taken over."
+    expect ann.send(Server.amendments.take_over(write_off, forgot(1133, 1173))) fails e
+      and e.message == only_closed
+
+    pool.close(golf)
+    for (id, details, reason) in [
+      (write_off, forgot(1160, 1180), "The write-off only runs from 1,133 to 1,173."),
+      (write_off, forgot(1160, 1174), "The write-off only runs from 1,133 to 1,173."),
+      (write_off, forgot(1132, 1140), "The write-off only runs from 1,133 to 1,173."),
+      (write_off, forgot(1140, 1140), "The end reading has to be higher than the start."),
+      (bos_private, forgot(1100, 1133), only_closed),
+    ] {
+      expect ann.send(Server.amendments.take_over(id, details)) fails e and e.message == reason
+    }
+
+    expect beneath(ann, golf).is_empty()
+  })
+}
+
+test "two drivers share a write-off, and only its driver can withdraw a request" with scenarios {
+  play(() => {
+    Autumn { ann, bo, cat, golf, polo, write_off, .. } = closed_autumn()
+    id = ann.send(Server.amendments.take_over(write_off, forgot(1150, 1173, :business)))
+    for driver in [ann, bo] {
+      expect driver.send(Server.amendments.take_over(write_off, forgot(1133, 1151))) fails e
+        and e.message == "Ann has already asked for 1,150 to 1,173."
+    }
+
+    _ = bo.send(Server.amendments.take_over(write_off, forgot(1133, 1150)))
+    expect beneath(bo, golf) == ["1133-1150 Bo private waiting", "1150-1173 Ann business waiting"]
+    expect beneath(bo, golf, november).is_empty() and beneath(bo, polo).is_empty()
+
+    for other in [bo, cat] {
+      expect other.send(Server.amendments.withdraw(id)) fails e and e.kind is :forbidden
+    }
+
+    ann.send(Server.amendments.withdraw(id))
+    _ = bo.send(Server.amendments.take_over(write_off, forgot(1150, 1151)))
+    expect beneath(ann, golf) == ["1133-1150 Bo private waiting", "1150-1151 Bo private waiting"]
+  })
+}
+
+test "of two drivers who ask for the same miles at once, one is saved" with scenarios {
+  set_time_limit(5m)
+  play(() => {
+    Autumn { ann, bo, cat, golf, write_off, .. } = closed_autumn()
+    (drivers, asking) = ([ann, bo], Server.amendments.take_over(write_off, forgot(1133, 1173)))
+    replies = simulate(only: [], () => tasks.map_index(2, i => drivers[i].post_call(asking)))
+    winner = replies.find_where(reply => reply.status() == 200) else panic("both were refused")
+    expect replies[1 - winner].contains("has already asked")
+
+    for (reader, may_read) in [(drivers[winner], true), (cat, true), (drivers[1 - winner], false)] {
+      expect reader.send(Server.sheets.show(golf, october)).amendments is [line]
+        and if may_read { line.reason == "I forgot" } else { line.reason is none }
+    }
+  })
+}
+
+test "a waiting request counts toward the limit of 500, until it's withdrawn" with scenarios {
+  set_time_limit(5m)
+  play(() => {
+    Autumn { ann, golf, write_off, .. } = closed_autumn()
+    log_many(ann, golf, 499, on: march.first_day())
+    id = ann.send(Server.amendments.take_over(write_off, forgot(1133, 1140)))
+    logging = Server.trips.log(golf, drive(1210, 1220))
+    asking = Server.amendments.take_over(write_off, forgot(1140, 1150))
+    is_full = "You've reached the limit of 500 waiting trips and requests."
+    expect ann.send(logging) fails e and e.message.starts_with(is_full)
+    expect ann.send(asking) fails e and e.message.starts_with(is_full)
+
+    // That makes room for one of either.
+    ann.send(Server.amendments.withdraw(id))
+    calls = if each(false, true) { [logging, asking] } else { [asking, logging] }
+    _ = ann.send(calls[0])
+    expect ann.send(calls[1]) fails e and e.message.contains("limit of 500")
+  })
+}
