@@ -11,7 +11,7 @@ pub table Outcome | label: Str {
   declined        | "Declined"
 }
 
-// There's no `reason` for someone who may not read it.
+// There's no `reason` or `decline_reason` for someone who may not read it.
 pub data AmendmentLine {
   key id: Text,
   kind: AmendmentKind,
@@ -23,5 +23,8 @@ pub data AmendmentLine {
   driver: Text,
   reason: Text?,
   outcome: Outcome,
+  clerk: Text?,
+  decline_reason: Text?,
   may_withdraw: Bool,
+  may_decide: Bool,
 }

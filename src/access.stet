@@ -107,6 +107,9 @@ pub fn Viewer.amendment_line(self, db: State, id: Str) -> AmendmentLine {
     driver: db.name_of(request.driver_id),
     reason: private_text(self, db.request_reasons.get((request.driver_id, id))),
     outcome: request.outcome,
+    clerk: request.clerk_id.map(clerk_id => db.name_of(clerk_id)),
+    decline_reason: private_text(self, db.decline_reasons.get((request.driver_id, id))),
     may_withdraw: withdrawal_refusal(@id, request) is none,
+    may_decide: @is_clerk and request.outcome is :waiting,
   }
 }

@@ -4,7 +4,8 @@ import server/request_search
 import server/scenarios { TestClient, anonymous }
 import server/two_worlds
 import ./account { email_of, joined, signed_in }
-import ./cars { CarDetails, february, golf }
+import ./amendments { TakeoverDetails, forgot }
+import ./cars { CarDetails, february, golf, march }
 import ./closing { closing_call }
 import ./main { play }
 import ./months { EndReading, garage }
@@ -28,6 +29,7 @@ test "each route keeps users apart" with scenarios {
     :shared("/_calls/sheets/*"),
     :shared_input("POST /_calls/trips/log", "car_id"),
     :shared_input("POST /_calls/trips/claim_gap", "car_id"),
+    :shared_input("POST /_calls/amendments/take_over", "write_off_id"),
   ])
 }
 
@@ -81,6 +83,40 @@ test "another driver can't tell why a trip was returned" with scenarios {
     _ = bo.send(Server.sheets.show(car, february))
     _ = bo.send(Server.trips.claim_gap(car, drive(1000, 1010)))
   })
+}
+
+test "another driver can't tell why an amendment was asked for, or why it was declined"
+    with scenarios {
+  set_time_limit(5m)
+  two_worlds.run(play, worlds => {
+    Office { clerk, ann, bo, car } = open_office()
+    clerk.send(Server.review.accept(Seen.of(logged(bo, car, drive(1010, 1040)))))
+    write_off = clerk.send(Server.months.write_off(car, february, garage(1000, 1010)))
+    clerk.send(closing_call(clerk, car))
+    first = ann.send(Server.amendments.take_over(write_off, forgot(1000, 1002)))
+    _ = worlds.secretly_either(
+      owner: ann,
+      outsiders: [bo, anonymous()],
+      () => ask_and_decline(ann, clerk, write_off, first, "Dentist"),
+      () => ask_and_decline(ann, clerk, write_off, first, "Lawyer"),
+    )
+    _ = bo.send(Server.sheets.show(car, february))
+    _ = bo.post_call(Server.amendments.take_over(write_off, forgot(1000, 1010)))
+    _ = bo.send(Server.amendments.take_over(write_off, forgot(1000, 1002)))
+    _ = bo.send(Server.trips.claim_gap(car, drive(1040, 1050, on: march.first_day())))
+  })
+}
+
+fn ask_and_decline(
+  driver: TestClient,
+  clerk: TestClient,
+  write_off: Str,
+  earlier: Str,
+  reason: Str,
+) -> scenarios.Reply {
+  clerk.send(Server.review.decline(earlier, reason))
+  details = TakeoverDetails { ..forgot(1002, 1004), reason }
+  driver.post_call(Server.amendments.take_over(write_off, details))
 }
 
 test "no request breaks a rule or panics" (seed: request_search.Seed) with scenarios {
@@ -150,8 +186,16 @@ fn close_a_month(clerk: TestClient, driver: TestClient, name: Str) {
   van = clerk.send(Server.cars.add(CarDetails { ..golf(), plate: "V {name}" }))
   clerk.send(Server.review.accept(Seen.of(logged(driver, van, drive(1005, 1010)))))
   clerk.send(Server.review.accept_all(Seen.of([logged(driver, van, drive(1010, 1020))])))
-  _ = clerk.send(Server.months.write_off(van, february, garage(1000, 1005)))
+  write_off = clerk.send(Server.months.write_off(van, february, garage(1000, 1005)))
   clerk.send(closing_call(clerk, van))
   set_rate(clerk, van, february, 10)
+  ids = [1000, 1001, 1002, 1003].map(start => {
+    details = TakeoverDetails { ..forgot(start, start + 1), reason: "It was {name}" }
+    driver.send(Server.amendments.take_over(write_off, details))
+  })
+
+  clerk.send(Server.review.approve(ids[0]))
+  clerk.send(Server.review.decline(ids[1], "It wasn't {name}"))
+  driver.send(Server.amendments.withdraw(ids[2]))
   _ = clerk.send(Server.report.show(february))
 }

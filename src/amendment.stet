@@ -4,7 +4,8 @@ import ../share/amendment_line { AmendmentKind, Outcome }
 import ../share/miles { Span }
 import ../share/trip { Usage }
 
-// `subject_id` is the write-off that's taken over, and `usage` is what's asked for.
+// `subject_id` is the write-off that's taken over, and `usage` is what's asked for. `clerk_id` is
+// whoever approved or declined it.
 pub data Amendment {
   kind: AmendmentKind,
   subject_id: Text,

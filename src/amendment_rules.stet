@@ -7,12 +7,40 @@ pub fn only_own_requests(before: State, after: State, user_id: Str) -> Bool {
     match (old_request, new_request) {
       (none, some(request)) | (some(request), none) =>
         request.driver_id == user_id and request.outcome is :waiting
-      else => false
+      else => true
     }
   })
     and after.request_reasons.all_changes(before.request_reasons, (key, _, reason) => {
       key.0 == user_id and (reason is none or reason?.owner == user_id)
     })
+}
+
+// A decision is the only way in which a saved request changes.
+pub fn requests_are_decided_once(
+  before: State,
+  after: State,
+  user_id: Str,
+  is_clerk: Bool,
+) -> Bool {
+  after.amendments.all_changes(before.amendments, (_, old_request, new_request) => {
+    was = old_request else return true
+    now = new_request else return true
+    is_clerk
+      and was.outcome is :waiting
+      and now.outcome is not :waiting
+      and now == Amendment { ..was, outcome: now.outcome, clerk_id: user_id }
+  })
+}
+
+// It's saved as the request is declined, and never changes.
+pub fn reasons_go_to_their_drivers(before: State, after: State) -> Bool {
+  after.decline_reasons.all_changes(before.decline_reasons, ((driver_id, id), _, reason) => {
+    reason?.owner == driver_id
+      and before.amendments.get(id)?.outcome == :waiting
+      and after.amendments.get(id) is some(request)
+      and request.outcome is :declined
+      and request.driver_id == driver_id
+  })
 }
 
 pub fn waiting_requests_are_limited(before: State, after: State) -> Bool {
@@ -35,7 +63,7 @@ pub fn takeovers_fit(before: State, after: State) -> Bool {
 pub fn miles_are_taken_over_once(before: State, after: State) -> Bool {
   after.amendments.all_changes(before.amendments, (id, _, new_request) => {
     request = new_request else return true
-    after.rival_takeover(id, request.car_id, request.span) is none
+    request.outcome is :declined or after.rival_takeover(id, request.car_id, request.span) is none
   })
 }
 

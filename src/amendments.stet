@@ -2,6 +2,7 @@
 import calls
 import server/backend { Tx, User }
 import server/private_rows { Private }
+import ../share/amendment_line { AmendmentLine }
 import ../share/miles { Reading, Span }
 import ../share/trip { Reason, Usage }
 import ../share/words { span_text }
@@ -9,6 +10,13 @@ import ./access
 import ./amendment { Amendment }
 import ./state { State }
 import ./trips
+
+// Gives the newest first.
+export query mine(user: User, db: State) -> List<AmendmentLine> {
+  viewer = access.viewer(user)
+  ids = db.amendments.all_with_key(it => it.driver, viewer.id).reversed().keys()
+  ids.map(id => viewer.amendment_line(db, id))
+}
 
 pub data TakeoverDetails { start: Reading, end: Reading, usage: Usage, reason: Reason }
 

@@ -3,8 +3,10 @@ import time { YearMonth }
 import server/scenarios { TestClient }
 import ./autumn { Autumn, closed_autumn, open_autumn }
 import ./cars { march, november, october }
+import ./desk
 import ./main { play }
 import ./office { drive }
+import ./review
 import ./sheets
 import ./trips { log_many }
 
@@ -78,6 +80,11 @@ test "of two drivers who ask for the same miles at once, one is saved" with scen
       expect reader.send(Server.sheets.show(golf, october)).amendments is [line]
         and if may_read { line.reason == "I forgot" } else { line.reason is none }
     }
+
+    // Declining it frees the miles.
+    cat.send(Server.review.decline(cat.send(Server.desk.to_do()).requests[0].id, "Not yours"))
+    _ = drivers[1 - winner].send(asking)
+    expect beneath(cat, golf) == ["1133-1173 {["Bo", "Ann"][winner]} private waiting"]
   })
 }
 
@@ -98,5 +105,57 @@ test "a waiting request counts toward the limit of 500, until it's withdrawn" wi
     calls = if each(false, true) { [logging, asking] } else { [asking, logging] }
     _ = ann.send(calls[0])
     expect ann.send(calls[1]) fails e and e.message.contains("limit of 500")
+  })
+}
+
+test "a decision is final, and its driver sees who made it" with scenarios {
+  play(() => {
+    Autumn { ann, bo, cat, dee, golf, write_off, .. } = closed_autumn()
+    ids = [1133, 1140, 1150].map(start => {
+      ann.send(Server.amendments.take_over(write_off, forgot(start, start + 5)))
+    })
+
+    expect ann.send(Server.review.approve(ids[0])) fails e and e.kind is :forbidden
+    expect ann.send(Server.review.decline(ids[0], "No")) fails e and e.kind is :forbidden
+    cat.send(Server.review.approve(ids[0]))
+    dee.send(Server.review.decline(ids[1], "That was the garage"))
+    for id in ids[..2] {
+      for call in [Server.review.approve(id), Server.review.decline(id, "No")] {
+        expect cat.send(call) fails e and e.message.starts_with("That request has already been")
+      }
+
+      expect ann.send(Server.amendments.withdraw(id)) fails e and e.kind is :forbidden
+    }
+
+    outcomes = ann.send(Server.amendments.mine()).map(line => {
+      "{line.outcome.name} {line.clerk else "-"} {line.decline_reason else "-"}"
+    })
+
+    expect outcomes == ["waiting - -", "declined Dee That was the garage", "approved Cat -"]
+    expect bo.send(Server.amendments.mine()).is_empty()
+    expect cat.send(Server.desk.to_do()).requests.map(line => line.id) == [ids[2]]
+    expect beneath(bo, golf) == ["1133-1138 Ann private approved", "1150-1155 Ann private waiting"]
+    expect bo.send(Server.amendments.take_over(write_off, forgot(1137, 1139))) fails e
+      and e.message == "Ann has already asked for 1,133 to 1,138."
+  })
+}
+
+test "of an approval, a refusal and a withdrawal at once, just one counts" with scenarios {
+  set_time_limit(5m)
+  play(() => {
+    Autumn { ann, cat, dee, write_off, .. } = closed_autumn()
+    id = ann.send(Server.amendments.take_over(write_off, forgot(1133, 1173)))
+    people = [copy ann, cat, dee]
+    calls = [
+      Server.amendments.withdraw(id),
+      Server.review.approve(id),
+      Server.review.decline(id, "No"),
+    ]
+    replies = simulate(only: [], () => tasks.map_index(3, i => people[i].post_call(calls[i])))
+    expect replies.count(reply => reply.status() == 200) == 1
+
+    outcome = ann.send(Server.amendments.mine()).first()?.outcome
+    expect replies.map(reply => reply.status() == 200)
+      == [outcome is none, outcome == :approved, outcome == :declined]
   })
 }

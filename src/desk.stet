@@ -1,6 +1,7 @@
 // The clerk's work across the whole pool.
 import time { YearMonth }
 import server/backend { Now, Staff }
+import ../share/amendment_line { AmendmentLine }
 import ../share/readiness { Readiness }
 import ../share/trip { TripLine }
 import ./access
@@ -13,10 +14,15 @@ pub data WaitingTrip { line: TripLine, month: YearMonth, overlaps: Bool }
 // A month that's over, but isn't closed.
 pub data DueMonth { car_id: Text, car: Text, readiness: Readiness }
 
-pub data Desk { trips: List<WaitingTrip> = [], months: List<DueMonth> = [] }
+pub data Desk {
+  trips: List<WaitingTrip> = [],
+  requests: List<AmendmentLine> = [],
+  months: List<DueMonth> = [],
+}
 
 export query to_do(staff: Staff, now: Now, db: State) -> Desk {
-  var desk = Desk {}
+  request_ids = db.amendments.all_by(it => it.waiting).keys().sorted()
+  var desk = Desk { requests: request_ids.map(id => access.clerk(staff).amendment_line(db, id)) }
   for (car_id, car) in db.cars.all().to_list() {
     for open in sheet.open_sheets(db, car_id, now) {
       desk.trips += waiting_trips(db, access.clerk(staff), open)

@@ -1,9 +1,10 @@
-// A clerk's decisions about trips. None of them can change what the driver entered.
+// A clerk's decisions about trips and requests. None of them can change what the driver entered.
 import calls { Seen }
 import server/backend { Staff, Tx }
 import server/private_rows { Private }
 import ../share/trip { Reason, TripVersion }
 import ./access
+import ./amendment { Amendment }
 import ./clashes
 import ./entry { Entry }
 import ./state { State }
@@ -47,6 +48,27 @@ export mutation return_trip(
   driver_id = entry.driver_id() else panic("State.trip refuses a write-off")
   db.entries.put(id, Entry { ..entry, status: :returned, clerk_id: tx.user_id })
   db.return_reasons.put((driver_id, id), Private(driver_id, Text(reason)))
+}
+
+// A request is never edited, so its id is enough to say what the clerk saw.
+export mutation approve(_clerk: Staff, edit db: State, edit tx: Tx, id: Text) {
+  request = waiting_request(db, id)
+  db.amendments.put(id, Amendment { ..request, outcome: :approved, clerk_id: tx.user_id })
+}
+
+export mutation decline(_clerk: Staff, edit db: State, edit tx: Tx, id: Text, reason: Reason) {
+  request = waiting_request(db, id)
+  db.amendments.put(id, Amendment { ..request, outcome: :declined, clerk_id: tx.user_id })
+  db.decline_reasons.put((request.driver_id, id), Private(request.driver_id, Text(reason)))
+}
+
+fn waiting_request(db: State, id: Str) -> Amendment {
+  request = db.amendment(id)
+  if request.outcome is not :waiting {
+    fail calls.invalid("That request has already been {request.outcome.name}.")
+  }
+
+  request
 }
 
 fn accept_trips(edit db: State, tx: Tx, ids: [Text]) {

@@ -3,6 +3,7 @@
 import time { YearMonth }
 import server/private_rows { Private }
 import server/saved_state
+import ../share/amendment_line { Outcome }
 import ../share/trip { Status }
 import ./amendment { Amendment }
 import ./amendment_rules
@@ -67,6 +68,10 @@ fn takeover(driver_id: Str, start: Int, end: Int) -> Amendment {
   }
 }
 
+fn answered(request: Amendment, outcome: Outcome = :approved) -> Amendment {
+  Amendment { ..request, outcome, clerk_id: "clerk" }
+}
+
 // Returns the rule that an edit breaks, if any. The user "clerk" is one, and the others are
 // drivers.
 fn broken_rule(user_id: Str, make_edit: fn(edit State), now: Moment = summer) -> Text? {
@@ -86,6 +91,7 @@ fn broken_rule(user_id: Str, make_edit: fn(edit State), now: Moment = summer) ->
   before.end_readings.insert(("van", february.last_day()), 10)
   before.notes.insert(("ann", "waiting"), Private("ann", Text("Leeds")))
   before.amendments.insert("asked", takeover("cy", 0, 2))
+  before.amendments.insert("approved", answered(takeover("cy", 4, 6)))
 
   role: Role = if user_id == "clerk" { :clerk } else { :driver }
   var after = copy before, tx = saved_state.fake_tx(user_id, now, role.rank())
@@ -378,10 +384,43 @@ test "nobody makes or withdraws a request for someone else" {
   expect broken_rule("cy", db => db.amendments.remove("asked")) is none
   expect broken_rule(other, db => db.amendments.put("new", takeover("cy", 8, 10))) == rule
   expect broken_rule(other, db => db.amendments.remove("asked")) == rule
-  expect broken_rule("cy", db => db.amendments.put("asked", takeover("cy", 0, 3))) == rule
+  expect broken_rule("cy", db => db.amendments.remove("approved")) == rule
+  expect broken_rule("clerk", db => db.amendments.put("new", answered(takeover("clerk", 8, 10))))
+    == rule
   for (filed_under, owner) in [("cy", "cy"), (other, "cy"), ("cy", other)] {
     reason = Private(owner, Text("Ill"))
     expect broken_rule(other, db => db.request_reasons.put((filed_under, "asked"), reason)) == rule
+  }
+}
+
+test "a clerk decides a request once, as it was made, and in their own name" {
+  rule = "a clerk decides a request once, as it was made, and in their own name"
+  fair = answered(takeover("cy", 0, 2), each(:approved, :declined))
+  expect broken_rule("clerk", db => db.amendments.put("asked", fair)) is none
+  expect broken_rule("cy", db => db.amendments.put("asked", Amendment { ..fair, clerk_id: "cy" }))
+    == rule
+  expect broken_rule("cy", db => db.amendments.put("asked", takeover("cy", 0, 3))) == rule
+  for (id, request) in [
+    ("asked", Amendment { ..fair, clerk_id: "bo" }),
+    ("asked", Amendment { ..fair, usage: :business }),
+    ("asked", Amendment { ..fair, driver_id: "bo" }),
+    ("approved", answered(takeover("cy", 4, 6), each(:waiting, :declined))),
+  ] {
+    expect broken_rule("clerk", db => db.amendments.put(id, request)) == rule
+  }
+}
+
+test "only its driver is told why a request was declined" {
+  (filed_under, owner) = (each("cy", "bo"), each("cy", "bo"))
+  broken = broken_rule("clerk", db => {
+    db.amendments.put("asked", answered(takeover("cy", 0, 2), :declined))
+    db.decline_reasons.put((filed_under, "asked"), Private(owner, Text("Ill")))
+  })
+
+  expect if filed_under == "cy" and owner == "cy" {
+    broken is none
+  } else {
+    broken == "only its driver is told why a request was declined"
   }
 }
 
@@ -413,6 +452,6 @@ test "a takeover is of one write-off's miles, in a closed month" {
 
 test "no written-off mile is taken over twice" {
   expect broken_rule("bo", db => db.amendments.put("new", takeover("bo", 2, 4))) is none
-  expect broken_rule("bo", db => db.amendments.put("new", takeover("bo", 1, 4)))
+  expect broken_rule("bo", db => db.amendments.put("new", takeover("bo", each(1, 3), 5)))
     == "no written-off mile is taken over twice"
 }

@@ -40,8 +40,9 @@ pub type State {
   pub rates: store.Table<(Text, Date), Rate> = store.Table(),
   pub amendments: store.Table<Text, Amendment, store.InMemory, AmendmentIndexes> = store.Table(),
 
-  // This belongs to whoever asked, and its key is their id and the amendment's.
+  // These two belong to whoever asked, and their key is their id and the amendment's.
   pub request_reasons: store.Table<(Text, Text), Private<Text>> = store.Table(),
+  pub decline_reasons: store.Table<(Text, Text), Private<Text>> = store.Table(),
 }
 
 pub State is store.Tables
@@ -258,6 +259,18 @@ pub State is saved_state.Stored {
       amendment_rules.only_own_requests(before, after, tx.user_id),
     )
     proved require kept_own_requests
+
+    kept_outcomes = tx.keeps_rule(
+      "a clerk decides a request once, as it was made, and in their own name",
+      amendment_rules.requests_are_decided_once(before, after, tx.user_id, is_clerk),
+    )
+    proved require kept_outcomes
+
+    kept_decline_reasons = tx.keeps_rule(
+      "only its driver is told why a request was declined",
+      amendment_rules.reasons_go_to_their_drivers(before, after),
+    )
+    proved require kept_decline_reasons
 
     kept_write_offs = tx.keeps_rule(
       "a takeover is of one write-off's miles, in a closed month",
