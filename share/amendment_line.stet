@@ -3,7 +3,7 @@ import time { YearMonth }
 import ./miles { Span }
 import ./trip { Usage }
 
-pub type AmendmentKind = takeover
+pub type AmendmentKind = takeover | switch
 
 pub table Outcome | label: Str {
   waiting         | "Waiting"

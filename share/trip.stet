@@ -7,6 +7,11 @@ pub table Usage | label: Str {
   private       | "Private"
 }
 
+pub table Usage.other(self) -> Usage {
+  :business => :private
+  :private  => :business
+}
+
 pub table Status | label: Str {
   waiting        | "Waiting"
   accepted       | "Accepted"

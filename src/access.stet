@@ -6,7 +6,7 @@ import server/members { Member }
 import server/private_rows { Private }
 import ../share/amendment_line { AmendmentLine }
 import ../share/trip { TripDetails, TripLine, TripVersion }
-import ./amendment { Amendment }
+import ./amendment { Amendment, Holding }
 import ./entry { Entry }
 import ./roles { Role }
 import ./state { State }
@@ -79,6 +79,18 @@ pub fn Viewer.trip_line(self, db: State, id: Str) -> TripLine {
     may_accept: @is_clerk and entry.status is :waiting,
     may_return: @is_clerk and entry.holds_miles() and not db.is_closed(entry),
   }
+}
+
+pub fn holding_to_switch(db: State, tx: Tx, id: Text) -> Holding {
+  held = db.holding(id) else fail calls.not_found(
+    "Only a trip or an approved takeover in a closed month can be switched."
+  )
+
+  if held.driver_id != tx.user_id {
+    fail calls.forbidden("Only their driver can switch those miles.")
+  }
+
+  held
 }
 
 // The page's button goes by this too.

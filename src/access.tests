@@ -4,7 +4,7 @@ import server/request_search
 import server/scenarios { TestClient, anonymous }
 import server/two_worlds
 import ./account { email_of, joined, signed_in }
-import ./amendments { TakeoverDetails, forgot }
+import ./amendments { TakeoverDetails, forgot, switching }
 import ./cars { CarDetails, february, golf, march }
 import ./closing { closing_call }
 import ./main { play }
@@ -197,5 +197,6 @@ fn close_a_month(clerk: TestClient, driver: TestClient, name: Str) {
   clerk.send(Server.review.approve(ids[0]))
   clerk.send(Server.review.decline(ids[1], "It wasn't {name}"))
   driver.send(Server.amendments.withdraw(ids[2]))
+  _ = driver.send(switching(ids[0], :business))
   _ = clerk.send(Server.report.show(february))
 }

@@ -4,8 +4,8 @@ import ../share/amendment_line { AmendmentKind, Outcome }
 import ../share/miles { Span }
 import ../share/trip { Usage }
 
-// `subject_id` is the write-off that's taken over, and `usage` is what's asked for. `clerk_id` is
-// whoever approved or declined it.
+// `subject_id` is the write-off that's taken over, or the trip or takeover that's switched. `usage`
+// is what's asked for, and `clerk_id` is whoever approved or declined it.
 pub data Amendment {
   kind: AmendmentKind,
   subject_id: Text,
@@ -19,10 +19,15 @@ pub data Amendment {
 
 pub fn Amendment.stands(self) -> Bool { @outcome is not :declined }
 
+// A trip or an approved takeover, with the use that its switches have left it with.
+pub data Holding { driver_id: Text, car_id: Text, span: Span, usage: Usage }
+
 pub data AmendmentIndexes {
   standing: store.Index<(Text, Int)>,  // by car and starting reading
   driver: store.Index<Text>,
-  waiting: store.Index<Text>,  // by driver
+  waiting: store.Index<Text>,          // by driver
+  waiting_switch: store.Index<Text>,   // by subject
+  approved_switch: store.Index<Text>,  // likewise
 }
 
 pub AmendmentIndexes is store.Indexes<Text, Amendment> {
@@ -30,5 +35,9 @@ pub AmendmentIndexes is store.Indexes<Text, Amendment> {
     @driver.add(amendment.driver_id)
     if amendment.stands() { @standing.add((amendment.car_id, amendment.span.start)) }
     if amendment.outcome is :waiting { @waiting.add(amendment.driver_id) }
+    if amendment.kind is :switch {
+      if amendment.outcome is :waiting { @waiting_switch.add(amendment.subject_id) }
+      if amendment.outcome is :approved { @approved_switch.add(amendment.subject_id) }
+    }
   }
 }

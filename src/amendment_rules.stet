@@ -1,5 +1,5 @@
 // The rules about amendments that every change has to pass. `State.rules` names them.
-import ./amendment { Amendment }
+import ./amendment { Amendment, Holding }
 import ./state { State }
 
 pub fn only_own_requests(before: State, after: State, user_id: Str) -> Bool {
@@ -51,6 +51,7 @@ pub fn waiting_requests_are_limited(before: State, after: State) -> Bool {
 
 pub fn takeovers_fit(before: State, after: State) -> Bool {
   all_new_requests(before, after, request => {
+    if request.kind is :switch { return true }
     entry = before.entries.get(request.subject_id) else return false
     entry.kind is :write_off(_)
       and entry.car_id == request.car_id
@@ -63,7 +64,26 @@ pub fn takeovers_fit(before: State, after: State) -> Bool {
 pub fn miles_are_taken_over_once(before: State, after: State) -> Bool {
   after.amendments.all_changes(before.amendments, (id, _, new_request) => {
     request = new_request else return true
-    request.outcome is :declined or after.rival_takeover(id, request.car_id, request.span) is none
+    request.kind is :switch
+      or request.outcome is :declined
+      or after.rival_takeover(id, request.car_id, request.span) is none
+  })
+}
+
+pub fn switches_fit(before: State, after: State) -> Bool {
+  all_new_requests(before, after, request => {
+    Amendment { kind: :switch, subject_id, driver_id, car_id, span, usage, .. } =
+      request else return true
+    before.holding(subject_id) == Holding { driver_id, car_id, span, usage: usage.other() }
+      and after.count_waiting_switches(subject_id) <= 1
+  })
+}
+
+pub fn switches_take_effect(before: State, after: State) -> Bool {
+  after.amendments.all_changes(before.amendments, (_, _, new_request) => {
+    some(Amendment { kind: :switch, outcome: :approved, subject_id, usage, .. }) =
+      new_request else return true
+    after.holding(subject_id)?.usage == usage
   })
 }
 

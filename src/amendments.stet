@@ -7,7 +7,7 @@ import ../share/miles { Reading, Span }
 import ../share/trip { Reason, Usage }
 import ../share/words { span_text }
 import ./access
-import ./amendment { Amendment }
+import ./amendment { Amendment, Holding }
 import ./state { State }
 import ./trips
 
@@ -60,6 +60,30 @@ export mutation take_over(
   }
 
   id
+}
+
+// Asks to give one of the caller's trips or approved takeovers its other use. That's named, so that
+// a screen that's out of date can't switch it the wrong way. Returns the request's id.
+export mutation switch(
+  _user: User,
+  edit db: State,
+  edit tx: Tx,
+  subject_id: Text,
+  usage: Usage,
+  reason: Reason,
+) -> Text {
+  held = access.holding_to_switch(db, tx, subject_id)
+  if db.count_waiting_switches(subject_id) > 0 {
+    fail calls.invalid("A switch of those miles is already waiting.")
+  }
+
+  if held.usage == usage {
+    fail calls.invalid("Those miles already count as {usage.name}.")
+  }
+
+  Holding { driver_id, car_id, span, .. } = held
+  request = Amendment { kind: :switch, subject_id, car_id, span, driver_id, usage }
+  add(edit db, edit tx, request, reason)
 }
 
 // A request is never edited, so its id is enough to say what the driver saw.

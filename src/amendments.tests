@@ -1,11 +1,12 @@
+import calls { Seen }
 import tasks
 import time { YearMonth }
 import server/scenarios { TestClient }
-import ./autumn { Autumn, closed_autumn, open_autumn }
+import ./autumn { Autumn, accepted, closed_autumn, open_autumn }
 import ./cars { march, november, october }
 import ./desk
 import ./main { play }
-import ./office { drive }
+import ./office { drive, logged }
 import ./review
 import ./sheets
 import ./trips { log_many }
@@ -19,6 +20,10 @@ pub fn beneath(reader: TestClient, car: Str, month: YearMonth = october) -> List
   reader.send(Server.sheets.show(car, month)).amendments.map(line => {
     "{line.span.start}-{line.span.end} {line.driver} {line.usage.name} {line.outcome.name}"
   })
+}
+
+pub fn switching(id: Str, to: Usage) -> calls.ExportCall<Text> {
+  Server.amendments.switch(id, to, "I marked it wrongly")
 }
 
 test "a takeover has to fit in one write-off, in a closed month" with scenarios {
@@ -91,7 +96,7 @@ test "of two drivers who ask for the same miles at once, one is saved" with scen
 test "a waiting request counts toward the limit of 500, until it's withdrawn" with scenarios {
   set_time_limit(5m)
   play(() => {
-    Autumn { ann, golf, write_off, .. } = closed_autumn()
+    Autumn { ann, golf, write_off, anns_private, .. } = closed_autumn()
     log_many(ann, golf, 499, on: march.first_day())
     id = ann.send(Server.amendments.take_over(write_off, forgot(1133, 1140)))
     logging = Server.trips.log(golf, drive(1210, 1220))
@@ -99,6 +104,7 @@ test "a waiting request counts toward the limit of 500, until it's withdrawn" wi
     is_full = "You've reached the limit of 500 waiting trips and requests."
     expect ann.send(logging) fails e and e.message.starts_with(is_full)
     expect ann.send(asking) fails e and e.message.starts_with(is_full)
+    expect ann.send(switching(anns_private, :business)) fails e and e.message.starts_with(is_full)
 
     // That makes room for one of either.
     ann.send(Server.amendments.withdraw(id))
@@ -157,5 +163,81 @@ test "of an approval, a refusal and a withdrawal at once, just one counts" with 
     outcome = ann.send(Server.amendments.mine()).first()?.outcome
     expect replies.map(reply => reply.status() == 200)
       == [outcome is none, outcome == :approved, outcome == :declined]
+  })
+}
+
+test "only its driver can switch a trip, and only on a closed sheet" with scenarios {
+  play(() => {
+    pool = open_autumn()
+    Autumn { ann, bo, cat, golf, write_off, bos_private, .. } = pool
+    returned = logged(bo, golf, drive(1100, 1110, :private, on: october.first_day()))
+    cat.send(Server.review.return_trip(Seen.of(returned), "Logged twice"))
+    expect bo.send(switching(bos_private, :business)) fails e and e.kind is :not_found
+
+    pool.close(golf, [october])
+    for other in [ann, cat] {
+      expect other.send(switching(bos_private, :business)) fails e and e.kind is :forbidden
+    }
+
+    for id in [returned.id, write_off] {
+      expect bo.send(switching(id, :business)) fails e and e.kind is :not_found
+    }
+
+    expect bo.send(switching(bos_private, :private)) fails e
+      and e.message == "Those miles already count as private."
+    _ = bo.send(switching(bos_private, :business))
+    expect beneath(ann, golf) == ["1100-1133 Bo business waiting"]
+  })
+}
+
+test "a takeover is switched once it's approved, one request at a time, and back" with scenarios {
+  play(() => {
+    Autumn { ann, bo, cat, golf, write_off, .. } = closed_autumn()
+    takeover = ann.send(Server.amendments.take_over(write_off, forgot(1133, 1173)))
+    expect ann.send(switching(takeover, :business)) fails e and e.kind is :not_found
+    cat.send(Server.review.approve(takeover))
+    expect bo.send(switching(takeover, :business)) fails e and e.kind is :forbidden
+
+    cat.send(Server.review.decline(ann.send(switching(takeover, :business)), "No"))
+    for usage in [Usage.business, :private, :business] {
+      expect ann.send(switching(takeover, usage.other())) fails e
+        and e.message.contains("already count as")
+      id = ann.send(switching(takeover, usage))
+      for again in Usage.all {
+        expect ann.send(switching(takeover, again)) fails e
+          and e.message == "A switch of those miles is already waiting."
+      }
+
+      cat.send(Server.review.approve(id))
+      expect ann.send(switching(id, usage.other())) fails e and e.kind is :not_found
+    }
+
+    expect beneath(bo, golf) == ["private", "business", "private", "business"].map(usage => {
+      "1133-1173 Ann {usage} approved"
+    })
+  })
+}
+
+test "of two switches of a trip that are sent at once, one is saved" with scenarios {
+  set_time_limit(5m)
+  play(() => {
+    Autumn { ann, golf, anns_private, .. } = closed_autumn()
+    asking = switching(anns_private, :business)
+    replies = simulate(only: [], () => tasks.map_index(2, _ => ann.post_call(asking)))
+    expect replies.count(reply => reply.contains("already waiting")) == 1
+    expect beneath(ann, golf) == ["1173-1200 Ann business waiting"]
+  })
+}
+
+test "an amendment goes on the sheet that has its miles, whatever the trip's date" with scenarios {
+  play(() => {
+    pool = open_autumn()
+    Autumn { ann, cat, polo, .. } = pool
+    id = accepted(cat, ann, polo, november, 1050, 1060, :private)
+    _ = accepted(cat, ann, polo, october, 1060, 1070, :private)
+    pool.close(polo)
+    _ = ann.send(switching(id, :business))
+    expect beneath(ann, polo) == ["1050-1060 Ann business waiting"]
+    expect ann.send(Server.amendments.mine())[0].month == october
   })
 }

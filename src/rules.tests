@@ -68,6 +68,11 @@ fn takeover(driver_id: Str, start: Int, end: Int) -> Amendment {
   }
 }
 
+// A request to make Cy's approved takeover business.
+fn switch() -> Amendment {
+  Amendment { ..takeover("cy", 4, 6), kind: :switch, subject_id: "approved", usage: :business }
+}
+
 fn answered(request: Amendment, outcome: Outcome = :approved) -> Amendment {
   Amendment { ..request, outcome, clerk_id: "clerk" }
 }
@@ -454,4 +459,48 @@ test "no written-off mile is taken over twice" {
   expect broken_rule("bo", db => db.amendments.put("new", takeover("bo", 2, 4))) is none
   expect broken_rule("bo", db => db.amendments.put("new", takeover("bo", each(1, 3), 5)))
     == "no written-off mile is taken over twice"
+}
+
+test "a switch is of its driver's own closed miles, and only one waits for them" {
+  rule = "a switch is of its driver's own closed miles, and only one waits for them"
+  expect broken_rule("cy", db => db.amendments.put("new", switch())) is none
+  expect broken_rule("cy", db => {
+    for id in ["new", "another"] { db.amendments.put(id, switch()) }
+  }) == rule
+
+  open_trip = Amendment {
+    ..switch(),
+    subject_id: "accepted",
+    car_id: "golf",
+    span: span(0, 10),
+    driver_id: "ann",
+    usage: :private,
+  }
+
+  for request in [
+    Amendment { ..switch(), driver_id: "bo" },
+    Amendment { ..switch(), usage: :private },
+    Amendment { ..switch(), span: span(4, 5) },
+    Amendment { ..switch(), subject_id: "asked", span: span(0, 2) },
+    open_trip,
+  ] {
+    expect broken_rule(request.driver_id, db => db.amendments.put("new", request)) == rule
+  }
+}
+
+test "an approved switch leaves its miles with the use that was asked for" {
+  // No change could have saved the second of these.
+  asked = Amendment { ..switch(), usage: each(:business, :private) }
+  var before = State {}
+  before.amendments.insert("approved", answered(takeover("cy", 4, 6)))
+  before.amendments.insert("switch", asked)
+  var after = copy before, tx = saved_state.fake_tx("clerk", summer, Role.clerk.rank())
+  after.amendments.put("switch", answered(asked))
+  saved_state.run_rules(before, after, edit tx)
+  broken = tx.broken_rule.map(rule => "{rule.text()}")
+  expect if asked.usage is :business {
+    broken is none
+  } else {
+    broken == "an approved switch leaves its miles with the use that was asked for"
+  }
 }

@@ -11,11 +11,12 @@ import server/saved_state
 import server/store
 import ../share/miles { Reading, Span, max_reading }
 import ../share/money { Rate }
-import ./amendment { Amendment, AmendmentIndexes }
+import ../share/trip { Usage }
+import ./amendment { Amendment, AmendmentIndexes, Holding }
 import ./amendment_rules
 import ./car { Car }
 import ./chain
-import ./entry { Entry, EntryIndexes, max_short_miles }
+import ./entry { Entry, EntryIndexes, Trip, max_short_miles }
 import ./roles { Role }
 import ./rules
 
@@ -283,5 +284,16 @@ pub State is saved_state.Stored {
       amendment_rules.miles_are_taken_over_once(before, after),
     )
     proved require kept_taken_once
+
+    kept_switches = tx.keeps_rule(
+      "a switch is of its driver's own closed miles, and only one waits for them",
+      amendment_rules.switches_fit(before, after),
+    )
+    proved require kept_switches
+
+    tx.guard_rule(
+      "an approved switch leaves its miles with the use that was asked for",
+      amendment_rules.switches_take_effect(before, after),
+    )
   }
 }
