@@ -27,4 +27,5 @@ pub data AmendmentLine {
   decline_reason: Text?,
   may_withdraw: Bool,
   may_decide: Bool,
+  may_switch_to: Usage?,
 }

@@ -45,4 +45,5 @@ pub data TripLine {
   may_change: Bool,
   may_accept: Bool,
   may_return: Bool,
+  may_switch_to: Usage?,
 }

@@ -5,7 +5,7 @@ import server/backend { Staff, Tx, User }
 import server/members { Member }
 import server/private_rows { Private }
 import ../share/amendment_line { AmendmentLine }
-import ../share/trip { TripDetails, TripLine, TripVersion }
+import ../share/trip { TripDetails, TripLine, TripVersion, Usage }
 import ./amendment { Amendment, Holding }
 import ./entry { Entry }
 import ./roles { Role }
@@ -78,7 +78,14 @@ pub fn Viewer.trip_line(self, db: State, id: Str) -> TripLine {
     may_change: change_refusal(@id, entry) is none,
     may_accept: @is_clerk and entry.status is :waiting,
     may_return: @is_clerk and entry.holds_miles() and not db.is_closed(entry),
+    may_switch_to: if @drove(entry) { open_switch(db, id) } else { none },
   }
+}
+
+// Returns the use that the driver of a trip or a takeover could now ask for.
+fn open_switch(db: State, id: Text) -> Usage? {
+  held = try db.holding(id)
+  if db.count_waiting_switches(id) == 0 { held.usage.other() } else { none }
 }
 
 pub fn holding_to_switch(db: State, tx: Tx, id: Text) -> Holding {
@@ -123,5 +130,6 @@ pub fn Viewer.amendment_line(self, db: State, id: Str) -> AmendmentLine {
     decline_reason: private_text(self, db.decline_reasons.get((request.driver_id, id))),
     may_withdraw: withdrawal_refusal(@id, request) is none,
     may_decide: @is_clerk and request.outcome is :waiting,
+    may_switch_to: if request.driver_id == @id { open_switch(db, id) } else { none },
   }
 }

@@ -1,7 +1,8 @@
 import calls { Seen }
 import tasks
+import test_tabs { css }
 import time { YearMonth }
-import server/scenarios { TestClient }
+import server/scenarios { TestClient, wait }
 import ./autumn { Autumn, accepted, closed_autumn, open_autumn }
 import ./cars { march, november, october }
 import ./desk
@@ -239,5 +240,57 @@ test "an amendment goes on the sheet that has its miles, whatever the trip's dat
     _ = ann.send(switching(id, :business))
     expect beneath(ann, polo) == ["1050-1060 Ann business waiting"]
     expect ann.send(Server.amendments.mine())[0].month == october
+  })
+}
+
+test "a driver asks from the sheet, a clerk decides under Review, and the sheet stays as it was"
+    with scenarios, test_tabs {
+  play(() => {
+    Autumn { ann, bo, cat, golf, .. } = closed_autumn()
+    (tab, requests) = (ann.open_tab("/cars/{golf}/2026-10"), css(".amendments tbody tr"))
+    as_closed = tab.texts(css(".chain .words, .legend, .driver"))
+    expect tab.texts(css(".chain button")) == ["Switch", "Take over", "Switch"]
+    tab.click("Take over 1,133 to 1,173")
+    tab.type("End reading", "1180")
+    tab.type("Use", "Private")
+    tab.type("Reason", "Dentist")
+    tab.click("Ask the clerk")
+    expect tab.is_visible("The write-off only runs from 1,133 to 1,173.")
+    tab.type("End reading", "1163")
+    tab.click("Ask the clerk")
+    tab.click("Switch 1,173 to 1,200 to business")
+    tab.type("Reason", "A client")
+    tab.click("Ask the clerk")
+    expect bo.open_tab("/cars/{golf}/2026-10").texts(requests) == [
+      "Ann Take over 1,133 to 1,163 as private 30 Waiting",
+      "Ann Switch 1,173 to 1,200 to business 27 Waiting",
+    ]
+
+    review = cat.open_tab("/review")
+    expect review.texts(requests) == [
+      "Ann Golf, October 2026 Take over 1,133 to 1,163 as private 30 Dentist Approve Decline",
+      "Ann Golf, October 2026 Switch 1,173 to 1,200 to business 27 A client Approve Decline",
+    ]
+    review.click("Approve 1,133 to 1,163")
+    review.click("Decline 1,173 to 1,200")
+    review.type("Reason", "That was a Sunday")
+    review.click("Decline the request")
+    expect review.count(requests) == 0
+
+    wait(15s)
+    expect tab.texts(css(".chain .words, .legend, .driver")) == as_closed
+    expect tab.texts(requests)
+      == ["Ann Take over 1,133 to 1,163 as private 30 Dentist Approved by Cat Switch"]
+    tab.click("Switch 1,133 to 1,163 to business")
+    tab.type("Reason", "Oops")
+    tab.click("Ask the clerk")
+    tab.click("My trips")
+    expect tab.texts(requests) == [
+      "Golf, October 2026 Switch 1,133 to 1,163 to business 30 Oops Waiting Withdraw",
+      "Golf, October 2026 Switch 1,173 to 1,200 to business 27 A client Declined by Cat “That was a Sunday”",
+      "Golf, October 2026 Take over 1,133 to 1,163 as private 30 Dentist Approved by Cat",
+    ]
+    tab.click("Withdraw 1,133 to 1,163")
+    expect tab.count(requests) == 2
   })
 }

@@ -207,7 +207,7 @@ test "the clerk works through the checklist, and closes the month" with scenario
     )
     tab.click("Close the month")
     expect tab.is_visible("Every mile is accounted for. Admin closed it on Mar 1, 2027.")
-    expect tab.count(css(".chain button")) == 0
+    expect tab.texts(css(".chain button")) == ["Take over"]
   })
 }
 

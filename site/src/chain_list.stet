@@ -8,6 +8,7 @@ import ../../share/trip { TripLine }
 import ../../share/words { day_text, miles_text, span_text }
 import ../../src/months
 import ../../src/sheets { Link, SheetPage }
+import ./amendment_forms { TakeoverDialog }
 import ./month_forms { WriteOffDialog }
 import ./neighbors { describe, gap_sentence, overlap_sentence }
 import ./parts { StatusMark }
@@ -32,7 +33,12 @@ pub view ChainList(sheet: SheetPage) {
         <div class="body">
           match row.content {
             :trip(line) => <TripRow sheet={sheet} line={line}/>
-            :write_off(line) => <WriteOffRow row={row} line={line} may_undo={sheet.may_settle}/>
+            :write_off(line) => <WriteOffRow
+              row={row}
+              line={line}
+              may_undo={sheet.may_settle}
+              may_take_over={sheet.closed is not none}
+            />
             :gap(sides) => <GapRow
               row={row}
               sides={sides}
@@ -83,7 +89,9 @@ view TripRow(sheet: SheetPage, line: TripLine) {
   <div class="actions"><StatusMark line={line}/><TripActions line={line}/></div>
 }
 
-view WriteOffRow(row: Row, line: WriteOffLine, may_undo: Bool) {
+view WriteOffRow(row: Row, line: WriteOffLine, may_undo: Bool, may_take_over: Bool) {
+  var is_taking_over = false
+
   <span class="mark wide-only"><Icon name={icons.eraser}/></span>
   <div class="words">
     <p class="title"><strong>"{miles_text(row.span.miles())} written off"</strong></p>
@@ -97,6 +105,18 @@ view WriteOffRow(row: Row, line: WriteOffLine, may_undo: Bool) {
     >
       "Undo"
     </button>
+  }
+  if may_take_over {
+    <button
+      class="small"
+      aria-label="Take over {span_text(row.span)}"
+      on.click={@is_taking_over = true}
+    >
+      "Take over"
+    </button>
+  }
+  if @is_taking_over {
+    <TakeoverDialog write_off_id={row.id} span={row.span} on.close={@is_taking_over = false}/>
   }
 }
 

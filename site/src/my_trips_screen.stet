@@ -3,7 +3,9 @@ import locale
 import extra/data_table { DataTable, actions_column, column }
 import ../../share/trip { TripLine, Usage }
 import ../../share/words { span_text }
+import ../../src/amendments
 import ../../src/trips
+import ./amendment_table { AmendmentTable }
 import ./layout { Shell }
 import ./parts { Stat, StatusMark }
 import ./trip_actions { TripActions }
@@ -11,6 +13,7 @@ import ./trip_table { record_of, trip_columns }
 
 view MyTripsScreen() at "/trips" in Shell {
   live lines = await Server.trips.mine()
+  live requests = await Server.amendments.mine()
   live columns = trip_columns() + [
     column("month", "Month", sortable: false, filter: true, hidden: true),
     column("status", "Status", filter: true),
@@ -50,6 +53,7 @@ view MyTripsScreen() at "/trips" in Shell {
       }
     }
   </DataTable>
+  <AmendmentTable title="My requests to amend closed months" lines={@requests} without="driver"/>
 }
 
 fn miles_for(lines: [TripLine], usage: Usage) -> Int {

@@ -1,4 +1,5 @@
-// The clerk's screen, with every trip that's waiting and every month that's due to close.
+// The clerk's screen, with every trip and request that's waiting and every month that's due to
+// close.
 import calls { Seen }
 import icons { Icon }
 import locale
@@ -7,6 +8,7 @@ import widgets/toasts
 import ../../share/words { month_text, span_text }
 import ../../src/desk { DueMonth, WaitingTrip }
 import ../../src/review
+import ./amendment_table { AmendmentTable }
 import ./layout { Shell }
 import ./trip_actions { TripActions }
 import ./trip_table { record_of, trip_columns }
@@ -24,6 +26,7 @@ view ReviewScreen() at "/review" in Shell {
     </hgroup>
   </header>
   <WaitingTable waiting={@desk.trips}/>
+  <AmendmentTable title="Requests to amend closed months" lines={@desk.requests} without="outcome"/>
   <h2>"Months to close"</h2>
   if @desk.months.is_empty() {
     <p class="empty">"Every month that's over has been closed."</p>

@@ -5,6 +5,7 @@ import widgets/menus
 import ../../share/sheet_rows { add_up }
 import ../../share/words { miles_text, month_text }
 import ../../src/sheets { SheetPage }
+import ./amendment_table { AmendmentTable }
 import ./chain_list { ChainList }
 import ./driver_bars { DriverBars }
 import ./layout { Shell }
@@ -39,6 +40,7 @@ view SheetScreen(car_id: Text, month: YearMonth) at "/cars/{car_id}/{month}" in 
       <DriverBars rows={@sheet.rows}/>
     </aside>
   </div>
+  <AmendmentTable title="Amendments" lines={@sheet.amendments} without="sheet"/>
 }
 
 view Log(sheet: SheetPage) {

@@ -7,6 +7,7 @@ import ../../share/trip { Reason, TripLine }
 import ../../share/words { day_text, miles_text, span_text }
 import ../../src/review
 import ../../src/trips
+import ./amendment_forms { SwitchButton }
 import ./layout { Field }
 import ./trip_forms { CorrectTripDialog }
 
@@ -39,6 +40,7 @@ pub view TripActions(line: TripLine) {
       "Correct"
     </button>
   }
+  <SwitchButton id={line.version.id} span={line.span} to={line.may_switch_to}/>
   if line.may_change or line.may_return {
     <menus.Menu class="ghost icon small" aria-label="More for {@readings}">
       view label() { <Icon name={icons.ellipsis}/> }
