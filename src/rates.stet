@@ -1,7 +1,9 @@
 // What a clerk charges for each car's private miles.
+import calls
 import time { YearMonth }
 import server/backend { Staff }
 import ../share/money { Rate }
+import ../share/words { month_text }
 import ./state { State }
 
 pub data RateChange { from: YearMonth, rate: Rate }
@@ -14,6 +16,13 @@ export query list(_clerk: Staff, db: State, car_id: Text) -> List<RateChange> {
 
 // The rate lasts until the car's next one.
 export mutation set(_clerk: Staff, edit db: State, car_id: Text, change: RateChange) {
-  _ = db.car(car_id)
+  car = db.car(car_id)
+  if db.covered_through(car_id) is some(covered) and change.from <= covered {
+    fail calls.invalid(
+      "A statement has covered {month_text(covered)} for {car.name}. Choose a later month.",
+      field: "from",
+    )
+  }
+
   db.rates.put((car_id, change.from.first_day()), change.rate)
 }

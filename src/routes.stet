@@ -17,6 +17,7 @@ import ./reset
 import ./review
 import ./sheets
 import ./state { database }
+import ./statements
 import ./trips
 
 // To keep one user from filling the server, add `calls_per_tenant` (`stet doc OVERLOAD`).
@@ -41,6 +42,7 @@ pub fn add(edit router: backend.Router) {
   reset.add_routes(edit router)
   review.add_routes(edit router)
   sheets.add_routes(edit router)
+  statements.add_routes(edit router)
   trips.add_routes(edit router)
   router.read("GET /downloads/:month", report.download)
   backend.add_sign_out(edit router, database)

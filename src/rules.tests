@@ -4,6 +4,7 @@ import time { YearMonth }
 import server/private_rows { Private }
 import server/saved_state
 import ../share/amendment_line { Outcome }
+import ../share/money { Charge }
 import ../share/trip { Status }
 import ./amendment { Amendment }
 import ./amendment_rules
@@ -14,6 +15,7 @@ import ./entry { Entry, Trip }
 import ./office { feb }
 import ./review { backlog }
 import ./roles { Role }
+import ./statement { Cover, Statement }
 
 const april = YearMonth { year: 2027, month: 4 }
 const summer = YearMonth { year: 2027, month: 7 }.first_day().start_of_day()
@@ -97,7 +99,10 @@ fn broken_rule(user_id: Str, make_edit: fn(edit State), now: Moment = summer) ->
   before.notes.insert(("ann", "waiting"), Private("ann", Text("Leeds")))
   before.amendments.insert("asked", takeover("cy", 0, 2))
   before.amendments.insert("approved", answered(takeover("cy", 4, 6)))
+  rule_broken_from(before, user_id, make_edit, now)
+}
 
+fn rule_broken_from(before: State, user_id: Str, make_edit: fn(edit State), now: Moment) -> Text? {
   role: Role = if user_id == "clerk" { :clerk } else { :driver }
   var after = copy before, tx = saved_state.fake_tx(user_id, now, role.rank())
   make_edit(edit after)
@@ -494,13 +499,80 @@ test "an approved switch leaves its miles with the use that was asked for" {
   var before = State {}
   before.amendments.insert("approved", answered(takeover("cy", 4, 6)))
   before.amendments.insert("switch", asked)
-  var after = copy before, tx = saved_state.fake_tx("clerk", summer, Role.clerk.rank())
-  after.amendments.put("switch", answered(asked))
-  saved_state.run_rules(before, after, edit tx)
-  broken = tx.broken_rule.map(rule => "{rule.text()}")
+  broken =
+    rule_broken_from(before, "clerk", db => db.amendments.put("switch", answered(asked)), summer)
   expect if asked.usage is :business {
     broken is none
   } else {
     broken == "an approved switch leaves its miles with the use that was asked for"
   }
+}
+
+// February's statement, for Cy's two miles at 10p.
+fn februarys() -> Statement {
+  charge = Charge { driver_id: "cy", car_id: "van", month: february, rate: 10, miles: 2 }
+  covers: List<Cover> = [Cover { car_id: "van", through: february }]
+  Statement { charges: [charge], covers, clerk_id: "clerk", at: summer }
+}
+
+// Like `broken_rule`, for a pool that has just the van, whose February is ready to issue or issued.
+fn broken_billing_rule(user_id: Str, is_issued: Bool, make_edit: fn(edit State)) -> Text? {
+  var before = State {}
+  before.cars.insert("van", closed(0, 10))
+  before.entries.insert("closed", Entry { ..write_off(0, 10), car_id: "van" })
+  before.amendments.insert("approved", answered(takeover("cy", 4, 6)))
+  before.rates.insert(("van", february.first_day()), 10)
+  if is_issued { before.statements.insert(february.first_day(), februarys()) }
+  rule_broken_from(before, user_id, make_edit, summer)
+}
+
+test "an issued statement never changes" {
+  (rule, day) = ("an issued statement never changes", february.first_day())
+  emptied = Statement { ..februarys(), charges: [] }
+  expect broken_billing_rule("clerk", true, db => db.statements.put(day, emptied)) == rule
+  expect broken_billing_rule("clerk", true, db => db.statements.remove(day)) == rule
+}
+
+test "only a clerk issues a statement, in their own name" {
+  (user_id, signer) = (each("clerk", "cy"), each("clerk", "cy"))
+  signed = Statement { ..februarys(), clerk_id: signer }
+  broken =
+    broken_billing_rule(user_id, false, db => db.statements.put(february.first_day(), signed))
+  expect if user_id == "clerk" and signer == "clerk" {
+    broken is none
+  } else {
+    broken == "only a clerk issues a statement, in their own name"
+  }
+}
+
+test "a statement is issued in its turn, and charges just what's due" {
+  rule = "a statement is issued in its turn, and charges just what's due"
+  blank = Statement { ..februarys(), charges: [], covers: [] }
+  for (is_issued, day, statement) in [
+    (false, february.first_day(), Statement { ..februarys(), charges: [] }),
+    (false, february.first_day(), Statement { ..februarys(), covers: [] }),
+    (false, february.last_day(), februarys()),
+    (false, march.first_day(), blank),
+    (true, january.first_day(), blank),
+  ] {
+    expect broken_billing_rule("clerk", is_issued, db => db.statements.put(day, statement)) == rule
+  }
+
+  // Either of these could be the first, but not both.
+  expect broken_billing_rule("clerk", false, db => {
+    db.statements.put(january.first_day(), blank)
+    db.statements.put(february.first_day(), februarys())
+  }) == rule
+}
+
+test "no rate starts in or before a month that a statement has covered" {
+  rule = "no rate starts in or before a month that a statement has covered"
+  key = (Text("van"), each(january, february).first_day())
+  expect broken_billing_rule("clerk", false, db => db.rates.put(key, 11)) is none
+  expect broken_billing_rule("clerk", true, db => db.rates.put(key, 11)) == rule
+  expect broken_billing_rule("clerk", true, db => db.rates.remove(("van", february.first_day())))
+    == rule
+  expect broken_billing_rule("clerk", true, db => db.rates.put(("van", march.first_day()), 11))
+    is none
+  expect broken_billing_rule("clerk", true, db => db.rates.put(("golf", key.1), 11)) is none
 }

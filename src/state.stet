@@ -19,6 +19,8 @@ import ./chain
 import ./entry { Entry, EntryIndexes, Trip, max_short_miles }
 import ./roles { Role }
 import ./rules
+import ./statement { Statement }
+import ./statement_rules
 
 // A form shows the message that follows each `where`.
 pub type UserName = Text
@@ -44,6 +46,9 @@ pub type State {
   // These two belong to whoever asked, and their key is their id and the amendment's.
   pub request_reasons: store.Table<(Text, Text), Private<Text>> = store.Table(),
   pub decline_reasons: store.Table<(Text, Text), Private<Text>> = store.Table(),
+
+  // By the first day of the month.
+  pub statements: store.Table<Date, Statement> = store.Table(),
 }
 
 pub State is store.Tables
@@ -111,6 +116,12 @@ pub fn State.count_waiting_requests(self, driver_id: Text) -> Int {
 pub fn State.rate(self, car_id: Str, month: YearMonth) -> Rate? {
   started = @rates.all().under(car_id).to_list().filter(((key, _)) => key.1 <= month.first_day())
   started.max_by(((key, _)) => key.1).map(((_, rate)) => rate)
+}
+
+// Returns the latest month that a statement has covered for a car.
+pub fn State.covered_through(self, car_id: Str) -> YearMonth? {
+  covers = @statements.all().to_list().flat_map(((_, statement)) => statement.covers)
+  covers.filter(cover => cover.car_id == car_id).map(cover => cover.through).max()
 }
 
 pub const database = saved_state.Database<State>.new()
@@ -295,5 +306,29 @@ pub State is saved_state.Stored {
       "an approved switch leaves its miles with the use that was asked for",
       amendment_rules.switches_take_effect(before, after),
     )
+
+    kept_statements = tx.keeps_rule(
+      "an issued statement never changes",
+      after.statements.all_old_rows(before.statements, _ => false),
+    )
+    proved require kept_statements
+
+    kept_issuers = tx.keeps_rule(
+      "only a clerk issues a statement, in their own name",
+      statement_rules.only_clerks_issue(before, after, tx.user_id, is_clerk),
+    )
+    proved require kept_issuers
+
+    kept_accounts = tx.keeps_rule(
+      "a statement is issued in its turn, and charges just what's due",
+      statement_rules.statements_charge_what_is_due(before, after, tx.now),
+    )
+    proved require kept_accounts
+
+    kept_rates = tx.keeps_rule(
+      "no rate starts in or before a month that a statement has covered",
+      statement_rules.covered_rates_stay(before, after),
+    )
+    proved require kept_rates
   }
 }

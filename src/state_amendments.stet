@@ -29,6 +29,12 @@ pub fn State.holding(self, id: Text) -> Holding? {
   if @is_closed(entry) { @trip_holding(id, entry) } else { none }
 }
 
+// Returns the trips and the approved takeovers between a closed month's readings.
+pub fn State.holdings(self, car_id: Str, first: Int, last: Int) -> List<Holding> {
+  @chain(car_id, first, last).filter_map(((id, entry)) => @trip_holding(id, entry))
+    + @standing(car_id, first, last).filter_map(((id, request)) => @takeover_holding(id, request))
+}
+
 fn State.trip_holding(self, id: Text, entry: Entry) -> Holding? {
   :trip(Trip { driver_id, usage, .. }) = entry.kind else return none
   Holding { driver_id, car_id: entry.car_id, span: entry.span, usage: @usage_now(id, usage) }

@@ -1,0 +1,212 @@
+import calls { ExportCall }
+import tasks
+import server/scenarios { TestClient }
+import ./amendments { forgot, switching }
+import ./autumn { Autumn, accepted, closed_autumn, open_autumn }
+import ./cars { CarDetails, december, end_log, march, november, october }
+import ./main { play }
+import ./months { read_odometer }
+import ./people { id_of, rename_to }
+import ./rates { set_rate }
+import ./report { downloaded }
+import ./review
+import ./sheets
+
+// Returns the call that would issue a month as it stands now.
+pub fn issuing(clerk: TestClient, month: YearMonth) -> ExportCall<()> {
+  Server.statements.issue(month, Seen.of(clerk.send(Server.statements.show(month)).bills))
+}
+
+// Gives each line's driver, private miles, charge, adjustments and total, in pence.
+fn figures(clerk: TestClient, month: YearMonth) -> List<Text> {
+  people = clerk.send(Server.people.list())
+  clerk.send(Server.statements.show(month)).bills.map(bill => {
+    name = people.first_where(it => it.id == bill.driver_id)?.name else panic("nobody has that id")
+    "{name} {bill.private_miles()} {bill.charge()} {bill.adjustments()} {bill.total()}"
+  })
+}
+
+// Issues a month, and returns its figures.
+pub fn issued(clerk: TestClient, month: YearMonth) -> List<Text> {
+  clerk.send(issuing(clerk, month))
+  figures(clerk, month)
+}
+
+// The preview and the refusal have to agree.
+fn missing(clerk: TestClient, month: YearMonth) -> List<Text> {
+  page = clerk.send(Server.statements.show(month))
+  :preview(preview) = page.stage else panic("it has been issued")
+  expect page.bills.is_empty()
+  expect clerk.send(issuing(clerk, month)) fails e
+    and e.message == "The statement can't be issued: {preview.obstacles.join("; ")}."
+  copy preview.obstacles
+}
+
+pub fn approved(clerk: TestClient, driver: TestClient, asking: ExportCall<Text>) -> Text {
+  id = driver.send(asking)
+  clerk.send(Server.review.approve(id))
+  id
+}
+
+test "a month is issued once its cars have closed, once, and in its turn" with scenarios {
+  set_time_limit(5m)
+  play(() => {
+    pool = open_autumn()
+    Autumn { bo, cat, dee, golf, polo, .. } = pool
+    pool.close(golf)
+    expect missing(cat, october) == ["Polo hasn't closed October 2026"]
+    expect missing(cat, march) == ["March 2027 isn't over yet"]
+
+    pool.close(polo)
+    (clerks, call) = ([copy cat, dee], issuing(cat, october))
+    expect bo.send(Server.statements.show(october)) fails e and e.kind is :forbidden
+    expect bo.send(call) fails e and e.kind is :forbidden
+    replies = simulate(only: [], () => tasks.map_index(2, i => clerks[i].post_call(call)))
+    winner = replies.find_where(reply => reply.status() == 200) else panic("both were refused")
+    expect replies[1 - winner].contains("October 2026 has already been issued")
+    expect cat.send(Server.statements.show(october)).stage is :issued(it)
+      and it.clerk == ["Cat", "Dee"][winner]
+    expect figures(cat, october) == ["Ann 27 405 0 405", "Bo 83 1095 0 1095"]
+    expect missing(cat, december) == ["November 2026 has to be issued first"]
+  })
+}
+
+test "each car needs a rate, which can't change once a statement has covered it" with scenarios {
+  play(() => {
+    Autumn { cat, golf, polo, .. } = closed_autumn(polo_rate: none)
+    set_rate(cat, polo, november, 12)
+    expect missing(cat, october) == ["Polo has no rate for October 2026"]
+    set_rate(cat, polo, october, 0)
+    expect issued(cat, october) == ["Ann 27 405 0 405", "Bo 83 495 0 495"]
+    for month in [october, YearMonth { year: 2026, month: 9 }] {
+      expect set_rate(cat, golf, month, 16) fails e
+        and e.message == "A statement has covered October 2026 for Golf. Choose a later month."
+    }
+
+    set_rate(cat, golf, november, 25)
+    expect issued(cat, november) == ["Ann 10 250 0 250"]
+  })
+}
+
+test "amendments are charged once, before their month's statement or after it" with scenarios {
+  is_late = each(true, false)
+  play(() => {
+    Autumn { ann, bo, cat, golf, write_off, anns_private, .. } = closed_autumn()
+    (mileage, sheet) = (downloaded(cat, october), cat.send(Server.sheets.show(golf, october)))
+    if is_late { cat.send(issuing(cat, october)) }
+    _ = approved(cat, ann, switching(anns_private, :business))
+    _ = approved(cat, bo, Server.amendments.take_over(write_off, forgot(1133, 1163)))
+    cat.send(Server.people.set_disabled(id_of(cat, "Bo"), true))
+    if is_late {
+      expect issued(cat, november) == ["Ann 10 200 -405 -205", "Bo 0 0 450 450"]
+      expect figures(cat, october) == ["Ann 27 405 0 405", "Bo 83 1095 0 1095"]
+    } else {
+      expect issued(cat, october) == ["Bo 113 1545 0 1545"]
+      expect issued(cat, november) == ["Ann 10 200 0 200"]
+    }
+
+    expect issued(cat, december).is_empty()
+    expect downloaded(cat, october) == mileage
+    expect cat.send(Server.sheets.show(golf, october)).rows == sheet.rows
+  })
+}
+
+test "a car that's added to an issued month is charged on the next statement" with scenarios {
+  play(() => {
+    pool = closed_autumn()
+    Autumn { bo, cat, .. } = pool
+    as_issued = issued(cat, october)
+    details = CarDetails { name: "Van", plate: "V1", first_month: october, first_reading: 500 }
+    van = cat.send(Server.cars.add(details))
+    set_rate(cat, van, october, 30)
+    _ = accepted(cat, bo, van, october, 500, 510, :private)
+    expect missing(cat, november) == ["Van hasn't closed October 2026, November 2026"]
+    pool.close(van, [october])
+    expect missing(cat, november) == ["Van hasn't closed November 2026"]
+    pool.close(van, [november])
+    expect issued(cat, november) == ["Ann 10 200 0 200", "Bo 0 0 300 300"]
+    expect figures(cat, october) == as_issued
+    expect set_rate(cat, van, november, 31) fails e and e.kind is :invalid
+  })
+}
+
+test "a car that comes back to the pool is charged for the months that it missed" with scenarios {
+  play(() => {
+    pool = open_autumn()
+    Autumn { bo, cat, golf, polo, .. } = pool
+    read_odometer(cat, polo, october, 1050)
+    end_log(cat, polo, october)
+    pool.close(polo, [october])
+    pool.close(golf)
+    for month in [october, november] { cat.send(issuing(cat, month)) }
+
+    end_log(cat, polo, none)
+    expect set_rate(cat, polo, october, 50) fails e and e.kind is :invalid
+    set_rate(cat, polo, november, 50)
+    _ = accepted(cat, bo, polo, november, 1050, 1053, :private)
+    pool.close(polo, [november, december])
+    expect issued(cat, december) == ["Bo 0 0 150 150"]
+  })
+}
+
+test "figures that the clerk hasn't seen aren't issued" with scenarios {
+  play(() => {
+    Autumn { ann, bo, cat, dee, anns_business, bos_private, .. } = closed_autumn()
+    cat.send(issuing(cat, october))
+    id = ann.send(switching(anns_business, :private))
+    stale = issuing(cat, november)
+    dee.send(Server.review.approve(id))
+    expect cat.send(stale) fails e and e.code == "changed_elsewhere"
+
+    // Neither of these changes a figure.
+    fresh = issuing(cat, november)
+    _ = bo.send(switching(bos_private, :business))
+    rename_to(cat, "Ann", "Ann Lee")
+    cat.send(fresh)
+    expect figures(cat, november) == ["Ann Lee 10 200 1500 1700"]
+
+    _ = approved(cat, ann, switching(anns_business, :business))
+    expect issued(cat, december) == ["Ann Lee 0 0 -1500 -1500"]
+  })
+}
+
+test "an approval that races with an issue is charged just once" with scenarios {
+  set_time_limit(5m)
+  play(() => {
+    Autumn { ann, cat, dee, anns_business, .. } = closed_autumn()
+    id = ann.send(switching(anns_business, :private))
+    (clerks, calls) = ([copy cat, dee], [issuing(cat, october), Server.review.approve(id)])
+    replies = simulate(only: [], () => tasks.map_index(2, i => clerks[i].post_call(calls[i])))
+    if replies[0].status() == 200 {
+      expect figures(cat, october)[0] == "Ann 27 405 0 405"
+      expect issued(cat, november) == ["Ann 10 200 1500 1700"]
+    } else {
+      expect issued(cat, october)[0] == "Ann 127 1905 0 1905"
+      expect issued(cat, november) == ["Ann 10 200 0 200"]
+    }
+  })
+}
+
+test "months before the first statement are never charged, and nor are their amendments"
+    with scenarios {
+  play(() => {
+    Autumn { ann, bo, cat, write_off, anns_business, .. } = closed_autumn()
+    _ = approved(cat, bo, Server.amendments.take_over(write_off, forgot(1133, 1173)))
+    expect issued(cat, november) == ["Ann 10 200 0 200"]
+    expect missing(cat, october)
+      == ["Statements began in November 2026, so October 2026 is never charged"]
+    _ = approved(cat, ann, switching(anns_business, :private))
+    expect issued(cat, december).is_empty()
+  })
+}
+
+test "miles at 0p get a line, and adjustments that come to nothing don't" with scenarios {
+  play(() => {
+    Autumn { bo, cat, golf, write_off, bos_private, .. } = closed_autumn()
+    set_rate(cat, golf, november, 0)
+    cat.send(issuing(cat, october))
+    _ = approved(cat, bo, switching(bos_private, :business))
+    _ = approved(cat, bo, Server.amendments.take_over(write_off, forgot(1133, 1166)))
+    expect issued(cat, november) == ["Ann 10 0 0 0"]
+  })
+}
