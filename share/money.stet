@@ -4,6 +4,14 @@ import time { YearMonth }
 // Whole pence a private mile.
 pub type Rate = Int where 0 <= it <= 999, "Enter whole pence, from 0 to 999."
 
+type Pounds = Decimal(2)
+
+// For payroll, which wants the number alone.
+pub fn pounds(pence: Int) -> Text { "{Pounds.units(pence)}" }
+
+expect pounds(450) == "4.50" and pounds(-5) == "-0.05" and pounds(0) == "0.00"
+expect pounds(123_456_789) == "1234567.89"
+
 // A driver's private miles on one car's sheet for one month. Below zero, they're being refunded.
 pub data Charge { driver_id: Text, car_id: Text, month: YearMonth, rate: Rate, miles: Int }
 

@@ -5,6 +5,7 @@ import server/backend { Staff, Tx, User }
 import server/members { Member }
 import server/private_rows { Private }
 import ../share/amendment_line { AmendmentLine }
+import ../share/money { Charge }
 import ../share/trip { TripDetails, TripLine, TripVersion, Usage }
 import ./amendment { Amendment, Holding }
 import ./entry { Entry }
@@ -34,6 +35,7 @@ pub fn private_text(reader: Viewer, stored: Private<Text>?) -> Text? {
 }
 
 pub fn Viewer.drove(self, entry: Entry) -> Bool { entry.driver_id() == @id }
+pub fn Viewer.pays(self, charge: Charge) -> Bool { charge.driver_id == @id }
 
 // Says why someone may not correct or delete a trip. The page's buttons go by this too.
 fn change_refusal(user_id: Str, entry: Entry) -> Str? {

@@ -106,7 +106,9 @@ pub fn downloaded(clerk: TestClient, month: YearMonth) -> List<List<Text>> {
 test "no screen has a tooltip that the keyboard can't reach" with scenarios, test_tabs {
   play(() => {
     Office { clerk, ann, .. } = busy_february()
-    var screens: List<Text> = ["/", "/trips", "/review", "/report", "/people", "/account"]
+    var screens: List<Text> = [
+      "/", "/trips", "/review", "/report", "/people", "/account", "/statements", "/charges",
+    ]
     screens += clerk.send(Server.report.show(february)).cars
       .map(car => "/cars/{car.car_id}/2027-02")
     for user in [clerk, ann] {

@@ -1,9 +1,11 @@
-// How a clerk previews and issues the pool's statement for a month.
+// How a clerk previews and issues the pool's statement for a month, and what a driver sees of it.
 import calls { Seen }
 import time { YearMonth }
-import server/backend { Now, Staff, Tx }
+import server/backend { Now, Staff, Tx, User }
 import ../share/money { Bill, bills }
+import ./access
 import ./billing
+import ./calendar
 import ./state { State }
 import ./statement { Statement }
 
@@ -14,13 +16,30 @@ pub data Preview { obstacles: List<Text>, is_first: Bool, waiting_requests: Int 
 
 pub type Stage = issued(Issued) | preview(Preview)
 
-// A preview has no bills while it has obstacles.
-pub data StatementPage { month: YearMonth, stage: Stage, bills: List<Bill> }
+// A bill, with today's names for its driver and for the car of each of its charges.
+pub data BillLine { bill: Bill, driver: Text, cars: List<Text> }
 
-export query show(_clerk: Staff, now: Now, db: State, month: YearMonth) -> StatementPage {
+// `months` has those to choose from, newest first. A preview has no lines while it has obstacles.
+pub data StatementPage {
+  month: YearMonth,
+  months: List<YearMonth>,
+  stage: Stage,
+  lines: List<BillLine>,
+}
+
+// With no month, this gives the latest to choose from that's over.
+export query show(_clerk: Staff, now: Now, db: State, chosen: YearMonth?) -> StatementPage {
+  months = months_to_choose(db, now)
+  month =
+    chosen else months.first_where(it => calendar.is_over(it, now)) else calendar.latest_month(now)
   if db.statements.get(month.first_day()) is some(Statement { charges, clerk_id, at, .. }) {
     issued = Issued { clerk: db.name_of(clerk_id), at }
-    return StatementPage { month, stage: :issued(issued), bills: bills(month, charges) }
+    return StatementPage {
+      month,
+      months,
+      stage: :issued(issued),
+      lines: named(db, bills(month, charges)),
+    }
   }
 
   preview = Preview {
@@ -30,7 +49,33 @@ export query show(_clerk: Staff, now: Now, db: State, month: YearMonth) -> State
   }
 
   charges = if preview.obstacles.is_empty() { billing.charges_due(db, month) } else { [] }
-  StatementPage { month, stage: :preview(preview), bills: bills(month, charges) }
+  StatementPage { month, months, stage: :preview(preview), lines: named(db, bills(month, charges)) }
+}
+
+// Those that are issued and the next. Until the first statement, any that a car has a sheet for.
+fn months_to_choose(db: State, now: Moment) -> List<YearMonth> {
+  last = billing.next_month(db) else calendar.latest_month(now)
+  earliest_log = db.cars.all().values().map(car => car.first_month).min() else last
+  billing.first_month(db, earliest_log).through(last).reversed()
+}
+
+// Gives the caller's lines of the issued statements, newest first.
+export query mine(user: User, db: State) -> List<BillLine> {
+  viewer = access.viewer(user)
+  own = db.statements.all().reversed().to_list().flat_map(((day, statement)) => {
+    bills(day.year_month(), statement.charges.filter(charge => viewer.pays(charge)))
+  })
+
+  named(db, own)
+}
+
+fn named(db: State, shown: [Bill]) -> List<BillLine> {
+  cars = Map.of(db.cars.all().to_list(), ((id, car)) => (id, Text(car.name)))
+  shown.map(bill => BillLine {
+    bill,
+    driver: db.name_of(bill.driver_id),
+    cars: bill.charges.map(it => Text(cars.get(it.car_id) else panic("no car is deleted"))),
+  })
 }
 
 export mutation issue(

@@ -1,6 +1,7 @@
 import calls { ExportCall }
 import tasks
-import server/scenarios { TestClient }
+import test_tabs { css }
+import server/scenarios { TestClient, wait }
 import ./amendments { forgot, switching }
 import ./autumn { Autumn, accepted, closed_autumn, open_autumn }
 import ./cars { CarDetails, december, end_log, march, november, october }
@@ -14,15 +15,17 @@ import ./sheets
 
 // Returns the call that would issue a month as it stands now.
 pub fn issuing(clerk: TestClient, month: YearMonth) -> ExportCall<()> {
-  Server.statements.issue(month, Seen.of(clerk.send(Server.statements.show(month)).bills))
+  Server.statements.issue(
+    month,
+    Seen.of(clerk.send(Server.statements.show(month)).lines.map(line => line.bill)),
+  )
 }
 
 // Gives each line's driver, private miles, charge, adjustments and total, in pence.
 fn figures(clerk: TestClient, month: YearMonth) -> List<Text> {
-  people = clerk.send(Server.people.list())
-  clerk.send(Server.statements.show(month)).bills.map(bill => {
-    name = people.first_where(it => it.id == bill.driver_id)?.name else panic("nobody has that id")
-    "{name} {bill.private_miles()} {bill.charge()} {bill.adjustments()} {bill.total()}"
+  clerk.send(Server.statements.show(month)).lines.map(line => {
+    BillLine { bill, driver, .. } = line
+    "{driver} {bill.private_miles()} {bill.charge()} {bill.adjustments()} {bill.total()}"
   })
 }
 
@@ -36,7 +39,7 @@ pub fn issued(clerk: TestClient, month: YearMonth) -> List<Text> {
 fn missing(clerk: TestClient, month: YearMonth) -> List<Text> {
   page = clerk.send(Server.statements.show(month))
   :preview(preview) = page.stage else panic("it has been issued")
-  expect page.bills.is_empty()
+  expect page.lines.is_empty()
   expect clerk.send(issuing(clerk, month)) fails e
     and e.message == "The statement can't be issued: {preview.obstacles.join("; ")}."
   copy preview.obstacles
@@ -208,5 +211,75 @@ test "miles at 0p get a line, and adjustments that come to nothing don't" with s
     _ = approved(cat, bo, switching(bos_private, :business))
     _ = approved(cat, bo, Server.amendments.take_over(write_off, forgot(1133, 1166)))
     expect issued(cat, november) == ["Ann 10 0 0 0"]
+  })
+}
+
+test "a clerk previews and issues a statement, and each driver then sees just their own line"
+    with scenarios, test_tabs {
+  play(() => {
+    pool = open_autumn()
+    Autumn { ann, bo, cat, golf, polo, anns_private, .. } = pool
+    pool.close(golf)
+    request = ann.send(switching(anns_private, :business))
+    (tab, lines) = (cat.open_tab("/"), css(".bills tbody tr"))
+    tab.click("Statements")
+    tab.click("February 2027")
+    tab.click("October 2026")
+    expect tab.texts(css(".obstacles li")) == ["Polo hasn't closed October 2026"]
+    expect tab.is_disabled("Issue October 2026") and tab.is_visible("1 request waiting")
+
+    pool.close(polo)
+    tab.reload()
+    bos = "Golf, October 2026: 33 miles at 15p = £4.95 Polo, October 2026: 50 miles at 12p = £6.00 83 £10.95 £0.00 £10.95"
+    expect tab.texts(lines)
+      == ["Ann Golf, October 2026: 27 miles at 15p = £4.05 27 £4.05 £0.00 £4.05", "Bo {bos}"]
+    expect bo.open_tab("/charges").is_visible("You haven't been charged for any miles.")
+    tab.click("Issue October 2026")
+    tab.click("Issue the statement")
+    expect tab.is_visible("Cat issued this on Mar 1, 2027.")
+
+    bos_tab = bo.open_tab("/")
+    bos_tab.click("My charges")
+    expect bos_tab.texts(lines) == ["October 2026 {bos}"]
+    expect bo.send(Server.statements.mine()).map(line => line.driver) == ["Bo"]
+
+    cat.send(Server.review.approve(request))
+    tab.click("Statements")
+    expect tab.count(css(".alert")) == 0
+    tab.click("Issue November 2026")
+    tab.click("Issue the statement")
+    expect tab.address() == "/statements?month=2026-11"
+    expect ann.open_tab("/charges").texts(lines) == [
+      "November 2026 Golf, October 2026: -27 miles at 15p = -£4.05 Adjustment Golf, November 2026: 10 miles at 20p = £2.00 10 £2.00 -£4.05 Refund -£2.05",
+      "October 2026 Golf, October 2026: 27 miles at 15p = £4.05 27 £4.05 £0.00 £4.05",
+    ]
+  })
+}
+
+test "a clerk is warned of what a first statement leaves out, and stopped if its figures change"
+    with scenarios, test_tabs {
+  play(() => {
+    pool = open_autumn()
+    Autumn { bo, cat, dee, golf, polo, .. } = pool
+    trip = accepted(cat, bo, polo, november, 1050, 1060, :business)
+    for car in [golf, polo] { pool.close(car) }
+    tab = cat.open_tab("/statements?month=2026-11")
+    warning =
+      "October 2026 and earlier months will never be charged, and nor will their amendments."
+    expect tab.has_text(css(".alert"), warning)
+    tab.click("Issue November 2026")
+    expect tab.has_text(css("dialog"), warning)
+
+    _ = approved(dee, bo, switching(trip, :private))
+    wait(each(0s, 15s))
+    tab.click("Issue the statement")
+    expect tab.screen().contains("changed since")
+    expect cat.send(Server.statements.show(november)).stage is :preview(_)
+
+    wait(15s)
+    tab.click("Issue November 2026")
+    tab.click("Issue the statement")
+    expect tab.is_visible("Cat issued this on Mar 1, 2027.")
+    expect figures(cat, november) == ["Ann 10 200 0 200", "Bo 10 120 0 120"]
   })
 }

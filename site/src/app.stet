@@ -4,6 +4,7 @@ import calls { CallError }
 import site
 import ./layout { Layout }
 import ./account_screen
+import ./charges_screen
 import ./fleet_screen
 import ./my_trips_screen
 import ./people_screen
@@ -12,6 +13,7 @@ import ./reset_screens
 import ./review_screen
 import ./sheet_screen
 import ./sign_in { SignInForm }
+import ./statement_screen
 import ./trip_link
 
 // The page's settings, which an ordinary app leaves as they are.

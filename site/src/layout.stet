@@ -39,7 +39,10 @@ pub view Shell(children: view()) in Layout {
         if @me.is_clerk {
           <NavLink section="review"><Icon name={icons.clipboard_check}/>"Review"</NavLink>
           <NavLink section="report"><Icon name={icons.file_spreadsheet}/>"Report"</NavLink>
+          <NavLink section="statements"><Icon name={icons.receipt}/>"Statements"</NavLink>
           <NavLink section="people"><Icon name={icons.users}/>"People"</NavLink>
+        } else {
+          <NavLink section="charges"><Icon name={icons.receipt}/>"My charges"</NavLink>
         }
       </nav>
       <div class="row"><AccountMenu name={@me.name}/></div>

@@ -1,0 +1,2 @@
+.breakdown { margin: 0; padding: 0; list-style: none; font-size: 0.8125rem }
+.breakdown li { margin: 0 }
