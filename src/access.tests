@@ -1,11 +1,12 @@
 import calls { Edit, Seen }
+import time { YearMonth }
 import server/access_test { Customer }
 import server/request_search
 import server/scenarios { TestClient, anonymous }
 import server/two_worlds
 import ./account { email_of, joined, signed_in }
 import ./amendments { TakeoverDetails, forgot, switching }
-import ./cars { CarDetails, february, golf, march }
+import ./cars { CarDetails, february, golf, january, march }
 import ./closing { closing_call }
 import ./main { play }
 import ./months { EndReading, garage }
@@ -16,6 +17,7 @@ import ./trips
 import ./sheets
 import ./review
 import ./report
+import ./statements { issuing }
 
 pub fn driver(id: Str) -> Viewer { Viewer { id, is_clerk: false } }
 
@@ -139,6 +141,7 @@ test "only a clerk can tell what a driver's email address is" with scenarios {
     _ = bo.send(Server.trips.claim_gap(car, drive(1000, 1010)))
     _ = bo.post_call(Server.cars.update(car, Edit.of(golf(), golf())))
     _ = bo.post_call(closing_call(bo, car))
+    _ = bo.post_call(Server.statements.issue(january, Seen.of([])))
   })
 }
 
@@ -164,6 +167,7 @@ fn set_up_users(name: Str) -> Customer {
   _ = user.send(Server.trips.claim_gap(car, drive(1050, 1060)))
   admin.send(Server.review.return_trip(Seen.of(logged(user, car, drive(1070, 1080))), "Ask {name}"))
   close_a_month(admin, user, name)
+  issue_a_statement(admin)
   admin.send(Server.people.invite("new-{name}", email_of("new-{name}"), :driver))
   admin.send(Server.people.withdraw(id_of(admin, "new-{name}")))
 
@@ -175,7 +179,8 @@ fn set_up_users(name: Str) -> Customer {
     staff_only: [
       "/_calls/people/*", "/_calls/cars/*", "/_calls/review/*", "/_calls/months/*",
       "/_calls/closing/*", "/_calls/desk/*", "/_calls/report/*", "/downloads/*",
-      "/_calls/account/rename", "/_calls/rates/*",
+      "/_calls/account/rename", "/_calls/rates/*", "/_calls/statements/show",
+      "/_calls/statements/issue",
     ],
     refused: [(signed_out, "/_calls/account/me"), (clerk, only_for_admins)],
     leavers: [(leaver, admin.new_call(Server.people.set_disabled(leaver_id, true)))],
@@ -199,4 +204,14 @@ fn close_a_month(clerk: TestClient, driver: TestClient, name: Str) {
   driver.send(Server.amendments.withdraw(ids[2]))
   _ = driver.send(switching(ids[0], :business))
   _ = clerk.send(Server.report.show(february))
+}
+
+// Both users have to get one, and the other's open cars would hold it up. So it's for a month
+// before any car's log, and statements.tests has who sees which line.
+fn issue_a_statement(clerk: TestClient) {
+  start = YearMonth { year: 2025, month: 1 }
+  shown = clerk.send(Server.statements.show(start))
+  month = if shown.stage is :issued(_) { shown.months[0] } else { start }
+  clerk.send(issuing(clerk, month))
+  expect clerk.get("/downloads/statements/{month}").status() == 200
 }

@@ -10,6 +10,7 @@ import ./closing
 import ./desk
 import ./fleet
 import ./months
+import ./payroll
 import ./people
 import ./rates
 import ./report
@@ -45,6 +46,7 @@ pub fn add(edit router: backend.Router) {
   statements.add_routes(edit router)
   trips.add_routes(edit router)
   router.read("GET /downloads/:month", report.download)
+  router.read("GET /downloads/statements/:month", payroll.download)
   backend.add_sign_out(edit router, database)
   router.background(() => account_mail.send_links(database))
 }

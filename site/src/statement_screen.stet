@@ -34,6 +34,10 @@ view StatementScreen(month: YearMonth? = none) at "/statements" in Shell {
     </menus.Menu>
     if @shown.stage is :preview(preview) {
       <IssueButton key="{@shown.month}" shown={@shown} preview={preview}/>
+    } else {
+      <a class="button primary" href="/downloads/statements/{@shown.month}" rel="external">
+        <Icon name={icons.download}/>"Download CSV"
+      </a>
     }
   </header>
   if @shown.stage is :preview(preview) {
