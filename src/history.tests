@@ -114,7 +114,7 @@ fn Pool.act(edit self, action: Action) {
 
 // Returns the call's result. It has to succeed if it's allowed, and otherwise to be refused
 // politely.
-fn attempt<T: Owned>(user: TestClient, call: ExportCall<T>, is_allowed: Bool) -> T? {
+pub fn attempt<T: Owned>(user: TestClient, call: ExportCall<T>, is_allowed: Bool) -> T? {
   answer = user.send(call) catch refusal {
     expect not is_allowed and refusal.kind is :invalid | :forbidden
     return none
