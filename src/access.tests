@@ -141,7 +141,7 @@ test "only a clerk can tell what a driver's email address is" with scenarios {
     _ = bo.send(Server.trips.claim_gap(car, drive(1000, 1010)))
     _ = bo.post_call(Server.cars.update(car, Edit.of(golf(), golf())))
     _ = bo.post_call(closing_call(bo, car))
-    _ = bo.post_call(Server.statements.issue(january, Seen.of([])))
+    _ = bo.post_call(Server.statements.issue(january, Seen.of("")))
   })
 }
 

@@ -1,8 +1,10 @@
 // How a clerk previews and issues the pool's statement for a month, and what a driver sees of it.
 import calls { Seen }
+import codec
+import sha256
 import time { YearMonth }
 import server/backend { Now, Staff, Tx, User }
-import ../share/money { Bill, bills }
+import ../share/money { Bill, Charge, bills }
 import ./access
 import ./billing
 import ./calendar
@@ -11,8 +13,9 @@ import ./statement { Statement }
 
 pub data Issued { clerk: Text, at: Moment }
 
-// `is_first` says that issuing it leaves every earlier month uncharged.
-pub data Preview { obstacles: List<Text>, is_first: Bool, waiting_requests: Int }
+// `is_first` says that issuing it leaves every earlier month uncharged. The page sends
+// `fingerprint` back with the issue, since a large pool's figures wouldn't fit in a request.
+pub data Preview { obstacles: List<Text>, is_first: Bool, waiting_requests: Int, fingerprint: Text }
 
 pub type Stage = issued(Issued) | preview(Preview)
 
@@ -42,14 +45,27 @@ export query show(_clerk: Staff, now: Now, db: State, chosen: YearMonth?) -> Sta
     }
   }
 
+  obstacles = billing.obstacles(db, month, now)
+  due = if obstacles.is_empty() { bills(month, billing.charges_due(db, month)) } else { [] }
   preview = Preview {
-    obstacles: billing.obstacles(db, month, now),
+    obstacles,
     is_first: db.statements.size() == 0,
     waiting_requests: db.amendments.all_by(it => it.waiting).count(),
+    fingerprint: fingerprint(due),
   }
 
-  charges = if preview.obstacles.is_empty() { billing.charges_due(db, month) } else { [] }
-  StatementPage { month, months, stage: :preview(preview), lines: named(db, bills(month, charges)) }
+  StatementPage { month, months, stage: :preview(preview), lines: named(db, due) }
+}
+
+fn fingerprint(due: [Bill]) -> Text {
+  var figures = ""
+  for bill in due {
+    for Charge { driver_id, car_id, month, rate, miles } in bill.charges {
+      figures.add("{bill.month} {driver_id} {car_id} {month} {rate} {miles}\n")
+    }
+  }
+
+  codec.hex(sha256.sha256(figures))
 }
 
 // Those that are issued and the next. Until the first statement, any that a car has a sheet for.
@@ -83,7 +99,7 @@ export mutation issue(
   edit db: State,
   edit tx: Tx,
   month: YearMonth,
-  seen: Seen<List<Bill>>,
+  seen: Seen<Text>,
 ) {
   obstacles = billing.obstacles(db, month, tx.now)
   if not obstacles.is_empty() {
@@ -92,7 +108,7 @@ export mutation issue(
 
   charges = billing.charges_due(db, month)
   seen.check_unchanged(
-    bills(month, charges),
+    fingerprint(bills(month, charges)),
     message: "The figures have changed since you saw them, so the statement wasn't issued.",
   )
 

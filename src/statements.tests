@@ -15,10 +15,8 @@ import ./sheets
 
 // Returns the call that would issue a month as it stands now.
 pub fn issuing(clerk: TestClient, month: YearMonth) -> ExportCall<()> {
-  Server.statements.issue(
-    month,
-    Seen.of(clerk.send(Server.statements.show(month)).lines.map(line => line.bill)),
-  )
+  stage = clerk.send(Server.statements.show(month)).stage
+  Server.statements.issue(month, Seen.of(if stage is :preview(it) { it.fingerprint } else { "" }))
 }
 
 // Gives each line's driver, private miles, charge, adjustments and total, in pence.
@@ -154,12 +152,17 @@ test "a car that comes back to the pool is charged for the months that it missed
 
 test "figures that the clerk hasn't seen aren't issued" with scenarios {
   play(() => {
-    Autumn { ann, bo, cat, dee, anns_business, bos_private, .. } = closed_autumn()
+    Autumn { ann, bo, cat, dee, golf, anns_business, bos_private, .. } = closed_autumn()
     cat.send(issuing(cat, october))
     id = ann.send(switching(anns_business, :private))
     stale = issuing(cat, november)
     dee.send(Server.review.approve(id))
     expect cat.send(stale) fails e and e.code == "changed_elsewhere"
+
+    stale_rate = issuing(cat, november)
+    set_rate(dee, golf, november, 21)
+    expect cat.send(stale_rate) fails e and e.code == "changed_elsewhere"
+    set_rate(dee, golf, november, 20)
 
     // Neither of these changes a figure.
     fresh = issuing(cat, november)

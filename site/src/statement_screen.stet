@@ -7,7 +7,7 @@ import time { YearMonth }
 import widgets/dialog
 import widgets/menus
 import ../../share/words { month_text }
-import ../../src/statements { Preview, StatementPage }
+import ../../src/statements { Preview }
 import ./bill_table { BillTable }
 import ./layout { Shell }
 
@@ -33,7 +33,7 @@ view StatementScreen(month: YearMonth? = none) at "/statements" in Shell {
       }
     </menus.Menu>
     if @shown.stage is :preview(preview) {
-      <IssueButton key="{@shown.month}" shown={@shown} preview={preview}/>
+      <IssueButton key="{@shown.month}" month={@shown.month} preview={preview}/>
     } else {
       <a class="button primary" href="/downloads/statements/{@shown.month}" rel="external">
         <Icon name={icons.download}/>"Download CSV"
@@ -78,15 +78,14 @@ view PreviewNotes(month: YearMonth, preview: Preview) {
   }
 }
 
-view IssueButton(shown: StatementPage, preview: Preview) {
-  live decision = calls.deciding_on(shown.lines.map(line => line.bill))
-  live label = "Issue {month_text(shown.month)}"
+view IssueButton(month: YearMonth, preview: Preview) {
+  live decision = calls.deciding_on(preview.fingerprint)
+  live label = "Issue {month_text(month)}"
 
   <button
     class="primary"
     disabled={not preview.obstacles.is_empty()}
     on.click={
-      month = shown.month
       warning: Text = if preview.is_first { first_warning(month) + " " } else { "" }
       detail =
         "{warning}Its figures can't be changed afterwards, and nor can the rates that it covers."
