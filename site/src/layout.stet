@@ -39,10 +39,14 @@ pub view Shell(children: view()) in Layout {
         if @me.is_clerk {
           <NavLink section="review"><Icon name={icons.clipboard_check}/>"Review"</NavLink>
           <NavLink section="report"><Icon name={icons.file_spreadsheet}/>"Report"</NavLink>
-          <NavLink section="statements"><Icon name={icons.receipt}/>"Statements"</NavLink>
+          <NavLink section="statements">
+            <Icon name={icons.receipt_pound_sterling}/>"Statements"
+          </NavLink>
           <NavLink section="people"><Icon name={icons.users}/>"People"</NavLink>
         } else {
-          <NavLink section="charges"><Icon name={icons.receipt}/>"My charges"</NavLink>
+          <NavLink section="charges">
+            <Icon name={icons.receipt_pound_sterling}/>"My charges"
+          </NavLink>
         }
       </nav>
       <div class="row"><AccountMenu name={@me.name}/></div>

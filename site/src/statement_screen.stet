@@ -95,6 +95,6 @@ view IssueButton(month: YearMonth, preview: Preview) {
       }
     }
   >
-    <Icon name={icons.receipt}/>{@label}
+    <Icon name={icons.receipt_pound_sterling}/>{@label}
   </button>
 }
