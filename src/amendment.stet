@@ -19,8 +19,16 @@ pub data Amendment {
 
 pub fn Amendment.stands(self) -> Bool { @outcome is not :declined }
 
+pub spec fn Amendment.stands_between(self, car_id: Str, from: Int, to: Int) -> Bool {
+  @car_id == car_id and @outcome is not :declined and from <= @span.start < to
+}
+
 // A trip or an approved takeover, with the use that its switches have left it with.
 pub data Holding { driver_id: Text, car_id: Text, span: Span, usage: Usage }
+
+pub spec fn Holding.private_miles_of(self, driver_id: Str) -> Int {
+  if @driver_id == driver_id and @usage is :private { @span.miles() } else { 0 }
+}
 
 pub data AmendmentIndexes {
   standing: store.Index<(Text, Int)>,  // by car and starting reading

@@ -61,9 +61,16 @@ pub fn takeovers_fit(before: State, after: State) -> Bool {
   })
 }
 
+// Approving a takeover gives it no mile that it didn't have while it waited.
 pub fn miles_are_taken_over_once(before: State, after: State) -> Bool {
-  after.amendments.all_changes(before.amendments, (id, _, new_request) => {
+  after.amendments.all_changes(before.amendments, (id, old_request, new_request) => {
     request = new_request else return true
+    if old_request is some(was)
+        and was.outcome is not :declined
+        and (was.kind, was.car_id, was.span) == (request.kind, request.car_id, request.span) {
+      return true
+    }
+
     request.kind is :switch
       or request.outcome is :declined
       or after.rival_takeover(id, request.car_id, request.span) is none

@@ -1,14 +1,15 @@
-// Proves that a trip's note, and the reason why it was returned, make no difference to what another
-// driver is told about a trip. Nothing calls this.
+// Proves that a trip's note, a request's reason, and the reasons for returning and declining them,
+// make no difference to what another driver is told. Nothing calls this.
 import calls { CallError }
 import server/backend { User }
 import server/private_rows { Private }
+import ../share/amendment_line { AmendmentLine }
 import ../share/trip { TripLine }
 import ./access
 import ./roles { Role }
 import ./state { State }
 
-type Outcome = shown(TripLine) | refused(CallError)
+type Outcome = shown(TripLine) | listed(AmendmentLine) | refused(CallError)
 
 fn outcome(db: State, user: User, id: Str) -> Outcome {
   :shown(access.viewer(user).trip_line(db, id) catch refusal { return :refused(refusal) })
@@ -34,5 +35,31 @@ pub fn keeps_notes_private(
   db.notes.put(key, Private(driver_id, note))
   db.return_reasons.put(key, Private(driver_id, reason))
   with_secrets = outcome(db, user, asked_id)
+  proof_only(identical(without_secrets, with_secrets))
+}
+
+fn request_outcome(db: State, user: User, id: Str) -> Outcome {
+  :listed(access.viewer(user).amendment_line(db, id) catch refusal { return :refused(refusal) })
+}
+
+pub fn keeps_reasons_private(
+  edit db: State,
+  user: User,
+  asked_id: Str,
+  driver_id: Text,
+  request_id: Text,
+  reason: Text,
+  decline_reason: Text,
+) -> ProofOnly<Bool> fails nothing {
+  claim result
+
+  if user.id == driver_id or user.role >= Role.clerk.rank() { return proof_only(true) }
+  key = (driver_id, request_id)
+  db.request_reasons.remove(key)
+  db.decline_reasons.remove(key)
+  without_secrets = request_outcome(db, user, asked_id)
+  db.request_reasons.put(key, Private(driver_id, reason))
+  db.decline_reasons.put(key, Private(driver_id, decline_reason))
+  with_secrets = request_outcome(db, user, asked_id)
   proof_only(identical(without_secrets, with_secrets))
 }

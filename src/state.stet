@@ -9,11 +9,13 @@ import server/members
 import server/private_rows { Private }
 import server/saved_state
 import server/store
+import ../share/amendment_line { Outcome }
 import ../share/miles { Reading, Span, max_reading }
 import ../share/money { Rate }
 import ../share/trip { Usage }
 import ./amendment { Amendment, AmendmentIndexes, Holding }
 import ./amendment_rules
+import ./billing
 import ./car { Car }
 import ./chain
 import ./entry { Entry, EntryIndexes, Trip, max_short_miles }
@@ -114,14 +116,55 @@ pub fn State.count_waiting_requests(self, driver_id: Text) -> Int {
 }
 
 pub fn State.rate(self, car_id: Str, month: YearMonth) -> Rate? {
-  started = @rates.all().under(car_id).to_list().filter(((key, _)) => key.1 <= month.first_day())
-  started.max_by(((key, _)) => key.1).map(((_, rate)) => rate)
+  // It's the car's latest that has started by then.
+  claim if result is some(rate) {
+    any day: Date {
+      @rates.row((car_id, day)) == rate and day <= month.first_day() and every later: Date {
+        if day < later <= month.first_day() { @rates.row((car_id, later)) is none }
+      }
+    }
+  } else {
+    every day: Date {
+      if day <= month.first_day() { @rates.row((car_id, day)) is none }
+    }
+  }
+
+  started = @rates.all().under(car_id).to_list().filter(it => it.0.1 <= month.first_day())
+  (key, rate) = try started.max_by(it => it.0.1)
+  prove key.0 == car_id and @rates.row((car_id, key.1)) == rate and key.1 <= month.first_day()
+  prove every later: Date {
+    if key.1 < later <= month.first_day() { @rates.row((car_id, later)) is none }
+  }
+
+  rate
 }
 
 // Returns the latest month that a statement has covered for a car.
 pub fn State.covered_through(self, car_id: Str) -> YearMonth? {
-  covers = @statements.all().to_list().flat_map(((_, statement)) => statement.covers)
-  covers.filter(cover => cover.car_id == car_id).map(cover => cover.through).max()
+  // The rule and the mutation both call this, so only this claim would notice if it missed one.
+  claim every day: Date {
+    if @statements.row(day) is some(statement) {
+      every cover in statement.covers {
+        if cover.car_id == car_id { result is some(latest) and cover.through <= latest }
+      }
+    }
+  }
+
+  var latest: YearMonth? = none
+  statements = @statements.all().values()
+  for done, statement in statements {
+    invariant every earlier in statements[..done] {
+      every cover in earlier.covers {
+        if cover.car_id == car_id { latest is some(month) and cover.through <= month }
+      }
+    }
+
+    own = statement.covers.filter(cover => cover.car_id == car_id)
+    through = own.map(cover => cover.through).max() else continue
+    if (latest else through) <= through { latest = through }
+  }
+
+  latest
 }
 
 pub const database = saved_state.Database<State>.new()

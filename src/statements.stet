@@ -77,15 +77,34 @@ fn months_to_choose(db: State, now: Moment) -> List<YearMonth> {
 
 // Gives the caller's lines of the issued statements, newest first.
 export query mine(user: User, db: State) -> List<BillLine> {
-  viewer = access.viewer(user)
-  own = db.statements.all().reversed().to_list().flat_map(((day, statement)) => {
-    bills(day.year_month(), statement.charges.filter(charge => viewer.pays(charge)))
-  })
+  claim if succeeds {
+    every line in result { is_all_for(line.bill, user.id) }
+  }
+
+  var own = List<Bill>()
+  for (day, statement) in db.statements.all().reversed().to_list() {
+    invariant every bill in own { is_all_for(bill, user.id) }
+
+    own += own_bill(access.viewer(user), day.year_month(), statement)
+  }
 
   named(db, own)
 }
 
+// The list is empty if they have no line.
+fn own_bill(viewer: access.Viewer, month: YearMonth, statement: Statement) -> List<Bill> {
+  claim every bill in result { is_all_for(bill, viewer.id) }
+
+  bills(month, statement.charges.filter(charge => viewer.pays(charge)))
+}
+
+spec fn is_all_for(bill: Bill, driver_id: Str) -> Bool {
+  bill.driver_id == driver_id and every charge in bill.charges { charge.driver_id == driver_id }
+}
+
 fn named(db: State, shown: [Bill]) -> List<BillLine> {
+  claim result.map(line => line.bill) == shown
+
   cars = Map.of(db.cars.all().to_list(), ((id, car)) => (id, Text(car.name)))
   shown.map(bill => BillLine {
     bill,
@@ -101,6 +120,14 @@ export mutation issue(
   month: YearMonth,
   seen: Seen<Text>,
 ) {
+  // Each private mile is charged exactly once.
+  claim if succeeds {
+    every driver_id: Text {
+      billing.charged_to(db, driver_id)
+        == billing.owed_by(old db, driver_id, billing.first_month(old db, month), month)
+    }
+  }
+
   obstacles = billing.obstacles(db, month, tx.now)
   if not obstacles.is_empty() {
     fail calls.invalid("The statement can't be issued: {obstacles.join("; ")}.")
