@@ -64,6 +64,7 @@ None.
 - Miles are charged, and amended, in the month whose sheet has them, whatever their date.
 - A switch is of a whole trip or a whole takeover, and can be switched back by another.
 - Waiting and approved amendments are listed beneath their sheet for everyone. A driver finds all their own requests, with the outcomes, under My trips. The trips and totals there stay as they were logged. A withdrawn request is deleted.
+- A rate's form offers the months of the car's log and the year after them. Until the first statement, the Statements menu offers the months since the earliest log began.
 - A preview has no figures until nothing is missing. It counts every waiting request, whatever its month.
 - A statement isn't issued if its figures have changed since the clerk saw them. A new name or a new request doesn't count as a change.
 - A line's adjustments are what's still to charge or refund for months already issued, at the rate of the car and month that have the miles. They come from amendments approved since, and from months added to a car's log since.

@@ -2,7 +2,9 @@
 
 A mileage sheet for pool cars. It chains everyone's trips along the odometer, and shows the miles that nobody has claimed or that two people have logged. Drivers log trips and claim gaps. The fleet clerk accepts or returns trips, writes off what's left, closes each month and downloads its report.
 
-Each person, clerks included, can have at most 500 trips waiting for a clerk, over all cars together.
+Private miles are charged for. A clerk sets each car's rate on its sheet, and previews, issues and downloads each month's statement under Statements. Drivers see their own lines under My charges. On a closed sheet, a driver can ask to take over written-off miles, or to switch their own between business and private. A clerk decides under Review, and the next statement charges or refunds the difference.
+
+Each person, clerks included, can have at most 500 trips and requests waiting for a clerk, over all cars together.
 
     ADMIN_EMAIL=you@example.com ADMIN_PASSWORD=choose-a-long-one stet run --watch
 
@@ -10,7 +12,7 @@ Sign in at http://127.0.0.1:8081, add a car, and invite its drivers under People
 
     stet prove --thorough && stet test --thorough --scripts
 
-NOTES.md has the rules in a user's words. src/ is the server, site/ is the page, and share/ is what both use. Start reading at src/chain.stet, which finds gaps and overlaps, and then src/state.stet, src/rules.stet and src/access.stet.
+NOTES.md has the rules in a user's words. src/ is the server, site/ is the page, and share/ is what both use. Start reading at src/chain.stet, which finds gaps and overlaps, and then src/state.stet, src/rules.stet and src/access.stet. src/billing.stet works out a statement.
 
 ## What's proved
 Every proof takes it that Stet's store and sign-in work as they say.
@@ -21,17 +23,22 @@ These are proved for every mutation, and are also checked on every call. They're
 - Nobody edits or deletes another driver's trip, or logs one in their name.
 - Among the open months, a claim or a write-off takes only miles that nobody has, and no mile is accepted twice. A claim stays a claim.
 - An accepted trip doesn't change until it's returned, and only its driver can put a returned one back on the sheet.
-- Nobody who has 500 trips waiting gets another. That counts their claims and all cars, and no accepted or returned trip.
-- Each acceptance, return, write-off and closing is saved in the name of whoever made it.
+- Nobody who has 500 trips and requests waiting gets another of either. That counts their claims and all cars, and nothing that a clerk has decided.
+- Each acceptance, return, write-off, closing, decision on a request and statement is saved in the name of whoever made it.
 - Only a clerk or an admin sets or changes a person's name.
-- Only a clerk accepts, returns, writes off, changes a car or closes a month. No car is deleted.
+- Only a clerk accepts, returns, writes off, changes a car or a rate, closes a month, decides a request or issues a statement. No car is deleted.
 - No trip, write-off or month-end reading is dated outside its car's log, or left out when the log's start or end is moved. A returned trip can be left out.
 - Each month of a car's log closes at most once, in order, and only when it's over in UTC.
 - A month closes from where the one before it ended. Its last reading reaches its month-end reading, and the end of every trip or write-off that's dated by then and isn't returned. It only goes further to finish one that has begun.
 - No log comes to end in a closed month that has no month-end reading, whether the month is closed first or made the last first. One that already ends that way can stay so.
 - A closed month's readings, trips and write-offs never change. Nothing more can be dated in it, and the car's log can't be moved to leave it out.
+- Nobody makes or withdraws a request for someone else. A request is decided once, as it was made, and then never changes or goes.
+- A takeover lies within one write-off in a closed month. No waiting or approved takeover shares a mile with a new one, so no written-off mile is taken over twice.
+- A switch is of its driver's own closed trip or approved takeover, and none is added while another waits for it.
+- An issued statement's saved miles and rates never change. No rate is set or changed in or before a month that a statement has covered for that car.
+- A statement is issued once, when its month is over, and unless it's the first, only after the month before it. Every car has then closed, and has a rate for, each month of its log from the first statement's to this one.
 
-One more rule is **checked on every call**: a month closes only if each mile between its readings belongs to exactly one accepted trip or write-off, and to no waiting trip. Closing checks the saved rows, and gives up if they fail. What's proved is that the check can't pass a bad month, or be skipped.
+Two more rules are **checked on every call**. An approved switch leaves its miles with the use that was asked for. And a month closes only if each mile between its readings belongs to exactly one accepted trip or write-off, and to no waiting trip. Closing checks the saved rows, and gives up if they fail. What's proved is that the check can't pass a bad month, or be skipped.
 
 ### Logging and claiming
 - Logging, claiming and correcting save the readings, date and use that were entered, in the caller's name. Claiming saves a claim. Saving the note is only tested.
@@ -53,16 +60,24 @@ One more rule is **checked on every call**: a month closes only if each mile bet
 - The CSV has a line for each row, and its Miles column adds up to what the odometers show. A trip's line has its readings, its driver's name and email address, its use and whether it's accepted, and no other line has a driver. This is proved of the cells. Writing them to the file is only tested.
 - No code calls the functions that change an account's address. Names can change or look alike, so payroll should go by the Email column.
 
+### Charges
+- Each private mile is charged exactly once. After each issue, what all the statements have charged a driver equals their private miles on the closed sheets from the first statement's month to the latest's, at those months' rates. That includes their approved takeovers, and each approved switch changes a trip's or a takeover's use. That the store lists each trip and takeover just once is only tested.
+- A month's rate is the car's latest that has started by then.
+- A driver has at most one line on a statement, and its total is all that the statement charges them. Someone with no line has no private miles for that month on it, and nothing to pay or be refunded.
+- My charges gives a driver nobody else's lines. That it gives them all of their own is only tested.
+
+It's only tested that a line puts each amount under the right car and month, and so under Charge or Adjustments. So are the statement's CSV, the refusal of figures that have changed, and that a request or a rate is saved as it was entered.
+
 ### Names
 Renaming someone under People changes no other name, and a clerk can't rename another clerk or an admin that way. That they can't do it by inviting them again is only tested.
 
 ### Notes
-One function can read a saved note or the reason for a return. What it tells another driver, or how it refuses them, is the same with them or without. That each query passes it the real caller, and that no whole reply gives one away by some other means, is only tested.
+One function can read a saved note or the reason for a return, and one a request's reason or why it was declined. What each tells another driver, or how it refuses them, is the same with them or without. That each query passes in the real caller, and that no whole reply gives one away by some other means, is only tested.
 
 ## What's only tested
 Everything else, including all that the page shows and which call each button makes, that a fair request such as closing a good month succeeds, that a clerk's decision applies to just what they saw or entered, the CSV's dates and notes and its words for the lines that aren't trips, the other rules about dates, that plates are unique, and the wording of refusals. That nobody is given a colleague's name is checked on every call.
 
-The tests run the real page against the real server, with people acting at once, screens that are out of date, lost replies, crashes and direct calls. src/history.tests plays generated histories on both the server and a plain model. They have to allow the same requests, and agree about every mile in the downloaded files.
+The tests run the real page against the real server, with people acting at once, screens that are out of date, lost replies, crashes and direct calls. src/history.tests plays generated histories on both the server and a plain model. They have to allow the same requests, and agree about every mile in the downloaded files. src/billing.tests does the same for rates, amendments and statements, with a model that charges mile by mile.
 
 ## Stet's parts
 The page uses Stet's look, data_table, dialog, menus, toasts, tooltips, avatar and icons. A sheet's chain is a list and not a data_table, since a gap only makes sense between its neighbors, and sorting or filtering would lose them. Months are links in a menu and not tabs, since each has an address and there are more every year.
@@ -77,3 +92,5 @@ For a hosting service, run `stet release --verify --target x86_64-linux-gnu` and
 - ADMIN_EMAIL and ADMIN_PASSWORD add an admin. Use an address that's yours, since its mail can reset the password. If no admin can sign in, a new address adds another.
 - Any admin can demote or disable another. Clerks can invite and disable drivers.
 - SMTP is the mail relay's HOST:PORT, and SMTP_LOGIN is user:password@HOST if it needs a login. MAIL_FROM is the sender's address, and SITE_URL is where a mail's links lead.
+
+Once a rate or a request has been saved, or a statement issued, a release from before those existed won't start on the data. So take a backup before you upgrade.
