@@ -41,11 +41,29 @@ pub fn reasons_go_to_their_drivers(before: State, after: State) -> Bool {
   })
 }
 
-// A claim may keep the miles that it had, even if someone has logged a trip over them since.
+// A claim may keep the miles that it had, even if someone has logged a trip over them since, and
+// even if it's split.
 pub fn gaps_are_filled_once(before: State, after: State) -> Bool {
   after.entries.all_changes(before.entries, (id, old_entry, new_entry) => {
     entry = new_entry else return true
     entry.taken_from_gaps(old_entry).all(span => after.rival(id, entry.car_id, span, :all) is none)
+      or (old_entry is none and is_split_from_a_claim(before, after, id, entry))
+  })
+}
+
+// Whether a new entry has just the miles that its driver's claim has given up from its end. Nothing
+// else may change, so those miles can't be handed on twice.
+fn is_split_from_a_claim(before: State, after: State, id: Str, second: Entry) -> Bool {
+  is_alone = after.entries.all_changes(before.entries, (other_id, _, _) => other_id == id)
+  not is_alone and after.entries.all_changes(before.entries, (other_id, old_entry, new_entry) => {
+    if other_id == id { return true }
+    whole = old_entry else return false
+    first = new_entry else return false
+    whole.is_claim()
+      and whole.holds_miles()
+      and (whole.car_id, whole.driver_id()) == (second.car_id, second.driver_id())
+      and (first.span.start, second.span.end) == (whole.span.start, whole.span.end)
+      and first.span.end == second.span.start
   })
 }
 

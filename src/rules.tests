@@ -167,6 +167,42 @@ test "a claim or a write-off takes only miles that nobody has" {
     == rule
 }
 
+fn claim_by(driver_id: Str, start: Int, end: Int) -> Entry {
+  trip_by(driver_id, start, end, is_claim: true)
+}
+
+// Returns whether one entry may become these, when Ann has logged a trip over all of their miles.
+fn may_become(whole: Entry, parts: [Entry]) -> Bool {
+  var before = State {}
+  before.entries.insert("Ann's", trip_by("ann", 60, 90))
+  before.entries.insert("0", whole)
+  var after = copy before
+  for i, entry in parts { after.entries.put("{i}", entry) }
+  gaps_are_filled_once(before, after)
+}
+
+test "the second part of a claim may have just the taken miles that the first gives up" {
+  (whole, first, second) = (claim_by("bo", 70, 80), claim_by("bo", 70, 75), claim_by("bo", 75, 80))
+  expect may_become(whole, [first, second])
+
+  expect not may_become(whole, [whole, second])
+  expect not may_become(whole, [first, second, second])
+  expect not may_become(whole, [first, claim_by("bo", 74, 80)])
+  expect not may_become(whole, [first, claim_by("bo", 75, 81)])
+  expect not may_become(whole, [claim_by("bo", 69, 75), second])
+  expect not may_become(whole, [first, claim_by("cy", 75, 80)])
+  expect not may_become(whole, [first, write_off(75, 80)])
+  expect not may_become(trip_by("bo", 70, 80), [trip_by("bo", 70, 75), second])
+  expect not may_become(Entry { ..whole, car_id: "van" }, [
+    Entry { ..first, car_id: "van" },
+    second,
+  ])
+  expect not may_become(Entry { ..whole, status: :returned }, [
+    Entry { ..first, status: :returned },
+    second,
+  ])
+}
+
 test "a claim stays a claim" {
   rule = "a claim stays a claim"
   expect broken_rule("bo", db => db.entries.put("claim", trip_by("bo", 70, 75, is_claim: true)))
