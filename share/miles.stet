@@ -18,6 +18,12 @@ pub fn Span.miles(self) -> Int {
 
 pub fn Span.has(self, mile: Int) -> Bool { @start <= mile < @end }
 
+// Returns the miles before a reading and those after it, if there are some of each.
+pub fn Span.split_at(self, reading: Int) -> (Span, Span)? {
+  if reading <= @start or reading >= @end { return none }
+  (Span { start: @start, end: reading }, Span { start: reading, end: @end })
+}
+
 // Returns the miles that are in both spans, if there are any.
 pub fn Span.shared_with(self, other: Span) -> Span? {
   claim every mile: Int {

@@ -26,6 +26,10 @@ pub type Reason = Text
 // What a driver fills in.
 pub data TripDetails { date: Date, start: Reading, end: Reading, usage: Usage, note: Note }
 
+// The reading to split a trip at, and each part's use. `at` may be any number, so that one message
+// gives the trip's own range.
+pub data Split { at: Int, first: Usage, second: Usage }
+
 // All that a decision about a trip rests on. The page sends this back with the decision, which is
 // refused if any of it has changed.
 pub data TripVersion { id: Text, details: TripDetails, status: Status }
@@ -43,6 +47,7 @@ pub data TripLine {
   is_claim: Bool,
   is_mine: Bool,
   may_change: Bool,
+  may_split: Bool,
   may_accept: Bool,
   may_return: Bool,
   may_switch_to: Usage?,

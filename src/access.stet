@@ -54,6 +54,23 @@ pub fn trip_to_change(db: State, tx: Tx, id: Str) -> Entry {
   entry
 }
 
+// The page's button goes by this too.
+fn split_refusal(user_id: Str, entry: Entry) -> Str? {
+  if change_refusal(user_id, entry) is some(reason) { return reason }
+  if entry.status is :returned {
+    return "That trip was returned. Send it again before splitting it."
+  }
+
+  if entry.span.miles() < 2 { return "A trip of one mile can't be split." }
+  none
+}
+
+pub fn trip_to_split(db: State, tx: Tx, id: Str) -> Entry {
+  entry = trip_to_change(db, tx, id)
+  if split_refusal(tx.user_id, entry) is some(reason) { fail calls.forbidden(reason) }
+  entry
+}
+
 // Returns as much of a trip as the viewer may see.
 pub fn Viewer.trip_line(self, db: State, id: Str) -> TripLine {
   entry = db.trip(id)
@@ -78,6 +95,7 @@ pub fn Viewer.trip_line(self, db: State, id: Str) -> TripLine {
     is_claim: trip.is_claim,
     is_mine: @drove(entry),
     may_change: change_refusal(@id, entry) is none,
+    may_split: split_refusal(@id, entry) is none,
     may_accept: @is_clerk and entry.status is :waiting,
     may_return: @is_clerk and entry.holds_miles() and not db.is_closed(entry),
     may_switch_to: if @drove(entry) { open_switch(db, id) } else { none },

@@ -10,13 +10,14 @@ import ./cars { CarDetails, february, golf, january, march }
 import ./closing { closing_call }
 import ./main { play }
 import ./months { EndReading, garage }
-import ./office { Office, drive, logged, open_office }
+import ./office { Office, current, drive, logged, open_office }
 import ./people { id_of, invited }
 import ./rates { set_rate }
 import ./trips
 import ./sheets
 import ./review
 import ./report
+import ./splits { splitting }
 import ./statements { issuing }
 
 pub fn driver(id: Str) -> Viewer { Viewer { id, is_clerk: false } }
@@ -163,6 +164,7 @@ fn set_up_users(name: Str) -> Customer {
   _ = user.send(
     Server.trips.correct(trip.id, Edit.of(trip.details, drive(1000, 1050, note: "For {name}")))
   )
+  _ = user.send(splitting(current(user, trip.id), 1020))
   _ = logged(leaver, car, drive(1100, 1140))
   _ = user.send(Server.trips.claim_gap(car, drive(1050, 1060)))
   admin.send(Server.review.return_trip(Seen.of(logged(user, car, drive(1070, 1080))), "Ask {name}"))

@@ -3,8 +3,8 @@ import calls { Edit, Seen }
 import server/backend { Tx, User }
 import server/private_rows { Private }
 import ../share/miles { Span }
-import ../share/trip { TripDetails, TripLine, TripVersion }
-import ../share/words { month_text }
+import ../share/trip { Split, TripDetails, TripLine, TripVersion, Usage }
+import ../share/words { month_text, split_range_text }
 import ./access
 import ./calendar
 import ./car { Car }
@@ -110,6 +110,37 @@ export mutation correct(
   save_note(edit db, tx, id, details.note)
   db.return_reasons.remove((tx.user_id, id))
   details
+}
+
+// The first part keeps the trip's id, and this returns the second's. They take no new miles, so
+// even a claim isn't tested for clashes.
+export mutation split(
+  user: User,
+  edit db: State,
+  edit tx: Tx,
+  seen: Seen<TripVersion>,
+  how: Split,
+) -> Text {
+  id = seen.value.id
+  saved = access.trip_to_split(db, tx, id)
+  line = access.viewer(user).trip_line(db, id)
+  seen.check_unchanged(line.version)
+  (early, late) = saved.span.split_at(how.at) else fail calls.invalid(split_range_text(saved.span), field: "at")
+
+  whole = line.version.details
+  first = own_trip(db, tx, saved.car_id, part(whole, early, how.first), line.is_claim)
+  second = own_trip(db, tx, saved.car_id, part(whole, late, how.second), line.is_claim)
+  check_has_room(db, tx.user_id)
+
+  second_id = tx.new_id()
+  db.entries.insert(second_id, second)
+  db.entries.put(id, first)
+  save_note(edit db, tx, second_id, whole.note)
+  second_id
+}
+
+fn part(whole: TripDetails, span: Span, usage: Usage) -> TripDetails {
+  TripDetails { ..whole, start: span.start, end: span.end, usage }
 }
 
 export mutation delete(user: User, edit db: State, edit tx: Tx, seen: Seen<TripVersion>) {
