@@ -2,7 +2,7 @@
 // everything would keep every proved rule, so this also checks that each fair request succeeds.
 import calls { Edit, ExportCall, Seen }
 import server/scenarios { TestClient, kill, start }
-import ../share/trip { TripDetails, TripVersion, Usage }
+import ../share/trip { Split, TripDetails, TripVersion, Usage }
 import ./account { joined, signed_in }
 import ./cars { CarDetails, december, february, golf, january, march, polo }
 import ./closing { closing_call }
@@ -24,8 +24,18 @@ type Length = Int where 1 <= it <= 4
 
 data Stretch { start: Mile, length: Length, month: Month, usage: Usage }
 
+// `after` is how far into the trip it's split. With no `by`, its own driver tries it.
+data Cut { after: Length, first: Usage, second: Usage, by: Person? }
+
 // What someone tries to do to a trip or a write-off.
-type Change = correct(Stretch) | send_again | delete | meddle(Person) | accept | take_back
+type Change =
+  | correct(Stretch)
+  | split(Cut)
+  | send_again
+  | delete
+  | meddle(Person)
+  | accept
+  | take_back
 
 type Action =
   | log(Person, Stretch)
@@ -170,6 +180,7 @@ fn Pool.change(edit self, at: Int, change: Change) {
   seen = Seen.of(TripVersion { id: line.id, details: details(line), status: line.status })
   match change {
     :correct(stretch) => @correct(driver, at, moved(line, stretch))
+    :split(cut) => @split(cut.by else driver, at, seen, cut)
     :send_again => @correct(driver, at, line)
     :meddle(person) => @correct(person, at, Line { ..line, end: line.end + 1 })
     :delete => if attempt(@people[driver], Server.trips.delete(seen), may_change(line, name))
@@ -195,6 +206,15 @@ fn Pool.correct(edit self, person: Int, at: Int, now: Line) {
   if attempt(@people[person], call, is_allowed) is not none {
     @book.lines[at] = Line { ..now, status: :waiting }
   }
+}
+
+fn Pool.split(edit self, person: Int, at: Int, seen: Seen<TripVersion>, cut: Cut) {
+  whole = copy @book.lines[at]
+  reading = whole.start + cut.after
+  call = Server.trips.split(seen, Split { at: reading, first: cut.first, second: cut.second })
+  id = attempt(@people[person], call, @book.may_split(whole, names[person], reading)) else return
+  @book.lines[at] = Line { ..whole, end: reading, usage: cut.first }
+  @book.lines.push(Line { ..whole, id, start: reading, usage: cut.second })
 }
 
 fn Pool.set_end_reading(edit self, month: Month, reading: Int?) {

@@ -77,6 +77,13 @@ pub fn Logbook.may_correct(self, was: Line, now: Line) -> Bool {
   @is_open(now) and (was.status is :waiting or @has_room_for(now))
 }
 
+pub fn Logbook.may_split(self, line: Line, user: Str, reading: Int) -> Bool {
+  line.driver == user
+    and line.status is :waiting
+    and line.start < reading < line.end
+    and @has_room_for(line)
+}
+
 pub fn Logbook.may_accept(self, line: Line) -> Bool {
   line.status is :waiting and @rivals(line).all(other => other.status is not :accepted)
 }
