@@ -1,10 +1,12 @@
 // Splitting a trip in two.
 import calls { Edit, ExportCall, Seen }
 import tasks
-import server/scenarios { TestClient }
+import test_tabs { BrowserTab, css }
+import server/scenarios { TestClient, wait }
 import ../share/trip { Split, TripDetails, TripVersion, Usage }
 import ./account { joined }
 import ./cars { CarDetails, november, october }
+import ./closing { closing_call }
 import ./main { play }
 import ./months { read_odometer }
 import ./office { current, drive, logged }
@@ -12,6 +14,7 @@ import ./people { invited }
 import ./rates { set_rate }
 import ./review
 import ./sheets { outline }
+import ./statements { issued }
 import ./trips { log_many }
 
 // Ann has one trip waiting, in a Golf whose log starts in October, at 1,000.
@@ -211,5 +214,165 @@ test "a split can make a driver's 500th waiting trip, but no more, even with two
     expect replies.count(reply => reply.contains("the limit of 500 waiting trips")) == 1
     hers = trips_of(ann)
     expect hers.size == 500 and hers.sum(it => it.end - it.start) == 200 + 497
+  })
+}
+
+// ## Through the page
+
+fn open_form(tab: BrowserTab, readings: Str = "1,000 to 1,120") {
+  tab.click("More for {readings}")
+  tab.click("Split")
+}
+
+// `part` is 1 or 2.
+fn choice(part: Int, usage: Usage) -> Text {
+  css(".part:nth-of-type({part + 1}) input[value={usage.name}]")
+}
+
+// Returns what a trip's menu offers.
+fn offered(tab: BrowserTab, readings: Str = "1,000 to 1,120") -> List<Text> {
+  if not tab.is_visible("More for {readings}") { return [] }
+  tab.click("More for {readings}")
+  items = tab.texts(test_tabs.role(:menuitem))
+  tab.press("escape")
+  items
+}
+
+test "a driver splits a day out on its sheet, and is charged for just the private part"
+    with scenarios, test_tabs {
+  play(() => {
+    DayOut { ann, cat, golf, .. } = day_out()
+    tab = ann.open_tab("/cars/{golf}/2026-10")
+    open_form(tab)
+    expect tab.is_checked(choice(1, :business)) and tab.is_checked(choice(2, :business))
+    tab.type("Reading to split at", "1,100")
+    tab.click(choice(2, :private))
+    expect tab.texts(css(".fit")) == ["100 miles 1,000 to 1,100", "20 miles 1,100 to 1,120"]
+    tab.click("Split the trip")
+    expect tab.count(css("dialog[open]")) == 0
+    expect tab.texts(css(".chain .words"))
+      == ["Ann · 100 miles, business Oct 5 · Leeds", "Ann · 20 miles, private Oct 5 · Leeds"]
+    expect tab.texts(css(".chain .status")) == ["Waiting", "Waiting"]
+
+    desk = cat.open_tab("/review")
+    desk.click("Accept 1,000 to 1,100")
+    desk.click("Accept 1,100 to 1,120")
+    cat.send(closing_call(cat, golf, october))
+    expect issued(cat, october) == ["Ann 20 300 0 300"]
+  })
+}
+
+test "the form gives the range for any reading that won't do" with scenarios, test_tabs {
+  typed = each("999", "1,000", "1,120", "1,121", "1,050.5", "", "halfway", "-5", "1000000")
+  play(() => {
+    DayOut { ann, .. } = day_out()
+    tab = ann.open_tab("/trips")
+    open_form(tab)
+    tab.type("Reading to split at", typed)
+    expect tab.count(css(".fit strong")) == 0
+    tab.click("Split the trip")
+    expect tab.texts(css(".field-error")) == [out_of_range]
+    expect trips_of(ann) == [leeds(1000, 1120)]
+
+    tab.type("Reading to split at", "1050")
+    tab.click("Split the trip")
+    expect trips_of(ann) == [leeds(1000, 1050), leeds(1050, 1120)]
+  })
+}
+
+test "a part can be split again under My trips, unless it's a single mile"
+    with scenarios, test_tabs {
+  play(() => {
+    DayOut { ann, .. } = day_out()
+    tab = ann.open_tab("/trips")
+    open_form(tab)
+    tab.type("Reading to split at", "1001")
+    tab.click("Split the trip")
+    open_form(tab, "1,001 to 1,120")
+    tab.type("Reading to split at", "1119")
+    tab.click(choice(1, :private))
+    tab.click("Split the trip")
+    expect tab.texts(css("tbody tr")) == [
+      "Oct 5, 2026 Golf 1,119 to 1,120 1 Business Leeds Waiting",
+      "Oct 5, 2026 Golf 1,001 to 1,119 118 Private Leeds Waiting",
+      "Oct 5, 2026 Golf 1,000 to 1,001 1 Business Leeds Waiting",
+    ]
+    expect tab.texts(css(".stats dd")) == ["2", "118", "3"]
+    expect offered(tab, "1,000 to 1,001") == ["Correct", "Delete"]
+    expect offered(tab, "1,001 to 1,119") == ["Correct", "Split", "Delete"]
+    expect offered(tab, "1,119 to 1,120") == ["Correct", "Delete"]
+
+    // The form starts afresh, with the use that the part has now.
+    open_form(tab, "1,001 to 1,119")
+    expect tab.value("Reading to split at") == ""
+    expect tab.is_checked(choice(1, :private)) and tab.is_checked(choice(2, :private))
+  })
+}
+
+test "Split is only offered to a waiting trip's driver" with scenarios, test_tabs {
+  play(() => {
+    DayOut { ann, bo, cat, golf, trip } = day_out()
+    sheet = "/cars/{golf}/2026-10"
+    expect offered(bo.open_tab(sheet)).is_empty() and offered(cat.open_tab(sheet)) == ["Return"]
+    cat.send(Server.review.accept(Seen.of(trip)))
+    expect offered(ann.open_tab(sheet)).is_empty()
+    cat.send(Server.review.return_trip(Seen.of(current(ann, trip.id)), "All business?"))
+    tab = ann.open_tab(sheet)
+    expect offered(tab) == ["Correct", "Delete"]
+    tab.click("Correct 1,000 to 1,120")
+    tab.click("Send to the clerk")
+    expect offered(tab) == ["Correct", "Split", "Delete"]
+  })
+}
+
+test "a split from a second tab is refused, even where it would fit the first part"
+    with scenarios, test_tabs {
+  (saved, refused) = each((1050, 1100), (1100, 1050))
+  play(() => {
+    DayOut { ann, .. } = day_out()
+    (quick, slow) = (ann.open_tab("/trips"), ann.open_tab("/trips"))
+    for (tab, at) in [(quick, saved), (slow, refused)] {
+      open_form(tab)
+      tab.type("Reading to split at", "{at}")
+    }
+
+    slow.set_network(:late_request(2s))
+    slow.click("Split the trip")
+    quick.click("Split the trip")
+    wait(15s)
+    expect slow.has_text(css(".form-error"), "changed")
+    expect trips_of(ann) == [leeds(1000, saved), leeds(saved, 1120)]
+  })
+}
+
+test "an open form can't split a trip that has been corrected, whether or not its tab has heard"
+    with scenarios, test_tabs {
+  play(() => {
+    DayOut { ann, golf, .. } = day_out()
+    (tab, other) = (ann.open_tab("/cars/{golf}/2026-10"), ann.open_tab("/trips"))
+    open_form(tab)
+    tab.type("Reading to split at", "1100")
+    other.click("More for 1,000 to 1,120")
+    other.click("Correct")
+    other.type("End reading", "1110")
+    other.click("Send to the clerk")
+    wait(each(0s, 15s, 1h))
+    tab.click("Split the trip")
+    expect tab.has_text(css(".form-error"), "changed")
+    expect trips_of(ann) == [leeds(1000, 1110)]
+  })
+}
+
+test "a trip is split once, whatever the network does" with scenarios, test_tabs {
+  play(() => {
+    DayOut { ann, .. } = day_out()
+    tab = ann.open_tab("/trips")
+    open_form(tab)
+    tab.type("Reading to split at", "1100")
+    tab.set_network(each(:lost_request(1), :lost_reply(1), :repeat(5s)))
+    tab.click("Split the trip")
+    wait(45s)
+    expect trips_of(ann) == [leeds(1000, 1100), leeds(1100, 1120)]
+    expect not tab.is_visible("Split the trip")
   })
 }

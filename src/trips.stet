@@ -125,7 +125,8 @@ export mutation split(
   saved = access.trip_to_split(db, tx, id)
   line = access.viewer(user).trip_line(db, id)
   seen.check_unchanged(line.version)
-  (early, late) = saved.span.split_at(how.at) else fail calls.invalid(split_range_text(saved.span), field: "at")
+  (early, late) =
+    saved.span.split_at(how.at) else fail calls.invalid(split_range_text(saved.span), field: "at")
 
   whole = line.version.details
   first = own_trip(db, tx, saved.car_id, part(whole, early, how.first), line.is_claim)

@@ -3,18 +3,20 @@ import calls
 import icons { Icon }
 import widgets/dialog
 import widgets/menus
+import widgets/toasts
 import ../../share/trip { Reason, TripLine }
 import ../../share/words { day_text, miles_text, span_text }
 import ../../src/review
 import ../../src/trips
 import ./amendment_forms { SwitchButton }
 import ./layout { Field }
-import ./trip_forms { CorrectTripDialog }
+import ./trip_forms { CorrectTripDialog, SplitTripDialog }
 
 pub view TripActions(line: TripLine) {
   live decision = calls.deciding_on(line.version)
   live readings = span_text(line.span)
   var is_correcting = false
+  var is_splitting = false
   var is_returning = false
 
   action delete() {
@@ -49,12 +51,26 @@ pub view TripActions(line: TripLine) {
       }
       if line.may_change {
         <menus.MenuItem on.click={@is_correcting = true}>"Correct"</menus.MenuItem>
+        if line.may_split {
+          <menus.MenuItem on.click={@is_splitting = true}>"Split"</menus.MenuItem>
+        }
         <menus.MenuItem on.click={delete()}>"Delete"</menus.MenuItem>
       }
     </menus.Menu>
   }
   if @is_correcting {
     <CorrectTripDialog line={line} on.close={@is_correcting = false}/>
+  }
+  if @is_splitting {
+    <SplitTripDialog
+      line={line}
+      on.send={
+        _ = await Server.trips.split(@decision.seen, value)
+        toasts.show("Your trip is now in two parts.", kind: :success)
+        @is_splitting = false
+      }
+      on.close={@is_splitting = false}
+    />
   }
   if @is_returning {
     <ReturnDialog

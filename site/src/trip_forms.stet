@@ -1,12 +1,13 @@
 // A driver's forms for their own trips.
+import calls
 import editing { Draft }
 import router
 import time { Date }
 import widgets/dialog
 import widgets/toasts
 import ../../share/miles { Span }
-import ../../share/trip { TripDetails, TripLine, Usage }
-import ../../share/words { span_text }
+import ../../share/trip { Split, TripDetails, TripLine, Usage }
+import ../../share/words { miles_text, span_text, split_range_text }
 import ../../src/sheets
 import ../../src/trips
 import ./fit { FitNotes }
@@ -97,6 +98,67 @@ pub view CorrectTripDialog(line: TripLine, on.close) {
   </dialog.Dialog>
 }
 
+pub view SplitTripDialog(line: TripLine, on.send: Split, on.close) {
+  var draft = Draft<Split>.blank().preset((edit split) => {
+    split.first.set(line.version.details.usage)
+    split.second.set(line.version.details.usage)
+  })
+  live parts = if @draft.at.value() is some(at) { line.span.split_at(at) } else { none }
+
+  <dialog.Dialog aria-label="Split your trip" on.close={on.close()}>
+    <form
+      edits={edit @draft}
+      key={line.version.id}
+      on.submit={
+        // The field's own message, for what isn't a whole number, wouldn't give the range.
+        if @draft.at.value() is none { fail calls.invalid(split_range_text(line.span), field: "at") }
+        await on.send(form)
+      }
+    >
+      <hgroup><h2>"Split {span_text(line.span)}"</h2><p>{line.car}</p></hgroup>
+      <div class="readings">
+        <Field
+          label="Reading to split at"
+          name="at"
+          inputmode="numeric"
+          autocomplete="off"
+          value={edit @draft.at}
+          autofocus
+        />
+      </div>
+      <PartFields name="First part" span={@parts?.0} usage={edit @draft.first}/>
+      <PartFields name="Second part" span={@parts?.1} usage={edit @draft.second}/>
+      <footer>
+        <button type="button" on.click={on.close()}>"Cancel"</button>
+        <button class="primary">"Split the trip"</button>
+      </footer>
+    </form>
+  </dialog.Dialog>
+}
+
+view PartFields(name: Str, span: Span?, edit usage: Draft<Usage>) {
+  <div class="pair part">
+    <UsageField legend={name} usage={edit @usage}/>
+    <div class="fit" role="status">
+      if span is some(known) {
+        <p><strong>{miles_text(known.miles())}</strong></p>
+        <p class="muted">{span_text(known)}</p>
+      } else {
+        <p class="muted">"Enter a reading within the trip."</p>
+      }
+    </div>
+  </div>
+}
+
+view UsageField(legend: Str, edit usage: Draft<Usage>) {
+  <fieldset class="usage">
+    <legend>{legend}</legend>
+    for choice in Usage.all {
+      <label><input type="radio" value={choice} checked={edit @usage}/>{choice.label}</label>
+    }
+  </fieldset>
+}
+
 view TripFields(edit trip: Draft<TripDetails>, car_id: Text, own_id: Text? = none) {
   live chain = Server.sheets.open_chain(car_id, own_id)
 
@@ -134,12 +196,7 @@ view TripFields(edit trip: Draft<TripDetails>, car_id: Text, own_id: Text? = non
   </div>
   <div class="pair">
     <Field label="Date" type="date" value={edit @trip.date} required/>
-    <fieldset class="usage">
-      <legend>"Use"</legend>
-      for usage in Usage.all {
-        <label><input type="radio" value={usage} checked={edit @trip.usage}/>{usage.label}</label>
-      }
-    </fieldset>
+    <UsageField legend="Use" usage={edit @trip.usage}/>
   </div>
   <div>
     <label>
