@@ -35,6 +35,7 @@ pub data Split { at: Int, first: Usage, second: Usage }
 pub data TripVersion { id: Text, details: TripDetails, status: Status }
 
 // The note is blank, and there's no `return_reason`, for someone who may not read them.
+// `switched_to` is for its driver, if approved switches have left the trip with the other use.
 pub data TripLine {
   version: TripVersion,
   span: Span,
@@ -44,6 +45,7 @@ pub data TripLine {
   driver: Text,
   clerk: Text?,
   return_reason: Text?,
+  switched_to: Usage?,
   is_claim: Bool,
   is_mine: Bool,
   may_change: Bool,

@@ -83,6 +83,7 @@ pub fn Viewer.trip_line(self, db: State, id: Str) -> TripLine {
     note: private_text(self, db.notes.get((trip.driver_id, id))) else "",
   }
 
+  held = if @drove(entry) { db.holding(id) } else { none }
   TripLine {
     version: TripVersion { id, details, status: entry.status },
     span: entry.span,
@@ -92,19 +93,20 @@ pub fn Viewer.trip_line(self, db: State, id: Str) -> TripLine {
     driver: db.name_of(trip.driver_id),
     clerk: entry.clerk_id.map(clerk_id => db.name_of(clerk_id)),
     return_reason: private_text(self, db.return_reasons.get((trip.driver_id, id))),
+    switched_to: if held?.usage != trip.usage { held?.usage } else { none },
     is_claim: trip.is_claim,
     is_mine: @drove(entry),
     may_change: change_refusal(@id, entry) is none,
     may_split: split_refusal(@id, entry) is none,
     may_accept: @is_clerk and entry.status is :waiting,
     may_return: @is_clerk and entry.holds_miles() and not db.is_closed(entry),
-    may_switch_to: if @drove(entry) { open_switch(db, id) } else { none },
+    may_switch_to: open_switch(db, id, held),
   }
 }
 
 // Returns the use that the driver of a trip or a takeover could now ask for.
-fn open_switch(db: State, id: Text) -> Usage? {
-  held = try db.holding(id)
+fn open_switch(db: State, id: Text, holding: Holding?) -> Usage? {
+  held = try holding
   if db.count_waiting_switches(id) == 0 { held.usage.other() } else { none }
 }
 
@@ -150,6 +152,6 @@ pub fn Viewer.amendment_line(self, db: State, id: Str) -> AmendmentLine {
     decline_reason: private_text(self, db.decline_reasons.get((request.driver_id, id))),
     may_withdraw: withdrawal_refusal(@id, request) is none,
     may_decide: @is_clerk and request.outcome is :waiting,
-    may_switch_to: if request.driver_id == @id { open_switch(db, id) } else { none },
+    may_switch_to: if request.driver_id == @id { open_switch(db, id, db.holding(id)) } else { none },
   }
 }

@@ -1,15 +1,17 @@
-import calls { Seen }
+import calls { Edit, Seen }
 import tasks
-import test_tabs { css }
+import test_tabs { BrowserTab, css }
 import time { YearMonth }
 import server/scenarios { TestClient, wait }
 import ./autumn { Autumn, accepted, closed_autumn, open_autumn }
 import ./cars { march, november, october }
+import ./closing { closing_call }
 import ./desk
 import ./main { play }
-import ./office { drive, logged }
+import ./office { current, drive, logged }
 import ./review
 import ./sheets
+import ./splits { DayOut, day_out, leeds }
 import ./trips { log_many }
 
 pub fn forgot(start: Int, end: Int, usage: Usage = :private) -> TakeoverDetails {
@@ -249,7 +251,8 @@ test "a driver asks from the sheet, a clerk decides under Review, and the sheet 
     Autumn { ann, bo, cat, golf, .. } = closed_autumn()
     (tab, requests) = (ann.open_tab("/cars/{golf}/2026-10"), css(".amendments tbody tr"))
     as_closed = tab.texts(css(".chain .words, .legend, .driver"))
-    expect tab.texts(css(".chain button")) == ["Switch", "Take over", "Switch"]
+    expect tab.texts(css(".chain button"))
+      == ["Switch to private", "Take over", "Switch to business"]
     tab.click("Take over 1,133 to 1,173")
     tab.type("End reading", "1180")
     tab.type("Use", "Private")
@@ -280,7 +283,7 @@ test "a driver asks from the sheet, a clerk decides under Review, and the sheet 
     wait(15s)
     expect tab.texts(css(".chain .words, .legend, .driver")) == as_closed
     expect tab.texts(requests)
-      == ["Ann Take over 1,133 to 1,163 as private 30 Dentist Approved by Cat Switch"]
+      == ["Ann Take over 1,133 to 1,163 as private 30 Dentist Approved by Cat Switch to business"]
     tab.click("Switch 1,133 to 1,163 to business")
     tab.type("Reason", "Oops")
     tab.click("Ask the clerk")
@@ -293,4 +296,36 @@ test "a driver asks from the sheet, a clerk decides under Review, and the sheet 
     tab.click("Withdraw 1,133 to 1,163")
     expect tab.count(requests) == 2
   })
+}
+
+test "My trips says what a switched trip counts as, and keeps its totals as logged"
+    with scenarios, test_tabs {
+  play(() => {
+    DayOut { ann, cat, golf, trip, .. } = day_out()
+    _ = ann.send(Server.trips.correct(trip.id, Edit.of(trip.details, leeds(1000, 1120, :private))))
+    cat.send(Server.review.accept(Seen.of(current(ann, trip.id))))
+    cat.send(closing_call(cat, golf, october))
+    tab = ann.open_tab("/trips")
+    expect_trip(tab, "Private Leeds Accepted Switch to business")
+
+    there = ann.send(switching(trip.id, :business))
+    expect_trip(tab, "Private Leeds Accepted")
+    cat.send(Server.review.approve(there))
+    expect_trip(tab, "Logged as private Now counts as business Leeds Accepted Switch to private")
+
+    // It still counts as business while a switch back waits, and if that's declined.
+    back = ann.send(switching(trip.id, :private))
+    expect_trip(tab, "Logged as private Now counts as business Leeds Accepted")
+    cat.send(Server.review.decline(back, "It was a client"))
+    expect_trip(tab, "Logged as private Now counts as business Leeds Accepted Switch to private")
+
+    cat.send(Server.review.approve(ann.send(switching(trip.id, :private))))
+    expect_trip(tab, "Private Leeds Accepted Switch to business")
+  })
+}
+
+fn expect_trip(tab: BrowserTab, ending: Str) {
+  tab.reload()
+  expect tab.texts(css("tbody tr"))[0] == "Oct 5, 2026 Golf 1,000 to 1,120 120 {ending}"
+  expect tab.texts(css(".stats dd")) == ["0", "120", "0"]
 }

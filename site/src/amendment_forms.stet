@@ -53,7 +53,7 @@ pub view SwitchButton(id: Text, span: Span, to: Usage?) {
       aria-label="Switch {span_text(span)} to {usage.name}"
       on.click={@asking_for = usage}
     >
-      "Switch"
+      "Switch to {usage.name}"
     </button>
   }
   if @asking_for is some(usage) {

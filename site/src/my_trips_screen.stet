@@ -17,7 +17,7 @@ view MyTripsScreen() at "/trips" in Shell {
   live columns = trip_columns() + [
     column("month", "Month", sortable: false, filter: true, hidden: true),
     column("status", "Status", filter: true),
-    actions_column("Actions", width: 130),
+    actions_column("Actions", width: 170),
   ]
   live table = data_table.table(@lines.map(record_of), record => record.line.version.id, @columns)
   live counted = @table.matching_rows()
@@ -47,6 +47,7 @@ view MyTripsScreen() at "/trips" in Shell {
         "miles" => "{record.miles.with_commas()}"
         "car" => <a href="/trips/{record.line.version.id}">{record.car}</a>
         "start" => "{span_text(record.line.span)}"
+        "usage" => <UseMark line={record.line}/>
         "status" => <StatusMark line={record.line}/>
         "actions" => <div class="row-actions"><TripActions line={record.line}/></div>
         else => "{@table.cell_text(record, field)}"
@@ -54,6 +55,19 @@ view MyTripsScreen() at "/trips" in Shell {
     }
   </DataTable>
   <AmendmentTable title="My requests to amend closed months" lines={@requests} without="driver"/>
+}
+
+view UseMark(line: TripLine) {
+  live logged = line.version.details.usage
+
+  if line.switched_to is some(usage) {
+    <div>
+      <div class="muted">"Logged as {@logged.name}"</div>
+      <div>"Now counts as {usage.name}"</div>
+    </div>
+  } else {
+    {@logged.label}
+  }
 }
 
 fn miles_for(lines: [TripLine], usage: Usage) -> Int {
