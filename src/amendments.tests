@@ -308,9 +308,12 @@ test "My trips says what a switched trip counts as, and keeps its totals as logg
     tab = ann.open_tab("/trips")
     expect_trip(tab, "Private Leeds Accepted Switch to business")
 
-    there = ann.send(switching(trip.id, :business))
+    _ = ann.send(switching(trip.id, :business))
     expect_trip(tab, "Private Leeds Accepted")
-    cat.send(Server.review.approve(there))
+    desk = cat.open_tab("/review")
+    expect desk.is_visible("0 trips and 1 request waiting, and 4 months to close.")
+    desk.click("Approve 1,000 to 1,120")
+    expect desk.is_visible("0 trips and 0 requests waiting, and 4 months to close.")
     expect_trip(tab, "Logged as private Now counts as business Leeds Accepted Switch to private")
 
     // It still counts as business while a switch back waits, and if that's declined.

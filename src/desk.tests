@@ -14,7 +14,7 @@ test "the clerk accepts several trips at once, and sees which months can close"
     _ = logged(ann, car, drive(1000, 1040))
     _ = logged(bo, clerk.send(Server.cars.add(polo())), drive(1010, 1025, :private, note: "Shops"))
     tab = clerk.open_tab("/review")
-    expect tab.is_visible("2 trips waiting, and 2 months to close.")
+    expect tab.is_visible("2 trips and 0 requests waiting, and 2 months to close.")
     expect tab.texts(css("tbody tr"))[1]
       == "Bo Feb 10, 2027 Polo 1,010 to 1,025 15 Private Shops Accept"
     tab.click(css("thead input"))

@@ -21,7 +21,9 @@ view ReviewScreen() at "/review" in Shell {
     <hgroup>
       <h1>"Review"</h1>
       <p>
-        "{@desk.trips.size.with_noun("trip", "trips")} waiting, and {@desk.months.size.with_noun("month", "months")} to close."
+        "{@desk.trips.size.with_noun("trip", "trips")} and "
+        "{@desk.requests.size.with_noun("request", "requests")} waiting, and "
+        "{@desk.months.size.with_noun("month", "months")} to close."
       </p>
     </hgroup>
   </header>
