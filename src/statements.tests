@@ -1,17 +1,21 @@
-import calls { ExportCall }
+import calls { Edit, ExportCall, Seen }
 import tasks
-import test_tabs { css }
+import test_tabs { BrowserTab, browser_only, css }
 import server/scenarios { TestClient, wait }
 import ./amendments { forgot, switching }
 import ./autumn { Autumn, accepted, closed_autumn, open_autumn }
 import ./cars { CarDetails, december, end_log, march, november, october }
+import ./closing { closing_call }
 import ./main { play }
 import ./months { read_odometer }
+import ./office { current }
 import ./people { id_of, rename_to }
 import ./rates { set_rate }
 import ./report { downloaded }
 import ./review
 import ./sheets
+import ./splits { DayOut, day_out, leeds }
+import ./trips
 
 // Returns the call that would issue a month as it stands now.
 pub fn issuing(clerk: TestClient, month: YearMonth) -> ExportCall<()> {
@@ -284,5 +288,39 @@ test "a clerk is warned of what a first statement leaves out, and stopped if its
     tab.click("Issue the statement")
     expect tab.is_visible("Cat issued this on Mar 1, 2027.")
     expect figures(cat, november) == ["Ann 10 200 0 200", "Bo 10 120 0 120"]
+  })
+}
+
+// Opens Ann's charges, after November has refunded the 120 miles that October charged her for.
+fn open_refund() -> BrowserTab {
+  DayOut { ann, cat, golf, trip, .. } = day_out()
+  _ = ann.send(Server.trips.correct(trip.id, Edit.of(trip.details, leeds(1000, 1120, :private))))
+  cat.send(Server.review.accept(Seen.of(current(ann, trip.id))))
+  cat.send(closing_call(cat, golf, october))
+  expect issued(cat, october) == ["Ann 120 1800 0 1800"]
+  _ = approved(cat, ann, switching(trip.id, :business))
+  cat.send(closing_call(cat, golf, november))
+  expect issued(cat, november) == ["Ann 0 0 -1800 -1800"]
+  ann.open_tab("/charges")
+}
+
+test "each of a refund's figures is one piece with its minus sign" with scenarios, test_tabs {
+  play(() => {
+    expect open_refund().texts(css("tbody tr:first-child .amount"))
+      == ["-120 miles", "-£18.00", "£0.00", "-£18.00", "-£18.00"]
+  })
+}
+
+// Where a line breaks depends on the font, so this tries the widths around a phone's 390 too.
+test "no amount is broken across lines on a phone" with scenarios, test_tabs {
+  browser_only()
+  set_time_limit(2m)
+  play(() => {
+    tab = open_refund()
+    for width in 320..=430 by 5 {
+      tab.resize(width, 800)
+      expect tab.bounding_boxes(css(".amount")).all(box => box.height < 25.0)
+      expect not tab.overflows_horizontally(css("html"))
+    }
   })
 }

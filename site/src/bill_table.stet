@@ -30,8 +30,8 @@ fn record_of(line: BillLine) -> BillRecord {
   }
 }
 
-fn money_text(pence: Int) -> Text {
-  if pence < 0 { "-£{pounds(-pence)}" } else { "£{pounds(pence)}" }
+view Money(pence: Int) {
+  <span class="amount">if pence < 0 { "-£{pounds(-pence)}" } else { "£{pounds(pence)}" }</span>
 }
 
 // `without` is a column that would be the same on every row.
@@ -58,11 +58,11 @@ pub view BillTable(lines: [BillLine], label: Str, empty: Str, without: Str) {
         "month" => "{month_text(record.line.bill.month)}"
         "breakdown" => <Breakdown line={record.line}/>
         "private_miles" => "{record.private_miles.with_commas()}"
-        "charge" => "{money_text(record.charge)}"
-        "adjustments" => "{money_text(record.adjustments)}"
+        "charge" => <Money pence={record.charge}/>
+        "adjustments" => <Money pence={record.adjustments}/>
         "total" => {
           if record.total < 0 { <span class="badge success">"Refund"</span> " " }
-          <strong>{money_text(record.total)}</strong>
+          <strong><Money pence={record.total}/></strong>
         }
         else => "{record.driver}"
       }
@@ -81,7 +81,10 @@ view Breakdown(line: BillLine) {
         miles_text(charge.miles)
       }
       <li>
-        "{car}, {month_text(charge.month)}: {miles} at {charge.rate}p = {money_text(charge.pence())}"
+        "{car}, {month_text(charge.month)}: "
+        <span class="amount">{miles}</span>
+        " at {charge.rate}p = "
+        <Money pence={charge.pence()}/>
         if charge.month != line.bill.month { " " <span class="badge">"Adjustment"</span> }
       </li>
     }
