@@ -152,6 +152,10 @@ pub fn Viewer.amendment_line(self, db: State, id: Str) -> AmendmentLine {
     decline_reason: private_text(self, db.decline_reasons.get((request.driver_id, id))),
     may_withdraw: withdrawal_refusal(@id, request) is none,
     may_decide: @is_clerk and request.outcome is :waiting,
-    may_switch_to: if request.driver_id == @id { open_switch(db, id, db.holding(id)) } else { none },
+    may_switch_to: if request.driver_id == @id {
+      open_switch(db, id, db.holding(id))
+    } else {
+      none
+    },
   }
 }

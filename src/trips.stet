@@ -121,6 +121,66 @@ export mutation split(
   seen: Seen<TripVersion>,
   how: Split,
 ) -> Text {
+  spec trip_id = seen.value.id
+
+  // The caller's waiting trip, as they saw it, becomes the two that they asked for.
+  claim if succeeds {
+    spec shown = seen.value.details
+    (old db).entries.row(trip_id) is some(was)
+      and is_saved(old db, trip_id, tx.user_id, was.car_id, shown, was.is_claim())
+      and is_saved(
+        db,
+        trip_id,
+        tx.user_id,
+        was.car_id,
+        TripDetails { ..shown, end: how.at, usage: how.first },
+        was.is_claim(),
+      )
+      and is_saved(
+        db,
+        result,
+        tx.user_id,
+        was.car_id,
+        TripDetails { ..shown, start: how.at, usage: how.second },
+        was.is_claim(),
+      )
+  }
+
+  // No mile is gained, lost or in both parts, and no other trip changes.
+  claim if succeeds {
+    (old db).entries.row(trip_id) is some(was)
+      and (old db).entries.row(result) is none
+      and db.entries.row(trip_id) is some(first)
+      and db.entries.row(result) is some(second)
+      and every mile: Int {
+        was.span.has(mile) == (first.span.has(mile) or second.span.has(mile))
+          and not (first.span.has(mile) and second.span.has(mile))
+      }
+  }
+
+  claim if succeeds {
+    every other_id: Text {
+      other_id == trip_id
+        or other_id == result
+        or identical(db.entries.row(other_id), (old db).entries.row(other_id))
+    }
+  }
+
+  // A refused split has changed nothing, even before the store undoes it.
+  claim if fails { identical(db, old db) }
+
+  // A valid split is never refused, even for an overlap, if its driver has room for it.
+  claim if (old db).entries.row(trip_id) is some(was)
+      and was.driver_id() == tx.user_id
+      and was.status is :waiting
+      and access.viewer(user).trip_line(old db, trip_id) returns shown
+      and shown.version == seen.value
+      and own_trip(old db, tx, was.car_id, shown.version.details, was.is_claim()) succeeds
+      and was.span.start < how.at < was.span.end
+      and (old db).count_waiting(tx.user_id) < 500 {
+    succeeds
+  }
+
   id = seen.value.id
   saved = access.trip_to_split(db, tx, id)
   line = access.viewer(user).trip_line(db, id)

@@ -31,7 +31,9 @@ fn record_of(line: BillLine) -> BillRecord {
 }
 
 view Money(pence: Int) {
-  <span class="amount">if pence < 0 { "-£{pounds(-pence)}" } else { "£{pounds(pence)}" }</span>
+  <span class="amount">
+    if pence < 0 { "-£{pounds(-pence)}" } else { "£{pounds(pence)}" }
+  </span>
 }
 
 // `without` is a column that would be the same on every row.

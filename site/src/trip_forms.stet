@@ -103,6 +103,7 @@ pub view SplitTripDialog(line: TripLine, on.send: Split, on.close) {
     split.first.set(line.version.details.usage)
     split.second.set(line.version.details.usage)
   })
+
   live parts = if @draft.at.value() is some(at) { line.span.split_at(at) } else { none }
 
   <dialog.Dialog aria-label="Split your trip" on.close={on.close()}>
@@ -111,7 +112,9 @@ pub view SplitTripDialog(line: TripLine, on.send: Split, on.close) {
       key={line.version.id}
       on.submit={
         // The field's own message, for what isn't a whole number, wouldn't give the range.
-        if @draft.at.value() is none { fail calls.invalid(split_range_text(line.span), field: "at") }
+        if @draft.at.value() is none {
+          fail calls.invalid(split_range_text(line.span), field: "at")
+        }
         await on.send(form)
       }
     >
