@@ -1,16 +1,18 @@
 # The Shared Car Log
 
-A mileage sheet for pool cars. It chains everyone's trips along the odometer, and shows the miles that nobody has claimed or that two people have logged. Drivers log trips and claim gaps. The fleet clerk accepts or returns trips, writes off what's left, closes each month and downloads its report.
+A mileage sheet for pool cars. It chains everyone's trips along the odometer, and shows the miles that nobody has claimed or that two people have logged. Drivers log trips and claim gaps, and can split a waiting trip in two, as for a day that was part business and part private. The fleet clerk accepts or returns trips, writes off what's left, closes each month and downloads its report.
 
 Private miles are charged for. A clerk sets each car's rate on its sheet, and previews, issues and downloads each month's statement under Statements. Drivers see their own lines under My charges. On a closed sheet, a driver can ask to take over written-off miles, or to switch their own between business and private. A clerk decides under Review, and the next statement charges or refunds the difference.
 
-Each person, clerks included, can have at most 500 trips and requests waiting for a clerk, over all cars together.
+Each person, clerks included, can have at most 500 trips and requests waiting for a clerk, over all cars together. A split adds one, so it needs room too.
 
     ADMIN_EMAIL=you@example.com ADMIN_PASSWORD=choose-a-long-one stet run --watch
 
 Sign in at http://127.0.0.1:8081, add a car, and invite its drivers under People. With no mail settings, each invitation's link is printed in the terminal. That command and the tests need Node 22.15 or later.
 
     stet prove --thorough && stet test --thorough --scripts
+
+One test measures the page, to see that no amount is broken across lines on a phone. It needs Chromium, and only `stet test --browser` runs it.
 
 NOTES.md has the rules in a user's words. src/ is the server, site/ is the page, and share/ is what both use. Start reading at src/chain.stet, which finds gaps and overlaps, and then src/state.stet, src/rules.stet and src/access.stet. src/billing.stet works out a statement.
 
@@ -21,7 +23,7 @@ Every proof takes it that Stet's store and sign-in work as they say.
 These are proved for every mutation, and are also checked on every call. They're about changes, so they say nothing of rows that some other build saved.
 
 - Nobody edits or deletes another driver's trip, or logs one in their name.
-- Among the open months, a claim or a write-off takes only miles that nobody has, and no mile is accepted twice. A claim stays a claim.
+- Among the open months, a claim or a write-off takes only miles that nobody has, and no mile is accepted twice. A claim may keep the miles that it had, or pass the end of them to a part that's split from it. A claim stays a claim.
 - An accepted trip doesn't change until it's returned, and only its driver can put a returned one back on the sheet.
 - Nobody who has 500 trips and requests waiting gets another of either. That counts their claims and all cars, and nothing that a clerk has decided.
 - Each acceptance, return, write-off, closing, decision on a request and statement is saved in the name of whoever made it.
@@ -45,6 +47,13 @@ Two more rules are **checked on every call**. An approved switch leaves its mile
 - Of two claims that share a mile, one straight after the other, at most one succeeds. The store takes claims that are sent at once in turn.
 - A claim to free miles succeeds if its date and readings pass the checks for any trip, and its driver has fewer than 500 waiting. That those checks pass a fair one is only tested.
 - Once a correction has passed those checks, and the ones on who may change the trip and whether it's as they saw it, it's refused just when a claim would gain a mile that someone has, or the trip was returned and its driver has 500 or more waiting.
+
+### Splitting
+- A split neither gains nor loses a mile. The two parts have exactly the trip's miles and share none, and no other trip's readings or status change.
+- A split that succeeds has saved both parts, and one that's refused has changed nothing. That a crash can't leave just one rests on the store, and is tested.
+- Only the caller's own waiting trip is split, and only if its readings, date and use are as they saw them. That a changed note stops it too is only tested.
+- Both parts wait, meet at the reading that was entered, and have the uses that were chosen. They keep the trip's driver, car and date, and are claims just if it was one. That they keep its note is only tested.
+- Such a trip can be split at any reading strictly between its own, even if it overlaps another, so long as nothing in it has changed, it still passes the checks for any trip, and its driver has fewer than 500 waiting. That a waiting trip passes those checks is only tested.
 
 ### A month's sheet
 - It has the car's saved trips and write-offs that start between its readings, apart from returned trips, and no others. They're in the odometer's order, and no code can look for gaps or overlaps in a list that isn't. That the store lists each one just once is only tested.
