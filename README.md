@@ -17,52 +17,57 @@ One test measures the page, to see that no amount is broken across lines on a ph
 NOTES.md has the rules in a user's words. src/ is the server, site/ is the page, and share/ is what both use. Start reading at src/chain.stet, which finds gaps and overlaps, and then src/state.stet, src/rules.stet and src/access.stet. src/billing.stet works out a statement.
 
 ## What's proved
-Every proof takes it that Stet's store and sign-in work as they say.
+Every proof assumes that Stet's store and sign-in work as they say. The proofs cover what's saved, and the figures that are worked out from it. That each screen and download then gets the right figures, and shows them, is only tested.
 
 ### Every change to the saved data
-These are proved for every mutation, and are also checked on every call. They're about changes, so they say nothing of rows that some other build saved.
+These are proved for every mutation, and are also checked on every call. They say nothing about data that another version of the app saved.
 
 - Nobody edits or deletes another driver's trip, or logs one in their name.
-- Among the open months, a claim or a write-off takes only miles that nobody has, and no mile is accepted twice. A claim may keep the miles that it had, or pass the end of them to a part that's split from it. A claim stays a claim.
+- In the open months, a claim or a write-off takes only miles that nobody has, and no mile is accepted twice. An ordinary trip can still be logged over anyone's miles.
+- A claim stays a claim. When it's corrected or split it may keep the miles that it had, even if a trip has been logged over them since.
 - An accepted trip doesn't change until it's returned, and only its driver can put a returned one back on the sheet.
-- Nobody who has 500 trips and requests waiting gets another of either. That counts their claims and all cars, and nothing that a clerk has decided.
+- Nobody who has 500 trips and requests waiting gets another of either. That's over all cars together, and includes claims.
 - Each acceptance, return, write-off, closing, decision on a request and statement is saved in the name of whoever made it.
 - Only a clerk or an admin sets or changes a person's name.
 - Only a clerk accepts, returns, writes off, changes a car or a rate, closes a month, decides a request or issues a statement. No car is deleted.
 - No trip, write-off or month-end reading is dated outside its car's log, or left out when the log's start or end is moved. A returned trip can be left out.
 - Each month of a car's log closes at most once, in order, and only when it's over in UTC.
-- A month closes from where the one before it ended. Its last reading reaches its month-end reading, and the end of every trip or write-off that's dated by then and isn't returned. It only goes further to finish one that has begun.
-- No log comes to end in a closed month that has no month-end reading, whether the month is closed first or made the last first. One that already ends that way can stay so.
+- A closed month starts where the one before it ended. It runs at least to its month-end reading, and to the end of every trip and write-off that's dated in it or earlier, apart from returned trips. It only runs further so as not to cut a later trip or write-off in two.
+- A car's last month can't close without a month-end reading, and a month that closed without one can't be made its last. A log that already ends that way can stay so.
 - A closed month's readings, trips and write-offs never change. Nothing more can be dated in it, and the car's log can't be moved to leave it out.
 - Nobody makes or withdraws a request for someone else. A request is decided once, as it was made, and then never changes or goes.
 - A takeover lies within one write-off in a closed month. No waiting or approved takeover shares a mile with a new one, so no written-off mile is taken over twice.
 - A switch is of its driver's own closed trip or approved takeover, and none is added while another waits for it.
 - An issued statement's saved miles and rates never change. No rate is set or changed in or before a month that a statement has covered for that car.
-- A statement is issued once, when its month is over, and unless it's the first, only after the month before it. Every car has then closed, and has a rate for, each month of its log from the first statement's to this one.
+- A month's statement is issued once, when the month is over, and after the first they go month by month. It's only issued if every car's months are closed and have rates, from the first statement's month to this one.
 
 Two more rules are **checked on every call**. An approved switch leaves its miles with the use that was asked for. And a month closes only if each mile between its readings belongs to exactly one accepted trip or write-off, and to no waiting trip. Closing checks the saved rows, and gives up if they fail. What's proved is that the check can't pass a bad month, or be skipped.
 
 ### Logging and claiming
-- Logging, claiming and correcting save the readings, date and use that were entered, in the caller's name. Claiming saves a claim. Saving the note is only tested.
+- Logging and claiming save the readings, date and use that were entered, in the caller's name, and claiming saves a claim. Saving the note is only tested.
+- A corrected trip keeps its driver and car, and waits for a clerk. That it has the readings, date, use and note that were entered is only tested.
 - Of two claims that share a mile, one straight after the other, at most one succeeds. The store takes claims that are sent at once in turn.
 - A claim to free miles succeeds if its date and readings pass the checks for any trip, and its driver has fewer than 500 waiting. That those checks pass a fair one is only tested.
-- Once a correction has passed those checks, and the ones on who may change the trip and whether it's as they saw it, it's refused just when a claim would gain a mile that someone has, or the trip was returned and its driver has 500 or more waiting.
+- A correction has to pass those checks too, and come from someone who may change the trip and has seen it as it is. After that, only two things stop it: a claim would gain a mile that someone has, or the trip was returned and its driver has 500 or more waiting.
 
 ### Splitting
 - A split neither gains nor loses a mile. The two parts have exactly the trip's miles and share none, and no other trip's readings or status change.
 - A split that succeeds has saved both parts, and one that's refused has changed nothing. That a crash can't leave just one rests on the store, and is tested.
 - Only the caller's own waiting trip is split, and only if its readings, date and use are as they saw them. That a changed note stops it too is only tested.
 - Both parts wait, meet at the reading that was entered, and have the uses that were chosen. They keep the trip's driver, car and date, and are claims just if it was one. That they keep its note is only tested.
-- Such a trip can be split at any reading strictly between its own, even if it overlaps another, so long as nothing in it has changed, it still passes the checks for any trip, and its driver has fewer than 500 waiting. That a waiting trip passes those checks is only tested.
+- A driver with fewer than 500 waiting can split their unchanged waiting trip at any reading strictly between its own, even if it overlaps another. That assumes that the trip still passes the checks on dates and readings, which is only tested.
 
 ### A month's sheet
-- It has the car's saved trips and write-offs that start between its readings, apart from returned trips, and no others. They're in the odometer's order, and no code can look for gaps or overlaps in a list that isn't. That the store lists each one just once is only tested.
+- It has the car's saved trips and write-offs that start between its readings, apart from returned trips, and no others. That the store lists each one just once is only tested.
+- Its trips and write-offs are in the odometer's order when gaps and overlaps are looked for. That its rows are listed in that order, on the screen and in the CSV, is only tested.
 - It lists each returned trip that starts between its readings, or is dated in its month.
 - Each open month starts where the one before it ends, and no trip reaches outside its sheet. For a closed month, that's checked whenever it's read.
 - The gaps are exactly the miles that nobody has. Every mile that two trips share is in an overlap, and the two trips that an overlap names both have its miles.
 - A gap names the driver whose trip ends where it starts, and the one whose trip starts where it ends. At either end of a sheet, it names a trip or write-off of the same car from further that way, if there is one. That this is the nearest one is only tested.
 
-### What payroll gets
+### The mileage report
+The report and its CSV give miles as they were logged, including waiting trips, and leave out amendments. What a driver owes is on the statements.
+
 - The report has each car that was in the pool that month, once, with the rows of its sheet.
 - Each total is the sum of its kind of row. For each car, business, private, written-off and unclaimed miles, less those logged twice, come to the last reading less the first.
 - Everyone who drove is listed once, with the business and private miles of just their own trips on those sheets.
@@ -70,21 +75,32 @@ Two more rules are **checked on every call**. An approved switch leaves its mile
 - No code calls the functions that change an account's address. Names can change or look alike, so payroll should go by the Email column.
 
 ### Charges
-- Each private mile is charged exactly once. After each issue, what all the statements have charged a driver equals their private miles on the closed sheets from the first statement's month to the latest's, at those months' rates. That includes their approved takeovers, and each approved switch changes a trip's or a takeover's use. That the store lists each trip and takeover just once is only tested.
+- Each private mile on the sheets from the first statement's month to the latest's is charged exactly once. After each issue, a driver's charges less their refunds come to those miles at those months' rates, counting approved takeovers and switches. Miles on earlier sheets are never charged, whatever a trip's date. That the store lists each trip and takeover just once is only tested.
 - A month's rate is the car's latest that has started by then.
-- A driver has at most one line on a statement, and its total is all that the statement charges them. Someone with no line has no private miles for that month on it, and nothing to pay or be refunded.
-- My charges gives a driver nobody else's lines. That it gives them all of their own is only tested.
+- When a statement's charges are grouped into lines, a driver gets at most one, and its total is the sum of their charges. Someone with no line has no private miles for that month on it, and nothing to pay or be refunded.
+- My charges gives a driver nobody else's lines.
 
-It's only tested that a line puts each amount under the right car and month, and so under Charge or Adjustments. So are the statement's CSV, the refusal of figures that have changed, and that a request or a rate is saved as it was entered.
+These are only tested:
+- Statements, My charges and the statement's CSV show all that was charged, and the right number of private miles.
+- Each amount is under the right car and month, and so under Charge or Adjustments.
+- A statement isn't issued if its figures have changed since the clerk saw them.
+- A request, a rate, and a clerk's choice to approve or decline are saved as they were entered.
 
 ### Names
 Renaming someone under People changes no other name, and a clerk can't rename another clerk or an admin that way. That they can't do it by inviting them again is only tested.
 
 ### Notes
-One function can read a saved note or the reason for a return, and one a request's reason or why it was declined. What each tells another driver, or how it refuses them, is the same with them or without. That each query passes in the real caller, and that no whole reply gives one away by some other means, is only tested.
+When a driver is shown someone else's trip or request, what they get doesn't depend on its note, its reason, or why it was returned or declined. Those saved texts can only be read by the code that shows a trip or a request. That each query asks on behalf of the real caller, and gives nothing away by other means, is only tested.
 
 ## What's only tested
-Everything else, including all that the page shows and which call each button makes, that a fair request such as closing a good month succeeds, that a clerk's decision applies to just what they saw or entered, the CSV's dates and notes and its words for the lines that aren't trips, the other rules about dates, that plates are unique, and the wording of refusals. That nobody is given a colleague's name is checked on every call.
+Everything else, including:
+- All that the page shows, which call each button makes, and the wording of refusals.
+- Who may invite people, disable them or give out roles, and that only clerks can read the report and whole statements.
+- That a fair request, such as closing a good month, succeeds, and that a clerk's decision applies to just what they saw or entered.
+- The dates and notes in the report's CSV, and its words for the lines that aren't trips.
+- The other rules about dates, and that plates are unique.
+
+That nobody is given a colleague's name is checked on every call. Which names count as the same is only tested.
 
 The tests run the real page against the real server, with people acting at once, screens that are out of date, lost replies, crashes and direct calls. src/history.tests plays generated histories on both the server and a plain model. They have to allow the same requests, and agree about every mile in the downloaded files. src/billing.tests does the same for rates, amendments and statements, with a model that charges mile by mile.
 
