@@ -69,3 +69,13 @@ pub fn accepted(
   clerk.send(Server.review.accept(Seen.of(trip)))
   trip.id
 }
+
+// A smaller pool, which has just the Golf, at 15p, and no trips.
+pub data OneCar { ann: TestClient, bo: TestClient, cat: TestClient, golf: Text }
+
+pub fn one_car() -> OneCar {
+  (ann, bo, (cat, _)) = (joined("Ann"), joined("Bo"), invited("Cat", :clerk))
+  golf = cat.send(Server.cars.add(CarDetails { ..cars.golf(), first_month: october }))
+  set_rate(cat, golf, october, 15)
+  OneCar { ann, bo, cat, golf }
+}

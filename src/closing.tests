@@ -164,7 +164,7 @@ test "a month closes just if its log is as the clerk saw it" with scenarios {
 }
 
 // Has an accepted trip returned, corrected and accepted again.
-fn redo(clerk: TestClient, driver: TestClient, id: Str, details: TripDetails) {
+pub fn redo(clerk: TestClient, driver: TestClient, id: Str, details: TripDetails) {
   was = current(driver, id)
   clerk.send(Server.review.return_trip(Seen.of(was), "Please check"))
   _ = driver.send(Server.trips.correct(id, Edit.of(was.details, details)))

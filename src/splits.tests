@@ -5,6 +5,7 @@ import test_tabs { BrowserTab, css }
 import server/scenarios { TestClient, wait }
 import ../share/trip { Split, TripDetails, TripVersion, Usage }
 import ./account { joined }
+import ./autumn { OneCar, one_car }
 import ./cars { CarDetails, november, october }
 import ./closing { closing_call }
 import ./main { play }
@@ -21,9 +22,7 @@ import ./trips { log_many }
 pub data DayOut { ann: TestClient, bo: TestClient, cat: TestClient, golf: Text, trip: TripVersion }
 
 pub fn day_out() -> DayOut {
-  (ann, bo, (cat, _)) = (joined("Ann"), joined("Bo"), invited("Cat", :clerk))
-  golf = cat.send(Server.cars.add(CarDetails { ..cars.golf(), first_month: october }))
-  set_rate(cat, golf, october, 15)
+  OneCar { ann, bo, cat, golf } = one_car()
   trip = logged(ann, golf, leeds(1000, 1120))
   DayOut { ann, bo, cat, golf, trip }
 }
