@@ -76,6 +76,54 @@ test "the server and the logbook agree about a driver who's near the limit on wa
   })
 }
 
+type PastMonth = Int where 0 <= it <= 1
+type Nudge = Int where -1 <= it <= 1
+
+table Distance | miles: Int {
+  short        | 60
+  just_short   | 1000
+  just_long    | 1001
+  mistyped     | 5000
+}
+
+// Ann's accepted trip, or a write-off, that starts where the one before it ends.
+data Leg { distance: Distance, month: PastMonth, is_write_off: Bool }
+
+type Legs = List<Leg> where 1 <= it.size <= 4
+
+// Each month-end reading is within a mile of the end of one of the legs, which its u8 picks.
+test "the server and the logbook agree about which months a long trip holds up" (
+  legs: Legs,
+  readings: [(u8, Nudge)?; 2],
+) with scenarios {
+  set_time_limit(5m)
+  play(() => {
+    var pool = open_pool()
+    for leg in legs { pool.add_leg(leg) }
+    for month, reading in readings {
+      ends = pool.book.lines.map(line => line.end)
+      pool.set_end_reading(month, reading.map(((leg, nudge)) => ends[Int(leg) % ends.size] + nudge))
+      pool.close(month)
+    }
+  })
+}
+
+fn Pool.add_leg(edit self, leg: Leg) {
+  from = @book.lines.last()?.end else 0
+  to = from + leg.distance.miles
+  if leg.is_write_off {
+    // Only a gap can be written off, and this reading makes one.
+    @set_end_reading(leg.month, to)
+    @write_off(leg.month, from, to)
+    @set_end_reading(leg.month, none)
+    return
+  }
+
+  line = Line { driver: names[0], start: from, end: to, month: leg.month }
+  @book.lines.push(Line { ..line, id: @people[0].send(Server.trips.log(@car, details(line))) })
+  @change(@book.lines.size - 1, :accept)
+}
+
 fn open_pool() -> Pool {
   clerk = signed_in("admin")
   car = clerk.send(Server.cars.add(pool_car(none)))

@@ -106,7 +106,9 @@ pub fn Logbook.may_end_at(self, month: Int, reading: Int?) -> Bool {
 pub fn Logbook.may_close(self, month: Int) -> Bool {
   (first, last) = @readings(month)
   for mile in first..last {
-    if @owners(mile).map(line => line.status) != [:accepted] { return false }
+    [owner] = @owners(mile) else return false
+    if owner.status is not :accepted { return false }
+    if owner.end - owner.start > 1000 and mile >= (@end_readings[month] else 0) { return false }
   }
 
   if @last_month == month and @end_readings[month] is none { return false }

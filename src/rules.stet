@@ -172,6 +172,16 @@ pub fn is_the_end(last: Int, month: YearMonth, end_reading: Int, open: [(Text, E
   })
 }
 
+// A digit too many would otherwise be charged for, and would lock the miles that are still to come.
+pub fn long_entries_close_with_a_reading(before: State, after: State) -> Bool {
+  all_new_closings(before, after, (id, _, closing) => {
+    end_reading = after.end_readings.get((id, closing.month.last_day()))
+    after.chain(id, closing.first, closing.last).all(((_, entry)) => {
+      entry.span.miles() <= 1000 or (end_reading is some(reading) and entry.span.end <= reading)
+    })
+  })
+}
+
 // Tests each month that a change closes, given its car's id and the car as it was. A change may
 // close one month of a car at most.
 fn all_new_closings(

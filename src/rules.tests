@@ -349,6 +349,26 @@ test "a month closes where its miles end" {
   }
 }
 
+test "a month-end reading reaches each trip or write-off of over 1,000 miles that closes" {
+  rule = "a month-end reading reaches each trip or write-off of over 1,000 miles that closes"
+  is_trip = each(true, false)
+  cases: List<(Int, Int?, Bool)> = [
+    (1000, none, true), (1001, none, false), (1001, 1000, false), (1001, 1001, true),
+  ]
+  for (end, reading, is_right) in cases {
+    var before = State {}
+    before.cars.insert("golf", golf())
+    entry = if is_trip { trip_by("ann", 0, end, :accepted) } else { write_off(0, end) }
+    before.entries.insert("long", entry)
+    if reading is some(it) {
+      before.end_readings.insert(("golf", february.last_day()), it)
+    }
+
+    broken = rule_broken_from(before, "clerk", db => db.cars.put("golf", closed(0, end)), summer)
+    expect if is_right { broken is none } else { broken == rule }
+  }
+}
+
 test "a closed month never changes" {
   rule = "a closed month never changes"
   expect broken_rule("ann", db => db.entries.put("new", Entry {

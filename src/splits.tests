@@ -4,15 +4,12 @@ import tasks
 import test_tabs { BrowserTab, css }
 import server/scenarios { TestClient, wait }
 import ../share/trip { Split, TripDetails, TripVersion, Usage }
-import ./account { joined }
 import ./autumn { OneCar, one_car }
 import ./cars { CarDetails, november, october }
 import ./closing { closing_call }
 import ./main { play }
 import ./months { read_odometer }
 import ./office { current, drive, logged }
-import ./people { invited }
-import ./rates { set_rate }
 import ./review
 import ./sheets { outline }
 import ./statements { issued }

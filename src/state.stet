@@ -280,6 +280,12 @@ pub State is saved_state.Stored {
     )
     proved require kept_ends
 
+    kept_long_entries = tx.keeps_rule(
+      "a month-end reading reaches each trip or write-off of over 1,000 miles that closes",
+      rules.long_entries_close_with_a_reading(before, after),
+    )
+    proved require kept_long_entries
+
     kept_closed = tx.keeps_rule(
       "a closed month never changes",
       rules.closings_stay(before, after)
