@@ -32,6 +32,7 @@ None.
 18. An issued statement's figures never change. A rate can't start in or before a month that a statement has covered for that car.
 19. A month's statement is issued once, when the month is over. The first can be for any month, and the rest follow month by month. A statement covers every month from the first statement's to its own, and each car must have closed, and have a rate for, each of those that's in its log.
 20. A split neither gains nor loses a mile. The two parts have exactly the trip's miles, and share none. Both are saved, or neither is.
+21. No month closes with a trip or write-off of over 1,000 miles that its month-end reading doesn't reach the end of. That goes by what's on its sheet, whatever the date, so a returned trip doesn't count. Months that have already closed stay as they are.
 
 ## Other rules that you'd notice
 - Readings are whole miles, from 0 to 999,999, and a trip is at least a mile long. The form warns about one of over 1,000 miles, but takes it.
@@ -48,14 +49,15 @@ None.
 - A trip can't be dated in a closed month, or on a day that hasn't begun anywhere in the world.
 - A returned trip gives up its miles until it's sent again. It's in no total, and doesn't stop a month from closing. It's listed on the sheet for its date and on the one that has its start reading, and the clerk is told that it's being left out.
 - A gap's row names each returned trip that shares miles with it, whichever sheet lists that trip. Its driver is reminded of the trip, and not of the gap too.
-- The closing dialog warns if the log runs past the month-end reading, but the month can still close.
+- The closing dialog warns if the log runs past the month-end reading. The month can still close, if nothing of over 1,000 miles ends past it.
 - A clerk can undo a write-off until its month closes. Every driver can read its reason.
 - A month isn't closed if its readings, trips or write-offs have changed since the clerk saw them.
 - A closed month's sheet and CSV show today's names and plate, since only clerks set them.
 - If one of a batch of trips can't be accepted, none is.
 - A car's log starts this month or in the past year. A clerk may correct that month and the opening reading until a month has closed, even over a gap, since that's how a typing slip is mended.
 - A car is never deleted. Its log is given a last month, and its sheets stay.
-- A car's last month can't close without a month-end reading. Its checklist and the refusal say so, and no screen calls it ready until then. Other months need none.
+- A car's last month can't close without a month-end reading. Its checklist and the refusal say so, and no screen calls it ready until then. Other months need none, unless they have a trip or write-off of over 1,000 miles.
+- The checklist, Review and the refusal give the readings of each such trip or write-off that holds a month up.
 - A closed month with no month-end reading can't be made a car's last. The clerk is told to choose the next month, and give the final reading there.
 - A car whose last month had already closed without a reading stays as it is, and its name and plate can still be changed. If a clerk gives it a later last month, or puts it back in the pool, its log can't end in the old month again.
 - No two cars have the same plate, and no two people have the same name. That includes someone who's only invited or has left. Case, spacing and invisible characters don't make a difference.

@@ -16,6 +16,11 @@ pub fn Span.miles(self) -> Int {
   @end - @start
 }
 
+// A trip or a write-off that's longer than this may well have a digit too many.
+pub const max_likely_miles = 1000
+
+pub fn Span.is_very_long(self) -> Bool { @miles() > max_likely_miles }
+
 pub fn Span.has(self, mile: Int) -> Bool { @start <= mile < @end }
 
 // Returns the miles before a reading and those after it, if there are some of each.

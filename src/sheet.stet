@@ -43,12 +43,20 @@ pub fn Sheet.readiness(self, car: Car, now: Moment) -> Readiness {
     }
   }
 
+  // No screen calls a month ready while its reading falls short of a very long trip or write-off.
+  claim if result.is_ready() {
+    every (_, entry) in @entries {
+      entry.span.miles() <= 1000 or entry.span.end <= (@end_reading else 0)
+    }
+  }
+
   Readiness {
     month: @month,
     is_over: calendar.is_over(@month, now),
     open_before: open_months(car, now).first_where(month => month < @month),
     is_last: car.last_month == @month,
-    has_end_reading: @end_reading is not none,
+    end_reading: @end_reading,
+    very_long: @spans().filter(span => span.is_very_long()),
     gaps: @gaps().size,
     overlaps: @overlaps().size,
     waiting: @entries.count(((_, entry)) => entry.status is :waiting),

@@ -4,9 +4,6 @@ import ../../share/words { miles_text }
 import ../../src/sheets { OpenChain }
 import ./neighbors { describe }
 
-// A trip that's longer than this more likely has a digit too many.
-const long_trip = 1000
-
 pub view FitNotes(chain: OpenChain, start: Reading, end: Reading?) {
   if end is some(reading) and start < reading {
     span = Span { start, end: reading }
@@ -23,7 +20,7 @@ pub view FitNotes(chain: OpenChain, start: Reading, end: Reading?) {
 
 fn warnings(chain: OpenChain, span: Span) -> List<Text> {
   var found = List<Text>()
-  if span.miles() > long_trip { found.push("That's a very long trip. Check both readings.") }
+  if span.is_very_long() { found.push("That's a very long trip. Check both readings.") }
   if span.start < chain.first {
     found.push("Trips can only start from {chain.first.with_commas()}.")
   }

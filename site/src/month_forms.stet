@@ -58,6 +58,8 @@ pub view EndReadingDialog(sheet: SheetPage, on.close) {
           "Any miles after the last trip will show as a gap. "
           if sheet.readiness.is_last {
             "This is the car's last month, so it can't close without a reading."
+          } else if not sheet.readiness.very_long.is_empty() {
+            "This month has a very long trip or write-off, so it can't close without a reading."
           } else {
             "Leave it blank to go by the trips alone."
           }
