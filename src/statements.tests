@@ -2,8 +2,9 @@ import calls { Edit, ExportCall, Seen }
 import tasks
 import test_tabs { BrowserTab, browser_only, css }
 import server/scenarios { TestClient, wait }
+import ./account { signed_in }
 import ./amendments { forgot, switching }
-import ./autumn { Autumn, accepted, closed_autumn, open_autumn }
+import ./autumn { Autumn, OneCar, accepted, closed_autumn, one_car, open_autumn }
 import ./cars { CarDetails, december, end_log, march, november, october }
 import ./closing { closing_call }
 import ./main { play }
@@ -207,6 +208,56 @@ test "months before the first statement are never charged, and nor are their ame
       == ["Statements began in November 2026, so October 2026 is never charged"]
     _ = approved(cat, ann, switching(anns_business, :private))
     expect issued(cat, december).is_empty()
+  })
+}
+
+const august = YearMonth { year: 2026, month: 8 }
+const september = YearMonth { year: 2026, month: 9 }
+
+fn not_before(month: Str) -> Text {
+  "The first statement can't be before {month}, when the earliest car's log begins"
+}
+
+test "the first statement can't be before the earliest log" with scenarios, test_tabs {
+  play(() => {
+    OneCar { cat, golf, .. } = one_car()
+    cat.send(closing_call(cat, golf, october))
+    for month in [september, YearMonth { year: 2016, month: 10 }, YearMonth { year: 1, month: 1 }] {
+      expect missing(cat, month) == [not_before("October 2026")]
+      tab = cat.open_tab("/statements?month={month}")
+      expect tab.texts(css(".obstacles li")) == [not_before("October 2026")]
+      expect tab.is_disabled(css("main header button.primary"))
+    }
+
+    polo = cat.send(Server.cars.add(CarDetails { ..cars.polo(), first_month: september }))
+    set_rate(cat, polo, september, 12)
+    cat.send(closing_call(cat, polo, september))
+    expect missing(cat, august) == [not_before("September 2026")]
+    expect issued(cat, september).is_empty()
+  })
+}
+
+test "there's no first statement without a car" with scenarios {
+  play(() => {
+    expect missing(signed_in("admin"), each(october, march))
+      == ["There's no first statement until a car has been added"]
+  })
+}
+
+// A log can move until it has closed a month, and one that had ended needs none for a statement.
+test "the earliest log can't be moved past the first statement" with scenarios {
+  play(() => {
+    OneCar { cat, golf, .. } = one_car()
+    end_log(cat, golf, october)
+    cat.send(issuing(cat, november))
+    ended = CarDetails { ..cars.golf(), first_month: october, last_month: october }
+    moving =
+      Server.cars.update(golf, Edit.of(ended, CarDetails { ..cars.golf(), first_month: december }))
+    expect cat.send(moving) fails e
+      and e.message == "Statements began in November 2026, so a car's log has to begin by then."
+
+    _ = cat.send(Server.cars.add(CarDetails { ..cars.polo(), first_month: november }))
+    _ = cat.send(moving)
   })
 }
 
