@@ -55,11 +55,12 @@ data Pool {
 test "the server charges each driver just what a plain ledger does" (
   history: History,
   first: EarlyMonth,
+  first_log: EarlyMonth,
 ) with scenarios {
   set_time_limit(5m)
   play(() => {
     var pool = Pool { drivers: names.map(joined), clerk: signed_in("admin") }
-    pool.add_car(0)
+    pool.add_car(first_log)
     pool.catch_up(first)
     if history.size % 2 == 0 { pool.issue(first) }
     for action in history { pool.act(action) }
@@ -96,7 +97,7 @@ fn Pool.act(edit self, action: Action) {
     }
     :issue(month) => @issue(month)
     :catch_up_and_issue => {
-      month = min((@ledger.issued.last() else -1) + 1, 4)
+      month = @ledger.issued.last().map(it => min(it + 1, 4)) else @ledger.cars[0].first_month
       @catch_up(month)
       @issue(month)
     }

@@ -85,6 +85,7 @@ pub fn Ledger.approve(edit self, at: Int) {
 
 pub fn Ledger.may_issue(self, month: Int) -> Bool {
   if @issued.last() is some(latest) and month != latest + 1 { return false }
+  if @issued.is_empty() and @cars.all(car => month < car.first_month) { return false }
   for car, log in @cars {
     for covered in max(log.first_month, @issued.first() else month)..=month {
       if covered >= log.closed or @rate(car, covered) is none { return false }

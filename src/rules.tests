@@ -615,10 +615,52 @@ test "a statement is issued in its turn, and charges just what's due" {
   }
 
   // Either of these could be the first, but not both.
-  expect broken_billing_rule("clerk", false, db => {
-    db.statements.put(january.first_day(), blank)
-    db.statements.put(february.first_day(), februarys())
-  }) == rule
+  var before = State {}
+  before.cars.insert("golf", Car { ..golf(), last_month: february })
+  for months in [[march, march], [april, april], [march, april]] {
+    broken = rule_broken_from(before, "clerk", db => {
+      for month in months { db.statements.put(month.first_day(), blank) }
+    }, summer)
+
+    expect if months[0] == months[1] { broken is none } else { broken == rule }
+  }
+}
+
+test "the first statement is never for a month before the earliest log" {
+  rule = "the first statement is never for a month before the earliest log"
+  blank = Statement { ..februarys(), charges: [], covers: [] }
+  expect broken_billing_rule("clerk", false, db => db.statements.put(january.first_day(), blank))
+    == rule
+  expect rule_broken_from(
+    State {},
+    "clerk",
+    db => db.statements.put(march.first_day(), blank),
+    summer,
+  ) == rule
+
+  var before = State {}
+  before.cars.insert("golf", golf())
+  before.statements.insert(march.first_day(), blank)
+  month = each(march, april)
+  moved = Car { ..golf(), first_month: month }
+  broken = rule_broken_from(before, "clerk", db => db.cars.put("golf", moved), summer)
+  expect if month == march { broken is none } else { broken == rule }
+}
+
+// Only an earlier build could have issued the first of these.
+test "statements that began before the earliest log can carry on, and the log can still move" {
+  blank = Statement { ..februarys(), charges: [], covers: [] }
+  var before = State {}
+  before.cars.insert("golf", Car { ..golf(), first_month: march })
+  before.statements.insert(january.first_day(), blank)
+  moved = Car { ..golf(), first_month: april }
+  expect rule_broken_from(before, "clerk", db => db.cars.put("golf", moved), summer) is none
+  expect rule_broken_from(
+    before,
+    "clerk",
+    db => db.statements.put(february.first_day(), blank),
+    summer,
+  ) is none
 }
 
 test "no rate starts in or before a month that a statement has covered" {

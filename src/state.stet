@@ -368,6 +368,12 @@ pub State is saved_state.Stored {
     )
     proved require kept_issuers
 
+    kept_beginning = tx.keeps_rule(
+      "the first statement is never for a month before the earliest log",
+      statement_rules.statements_begin_after_a_log(before, after),
+    )
+    proved require kept_beginning
+
     kept_accounts = tx.keeps_rule(
       "a statement is issued in its turn, and charges just what's due",
       statement_rules.statements_charge_what_is_due(before, after, tx.now),
