@@ -30,7 +30,7 @@ None.
 16. No written-off mile is taken over twice, even by requests sent at once: a takeover is refused if a waiting or approved one has any of its miles. A switch is refused while another waits for the same miles.
 17. Each private mile is charged exactly once. After each issue, a driver's totals over all statements equal their private miles in the issued months, as amended, at those months' rates. Months before the first statement, and their amendments, are never charged.
 18. An issued statement's figures never change. A rate can't start in or before a month that a statement has covered for that car.
-19. A month's statement is issued once, when the month is over. The first can be for any month, and the rest follow month by month. A statement covers every month from the first statement's to its own, and each car must have closed, and have a rate for, each of those that's in its log.
+19. A month's statement is issued once, when the month is over. The first is never for a month before the earliest car's log begins, and there's none without a car. The rest follow month by month, even if the first was issued too early before this rule. A statement covers every month from the first statement's to its own, and each car must have closed, and have a rate for, each of those that's in its log.
 20. A split neither gains nor loses a mile. The two parts have exactly the trip's miles, and share none. Both are saved, or neither is.
 21. No month closes with a trip or write-off of over 1,000 miles that its month-end reading doesn't reach the end of. That goes by what's on its sheet, whatever the date, so a returned trip doesn't count. Months that have already closed stay as they are.
 
@@ -72,6 +72,7 @@ None.
 - Under My trips, a trip that approved switches have left with the other use says both how it was logged and what it counts as now. One that has been switched back reads as it was logged. The totals, and the filter by use, go by what was logged.
 - Every Switch button names the use that it asks for. Review's heading counts waiting trips and waiting requests separately.
 - A rate's form offers the months of the car's log and the year after them. Until the first statement, the Statements menu offers the months since the earliest log began.
+- A log's start can't be moved so that every log begins after the first statement's month. That only comes up for a log that had ended, with no month closed, before that statement.
 - A preview has no figures until nothing is missing. It counts every waiting request, whatever its month.
 - A statement isn't issued if its figures have changed since the clerk saw them. A new name or a new request doesn't count as a change.
 - A line's adjustments are what's still to charge or refund for months already issued, at the rate of the car and month that have the miles. They come from amendments approved since, and from months added to a car's log since.

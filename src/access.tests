@@ -1,12 +1,11 @@
 import calls { Edit, Seen }
-import time { YearMonth }
 import server/access_test { Customer }
 import server/request_search
 import server/scenarios { TestClient, anonymous }
 import server/two_worlds
 import ./account { email_of, joined, signed_in }
 import ./amendments { TakeoverDetails, forgot, switching }
-import ./cars { CarDetails, february, golf, january, march }
+import ./cars { CarDetails, february, golf, january, march, november, october }
 import ./closing { closing_call }
 import ./main { play }
 import ./months { EndReading, garage }
@@ -169,7 +168,7 @@ fn set_up_users(name: Str) -> Customer {
   _ = user.send(Server.trips.claim_gap(car, drive(1050, 1060)))
   admin.send(Server.review.return_trip(Seen.of(logged(user, car, drive(1070, 1080))), "Ask {name}"))
   close_a_month(admin, user, name)
-  issue_a_statement(admin)
+  issue_a_statement(admin, name)
   admin.send(Server.people.invite("new-{name}", email_of("new-{name}"), :driver))
   admin.send(Server.people.withdraw(id_of(admin, "new-{name}")))
 
@@ -209,11 +208,12 @@ fn close_a_month(clerk: TestClient, driver: TestClient, name: Str) {
 }
 
 // Both users have to get one, and the other's open cars would hold it up. So it's for a month
-// before any car's log, and statements.tests has who sees which line.
-fn issue_a_statement(clerk: TestClient) {
-  start = YearMonth { year: 2025, month: 1 }
-  shown = clerk.send(Server.statements.show(start))
-  month = if shown.stage is :issued(_) { shown.months[0] } else { start }
+// between an old car's log and theirs, and statements.tests has who sees which line.
+fn issue_a_statement(clerk: TestClient, name: Str) {
+  gone = CarDetails { ..golf(), plate: "O {name}", first_month: october, last_month: october }
+  _ = clerk.send(Server.cars.add(gone))
+  shown = clerk.send(Server.statements.show(november))
+  month = if shown.stage is :issued(_) { shown.months[0] } else { november }
   clerk.send(issuing(clerk, month))
   expect clerk.get("/downloads/statements/{month}").status() == 200
 }

@@ -28,7 +28,7 @@ pub fn first_month(db: State, month: YearMonth) -> YearMonth {
   db.statements.all().keys().first()?.year_month() else month
 }
 
-// The month whose turn it is. Until the first statement, that can be any.
+// The month whose turn it is. Until the first statement, the clerk chooses.
 pub fn next_month(db: State) -> YearMonth? {
   latest = try db.statements.all().keys().last()
   latest.year_month().plus_months(1) else panic("an issued month is in the past")
@@ -55,6 +55,16 @@ pub fn obstacles(db: State, month: YearMonth, now: Moment) -> List<Text> {
 
   (name, first) = (month_text(month), first_month(db, month))
   if db.statements.has(month.first_day()) { return ["{name} has already been issued"] }
+  if db.statements.size() == 0 {
+    earliest =
+      db.earliest_log() else return ["There's no first statement until a car has been added"]
+    if month < earliest {
+      return [
+        "The first statement can't be before {month_text(earliest)}, when the earliest car's log begins",
+      ]
+    }
+  }
+
   if month < first {
     return ["Statements began in {month_text(first)}, so {name} is never charged"]
   }

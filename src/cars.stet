@@ -60,6 +60,7 @@ export mutation update(
   check_end_readings_fit(db, id, saved, car)
   check_final_reading(db, id, saved, car)
   db.cars.put(id, car)
+  check_a_log_precedes_statements(db, saved)
   details_of(car)
 }
 
@@ -108,6 +109,20 @@ fn check_final_reading(db: State, id: Str, saved: Car, car: Car) {
   fail calls.invalid(
     "{month_text(month)} closed with no month-end reading. Choose {month_text(next)}, and give the final reading there.",
     field: "last_month",
+  )
+}
+
+// This is for after a car has changed. If its log already began after the first statement, the
+// change can't have left that statement too early.
+fn check_a_log_precedes_statements(db: State, was: Car) {
+  first = db.statements.all().keys().first()?.year_month() else return
+  if first < was.first_month or (db.earliest_log() is some(earliest) and earliest <= first) {
+    return
+  }
+
+  fail calls.invalid(
+    "Statements began in {month_text(first)}, so a car's log has to begin by then.",
+    field: "first_month",
   )
 }
 

@@ -61,7 +61,7 @@ export query show(staff: Staff, now: Now, db: State, chosen: YearMonth?) -> Repo
   claim if succeeds and chosen is some(month) { result.month == month }
 
   latest = calendar.latest_month(now)
-  earliest = db.cars.all().values().map(car => car.first_month).min() else latest
+  earliest = db.earliest_log() else latest
   months = earliest.through(latest).reversed()
   month = chosen else months.first_where(it => calendar.is_over(it, now)) else latest
   Report { month, months, cars: car_months(staff, db, month, now) }

@@ -63,6 +63,11 @@ pub fn State.car(self, id: Str) -> Car {
   @cars.get(id) else fail calls.not_found("There's no such car.")
 }
 
+// Returns the month that the earliest car's log begins in.
+pub fn State.earliest_log(self) -> YearMonth? {
+  @cars.all().values().map(car => car.first_month).min()
+}
+
 pub fn State.open_reading(self, car_id: Str) -> Int { @cars.get(car_id)?.open_reading() else 0 }
 
 pub fn State.is_closed(self, entry: Entry) -> Bool {

@@ -71,8 +71,7 @@ fn fingerprint(due: [Bill]) -> Text {
 // Those that are issued and the next. Until the first statement, any that a car has a sheet for.
 fn months_to_choose(db: State, now: Moment) -> List<YearMonth> {
   last = billing.next_month(db) else calendar.latest_month(now)
-  earliest_log = db.cars.all().values().map(car => car.first_month).min() else last
-  billing.first_month(db, earliest_log).through(last).reversed()
+  billing.first_month(db, db.earliest_log() else last).through(last).reversed()
 }
 
 // Gives the caller's lines of the issued statements, newest first.
