@@ -1,13 +1,17 @@
 // Whether statuses and buttons are in view. These tests measure the page, so they run in Chromium.
+import calls { Edit, Seen }
 import test_tabs { BrowserTab, css }
 import server/scenarios
+import ../share/trip { Usage }
 import ./amendments { TakeoverDetails, forgot, switching }
 import ./autumn { OneCar, accepted, one_car }
-import ./cars { november, october }
+import ./cars { CarDetails, november, october }
 import ./closing { closing_call }
 import ./main { play }
-import ./months { garage, read_odometer }
+import ./months { WriteOffDetails, garage, read_odometer }
 import ./office { drive, logged }
+import ./people { rename_to }
+import ./review
 import ./statements { approved }
 
 // A table that scrolls sideways is as wide as the page's column, and not the window.
@@ -52,6 +56,70 @@ test "a long note or reason doesn't push a status or a button out of sight"
         tab.resize(width, 800)
         for target in targets { expect is_in_view(tab, target) }
         expect tab.has_text(css("td"), long) and not tab.overflows_horizontally(css("td"))
+      }
+    }
+  })
+}
+
+// Has a trip and a request in every state, for a driver and for a clerk, with six-digit readings.
+// All that can be typed is as long as it's allowed to be, and is made of `piece`.
+pub fn crowded_pool(piece: Str) -> OneCar {
+  pool = one_car()
+  OneCar { ann, cat, golf, .. } = pool
+  text = piece.repeat(200 / piece.size)
+  car = CarDetails { ..cars.golf(), first_month: october }
+  renamed = CarDetails { ..car, name: text[..40], plate: text[..12], first_reading: 100_000 }
+  _ = cat.send(Server.cars.update(golf, Edit.of(car, renamed)))
+  read_odometer(cat, golf, october, 500_000)
+  details = WriteOffDetails { start: 300_000, end: 500_000, reason: text }
+  write_off = cat.send(Server.months.write_off(golf, october, details))
+  drivers = [copy ann, copy cat]
+  closed_trips = [
+    accepted(cat, ann, golf, october, 100_000, 200_000, :private),
+    accepted(cat, cat, golf, october, 200_000, 300_000, :business),
+  ]
+
+  cat.send(closing_call(cat, golf, october))
+  for i, driver in drivers {
+    _ = approved(cat, driver, Server.amendments.switch(closed_trips[i], Usage.all[i], text))
+    requests = [0, 1, 2].map(n => {
+      from = 300_000 + (i * 3 + n) * 20_000
+      asked = TakeoverDetails { ..forgot(from, from + 20_000), reason: text }
+      driver.send(Server.amendments.take_over(write_off, asked))
+    })
+
+    cat.send(Server.review.approve(requests[0]))
+    cat.send(Server.review.decline(requests[1], text))
+    trips = [600_000, 700_000, 800_000].map(from => {
+      logged(driver, golf, drive(from + i, from + 100_000, on: november.last_day(), note: text))
+    })
+
+    cat.send(Server.review.return_trip(Seen.of(trips[0]), text))
+    if i == 0 { cat.send(Server.review.accept(Seen.of(trips[1]))) }
+  }
+
+  for name in ["Ann", "Cat"] { rename_to(cat, name, name + text[..97]) }
+  pool
+}
+
+test "whatever was typed, each list of trips or requests fits any window from 390 pixels up"
+    with scenarios, test_tabs {
+  set_time_limit(10m)
+  piece = each("W", "Way ")
+  play(() => {
+    OneCar { ann, cat, golf, .. } = crowded_pool(piece)
+    both: List<Text> = ["/", "/trips", "/cars/{golf}/2026-10", "/cars/{golf}/2026-11"]
+    for (user, addresses) in [(ann, both), (cat, both + ["/review"])] {
+      tab = user.open_tab("/")
+      for address in addresses {
+        tab.visit(address)
+
+        // Layouts change at multiples of 16, and are tightest just after.
+        for width in List.filled_by(67, i => max(390, 385 + i * 16)) {
+          tab.resize(width, 800)
+          expect is_in_view(tab, css("main :is(.status, .row-actions button, li button)"))
+          expect not tab.overflows_horizontally(css("main :is(td, li, .list small)"))
+        }
       }
     }
   })
