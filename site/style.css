@@ -16,8 +16,28 @@
 
 .stats { margin-bottom: 1.5rem }
 
-.row-actions { display: flex; align-items: center; justify-content: end; gap: 0.25rem }
+/* Tables of trips and requests never scroll sideways. What people typed wraps, and where the columns
+   wouldn't fit, a table is made narrow enough for `in-pane` to turn its rows into cards. */
+.listing td.wrap { overflow-wrap: anywhere }
+.listing .wrap .status { white-space: normal }
+
+@media screen and (width <= 70rem) {
+  .listing { max-width: 37.25rem }
+  main:has(.listing.trips) { padding-inline: max(1rem, 50% - 18rem) }
+}
+
+@media (width > 70rem) {
+  .listing td:is(.words, .name) { white-space: normal }
+  .listing td.name { max-width: min(10vw, 11rem); overflow-wrap: break-word }
+  .listing td.wrap { min-width: 6rem }
+  .listing .row-actions { margin-block: 0.35rem }
+}
+
+.row-actions { display: flex; flex-wrap: wrap; align-items: center; justify-content: end; gap: 0.25rem }
 .row-actions dialog { text-align: start; white-space: normal }
+
+/* A form can quote a long name. */
+dialog :is(h2, p) { overflow-wrap: anywhere }
 
 .pair { display: grid; grid-template-columns: repeat(2, minmax(0, 1fr)); gap: 1rem; align-items: start }
 

@@ -1,6 +1,6 @@
 // Whether statuses and buttons are in view. These tests measure the page, so they run in Chromium.
 import calls { Edit, Seen }
-import test_tabs { BrowserTab, css }
+import test_tabs { BrowserTab, css, role }
 import server/scenarios
 import ../share/trip { Usage }
 import ./amendments { TakeoverDetails, forgot, switching }
@@ -20,6 +20,15 @@ fn is_in_view(tab: BrowserTab, target: Str) -> Bool {
   not tab.overflows_horizontally(css("html"))
     and tab.bounding_boxes(target)
       .all(it => page.x <= it.x and it.x + it.width <= page.x + page.width)
+}
+
+// A cell cuts off what spills from its left, which doesn't count as overflowing.
+fn buttons_fit_their_cells(tab: BrowserTab) -> Bool {
+  (buttons, cells) = (css(".row-actions > button"), css(".row-actions:has(> button)"))
+  if tab.count(buttons) == 0 { return true }
+  boxes = tab.bounding_boxes(cells)
+  tab.bounding_boxes(buttons)
+    .all(button => boxes.any(it => it.overlaps(button) and it.x <= button.x))
 }
 
 test "a long note or reason doesn't push a status or a button out of sight"
@@ -113,14 +122,38 @@ test "whatever was typed, each list of trips or requests fits any window from 39
       tab = user.open_tab("/")
       for address in addresses {
         tab.visit(address)
+        if address == "/trips" {
+          tab.click("Columns")
+          tab.click(role(:checkbox, "Month"))
+          tab.press("escape")
+        }
 
         // Layouts change at multiples of 16, and are tightest just after.
-        for width in List.filled_by(67, i => max(390, 385 + i * 16)) {
+        for width in List.filled_by(67, i => max(390, 385 + i * 16)) + [2560] {
           tab.resize(width, 800)
           expect is_in_view(tab, css("main :is(.status, .row-actions button, li button)"))
-          expect not tab.overflows_horizontally(css("main :is(td, li, .list small)"))
+          expect not tab.overflows_horizontally(css("main :is(td, li, .list small, .listing)"))
+          expect buttons_fit_their_cells(tab)
         }
       }
+    }
+  })
+}
+
+test "a long name leaves a decision's form in view on a phone" with scenarios, test_tabs {
+  set_time_limit(3m)
+  play(() => {
+    tab = crowded_pool("W").cat.open_tab("/review")
+    tab.resize(390, 800)
+    openings: List<List<Text>> = [
+      ["More for 800,000 to 900,000", "Return"],
+      ["More for 800,001 to 900,000", "Correct"],
+      ["Decline 340,000 to 360,000"],
+    ]
+    for clicks in openings {
+      for target in clicks { tab.click(target) }
+      expect is_in_view(tab, css("dialog button")) and not tab.overflows_horizontally(css("dialog"))
+      tab.click("Cancel")
     }
   })
 }

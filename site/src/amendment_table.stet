@@ -39,7 +39,7 @@ fn record_of(line: AmendmentLine) -> AmendmentRecord {
 // `without` is a column that would be the same on every row. With no lines, nothing is drawn.
 pub view AmendmentTable(title: Str, lines: [AmendmentLine], without: Str) {
   live columns = [
-    column("driver", "Driver"),
+    column("driver", "Driver", cell_class: "name"),
     column("sheet", "Sheet", cell_class: "wrap"),
     column("request", "Request", cell_class: "wrap"),
     column("miles", "Miles"),
@@ -51,7 +51,7 @@ pub view AmendmentTable(title: Str, lines: [AmendmentLine], without: Str) {
 
   if not lines.is_empty() {
     <h2>{title}</h2>
-    <Table table={@table} label={title} class="amendments">
+    <Table table={@table} label={title} class="amendments listing in-pane">
       view cell(record, field) {
         match field {
           "sheet" => <a href="/cars/{record.line.car_id}/{record.line.month}">{record.sheet}</a>

@@ -49,7 +49,7 @@ pub view Shell(children: view()) in Layout {
           </NavLink>
         }
       </nav>
-      <div class="row"><AccountMenu name={@me.name}/></div>
+      <div class="row account"><AccountMenu name={@me.name}/></div>
     </header>
     <main class="flow">children()</main>
   </div>
@@ -73,7 +73,7 @@ view NavLink(section: Str, children: view()) {
 view AccountMenu(name: Str) {
   <menus.Menu class="ghost" aria-label="Account">
     view label() {
-      <Avatar name={name}/><span class="wide-only">{name}</span>
+      <Avatar name={name}/><span class="wide-only own-name">{name}</span>
     }
     <menus.MenuLink href="/account">"Your account"</menus.MenuLink>
     <menus.MenuItem on.click={Server.sign_out("/")}>"Sign out"</menus.MenuItem>

@@ -2,20 +2,19 @@
 import locale
 import extra/data_table { DataTable, actions_column, column }
 import ../../share/trip { TripLine, Usage }
-import ../../share/words { span_text }
 import ../../src/amendments
 import ../../src/trips
 import ./amendment_table { AmendmentTable }
 import ./layout { Shell }
 import ./parts { Stat, StatusMark }
 import ./trip_actions { TripActions }
-import ./trip_table { record_of, trip_columns }
+import ./trip_table { Readings, record_of, trip_columns }
 
 view MyTripsScreen() at "/trips" in Shell {
   live lines = await Server.trips.mine()
   live requests = await Server.amendments.mine()
   live columns = trip_columns() + [
-    column("month", "Month", sortable: false, filter: true, hidden: true),
+    column("month", "Month", sortable: false, filter: true, hidden: true, cell_class: "words"),
     column("status", "Status", filter: true),
     actions_column("Actions", width: 170),
   ]
@@ -39,6 +38,7 @@ view MyTripsScreen() at "/trips" in Shell {
   <DataTable
     table={@table}
     label="My trips"
+    class="trips listing in-pane"
     empty="You haven't logged a trip yet. Start from a car."
   >
     view cell(record, field) {
@@ -46,7 +46,7 @@ view MyTripsScreen() at "/trips" in Shell {
         "date" => "{locale.date(record.date)}"
         "miles" => "{record.miles.with_commas()}"
         "car" => <a href="/trips/{record.line.version.id}">{record.car}</a>
-        "start" => "{span_text(record.line.span)}"
+        "start" => <Readings span={record.line.span}/>
         "usage" => <UseMark line={record.line}/>
         "status" => <StatusMark line={record.line}/>
         "actions" => <div class="row-actions"><TripActions line={record.line}/></div>

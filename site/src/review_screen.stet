@@ -11,7 +11,7 @@ import ../../src/review
 import ./amendment_table { AmendmentTable }
 import ./layout { Shell }
 import ./trip_actions { TripActions }
-import ./trip_table { record_of, trip_columns }
+import ./trip_table { Readings, record_of, trip_columns }
 
 view ReviewScreen() at "/review" in Shell {
   live desk = await Server.desk.to_do()
@@ -43,7 +43,7 @@ view ReviewScreen() at "/review" in Shell {
 
 view WaitingTable(waiting: [WaitingTrip]) {
   live by_id = Map.of(waiting, trip => (trip.line.version.id, trip))
-  live columns = [column("driver", "Driver", filter: true)]
+  live columns = [column("driver", "Driver", filter: true, cell_class: "name")]
     + trip_columns()
     + [actions_column("Decision", width: 140)]
   live table = data_table.table(
@@ -64,7 +64,12 @@ view WaitingTable(waiting: [WaitingTrip]) {
     toasts.show("{seen.size.with_noun("trip", "trips")} accepted.", kind: :success)
   }
 
-  <DataTable table={@table} label="Waiting trips" empty="No trips are waiting.">
+  <DataTable
+    table={@table}
+    label="Waiting trips"
+    class="trips listing in-pane"
+    empty="No trips are waiting."
+  >
     view buttons() {
       <button class="primary" disabled={@table.selected.is_empty()} on.click={accept_selected()}>
         <Icon name={icons.check_check}/>"Accept selected"
@@ -78,7 +83,7 @@ view WaitingTable(waiting: [WaitingTrip]) {
         "car" => <a href="/cars/{record.line.car_id}/{trip.month}">{record.car}</a>
         "start" => {
           if trip.overlaps { <span class="badge danger">"Overlaps"</span> }
-          " {span_text(record.line.span)}"
+          " " <Readings span={record.line.span}/>
         }
         "actions" => <div class="row-actions"><TripActions line={record.line}/></div>
         else => "{@table.cell_text(record, field)}"

@@ -103,7 +103,7 @@ view ReturnDialog(line: TripLine, on.send: Returning, on.close) {
       />
       <footer>
         <button type="button" on.click={on.close()}>"Cancel"</button>
-        <button class="primary">"Return to {line.driver}"</button>
+        <button class="primary return-to">"Return to {line.driver}"</button>
       </footer>
     </form>
   </dialog.Dialog>

@@ -2,8 +2,9 @@
 import fields
 import time { Date }
 import extra/data_table { Column, column }
+import ../../share/miles { Span }
 import ../../share/trip { TripLine }
-import ../../share/words { month_text }
+import ../../share/words { month_text, span_text }
 
 // A table sorts, searches and filters by these fields.
 pub data TripRecord {
@@ -40,10 +41,12 @@ pub fn record_of(line: TripLine) -> TripRecord {
 pub fn trip_columns() -> List<Column> {
   [
     column("date", "Date"),
-    column("car", "Car", filter: true),
-    column("start", "Readings"),
+    column("car", "Car", filter: true, cell_class: "name"),
+    column("start", "Readings", cell_class: "words"),
     column("miles", "Miles"),
-    column("usage", "Use", filter: true),
+    column("usage", "Use", filter: true, cell_class: "words"),
     column("note", "Note", cell_class: "wrap"),
   ]
 }
+
+pub view Readings(span: Span) { <span class="readings">{span_text(span)}</span> }

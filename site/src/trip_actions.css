@@ -1,0 +1,1 @@
+.return-to { flex-shrink: 1; height: auto; white-space: normal; overflow-wrap: anywhere }

@@ -1,0 +1,1 @@
+.readings { white-space: nowrap }
