@@ -1,7 +1,8 @@
 import calls { Edit, Seen }
-import test_tabs { css }
+import test_tabs { BrowserTab, css }
 import server/scenarios { wait }
-import ./cars { polo }
+import ./autumn { OneCar, one_car }
+import ./cars { october, polo }
 import ./main { play }
 import ./office { Office, current, drive, logged, open_office }
 import ./review
@@ -49,5 +50,29 @@ test "a trip that changes after it's ticked isn't accepted" with scenarios, test
     wait(15s)
     tab.click("Accept selected")
     expect tab.screen().contains("changed") and current(ann, trip.id).status is :waiting
+  })
+}
+
+// Searches a table of trips, and returns the readings of those that it lists.
+fn found(tab: BrowserTab, search: Str) -> List<Text> {
+  tab.type("Search", search)
+  wait(1s)
+  tab.texts(css("tbody .readings"))
+}
+
+test "either of a trip's readings finds it, and they sort as numbers" with scenarios, test_tabs {
+  is_review = each(true, false)
+  play(() => {
+    OneCar { ann, cat, golf, .. } = one_car()
+    for (start, end) in [(1300, 1400), (10_000, 10_050), (1200, 1300)] {
+      _ = logged(ann, golf, drive(start, end, on: october.first_day()))
+    }
+
+    tab = if is_review { cat.open_tab("/review") } else { ann.open_tab("/trips") }
+    in_order: List<Text> = ["1,200 to 1,300", "1,300 to 1,400", "10,000 to 10,050"]
+    tab.click("Readings")
+    expect found(tab, "") == in_order
+    for search in ["1,300", "1300"] { expect found(tab, search) == in_order[..2] }
+    for search in ["1,400", "1400"] { expect found(tab, search) == in_order[1..2] }
   })
 }
