@@ -1,8 +1,9 @@
 import calls { Edit, Seen }
-import test_tabs { BrowserTab, css }
+import test_tabs { BrowserTab, css, open_blank_tab }
 import server/scenarios { wait }
+import ./account { sign_in_by_form, signed_in }
 import ./autumn { OneCar, one_car }
-import ./cars { october, polo }
+import ./cars { CarDetails, october, polo }
 import ./main { play }
 import ./office { Office, current, drive, logged, open_office }
 import ./review
@@ -74,5 +75,33 @@ test "either of a trip's readings finds it, and they sort as numbers" with scena
     expect found(tab, "") == in_order
     for search in ["1,300", "1300"] { expect found(tab, search) == in_order[..2] }
     for search in ["1,400", "1400"] { expect found(tab, search) == in_order[1..2] }
+  })
+}
+
+// This takes the figures from the screen, so it also covers a column that's added later.
+test "each figure in a trip's row finds it, with or without commas" with scenarios, test_tabs {
+  set_time_limit(5m)
+  language = each("en-US", "de-DE")
+  play(() => {
+    clerk = signed_in("admin")
+    car = clerk.send(Server.cars.add(CarDetails { ..polo(), first_reading: 0 }))
+    trips = [(0, 7), (35, 846), (4519, 68_354), (135_790, 999_999)]
+    for (start, end) in trips { _ = logged(clerk, car, drive(start, end)) }
+    tab = open_blank_tab()
+    tab.set_language(language)
+    tab.visit("/")
+    sign_in_by_form(tab, "admin", "a-password")
+    for address in ["/review", "/trips"] {
+      tab.visit(address)
+      (listed, rows) = (found(tab, ""), tab.texts(css("tbody tr")))
+      expect listed.size == trips.size
+      for i, readings in listed {
+        for word in rows[i].words() {
+          digits = word.replace(",", "")
+          if digits.to_int() is none or word.ends_with(",") { continue }
+          expect found(tab, word).has(readings) and found(tab, digits).has(readings)
+        }
+      }
+    }
   })
 }
