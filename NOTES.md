@@ -61,6 +61,7 @@ None.
 - A closed month with no month-end reading can't be made a car's last. The clerk is told to choose the next month, and give the final reading there.
 - A car whose last month had already closed without a reading stays as it is, and its name and plate can still be changed. If a clerk gives it a later last month, or puts it back in the pool, its log can't end in the old month again.
 - No two cars have the same plate, and no two people have the same name. That includes someone who's only invited or has left. Case, spacing and invisible characters don't make a difference.
+- Under Review and My trips, a search for either of a trip's readings finds it, with or without commas. Readings sort in number order, by their start.
 - From 390 pixels up, each trip's and request's status and buttons are in view without scrolling sideways, and notes and reasons wrap. In a window of up to 1,120 pixels, the tables of trips and requests are cards, as on a phone.
 - A driver's account screen shows their name, and says to ask a clerk. A name can be changed under People even if its owner is only invited, or has left.
 - An admin from the settings is called Admin, or if that's taken, Admin 2 and so on.

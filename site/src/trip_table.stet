@@ -13,6 +13,7 @@ pub data TripRecord {
   driver: Text,
   car: Text,
   start: Int,
+  end: Int,
   miles: Int,
   usage: Text,
   note: Text,
@@ -30,6 +31,7 @@ pub fn record_of(line: TripLine) -> TripRecord {
     driver: line.driver,
     car: line.car,
     start: details.start,
+    end: details.end,
     miles: line.span.miles(),
     usage: details.usage.label,
     note: details.note,
@@ -42,7 +44,7 @@ pub fn trip_columns() -> List<Column> {
   [
     column("date", "Date"),
     column("car", "Car", filter: true, cell_class: "name"),
-    column("start", "Readings", cell_class: "words"),
+    column("start", "Readings", cell_class: "words", also_shows: ["end"]),
     column("miles", "Miles"),
     column("usage", "Use", filter: true, cell_class: "words"),
     column("note", "Note", cell_class: "wrap"),
