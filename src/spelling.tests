@@ -1,0 +1,68 @@
+import calls { Edit }
+import test_tabs { css }
+import server/scenarios
+import ./autumn { OneCar, one_car }
+import ./cars { CarDetails, october, polo }
+import ./main { play }
+import ./people { id_of, rename_to }
+import ./account
+import ./fleet
+
+pub fn only_allowed_in(what: Str) -> Text {
+  "A {what} can have only letters, accents and other marks, digits, punctuation, spaces, and the joiners that some scripts need."
+}
+
+test "a blank character can't be put in a name or a plate" with scenarios {
+  play(() => {
+    OneCar { cat, golf, .. } = one_car()
+    car = CarDetails { ..cars.golf(), first_month: october }
+    for blank in "\u{2800}\u{1d159}\u{fff9}".chars {
+      expect rename_to(cat, "Bo", "Ann{blank}") fails e and e.message == only_allowed_in("name")
+      expect cat.send(Server.account.rename(Edit.of("Cat", "Ann{blank}"))) fails e
+        and e.message == only_allowed_in("name")
+      expect cat.send(Server.people.invite("{blank}", "cy@example.com", :driver)) fails e
+        and e.message == only_allowed_in("name")
+
+      plate: Text = "AB12 CDE{blank}"
+      expect cat.send(Server.cars.add(CarDetails { ..polo(), plate })) fails e
+        and e.message == only_allowed_in("plate")
+      expect cat.send(Server.cars.update(golf, Edit.of(car, CarDetails { ..car, plate }))) fails e
+        and e.message == only_allowed_in("plate")
+    }
+
+    expect cat.send(Server.people.list()).map(it => it.name) == ["Admin", "Ann", "Bo", "Cat"]
+    expect cat.send(Server.fleet.overview()).map(it => it.details.plate) == ["AB12 CDE"]
+  })
+}
+
+test "the form says what's allowed in a name" with scenarios, test_tabs {
+  play(() => {
+    tab = one_car().cat.open_tab("/people")
+    tab.click("More for bo@example.com")
+    tab.click("Change name")
+    tab.type("New name", "Ann\u{2800}")
+    tab.click("Save name")
+    expect tab.has_text(css("dialog"), only_allowed_in("name"))
+  })
+}
+
+test "names and plates can be in any alphabet" with scenarios {
+  play(() => {
+    cat = one_car().cat
+    for i, name in [
+      "Zoë O'Neil-Smith Jr.",
+      "李明",
+      "अनिल",
+      "Rene\u{301} D’Arcy (2)",
+      "علی\u{200c}رضا",
+      "ශ්\u{200d}රියානි",
+      "葛\u{e0100}城\u{3000}ミサト",
+    ] {
+      cat.send(Server.people.invite(name, "new{i}@example.com", :driver))
+    }
+
+    for plate in ["MÜ-AB 123", "京A·12345", "أ ب ج ١٢٣"] {
+      _ = cat.send(Server.cars.add(CarDetails { ..polo(), plate }))
+    }
+  })
+}
