@@ -15,6 +15,21 @@ pub fn names_differ(before: State, after: State) -> Bool {
   )
 }
 
+// Likewise for two cars that already share one.
+pub fn plates_differ(before: State, after: State) -> Bool {
+  after.cars.all_new_values(
+    before.cars,
+    car => spelling.plate_key(car.plate),
+    key => after.cars.all().values().count(car => spelling.plate_key(car.plate) == key) == 1,
+  )
+}
+
+// One that an earlier build saved can stay as it is.
+pub fn names_and_plates_are_legible(before: State, after: State) -> Bool {
+  after.names.all_new_values(before.names, name => name, name => spelling.is_legible(name))
+    and after.cars.all_new_values(before.cars, car => car.plate, plate => spelling.is_legible(plate))
+}
+
 // Anyone else can only give a trip a new status.
 pub fn only_own_trips(before: State, after: State, user_id: Str) -> Bool {
   after.entries.all_changes(before.entries, (_, old_entry, new_entry) => {

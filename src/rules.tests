@@ -124,11 +124,34 @@ test "nobody is given a colleague's name" {
 }
 
 test "only a clerk changes a car" {
-  expect broken_rule("clerk", db => db.cars.put("polo", golf())) is none
-  expect broken_rule("ann", db => db.cars.put("polo", golf())) == "only a clerk changes a car"
+  polo = Car { ..golf(), plate: "P1" }
+  expect broken_rule("clerk", db => db.cars.put("polo", polo)) is none
+  expect broken_rule("ann", db => db.cars.put("polo", polo)) == "only a clerk changes a car"
   expect broken_rule("clerk", db => db.rates.put(("golf", april.first_day()), 9)) is none
   expect broken_rule("ann", db => db.rates.put(("golf", april.first_day()), 9))
     == "only a clerk changes a car"
+}
+
+test "no car is given another's plate" {
+  expect broken_rule("clerk", db => db.cars.put("polo", Car { ..golf(), plate: "g-1" }))
+    == "no car is given another's plate"
+}
+
+test "a new name or plate has only characters that can be read" {
+  rule = "a new name or plate has only characters that can be read"
+  odd = Car { ..golf(), plate: "P\u{2800}" }
+  expect broken_rule("clerk", db => db.names.put(each("bo", "cy"), "Lee\u{2800}")) == rule
+  expect broken_rule("clerk", db => db.cars.put(each("golf", "polo"), odd)) == rule
+
+  var before = State {}
+  before.names.insert("cy", "Lee\u{2800}")
+  before.cars.insert("polo", odd)
+  broken = rule_broken_from(before, "clerk", db => {
+    db.names.put("cy", "Lee\u{2800}")
+    db.cars.put("polo", Car { ..odd, name: "Polo" })
+  }, summer)
+
+  expect broken is none
 }
 
 test "nobody changes another driver's trip" {

@@ -1,5 +1,24 @@
-// Keys for comparing names and plates as people read them.
+// What a name or a plate may be made of, and keys for comparing them as people read them.
 import unicode
+
+// No list of blank characters is complete, so this goes by what a name needs.
+pub fn is_legible(text: Str) -> Bool {
+  for char in text.chars {
+    if not is_allowed(char) { return false }
+  }
+
+  true
+}
+
+fn is_allowed(char: Char) -> Bool {
+  // Korean's fillers are filed as letters, but are drawn as gaps.
+  if unicode.is_letter(char) { return not unicode.is_default_ignorable(char) }
+  category = unicode.category(char)
+  is_mark = unicode.mark_category(char) is not none
+  is_punctuation = category.label.starts_with("P")
+  is_joiner = char is '\u{200c}' | '\u{200d}'
+  is_mark or is_punctuation or is_joiner or category is :decimal_number | :space_separator
+}
 
 // This ignores case, spacing and characters that aren't drawn. Letters of two alphabets that look
 // alike still count as different.

@@ -66,3 +66,25 @@ test "names and plates can be in any alphabet" with scenarios {
     }
   })
 }
+
+// Fonts draw nothing for some symbols, and the app can't know which.
+fn might_be_blank(char: Char) -> Bool {
+  not unicode.is_printable(char)
+    or char.is_space()
+    or unicode.is_default_ignorable(char)
+    or unicode.category(char) is :other_symbol
+}
+
+test "no character that might be blank makes a new name differ from one that looks the same" {
+  set_time_limit(5m)
+  for code in 0..=0x10ffff {
+    char = Char.of(code) else continue
+    if not might_be_blank(char) or not is_legible("{char}") { continue }
+    expect name_key("{char}Ann{char}") == name_key("Ann")
+    expect plate_key("AB{char}12") == plate_key("AB12")
+
+    // Only a mark or a joiner takes up no room.
+    is_narrow = unicode.category(char) is :nonspacing_mark | :format
+    expect name_key("Ann{char}Lee") == name_key(if is_narrow { "AnnLee" } else { "Ann Lee" })
+  }
+}

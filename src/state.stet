@@ -206,6 +206,12 @@ pub State is saved_state.Stored {
     kept_cars = tx.keeps_rule("only a clerk changes a car", is_clerk or cars_are_untouched)
     proved require kept_cars
 
+    tx.guard_rule("no car is given another's plate", rules.plates_differ(before, after))
+    tx.guard_rule(
+      "a new name or plate has only characters that can be read",
+      rules.names_and_plates_are_legible(before, after),
+    )
+
     kept_own_trips = tx.keeps_rule(
       "nobody changes another driver's trip",
       rules.only_own_trips(before, after, tx.user_id)
