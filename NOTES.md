@@ -33,6 +33,7 @@ None.
 19. A month's statement is issued once, when the month is over. The first is never for a month before the earliest car's log begins, and there's none without a car. The rest follow month by month, even if the first was issued too early before this rule. A statement covers every month from the first statement's to its own, and each car must have closed, and have a rate for, each of those that's in its log.
 20. A split neither gains nor loses a mile. The two parts have exactly the trip's miles, and share none. Both are saved, or neither is.
 21. No month closes with a trip or write-off of over 1,000 miles that its month-end reading doesn't reach the end of. That goes by what's on its sheet, whatever the date, so a returned trip doesn't count. Months that have already closed stay as they are.
+22. No two people are given the same name, and no two cars the same plate. That includes someone who's only invited or has left. Case, spacing and invisible characters don't make a difference.
 
 ## Other rules that you'd notice
 - Readings are whole miles, from 0 to 999,999, and a trip is at least a mile long. The form warns about one of over 1,000 miles, but takes it.
@@ -60,7 +61,8 @@ None.
 - The checklist, Review and the refusal give the readings of each such trip or write-off that holds a month up.
 - A closed month with no month-end reading can't be made a car's last. The clerk is told to choose the next month, and give the final reading there.
 - A car whose last month had already closed without a reading stays as it is, and its name and plate can still be changed. If a clerk gives it a later last month, or puts it back in the pool, its log can't end in the old month again.
-- No two cars have the same plate, and no two people have the same name. That includes someone who's only invited or has left. Case, spacing and invisible characters don't make a difference.
+- A new or changed name of a person, or a plate, may have only letters of any alphabet, their accents and other marks, digits, punctuation, spaces, and the joiners U+200C and U+200D. So symbols such as + and emoji, tabs, and Korean's blank fillers are refused, with a message that says what's allowed.
+- A name or a plate that's already saved can stay as it is, even beside its twin, and a car's other details can still be changed. Its characters that are no longer allowed count as invisible, so an old "Ann ★" stops anyone else from being given "Ann".
 - Under Review and My trips, a search for either of a trip's readings finds it, with or without commas. Readings sort in number order, by their start.
 - From 390 pixels up, each trip's and request's status and buttons are in view without scrolling sideways, and notes and reasons wrap. In a window of up to 1,120 pixels, the tables of trips and requests are cards, as on a phone.
 - A driver's account screen shows their name, and says to ask a clerk. A name can be changed under People even if its owner is only invited, or has left.

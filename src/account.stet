@@ -21,13 +21,15 @@ export mutation rename(staff: Staff, edit db: State, change: Edit<UserName>) -> 
 
 pub fn change_name(edit db: State, user_id: Str, change: Edit<UserName>) -> UserName {
   name = change.over(db.names.get(user_id) else fail calls.not_found())
-  check_name_is_free(db, user_id, name)
+  check_name(db, user_id, name)
   db.names.put(user_id, name)
   name
 }
 
-// The sheets go by names, so nobody may have a colleague's.
-pub fn check_name_is_free(db: State, user_id: Str, name: Str) {
+// The sheets go by names, so nobody may be given a colleague's. Anyone can keep the one they have.
+pub fn check_name(db: State, user_id: Str, name: Str) {
+  if db.names.get(user_id) == name { return }
+  if not spelling.is_legible(name) { fail calls.invalid(spelling.what_is_allowed("name")) }
   if is_name_taken(db, user_id, name) {
     fail calls.invalid("Someone else has that name. Add an initial to tell the two apart.")
   }

@@ -97,23 +97,44 @@ test "no name or plate differs from another just by what can't be seen" with sce
   play(() => {
     (clerk, _, (bo, bo_id)) = (signed_in("admin"), joined("Ann Lee"), invited("Bo", :clerk))
     _ = clerk.send(Server.cars.add(CarDetails { ..golf(), plate: "Ann Lee" }))
-    var twins: List<Text> = ["\u{1d5a0}nn Lee", "\u{ff21}nn Lee"]
+    allowed = " \u{a0}\u{2009}\u{3000}\u{34f}\u{200d}\u{fe0f}"
+    var twins: List<(Text, Bool)> = [("\u{1d5a0}nn Lee", true), ("\u{ff21}nn Lee", true)]
     for space in " \t\n\u{a0}\u{2009}\u{2028}\u{3000}".chars {
-      twins += ["Ann{space}Lee", "{space}Ann {space}Lee{space}"]
+      for twin in ["Ann{space}Lee", "{space}Ann {space}Lee{space}"] {
+        twins.push((twin, allowed.contains("{space}")))
+      }
     }
 
     for unseen in "\u{1}\u{ad}\u{34f}\u{200b}\u{200d}\u{2060}\u{3164}\u{fe0f}\u{feff}".chars {
-      twins += ["A{unseen}nn Lee", "{unseen} Ann {unseen} Lee{unseen}"]
+      for twin in ["A{unseen}nn Lee", "{unseen} Ann {unseen} Lee{unseen}"] {
+        twins.push((twin, allowed.contains("{unseen}")))
+      }
     }
 
-    for twin in twins {
-      expect bo.post_call(Server.account.rename(Edit.of("Bo", twin))).contains("has that name")
-      expect clerk.post_call(Server.people.rename(bo_id, Edit.of("Bo", twin)))
-        .contains("has that name")
+    for (twin, is_allowed) in twins {
+      for_name = if is_allowed { "has that name" } else { "A name can have only" }
+      for_plate = if is_allowed { "has that plate" } else { "A plate can have only" }
+      expect spelling.name_key(twin) == spelling.name_key("Ann Lee")
+      expect bo.post_call(Server.account.rename(Edit.of("Bo", twin))).contains(for_name)
+      expect clerk.post_call(Server.people.rename(bo_id, Edit.of("Bo", twin))).contains(for_name)
       expect clerk.post_call(Server.people.invite(twin, "cy@example.com", :driver))
-        .contains("has that name")
+        .contains(for_name)
       expect clerk.post_call(Server.cars.add(CarDetails { ..golf(), plate: twin }))
-        .contains("has that plate")
+        .contains(for_plate)
     }
   })
+}
+
+// Only an earlier build could have saved Bo's.
+test "a name with a blank character can be kept, and isn't given to someone else without it" {
+  var db = State {}
+  db.names.insert("ann", "Ann")
+  db.names.insert("bo", "Ann\u{2800}")
+  check_name(db, "ann", "Ann")
+  check_name(db, "bo", "Ann\u{2800}")
+  expect check_name(db, "bo", "Bo\u{2800}") fails _
+
+  db.names.remove("ann")
+  check_name(db, "bo", "Ann")
+  expect check_name(db, "cy", "Ann") fails _
 }

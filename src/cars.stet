@@ -33,7 +33,7 @@ fn car_from(details: CarDetails, closings: [Closing]) -> Car {
 // Returns the new car's id.
 export mutation add(_clerk: Staff, edit db: State, edit tx: Tx, details: CarDetails) -> Text {
   (id, car) = (tx.new_id(), car_from(details, []))
-  check_plate_is_free(db, id, car.plate)
+  check_plate(db, id, car.plate)
   check_first_month(car.first_month, tx.now)
   check_log_fits(db, id, car)
   db.cars.insert(id, car)
@@ -54,7 +54,7 @@ export mutation update(
     fail calls.invalid("A month has been closed, so the start of the log can't move.")
   }
 
-  check_plate_is_free(db, id, car.plate)
+  check_plate(db, id, car.plate)
   if car.first_month != saved.first_month { check_first_month(car.first_month, tx.now) }
   check_log_fits(db, id, car)
   check_end_readings_fit(db, id, saved, car)
@@ -126,7 +126,13 @@ fn check_a_log_precedes_statements(db: State, was: Car) {
   )
 }
 
-fn check_plate_is_free(db: State, id: Str, plate: Str) {
+// A car can keep the plate that it has.
+fn check_plate(db: State, id: Str, plate: Str) {
+  if db.cars.get(id)?.plate == plate { return }
+  if not spelling.is_legible(plate) {
+    fail calls.invalid(spelling.what_is_allowed("plate"), field: "plate")
+  }
+
   for (other_id, other) in db.cars.all().to_list() {
     if other_id != id and plate_key(other.plate) == plate_key(plate) {
       fail calls.invalid("{other.name} already has that plate.", field: "plate")

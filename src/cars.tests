@@ -163,3 +163,17 @@ test "a car whose log has already ended with no reading can get a new name and p
   check_final_reading(State {}, "golf", saved, renamed)
   expect check_final_reading(State {}, "golf", Car { ..saved, last_month: none }, renamed) fails _
 }
+
+// Only an earlier build could have saved the second of these.
+test "a plate with a blank character can be kept, and isn't given to another car without it" {
+  var db = State {}
+  db.cars.insert("golf", car_from(golf(), []))
+  db.cars.insert("twin", car_from(CarDetails { ..polo(), plate: "AB12 CDE\u{2800}" }, []))
+  check_plate(db, "golf", "AB12 CDE")
+  check_plate(db, "twin", "AB12 CDE\u{2800}")
+  expect check_plate(db, "twin", "AB12 CDF\u{2800}") fails _
+
+  db.cars.remove("golf")
+  check_plate(db, "twin", "AB12 CDE")
+  expect check_plate(db, "new", "AB12 CDE") fails _
+}

@@ -57,11 +57,11 @@ test "the file is in order of address, with today's names, and none can run as a
     anonymous().send(Server.reset.set_password(code, "a-password"))
     _ = approved(cat, signed_in("ben"), Server.amendments.take_over(write_off, forgot(1133, 1134)))
     cat.send(issuing(cat, october))
-    rename_to(cat, "Bo", "=1+1")
+    rename_to(cat, "Bo", "@SUM(1)")
     expect payroll_file(cat, october) == [
       "2026-10, Ann, ann@example.com, 27, 4.05, 0.00, 4.05",
       "2026-10, Zed, Ben@example.com, 1, 0.15, 0.00, 0.15",
-      "2026-10, '=1+1, bo@example.com, 83, 10.95, 0.00, 10.95",
+      "2026-10, '@SUM(1), bo@example.com, 83, 10.95, 0.00, 10.95",
     ]
   })
 }

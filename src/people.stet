@@ -83,7 +83,7 @@ Invitation is backend.Change {
     if @role is not :driver { roles.check_at_least(staff.role, :admin) }
     member = password_reset.invite(edit tx, @email, members.as_staff(staff), database)
     members.set_role(edit tx, member.id, @role.rank(), members.as_staff(staff), database)
-    account.check_name_is_free(db, member.id, @name)
+    account.check_name(db, member.id, @name)
     db.names.put(member.id, @name)
   }
 }

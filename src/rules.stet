@@ -27,7 +27,11 @@ pub fn plates_differ(before: State, after: State) -> Bool {
 // One that an earlier build saved can stay as it is.
 pub fn names_and_plates_are_legible(before: State, after: State) -> Bool {
   after.names.all_new_values(before.names, name => name, name => spelling.is_legible(name))
-    and after.cars.all_new_values(before.cars, car => car.plate, plate => spelling.is_legible(plate))
+    and after.cars.all_new_values(
+      before.cars,
+      car => car.plate,
+      plate => spelling.is_legible(plate),
+    )
 }
 
 // Anyone else can only give a trip a new status.

@@ -10,6 +10,11 @@ pub fn is_legible(text: Str) -> Bool {
   true
 }
 
+// `what` is "name" or "plate".
+pub fn what_is_allowed(what: Str) -> Text {
+  "A {what} can have only letters, accents and other marks, digits, punctuation, spaces, and the joiners that some scripts need."
+}
+
 fn is_allowed(char: Char) -> Bool {
   // Korean's fillers are filed as letters, but are drawn as gaps.
   if unicode.is_letter(char) { return not unicode.is_default_ignorable(char) }
@@ -34,8 +39,9 @@ pub fn name_key(name: Str) -> Text {
 // People write one plate in several ways.
 pub fn plate_key(plate: Str) -> Text { name_key(plate).replace(" ", "").replace("-", "") }
 
+// An earlier build could save any character, and one that's no longer allowed may be blank.
 fn is_invisible(char: Char) -> Bool {
-  unicode.is_default_ignorable(char) or (unicode.category(char) is :control and not char.is_space())
+  unicode.is_default_ignorable(char) or not (is_allowed(char) or char.is_space())
 }
 
 expect name_key("Jo Ann") != name_key("Joann") and name_key("René") != name_key("Rene")

@@ -8,7 +8,7 @@ import ./people { id_of, rename_to }
 import ./account
 import ./fleet
 
-pub fn only_allowed_in(what: Str) -> Text {
+fn only_allowed_in(what: Str) -> Text {
   "A {what} can have only letters, accents and other marks, digits, punctuation, spaces, and the joiners that some scripts need."
 }
 
