@@ -8,13 +8,18 @@ Each person, clerks included, can have at most 500 trips and requests waiting fo
 
     ADMIN_EMAIL=you@example.com ADMIN_PASSWORD=choose-a-long-one stet run --watch
 
-Sign in at http://127.0.0.1:8081, add a car, and invite its drivers under People. With no mail settings, each invitation's link is printed in the terminal. That command and the tests need Node 22.15 or later.
+Sign in at http://127.0.0.1:8081, add a car, and invite its drivers under People. With no mail settings, each invitation's link is printed in the terminal. That command and the tests need Node 22.15 or later, and the tests need Chromium.
 
     stet prove --thorough && stet test --thorough --scripts
 
-One test measures the page, to see that no amount is broken across lines on a phone. It needs Chromium, and only `stet test --browser` runs it.
+One test, that no amount is broken across lines on a phone, only runs with `stet test --browser`.
 
 NOTES.md has the rules in a user's words. src/ is the server, site/ is the page, and share/ is what both use. Start reading at src/chain.stet, which finds gaps and overlaps, and then src/state.stet, src/rules.stet and src/access.stet. src/billing.stet works out a statement.
+
+## Mistakes that it can't catch or undo
+- A month with a trip or write-off of over 1,000 miles closes only if its month-end reading reaches the end of each. Smaller slips still get through, and can't be mended after closing. So check the readings first.
+- A clerk can't undo an approval, a return or an issued rate, which is one that a statement has covered.
+- A new name or plate may have only letters, marks, digits, punctuation, spaces and joiners. Letters of different alphabets can still look alike, such as a Latin A and a Cyrillic А, and count as different.
 
 ## What's proved
 Every proof assumes that Stet's store and sign-in work as they say. The proofs cover what's saved, and the figures that are worked out from it. That each screen and download then gets the right figures, and shows them, is only tested.
@@ -33,6 +38,7 @@ These are proved for every mutation, and are also checked on every call. They sa
 - No trip, write-off or month-end reading is dated outside its car's log, or left out when the log's start or end is moved. A returned trip can be left out.
 - Each month of a car's log closes at most once, in order, and only when it's over in UTC.
 - A closed month starts where the one before it ended. It runs at least to its month-end reading, and to the end of every trip and write-off that's dated in it or earlier, apart from returned trips. It only runs further so as not to cut a later trip or write-off in two.
+- No month closes with a trip or write-off of over 1,000 miles that its month-end reading doesn't reach the end of.
 - A car's last month can't close without a month-end reading, and a month that closed without one can't be made its last. A log that already ends that way can stay so.
 - A closed month's readings, trips and write-offs never change. Nothing more can be dated in it, and the car's log can't be moved to leave it out.
 - Nobody makes or withdraws a request for someone else. A request is decided once, as it was made, and then never changes or goes.
@@ -40,6 +46,7 @@ These are proved for every mutation, and are also checked on every call. They sa
 - A switch is of its driver's own closed trip or approved takeover, and none is added while another waits for it.
 - An issued statement's saved miles and rates never change. No rate is set or changed in or before a month that a statement has covered for that car.
 - A month's statement is issued once, when the month is over, and after the first they go month by month. It's only issued if every car's months are closed and have rates, from the first statement's month to this one.
+- The first statement is only issued if some car's log begins in or before its month, and no log is then moved so that none does.
 
 Two more rules are **checked on every call**. An approved switch leaves its miles with the use that was asked for. And a month closes only if each mile between its readings belongs to exactly one accepted trip or write-off, and to no waiting trip. Closing checks the saved rows, and gives up if they fail. What's proved is that the check can't pass a bad month, or be skipped.
 
@@ -98,9 +105,10 @@ Everything else, including:
 - Who may invite people, disable them or give out roles, and that only clerks can read the report and whole statements.
 - That a fair request, such as closing a good month, succeeds, and that a clerk's decision applies to just what they saw or entered.
 - The dates and notes in the report's CSV, and its words for the lines that aren't trips.
-- The other rules about dates, and that plates are unique.
+- The other rules about dates.
+- That statuses and buttons are in view. That's measured in Chromium, from 390 pixels up, with the longest names, notes and reasons.
 
-That nobody is given a colleague's name is checked on every call. Which names count as the same is only tested.
+That nobody is given a colleague's name, no car is given another's plate, and a new name or plate has only allowed characters, is checked on every call. Which characters are allowed, and which names or plates count as the same, is only tested.
 
 The tests run the real page against the real server, with people acting at once, screens that are out of date, lost replies, crashes and direct calls. src/history.tests plays generated histories on both the server and a plain model. They have to allow the same requests, and agree about every mile in the downloaded files. src/billing.tests does the same for rates, amendments and statements, with a model that charges mile by mile.
 
