@@ -49,7 +49,7 @@ export query show(_clerk: Staff, now: Now, db: State, chosen: YearMonth?) -> Sta
   due = if obstacles.is_empty() { bills(month, billing.charges_due(db, month)) } else { [] }
   preview = Preview {
     obstacles,
-    is_first: db.statements.size() == 0,
+    is_first: db.statements.size() == 0 and db.earliest_log() is some(it) and it <= month,
     waiting_requests: db.amendments.all_by(it => it.waiting).count(),
     fingerprint: fingerprint(due),
   }

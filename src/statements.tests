@@ -226,7 +226,7 @@ test "the first statement can't be before the earliest log" with scenarios, test
       expect missing(cat, month) == [not_before("October 2026")]
       tab = cat.open_tab("/statements?month={month}")
       expect tab.texts(css(".obstacles li")) == [not_before("October 2026")]
-      expect tab.is_disabled(css("main header button.primary"))
+      expect tab.is_disabled(css("main header button.primary")) and tab.count(css(".alert")) == 0
     }
 
     polo = cat.send(Server.cars.add(CarDetails { ..cars.polo(), first_month: september }))
