@@ -58,7 +58,7 @@ None.
 - A car's log starts this month or in the past year. A clerk may correct that month and the opening reading until a month has closed, even over a gap, since that's how a typing slip is mended.
 - A car is never deleted. Its log is given a last month, and its sheets stay.
 - A car's last month can't close without a month-end reading. Its checklist and the refusal say so, and no screen calls it ready until then. Other months need none, unless they have a trip or write-off of over 1,000 miles.
-- The checklist, Review and the refusal give the readings of each such trip or write-off that holds a month up.
+- The checklist, Review and the refusal give the readings of each trip or write-off of over 1,000 miles that holds a month up.
 - A closed month with no month-end reading can't be made a car's last. The clerk is told to choose the next month, and give the final reading there.
 - A car whose last month had already closed without a reading stays as it is, and its name and plate can still be changed. If a clerk gives it a later last month, or puts it back in the pool, its log can't end in the old month again.
 - A new or changed name of a person, or a plate, may have only letters of any alphabet, their accents and other marks, digits, punctuation, spaces, and the joiners U+200C and U+200D. So symbols such as + and emoji, tabs, and Korean's blank fillers are refused, with a message that says what's allowed.

@@ -72,7 +72,7 @@ test "a long note or reason doesn't push a status or a button out of sight"
 
 // Has a trip and a request in every state, for a driver and for a clerk, with six-digit readings.
 // All that can be typed is as long as it's allowed to be, and is made of `piece`.
-pub fn crowded_pool(piece: Str) -> OneCar {
+fn crowded_pool(piece: Str) -> OneCar {
   pool = one_car()
   OneCar { ann, cat, golf, .. } = pool
   text = piece.repeat(200 / piece.size)
