@@ -4,12 +4,12 @@ import server/request_search
 import server/scenarios { TestClient, anonymous }
 import server/two_worlds
 import ./account { email_of, joined, signed_in }
-import ./amendments { TakeoverDetails, forgot, switching }
-import ./cars { CarDetails, february, golf, january, march, november, october }
+import ./amendments { TakeoverDetails, switching }
+import ./cars { CarDetails }
 import ./closing { closing_call }
 import ./main { play }
-import ./months { EndReading, garage }
-import ./office { Office, current, drive, logged, open_office }
+import ./months { EndReading }
+import ./office { Office, current, logged, open_office }
 import ./people { id_of, invited }
 import ./rates { set_rate }
 import ./trips
@@ -18,8 +18,8 @@ import ./review
 import ./report
 import ./splits { splitting }
 import ./statements { issuing }
-
-pub fn driver(id: Str) -> Viewer { Viewer { id, is_clerk: false } }
+import ./testing/dates { february, january, march, november, october }
+import ./testing/samples { drive, forgot, garage, golf }
 
 // This finds each export by itself. It fails if a driver can see or change what's another's, apart
 // from what's listed as shared, or can use what's only for clerks.

@@ -1,11 +1,12 @@
 // Scenes get their users from `joined` and `signed_in`, and from people.tests.
 import test_tabs { BrowserTab, css, open_tab }
 import server/scenarios { Checkpoint, TestClient, anonymous, as_user, becomes_true, last_as_reply }
-import ./cars { CarDetails, golf }
+import ./cars { CarDetails }
 import ./main { play }
-import ./office { Office, drive, logged, open_office }
+import ./office { Office, logged, open_office }
 import ./people { invited }
 import ./sheets { outline }
+import ./testing/samples { drive, golf }
 
 pub fn email_of(name: Str) -> Text { "{name.lower_ascii().replace(" ", ".")}@example.com" }
 

@@ -4,19 +4,16 @@ import test_tabs { BrowserTab, css }
 import time { YearMonth }
 import server/scenarios { TestClient, wait }
 import ./autumn { Autumn, accepted, closed_autumn, open_autumn }
-import ./cars { march, november, october }
 import ./closing { closing_call }
 import ./desk
 import ./main { play }
-import ./office { current, drive, logged }
+import ./office { current, logged }
 import ./review
 import ./sheets
-import ./splits { DayOut, day_out, leeds }
+import ./splits { DayOut, day_out }
 import ./trips { log_many }
-
-pub fn forgot(start: Int, end: Int, usage: Usage = :private) -> TakeoverDetails {
-  TakeoverDetails { start, end, usage, reason: "I forgot" }
-}
+import ./testing/dates { march, november, october }
+import ./testing/samples { drive, forgot, leeds }
 
 // Describes each amendment beneath a sheet in a few words.
 pub fn beneath(reader: TestClient, car: Str, month: YearMonth = october) -> List<Text> {

@@ -5,13 +5,15 @@ import time { YearMonth }
 import server/scenarios { TestClient }
 import ../share/trip { Usage }
 import ./account { joined }
-import ./cars { CarDetails, december, november, october }
+import ./cars { CarDetails }
 import ./closing { closing_call }
-import ./months { garage }
-import ./office { drive, logged }
+import ./office { logged }
 import ./people { invited }
 import ./rates { set_rate }
 import ./review
+import ./testing/dates { december, november, october }
+import ./testing/samples { drive, garage }
+import ./months
 
 // The last four are ids on the Golf's October sheet.
 pub data Autumn {
@@ -31,8 +33,8 @@ pub data Autumn {
 pub fn open_autumn(polo_rate: Int? = 12) -> Autumn {
   (ann, bo) = (joined("Ann"), joined("Bo"))
   ((cat, _), (dee, _)) = (invited("Cat", :clerk), invited("Dee", :clerk))
-  golf = cat.send(Server.cars.add(CarDetails { ..cars.golf(), first_month: october }))
-  polo = cat.send(Server.cars.add(CarDetails { ..cars.polo(), first_month: october }))
+  golf = cat.send(Server.cars.add(CarDetails { ..samples.golf(), first_month: october }))
+  polo = cat.send(Server.cars.add(CarDetails { ..samples.polo(), first_month: october }))
   set_rate(cat, golf, october, 15)
   set_rate(cat, golf, november, 20)
   if polo_rate is some(rate) { set_rate(cat, polo, october, rate) }
@@ -75,7 +77,7 @@ pub data OneCar { ann: TestClient, bo: TestClient, cat: TestClient, golf: Text }
 
 pub fn one_car() -> OneCar {
   (ann, bo, (cat, _)) = (joined("Ann"), joined("Bo"), invited("Cat", :clerk))
-  golf = cat.send(Server.cars.add(CarDetails { ..cars.golf(), first_month: october }))
+  golf = cat.send(Server.cars.add(CarDetails { ..samples.golf(), first_month: october }))
   set_rate(cat, golf, october, 15)
   OneCar { ann, bo, cat, golf }
 }

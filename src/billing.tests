@@ -3,18 +3,20 @@
 import server/scenarios { TestClient, kill, start }
 import ../share/trip { Usage }
 import ./account { email_of, joined, signed_in }
-import ./amendments { forgot, switching }
+import ./amendments { switching }
 import ./autumn { accepted }
-import ./cars { CarDetails, december, february, golf, january, november, october }
+import ./cars { CarDetails }
 import ./closing { closing_call }
 import ./history { attempt }
 import ./ledger { Ledger, LedgerCar, Mile, Request }
 import ./main { play }
-import ./months { garage, read_odometer }
+import ./months { read_odometer }
 import ./payroll { payroll_file }
 import ./rates { RateChange }
 import ./review
 import ./statements { issuing }
+import ./testing/dates { december, february, january, november, october }
+import ./testing/samples { forgot, garage, golf }
 
 const season = [october, november, december, january, february]
 const names: [Str; 2] = ["Ann", "Bo"]

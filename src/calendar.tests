@@ -1,6 +1,6 @@
-fn at(text: Str) -> Moment { time.parse(text) else panic("that isn't a time") }
+import ./testing/dates { february }
 
-const february = YearMonth { year: 2027, month: 2 }
+fn at(text: Str) -> Moment { time.parse(text) else panic("that isn't a time") }
 
 test "a day has come once it has begun anywhere" {
   expect "{latest_day(at("2027-02-28T09:59:59Z"))}" == "2027-02-28"

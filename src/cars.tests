@@ -5,23 +5,11 @@ import ./closing { closing_call }
 import ./fleet
 import ./main { play }
 import ./months { EndReading, read_odometer }
-import ./office { Office, drive, logged, open_office }
+import ./office { Office, logged, open_office }
 import ./sheets { outline }
 import ./trips
-
-// Scenes start on March 1, 2027, so February has just ended.
-pub const october = YearMonth { year: 2026, month: 10 }
-pub const november = YearMonth { year: 2026, month: 11 }
-pub const december = YearMonth { year: 2026, month: 12 }
-pub const january = YearMonth { year: 2027, month: 1 }
-pub const february = YearMonth { year: 2027, month: 2 }
-pub const march = YearMonth { year: 2027, month: 3 }
-
-pub fn golf() -> CarDetails {
-  CarDetails { name: "Golf", plate: "AB12 CDE", first_month: february, first_reading: 1000 }
-}
-
-pub fn polo() -> CarDetails { CarDetails { ..golf(), name: "Polo", plate: "XY34 ZZZ" } }
+import ./testing/dates { february, january, march }
+import ./testing/samples { drive, golf, polo }
 
 // Gives a car a last month, or with none, puts it back in the pool.
 pub fn end_log(clerk: TestClient, car: Str, month: YearMonth?) {

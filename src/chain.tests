@@ -1,4 +1,4 @@
-pub fn span(start: Int, end: Int) -> Span { Span { start, end } }
+import ./testing/samples { span }
 
 test "a gap has the spans on either side of it" {
   // The second span is inside the first, so it isn't the one before the middle gap.

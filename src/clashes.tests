@@ -6,10 +6,12 @@ import server/scenarios { becomes_true }
 import ./account { joined }
 import ./entry { max_short_miles }
 import ./main { play }
-import ./office { Office, current, drive, feb, logged, open_office }
+import ./office { Office, current, logged, open_office }
 import ./review
 import ./sheets { outline }
 import ./trips
+import ./testing/dates { feb }
+import ./testing/samples { drive }
 
 test "of three drivers who claim a gap at once, just one gets it" with scenarios {
   play(() => {

@@ -5,14 +5,16 @@ import server/scenarios { TestClient, kill, start, wait }
 import ../share/trip { TripDetails }
 import ./account { joined }
 import ./autumn { Autumn, open_autumn }
-import ./cars { CarDetails, december, end_log, february, golf, march, november, october }
+import ./cars { CarDetails, end_log }
 import ./main { play }
-import ./months { EndReading, WriteOffDetails, garage, read_odometer }
-import ./office { Office, current, drive, feb, logged, open_office }
+import ./months { EndReading, WriteOffDetails, read_odometer }
+import ./office { Office, current, logged, open_office }
 import ./people { invited, rename_to }
 import ./review
 import ./sheets { outline }
 import ./trips
+import ./testing/dates { december, feb, february, march, november, october }
+import ./testing/samples { drive, garage, golf }
 
 // Returns the call that would close a month as it stands now.
 pub fn closing_call(clerk: TestClient, car: Str, month: YearMonth = february) -> ExportCall<()> {

@@ -3,11 +3,13 @@ import test_tabs { BrowserTab, css, open_blank_tab }
 import server/scenarios { wait }
 import ./account { sign_in_by_form, signed_in }
 import ./autumn { OneCar, one_car }
-import ./cars { CarDetails, october, polo }
+import ./cars { CarDetails }
 import ./main { play }
-import ./office { Office, current, drive, logged, open_office }
+import ./office { Office, current, logged, open_office }
 import ./review
 import ./trips
+import ./testing/dates { october }
+import ./testing/samples { drive, polo }
 
 test "the clerk accepts several trips at once, and sees which months can close"
     with scenarios, test_tabs {

@@ -1,10 +1,11 @@
 import calls { Seen }
 import test_tabs { css }
 import server/scenarios
-import ./cars { february, march, polo }
 import ./main { play }
-import ./office { Office, drive, logged, open_office }
+import ./office { Office, logged, open_office }
 import ./review
+import ./testing/dates { february, march }
+import ./testing/samples { drive, polo }
 
 test "the first screen sums up each car, and reminds only the drivers concerned"
     with scenarios, test_tabs {

@@ -4,15 +4,16 @@ import calls { Edit, ExportCall, Seen }
 import server/scenarios { TestClient, kill, start }
 import ../share/trip { Split, TripDetails, TripVersion, Usage }
 import ./account { joined, signed_in }
-import ./cars { CarDetails, december, february, golf, january, march, polo }
+import ./cars { CarDetails }
 import ./closing { closing_call }
 import ./logbook { Line, Logbook, may_change }
 import ./main { play }
-import ./months { EndReading, garage }
-import ./office { drive }
+import ./months { EndReading }
 import ./report { downloaded }
 import ./review
 import ./trips { log_many }
+import ./testing/dates { december, february, january, march }
+import ./testing/samples { drive, garage, golf, polo }
 
 const quarter = [january, february, march]
 const names: [Str; 3] = ["Ann", "Bo", "Admin"]

@@ -3,14 +3,15 @@ import calls { Seen }
 import test_tabs { css }
 import server/scenarios
 import ./autumn { OneCar, accepted, one_car }
-import ./cars { november, october }
 import ./closing { closing_call, redo }
 import ./main { play }
-import ./months { garage, read_odometer }
-import ./office { drive, logged }
+import ./months { read_odometer }
+import ./office { logged }
 import ./review
 import ./sheets
 import ./statements { issued }
+import ./testing/dates { november, october }
+import ./testing/samples { drive, garage }
 
 fn held_up_by(readings: Str) -> Text {
   "{readings} is over 1,000 miles, so the month-end reading has to reach its end"

@@ -1,15 +1,12 @@
 import tasks
 import test_tabs { css }
 import server/scenarios { TestClient }
-import ./cars { february, march }
 import ./main { play }
-import ./office { Office, drive, logged, open_office }
+import ./office { Office, logged, open_office }
 import ./sheets { outline }
 import ./trips
-
-pub fn garage(start: Int, end: Int) -> WriteOffDetails {
-  WriteOffDetails { start, end, reason: "Garage" }
-}
+import ./testing/dates { february, march }
+import ./testing/samples { drive, garage }
 
 pub fn read_odometer(clerk: TestClient, car: Str, month: YearMonth, reading: Reading?) {
   was = EndReading { reading: clerk.send(Server.sheets.show(car, month)).end_reading }

@@ -1,10 +1,10 @@
 // What the scenes share: a clerk, two drivers and a Golf whose log starts in February, at 1,000.
-import time { Date }
 import server/scenarios { TestClient }
 import ../share/trip { TripDetails, TripVersion, Usage }
 import ./account { joined, signed_in }
-import ./cars { february, golf }
 import ./trips
+import ./testing/samples { golf }
+import ./cars
 
 pub data Office { clerk: TestClient, ann: TestClient, bo: TestClient, car: Text }
 
@@ -12,18 +12,6 @@ pub fn open_office() -> Office {
   clerk = signed_in("admin")
   car = clerk.send(Server.cars.add(golf()))
   Office { clerk, ann: joined("Ann"), bo: joined("Bo"), car }
-}
-
-pub fn feb(day: Int) -> Date { february.first_day().with_day(day) }
-
-pub fn drive(
-  start: Int,
-  end: Int,
-  usage: Usage = :business,
-  on: Date = feb(10),
-  note: Str = "",
-) -> TripDetails {
-  TripDetails { date: on, start, end, usage, note }
 }
 
 // Logs a trip, and returns it as it was saved.

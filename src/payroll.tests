@@ -1,13 +1,14 @@
 import test_tabs
 import server/scenarios { TestClient, anonymous, checkpoint, kill, start }
 import ./account { code_mailed_to, signed_in }
-import ./amendments { forgot, switching }
+import ./amendments { switching }
 import ./autumn { Autumn, closed_autumn }
-import ./cars { december, november, october }
 import ./main { play }
 import ./people { id_of, rename_to }
 import ./reset
 import ./statements { approved, issuing }
+import ./testing/dates { december, november, october }
+import ./testing/samples { forgot }
 
 // Returns the lines after the headings, with their cells joined by commas.
 pub fn payroll_file(clerk: TestClient, month: YearMonth) -> List<Text> {

@@ -3,16 +3,17 @@ import tasks
 import test_tabs { css, open_tab }
 import server/scenarios { TestClient, anonymous, checkpoint, kill, start }
 import ./account { email_of, mailed_code, signed_in }
-import ./cars { february, march }
 import ./closing { closing_call }
 import ./main { play }
-import ./office { Office, drive, logged, open_office }
+import ./office { Office, logged, open_office }
 import ./people
 import ./report { downloaded }
 import ./reset
 import ./review
 import ./roles { Role }
 import ./sheets { outline }
+import ./testing/dates { february, march }
+import ./testing/samples { drive }
 
 // Returns someone whom the admin has invited, and their account's id.
 pub fn invited(name: Str, role: Role = :driver) -> (TestClient, Text) {

@@ -1,9 +1,9 @@
 import test_tabs { css }
 import server/scenarios { TestClient }
 import ./autumn { Autumn, open_autumn }
-import ./cars { december, february, january, november, october }
 import ./main { play }
 import ./sheets
+import ./testing/dates { december, february, january, november, october }
 
 pub fn set_rate(clerk: TestClient, car: Str, from: YearMonth, rate: Rate) {
   clerk.send(Server.rates.set(car, RateChange { from, rate }))

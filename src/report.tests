@@ -1,13 +1,15 @@
 import calls { Edit, Seen }
 import test_tabs { css }
 import server/scenarios { TestClient, anonymous }
-import ./cars { february, march, polo }
 import ./closing { closing_call }
 import ./main { play }
-import ./months { garage }
-import ./office { Office, drive, logged, open_office }
+import ./office { Office, logged, open_office }
 import ./people { rename_to }
 import ./review
+import ./testing/dates { february, march }
+import ./testing/samples { drive, garage, polo }
+import ./cars
+import ./months
 
 // The Polo is closed, and the Golf has a gap and an overlap. The last two trips shouldn't count.
 fn busy_february() -> Office {

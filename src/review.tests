@@ -4,16 +4,14 @@ import tasks
 import test_tabs { css }
 import server/saved_state
 import server/scenarios { TestClient, becomes_true, wait }
-import ./car { Car }
-import ./cars { february, march }
-import ./chain { span }
-import ./entry { Trip }
 import ./main { play }
-import ./office { Office, current, drive, feb, logged, open_office }
+import ./office { Office, current, logged, open_office }
 import ./people { invited }
 import ./roles { Role }
 import ./sheets { outline }
 import ./trips
+import ./testing/dates { march }
+import ./testing/samples { backlog, drive }
 
 test "an accepted trip can't be changed until the clerk returns it" with scenarios {
   play(() => {
@@ -75,21 +73,6 @@ test "a returned claim frees its miles, and can't take them back from someone el
 
 // ## A backlog
 // Changes are made one at a time, so a slow one holds up every driver.
-
-pub fn backlog(trip_count: Int) -> State {
-  var db = State {}
-  db.cars.insert("golf", Car { name: "Golf", plate: "G1", first_month: february, first_reading: 0 })
-  for i in 0..trip_count {
-    db.entries.insert("{i}", Entry {
-      car_id: "golf",
-      date: feb(10),
-      span: span(i * 30, i * 30 + 25),
-      kind: :trip(Trip { driver_id: "ann", usage: :business, is_claim: false }),
-    })
-  }
-
-  db
-}
 
 // Makes a change as the server would, with its rules.
 fn change_as_clerk<E>(before: State, change: fn(edit State, edit Tx) fails E) {

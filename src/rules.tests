@@ -9,15 +9,12 @@ import ../share/trip { Status }
 import ./amendment { Amendment }
 import ./amendment_rules
 import ./car { Car, Closing }
-import ./cars { february, january, march }
-import ./chain { span }
 import ./entry { Entry, Trip }
-import ./office { feb }
-import ./review { backlog }
 import ./roles { Role }
 import ./statement { Cover, Statement }
+import ./testing/dates { april, feb, february, january, march }
+import ./testing/samples { backlog, span }
 
-const april = YearMonth { year: 2027, month: 4 }
 const summer = YearMonth { year: 2027, month: 7 }.first_day().start_of_day()
 
 fn golf() -> Car {

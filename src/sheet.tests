@@ -1,9 +1,9 @@
 import sim
 import tasks
 import ./car { Car, Closing }
-import ./cars { january, march }
-import ./chain { span }
 import ./entry { Trip }
+import ./testing/dates { january, march }
+import ./testing/samples { span }
 
 type Small = Int where 0 <= it <= 8
 type MonthsLater = Int where 0 <= it <= 2

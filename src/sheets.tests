@@ -1,12 +1,12 @@
 import test_tabs { css }
 import server/scenarios { TestClient }
-import ./access { driver }
 import ./car { Car, Closing }
-import ./cars { february, january, march }
-import ./chain { span }
 import ./entry { Trip }
 import ./main { play }
-import ./office { Office, drive, feb, logged, open_office }
+import ./office { Office, logged, open_office }
+import ./testing/dates { feb, february, january, march }
+import ./testing/samples { drive, span }
+import ./cars
 
 // Describes each of a sheet's rows in a few words.
 pub fn outline(reader: TestClient, car: Str, month: YearMonth = february) -> List<Text> {
@@ -67,7 +67,7 @@ test "an overlap between two months is shown in the earlier one" with scenarios 
 test "each car has a chain of its own" with scenarios {
   play(() => {
     Office { clerk, ann, bo, car } = open_office()
-    polo = clerk.send(Server.cars.add(cars.polo()))
+    polo = clerk.send(Server.cars.add(samples.polo()))
     _ = logged(ann, car, drive(1000, 1040))
     _ = logged(bo, polo, drive(1020, 1050))
     expect outline(bo, car) == ["1000-1040 Ann"]
@@ -126,7 +126,7 @@ test "a gap names the nearest drivers, even if they're in another month" (
 
   golfs = db.entries.all().values().filter(entry => entry.car_id == "golf")
   for open in sheet.open_sheets(db, "golf", march.first_day().start_of_day()) {
-    for row in rows_of(db, driver("ann"), "golf", open) {
+    for row in rows_of(db, access.viewer(backend.fake_user("ann")), "golf", open) {
       :gap(around) = row.content else continue
       before = db.entries.get(around.before?.driver else "")
       after = db.entries.get(around.after?.driver else "")

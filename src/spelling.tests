@@ -2,11 +2,13 @@ import calls { Edit }
 import test_tabs { css }
 import server/scenarios
 import ./autumn { OneCar, one_car }
-import ./cars { CarDetails, october, polo }
+import ./cars { CarDetails }
 import ./main { play }
 import ./people { id_of, rename_to }
 import ./account
 import ./fleet
+import ./testing/dates { october }
+import ./testing/samples { polo }
 
 fn only_allowed_in(what: Str) -> Text {
   "A {what} can have only letters, accents and other marks, digits, punctuation, spaces, and the joiners that some scripts need."
@@ -15,7 +17,7 @@ fn only_allowed_in(what: Str) -> Text {
 test "a blank character can't be put in a name or a plate" with scenarios {
   play(() => {
     OneCar { cat, golf, .. } = one_car()
-    car = CarDetails { ..cars.golf(), first_month: october }
+    car = CarDetails { ..samples.golf(), first_month: october }
     for blank in "\u{2800}\u{1d159}\u{fff9}".chars {
       expect rename_to(cat, "Bo", "Ann{blank}") fails e and e.message == only_allowed_in("name")
       expect cat.send(Server.account.rename(Edit.of("Cat", "Ann{blank}"))) fails e

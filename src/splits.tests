@@ -5,15 +5,16 @@ import test_tabs { BrowserTab, css }
 import server/scenarios { TestClient, wait }
 import ../share/trip { Split, TripDetails, TripVersion, Usage }
 import ./autumn { OneCar, one_car }
-import ./cars { CarDetails, november, october }
 import ./closing { closing_call }
 import ./main { play }
 import ./months { read_odometer }
-import ./office { current, drive, logged }
+import ./office { current, logged }
 import ./review
 import ./sheets { outline }
 import ./statements { issued }
 import ./trips { log_many }
+import ./testing/dates { november, october }
+import ./testing/samples { leeds }
 
 // Ann has one trip waiting, in a Golf whose log starts in October, at 1,000.
 pub data DayOut { ann: TestClient, bo: TestClient, cat: TestClient, golf: Text, trip: TripVersion }
@@ -22,10 +23,6 @@ pub fn day_out() -> DayOut {
   OneCar { ann, bo, cat, golf } = one_car()
   trip = logged(ann, golf, leeds(1000, 1120))
   DayOut { ann, bo, cat, golf, trip }
-}
-
-pub fn leeds(start: Int, end: Int, usage: Usage = :business) -> TripDetails {
-  drive(start, end, usage, on: october.first_day().with_day(5), note: "Leeds")
 }
 
 pub fn splitting(

@@ -1,6 +1,6 @@
-import ./chain { span }
 import ./entry { Trip }
-import ./office { feb }
+import ./testing/dates { feb }
+import ./testing/samples { span }
 
 type Small = Int where 0 <= it <= 6
 type Make = audi | golf | polo

@@ -3,9 +3,9 @@ import tasks
 import test_tabs { BrowserTab, browser_only, css }
 import server/scenarios { TestClient, wait }
 import ./account { signed_in }
-import ./amendments { forgot, switching }
+import ./amendments { switching }
 import ./autumn { Autumn, OneCar, accepted, closed_autumn, one_car, open_autumn }
-import ./cars { CarDetails, december, end_log, march, november, october }
+import ./cars { CarDetails, end_log }
 import ./closing { closing_call }
 import ./main { play }
 import ./months { read_odometer }
@@ -15,8 +15,10 @@ import ./rates { set_rate }
 import ./report { downloaded }
 import ./review
 import ./sheets
-import ./splits { DayOut, day_out, leeds }
+import ./splits { DayOut, day_out }
 import ./trips
+import ./testing/dates { august, december, march, november, october, september }
+import ./testing/samples { forgot, leeds }
 
 // Returns the call that would issue a month as it stands now.
 pub fn issuing(clerk: TestClient, month: YearMonth) -> ExportCall<()> {
@@ -211,9 +213,6 @@ test "months before the first statement are never charged, and nor are their ame
   })
 }
 
-const august = YearMonth { year: 2026, month: 8 }
-const september = YearMonth { year: 2026, month: 9 }
-
 fn not_before(month: Str) -> Text {
   "The first statement can't be before {month}, when the earliest car's log begins"
 }
@@ -229,7 +228,7 @@ test "the first statement can't be before the earliest log" with scenarios, test
       expect tab.is_disabled(css("main header button.primary")) and tab.count(css(".alert")) == 0
     }
 
-    polo = cat.send(Server.cars.add(CarDetails { ..cars.polo(), first_month: september }))
+    polo = cat.send(Server.cars.add(CarDetails { ..samples.polo(), first_month: september }))
     set_rate(cat, polo, september, 12)
     cat.send(closing_call(cat, polo, september))
     expect missing(cat, august) == [not_before("September 2026")]
@@ -250,13 +249,16 @@ test "the earliest log can't be moved past the first statement" with scenarios {
     OneCar { cat, golf, .. } = one_car()
     end_log(cat, golf, october)
     cat.send(issuing(cat, november))
-    ended = CarDetails { ..cars.golf(), first_month: october, last_month: october }
-    moving =
-      Server.cars.update(golf, Edit.of(ended, CarDetails { ..cars.golf(), first_month: december }))
+    ended = CarDetails { ..samples.golf(), first_month: october, last_month: october }
+    moving = Server.cars.update(golf, Edit.of(ended, CarDetails {
+      ..samples.golf(),
+      first_month: december,
+    }))
+
     expect cat.send(moving) fails e
       and e.message == "Statements began in November 2026, so a car's log has to begin by then."
 
-    _ = cat.send(Server.cars.add(CarDetails { ..cars.polo(), first_month: november }))
+    _ = cat.send(Server.cars.add(CarDetails { ..samples.polo(), first_month: november }))
     _ = cat.send(moving)
   })
 }

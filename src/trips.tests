@@ -3,10 +3,12 @@ import test_tabs { css }
 import time { Date }
 import server/saved_state
 import server/scenarios { TestClient, kill, start, wait }
-import ./cars { january, march, polo }
 import ./main { play }
-import ./office { Office, current, drive, feb, logged, open_office }
-import ./review { backlog }
+import ./office { Office, current, logged, open_office }
+import ./testing/dates { feb, january, march }
+import ./testing/samples { backlog, drive, polo }
+import ./cars
+import ./review
 
 test "a driver logs a trip, corrects it and deletes it" with scenarios {
   play(() => {

@@ -3,16 +3,18 @@ import calls { Edit, Seen }
 import test_tabs { BrowserTab, css, role }
 import server/scenarios
 import ../share/trip { Usage }
-import ./amendments { TakeoverDetails, forgot, switching }
+import ./amendments { TakeoverDetails, switching }
 import ./autumn { OneCar, accepted, one_car }
-import ./cars { CarDetails, november, october }
+import ./cars { CarDetails }
 import ./closing { closing_call }
 import ./main { play }
-import ./months { WriteOffDetails, garage, read_odometer }
-import ./office { drive, logged }
+import ./months { WriteOffDetails, read_odometer }
+import ./office { logged }
 import ./people { rename_to }
 import ./review
 import ./statements { approved }
+import ./testing/dates { november, october }
+import ./testing/samples { drive, forgot, garage }
 
 // A table that scrolls sideways is as wide as the page's column, and not the window.
 fn is_in_view(tab: BrowserTab, target: Str) -> Bool {
@@ -76,7 +78,7 @@ fn crowded_pool(piece: Str) -> OneCar {
   pool = one_car()
   OneCar { ann, cat, golf, .. } = pool
   text = piece.repeat(200 / piece.size)
-  car = CarDetails { ..cars.golf(), first_month: october }
+  car = CarDetails { ..samples.golf(), first_month: october }
   renamed = CarDetails { ..car, name: text[..40], plate: text[..12], first_reading: 100_000 }
   _ = cat.send(Server.cars.update(golf, Edit.of(car, renamed)))
   read_odometer(cat, golf, october, 500_000)
