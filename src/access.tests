@@ -3,21 +3,19 @@ import server/access_test { Customer }
 import server/request_search
 import server/scenarios { TestClient, anonymous }
 import server/two_worlds
-import ./account { email_of, joined, signed_in }
-import ./amendments { TakeoverDetails, switching }
+import ./amendments { TakeoverDetails }
 import ./cars { CarDetails }
-import ./closing { closing_call }
 import ./main { play }
 import ./months { EndReading }
-import ./office { Office, current, logged, open_office }
-import ./people { id_of, invited }
-import ./rates { set_rate }
-import ./trips
-import ./sheets
-import ./review
+import ./office { Office, open_office }
+import ./people
 import ./report
-import ./splits { splitting }
-import ./statements { issuing }
+import ./review
+import ./sheets
+import ./statements
+import ./trips
+import ./testing/accounts { email_of, id_of, invited, joined, signed_in }
+import ./testing/actions { closing_call, current, issuing, logged, set_rate, splitting, switching }
 import ./testing/dates { february, january, march, november, october }
 import ./testing/samples { drive, forgot, garage, golf }
 

@@ -3,27 +3,21 @@ import tasks
 import test_tabs { BrowserTab, css }
 import time { YearMonth }
 import server/scenarios { TestClient, wait }
-import ./autumn { Autumn, accepted, closed_autumn, open_autumn }
-import ./closing { closing_call }
+import ./autumn { Autumn, closed_autumn, open_autumn }
 import ./desk
 import ./main { play }
-import ./office { current, logged }
 import ./review
 import ./sheets
 import ./splits { DayOut, day_out }
-import ./trips { log_many }
+import ./testing/actions { accepted, closing_call, current, log_many, logged, switching }
 import ./testing/dates { march, november, october }
 import ./testing/samples { drive, forgot, leeds }
 
 // Describes each amendment beneath a sheet in a few words.
-pub fn beneath(reader: TestClient, car: Str, month: YearMonth = october) -> List<Text> {
+fn beneath(reader: TestClient, car: Str, month: YearMonth = october) -> List<Text> {
   reader.send(Server.sheets.show(car, month)).amendments.map(line => {
     "{line.span.start}-{line.span.end} {line.driver} {line.usage.name} {line.outcome.name}"
   })
-}
-
-pub fn switching(id: Str, to: Usage) -> calls.ExportCall<Text> {
-  Server.amendments.switch(id, to, "I marked it wrongly")
 }
 
 test "a takeover has to fit in one write-off, in a closed month" with scenarios {

@@ -1,19 +1,14 @@
 // What the scenes about charges share: two clerks, two drivers, and a Golf and a Polo whose logs
 // start in October, at 1,000.
-import calls { Seen }
+import calls
 import time { YearMonth }
 import server/scenarios { TestClient }
-import ../share/trip { Usage }
-import ./account { joined }
 import ./cars { CarDetails }
-import ./closing { closing_call }
-import ./office { logged }
-import ./people { invited }
-import ./rates { set_rate }
-import ./review
-import ./testing/dates { december, november, october }
-import ./testing/samples { drive, garage }
 import ./months
+import ./testing/accounts { invited, joined }
+import ./testing/actions { accepted, closing_call, set_rate }
+import ./testing/dates { december, november, october }
+import ./testing/samples { garage }
 
 // The last four are ids on the Golf's October sheet.
 pub data Autumn {
@@ -55,21 +50,6 @@ pub fn closed_autumn(polo_rate: Int? = 12) -> Autumn {
 
 pub fn Autumn.close(self, car: Str, months: [YearMonth] = [october, november, december]) {
   for month in months { @cat.send(closing_call(@cat, car, month)) }
-}
-
-// Logs a trip and accepts it. Returns its id.
-pub fn accepted(
-  clerk: TestClient,
-  driver: TestClient,
-  car: Str,
-  month: YearMonth,
-  start: Int,
-  end: Int,
-  usage: Usage,
-) -> Text {
-  trip = logged(driver, car, drive(start, end, usage, on: month.first_day()))
-  clerk.send(Server.review.accept(Seen.of(trip)))
-  trip.id
 }
 
 // A smaller pool, which has just the Golf, at 15p, and no trips.

@@ -2,20 +2,18 @@
 // ledger. They have to allow the same requests, and tell payroll the same.
 import server/scenarios { TestClient, kill, start }
 import ../share/trip { Usage }
-import ./account { email_of, joined, signed_in }
-import ./amendments { switching }
-import ./autumn { accepted }
+import ./amendments
 import ./cars { CarDetails }
-import ./closing { closing_call }
-import ./history { attempt }
 import ./ledger { Ledger, LedgerCar, Mile, Request }
 import ./main { play }
-import ./months { read_odometer }
-import ./payroll { payroll_file }
+import ./months
 import ./rates { RateChange }
 import ./review
-import ./statements { issuing }
+import ./statements
+import ./testing/accounts { email_of, joined, signed_in }
+import ./testing/actions { accepted, attempt, closing_call, issuing, read_odometer, set_rate, switching }
 import ./testing/dates { december, february, january, november, october }
+import ./testing/results { payroll_file }
 import ./testing/samples { forgot, garage, golf }
 
 const season = [october, november, december, january, february]

@@ -1,22 +1,14 @@
 import test_tabs { css }
-import server/scenarios { TestClient }
-import ./account { signed_in }
-import ./closing { closing_call }
-import ./fleet
+import server/scenarios
 import ./main { play }
-import ./months { EndReading, read_odometer }
-import ./office { Office, logged, open_office }
-import ./sheets { outline }
+import ./months { EndReading }
+import ./office { Office, open_office }
 import ./trips
+import ./testing/accounts { signed_in }
+import ./testing/actions { closing_call, logged, read_odometer }
 import ./testing/dates { february, january, march }
+import ./testing/results { outline }
 import ./testing/samples { drive, golf, polo }
-
-// Gives a car a last month, or with none, puts it back in the pool.
-pub fn end_log(clerk: TestClient, car: Str, month: YearMonth?) {
-  shown = clerk.send(Server.fleet.overview()).first_where(it => it.id == car) else panic("no car")
-  ended = CarDetails { ..shown.details, last_month: month }
-  _ = clerk.send(Server.cars.update(car, Edit.of(shown.details, ended)))
-}
 
 test "a clerk adds the first car" with scenarios, test_tabs {
   play(() => {

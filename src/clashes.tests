@@ -3,14 +3,15 @@ import calls { Edit, Seen }
 import tasks
 import test_tabs { css }
 import server/scenarios { becomes_true }
-import ./account { joined }
 import ./entry { max_short_miles }
 import ./main { play }
-import ./office { Office, current, logged, open_office }
+import ./office { Office, open_office }
 import ./review
-import ./sheets { outline }
 import ./trips
+import ./testing/accounts { joined }
+import ./testing/actions { current, logged }
 import ./testing/dates { feb }
+import ./testing/results { outline }
 import ./testing/samples { drive }
 
 test "of three drivers who claim a gap at once, just one gets it" with scenarios {

@@ -1,27 +1,19 @@
-import calls { Edit, ExportCall }
+import calls { Edit }
 import tasks
 import test_tabs { css }
-import server/scenarios { TestClient, kill, start, wait }
-import ../share/trip { TripDetails }
-import ./account { joined }
-import ./autumn { Autumn, open_autumn }
-import ./cars { CarDetails, end_log }
+import server/scenarios { TestClient, kill, start }
+import ./autumn { open_autumn }
+import ./cars { CarDetails }
 import ./main { play }
-import ./months { EndReading, WriteOffDetails, read_odometer }
-import ./office { Office, current, logged, open_office }
-import ./people { invited, rename_to }
+import ./months { EndReading, WriteOffDetails }
+import ./office { Office, open_office }
 import ./review
-import ./sheets { outline }
 import ./trips
+import ./testing/accounts { invited, joined, rename_to }
+import ./testing/actions { accepted, closing_call, current, end_log, logged, read_odometer, redo }
 import ./testing/dates { december, feb, february, march, november, october }
+import ./testing/results { outline }
 import ./testing/samples { drive, garage, golf }
-
-// Returns the call that would close a month as it stands now.
-pub fn closing_call(clerk: TestClient, car: Str, month: YearMonth = february) -> ExportCall<()> {
-  shown = clerk.send(Server.sheets.show(car, month))
-  seen = SignOff((shown.first, shown.last), shown.end_reading, shown.rows, shown.returned)
-  Server.closing.close(car, month, Seen.of(seen))
-}
 
 test "a month closes once its gaps, overlaps and waiting trips are dealt with" with scenarios {
   play(() => {
@@ -165,14 +157,6 @@ test "a month closes just if its log is as the clerk saw it" with scenarios {
   })
 }
 
-// Has an accepted trip returned, corrected and accepted again.
-pub fn redo(clerk: TestClient, driver: TestClient, id: Str, details: TripDetails) {
-  was = current(driver, id)
-  clerk.send(Server.review.return_trip(Seen.of(was), "Please check"))
-  _ = driver.send(Server.trips.correct(id, Edit.of(was.details, details)))
-  clerk.send(Server.review.accept(Seen.of(current(driver, id))))
-}
-
 test "a late trip and the closing of its month don't both succeed" with scenarios {
   play(() => {
     Office { clerk, ann, car, .. } = open_office()
@@ -248,16 +232,11 @@ fn november_car(clerk: TestClient, plate: Text = "G1", last_month: YearMonth? = 
   clerk.send(Server.cars.add(CarDetails { ..golf(), plate, first_month: november, last_month }))
 }
 
-fn accept_anns_trip(clerk: TestClient, car: Str) {
-  trip = logged(joined("Ann"), car, drive(1000, 1100, on: november.first_day()))
-  clerk.send(Server.review.accept(Seen.of(trip)))
-}
-
 test "a car's last month waits for the reading that shows its last miles" with scenarios {
   play(() => {
     (cat, _) = invited("Cat", :clerk)
     car = november_car(cat, last_month: november)
-    accept_anns_trip(cat, car)
+    _ = accepted(cat, joined("Ann"), car, november, 1000, 1100, :business)
     expect cat.send(closing_call(cat, car, november)) fails e and e.message == wants_a_reading
 
     read_odometer(cat, car, november, 1400)
@@ -273,7 +252,7 @@ test "a closed month can be made a car's last only if it has a month-end reading
   play(() => {
     (cat, _) = invited("Cat", :clerk)
     car = november_car(cat)
-    accept_anns_trip(cat, car)
+    _ = accepted(cat, joined("Ann"), car, november, 1000, 1100, :business)
     cat.send(closing_call(cat, car, november))
     expect end_log(cat, car, november) fails e
       and e.message

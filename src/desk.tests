@@ -1,13 +1,14 @@
 import calls { Edit, Seen }
 import test_tabs { BrowserTab, css, open_blank_tab }
 import server/scenarios { wait }
-import ./account { sign_in_by_form, signed_in }
 import ./autumn { OneCar, one_car }
 import ./cars { CarDetails }
 import ./main { play }
-import ./office { Office, current, logged, open_office }
+import ./office { Office, open_office }
 import ./review
 import ./trips
+import ./testing/accounts { sign_in_by_form, signed_in }
+import ./testing/actions { current, logged }
 import ./testing/dates { october }
 import ./testing/samples { drive, polo }
 

@@ -2,8 +2,9 @@ import calls { Seen }
 import test_tabs { css }
 import server/scenarios
 import ./main { play }
-import ./office { Office, logged, open_office }
+import ./office { Office, open_office }
 import ./review
+import ./testing/actions { logged }
 import ./testing/dates { february, march }
 import ./testing/samples { drive, polo }
 

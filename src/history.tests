@@ -3,16 +3,16 @@
 import calls { Edit, ExportCall, Seen }
 import server/scenarios { TestClient, kill, start }
 import ../share/trip { Split, TripDetails, TripVersion, Usage }
-import ./account { joined, signed_in }
 import ./cars { CarDetails }
-import ./closing { closing_call }
 import ./logbook { Line, Logbook, may_change }
 import ./main { play }
 import ./months { EndReading }
-import ./report { downloaded }
 import ./review
-import ./trips { log_many }
+import ./trips
+import ./testing/accounts { joined, signed_in }
+import ./testing/actions { attempt, closing_call, end_log, log_many }
 import ./testing/dates { december, february, january, march }
+import ./testing/results { report_file }
 import ./testing/samples { drive, garage, golf, polo }
 
 const quarter = [january, february, march]
@@ -171,18 +171,6 @@ fn Pool.act(edit self, action: Action) {
   }
 }
 
-// Returns the call's result. It has to succeed if it's allowed, and otherwise to be refused
-// politely.
-pub fn attempt<T: Owned>(user: TestClient, call: ExportCall<T>, is_allowed: Bool) -> T? {
-  answer = user.send(call) catch refusal {
-    expect not is_allowed and refusal.kind is :invalid | :forbidden
-    return none
-  }
-
-  expect is_allowed
-  some(answer)
-}
-
 // Like `attempt`, for the clerk's work on a month that may be past the end of the log.
 fn Pool.attempt_in<T: Owned>(self, month: Int, call: ExportCall<T>, is_allowed: Bool) -> T? {
   if @book.has_sheet(month) { return attempt(@clerk, call, is_allowed) }
@@ -311,7 +299,7 @@ fn Pool.settle_and_close(edit self, month: Int) {
 // Each of the month's miles is on just the lines that it should be, and counts once.
 fn Pool.check_download(self, month: Int) {
   (first, last) = @book.readings(month)
-  file = downloaded(@clerk, quarter[month])
+  file = report_file(@clerk, quarter[month])
   expect file[1..].sum(cells => number(cells[4])) == last - first
   for mile in first..last {
     var expected = @book.owners(mile).map(describe)

@@ -2,14 +2,12 @@
 import calls { Seen }
 import test_tabs { css }
 import server/scenarios
-import ./autumn { OneCar, accepted, one_car }
-import ./closing { closing_call, redo }
+import ./autumn { OneCar, one_car }
 import ./main { play }
-import ./months { read_odometer }
-import ./office { logged }
+import ./months
 import ./review
 import ./sheets
-import ./statements { issued }
+import ./testing/actions { accepted, closing_call, issued, logged, read_odometer, redo }
 import ./testing/dates { november, october }
 import ./testing/samples { drive, garage }
 

@@ -1,17 +1,13 @@
 import tasks
 import test_tabs { css }
-import server/scenarios { TestClient }
+import server/scenarios
 import ./main { play }
-import ./office { Office, logged, open_office }
-import ./sheets { outline }
+import ./office { Office, open_office }
 import ./trips
+import ./testing/actions { logged }
 import ./testing/dates { february, march }
+import ./testing/results { outline }
 import ./testing/samples { drive, garage }
-
-pub fn read_odometer(clerk: TestClient, car: Str, month: YearMonth, reading: Reading?) {
-  was = EndReading { reading: clerk.send(Server.sheets.show(car, month)).end_reading }
-  _ = clerk.send(Server.months.set_end_reading(car, month, Edit.of(was, EndReading { reading })))
-}
 
 test "a write-off has to fit in a gap, and undoing one can't remove a trip" with scenarios {
   play(() => {

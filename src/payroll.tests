@@ -1,22 +1,15 @@
 import test_tabs
-import server/scenarios { TestClient, anonymous, checkpoint, kill, start }
-import ./account { code_mailed_to, signed_in }
-import ./amendments { switching }
+import server/scenarios { anonymous, checkpoint, kill, start }
+import ./amendments
 import ./autumn { Autumn, closed_autumn }
 import ./main { play }
-import ./people { id_of, rename_to }
+import ./people
 import ./reset
-import ./statements { approved, issuing }
+import ./testing/accounts { code_mailed_to, id_of, rename_to, signed_in }
+import ./testing/actions { approved, issuing, switching }
 import ./testing/dates { december, november, october }
+import ./testing/results { payroll_file }
 import ./testing/samples { forgot }
-
-// Returns the lines after the headings, with their cells joined by commas.
-pub fn payroll_file(clerk: TestClient, month: YearMonth) -> List<Text> {
-  file = clerk.get("/downloads/statements/{month}").body
-  rows = csv.rows(file, ',') catch e { panic("the file isn't CSV: {e}") }
-  expect rows[0] == ["Month", "Driver", "Email", "Private miles", "Charge", "Adjustments", "Total"]
-  rows[1..].map(cells => cells.join(", "))
-}
 
 test "only a clerk downloads a statement, once it's issued, and its figures then stay"
     with scenarios, test_tabs {

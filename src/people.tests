@@ -1,39 +1,18 @@
 import calls { Seen }
 import tasks
 import test_tabs { css, open_tab }
-import server/scenarios { TestClient, anonymous, checkpoint, kill, start }
-import ./account { email_of, mailed_code, signed_in }
-import ./closing { closing_call }
+import server/scenarios { anonymous, checkpoint, kill, start }
 import ./main { play }
-import ./office { Office, logged, open_office }
+import ./office { Office, open_office }
 import ./people
-import ./report { downloaded }
 import ./reset
 import ./review
 import ./roles { Role }
-import ./sheets { outline }
+import ./testing/accounts { email_of, id_of, invited, listed, mailed_code, signed_in }
+import ./testing/actions { closing_call, logged }
 import ./testing/dates { february, march }
+import ./testing/results { outline, report_file }
 import ./testing/samples { drive }
-
-// Returns someone whom the admin has invited, and their account's id.
-pub fn invited(name: Str, role: Role = :driver) -> (TestClient, Text) {
-  (admin, since) = (signed_in("admin"), checkpoint())
-  admin.send(Server.people.invite(name, email_of(name), role))
-  anonymous().send(Server.reset.set_password(mailed_code(name, since), "a-password"))
-  (signed_in(name), id_of(admin, name))
-}
-
-pub fn rename_to(staff: TestClient, name: Text, new_name: Text) {
-  _ = staff.send(Server.people.rename(id_of(staff, name), Edit.of(name, new_name)))
-}
-
-pub fn id_of(staff: TestClient, name: Str) -> Text { listed(staff, name).id }
-
-// This goes by the name that they were invited under.
-fn listed(staff: TestClient, name: Str) -> Person {
-  everyone = staff.send(Server.people.list())
-  everyone.first_where(it => it.email == email_of(name)) else panic("not listed")
-}
 
 test "an admin invites someone as a clerk, demotes them, and disables them"
     with scenarios, test_tabs {
@@ -136,7 +115,7 @@ test "a clerk changes a driver's name, on every sheet and in the CSV" with scena
     expect outline(ann, car) == ["1000-1100 Bo Lee"]
     expect outline(ann, car, march) == ["1100-1150 Bo Lee"]
     for month in [february, march] {
-      line = downloaded(cat, month)[1]
+      line = report_file(cat, month)[1]
       expect line[7] == "Bo Lee" and line[10] == "bo@example.com"
     }
 

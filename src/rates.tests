@@ -1,13 +1,10 @@
 import test_tabs { css }
-import server/scenarios { TestClient }
+import server/scenarios
 import ./autumn { Autumn, open_autumn }
 import ./main { play }
 import ./sheets
+import ./testing/actions { set_rate }
 import ./testing/dates { december, february, january, november, october }
-
-pub fn set_rate(clerk: TestClient, car: Str, from: YearMonth, rate: Rate) {
-  clerk.send(Server.rates.set(car, RateChange { from, rate }))
-}
 
 test "a rate lasts until the car's next one, and setting its month again replaces it"
     with scenarios {

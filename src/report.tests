@@ -1,15 +1,16 @@
-import calls { Edit, Seen }
+import calls { Seen }
 import test_tabs { css }
-import server/scenarios { TestClient, anonymous }
-import ./closing { closing_call }
-import ./main { play }
-import ./office { Office, logged, open_office }
-import ./people { rename_to }
-import ./review
-import ./testing/dates { february, march }
-import ./testing/samples { drive, garage, polo }
+import server/scenarios { anonymous }
 import ./cars
+import ./main { play }
 import ./months
+import ./office { Office, open_office }
+import ./review
+import ./testing/accounts { rename_to }
+import ./testing/actions { closing_call, logged }
+import ./testing/dates { february, march }
+import ./testing/results { report_file }
+import ./testing/samples { drive, garage, polo }
 
 // The Polo is closed, and the Golf has a gap and an overlap. The last two trips shouldn't count.
 fn busy_february() -> Office {
@@ -62,7 +63,7 @@ test "nothing that a driver types can add a line to the file, or move a column" 
     (name, note) = (`Lee, Ann "Annie"`, "x\"\r\nGolf,AB12 CDE,1040,1900,860,Business")
     rename_to(clerk, "Ann", name)
     _ = logged(ann, car, drive(1000, 1040, :private, note: note))
-    expect downloaded(clerk, february)[1..] == [
+    expect report_file(clerk, february)[1..] == [
       [
         "Golf",
         "AB12 CDE",
@@ -88,20 +89,15 @@ test "payroll can tell who drove, even if two names look alike" with scenarios {
 
     // That's a Cyrillic A.
     rename_to(clerk, "Bo", "\u{410}nn")
-    expect downloaded(clerk, february)[1].has("bo@example.com")
+    expect report_file(clerk, february)[1].has("bo@example.com")
   })
 }
 
 test "a month with no miles gives a file with just its headings" with scenarios {
   play(() => {
-    expect downloaded(open_office().clerk, february).map(line => line.join(","))
+    expect report_file(open_office().clerk, february).map(line => line.join(","))
       == ["Car,Plate,Start,End,Miles,Kind,Date,Driver,Status,Note,Email"]
   })
-}
-
-pub fn downloaded(clerk: TestClient, month: YearMonth) -> List<List<Text>> {
-  file = clerk.get("/downloads/{month}").body
-  csv.rows(file, ',') catch e { panic("the file isn't CSV: {e}") }
 }
 
 // A strip is left out, since it only draws the rows that a sheet lists.

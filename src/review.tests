@@ -3,14 +3,15 @@ import sim
 import tasks
 import test_tabs { css }
 import server/saved_state
-import server/scenarios { TestClient, becomes_true, wait }
+import server/scenarios { becomes_true, wait }
 import ./main { play }
-import ./office { Office, current, logged, open_office }
-import ./people { invited }
+import ./office { Office, open_office }
 import ./roles { Role }
-import ./sheets { outline }
 import ./trips
+import ./testing/accounts { invited }
+import ./testing/actions { current, logged }
 import ./testing/dates { march }
+import ./testing/results { outline }
 import ./testing/samples { backlog, drive }
 
 test "an accepted trip can't be changed until the clerk returns it" with scenarios {

@@ -1,30 +1,14 @@
 import test_tabs { css }
-import server/scenarios { TestClient }
+import server/scenarios
 import ./car { Car, Closing }
+import ./cars
 import ./entry { Trip }
 import ./main { play }
-import ./office { Office, logged, open_office }
+import ./office { Office, open_office }
+import ./testing/actions { logged }
 import ./testing/dates { feb, february, january, march }
+import ./testing/results { outline }
 import ./testing/samples { drive, span }
-import ./cars
-
-// Describes each of a sheet's rows in a few words.
-pub fn outline(reader: TestClient, car: Str, month: YearMonth = february) -> List<Text> {
-  reader.send(Server.sheets.show(car, month)).rows.map(row => {
-    what: Text = match row.content {
-      :trip(line) => line.driver
-      :write_off(_) => "written off"
-      :gap(around) => "gap {names(around)}"
-      :overlap(around) => "overlap {names(around)}"
-    }
-
-    "{row.span.start}-{row.span.end} {what}"
-  })
-}
-
-fn names(around: Sides) -> Text {
-  "{around.before?.driver else "-"}/{around.after?.driver else "-"}"
-}
 
 test "trips are lined up by reading, whatever order they were logged in" with scenarios {
   play(() => {

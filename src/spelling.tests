@@ -1,12 +1,13 @@
 import calls { Edit }
 import test_tabs { css }
 import server/scenarios
+import ./account
 import ./autumn { OneCar, one_car }
 import ./cars { CarDetails }
-import ./main { play }
-import ./people { id_of, rename_to }
-import ./account
 import ./fleet
+import ./main { play }
+import ./people
+import ./testing/accounts { rename_to }
 import ./testing/dates { october }
 import ./testing/samples { polo }
 

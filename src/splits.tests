@@ -1,19 +1,19 @@
 // Splitting a trip in two.
-import calls { Edit, ExportCall, Seen }
+import calls { Edit, Seen }
 import tasks
 import test_tabs { BrowserTab, css }
 import server/scenarios { TestClient, wait }
 import ../share/trip { Split, TripDetails, TripVersion, Usage }
 import ./autumn { OneCar, one_car }
-import ./closing { closing_call }
 import ./main { play }
-import ./months { read_odometer }
-import ./office { current, logged }
 import ./review
-import ./sheets { outline }
-import ./statements { issued }
-import ./trips { log_many }
+import ./sheets
+import ./trips
+import ./testing/actions {
+  closing_call, current, issued, log_many, logged, read_odometer, splitting,
+}
 import ./testing/dates { november, october }
+import ./testing/results { outline }
 import ./testing/samples { leeds }
 
 // Ann has one trip waiting, in a Golf whose log starts in October, at 1,000.
@@ -23,15 +23,6 @@ pub fn day_out() -> DayOut {
   OneCar { ann, bo, cat, golf } = one_car()
   trip = logged(ann, golf, leeds(1000, 1120))
   DayOut { ann, bo, cat, golf, trip }
-}
-
-pub fn splitting(
-  trip: TripVersion,
-  at: Int,
-  first: Usage = :business,
-  second: Usage = :private,
-) -> ExportCall<Text> {
-  Server.trips.split(Seen.of(trip), Split { at, first, second })
 }
 
 // Returns a driver's trips, in the odometer's order.

@@ -1,44 +1,24 @@
-import calls { Edit, ExportCall, Seen }
+import calls { Edit, Seen }
 import tasks
 import test_tabs { BrowserTab, browser_only, css }
 import server/scenarios { TestClient, wait }
-import ./account { signed_in }
-import ./amendments { switching }
-import ./autumn { Autumn, OneCar, accepted, closed_autumn, one_car, open_autumn }
-import ./cars { CarDetails, end_log }
-import ./closing { closing_call }
+import ./amendments
+import ./autumn { Autumn, OneCar, closed_autumn, one_car, open_autumn }
+import ./cars { CarDetails }
 import ./main { play }
-import ./months { read_odometer }
-import ./office { current }
-import ./people { id_of, rename_to }
-import ./rates { set_rate }
-import ./report { downloaded }
+import ./people
 import ./review
 import ./sheets
 import ./splits { DayOut, day_out }
 import ./trips
+import ./testing/accounts { id_of, rename_to, signed_in }
+import ./testing/actions {
+  accepted, approved, closing_call, current, end_log, issued, issuing, read_odometer, set_rate,
+  switching,
+}
 import ./testing/dates { august, december, march, november, october, september }
+import ./testing/results { figures, report_file }
 import ./testing/samples { forgot, leeds }
-
-// Returns the call that would issue a month as it stands now.
-pub fn issuing(clerk: TestClient, month: YearMonth) -> ExportCall<()> {
-  stage = clerk.send(Server.statements.show(month)).stage
-  Server.statements.issue(month, Seen.of(if stage is :preview(it) { it.fingerprint } else { "" }))
-}
-
-// Gives each line's driver, private miles, charge, adjustments and total, in pence.
-fn figures(clerk: TestClient, month: YearMonth) -> List<Text> {
-  clerk.send(Server.statements.show(month)).lines.map(line => {
-    BillLine { bill, driver, .. } = line
-    "{driver} {bill.private_miles()} {bill.charge()} {bill.adjustments()} {bill.total()}"
-  })
-}
-
-// Issues a month, and returns its figures.
-pub fn issued(clerk: TestClient, month: YearMonth) -> List<Text> {
-  clerk.send(issuing(clerk, month))
-  figures(clerk, month)
-}
 
 // The preview and the refusal have to agree.
 fn missing(clerk: TestClient, month: YearMonth) -> List<Text> {
@@ -48,12 +28,6 @@ fn missing(clerk: TestClient, month: YearMonth) -> List<Text> {
   expect clerk.send(issuing(clerk, month)) fails e
     and e.message == "The statement can't be issued: {preview.obstacles.join("; ")}."
   copy preview.obstacles
-}
-
-pub fn approved(clerk: TestClient, driver: TestClient, asking: ExportCall<Text>) -> Text {
-  id = driver.send(asking)
-  clerk.send(Server.review.approve(id))
-  id
 }
 
 test "a month is issued once its cars have closed, once, and in its turn" with scenarios {
@@ -100,7 +74,7 @@ test "amendments are charged once, before their month's statement or after it" w
   is_late = each(true, false)
   play(() => {
     Autumn { ann, bo, cat, golf, write_off, anns_private, .. } = closed_autumn()
-    (mileage, sheet) = (downloaded(cat, october), cat.send(Server.sheets.show(golf, october)))
+    (mileage, sheet) = (report_file(cat, october), cat.send(Server.sheets.show(golf, october)))
     if is_late { cat.send(issuing(cat, october)) }
     _ = approved(cat, ann, switching(anns_private, :business))
     _ = approved(cat, bo, Server.amendments.take_over(write_off, forgot(1133, 1163)))
@@ -114,7 +88,7 @@ test "amendments are charged once, before their month's statement or after it" w
     }
 
     expect issued(cat, december).is_empty()
-    expect downloaded(cat, october) == mileage
+    expect report_file(cat, october) == mileage
     expect cat.send(Server.sheets.show(golf, october)).rows == sheet.rows
   })
 }

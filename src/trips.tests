@@ -1,14 +1,14 @@
 import tasks
 import test_tabs { css }
-import time { Date }
 import server/saved_state
-import server/scenarios { TestClient, kill, start, wait }
-import ./main { play }
-import ./office { Office, current, logged, open_office }
-import ./testing/dates { feb, january, march }
-import ./testing/samples { backlog, drive, polo }
+import server/scenarios { kill, start, wait }
 import ./cars
+import ./main { play }
+import ./office { Office, open_office }
 import ./review
+import ./testing/actions { current, log_many, logged }
+import ./testing/dates { january, march }
+import ./testing/samples { backlog, drive, polo }
 
 test "a driver logs a trip, corrects it and deletes it" with scenarios {
   play(() => {
@@ -76,13 +76,6 @@ test "a trip is logged once, even if it's sent again after a restart" with scena
 
 const at_the_limit =
   "You've reached the limit of 500 waiting trips. Ask a clerk to go through them."
-
-// Each is a mile long, and they leave a gap from 1,000 to 2,000.
-pub fn log_many(driver: TestClient, car: Str, count: Int, on: Date = feb(10)) {
-  for i in 0..count {
-    _ = driver.send(Server.trips.log(car, drive(2000 + i, 2001 + i, on: on)))
-  }
-}
 
 test "nobody gets a 501st waiting trip, in any car, even by sending two at once" with scenarios {
   set_time_limit(5m)

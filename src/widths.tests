@@ -3,16 +3,14 @@ import calls { Edit, Seen }
 import test_tabs { BrowserTab, css, role }
 import server/scenarios
 import ../share/trip { Usage }
-import ./amendments { TakeoverDetails, switching }
-import ./autumn { OneCar, accepted, one_car }
+import ./amendments { TakeoverDetails }
+import ./autumn { OneCar, one_car }
 import ./cars { CarDetails }
-import ./closing { closing_call }
 import ./main { play }
-import ./months { WriteOffDetails, read_odometer }
-import ./office { logged }
-import ./people { rename_to }
+import ./months { WriteOffDetails }
 import ./review
-import ./statements { approved }
+import ./testing/accounts { rename_to }
+import ./testing/actions { accepted, approved, closing_call, logged, read_odometer, switching }
 import ./testing/dates { november, october }
 import ./testing/samples { drive, forgot, garage }
 
