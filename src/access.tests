@@ -7,7 +7,6 @@ import ./amendments { TakeoverDetails }
 import ./cars { CarDetails }
 import ./main { play }
 import ./months { EndReading }
-import ./office { Office, open_office }
 import ./people
 import ./report
 import ./review
@@ -17,6 +16,7 @@ import ./trips
 import ./testing/accounts { email_of, id_of, invited, joined, signed_in }
 import ./testing/actions { closing_call, current, issuing, logged, set_rate, splitting, switching }
 import ./testing/dates { february, january, march, november, october }
+import ./testing/office { Office, open_office }
 import ./testing/samples { drive, forgot, garage, golf }
 
 // This finds each export by itself. It fails if a driver can see or change what's another's, apart

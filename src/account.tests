@@ -2,10 +2,10 @@ import test_tabs { css, open_tab }
 import server/scenarios
 import ./cars { CarDetails }
 import ./main { play }
-import ./office { Office, open_office }
 import ./people
 import ./testing/accounts { invited, joined, sign_in_by_form, signed_in }
 import ./testing/actions { logged }
+import ./testing/office { Office, open_office }
 import ./testing/results { outline }
 import ./testing/samples { drive, golf }
 

@@ -3,14 +3,13 @@ import tasks
 import test_tabs { BrowserTab, css }
 import time { YearMonth }
 import server/scenarios { TestClient, wait }
-import ./autumn { Autumn, closed_autumn, open_autumn }
 import ./desk
 import ./main { play }
 import ./review
 import ./sheets
-import ./splits { DayOut, day_out }
 import ./testing/actions { accepted, closing_call, current, log_many, logged, switching }
 import ./testing/dates { march, november, october }
+import ./testing/office { Autumn, Office, closed_autumn, day_out, open_autumn }
 import ./testing/samples { drive, forgot, leeds }
 
 // Describes each amendment beneath a sheet in a few words.
@@ -23,12 +22,12 @@ fn beneath(reader: TestClient, car: Str, month: YearMonth = october) -> List<Tex
 test "a takeover has to fit in one write-off, in a closed month" with scenarios {
   play(() => {
     pool = open_autumn()
-    Autumn { ann, golf, write_off, bos_private, .. } = pool
+    Autumn { ann, car, bos_private, write_off, .. } = pool
     only_closed = "Only a write-off in a closed month can be taken over."
     expect ann.send(Server.amendments.take_over(write_off, forgot(1133, 1173))) fails e
       and e.message == only_closed
 
-    pool.close(golf)
+    pool.close(car)
     for (id, details, reason) in [
       (write_off, forgot(1160, 1180), "The write-off only runs from 1,133 to 1,173."),
       (write_off, forgot(1160, 1174), "The write-off only runs from 1,133 to 1,173."),
@@ -39,13 +38,13 @@ test "a takeover has to fit in one write-off, in a closed month" with scenarios 
       expect ann.send(Server.amendments.take_over(id, details)) fails e and e.message == reason
     }
 
-    expect beneath(ann, golf).is_empty()
+    expect beneath(ann, car).is_empty()
   })
 }
 
 test "two drivers share a write-off, and only its driver can withdraw a request" with scenarios {
   play(() => {
-    Autumn { ann, bo, cat, golf, polo, write_off, .. } = closed_autumn()
+    Autumn { clerk, ann, bo, car, other_car, write_off, .. } = closed_autumn()
     id = ann.send(Server.amendments.take_over(write_off, forgot(1150, 1173, :business)))
     for driver in [ann, bo] {
       expect driver.send(Server.amendments.take_over(write_off, forgot(1133, 1151))) fails e
@@ -53,47 +52,51 @@ test "two drivers share a write-off, and only its driver can withdraw a request"
     }
 
     _ = bo.send(Server.amendments.take_over(write_off, forgot(1133, 1150)))
-    expect beneath(bo, golf) == ["1133-1150 Bo private waiting", "1150-1173 Ann business waiting"]
-    expect beneath(bo, golf, november).is_empty() and beneath(bo, polo).is_empty()
+    expect beneath(bo, car) == ["1133-1150 Bo private waiting", "1150-1173 Ann business waiting"]
+    expect beneath(bo, car, november).is_empty() and beneath(bo, other_car).is_empty()
 
-    for other in [bo, cat] {
+    for other in [bo, clerk] {
       expect other.send(Server.amendments.withdraw(id)) fails e and e.kind is :forbidden
     }
 
     ann.send(Server.amendments.withdraw(id))
     _ = bo.send(Server.amendments.take_over(write_off, forgot(1150, 1151)))
-    expect beneath(ann, golf) == ["1133-1150 Bo private waiting", "1150-1151 Bo private waiting"]
+    expect beneath(ann, car) == ["1133-1150 Bo private waiting", "1150-1151 Bo private waiting"]
   })
 }
 
 test "of two drivers who ask for the same miles at once, one is saved" with scenarios {
   set_time_limit(5m)
   play(() => {
-    Autumn { ann, bo, cat, golf, write_off, .. } = closed_autumn()
+    Autumn { clerk, ann, bo, car, write_off, .. } = closed_autumn()
     (drivers, asking) = ([ann, bo], Server.amendments.take_over(write_off, forgot(1133, 1173)))
     replies = simulate(only: [], () => tasks.map_index(2, i => drivers[i].post_call(asking)))
     winner = replies.find_where(reply => reply.status() == 200) else panic("both were refused")
     expect replies[1 - winner].contains("has already asked")
 
-    for (reader, may_read) in [(drivers[winner], true), (cat, true), (drivers[1 - winner], false)] {
-      expect reader.send(Server.sheets.show(golf, october)).amendments is [line]
+    for (reader, may_read) in [
+      (drivers[winner], true),
+      (clerk, true),
+      (drivers[1 - winner], false),
+    ] {
+      expect reader.send(Server.sheets.show(car, october)).amendments is [line]
         and if may_read { line.reason == "I forgot" } else { line.reason is none }
     }
 
     // Declining it frees the miles.
-    cat.send(Server.review.decline(cat.send(Server.desk.to_do()).requests[0].id, "Not yours"))
+    clerk.send(Server.review.decline(clerk.send(Server.desk.to_do()).requests[0].id, "Not yours"))
     _ = drivers[1 - winner].send(asking)
-    expect beneath(cat, golf) == ["1133-1173 {["Bo", "Ann"][winner]} private waiting"]
+    expect beneath(clerk, car) == ["1133-1173 {["Bo", "Ann"][winner]} private waiting"]
   })
 }
 
 test "a waiting request counts toward the limit of 500, until it's withdrawn" with scenarios {
   set_time_limit(5m)
   play(() => {
-    Autumn { ann, golf, write_off, anns_private, .. } = closed_autumn()
-    log_many(ann, golf, 499, on: march.first_day())
+    Autumn { ann, car, write_off, anns_private, .. } = closed_autumn()
+    log_many(ann, car, 499, on: march.first_day())
     id = ann.send(Server.amendments.take_over(write_off, forgot(1133, 1140)))
-    logging = Server.trips.log(golf, drive(1210, 1220))
+    logging = Server.trips.log(car, drive(1210, 1220))
     asking = Server.amendments.take_over(write_off, forgot(1140, 1150))
     is_full = "You've reached the limit of 500 waiting trips and requests."
     expect ann.send(logging) fails e and e.message.starts_with(is_full)
@@ -110,18 +113,18 @@ test "a waiting request counts toward the limit of 500, until it's withdrawn" wi
 
 test "a decision is final, and its driver sees who made it" with scenarios {
   play(() => {
-    Autumn { ann, bo, cat, dee, golf, write_off, .. } = closed_autumn()
+    Autumn { clerk, ann, bo, car, other_clerk, write_off, .. } = closed_autumn()
     ids = [1133, 1140, 1150].map(start => {
       ann.send(Server.amendments.take_over(write_off, forgot(start, start + 5)))
     })
 
     expect ann.send(Server.review.approve(ids[0])) fails e and e.kind is :forbidden
     expect ann.send(Server.review.decline(ids[0], "No")) fails e and e.kind is :forbidden
-    cat.send(Server.review.approve(ids[0]))
-    dee.send(Server.review.decline(ids[1], "That was the garage"))
+    clerk.send(Server.review.approve(ids[0]))
+    other_clerk.send(Server.review.decline(ids[1], "That was the garage"))
     for id in ids[..2] {
       for call in [Server.review.approve(id), Server.review.decline(id, "No")] {
-        expect cat.send(call) fails e and e.message.starts_with("That request has already been")
+        expect clerk.send(call) fails e and e.message.starts_with("That request has already been")
       }
 
       expect ann.send(Server.amendments.withdraw(id)) fails e and e.kind is :forbidden
@@ -133,8 +136,8 @@ test "a decision is final, and its driver sees who made it" with scenarios {
 
     expect outcomes == ["waiting - -", "declined Dee That was the garage", "approved Cat -"]
     expect bo.send(Server.amendments.mine()).is_empty()
-    expect cat.send(Server.desk.to_do()).requests.map(line => line.id) == [ids[2]]
-    expect beneath(bo, golf) == ["1133-1138 Ann private approved", "1150-1155 Ann private waiting"]
+    expect clerk.send(Server.desk.to_do()).requests.map(line => line.id) == [ids[2]]
+    expect beneath(bo, car) == ["1133-1138 Ann private approved", "1150-1155 Ann private waiting"]
     expect bo.send(Server.amendments.take_over(write_off, forgot(1137, 1139))) fails e
       and e.message == "Ann has already asked for 1,133 to 1,138."
   })
@@ -143,9 +146,9 @@ test "a decision is final, and its driver sees who made it" with scenarios {
 test "of an approval, a refusal and a withdrawal at once, just one counts" with scenarios {
   set_time_limit(5m)
   play(() => {
-    Autumn { ann, cat, dee, write_off, .. } = closed_autumn()
+    Autumn { clerk, ann, other_clerk, write_off, .. } = closed_autumn()
     id = ann.send(Server.amendments.take_over(write_off, forgot(1133, 1173)))
-    people = [copy ann, cat, dee]
+    people = [copy ann, clerk, other_clerk]
     calls = [
       Server.amendments.withdraw(id),
       Server.review.approve(id),
@@ -163,13 +166,13 @@ test "of an approval, a refusal and a withdrawal at once, just one counts" with 
 test "only its driver can switch a trip, and only on a closed sheet" with scenarios {
   play(() => {
     pool = open_autumn()
-    Autumn { ann, bo, cat, golf, write_off, bos_private, .. } = pool
-    returned = logged(bo, golf, drive(1100, 1110, :private, on: october.first_day()))
-    cat.send(Server.review.return_trip(Seen.of(returned), "Logged twice"))
+    Autumn { clerk, ann, bo, car, bos_private, write_off, .. } = pool
+    returned = logged(bo, car, drive(1100, 1110, :private, on: october.first_day()))
+    clerk.send(Server.review.return_trip(Seen.of(returned), "Logged twice"))
     expect bo.send(switching(bos_private, :business)) fails e and e.kind is :not_found
 
-    pool.close(golf, [october])
-    for other in [ann, cat] {
+    pool.close(car, [october])
+    for other in [ann, clerk] {
       expect other.send(switching(bos_private, :business)) fails e and e.kind is :forbidden
     }
 
@@ -180,19 +183,19 @@ test "only its driver can switch a trip, and only on a closed sheet" with scenar
     expect bo.send(switching(bos_private, :private)) fails e
       and e.message == "Those miles already count as private."
     _ = bo.send(switching(bos_private, :business))
-    expect beneath(ann, golf) == ["1100-1133 Bo business waiting"]
+    expect beneath(ann, car) == ["1100-1133 Bo business waiting"]
   })
 }
 
 test "a takeover is switched once it's approved, one request at a time, and back" with scenarios {
   play(() => {
-    Autumn { ann, bo, cat, golf, write_off, .. } = closed_autumn()
+    Autumn { clerk, ann, bo, car, write_off, .. } = closed_autumn()
     takeover = ann.send(Server.amendments.take_over(write_off, forgot(1133, 1173)))
     expect ann.send(switching(takeover, :business)) fails e and e.kind is :not_found
-    cat.send(Server.review.approve(takeover))
+    clerk.send(Server.review.approve(takeover))
     expect bo.send(switching(takeover, :business)) fails e and e.kind is :forbidden
 
-    cat.send(Server.review.decline(ann.send(switching(takeover, :business)), "No"))
+    clerk.send(Server.review.decline(ann.send(switching(takeover, :business)), "No"))
     for usage in [Usage.business, :private, :business] {
       expect ann.send(switching(takeover, usage.other())) fails e
         and e.message.contains("already count as")
@@ -202,11 +205,11 @@ test "a takeover is switched once it's approved, one request at a time, and back
           and e.message == "A switch of those miles is already waiting."
       }
 
-      cat.send(Server.review.approve(id))
+      clerk.send(Server.review.approve(id))
       expect ann.send(switching(id, usage.other())) fails e and e.kind is :not_found
     }
 
-    expect beneath(bo, golf) == ["private", "business", "private", "business"].map(usage => {
+    expect beneath(bo, car) == ["private", "business", "private", "business"].map(usage => {
       "1133-1173 Ann {usage} approved"
     })
   })
@@ -215,23 +218,23 @@ test "a takeover is switched once it's approved, one request at a time, and back
 test "of two switches of a trip that are sent at once, one is saved" with scenarios {
   set_time_limit(5m)
   play(() => {
-    Autumn { ann, golf, anns_private, .. } = closed_autumn()
+    Autumn { ann, car, anns_private, .. } = closed_autumn()
     asking = switching(anns_private, :business)
     replies = simulate(only: [], () => tasks.map_index(2, _ => ann.post_call(asking)))
     expect replies.count(reply => reply.contains("already waiting")) == 1
-    expect beneath(ann, golf) == ["1173-1200 Ann business waiting"]
+    expect beneath(ann, car) == ["1173-1200 Ann business waiting"]
   })
 }
 
 test "an amendment goes on the sheet that has its miles, whatever the trip's date" with scenarios {
   play(() => {
     pool = open_autumn()
-    Autumn { ann, cat, polo, .. } = pool
-    id = accepted(cat, ann, polo, november, 1050, 1060, :private)
-    _ = accepted(cat, ann, polo, october, 1060, 1070, :private)
-    pool.close(polo)
+    Autumn { clerk, ann, other_car, .. } = pool
+    id = accepted(clerk, ann, other_car, november, 1050, 1060, :private)
+    _ = accepted(clerk, ann, other_car, october, 1060, 1070, :private)
+    pool.close(other_car)
     _ = ann.send(switching(id, :business))
-    expect beneath(ann, polo) == ["1050-1060 Ann business waiting"]
+    expect beneath(ann, other_car) == ["1050-1060 Ann business waiting"]
     expect ann.send(Server.amendments.mine())[0].month == october
   })
 }
@@ -239,8 +242,8 @@ test "an amendment goes on the sheet that has its miles, whatever the trip's dat
 test "a driver asks from the sheet, a clerk decides under Review, and the sheet stays as it was"
     with scenarios, test_tabs {
   play(() => {
-    Autumn { ann, bo, cat, golf, .. } = closed_autumn()
-    (tab, requests) = (ann.open_tab("/cars/{golf}/2026-10"), css(".amendments tbody tr"))
+    Autumn { clerk, ann, bo, car, .. } = closed_autumn()
+    (tab, requests) = (ann.open_tab("/cars/{car}/2026-10"), css(".amendments tbody tr"))
     as_closed = tab.texts(css(".chain .words, .legend, .driver"))
     expect tab.texts(css(".chain button"))
       == ["Switch to private", "Take over", "Switch to business"]
@@ -255,12 +258,12 @@ test "a driver asks from the sheet, a clerk decides under Review, and the sheet 
     tab.click("Switch 1,173 to 1,200 to business")
     tab.type("Reason", "A client")
     tab.click("Ask the clerk")
-    expect bo.open_tab("/cars/{golf}/2026-10").texts(requests) == [
+    expect bo.open_tab("/cars/{car}/2026-10").texts(requests) == [
       "Ann Take over 1,133 to 1,163 as private 30 Waiting",
       "Ann Switch 1,173 to 1,200 to business 27 Waiting",
     ]
 
-    review = cat.open_tab("/review")
+    review = clerk.open_tab("/review")
     expect review.texts(requests) == [
       "Ann Golf, October 2026 Take over 1,133 to 1,163 as private 30 Dentist Approve Decline",
       "Ann Golf, October 2026 Switch 1,173 to 1,200 to business 27 A client Approve Decline",
@@ -292,16 +295,16 @@ test "a driver asks from the sheet, a clerk decides under Review, and the sheet 
 test "My trips says what a switched trip counts as, and keeps its totals as logged"
     with scenarios, test_tabs {
   play(() => {
-    DayOut { ann, cat, golf, trip, .. } = day_out()
+    (Office { clerk, ann, car, .. }, trip) = day_out()
     _ = ann.send(Server.trips.correct(trip.id, Edit.of(trip.details, leeds(1000, 1120, :private))))
-    cat.send(Server.review.accept(Seen.of(current(ann, trip.id))))
-    cat.send(closing_call(cat, golf, october))
+    clerk.send(Server.review.accept(Seen.of(current(ann, trip.id))))
+    clerk.send(closing_call(clerk, car, october))
     tab = ann.open_tab("/trips")
     expect_trip(tab, "Private Leeds Accepted Switch to business")
 
     _ = ann.send(switching(trip.id, :business))
     expect_trip(tab, "Private Leeds Accepted")
-    desk = cat.open_tab("/review")
+    desk = clerk.open_tab("/review")
     expect desk.is_visible("0 trips and 1 request waiting, and 4 months to close.")
     desk.click("Approve 1,000 to 1,120")
     expect desk.is_visible("0 trips and 0 requests waiting, and 4 months to close.")
@@ -310,10 +313,10 @@ test "My trips says what a switched trip counts as, and keeps its totals as logg
     // It still counts as business while a switch back waits, and if that's declined.
     back = ann.send(switching(trip.id, :private))
     expect_trip(tab, "Logged as private Now counts as business Leeds Accepted")
-    cat.send(Server.review.decline(back, "It was a client"))
+    clerk.send(Server.review.decline(back, "It was a client"))
     expect_trip(tab, "Logged as private Now counts as business Leeds Accepted Switch to private")
 
-    cat.send(Server.review.approve(ann.send(switching(trip.id, :private))))
+    clerk.send(Server.review.approve(ann.send(switching(trip.id, :private))))
     expect_trip(tab, "Private Leeds Accepted Switch to business")
   })
 }

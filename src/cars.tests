@@ -2,11 +2,11 @@ import test_tabs { css }
 import server/scenarios
 import ./main { play }
 import ./months { EndReading }
-import ./office { Office, open_office }
 import ./trips
 import ./testing/accounts { signed_in }
 import ./testing/actions { closing_call, logged, read_odometer }
 import ./testing/dates { february, january, march }
+import ./testing/office { Office, open_office }
 import ./testing/results { outline }
 import ./testing/samples { drive, golf, polo }
 

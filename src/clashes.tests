@@ -5,12 +5,12 @@ import test_tabs { css }
 import server/scenarios { becomes_true }
 import ./entry { max_short_miles }
 import ./main { play }
-import ./office { Office, open_office }
 import ./review
 import ./trips
 import ./testing/accounts { joined }
 import ./testing/actions { current, logged }
 import ./testing/dates { feb }
+import ./testing/office { Office, open_office }
 import ./testing/results { outline }
 import ./testing/samples { drive }
 

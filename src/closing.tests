@@ -2,16 +2,15 @@ import calls { Edit }
 import tasks
 import test_tabs { css }
 import server/scenarios { TestClient, kill, start }
-import ./autumn { open_autumn }
 import ./cars { CarDetails }
 import ./main { play }
 import ./months { EndReading, WriteOffDetails }
-import ./office { Office, open_office }
 import ./review
 import ./trips
 import ./testing/accounts { invited, joined, rename_to }
 import ./testing/actions { accepted, closing_call, current, end_log, logged, read_odometer, redo }
 import ./testing/dates { december, feb, february, march, november, october }
+import ./testing/office { Autumn, Office, open_autumn, open_office }
 import ./testing/results { outline }
 import ./testing/samples { drive, garage, golf }
 
@@ -234,51 +233,51 @@ fn november_car(clerk: TestClient, plate: Text = "G1", last_month: YearMonth? = 
 
 test "a car's last month waits for the reading that shows its last miles" with scenarios {
   play(() => {
-    (cat, _) = invited("Cat", :clerk)
-    car = november_car(cat, last_month: november)
-    _ = accepted(cat, joined("Ann"), car, november, 1000, 1100, :business)
-    expect cat.send(closing_call(cat, car, november)) fails e and e.message == wants_a_reading
+    (clerk, _) = invited("Cat", :clerk)
+    car = november_car(clerk, last_month: november)
+    _ = accepted(clerk, joined("Ann"), car, november, 1000, 1100, :business)
+    expect clerk.send(closing_call(clerk, car, november)) fails e and e.message == wants_a_reading
 
-    read_odometer(cat, car, november, 1400)
-    expect outline(cat, car, november) == ["1000-1100 Ann", "1100-1400 gap Ann/-"]
-    _ = cat.send(Server.months.write_off(car, november, garage(1100, 1400)))
-    cat.send(closing_call(cat, car, november))
-    shown = cat.send(Server.sheets.show(car, november))
+    read_odometer(clerk, car, november, 1400)
+    expect outline(clerk, car, november) == ["1000-1100 Ann", "1100-1400 gap Ann/-"]
+    _ = clerk.send(Server.months.write_off(car, november, garage(1100, 1400)))
+    clerk.send(closing_call(clerk, car, november))
+    shown = clerk.send(Server.sheets.show(car, november))
     expect shown.closed is not none and (shown.first, shown.last) == (1000, 1400)
   })
 }
 
 test "a closed month can be made a car's last only if it has a month-end reading" with scenarios {
   play(() => {
-    (cat, _) = invited("Cat", :clerk)
-    car = november_car(cat)
-    _ = accepted(cat, joined("Ann"), car, november, 1000, 1100, :business)
-    cat.send(closing_call(cat, car, november))
-    expect end_log(cat, car, november) fails e
+    (clerk, _) = invited("Cat", :clerk)
+    car = november_car(clerk)
+    _ = accepted(clerk, joined("Ann"), car, november, 1000, 1100, :business)
+    clerk.send(closing_call(clerk, car, november))
+    expect end_log(clerk, car, november) fails e
       and e.message
         == "November 2026 closed with no month-end reading. Choose December 2026, and give the final reading there."
 
-    end_log(cat, car, december)
-    expect cat.send(closing_call(cat, car, december)) fails e and e.message == wants_a_reading
-    read_odometer(cat, car, december, 1100)
-    cat.send(closing_call(cat, car, december))
+    end_log(clerk, car, december)
+    expect clerk.send(closing_call(clerk, car, december)) fails e and e.message == wants_a_reading
+    read_odometer(clerk, car, december, 1100)
+    clerk.send(closing_call(clerk, car, december))
 
-    other = november_car(cat, plate: "G2")
-    read_odometer(cat, other, november, 1000)
-    cat.send(closing_call(cat, other, november))
-    end_log(cat, other, november)
+    other = november_car(clerk, plate: "G2")
+    read_odometer(clerk, other, november, 1000)
+    clerk.send(closing_call(clerk, other, november))
+    end_log(clerk, other, november)
   })
 }
 
 test "no screen calls a car's last month ready while it has no reading" with scenarios, test_tabs {
   play(() => {
-    (cat, _) = invited("Cat", :clerk)
-    car = november_car(cat, last_month: november)
-    read_odometer(cat, car, november, 1000)
-    read_odometer(cat, car, november, none)
-    expect cat.send(closing_call(cat, car, november)) fails e and e.message == wants_a_reading
+    (clerk, _) = invited("Cat", :clerk)
+    car = november_car(clerk, last_month: november)
+    read_odometer(clerk, car, november, 1000)
+    read_odometer(clerk, car, november, none)
+    expect clerk.send(closing_call(clerk, car, november)) fails e and e.message == wants_a_reading
 
-    tab = cat.open_tab("/review")
+    tab = clerk.open_tab("/review")
     expect tab.texts(css(".list small")) == ["The car's last month needs a month-end reading"]
     tab.click("See the sheet")
     expect tab.texts(css(".to-do")) == ["The car's last month needs a month-end reading"]
@@ -316,15 +315,16 @@ test "a gap names the returned trip that left it, and closing warns of a log tha
     with scenarios, test_tabs {
   play(() => {
     pool = open_autumn()
-    (ann, bo, cat, car, day) = (pool.ann, pool.bo, pool.cat, pool.golf, december.first_day())
+    Autumn { clerk, ann, bo, car, .. } = pool
+    day = december.first_day()
     pool.close(car, [october, november])
-    read_odometer(cat, car, december, 1280)
+    read_odometer(clerk, car, december, 1280)
     trips = [
       logged(ann, car, drive(1210, 1230, on: day)),
       logged(ann, car, drive(1230, 1260, on: day)),
       logged(bo, car, drive(1260, 1300, on: day)),
     ]
-    cat.send(Server.review.return_trip(Seen.of(trips[1]), "You were ill"))
+    clerk.send(Server.review.return_trip(Seen.of(trips[1]), "You were ill"))
 
     bos_tab = bo.open_tab("/cars/{car}/2026-12")
     expect bos_tab.texts(css("li.gap p")) == [
@@ -337,8 +337,8 @@ test "a gap names the returned trip that left it, and closing warns of a log tha
     expect bo.open_tab("/").texts(css(".reminders strong")) == ["Golf: 30 miles unclaimed"]
 
     _ = ann.send(Server.trips.correct(trips[1].id, Edit.of(trips[1].details, trips[1].details)))
-    cat.send(Server.review.accept_all(Seen.of(trips)))
-    tab = cat.open_tab("/cars/{car}/2026-12")
+    clerk.send(Server.review.accept_all(Seen.of(trips)))
+    tab = clerk.open_tab("/cars/{car}/2026-12")
     tab.click("Close December 2026")
     expect tab.is_visible(
       "This locks 90 miles, up to 1,300. The log runs 20 miles past the month-end reading. It can't be undone."

@@ -1,15 +1,14 @@
 import calls { Edit, Seen }
 import test_tabs { BrowserTab, css, open_blank_tab }
 import server/scenarios { wait }
-import ./autumn { OneCar, one_car }
 import ./cars { CarDetails }
 import ./main { play }
-import ./office { Office, open_office }
 import ./review
 import ./trips
 import ./testing/accounts { sign_in_by_form, signed_in }
 import ./testing/actions { current, logged }
 import ./testing/dates { october }
+import ./testing/office { Office, october_office, open_office }
 import ./testing/samples { drive, polo }
 
 test "the clerk accepts several trips at once, and sees which months can close"
@@ -67,12 +66,12 @@ fn found(tab: BrowserTab, search: Str) -> List<Text> {
 test "either of a trip's readings finds it, and they sort as numbers" with scenarios, test_tabs {
   is_review = each(true, false)
   play(() => {
-    OneCar { ann, cat, golf, .. } = one_car()
+    Office { clerk, ann, car, .. } = october_office()
     for (start, end) in [(1300, 1400), (10_000, 10_050), (1200, 1300)] {
-      _ = logged(ann, golf, drive(start, end, on: october.first_day()))
+      _ = logged(ann, car, drive(start, end, on: october.first_day()))
     }
 
-    tab = if is_review { cat.open_tab("/review") } else { ann.open_tab("/trips") }
+    tab = if is_review { clerk.open_tab("/review") } else { ann.open_tab("/trips") }
     in_order: List<Text> = ["1,200 to 1,300", "1,300 to 1,400", "10,000 to 10,050"]
     tab.click("Readings")
     expect found(tab, "") == in_order

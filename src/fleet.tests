@@ -2,10 +2,10 @@ import calls { Seen }
 import test_tabs { css }
 import server/scenarios
 import ./main { play }
-import ./office { Office, open_office }
 import ./review
 import ./testing/actions { logged }
 import ./testing/dates { february, march }
+import ./testing/office { Office, open_office }
 import ./testing/samples { drive, polo }
 
 test "the first screen sums up each car, and reminds only the drivers concerned"

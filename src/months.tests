@@ -2,10 +2,10 @@ import tasks
 import test_tabs { css }
 import server/scenarios
 import ./main { play }
-import ./office { Office, open_office }
 import ./trips
 import ./testing/actions { logged }
 import ./testing/dates { february, march }
+import ./testing/office { Office, open_office }
 import ./testing/results { outline }
 import ./testing/samples { drive, garage }
 

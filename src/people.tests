@@ -3,7 +3,6 @@ import tasks
 import test_tabs { css, open_tab }
 import server/scenarios { anonymous, checkpoint, kill, start }
 import ./main { play }
-import ./office { Office, open_office }
 import ./people
 import ./reset
 import ./review
@@ -11,6 +10,7 @@ import ./roles { Role }
 import ./testing/accounts { email_of, id_of, invited, listed, mailed_code, signed_in }
 import ./testing/actions { closing_call, logged }
 import ./testing/dates { february, march }
+import ./testing/office { Office, open_office }
 import ./testing/results { outline, report_file }
 import ./testing/samples { drive }
 

@@ -4,11 +4,11 @@ import server/scenarios { anonymous }
 import ./cars
 import ./main { play }
 import ./months
-import ./office { Office, open_office }
 import ./review
 import ./testing/accounts { rename_to }
 import ./testing/actions { closing_call, logged }
 import ./testing/dates { february, march }
+import ./testing/office { Office, open_office }
 import ./testing/results { report_file }
 import ./testing/samples { drive, garage, polo }
 

@@ -5,12 +5,12 @@ import test_tabs { css }
 import server/saved_state
 import server/scenarios { becomes_true, wait }
 import ./main { play }
-import ./office { Office, open_office }
 import ./roles { Role }
 import ./trips
 import ./testing/accounts { invited }
 import ./testing/actions { current, logged }
 import ./testing/dates { march }
+import ./testing/office { Office, open_office }
 import ./testing/results { outline }
 import ./testing/samples { backlog, drive }
 

@@ -4,9 +4,9 @@ import ./car { Car, Closing }
 import ./cars
 import ./entry { Trip }
 import ./main { play }
-import ./office { Office, open_office }
 import ./testing/actions { logged }
 import ./testing/dates { feb, february, january, march }
+import ./testing/office { Office, open_office }
 import ./testing/results { outline }
 import ./testing/samples { drive, span }
 

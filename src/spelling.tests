@@ -2,14 +2,14 @@ import calls { Edit }
 import test_tabs { css }
 import server/scenarios
 import ./account
-import ./autumn { OneCar, one_car }
 import ./cars { CarDetails }
 import ./fleet
 import ./main { play }
 import ./people
 import ./testing/accounts { rename_to }
 import ./testing/dates { october }
-import ./testing/samples { polo }
+import ./testing/office { Office, october_office }
+import ./testing/samples { golf, polo }
 
 fn only_allowed_in(what: Str) -> Text {
   "A {what} can have only letters, accents and other marks, digits, punctuation, spaces, and the joiners that some scripts need."
@@ -17,30 +17,32 @@ fn only_allowed_in(what: Str) -> Text {
 
 test "a blank character can't be put in a name or a plate" with scenarios {
   play(() => {
-    OneCar { cat, golf, .. } = one_car()
-    car = CarDetails { ..samples.golf(), first_month: october }
+    Office { clerk, car, .. } = october_office()
+    saved = CarDetails { ..golf(), first_month: october }
     for blank in "\u{2800}\u{1d159}\u{fff9}".chars {
-      expect rename_to(cat, "Bo", "Ann{blank}") fails e and e.message == only_allowed_in("name")
-      expect cat.send(Server.account.rename(Edit.of("Cat", "Ann{blank}"))) fails e
+      expect rename_to(clerk, "Bo", "Ann{blank}") fails e and e.message == only_allowed_in("name")
+      expect clerk.send(Server.account.rename(Edit.of("Cat", "Ann{blank}"))) fails e
         and e.message == only_allowed_in("name")
-      expect cat.send(Server.people.invite("{blank}", "cy@example.com", :driver)) fails e
+      expect clerk.send(Server.people.invite("{blank}", "cy@example.com", :driver)) fails e
         and e.message == only_allowed_in("name")
 
       plate: Text = "AB12 CDE{blank}"
-      expect cat.send(Server.cars.add(CarDetails { ..polo(), plate })) fails e
+      expect clerk.send(Server.cars.add(CarDetails { ..polo(), plate })) fails e
         and e.message == only_allowed_in("plate")
-      expect cat.send(Server.cars.update(golf, Edit.of(car, CarDetails { ..car, plate }))) fails e
-        and e.message == only_allowed_in("plate")
+      expect clerk.send(Server.cars.update(car, Edit.of(saved, CarDetails {
+        ..saved,
+        plate,
+      }))) fails e and e.message == only_allowed_in("plate")
     }
 
-    expect cat.send(Server.people.list()).map(it => it.name) == ["Admin", "Ann", "Bo", "Cat"]
-    expect cat.send(Server.fleet.overview()).map(it => it.details.plate) == ["AB12 CDE"]
+    expect clerk.send(Server.people.list()).map(it => it.name) == ["Admin", "Ann", "Bo", "Cat"]
+    expect clerk.send(Server.fleet.overview()).map(it => it.details.plate) == ["AB12 CDE"]
   })
 }
 
 test "the form says what's allowed in a name" with scenarios, test_tabs {
   play(() => {
-    tab = one_car().cat.open_tab("/people")
+    tab = october_office().clerk.open_tab("/people")
     tab.click("More for bo@example.com")
     tab.click("Change name")
     tab.type("New name", "Ann\u{2800}")
@@ -51,7 +53,7 @@ test "the form says what's allowed in a name" with scenarios, test_tabs {
 
 test "names and plates can be in any alphabet" with scenarios {
   play(() => {
-    cat = one_car().cat
+    clerk = october_office().clerk
     for i, name in [
       "Zoë O'Neil-Smith Jr.",
       "李明",
@@ -61,11 +63,11 @@ test "names and plates can be in any alphabet" with scenarios {
       "ශ්\u{200d}රියානි",
       "葛\u{e0100}城\u{3000}ミサト",
     ] {
-      cat.send(Server.people.invite(name, "new{i}@example.com", :driver))
+      clerk.send(Server.people.invite(name, "new{i}@example.com", :driver))
     }
 
     for plate in ["MÜ-AB 123", "京A·12345", "أ ب ج ١٢٣"] {
-      _ = cat.send(Server.cars.add(CarDetails { ..polo(), plate }))
+      _ = clerk.send(Server.cars.add(CarDetails { ..polo(), plate }))
     }
   })
 }

@@ -3,8 +3,7 @@ import calls { Edit, Seen }
 import tasks
 import test_tabs { BrowserTab, css }
 import server/scenarios { TestClient, wait }
-import ../share/trip { Split, TripDetails, TripVersion, Usage }
-import ./autumn { OneCar, one_car }
+import ../share/trip { Split, TripDetails, Usage }
 import ./main { play }
 import ./review
 import ./sheets
@@ -13,17 +12,9 @@ import ./testing/actions {
   closing_call, current, issued, log_many, logged, read_odometer, splitting,
 }
 import ./testing/dates { november, october }
+import ./testing/office { Office, day_out }
 import ./testing/results { outline }
 import ./testing/samples { leeds }
-
-// Ann has one trip waiting, in a Golf whose log starts in October, at 1,000.
-pub data DayOut { ann: TestClient, bo: TestClient, cat: TestClient, golf: Text, trip: TripVersion }
-
-pub fn day_out() -> DayOut {
-  OneCar { ann, bo, cat, golf } = one_car()
-  trip = logged(ann, golf, leeds(1000, 1120))
-  DayOut { ann, bo, cat, golf, trip }
-}
 
 // Returns a driver's trips, in the odometer's order.
 fn trips_of(driver: TestClient) -> List<TripDetails> {
@@ -36,17 +27,17 @@ const out_of_range =
 test "a trip becomes two that keep its date and note, and each then goes its own way"
     with scenarios {
   play(() => {
-    DayOut { ann, bo, cat, golf, trip } = day_out()
+    (Office { clerk, ann, bo, car }, trip) = day_out()
     second = ann.send(splitting(trip, 1100))
     expect trips_of(ann) == [leeds(1000, 1100), leeds(1100, 1120, :private)]
-    expect outline(ann, golf, october) == ["1000-1100 Ann", "1100-1120 Ann"]
-    for row in bo.send(Server.sheets.show(golf, october)).rows {
+    expect outline(ann, car, october) == ["1000-1100 Ann", "1100-1120 Ann"]
+    for row in bo.send(Server.sheets.show(car, october)).rows {
       expect row.content is :trip(line) and line.version.details.note == "" and not line.is_claim
     }
 
     // The clerk can't accept the whole trip any more.
-    expect cat.send(Server.review.accept(Seen.of(trip))) fails e and e.code == "changed_elsewhere"
-    cat.send(Server.review.return_trip(Seen.of(current(ann, second)), "Really?"))
+    expect clerk.send(Server.review.accept(Seen.of(trip))) fails e and e.code == "changed_elsewhere"
+    clerk.send(Server.review.return_trip(Seen.of(current(ann, second)), "Really?"))
     expect current(ann, trip.id).status is :waiting
     ann.send(Server.trips.delete(Seen.of(current(ann, trip.id))))
     expect trips_of(ann) == [leeds(1100, 1120, :private)]
@@ -55,7 +46,7 @@ test "a trip becomes two that keep its date and note, and each then goes its own
 
 test "a trip is only split strictly between its readings, and one mile isn't" with scenarios {
   play(() => {
-    DayOut { ann, trip, .. } = day_out()
+    (Office { ann, .. }, trip) = day_out()
     for at in [Int.min_value(), -1, 999, 1000, 1120, 1121, 1_000_000, Int.max_value()] {
       expect ann.send(splitting(trip, at)) fails e and e.message == out_of_range
     }
@@ -71,16 +62,16 @@ test "a trip is only split strictly between its readings, and one mile isn't" wi
 
 test "only its driver splits a trip, and only while it waits" with scenarios {
   play(() => {
-    DayOut { ann, bo, cat, trip, .. } = day_out()
-    for other in [copy bo, copy cat] {
+    (Office { clerk, ann, bo, .. }, trip) = day_out()
+    for other in [copy bo, copy clerk] {
       expect other.send(splitting(trip, 1100)) fails e
         and e.message == "Only its driver can change a trip."
     }
 
-    cat.send(Server.review.accept(Seen.of(trip)))
+    clerk.send(Server.review.accept(Seen.of(trip)))
     expect ann.send(splitting(current(ann, trip.id), 1100)) fails e
       and e.message.contains("has been accepted")
-    cat.send(Server.review.return_trip(Seen.of(current(ann, trip.id)), "All business?"))
+    clerk.send(Server.review.return_trip(Seen.of(current(ann, trip.id)), "All business?"))
     expect ann.send(splitting(current(ann, trip.id), 1100)) fails e
       and e.message == "That trip was returned. Send it again before splitting it."
     expect trips_of(ann) == [leeds(1000, 1120)]
@@ -93,7 +84,7 @@ test "only its driver splits a trip, and only while it waits" with scenarios {
 
 test "of two splits that are sent at once, one is saved" with scenarios {
   play(() => {
-    DayOut { ann, trip, .. } = day_out()
+    (Office { ann, .. }, trip) = day_out()
     readings = [1050, 1100]
     replies = simulate(only: [], () => {
       tasks.map_index(2, i => ann.post_call(splitting(trip, readings[i])))
@@ -109,11 +100,11 @@ test "of two splits that are sent at once, one is saved" with scenarios {
 
 test "a trip that's split as the clerk accepts it is one or the other" with scenarios {
   play(() => {
-    DayOut { ann, cat, trip, .. } = day_out()
+    (Office { clerk, ann, .. }, trip) = day_out()
     replies = simulate(only: [], () => {
       tasks.map_index(2, i => match i {
         0 => ann.post_call(splitting(trip, 1100))
-        else => cat.post_call(Server.review.accept(Seen.of(trip)))
+        else => clerk.post_call(Server.review.accept(Seen.of(trip)))
       })
     })
 
@@ -132,7 +123,7 @@ test "a split is refused if anything in the trip has changed" with scenarios {
   )
 
   play(() => {
-    DayOut { ann, trip, .. } = day_out()
+    (Office { ann, .. }, trip) = day_out()
     _ = ann.send(Server.trips.correct(trip.id, Edit.of(trip.details, changed)))
     expect ann.send(splitting(trip, 1100)) fails e and e.code == "changed_elsewhere"
     expect trips_of(ann) == [changed]
@@ -142,7 +133,7 @@ test "a split is refused if anything in the trip has changed" with scenarios {
 test "both parts are saved or neither is, even if the server crashes or its disk fails"
     with scenarios {
   play(() => {
-    DayOut { ann, trip, .. } = day_out()
+    (Office { ann, .. }, trip) = day_out()
     same_call = ann.with_header("idempotency-key", "k1")
     both: List<TripDetails> = [leeds(1000, 1100), leeds(1100, 1120, :private)]
     _ = simulate(() => same_call.post_call(splitting(trip, 1100)))
@@ -154,26 +145,26 @@ test "both parts are saved or neither is, even if the server crashes or its disk
 
 test "a split at the month-end reading puts a later month's miles on its own sheet" with scenarios {
   play(() => {
-    DayOut { ann, cat, golf, trip, .. } = day_out()
+    (Office { clerk, ann, car, .. }, trip) = day_out()
     later = TripDetails { ..trip.details, date: november.first_day() }
     _ = ann.send(Server.trips.correct(trip.id, Edit.of(trip.details, later)))
-    read_odometer(cat, golf, october, 1080)
-    expect outline(ann, golf, october) == ["1000-1120 Ann"]
-    expect ann.send(Server.sheets.show(golf, october)).last == 1120
+    read_odometer(clerk, car, october, 1080)
+    expect outline(ann, car, october) == ["1000-1120 Ann"]
+    expect ann.send(Server.sheets.show(car, october)).last == 1120
 
     _ = ann.send(splitting(current(ann, trip.id), 1080))
-    expect outline(ann, golf, october) == ["1000-1080 Ann"]
-    expect ann.send(Server.sheets.show(golf, october)).last == 1080
-    expect outline(ann, golf, november) == ["1080-1120 Ann"]
+    expect outline(ann, car, october) == ["1000-1080 Ann"]
+    expect ann.send(Server.sheets.show(car, october)).last == 1080
+    expect outline(ann, car, november) == ["1080-1120 Ann"]
   })
 }
 
 test "a claim can be split though a trip has been logged over it, and both parts stay claims"
     with scenarios {
   play(() => {
-    DayOut { ann, bo, golf, .. } = day_out()
-    first = bo.send(Server.trips.claim_gap(golf, leeds(1120, 1160)))
-    _ = logged(ann, golf, leeds(1130, 1170))
+    (Office { ann, bo, car, .. }, _) = day_out()
+    first = bo.send(Server.trips.claim_gap(car, leeds(1120, 1160)))
+    _ = logged(ann, car, leeds(1130, 1170))
     second = bo.send(splitting(current(bo, first), 1140, :business, :business))
     expect trips_of(bo) == [leeds(1120, 1140), leeds(1140, 1160)]
     expect bo.send(Server.trips.mine()).all(line => line.is_claim)
@@ -187,9 +178,9 @@ test "a split can make a driver's 500th waiting trip, but no more, even with two
     with scenarios {
   set_time_limit(5m)
   play(() => {
-    DayOut { ann, golf, trip, .. } = day_out()
-    long = [trip, logged(ann, golf, leeds(1120, 1200))]
-    log_many(ann, golf, 497)
+    (Office { ann, car, .. }, trip) = day_out()
+    long = [trip, logged(ann, car, leeds(1120, 1200))]
+    log_many(ann, car, 497)
     replies = simulate(only: [], () => {
       tasks.map_index(2, i => ann.post_call(splitting(long[i], long[i].details.start + 10)))
     })
@@ -225,8 +216,8 @@ fn offered(tab: BrowserTab, readings: Str = "1,000 to 1,120") -> List<Text> {
 test "a driver splits a day out on its sheet, and is charged for just the private part"
     with scenarios, test_tabs {
   play(() => {
-    DayOut { ann, cat, golf, .. } = day_out()
-    tab = ann.open_tab("/cars/{golf}/2026-10")
+    (Office { clerk, ann, car, .. }, _) = day_out()
+    tab = ann.open_tab("/cars/{car}/2026-10")
     open_form(tab)
     expect tab.is_checked(choice(1, :business)) and tab.is_checked(choice(2, :business))
     tab.type("Reading to split at", "1,100")
@@ -238,18 +229,18 @@ test "a driver splits a day out on its sheet, and is charged for just the privat
       == ["Ann · 100 miles, business Oct 5 · Leeds", "Ann · 20 miles, private Oct 5 · Leeds"]
     expect tab.texts(css(".chain .status")) == ["Waiting", "Waiting"]
 
-    desk = cat.open_tab("/review")
+    desk = clerk.open_tab("/review")
     desk.click("Accept 1,000 to 1,100")
     desk.click("Accept 1,100 to 1,120")
-    cat.send(closing_call(cat, golf, october))
-    expect issued(cat, october) == ["Ann 20 300 0 300"]
+    clerk.send(closing_call(clerk, car, october))
+    expect issued(clerk, october) == ["Ann 20 300 0 300"]
   })
 }
 
 test "the form gives the range for any reading that won't do" with scenarios, test_tabs {
   typed = each("999", "1,000", "1,120", "1,121", "1,050.5", "", "halfway", "-5", "1000000")
   play(() => {
-    DayOut { ann, .. } = day_out()
+    (Office { ann, .. }, _) = day_out()
     tab = ann.open_tab("/trips")
     open_form(tab)
     tab.type("Reading to split at", typed)
@@ -267,7 +258,7 @@ test "the form gives the range for any reading that won't do" with scenarios, te
 test "a part can be split again under My trips, unless it's a single mile"
     with scenarios, test_tabs {
   play(() => {
-    DayOut { ann, .. } = day_out()
+    (Office { ann, .. }, _) = day_out()
     tab = ann.open_tab("/trips")
     open_form(tab)
     tab.type("Reading to split at", "1001")
@@ -295,12 +286,12 @@ test "a part can be split again under My trips, unless it's a single mile"
 
 test "Split is only offered to a waiting trip's driver" with scenarios, test_tabs {
   play(() => {
-    DayOut { ann, bo, cat, golf, trip } = day_out()
-    sheet = "/cars/{golf}/2026-10"
-    expect offered(bo.open_tab(sheet)).is_empty() and offered(cat.open_tab(sheet)) == ["Return"]
-    cat.send(Server.review.accept(Seen.of(trip)))
+    (Office { clerk, ann, bo, car }, trip) = day_out()
+    sheet = "/cars/{car}/2026-10"
+    expect offered(bo.open_tab(sheet)).is_empty() and offered(clerk.open_tab(sheet)) == ["Return"]
+    clerk.send(Server.review.accept(Seen.of(trip)))
     expect offered(ann.open_tab(sheet)).is_empty()
-    cat.send(Server.review.return_trip(Seen.of(current(ann, trip.id)), "All business?"))
+    clerk.send(Server.review.return_trip(Seen.of(current(ann, trip.id)), "All business?"))
     tab = ann.open_tab(sheet)
     expect offered(tab) == ["Correct", "Delete"]
     tab.click("Correct 1,000 to 1,120")
@@ -313,7 +304,7 @@ test "a split from a second tab is refused, even where it would fit the first pa
     with scenarios, test_tabs {
   (saved, refused) = each((1050, 1100), (1100, 1050))
   play(() => {
-    DayOut { ann, .. } = day_out()
+    (Office { ann, .. }, _) = day_out()
     (quick, slow) = (ann.open_tab("/trips"), ann.open_tab("/trips"))
     for (tab, at) in [(quick, saved), (slow, refused)] {
       open_form(tab)
@@ -332,8 +323,8 @@ test "a split from a second tab is refused, even where it would fit the first pa
 test "an open form can't split a trip that has been corrected, whether or not its tab has heard"
     with scenarios, test_tabs {
   play(() => {
-    DayOut { ann, golf, .. } = day_out()
-    (tab, other) = (ann.open_tab("/cars/{golf}/2026-10"), ann.open_tab("/trips"))
+    (Office { ann, car, .. }, _) = day_out()
+    (tab, other) = (ann.open_tab("/cars/{car}/2026-10"), ann.open_tab("/trips"))
     open_form(tab)
     tab.type("Reading to split at", "1100")
     other.click("More for 1,000 to 1,120")
@@ -349,7 +340,7 @@ test "an open form can't split a trip that has been corrected, whether or not it
 
 test "a trip is split once, whatever the network does" with scenarios, test_tabs {
   play(() => {
-    DayOut { ann, .. } = day_out()
+    (Office { ann, .. }, _) = day_out()
     tab = ann.open_tab("/trips")
     open_form(tab)
     tab.type("Reading to split at", "1100")

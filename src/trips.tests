@@ -4,10 +4,10 @@ import server/saved_state
 import server/scenarios { kill, start, wait }
 import ./cars
 import ./main { play }
-import ./office { Office, open_office }
 import ./review
 import ./testing/actions { current, log_many, logged }
 import ./testing/dates { january, march }
+import ./testing/office { Office, open_office }
 import ./testing/samples { backlog, drive, polo }
 
 test "a driver logs a trip, corrects it and deletes it" with scenarios {

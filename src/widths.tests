@@ -4,7 +4,6 @@ import test_tabs { BrowserTab, css, role }
 import server/scenarios
 import ../share/trip { Usage }
 import ./amendments { TakeoverDetails }
-import ./autumn { OneCar, one_car }
 import ./cars { CarDetails }
 import ./main { play }
 import ./months { WriteOffDetails }
@@ -12,7 +11,8 @@ import ./review
 import ./testing/accounts { rename_to }
 import ./testing/actions { accepted, approved, closing_call, logged, read_odometer, switching }
 import ./testing/dates { november, october }
-import ./testing/samples { drive, forgot, garage }
+import ./testing/office { Office, october_office }
+import ./testing/samples { drive, forgot, garage, golf }
 
 // A table that scrolls sideways is as wide as the page's column, and not the window.
 fn is_in_view(tab: BrowserTab, target: Str) -> Bool {
@@ -35,21 +35,21 @@ test "a long note or reason doesn't push a status or a button out of sight"
     with scenarios, test_tabs {
   set_time_limit(3m)
   play(() => {
-    OneCar { ann, bo, cat, golf } = one_car()
+    Office { clerk, ann, bo, car } = october_office()
     long = "w".repeat(200)
-    closed_trip = accepted(cat, ann, golf, october, 1000, 1100, :private)
-    read_odometer(cat, golf, october, 1200)
-    write_off = cat.send(Server.months.write_off(golf, october, garage(1100, 1200)))
-    cat.send(closing_call(cat, golf, october))
-    _ = approved(cat, ann, switching(closed_trip, :business))
-    _ = logged(ann, golf, drive(1200, 1300, on: november.first_day(), note: long))
+    closed_trip = accepted(clerk, ann, car, october, 1000, 1100, :private)
+    read_odometer(clerk, car, october, 1200)
+    write_off = clerk.send(Server.months.write_off(car, october, garage(1100, 1200)))
+    clerk.send(closing_call(clerk, car, october))
+    _ = approved(clerk, ann, switching(closed_trip, :business))
+    _ = logged(ann, car, drive(1200, 1300, on: november.first_day(), note: long))
     takeover = TakeoverDetails { ..forgot(1100, 1200), reason: long }
     _ = bo.send(Server.amendments.take_over(write_off, takeover))
 
     (statuses, withdraw) = (css("td .status"), "Withdraw 1,100 to 1,200")
     screens: List<(BrowserTab, List<Text>)> = [
       (
-        cat.open_tab("/review"),
+        clerk.open_tab("/review"),
         ["Accept 1,200 to 1,300", "Approve 1,100 to 1,200", "Decline 1,100 to 1,200"],
       ),
       (
@@ -57,7 +57,7 @@ test "a long note or reason doesn't push a status or a button out of sight"
         [statuses, "Switch 1,000 to 1,100 to private", "More for 1,200 to 1,300"],
       ),
       (bo.open_tab("/trips"), [statuses, withdraw]),
-      (bo.open_tab("/cars/{golf}/2026-10"), [statuses, withdraw]),
+      (bo.open_tab("/cars/{car}/2026-10"), [statuses, withdraw]),
     ]
 
     for (tab, targets) in screens {
@@ -72,42 +72,42 @@ test "a long note or reason doesn't push a status or a button out of sight"
 
 // Has a trip and a request in every state, for a driver and for a clerk, with six-digit readings.
 // All that can be typed is as long as it's allowed to be, and is made of `piece`.
-fn crowded_pool(piece: Str) -> OneCar {
-  pool = one_car()
-  OneCar { ann, cat, golf, .. } = pool
+fn crowded_pool(piece: Str) -> Office {
+  pool = october_office()
+  Office { clerk, ann, car, .. } = pool
   text = piece.repeat(200 / piece.size)
-  car = CarDetails { ..samples.golf(), first_month: october }
-  renamed = CarDetails { ..car, name: text[..40], plate: text[..12], first_reading: 100_000 }
-  _ = cat.send(Server.cars.update(golf, Edit.of(car, renamed)))
-  read_odometer(cat, golf, october, 500_000)
+  saved = CarDetails { ..golf(), first_month: october }
+  renamed = CarDetails { ..saved, name: text[..40], plate: text[..12], first_reading: 100_000 }
+  _ = clerk.send(Server.cars.update(car, Edit.of(saved, renamed)))
+  read_odometer(clerk, car, october, 500_000)
   details = WriteOffDetails { start: 300_000, end: 500_000, reason: text }
-  write_off = cat.send(Server.months.write_off(golf, october, details))
-  drivers = [copy ann, copy cat]
+  write_off = clerk.send(Server.months.write_off(car, october, details))
+  drivers = [copy ann, copy clerk]
   closed_trips = [
-    accepted(cat, ann, golf, october, 100_000, 200_000, :private),
-    accepted(cat, cat, golf, october, 200_000, 300_000, :business),
+    accepted(clerk, ann, car, october, 100_000, 200_000, :private),
+    accepted(clerk, clerk, car, october, 200_000, 300_000, :business),
   ]
 
-  cat.send(closing_call(cat, golf, october))
+  clerk.send(closing_call(clerk, car, october))
   for i, driver in drivers {
-    _ = approved(cat, driver, Server.amendments.switch(closed_trips[i], Usage.all[i], text))
+    _ = approved(clerk, driver, Server.amendments.switch(closed_trips[i], Usage.all[i], text))
     requests = [0, 1, 2].map(n => {
       from = 300_000 + (i * 3 + n) * 20_000
       asked = TakeoverDetails { ..forgot(from, from + 20_000), reason: text }
       driver.send(Server.amendments.take_over(write_off, asked))
     })
 
-    cat.send(Server.review.approve(requests[0]))
-    cat.send(Server.review.decline(requests[1], text))
+    clerk.send(Server.review.approve(requests[0]))
+    clerk.send(Server.review.decline(requests[1], text))
     trips = [600_000, 700_000, 800_000].map(from => {
-      logged(driver, golf, drive(from + i, from + 100_000, on: november.last_day(), note: text))
+      logged(driver, car, drive(from + i, from + 100_000, on: november.last_day(), note: text))
     })
 
-    cat.send(Server.review.return_trip(Seen.of(trips[0]), text))
-    if i == 0 { cat.send(Server.review.accept(Seen.of(trips[1]))) }
+    clerk.send(Server.review.return_trip(Seen.of(trips[0]), text))
+    if i == 0 { clerk.send(Server.review.accept(Seen.of(trips[1]))) }
   }
 
-  for name in ["Ann", "Cat"] { rename_to(cat, name, name + text[..97]) }
+  for name in ["Ann", "Cat"] { rename_to(clerk, name, name + text[..97]) }
   pool
 }
 
@@ -116,9 +116,9 @@ test "whatever was typed, each list of trips or requests fits any window from 39
   set_time_limit(10m)
   piece = each("W", "Way ")
   play(() => {
-    OneCar { ann, cat, golf, .. } = crowded_pool(piece)
-    both: List<Text> = ["/", "/trips", "/cars/{golf}/2026-10", "/cars/{golf}/2026-11"]
-    for (user, addresses) in [(ann, both), (cat, both + ["/review"])] {
+    Office { clerk, ann, car, .. } = crowded_pool(piece)
+    both: List<Text> = ["/", "/trips", "/cars/{car}/2026-10", "/cars/{car}/2026-11"]
+    for (user, addresses) in [(ann, both), (clerk, both + ["/review"])] {
       tab = user.open_tab("/")
       for address in addresses {
         tab.visit(address)
@@ -143,7 +143,7 @@ test "whatever was typed, each list of trips or requests fits any window from 39
 test "a long name leaves a decision's form in view on a phone" with scenarios, test_tabs {
   set_time_limit(3m)
   play(() => {
-    tab = crowded_pool("W").cat.open_tab("/review")
+    tab = crowded_pool("W").clerk.open_tab("/review")
     tab.resize(390, 800)
     openings: List<List<Text>> = [
       ["More for 800,000 to 900,000", "Return"],
