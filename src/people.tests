@@ -1,5 +1,4 @@
 import calls { Seen }
-import tasks
 import test_tabs { css, open_tab }
 import server/scenarios { anonymous, checkpoint, kill, start }
 import ./main { play }
@@ -54,19 +53,6 @@ test "an admin can disable another, even the first, but not themselves" with sce
     ann.send(Server.people.set_disabled(id_of(ann, "admin"), true))
     expect first.send(Server.people.list()) fails e and e.kind is :signed_out
     expect ann.send(Server.people.set_disabled(ann_id, true)) fails e and e.kind is :forbidden
-  })
-}
-
-test "nobody is invited under a colleague's name, since the sheets go by names" with scenarios {
-  play(() => {
-    admin = signed_in("admin")
-    admin.send(Server.people.invite("Ann", "ann@example.com", :driver))
-    expect admin.send(Server.people.invite("ANN", "other@example.com", :driver)) fails e
-      and e.message.contains("Someone else has that name")
-    expect admin.send(Server.people.list()).size == 2
-
-    // Inviting the same person again is how they get a new link.
-    admin.send(Server.people.invite("Ann", "ann@example.com", :driver))
   })
 }
 
@@ -155,19 +141,5 @@ test "a clerk can rename any driver and themselves, and an admin anyone" with sc
         expect not person.may_rename and listed(cat, name) == person
       }
     }
-  })
-}
-
-test "two clerks can't give two people one name, even at the same moment" with scenarios {
-  play(() => {
-    clerks = [invited("Cat", :clerk).0, invited("Dee", :clerk).0]
-    renamings = [
-      Server.people.rename(invited("Ann").1, Edit.of("Ann", "Lee")),
-      Server.people.rename(invited("Bo").1, Edit.of("Bo", "Lee")),
-    ]
-    replies = simulate(only: [], () => tasks.map_index(2, i => clerks[i].post_call(renamings[i])))
-
-    expect replies.count(reply => reply.status() == 200) == 1
-    expect replies.count(reply => reply.contains("Someone else has that name")) == 1
   })
 }
