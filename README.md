@@ -14,7 +14,7 @@ Sign in at http://127.0.0.1:8081, add a car, and invite its drivers under People
 
 One test, that no amount is broken across lines on a phone, only runs with `stet test --browser`.
 
-NOTES.md has the rules in a user's words. src/ is the server, site/ is the page, and share/ is what both use. Start reading at src/chain.stet, which finds gaps and overlaps, and then src/state.stet, src/rules.stet and src/access.stet. src/billing.stet works out a statement.
+NOTES.md has the rules in a user's words. src/ is the server, site/ is the page, and share/ is what both use. Start reading at src/chain.stet, which finds gaps and overlaps, and then src/state.stet, src/rules/ and src/access.stet. src/billing.stet works out a statement.
 
 ## Mistakes that it can't catch or undo
 - A month with a trip or write-off of over 1,000 miles closes only if its month-end reading reaches the end of each. Smaller slips still get through, and can't be mended after closing. So check the readings first.

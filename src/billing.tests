@@ -11,7 +11,9 @@ import ./rates { RateChange }
 import ./review
 import ./statements
 import ./testing/accounts { email_of, joined, signed_in }
-import ./testing/actions { accepted, attempt, closing_call, issuing, read_odometer, set_rate, switching }
+import ./testing/actions {
+  accepted, attempt, closing_call, issuing, read_odometer, set_rate, switching,
+}
 import ./testing/dates { december, february, january, november, october }
 import ./testing/results { payroll_file }
 import ./testing/samples { forgot, garage, golf }

@@ -5,7 +5,7 @@ import server/backend { Staff, Tx }
 import ../share/sign_off { SignOff }
 import ./access
 import ./car { Closing }
-import ./rules
+import ./rules/closing_rules
 import ./sheet { Sheet }
 import ./sheets
 import ./state { State }
@@ -56,7 +56,7 @@ proof fn keeps_the_end(before: State, after: State, car_id: Str, ready: Sheet) {
 
   spec end_reading = before.end_readings.row((car_id, ready.month.last_day())) else 0
   spec reread = after.chain(car_id, ready.first)
-  claim rules.is_the_end(ready.last, ready.month, end_reading, reread)
+  claim closing_rules.is_the_end(ready.last, ready.month, end_reading, reread)
 
   spec open = before.chain(car_id, ready.first)
 

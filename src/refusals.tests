@@ -6,7 +6,6 @@ import ./amendments
 import ./cars { CarDetails }
 import ./main { play }
 import ./months
-import ./people
 import ./review
 import ./trips
 import ./testing/accounts { listed, rename_to }

@@ -7,10 +7,12 @@ import ../share/amendment_line { Outcome }
 import ../share/money { Charge }
 import ../share/trip { Status }
 import ./amendment { Amendment }
-import ./amendment_rules
 import ./car { Car, Closing }
 import ./entry { Entry, Trip }
 import ./roles { Role }
+import ./rules/trip_rules
+import ./rules/waiting_rules
+import ./state { State }
 import ./statement { Cover, Statement }
 import ./testing/dates { april, feb, february, january, march }
 import ./testing/samples { backlog, span }
@@ -107,6 +109,8 @@ fn rule_broken_from(before: State, user_id: Str, make_edit: fn(edit State), now:
   tx.broken_rule.map(rule => "{rule.text()}")
 }
 
+// ## Names and plates
+
 test "only a clerk changes a name" {
   (rule, whose) = ("only a clerk changes a name", each("ann", "bo", "clerk"))
   expect broken_rule("clerk", db => db.names.put(whose, "Lee")) is none
@@ -118,15 +122,6 @@ test "nobody is given a colleague's name" {
   expect broken_rule("clerk", db => db.names.put("bo", "BO")) is none
   expect broken_rule("clerk", db => db.names.put("ann", "BO"))
     == "nobody is given a colleague's name"
-}
-
-test "only a clerk changes a car" {
-  polo = Car { ..golf(), plate: "P1" }
-  expect broken_rule("clerk", db => db.cars.put("polo", polo)) is none
-  expect broken_rule("ann", db => db.cars.put("polo", polo)) == "only a clerk changes a car"
-  expect broken_rule("clerk", db => db.rates.put(("golf", april.first_day()), 9)) is none
-  expect broken_rule("ann", db => db.rates.put(("golf", april.first_day()), 9))
-    == "only a clerk changes a car"
 }
 
 test "no car is given another's plate" {
@@ -150,6 +145,8 @@ test "a new name or plate has only characters that can be read" {
 
   expect broken is none
 }
+
+// ## Trips
 
 test "nobody changes another driver's trip" {
   (rule, other) = ("nobody changes another driver's trip", each("bo", "clerk"))
@@ -198,7 +195,7 @@ fn may_become(whole: Entry, parts: [Entry]) -> Bool {
   before.entries.insert("0", whole)
   var after = copy before
   for i, entry in parts { after.entries.put("{i}", entry) }
-  gaps_are_filled_once(before, after)
+  trip_rules.gaps_are_filled_once(before, after)
 }
 
 test "the second part of a claim may have just the taken miles that the first gives up" {
@@ -251,30 +248,6 @@ test "a trip only waits again when it's returned and its driver sends it" {
   expect broken_rule("clerk", db => db.entries.put("accepted", trip_by("ann", 0, 10))) == rule
 }
 
-test "nobody who has 500 trips waiting gets another" {
-  // Ann has a trip waiting and Bo a claim. Accepted and returned trips don't count.
-  ((driver_id, room), extra) = (each(("ann", 499), ("bo", 499), ("clerk", 500)), each(0, 1))
-  broken = broken_rule(driver_id, db => {
-    for i in 0..room + extra {
-      db.entries.put("{i}", Entry { ..trip_by(driver_id, 30, 40), car_id: "van" })
-    }
-  })
-
-  expect if extra == 0 {
-    broken is none
-  } else {
-    broken == "nobody who has 500 trips waiting gets another"
-  }
-}
-
-test "someone at the limit can't swap a waiting trip for a new one in a single change" {
-  count = each(499, 500, 600)
-  var after = backlog(count)
-  after.entries.remove("0")
-  after.entries.insert("new", trip_by("ann", 0, 25))
-  expect waiting_trips_are_limited(backlog(count), after) == (count == 499)
-}
-
 test "a decision is saved in the name of whoever made it" {
   rule = "a decision is saved in the name of whoever made it"
   decided = Entry { ..trip_by("ann", 20, 30, each(:accepted, :returned)), clerk_id: "bo" }
@@ -283,9 +256,6 @@ test "a decision is saved in the name of whoever made it" {
     ..write_off(10, 20),
     clerk_id: none,
   })) == rule
-
-  forged = Car { ..golf(), closings: [Closing { ..closing(february, 0, 10), clerk_id: "bo" }] }
-  expect broken_rule("clerk", db => db.cars.put("golf", forged)) == rule
 }
 
 test "an accepted trip doesn't change" {
@@ -305,6 +275,55 @@ test "no mile is accepted twice" {
     is none
   expect broken_rule("clerk", db => db.entries.put("new", trip_by("clerk", 9, 20, :accepted)))
     == "no mile is accepted twice"
+}
+
+// ## The limit on what waits
+
+test "nobody who has 500 trips and requests waiting gets another of either" {
+  // Ann has a trip waiting and Bo a claim. Accepted and returned trips don't count.
+  ((driver_id, room), extra) = (each(("ann", 499), ("bo", 499), ("clerk", 500)), each(0, 1))
+  broken = broken_rule(driver_id, db => {
+    for i in 0..room + extra {
+      db.entries.put("{i}", Entry { ..trip_by(driver_id, 30, 40), car_id: "van" })
+    }
+  })
+
+  expect if extra == 0 {
+    broken is none
+  } else {
+    broken == "nobody who has 500 trips and requests waiting gets another of either"
+  }
+}
+
+test "someone at the limit can't swap a waiting trip for a new one in a single change" {
+  count = each(499, 500, 600)
+  var after = backlog(count)
+  after.entries.remove("0")
+  after.entries.insert("new", trip_by("ann", 0, 25))
+  expect waiting_rules.waiting_trips_are_limited(backlog(count), after) == (count == 499)
+}
+
+test "a waiting request counts toward the limit" {
+  (rule, count) =
+    ("nobody who has 500 trips and requests waiting gets another of either", each(498, 499))
+  broken = broken_rule("cy", db => {
+    for i in 0..count { db.entries.put("{i}", trip_by("cy", 30, 40)) }
+    db.amendments.put("new", takeover("cy", 8, 10))
+  })
+
+  expect if count == 498 { broken is none } else { broken == rule }
+
+  var after = backlog(count + 1)
+  after.amendments.insert("new", takeover("ann", 8, 10))
+  expect waiting_rules.waiting_requests_are_limited(backlog(count + 1), after) == (count == 498)
+}
+
+// ## Closing
+
+test "a month is closed in the name of whoever closed it" {
+  rule = "a month is closed in the name of whoever closed it"
+  forged = Car { ..golf(), closings: [Closing { ..closing(february, 0, 10), clerk_id: "bo" }] }
+  expect broken_rule("clerk", db => db.cars.put("golf", forged)) == rule
 }
 
 test "a month closes only when every mile has one owner" {
@@ -425,6 +444,23 @@ test "a closed month keeps its place in the log, its month-end reading and its d
   expect broken_rule("ann", db => db.entries.put("new", backdated)) == rule
 }
 
+// ## Cars and their logs
+
+test "only a clerk changes a car, a month-end reading or a rate" {
+  rule = "only a clerk changes a car, a month-end reading or a rate"
+  polo = Car { ..golf(), plate: "P1" }
+  expect broken_rule("clerk", db => db.cars.put("polo", polo)) is none
+  expect broken_rule("ann", db => db.cars.put("polo", polo)) == rule
+  expect broken_rule("clerk", db => db.end_readings.put(("golf", april.last_day()), 95)) is none
+  expect broken_rule("ann", db => db.end_readings.put(("golf", april.last_day()), 95)) == rule
+  expect broken_rule("clerk", db => db.rates.put(("golf", april.first_day()), 9)) is none
+  expect broken_rule("ann", db => db.rates.put(("golf", april.first_day()), 9)) == rule
+}
+
+test "a car is never deleted" {
+  expect broken_rule("clerk", db => db.cars.remove("golf")) == "a car is never deleted"
+}
+
 test "no miles are left outside their car's log" {
   rule = "no miles are left outside their car's log"
   expect broken_rule("clerk", db => db.cars.put("golf", Car { ..golf(), last_month: april }))
@@ -460,9 +496,7 @@ test "no log comes to end in a closed month that has no month-end reading" {
   expect broken_rule("clerk", db => db.cars.put("left unread", car)) == rule
 }
 
-test "a car is never deleted" {
-  expect broken_rule("clerk", db => db.cars.remove("golf")) == "a car is never deleted"
-}
+// ## Amendments
 
 test "nobody makes or withdraws a request for someone else" {
   (rule, other) = ("nobody makes or withdraws a request for someone else", each("bo", "clerk"))
@@ -508,20 +542,6 @@ test "only its driver is told why a request was declined" {
   } else {
     broken == "only its driver is told why a request was declined"
   }
-}
-
-test "a waiting request counts toward the limit" {
-  (rule, count) = ("nobody who has 500 trips waiting gets another", each(498, 499))
-  broken = broken_rule("cy", db => {
-    for i in 0..count { db.entries.put("{i}", trip_by("cy", 30, 40)) }
-    db.amendments.put("new", takeover("cy", 8, 10))
-  })
-
-  expect if count == 498 { broken is none } else { broken == rule }
-
-  var after = backlog(count + 1)
-  after.amendments.insert("new", takeover("ann", 8, 10))
-  expect amendment_rules.waiting_requests_are_limited(backlog(count + 1), after) == (count == 498)
 }
 
 test "a takeover is of one write-off's miles, in a closed month" {
@@ -583,6 +603,8 @@ test "an approved switch leaves its miles with the use that was asked for" {
     broken == "an approved switch leaves its miles with the use that was asked for"
   }
 }
+
+// ## Statements
 
 // February's statement, for Cy's two miles at 10p.
 fn februarys() -> Statement {

@@ -8,7 +8,9 @@ import ./main { play }
 import ./review
 import ./sheets
 import ./trips
-import ./testing/actions { closing_call, current, issued, log_many, logged, read_odometer, splitting }
+import ./testing/actions {
+  closing_call, current, issued, log_many, logged, read_odometer, splitting,
+}
 import ./testing/dates { november, october }
 import ./testing/office { Office, day_out }
 import ./testing/results { outline }

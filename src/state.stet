@@ -1,4 +1,4 @@
-// What the server saves, and the rules that it follows. Rows are held in memory, and each change is
+// What the server saves, and how it's read. Rows are held in memory, and each change is
 // synced to a log on disk before the reply is sent.
 part state_amendments
 part state_chain
@@ -14,15 +14,19 @@ import ../share/miles { Reading, Span, max_reading }
 import ../share/money { Rate }
 import ../share/trip { Usage }
 import ./amendment { Amendment, AmendmentIndexes, Holding }
-import ./amendment_rules
 import ./billing
 import ./car { Car }
 import ./chain
 import ./entry { Entry, EntryIndexes, Trip, max_short_miles }
 import ./roles { Role }
-import ./rules
 import ./statement { Statement }
-import ./statement_rules
+import ./rules/amendment_rules
+import ./rules/car_rules
+import ./rules/closing_rules
+import ./rules/name_rules
+import ./rules/statement_rules
+import ./rules/trip_rules
+import ./rules/waiting_rules
 
 // A form shows the message that follows each `where`.
 pub type UserName = Text
@@ -189,212 +193,16 @@ pub State is saved_state.Stored {
   keeps_jobs = true
   staff_role = Role.clerk.rank()  // The lowest rank for an export that takes `Staff`.
 
-  // This runs after every change. If a rule is broken, nothing is saved.
+  // This runs after every change. If a rule is broken, nothing is saved. The rules repeat what the
+  // mutations test on purpose, so that a slip in one is caught by the other.
   fn rules(before: State, after: State, edit tx: saved_state.Tx) {
-    State { names, cars, end_readings, rates, .. } = after
     is_clerk = tx.role >= Role.clerk.rank()
-
-    names_are_untouched = names.all_changes(before.names, (_, _, _) => false)
-    kept_names = tx.keeps_rule("only a clerk changes a name", is_clerk or names_are_untouched)
-    proved require kept_names
-
-    tx.guard_rule("nobody is given a colleague's name", rules.names_differ(before, after))
-
-    cars_are_untouched = cars.all_changes(before.cars, (_, _, _) => false)
-      and end_readings.all_changes(before.end_readings, (_, _, _) => false)
-      and rates.all_changes(before.rates, (_, _, _) => false)
-    kept_cars = tx.keeps_rule("only a clerk changes a car", is_clerk or cars_are_untouched)
-    proved require kept_cars
-
-    tx.guard_rule("no car is given another's plate", rules.plates_differ(before, after))
-    tx.guard_rule(
-      "a new name or plate has only characters that can be read",
-      rules.names_and_plates_are_legible(before, after),
-    )
-
-    kept_own_trips = tx.keeps_rule(
-      "nobody changes another driver's trip",
-      rules.only_own_trips(before, after, tx.user_id)
-        and rules.only_own_notes(before, after, tx.user_id),
-    )
-    proved require kept_own_trips
-
-    kept_reasons = tx.keeps_rule(
-      "only its driver is told why a trip was returned",
-      rules.reasons_go_to_their_drivers(before, after),
-    )
-    proved require kept_reasons
-
-    kept_free_miles = tx.keeps_rule(
-      "a claim or a write-off takes only miles that nobody has",
-      rules.gaps_are_filled_once(before, after),
-    )
-    proved require kept_free_miles
-
-    kept_claims = tx.keeps_rule("a claim stays a claim", rules.claims_stay_claims(before, after))
-    proved require kept_claims
-
-    kept_decisions = tx.keeps_rule(
-      "only a clerk accepts, returns or writes off",
-      is_clerk or rules.decides_nothing(before, after),
-    )
-    proved require kept_decisions
-
-    kept_turns = tx.keeps_rule(
-      "a trip only waits again when it's returned and its driver sends it",
-      rules.trips_move_in_turn(before, after, tx.user_id),
-    )
-    proved require kept_turns
-
-    kept_limit = tx.keeps_rule(
-      "nobody who has 500 trips waiting gets another",
-      rules.waiting_trips_are_limited(before, after)
-        and amendment_rules.waiting_requests_are_limited(before, after),
-    )
-    proved require kept_limit
-
-    kept_signatures = tx.keeps_rule(
-      "a decision is saved in the name of whoever made it",
-      rules.decisions_are_signed(before, after, tx.user_id),
-    )
-    proved require kept_signatures
-
-    kept_accepted =
-      tx.keeps_rule("an accepted trip doesn't change", rules.accepted_trips_stay(before, after))
-    proved require kept_accepted
-
-    kept_once =
-      tx.keeps_rule("no mile is accepted twice", rules.miles_are_accepted_once(before, after))
-    proved require kept_once
-
-    kept_settled = tx.keeps_rule(
-      "a month closes only when every mile has one owner",
-      rules.only_settled_months_close(before, after),
-    )
-    proved require kept_settled
-
-    kept_order = tx.keeps_rule(
-      "each month closes once, and in order",
-      rules.months_close_in_order(before, after),
-    )
-    proved require kept_order
-
-    kept_past = tx.keeps_rule(
-      "a month closes only once it's over",
-      rules.only_past_months_close(before, after, tx.now),
-    )
-    proved require kept_past
-
-    kept_ends = tx.keeps_rule(
-      "a month closes where its miles end",
-      rules.months_close_at_their_ends(before, after),
-    )
-    proved require kept_ends
-
-    kept_long_entries = tx.keeps_rule(
-      "a month-end reading reaches each trip or write-off of over 1,000 miles that closes",
-      rules.long_entries_close_with_a_reading(before, after),
-    )
-    proved require kept_long_entries
-
-    kept_closed = tx.keeps_rule(
-      "a closed month never changes",
-      rules.closings_stay(before, after)
-        and rules.closed_miles_stay(before, after)
-        and rules.closed_months_stay_in_the_log(before, after)
-        and rules.closed_end_readings_stay(before, after)
-        and rules.nothing_is_dated_in_a_closed_month(before, after),
-    )
-    proved require kept_closed
-
-    kept_miles = tx.keeps_rule(
-      "no miles are left outside their car's log",
-      rules.nothing_is_dated_outside_a_log(before, after)
-        and rules.logs_keep_their_miles(before, after),
-    )
-    proved require kept_miles
-
-    kept_last_readings = tx.keeps_rule(
-      "no log comes to end in a closed month that has no month-end reading",
-      rules.logs_end_with_a_reading(before, after),
-    )
-    proved require kept_last_readings
-
-    kept_logs = tx.keeps_rule(
-      "a car is never deleted",
-      cars.all_changes(before.cars, (_, _, car) => car is not none),
-    )
-    proved require kept_logs
-
-    kept_own_requests = tx.keeps_rule(
-      "nobody makes or withdraws a request for someone else",
-      amendment_rules.only_own_requests(before, after, tx.user_id),
-    )
-    proved require kept_own_requests
-
-    kept_outcomes = tx.keeps_rule(
-      "a clerk decides a request once, as it was made, and in their own name",
-      amendment_rules.requests_are_decided_once(before, after, tx.user_id, is_clerk),
-    )
-    proved require kept_outcomes
-
-    kept_decline_reasons = tx.keeps_rule(
-      "only its driver is told why a request was declined",
-      amendment_rules.reasons_go_to_their_drivers(before, after),
-    )
-    proved require kept_decline_reasons
-
-    kept_write_offs = tx.keeps_rule(
-      "a takeover is of one write-off's miles, in a closed month",
-      amendment_rules.takeovers_fit(before, after),
-    )
-    proved require kept_write_offs
-
-    kept_taken_once = tx.keeps_rule(
-      "no written-off mile is taken over twice",
-      amendment_rules.miles_are_taken_over_once(before, after),
-    )
-    proved require kept_taken_once
-
-    kept_switches = tx.keeps_rule(
-      "a switch is of its driver's own closed miles, and only one waits for them",
-      amendment_rules.switches_fit(before, after),
-    )
-    proved require kept_switches
-
-    tx.guard_rule(
-      "an approved switch leaves its miles with the use that was asked for",
-      amendment_rules.switches_take_effect(before, after),
-    )
-
-    kept_statements = tx.keeps_rule(
-      "an issued statement never changes",
-      after.statements.all_old_rows(before.statements, _ => false),
-    )
-    proved require kept_statements
-
-    kept_issuers = tx.keeps_rule(
-      "only a clerk issues a statement, in their own name",
-      statement_rules.only_clerks_issue(before, after, tx.user_id, is_clerk),
-    )
-    proved require kept_issuers
-
-    kept_beginning = tx.keeps_rule(
-      "the first statement is never for a month before the earliest log",
-      statement_rules.statements_begin_after_a_log(before, after),
-    )
-    proved require kept_beginning
-
-    kept_accounts = tx.keeps_rule(
-      "a statement is issued in its turn, and charges just what's due",
-      statement_rules.statements_charge_what_is_due(before, after, tx.now),
-    )
-    proved require kept_accounts
-
-    kept_rates = tx.keeps_rule(
-      "no rate starts in or before a month that a statement has covered",
-      statement_rules.covered_rates_stay(before, after),
-    )
-    proved require kept_rates
+    name_rules.check(before, after, edit tx, is_clerk)
+    trip_rules.check(before, after, edit tx, is_clerk)
+    waiting_rules.check(before, after, edit tx)
+    closing_rules.check(before, after, edit tx)
+    car_rules.check(before, after, edit tx, is_clerk)
+    amendment_rules.check(before, after, edit tx, is_clerk)
+    statement_rules.check(before, after, edit tx, is_clerk)
   }
 }

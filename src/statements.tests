@@ -10,7 +10,10 @@ import ./review
 import ./sheets
 import ./trips
 import ./testing/accounts { id_of, rename_to, signed_in }
-import ./testing/actions { accepted, approved, closing_call, current, end_log, issued, issuing, read_odometer, set_rate, switching }
+import ./testing/actions {
+  accepted, approved, closing_call, current, end_log, issued, issuing, read_odometer, set_rate,
+  switching,
+}
 import ./testing/dates { august, december, march, november, october, september }
 import ./testing/office { Autumn, Office, closed_autumn, day_out, october_office, open_autumn }
 import ./testing/results { figures, report_file }

@@ -1,7 +1,9 @@
 // The people in a scene: inviting them, signing them in and renaming them.
 import calls { Edit }
 import test_tabs { BrowserTab }
-import server/scenarios { Checkpoint, TestClient, anonymous, as_user, becomes_true, checkpoint, last_as_reply }
+import server/scenarios {
+  Checkpoint, TestClient, anonymous, as_user, becomes_true, checkpoint, last_as_reply,
+}
 import ../account
 import ../people { Person }
 import ../reset

@@ -1,8 +1,52 @@
-// The rules about amendments that every change has to pass. `State.rules` names them.
-import ./amendment { Amendment, Holding }
-import ./state { State }
+// The rules about amendments.
+import server/saved_state { Tx }
+import ../amendment { Amendment, Holding }
+import ../state { State }
 
-pub fn only_own_requests(before: State, after: State, user_id: Str) -> Bool {
+pub fn check(before: State, after: State, edit tx: Tx, is_clerk: Bool) {
+  kept_own_requests = tx.keeps_rule(
+    "nobody makes or withdraws a request for someone else",
+    only_own_requests(before, after, tx.user_id),
+  )
+  proved require kept_own_requests
+
+  kept_outcomes = tx.keeps_rule(
+    "a clerk decides a request once, as it was made, and in their own name",
+    requests_are_decided_once(before, after, tx.user_id, is_clerk),
+  )
+  proved require kept_outcomes
+
+  kept_decline_reasons = tx.keeps_rule(
+    "only its driver is told why a request was declined",
+    reasons_go_to_their_drivers(before, after),
+  )
+  proved require kept_decline_reasons
+
+  kept_write_offs = tx.keeps_rule(
+    "a takeover is of one write-off's miles, in a closed month",
+    takeovers_fit(before, after),
+  )
+  proved require kept_write_offs
+
+  kept_taken_once = tx.keeps_rule(
+    "no written-off mile is taken over twice",
+    miles_are_taken_over_once(before, after),
+  )
+  proved require kept_taken_once
+
+  kept_switches = tx.keeps_rule(
+    "a switch is of its driver's own closed miles, and only one waits for them",
+    switches_fit(before, after),
+  )
+  proved require kept_switches
+
+  tx.guard_rule(
+    "an approved switch leaves its miles with the use that was asked for",
+    switches_take_effect(before, after),
+  )
+}
+
+fn only_own_requests(before: State, after: State, user_id: Str) -> Bool {
   after.amendments.all_changes(before.amendments, (_, old_request, new_request) => {
     match (old_request, new_request) {
       (none, some(request)) | (some(request), none) =>
@@ -16,12 +60,7 @@ pub fn only_own_requests(before: State, after: State, user_id: Str) -> Bool {
 }
 
 // A decision is the only way in which a saved request changes.
-pub fn requests_are_decided_once(
-  before: State,
-  after: State,
-  user_id: Str,
-  is_clerk: Bool,
-) -> Bool {
+fn requests_are_decided_once(before: State, after: State, user_id: Str, is_clerk: Bool) -> Bool {
   after.amendments.all_changes(before.amendments, (_, old_request, new_request) => {
     was = old_request else return true
     now = new_request else return true
@@ -33,7 +72,7 @@ pub fn requests_are_decided_once(
 }
 
 // It's saved as the request is declined, and never changes.
-pub fn reasons_go_to_their_drivers(before: State, after: State) -> Bool {
+fn reasons_go_to_their_drivers(before: State, after: State) -> Bool {
   after.decline_reasons.all_changes(before.decline_reasons, ((driver_id, id), _, reason) => {
     reason?.owner == driver_id
       and before.amendments.get(id)?.outcome == :waiting
@@ -43,13 +82,7 @@ pub fn reasons_go_to_their_drivers(before: State, after: State) -> Bool {
   })
 }
 
-pub fn waiting_requests_are_limited(before: State, after: State) -> Bool {
-  all_new_requests(before, after, request => {
-    before.count_waiting(request.driver_id) < 500 and after.count_waiting(request.driver_id) <= 500
-  })
-}
-
-pub fn takeovers_fit(before: State, after: State) -> Bool {
+fn takeovers_fit(before: State, after: State) -> Bool {
   all_new_requests(before, after, request => {
     if request.kind is :switch { return true }
     entry = before.entries.get(request.subject_id) else return false
@@ -62,7 +95,7 @@ pub fn takeovers_fit(before: State, after: State) -> Bool {
 }
 
 // Approving a takeover gives it no mile that it didn't have while it waited.
-pub fn miles_are_taken_over_once(before: State, after: State) -> Bool {
+fn miles_are_taken_over_once(before: State, after: State) -> Bool {
   after.amendments.all_changes(before.amendments, (id, old_request, new_request) => {
     request = new_request else return true
     if old_request is some(was)
@@ -77,7 +110,7 @@ pub fn miles_are_taken_over_once(before: State, after: State) -> Bool {
   })
 }
 
-pub fn switches_fit(before: State, after: State) -> Bool {
+fn switches_fit(before: State, after: State) -> Bool {
   all_new_requests(before, after, request => {
     Amendment { kind: :switch, subject_id, driver_id, car_id, span, usage, .. } =
       request else return true
@@ -86,7 +119,7 @@ pub fn switches_fit(before: State, after: State) -> Bool {
   })
 }
 
-pub fn switches_take_effect(before: State, after: State) -> Bool {
+fn switches_take_effect(before: State, after: State) -> Bool {
   after.amendments.all_changes(before.amendments, (_, _, new_request) => {
     some(Amendment { kind: :switch, outcome: :approved, subject_id, usage, .. }) =
       new_request else return true

@@ -1,0 +1,29 @@
+// The rule about how many trips and requests one person may have waiting.
+import server/saved_state { Tx }
+import ../entry { Entry }
+import ../state { State }
+
+pub fn check(before: State, after: State, edit tx: Tx) {
+  kept_limit = tx.keeps_rule(
+    "nobody who has 500 trips and requests waiting gets another of either",
+    waiting_trips_are_limited(before, after) and waiting_requests_are_limited(before, after),
+  )
+  proved require kept_limit
+}
+
+// Someone who already has more than the limit keeps them.
+pub fn waiting_trips_are_limited(before: State, after: State) -> Bool {
+  after.entries.all_changes(before.entries, (_, old_entry, new_entry) => {
+    if old_entry?.status == :waiting { return true }
+    some(Entry { kind: :trip(trip), status: :waiting, .. }) = new_entry else return true
+    before.count_waiting(trip.driver_id) < 500 and after.count_waiting(trip.driver_id) <= 500
+  })
+}
+
+pub fn waiting_requests_are_limited(before: State, after: State) -> Bool {
+  after.amendments.all_changes(before.amendments, (_, old_request, new_request) => {
+    if old_request is not none { return true }
+    request = new_request else return true
+    before.count_waiting(request.driver_id) < 500 and after.count_waiting(request.driver_id) <= 500
+  })
+}
