@@ -1,5 +1,4 @@
 // The forms for asking to amend a closed month, and for declining.
-import widgets/dialog
 import widgets/toasts
 import ../../share/amendment_line { AmendmentLine }
 import ../../share/miles { Span }
@@ -7,39 +6,33 @@ import ../../share/trip { Usage }
 import ../../share/words { span_text }
 import ../../src/amendments
 import ../../src/review
-import ./layout { Field }
+import ./form_parts { FormDialog, ReadingFields, ReasonField }
 
 pub view TakeoverDialog(write_off_id: Text, span: Span, on.close) {
-  <dialog.Dialog aria-label="Take over written-off miles" on.close={on.close()}>
-    <form
-      on.submit={
-        // allow(unchecked-edit): This only adds a request, and the readings are a suggestion.
-        _ = await Server.amendments.take_over(write_off_id, form)
-        toasts.show("Your request is with the clerk.", kind: :success)
-        on.close()
-      }
-    >
-      <hgroup>
-        <h2>"Take over {span_text(span)}"</h2>
-        <p>"If you drove only part of it, change the readings."</p>
-      </hgroup>
-      <div class="pair">
-        <Field label="Start reading" name="start" inputmode="numeric" value={span.start} required/>
-        <Field label="End reading" name="end" inputmode="numeric" value={span.end} required/>
-      </div>
-      <label>
-        "Use"
-        <select name="usage">
-          for usage in Usage.all { <option value={usage}>{usage.label}</option> }
-        </select>
-      </label>
-      <ReasonField hint="Only you and the clerks can read it"/>
-      <footer>
-        <button type="button" on.click={on.close()}>"Cancel"</button>
-        <button class="primary">"Ask the clerk"</button>
-      </footer>
-    </form>
-  </dialog.Dialog>
+  <FormDialog
+    label="Take over written-off miles"
+    submit="Ask the clerk"
+    on.submit={
+      // allow(unchecked-edit): This only adds a request, and the readings are a suggestion.
+      _ = await Server.amendments.take_over(write_off_id, form)
+      toasts.show("Your request is with the clerk.", kind: :success)
+      on.close()
+    }
+    on.close={on.close()}
+  >
+    <hgroup>
+      <h2>"Take over {span_text(span)}"</h2>
+      <p>"If you drove only part of it, change the readings."</p>
+    </hgroup>
+    <ReadingFields span={span}/>
+    <label>
+      "Use"
+      <select name="usage">
+        for usage in Usage.all { <option value={usage}>{usage.label}</option> }
+      </select>
+    </label>
+    <ReasonField hint="Only you and the clerks can read it"/>
+  </FormDialog>
 }
 
 // `id` is a trip's or a takeover's. There's no button if `to` is none.
@@ -62,48 +55,38 @@ pub view SwitchButton(id: Text, span: Span, to: Usage?) {
 }
 
 view SwitchDialog(id: Text, span: Span, usage: Usage, on.close) {
-  <dialog.Dialog aria-label="Switch miles" on.close={on.close()}>
-    <form
-      on.submit={
-        _ = await Server.amendments.switch(id, usage, form)
-        toasts.show("Your request is with the clerk.", kind: :success)
-        on.close()
-      }
-    >
-      <hgroup>
-        <h2>"Switch {span_text(span)} to {usage.name}"</h2>
-        <p>"They count as {usage.other().name} now. Only private miles are charged."</p>
-      </hgroup>
-      <ReasonField hint="Only you and the clerks can read it"/>
-      <footer>
-        <button type="button" on.click={on.close()}>"Cancel"</button>
-        <button class="primary">"Ask the clerk"</button>
-      </footer>
-    </form>
-  </dialog.Dialog>
+  <FormDialog
+    label="Switch miles"
+    submit="Ask the clerk"
+    on.submit={
+      _ = await Server.amendments.switch(id, usage, form)
+      toasts.show("Your request is with the clerk.", kind: :success)
+      on.close()
+    }
+    on.close={on.close()}
+  >
+    <hgroup>
+      <h2>"Switch {span_text(span)} to {usage.name}"</h2>
+      <p>"They count as {usage.other().name} now. Only private miles are charged."</p>
+    </hgroup>
+    <ReasonField hint="Only you and the clerks can read it"/>
+  </FormDialog>
 }
 
 pub view DeclineDialog(line: AmendmentLine, on.close) {
-  <dialog.Dialog aria-label="Decline a request" on.close={on.close()}>
-    <form
-      on.submit={
-        await Server.review.decline(line.id, form)
-        on.close()
-      }
-    >
-      <hgroup>
-        <h2>"Decline {line.driver}'s request for {span_text(line.span)}"</h2>
-        <p>"It can't be undone, but they can ask again."</p>
-      </hgroup>
-      <ReasonField hint="Only they and the clerks can read it"/>
-      <footer>
-        <button type="button" on.click={on.close()}>"Cancel"</button>
-        <button class="primary">"Decline the request"</button>
-      </footer>
-    </form>
-  </dialog.Dialog>
-}
-
-view ReasonField(hint: Str) {
-  <Field label="Reason" name="reason" placeholder={hint} autocomplete="off" required autofocus/>
+  <FormDialog
+    label="Decline a request"
+    submit="Decline the request"
+    on.submit={
+      await Server.review.decline(line.id, form)
+      on.close()
+    }
+    on.close={on.close()}
+  >
+    <hgroup>
+      <h2>"Decline {line.driver}'s request for {span_text(line.span)}"</h2>
+      <p>"It can't be undone, but they can ask again."</p>
+    </hgroup>
+    <ReasonField hint="Only they and the clerks can read it"/>
+  </FormDialog>
 }

@@ -1,10 +1,10 @@
 // The clerk's forms for a car.
 import editing { Draft }
 import time { YearMonth }
-import widgets/dialog
 import ../../share/words { month_text }
 import ../../src/cars { CarDetails }
 import ../../src/fleet { PoolCar }
+import ./form_parts { FormDialog }
 import ./layout { Field }
 import ./today { today }
 
@@ -12,48 +12,42 @@ pub view NewCarDialog(on.close) {
   var this_month = today().year_month()
   var draft = Draft<CarDetails>.blank().preset((edit car) => car.first_month.set(@this_month))
 
-  <dialog.Dialog aria-label="New car" on.close={on.close()}>
-    <form
-      edits={edit @draft}
-      key={1}
-      on.submit={
-        _ = await Server.cars.add(form)
-        on.close()
-      }
-    >
-      <h2>"New car"</h2>
-      <NameFields car={edit @draft}/>
-      <OpeningFields car={edit @draft}/>
-      <footer>
-        <button type="button" on.click={on.close()}>"Cancel"</button>
-        <button class="primary">"Add the car"</button>
-      </footer>
-    </form>
-  </dialog.Dialog>
+  <FormDialog
+    label="New car"
+    submit="Add the car"
+    edits={edit @draft}
+    key={1}
+    on.submit={
+      _ = await Server.cars.add(form)
+      on.close()
+    }
+    on.close={on.close()}
+  >
+    <h2>"New car"</h2>
+    <NameFields car={edit @draft}/>
+    <OpeningFields car={edit @draft}/>
+  </FormDialog>
 }
 
 pub view EditCarDialog(car: PoolCar, on.close) {
   var draft = Draft.of(car.details)
 
-  <dialog.Dialog aria-label="Edit a car" on.close={on.close()}>
-    <form
-      edits={edit @draft}
-      key={car.id}
-      on.submit={
-        await Server.cars.update(car.id, form)
-        on.close()
-      }
-    >
-      <h2>"Edit a car"</h2>
-      <NameFields car={edit @draft}/>
-      if not car.has_closed_month { <OpeningFields car={edit @draft}/> }
-      <LastMonthField car={edit @draft}/>
-      <footer>
-        <button type="button" on.click={on.close()}>"Cancel"</button>
-        <button class="primary">"Save"</button>
-      </footer>
-    </form>
-  </dialog.Dialog>
+  <FormDialog
+    label="Edit a car"
+    submit="Save"
+    edits={edit @draft}
+    key={car.id}
+    on.submit={
+      await Server.cars.update(car.id, form)
+      on.close()
+    }
+    on.close={on.close()}
+  >
+    <h2>"Edit a car"</h2>
+    <NameFields car={edit @draft}/>
+    if not car.has_closed_month { <OpeningFields car={edit @draft}/> }
+    <LastMonthField car={edit @draft}/>
+  </FormDialog>
 }
 
 view NameFields(edit car: Draft<CarDetails>) {

@@ -3,12 +3,12 @@ import avatar { Avatar }
 import editing { Draft }
 import icons { Icon }
 import extra/data_table { DataTable, actions_column, column }
-import widgets/dialog
 import widgets/menus
 import widgets/toasts
 import ../../src/account
 import ../../src/people { Person }
 import ../../src/roles { Role }
+import ./form_parts { FormDialog }
 import ./layout { Field, Shell }
 
 view PeopleScreen() at "/people" in Shell {
@@ -90,56 +90,50 @@ view PersonMenu(person: Person, is_admin: Bool, on.rename) {
 view RenameDialog(person: Person, on.close) {
   var draft = Draft.of(person.name)
 
-  <dialog.Dialog aria-label="Change a name" on.close={on.close()}>
-    <form
-      edits={edit @draft}
-      key={person.id}
-      on.submit={
-        await Server.people.rename(person.id, form)
-        toasts.show("The name has been saved.", kind: :success)
-        on.close()
-      }
-    >
-      <hgroup><h2>"Change a name"</h2><p>{person.email}</p></hgroup>
-      <Field label="New name" value={edit @draft} required autocomplete="off" autofocus/>
-      <p class="muted">"It shows beside all their trips, even in closed months."</p>
-      <footer>
-        <button type="button" on.click={on.close()}>"Cancel"</button>
-        <button class="primary">"Save name"</button>
-      </footer>
-    </form>
-  </dialog.Dialog>
+  <FormDialog
+    label="Change a name"
+    submit="Save name"
+    edits={edit @draft}
+    key={person.id}
+    on.submit={
+      await Server.people.rename(person.id, form)
+      toasts.show("The name has been saved.", kind: :success)
+      on.close()
+    }
+    on.close={on.close()}
+  >
+    <hgroup><h2>"Change a name"</h2><p>{person.email}</p></hgroup>
+    <Field label="New name" value={edit @draft} required autocomplete="off" autofocus/>
+    <p class="muted">"It shows beside all their trips, even in closed months."</p>
+  </FormDialog>
 }
 
 view InviteDialog(is_admin: Bool, on.close) {
-  <dialog.Dialog aria-label="Invitation" on.close={on.close()}>
-    <form
-      on.submit={
-        await Server.people.invite(form)
-        toasts.show("Their invitation is on its way.", kind: :success)
-        on.close()
-      }
-    >
-      <hgroup>
-        <h2>"Invitation"</h2><p>"They'll get an email with a link to choose a password."</p>
-      </hgroup>
-      <Field label="Their name" name="name" required autocomplete="off"/>
-      <Field label="Their email" name="email" type="email" required autocomplete="off"/>
-      <label>
-        "Their role"
-        <select name="role">
-          for role in Role.all.filter(it => is_admin or it is :driver) key role {
-            <option value={role}>{role.name}</option>
-          }
-        </select>
-      </label>
-      if is_admin {
-        <p class="muted">"An admin can demote or disable any other admin, including you."</p>
-      }
-      <footer>
-        <button type="button" on.click={on.close()}>"Cancel"</button>
-        <button class="primary">"Invite"</button>
-      </footer>
-    </form>
-  </dialog.Dialog>
+  <FormDialog
+    label="Invitation"
+    submit="Invite"
+    on.submit={
+      await Server.people.invite(form)
+      toasts.show("Their invitation is on its way.", kind: :success)
+      on.close()
+    }
+    on.close={on.close()}
+  >
+    <hgroup>
+      <h2>"Invitation"</h2><p>"They'll get an email with a link to choose a password."</p>
+    </hgroup>
+    <Field label="Their name" name="name" required autocomplete="off"/>
+    <Field label="Their email" name="email" type="email" required autocomplete="off"/>
+    <label>
+      "Their role"
+      <select name="role">
+        for role in Role.all.filter(it => is_admin or it is :driver) key role {
+          <option value={role}>{role.name}</option>
+        }
+      </select>
+    </label>
+    if is_admin {
+      <p class="muted">"An admin can demote or disable any other admin, including you."</p>
+    }
+  </FormDialog>
 }

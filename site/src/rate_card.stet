@@ -1,9 +1,9 @@
 // A sheet's rate, and the clerk's form for a new one.
 import time { YearMonth }
-import widgets/dialog
 import ../../share/words { month_text }
 import ../../src/rates
 import ../../src/sheets { SheetPage }
+import ./form_parts { FormDialog }
 import ./layout { Field }
 
 pub view RateCard(sheet: SheetPage) {
@@ -30,44 +30,41 @@ pub view RateCard(sheet: SheetPage) {
 view RateDialog(sheet: SheetPage, on.close) {
   live saved = Server.rates.list(sheet.car_id)
 
-  <dialog.Dialog aria-label="Set a rate" on.close={on.close()}>
-    <form
-      on.submit={
-        // allow(unchecked-edit): The rate is always typed afresh, and the month is a suggestion.
-        await Server.rates.set(sheet.car_id, form)
-        on.close()
-      }
-    >
-      <hgroup>
-        <h2>"A rate for {sheet.car}"</h2>
-        <p>"It lasts until the car's next rate, and replaces one that starts in the same month."</p>
-      </hgroup>
-      if @saved is some(changes) and not changes.is_empty() {
-        <ul class="rates">
-          for change in changes key "{change.from}" {
-            <li>"{change.rate}p from {month_text(change.from)}"</li>
-          }
-        </ul>
-      }
-      <div class="pair">
-        <Field label="Pence a private mile" name="rate" inputmode="numeric" required autofocus/>
-        <div>
-          <label>
-            "From"
-            <select name="from" value={sheet.month}>
-              for month in choices(sheet) key "{month}" {
-                <option value={month}>{month_text(month)}</option>
-              }
-            </select>
-          </label>
-        </div>
+  <FormDialog
+    label="Set a rate"
+    submit="Save the rate"
+    on.submit={
+      // allow(unchecked-edit): The rate is always typed afresh, and the month is a suggestion.
+      await Server.rates.set(sheet.car_id, form)
+      on.close()
+    }
+    on.close={on.close()}
+  >
+    <hgroup>
+      <h2>"A rate for {sheet.car}"</h2>
+      <p>"It lasts until the car's next rate, and replaces one that starts in the same month."</p>
+    </hgroup>
+    if @saved is some(changes) and not changes.is_empty() {
+      <ul class="rates">
+        for change in changes key "{change.from}" {
+          <li>"{change.rate}p from {month_text(change.from)}"</li>
+        }
+      </ul>
+    }
+    <div class="pair">
+      <Field label="Pence a private mile" name="rate" inputmode="numeric" required autofocus/>
+      <div>
+        <label>
+          "From"
+          <select name="from" value={sheet.month}>
+            for month in choices(sheet) key "{month}" {
+              <option value={month}>{month_text(month)}</option>
+            }
+          </select>
+        </label>
       </div>
-      <footer>
-        <button type="button" on.click={on.close()}>"Cancel"</button>
-        <button class="primary">"Save the rate"</button>
-      </footer>
-    </form>
-  </dialog.Dialog>
+    </div>
+  </FormDialog>
 }
 
 // The months of the car's log and the year after them, newest first.

@@ -9,7 +9,7 @@ import ../../share/words { day_text, miles_text, span_text }
 import ../../src/review
 import ../../src/trips
 import ./amendment_forms { SwitchButton }
-import ./layout { Field }
+import ./form_parts { FormDialog, ReasonField }
 import ./trip_forms { CorrectTripDialog, SplitTripDialog }
 
 pub view TripActions(line: TripLine) {
@@ -87,26 +87,19 @@ pub view TripActions(line: TripLine) {
 data Returning { reason: Reason }
 
 view ReturnDialog(line: TripLine, on.send: Returning, on.close) {
-  <dialog.Dialog aria-label="Return a trip" on.close={on.close()}>
-    <form on.submit={await on.send(form)}>
-      <hgroup>
-        <h2>"Return {span_text(line.span)}"</h2>
-        <p>"It comes off the sheet until {line.driver} sends it again."</p>
-      </hgroup>
-      <Field
-        label="Reason"
-        name="reason"
-        placeholder="What should they check?"
-        autocomplete="off"
-        required
-        autofocus
-      />
-      <footer>
-        <button type="button" on.click={on.close()}>"Cancel"</button>
-        <button class="primary return-to">"Return to {line.driver}"</button>
-      </footer>
-    </form>
-  </dialog.Dialog>
+  <FormDialog
+    label="Return a trip"
+    submit="Return to {line.driver}"
+    class="return-form"
+    on.submit={await on.send(form)}
+    on.close={on.close()}
+  >
+    <hgroup>
+      <h2>"Return {span_text(line.span)}"</h2>
+      <p>"It comes off the sheet until {line.driver} sends it again."</p>
+    </hgroup>
+    <ReasonField hint="What should they check?"/>
+  </FormDialog>
 }
 
 // An item for a `list`.

@@ -3,7 +3,6 @@ import calls
 import editing { Draft }
 import router
 import time { Date }
-import widgets/dialog
 import widgets/toasts
 import ../../share/miles { Span }
 import ../../share/trip { Split, TripDetails, TripLine, Usage }
@@ -11,6 +10,7 @@ import ../../share/words { miles_text, span_text, split_range_text }
 import ../../src/sheets
 import ../../src/trips
 import ./fit { FitNotes }
+import ./form_parts { FormDialog }
 import ./layout { Field }
 import ./today { today }
 
@@ -21,25 +21,22 @@ pub view LogTripDialog(car_id: Text, car: Str, on.close) {
     trip.usage.set(:business)
   })
 
-  <dialog.Dialog aria-label="New trip" on.close={on.close()}>
-    <form
-      edits={edit @draft}
-      key={car_id}
-      on.submit={
-        id = await Server.trips.log(car_id, form)
-        toasts.show("Your trip is logged.", kind: :success)
-        router.push("/trips/{id}")
-        on.close()
-      }
-    >
-      <hgroup><h2>"New trip"</h2><p>{car}</p></hgroup>
-      <TripFields trip={edit @draft} car_id={car_id}/>
-      <footer>
-        <button type="button" on.click={on.close()}>"Cancel"</button>
-        <button class="primary">"Log the trip"</button>
-      </footer>
-    </form>
-  </dialog.Dialog>
+  <FormDialog
+    label="New trip"
+    submit="Log the trip"
+    edits={edit @draft}
+    key={car_id}
+    on.submit={
+      id = await Server.trips.log(car_id, form)
+      toasts.show("Your trip is logged.", kind: :success)
+      router.push("/trips/{id}")
+      on.close()
+    }
+    on.close={on.close()}
+  >
+    <hgroup><h2>"New trip"</h2><p>{car}</p></hgroup>
+    <TripFields trip={edit @draft} car_id={car_id}/>
+  </FormDialog>
 }
 
 // `date` is a guess at when the gap was driven.
@@ -48,54 +45,48 @@ pub view ClaimDialog(car_id: Text, gap: Span, date: Date, on.close) {
     trip.set(TripDetails { date, start: gap.start, end: gap.end, usage: :business, note: "" })
   })
 
-  <dialog.Dialog aria-label="Claim a gap" on.close={on.close()}>
-    <form
-      edits={edit @draft}
-      key={gap.start}
-      on.submit={
-        _ = await Server.trips.claim_gap(car_id, form)
-        toasts.show("Those miles are now yours.", kind: :success)
-        on.close()
-      }
-    >
-      <hgroup>
-        <h2>"Claim {span_text(gap)}"</h2>
-        <p>"If you drove only part of it, change the readings."</p>
-      </hgroup>
-      <TripFields trip={edit @draft} car_id={car_id}/>
-      <footer>
-        <button type="button" on.click={on.close()}>"Cancel"</button>
-        <button class="primary">"Claim these miles"</button>
-      </footer>
-    </form>
-  </dialog.Dialog>
+  <FormDialog
+    label="Claim a gap"
+    submit="Claim these miles"
+    edits={edit @draft}
+    key={gap.start}
+    on.submit={
+      _ = await Server.trips.claim_gap(car_id, form)
+      toasts.show("Those miles are now yours.", kind: :success)
+      on.close()
+    }
+    on.close={on.close()}
+  >
+    <hgroup>
+      <h2>"Claim {span_text(gap)}"</h2>
+      <p>"If you drove only part of it, change the readings."</p>
+    </hgroup>
+    <TripFields trip={edit @draft} car_id={car_id}/>
+  </FormDialog>
 }
 
 pub view CorrectTripDialog(line: TripLine, on.close) {
   live id = line.version.id
   var draft = Draft.of(line.version.details)
 
-  <dialog.Dialog aria-label="Correct your trip" on.close={on.close()}>
-    <form
-      edits={edit @draft}
-      key={@id}
-      on.submit={
-        await Server.trips.correct(@id, form)
-        toasts.show("Your trip is with the clerk.", kind: :success)
-        on.close()
-      }
-    >
-      <hgroup><h2>"Correct your trip"</h2><p>{line.car}</p></hgroup>
-      if line.return_reason is some(reason) {
-        <p class="alert warning">"It was returned: “{reason}”"</p>
-      }
-      <TripFields trip={edit @draft} car_id={line.car_id} own_id={@id}/>
-      <footer>
-        <button type="button" on.click={on.close()}>"Cancel"</button>
-        <button class="primary">"Send to the clerk"</button>
-      </footer>
-    </form>
-  </dialog.Dialog>
+  <FormDialog
+    label="Correct your trip"
+    submit="Send to the clerk"
+    edits={edit @draft}
+    key={@id}
+    on.submit={
+      await Server.trips.correct(@id, form)
+      toasts.show("Your trip is with the clerk.", kind: :success)
+      on.close()
+    }
+    on.close={on.close()}
+  >
+    <hgroup><h2>"Correct your trip"</h2><p>{line.car}</p></hgroup>
+    if line.return_reason is some(reason) {
+      <p class="alert warning">"It was returned: “{reason}”"</p>
+    }
+    <TripFields trip={edit @draft} car_id={line.car_id} own_id={@id}/>
+  </FormDialog>
 }
 
 pub view SplitTripDialog(line: TripLine, on.send: Split, on.close) {
@@ -106,37 +97,32 @@ pub view SplitTripDialog(line: TripLine, on.send: Split, on.close) {
 
   live parts = if @draft.at.value() is some(at) { line.span.split_at(at) } else { none }
 
-  <dialog.Dialog aria-label="Split your trip" on.close={on.close()}>
-    <form
-      edits={edit @draft}
-      key={line.version.id}
-      on.submit={
-        // The field's own message, for what isn't a whole number, wouldn't give the range.
-        if @draft.at.value() is none {
-          fail calls.invalid(split_range_text(line.span), field: "at")
-        }
-        await on.send(form)
-      }
-    >
-      <hgroup><h2>"Split {span_text(line.span)}"</h2><p>{line.car}</p></hgroup>
-      <div class="readings">
-        <Field
-          label="Reading to split at"
-          name="at"
-          inputmode="numeric"
-          autocomplete="off"
-          value={edit @draft.at}
-          autofocus
-        />
-      </div>
-      <PartFields name="First part" span={@parts?.0} usage={edit @draft.first}/>
-      <PartFields name="Second part" span={@parts?.1} usage={edit @draft.second}/>
-      <footer>
-        <button type="button" on.click={on.close()}>"Cancel"</button>
-        <button class="primary">"Split the trip"</button>
-      </footer>
-    </form>
-  </dialog.Dialog>
+  <FormDialog
+    label="Split your trip"
+    submit="Split the trip"
+    edits={edit @draft}
+    key={line.version.id}
+    on.submit={
+      // The field's own message, for what isn't a whole number, wouldn't give the range.
+      if @draft.at.value() is none { fail calls.invalid(split_range_text(line.span), field: "at") }
+      await on.send(form)
+    }
+    on.close={on.close()}
+  >
+    <hgroup><h2>"Split {span_text(line.span)}"</h2><p>{line.car}</p></hgroup>
+    <div class="readings">
+      <Field
+        label="Reading to split at"
+        name="at"
+        inputmode="numeric"
+        autocomplete="off"
+        value={edit @draft.at}
+        autofocus
+      />
+    </div>
+    <PartFields name="First part" span={@parts?.0} usage={edit @draft.first}/>
+    <PartFields name="Second part" span={@parts?.1} usage={edit @draft.second}/>
+  </FormDialog>
 }
 
 view PartFields(name: Str, span: Span?, edit usage: Draft<Usage>) {
