@@ -199,10 +199,18 @@ pub State is saved_state.Stored {
     is_clerk = tx.role >= Role.clerk.rank()
     name_rules.check(before, after, edit tx, is_clerk)
     trip_rules.check(before, after, edit tx, is_clerk)
-    waiting_rules.check(before, after, edit tx)
     closing_rules.check(before, after, edit tx)
     car_rules.check(before, after, edit tx, is_clerk)
     amendment_rules.check(before, after, edit tx, is_clerk)
     statement_rules.check(before, after, edit tx, is_clerk)
+
+    // This one spans two of those groups. It also has to be named here, since only a function with
+    // a `proved require` of its own passes the groups' on, for each mutation to prove.
+    kept_limit = tx.keeps_rule(
+      "nobody who has 500 trips and requests waiting gets another of either",
+      waiting_rules.waiting_trips_are_limited(before, after)
+        and waiting_rules.waiting_requests_are_limited(before, after),
+    )
+    proved require kept_limit
   }
 }

@@ -1,15 +1,7 @@
-// The rule about how many trips and requests one person may have waiting.
-import server/saved_state { Tx }
+// The rule about how many trips and requests one person may have waiting. `State.rules`
+// names it.
 import ../entry { Entry }
 import ../state { State }
-
-pub fn check(before: State, after: State, edit tx: Tx) {
-  kept_limit = tx.keeps_rule(
-    "nobody who has 500 trips and requests waiting gets another of either",
-    waiting_trips_are_limited(before, after) and waiting_requests_are_limited(before, after),
-  )
-  proved require kept_limit
-}
 
 // Someone who already has more than the limit keeps them.
 pub fn waiting_trips_are_limited(before: State, after: State) -> Bool {
