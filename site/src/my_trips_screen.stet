@@ -1,5 +1,4 @@
 // A driver's own trips, in every car.
-import locale
 import extra/data_table { DataTable, actions_column, column }
 import ../../share/trip { TripLine, Usage }
 import ../../src/amendments
@@ -7,8 +6,7 @@ import ../../src/trips
 import ./amendment_table { AmendmentTable }
 import ./layout { Shell }
 import ./parts { Stat, StatusMark }
-import ./trip_actions { TripActions }
-import ./trip_table { Readings, record_of, trip_columns }
+import ./trip_table { TripCell, record_of, trip_columns }
 
 view MyTripsScreen() at "/trips" in Shell {
   live lines = await Server.trips.mine()
@@ -43,14 +41,10 @@ view MyTripsScreen() at "/trips" in Shell {
   >
     view cell(record, field) {
       match field {
-        "date" => "{locale.date(record.date)}"
-        "miles" => "{record.miles.with_commas()}"
         "car" => <a href="/trips/{record.line.version.id}">{record.car}</a>
-        "start" => <Readings span={record.line.span}/>
         "usage" => <UseMark line={record.line}/>
         "status" => <StatusMark line={record.line}/>
-        "actions" => <div class="row-actions"><TripActions line={record.line}/></div>
-        else => "{@table.cell_text(record, field)}"
+        else => <TripCell table={@table} record={record} field={field}/>
       }
     }
   </DataTable>

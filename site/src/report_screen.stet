@@ -3,11 +3,11 @@ import fields
 import icons { Icon }
 import time { YearMonth }
 import extra/data_table { Table, column }
-import widgets/menus
 import ../../share/sheet_rows { DriverMiles, Row, Totals, add_up, miles_by_driver }
 import ../../share/words { month_text }
 import ../../src/report { Report }
 import ./layout { Shell }
+import ./month_menu { MonthMenu }
 import ./strip { Legend }
 
 view ReportScreen(month: YearMonth? = none) at "/report" in Shell {
@@ -22,12 +22,7 @@ view ReportScreen(month: YearMonth? = none) at "/report" in Shell {
         "{@shown.cars.count(car => car.is_closed)} of {@shown.cars.size.with_noun("car", "cars")} closed. An open month's figures can still change."
       </p>
     </hgroup>
-    <menus.Menu>
-      view label() { <Icon name={icons.calendar}/>{month_text(@shown.month)} }
-      for other in @shown.months key "{other}" {
-        <menus.MenuLink href="/report?month={other}">{month_text(other)}</menus.MenuLink>
-      }
-    </menus.Menu>
+    <MonthMenu shown={@shown.month} months={@shown.months} address={it => "/report?month={it}"}/>
     <a class="button primary" href="/downloads/{@shown.month}" rel="external">
       <Icon name={icons.download}/>"Download CSV"
     </a>

@@ -2,16 +2,14 @@
 // close.
 import calls { Seen }
 import icons { Icon }
-import locale
 import extra/data_table { DataTable, actions_column, column }
 import widgets/toasts
-import ../../share/words { month_text, span_text }
+import ../../share/words { month_text }
 import ../../src/desk { DueMonth, WaitingTrip }
 import ../../src/review
 import ./amendment_table { AmendmentTable }
 import ./layout { Shell }
-import ./trip_actions { TripActions }
-import ./trip_table { Readings, record_of, trip_columns }
+import ./trip_table { Readings, TripCell, record_of, trip_columns }
 
 view ReviewScreen() at "/review" in Shell {
   live desk = await Server.desk.to_do()
@@ -78,15 +76,12 @@ view WaitingTable(waiting: [WaitingTrip]) {
     view cell(record, field) {
       trip = @by_id.get(record.line.version.id) else return
       match field {
-        "date" => "{locale.date(record.date)}"
-        "miles" => "{record.miles.with_commas()}"
         "car" => <a href="/cars/{record.line.car_id}/{trip.month}">{record.car}</a>
         "start" => {
           if trip.overlaps { <span class="badge danger">"Overlaps"</span> }
           " " <Readings span={record.line.span}/>
         }
-        "actions" => <div class="row-actions"><TripActions line={record.line}/></div>
-        else => "{@table.cell_text(record, field)}"
+        else => <TripCell table={@table} record={record} field={field}/>
       }
     }
   </DataTable>

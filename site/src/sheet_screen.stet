@@ -1,7 +1,6 @@
 // One month of one car.
 import icons { Icon }
 import time { YearMonth }
-import widgets/menus
 import ../../share/sheet_rows { add_up }
 import ../../share/words { miles_text, month_text }
 import ../../src/sheets { SheetPage }
@@ -9,6 +8,7 @@ import ./amendment_table { AmendmentTable }
 import ./chain_list { ChainList }
 import ./driver_bars { DriverBars }
 import ./layout { Shell }
+import ./month_menu { MonthMenu }
 import ./month_panel { MonthPanel }
 import ./parts { Odometer, Plate }
 import ./rate_card { RateCard }
@@ -73,12 +73,11 @@ view MonthPicker(sheet: SheetPage) {
         <Icon name={icons.chevron_left}/>
       </a>
     }
-    <menus.Menu>
-      view label() { <Icon name={icons.calendar}/>{month_text(sheet.month)} }
-      for month in sheet.months.reversed() key "{month}" {
-        <menus.MenuLink href="/cars/{sheet.car_id}/{month}">{month_text(month)}</menus.MenuLink>
-      }
-    </menus.Menu>
+    <MonthMenu
+      shown={sheet.month}
+      months={sheet.months.reversed()}
+      address={it => "/cars/{sheet.car_id}/{it}"}
+    />
     if @later is some(month) {
       <a class="button ghost icon" href="/cars/{sheet.car_id}/{month}" aria-label="Next month">
         <Icon name={icons.chevron_right}/>

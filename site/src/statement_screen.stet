@@ -5,11 +5,11 @@ import locale
 import router
 import time { YearMonth }
 import widgets/dialog
-import widgets/menus
 import ../../share/words { month_text }
 import ../../src/statements { Preview }
 import ./bill_table { BillTable }
 import ./layout { Shell }
+import ./month_menu { MonthMenu }
 
 view StatementScreen(month: YearMonth? = none) at "/statements" in Shell {
   live shown = await Server.statements.show(month)
@@ -26,12 +26,11 @@ view StatementScreen(month: YearMonth? = none) at "/statements" in Shell {
       </p>
     </hgroup>
     <a class="button ghost" href="/charges">"My charges"</a>
-    <menus.Menu>
-      view label() { <Icon name={icons.calendar}/>{month_text(@shown.month)} }
-      for other in @shown.months key "{other}" {
-        <menus.MenuLink href="/statements?month={other}">{month_text(other)}</menus.MenuLink>
-      }
-    </menus.Menu>
+    <MonthMenu
+      shown={@shown.month}
+      months={@shown.months}
+      address={it => "/statements?month={it}"}
+    />
     if @shown.stage is :preview(preview) {
       <IssueButton key="{@shown.month}" month={@shown.month} preview={preview}/>
     } else {

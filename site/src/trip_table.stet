@@ -1,10 +1,12 @@
 // What the tables of trips share.
 import fields
+import locale
 import time { Date }
 import extra/data_table { Column, column }
 import ../../share/miles { Span }
 import ../../share/trip { TripLine }
 import ../../share/words { month_text, span_text }
+import ./trip_actions { TripActions }
 
 // A table sorts, searches and filters by these fields.
 pub data TripRecord {
@@ -49,6 +51,17 @@ pub fn trip_columns() -> List<Column> {
     column("usage", "Use", filter: true, cell_class: "words"),
     column("note", "Note", cell_class: "wrap"),
   ]
+}
+
+// Draws the cells that are alike in every table of trips.
+pub view TripCell(table: data_table.table<TripRecord>, record: TripRecord, field: Str) {
+  match field {
+    "date" => "{locale.date(record.date)}"
+    "miles" => "{record.miles.with_commas()}"
+    "start" => <Readings span={record.line.span}/>
+    "actions" => <div class="row-actions"><TripActions line={record.line}/></div>
+    else => "{table.cell_text(record, field)}"
+  }
 }
 
 pub view Readings(span: Span) { <span class="readings">{span_text(span)}</span> }
