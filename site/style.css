@@ -16,14 +16,25 @@
 
 .stats { margin-bottom: 1.5rem }
 
-/* Tables of trips and requests never scroll sideways. What people typed wraps, and where the columns
-   wouldn't fit, a table is made narrow enough for `in-pane` to turn its rows into cards. */
+/* A `listing` is a table of trips or amendments, which never scrolls sideways. A cell stays on one
+   line, unless its column's `cell_class` is one of these:
+   - `words` breaks only at spaces. It's for the app's own short phrases.
+   - `name` has a widest size, and breaks a word only if that alone is wider.
+   - `wrap` is data_table's own, and here breaks anywhere, so its column gives up room first. It's
+     for long text, such as a note. */
 .listing td.wrap { overflow-wrap: anywhere }
 .listing .wrap .status { white-space: normal }
 
+/* Up to this width, the columns wouldn't fit. `in-pane` turns a table's rows into cards when it's
+   48rem or narrower, so this holds it to a width well under that. */
 @media screen and (width <= 70rem) {
-  .listing { max-width: 37.25rem }
-  main:has(.listing.trips) { padding-inline: max(1rem, 50% - 18rem) }
+  main { --cards-width: 36rem }
+
+  /* data_table's box reaches 0.625rem beyond its rows on each side. */
+  .listing { max-width: calc(var(--cards-width) + 2 * 0.625rem) }
+
+  /* Review and My trips are centered, and the rest of each screen is as wide as its cards. */
+  main:has(.listing.trips) { padding-inline: max(1rem, 50% - var(--cards-width) / 2) }
 }
 
 @media (width > 70rem) {

@@ -348,3 +348,12 @@ test "no amount is broken across lines on a phone" with scenarios, test_tabs {
     }
   })
 }
+
+test "a statement's lines start in order of today's names" with scenarios, test_tabs {
+  play(() => {
+    Autumn { clerk, .. } = closed_autumn()
+    rename_to(clerk, each("Ann", "Bo"), "Zed")
+    names = clerk.open_tab("/statements?month=2026-10").texts(css(".bills tbody td:first-child"))
+    expect names is ["Ann" | "Bo", "Zed"]
+  })
+}

@@ -36,8 +36,9 @@ view Money(pence: Int) {
   </span>
 }
 
-// `without` is a column that would be the same on every row.
-pub view BillTable(lines: [BillLine], label: Str, empty: Str, without: Str) {
+// `without` is a column that would be the same on every row. The rows start in the order of the
+// column `sort_by`, or if there's none, as they're given.
+pub view BillTable(lines: [BillLine], label: Str, empty: Str, without: Str, sort_by: Str = "") {
   live columns = [
     column("month", "Month"),
     column("driver", "Driver"),
@@ -51,7 +52,7 @@ pub view BillTable(lines: [BillLine], label: Str, empty: Str, without: Str) {
     lines.map(record_of),
     record => "{record.month} {record.line.bill.driver_id}",
     @columns,
-    default_sort: if without == "month" { "driver" } else { "" },
+    default_sort: sort_by,
   )
 
   <Table table={@table} label={label} empty={empty} class="bills">

@@ -48,6 +48,7 @@ view StatementScreen(month: YearMonth? = none) at "/statements" in Shell {
       label="Lines"
       empty="Nobody has private miles or adjustments this month."
       without="month"
+      sort_by="driver"
     />
   }
 }
