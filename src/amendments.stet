@@ -3,13 +3,14 @@ import calls
 import server/backend { Tx, User }
 import server/private_rows { Private }
 import ../share/amendment_line { AmendmentLine }
-import ../share/miles { Reading, Span }
+import ../share/miles { Reading }
 import ../share/trip { Reason, Usage }
 import ../share/words { span_text }
 import ./access
 import ./amendment { Amendment, Holding }
+import ./readings
 import ./state { State }
-import ./trips
+import ./waiting_limit
 
 // Gives the newest first.
 export query mine(user: User, db: State) -> List<AmendmentLine> {
@@ -34,15 +35,12 @@ export mutation take_over(
     fail calls.invalid("Only a write-off in a closed month can be taken over.")
   }
 
-  if end <= start {
-    fail calls.invalid("The end reading has to be higher than the start.", field: "end")
-  }
-
+  span = readings.span_between(start, end)
   if start < write_off.span.start or end > write_off.span.end {
     fail calls.invalid("The write-off only runs from {span_text(write_off.span)}.")
   }
 
-  (car_id, span) = (write_off.car_id, Span { start, end })
+  car_id = write_off.car_id
   request = Amendment {
     kind: :takeover,
     subject_id: write_off_id,
@@ -94,7 +92,7 @@ export mutation withdraw(_user: User, edit db: State, edit tx: Tx, id: Text) {
 }
 
 fn add(edit db: State, edit tx: Tx, request: Amendment, reason: Str) -> Text {
-  trips.check_has_room(db, tx.user_id)
+  waiting_limit.check_has_room(db, tx.user_id)
   id = tx.new_id()
   db.amendments.insert(id, request)
   db.request_reasons.put((tx.user_id, id), Private(tx.user_id, Text(reason)))

@@ -11,6 +11,7 @@ import ./testing/actions { accepted, closing_call, current, log_many, logged, sw
 import ./testing/dates { march, november, october }
 import ./testing/office { Autumn, Office, closed_autumn, day_out, open_autumn }
 import ./testing/samples { drive, forgot, leeds }
+import ./trips
 
 // Describes each amendment beneath a sheet in a few words.
 fn beneath(reader: TestClient, car: Str, month: YearMonth = october) -> List<Text> {

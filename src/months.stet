@@ -2,10 +2,11 @@
 import calls { Edit }
 import time { YearMonth }
 import server/backend { Staff, Tx }
-import ../share/miles { Reading, Span }
+import ../share/miles { Reading }
 import ../share/trip { Reason }
 import ./clashes
 import ./entry { Entry }
+import ./readings
 import ./sheet
 import ./state { State }
 
@@ -50,10 +51,7 @@ export mutation write_off(
 ) -> Text {
   WriteOffDetails { start, end, reason } = details
   open = sheet.of_open_month(db, car_id, month, tx.now)
-  if end <= start {
-    fail calls.invalid("The end reading has to be higher than the start.", field: "end")
-  }
-
+  span = readings.span_between(start, end)
   if start < open.first or end > open.last {
     fail calls.invalid("Some of those miles aren't on this month's sheet.")
   }
@@ -62,7 +60,7 @@ export mutation write_off(
   entry = Entry {
     car_id,
     date: month.first_day(),
-    span: Span { start, end },
+    span,
     kind: :write_off(reason),
     status: :accepted,
     clerk_id: tx.user_id,

@@ -1,4 +1,6 @@
 // What drivers do with their own trips.
+part trips_truth
+
 import calls { Edit, Seen }
 import server/backend { Tx, User }
 import server/private_rows { Private }
@@ -10,11 +12,9 @@ import ./calendar
 import ./car { Car }
 import ./clashes
 import ./entry { Entry, Trip }
+import ./readings
 import ./state { State }
-
-// Everyone's first screen has every waiting trip, so one account could otherwise swamp it. The rule
-// and the claims write the number out, so that they'd notice a slip here.
-const max_waiting = 500
+import ./waiting_limit
 
 // Gives the newest first.
 export query mine(user: User, db: State) -> List<TripLine> {
@@ -104,7 +104,7 @@ export mutation correct(
   line = viewer.trip_line(db, id)
   details = change.over(line.version.details)
   entry = own_trip(db, tx, saved.car_id, details, line.is_claim)
-  if saved.status is :returned { check_has_room(db, tx.user_id) }
+  if saved.status is :returned { waiting_limit.check_has_room(db, tx.user_id) }
   db.entries.put(id, entry)
   clashes.check_takes_free_miles(db, id, entry, earlier: saved)
   save_note(edit db, tx, id, details.note)
@@ -191,7 +191,7 @@ export mutation split(
   whole = line.version.details
   first = own_trip(db, tx, saved.car_id, part(whole, early, how.first), line.is_claim)
   second = own_trip(db, tx, saved.car_id, part(whole, late, how.second), line.is_claim)
-  check_has_room(db, tx.user_id)
+  waiting_limit.check_has_room(db, tx.user_id)
 
   second_id = tx.new_id()
   db.entries.insert(second_id, second)
@@ -213,79 +213,13 @@ export mutation delete(user: User, edit db: State, edit tx: Tx, seen: Seen<TripV
   db.return_reasons.remove((tx.user_id, id))
 }
 
-// Whether a trip is saved as it was entered, and waits for the clerk. This leaves out its note.
-spec fn is_saved(
-  db: State,
-  id: Str,
-  driver_id: Str,
-  car_id: Str,
-  details: TripDetails,
-  is_claim: Bool,
-) -> Bool {
-  db.entries.row(id) is some(entry)
-    and entry.kind is :trip(trip)
-    and entry.car_id == car_id
-    and trip.driver_id == driver_id
-    and (entry.span.start, entry.span.end) == (details.start, details.end)
-    and (entry.date, trip.usage) == (details.date, details.usage)
-    and trip.is_claim == is_claim
-    and entry.status is :waiting
-}
-
-spec fn are_free(db: State, car_id: Str, details: TripDetails) -> Bool {
-  db.open_reading(car_id) <= details.start and every id: Text {
-    if db.entries.row(id) is some(other)
-        and other.is_on_chain(car_id, db.open_reading(car_id), details.end) {
-      other.span.end <= details.start
-    }
-  }
-}
-
-spec fn gains_a_taken_mile(db: State, was: Entry, wanted: TripDetails) -> Bool {
-  any id: Text {
-    db.entries.row(id) is some(other)
-      and other.is_on_chain(was.car_id, db.open_reading(was.car_id), wanted.end)
-      and any mile in wanted.start..wanted.end {
-        other.span.has(mile) and (was.status is :returned or not was.span.has(mile))
-      }
-  }
-}
-
-// The brief's race, which is proved and never called. The store makes one change at a time, so of
-// two claims that are sent at once, one comes first.
-pub fn only_one_gets_a_mile(
-  edit db: State,
-  car_id: Text,
-  ann: User,
-  edit anns_tx: Tx,
-  anns: TripDetails,
-  bo: User,
-  edit bos_tx: Tx,
-  bos: TripDetails,
-) -> Bool fails nothing {
-  claim result
-
-  _ = claim_gap(ann, edit db, edit anns_tx, car_id, anns) catch _ { return true }
-  _ = claim_gap(bo, edit db, edit bos_tx, car_id, bos) catch _ { return true }
-  anns.end <= bos.start or bos.end <= anns.start
-}
-
 fn add(edit db: State, edit tx: Tx, entry: Entry, note: Str) -> Text {
-  check_has_room(db, tx.user_id)
+  waiting_limit.check_has_room(db, tx.user_id)
   id = tx.new_id()
   db.entries.insert(id, entry)
   clashes.check_takes_free_miles(db, id, entry)
   save_note(edit db, tx, id, note)
   id
-}
-
-pub fn check_has_room(db: State, driver_id: Text) {
-  if db.count_waiting(driver_id) >= max_waiting {
-    what = if db.count_waiting_requests(driver_id) > 0 { "trips and requests" } else { "trips" }
-    fail calls.invalid(
-      "You've reached the limit of {max_waiting} waiting {what}. Ask a clerk to go through them."
-    )
-  }
 }
 
 fn save_note(edit db: State, tx: Tx, id: Str, note: Str) {
@@ -302,10 +236,7 @@ fn own_trip(db: State, tx: Tx, car_id: Str, details: TripDetails, is_claim: Bool
 // Refuses readings or a date that the car's log can't take.
 fn checked_span(car: Car, details: TripDetails, now: Moment) -> Span {
   TripDetails { date, start, end, .. } = details
-  if end <= start {
-    fail calls.invalid("The end reading has to be higher than the start.", field: "end")
-  }
-
+  span = readings.span_between(start, end)
   if date > calendar.latest_day(now) {
     fail calls.invalid("That day hasn't come yet.", field: "date")
   }
@@ -339,5 +270,5 @@ fn checked_span(car: Car, details: TripDetails, now: Moment) -> Span {
     )
   }
 
-  Span { start, end }
+  span
 }
