@@ -10,23 +10,9 @@ import ./amendment { Amendment }
 import ./calendar
 import ./car { Car, Closing }
 import ./entry { Entry }
+import ./first_statement
 import ./state { State }
 import ./statement { Cover }
-
-// The month that charging began in, or would if this one's statement were issued.
-pub fn first_month(db: State, month: YearMonth) -> YearMonth {
-  claim if db.statements.size() == 0 {
-    result == month
-  } else {
-    any first: Date {
-      db.statements.row(first) is not none and result == first.year_month() and every day: Date {
-        if day < first { db.statements.row(day) is none }
-      }
-    }
-  }
-
-  db.statements.all().keys().first()?.year_month() else month
-}
 
 // The month whose turn it is. Until the first statement, the clerk chooses.
 pub fn next_month(db: State) -> YearMonth? {
@@ -49,26 +35,15 @@ pub fn obstacles(db: State, month: YearMonth, now: Moment) -> List<Text> {
 
   claim if result.is_empty() {
     every id: Text {
-      if db.cars.row(id) is some(car) { is_ready(db, id, car, first_month(db, month), month) }
+      if db.cars.row(id) is some(car) {
+        is_ready(db, id, car, first_statement.charged_from(db, month), month)
+      }
     }
   }
 
-  (name, first) = (month_text(month), first_month(db, month))
+  (name, first) = (month_text(month), first_statement.charged_from(db, month))
   if db.statements.has(month.first_day()) { return ["{name} has already been issued"] }
-  if db.statements.size() == 0 {
-    earliest =
-      db.earliest_log() else return ["There's no first statement until a car has been added"]
-    if month < earliest {
-      return [
-        "The first statement can't be before {month_text(earliest)}, when the earliest car's log begins",
-      ]
-    }
-  }
-
-  if month < first {
-    return ["Statements began in {month_text(first)}, so {name} is never charged"]
-  }
-
+  if first_statement.too_early(db, month) is some(reason) { return [reason] }
   if next_month(db) is some(next) and next != month {
     return ["{month_text(next)} has to be issued first"]
   }
@@ -99,10 +74,10 @@ fn missing_for(db: State, car_id: Str, car: Car, first: YearMonth, last: YearMon
 pub fn charges_due(db: State, month: YearMonth) -> List<Charge> {
   claim every driver_id: Text {
     charged_to(db, driver_id) + pence_of(result, driver_id)
-      == owed_by(db, driver_id, first_month(db, month), month)
+      == owed_by(db, driver_id, first_statement.charged_from(db, month), month)
   }
 
-  first = first_month(db, month)
+  first = first_statement.charged_from(db, month)
   var balance = List<Charge>()
   cars = db.cars.all().to_list()
   for done, (car_id, car) in cars {
@@ -145,14 +120,14 @@ pub fn covers(db: State, month: YearMonth) -> List<Cover> {
   claim every id: Text {
     if db.cars.row(id) is some(car) {
       every closing in car.closings {
-        if first_month(db, month) <= closing.month <= month {
+        if first_statement.charged_from(db, month) <= closing.month <= month {
           any cover in result { cover.car_id == id and closing.month <= cover.through }
         }
       }
     }
   }
 
-  first = first_month(db, month)
+  first = first_statement.charged_from(db, month)
   db.cars.all().to_list().filter_map(((car_id, car)) => {
     through = try car.closings.map(it => it.month).filter(it => first <= it <= month).max()
     Cover { car_id, through }

@@ -6,6 +6,7 @@ import ../share/miles { Reading }
 import ../share/words { month_text }
 import ./calendar
 import ./car { Car, CarName, Closing, Plate }
+import ./first_statement
 import ./spelling { plate_key }
 import ./state { State }
 
@@ -59,8 +60,8 @@ export mutation update(
   check_log_fits(db, id, car)
   check_end_readings_fit(db, id, saved, car)
   check_final_reading(db, id, saved, car)
+  first_statement.check_log_may_move(db, id, saved.first_month, car.first_month)
   db.cars.put(id, car)
-  check_a_log_precedes_statements(db, saved)
   details_of(car)
 }
 
@@ -109,20 +110,6 @@ fn check_final_reading(db: State, id: Str, saved: Car, car: Car) {
   fail calls.invalid(
     "{month_text(month)} closed with no month-end reading. Choose {month_text(next)}, and give the final reading there.",
     field: "last_month",
-  )
-}
-
-// This is for after a car has changed. If its log already began after the first statement, the
-// change can't have left that statement too early.
-fn check_a_log_precedes_statements(db: State, was: Car) {
-  first = db.statements.all().keys().first()?.year_month() else return
-  if first < was.first_month or (db.earliest_log() is some(earliest) and earliest <= first) {
-    return
-  }
-
-  fail calls.invalid(
-    "Statements began in {month_text(first)}, so a car's log has to begin by then.",
-    field: "first_month",
   )
 }
 

@@ -8,6 +8,7 @@ import ../share/money { Bill, Charge, bills }
 import ./access
 import ./billing
 import ./calendar
+import ./first_statement
 import ./state { State }
 import ./statement { Statement }
 
@@ -49,7 +50,7 @@ export query show(_clerk: Staff, now: Now, db: State, chosen: YearMonth?) -> Sta
   due = if obstacles.is_empty() { bills(month, billing.charges_due(db, month)) } else { [] }
   preview = Preview {
     obstacles,
-    is_first: db.statements.size() == 0 and db.earliest_log() is some(it) and it <= month,
+    is_first: first_statement.may_be_for(db, month),
     waiting_requests: db.amendments.all_by(it => it.waiting).count(),
     fingerprint: fingerprint(due),
   }
@@ -71,7 +72,7 @@ fn fingerprint(due: [Bill]) -> Text {
 // Those that are issued and the next. Until the first statement, any that a car has a sheet for.
 fn months_to_choose(db: State, now: Moment) -> List<YearMonth> {
   last = billing.next_month(db) else calendar.latest_month(now)
-  billing.first_month(db, db.earliest_log() else last).through(last).reversed()
+  first_statement.charged_from(db, db.earliest_log() else last).through(last).reversed()
 }
 
 // Gives the caller's lines of the issued statements, newest first.
@@ -123,7 +124,7 @@ export mutation issue(
   claim if succeeds {
     every driver_id: Text {
       billing.charged_to(db, driver_id)
-        == billing.owed_by(old db, driver_id, billing.first_month(old db, month), month)
+        == billing.owed_by(old db, driver_id, first_statement.charged_from(old db, month), month)
     }
   }
 
