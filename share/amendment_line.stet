@@ -1,4 +1,4 @@
-// A request to amend a closed month, as the page shows it.
+// An amendment to a closed month, as the page shows it.
 import time { YearMonth }
 import ./miles { Span }
 import ./trip { Usage }

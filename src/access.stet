@@ -123,36 +123,36 @@ pub fn holding_to_switch(db: State, tx: Tx, id: Text) -> Holding {
 }
 
 // The page's button goes by this too.
-fn withdrawal_refusal(user_id: Str, request: Amendment) -> Str? {
-  if request.driver_id != user_id { return "Only its driver can withdraw a request." }
-  if request.outcome is not :waiting { return "A clerk has already decided that request." }
+fn withdrawal_refusal(user_id: Str, amendment: Amendment) -> Str? {
+  if amendment.driver_id != user_id { return "Only its driver can withdraw a request." }
+  if amendment.outcome is not :waiting { return "A clerk has already decided that request." }
   none
 }
 
-pub fn check_may_withdraw(tx: Tx, request: Amendment) {
-  if withdrawal_refusal(tx.user_id, request) is some(reason) { fail calls.forbidden(reason) }
+pub fn check_may_withdraw(tx: Tx, amendment: Amendment) {
+  if withdrawal_refusal(tx.user_id, amendment) is some(reason) { fail calls.forbidden(reason) }
 }
 
 // Returns as much of an amendment as the viewer may see.
 pub fn Viewer.amendment_line(self, db: State, id: Str) -> AmendmentLine {
-  request = db.amendment(id)
-  car = db.car(request.car_id)
+  amendment = db.amendment(id)
+  car = db.car(amendment.car_id)
   AmendmentLine {
     id,
-    kind: request.kind,
-    car_id: request.car_id,
+    kind: amendment.kind,
+    car_id: amendment.car_id,
     car: car.name,
-    month: car.month_closed_with(request.span.start) else panic("only a closed month is amended"),
-    span: request.span,
-    usage: request.usage,
-    driver: db.name_of(request.driver_id),
-    reason: private_text(self, db.request_reasons.get((request.driver_id, id))),
-    outcome: request.outcome,
-    clerk: request.clerk_id.map(clerk_id => db.name_of(clerk_id)),
-    decline_reason: private_text(self, db.decline_reasons.get((request.driver_id, id))),
-    may_withdraw: withdrawal_refusal(@id, request) is none,
-    may_decide: @is_clerk and request.outcome is :waiting,
-    may_switch_to: if request.driver_id == @id {
+    month: car.month_closed_with(amendment.span.start) else panic("only a closed month is amended"),
+    span: amendment.span,
+    usage: amendment.usage,
+    driver: db.name_of(amendment.driver_id),
+    reason: private_text(self, db.amendment_reasons.get((amendment.driver_id, id))),
+    outcome: amendment.outcome,
+    clerk: amendment.clerk_id.map(clerk_id => db.name_of(clerk_id)),
+    decline_reason: private_text(self, db.decline_reasons.get((amendment.driver_id, id))),
+    may_withdraw: withdrawal_refusal(@id, amendment) is none,
+    may_decide: @is_clerk and amendment.outcome is :waiting,
+    may_switch_to: if amendment.driver_id == @id {
       open_switch(db, id, db.holding(id))
     } else {
       none

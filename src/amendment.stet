@@ -1,4 +1,6 @@
-// A request to amend a closed month, as it's saved. It changes what's charged, and never the sheet.
+// An amendment to a closed month, as it's saved. It changes what's charged, and never the sheet.
+// The code calls it that whether it's waiting, approved or declined. Screens and refusals also say
+// "request".
 import server/store
 import ../share/amendment_line { AmendmentKind, Outcome }
 import ../share/miles { Span }

@@ -21,7 +21,7 @@ export query mine(user: User, db: State) -> List<AmendmentLine> {
 
 pub data TakeoverDetails { start: Reading, end: Reading, usage: Usage, reason: Reason }
 
-// Asks for all or part of a write-off. Returns the request's id.
+// Asks for all or part of a write-off. Returns the amendment's id.
 export mutation take_over(
   _user: User,
   edit db: State,
@@ -41,7 +41,7 @@ export mutation take_over(
   }
 
   car_id = write_off.car_id
-  request = Amendment {
+  amendment = Amendment {
     kind: :takeover,
     subject_id: write_off_id,
     car_id,
@@ -50,7 +50,7 @@ export mutation take_over(
     usage,
   }
 
-  id = add(edit db, edit tx, request, reason)
+  id = add(edit db, edit tx, amendment, reason)
   if db.rival_takeover(id, car_id, span) is some(rival) {
     fail calls.invalid(
       "{db.name_of(rival.driver_id)} has already asked for {span_text(rival.span)}."
@@ -61,7 +61,7 @@ export mutation take_over(
 }
 
 // Asks to give one of the caller's trips or approved takeovers its other use. That's named, so that
-// a screen that's out of date can't switch it the wrong way. Returns the request's id.
+// a screen that's out of date can't switch it the wrong way. Returns the amendment's id.
 export mutation switch(
   _user: User,
   edit db: State,
@@ -80,21 +80,21 @@ export mutation switch(
   }
 
   Holding { driver_id, car_id, span, .. } = held
-  request = Amendment { kind: :switch, subject_id, car_id, span, driver_id, usage }
-  add(edit db, edit tx, request, reason)
+  amendment = Amendment { kind: :switch, subject_id, car_id, span, driver_id, usage }
+  add(edit db, edit tx, amendment, reason)
 }
 
-// A request is never edited, so its id is enough to say what the driver saw.
+// An amendment is never edited, so its id is enough to say what the driver saw.
 export mutation withdraw(_user: User, edit db: State, edit tx: Tx, id: Text) {
   access.check_may_withdraw(tx, db.amendment(id))
   db.amendments.remove(id)
-  db.request_reasons.remove((tx.user_id, id))
+  db.amendment_reasons.remove((tx.user_id, id))
 }
 
-fn add(edit db: State, edit tx: Tx, request: Amendment, reason: Str) -> Text {
+fn add(edit db: State, edit tx: Tx, amendment: Amendment, reason: Str) -> Text {
   waiting_limit.check_has_room(db, tx.user_id)
   id = tx.new_id()
-  db.amendments.insert(id, request)
-  db.request_reasons.put((tx.user_id, id), Private(tx.user_id, Text(reason)))
+  db.amendments.insert(id, amendment)
+  db.amendment_reasons.put((tx.user_id, id), Private(tx.user_id, Text(reason)))
   id
 }

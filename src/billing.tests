@@ -1,10 +1,10 @@
 // Plays generated histories of rates, amendments and statements on both the server and a plain
-// ledger. They have to allow the same requests, and tell payroll the same.
+// ledger. They have to allow the same calls, and tell payroll the same.
 import server/scenarios { TestClient, kill, start }
 import ../share/trip { Usage }
 import ./amendments
 import ./cars { CarDetails }
-import ./ledger { Ledger, LedgerCar, Mile, Request }
+import ./ledger { Ledger, LedgerAmendment, LedgerCar, Mile }
 import ./main { play }
 import ./months
 import ./rates { RateChange }
@@ -28,8 +28,8 @@ type Offset = Int where 0 <= it <= 3
 type Length = Int where 1 <= it <= 2
 type Verdict = approve | decline | withdraw(Person)
 
-// Each u8 picks one of the cars, miles or requests that there are by then. A request that has no
-// verdict is left to wait.
+// Each u8 picks one of the cars, miles or amendments that there are by then. An amendment that has
+// no verdict is left to wait.
 type Action =
   | add_car(EarlyMonth)
   | close(u8)
@@ -81,7 +81,7 @@ fn Pool.act(edit self, action: Action) {
       from = mile.month * 10 + 6 + offset
       subject = @write_offs.get((mile.car, mile.month)) else panic("each month has one")
       @ask(
-        Request {
+        LedgerAmendment {
           subject,
           is_takeover: true,
           start: from,
@@ -94,8 +94,8 @@ fn Pool.act(edit self, action: Action) {
     }
     :switch(person, which, usage, verdict) => @switch(names[person], @pick(which), usage, verdict)
     :amend(which) => @amend(@pick(which))
-    :decide(which, verdict) => if not @ledger.requests.is_empty() {
-      @decide(Int(which) % @ledger.requests.size, verdict)
+    :decide(which, verdict) => if not @ledger.amendments.is_empty() {
+      @decide(Int(which) % @ledger.amendments.size, verdict)
     }
     :issue(month) => @issue(month)
     :catch_up_and_issue => {
@@ -179,7 +179,7 @@ fn Pool.amend(edit self, mile: Mile) {
 
   (from, driver) = (mile.reading, names[mile.reading % 2])
   @ask(
-    Request {
+    LedgerAmendment {
       subject: mile.holder,
       is_takeover: true,
       start: from,
@@ -195,43 +195,53 @@ fn Pool.switch(edit self, driver: Str, mile: Mile, usage: Usage, verdict: Verdic
   held = @ledger.miles.filter(other => other.holder == mile.holder)
   (from, to) = (held[0].reading, held[0].reading + held.size)
   @ask(
-    Request { subject: mile.holder, is_takeover: false, start: from, end: to, driver, usage },
+    LedgerAmendment {
+      subject: mile.holder,
+      is_takeover: false,
+      start: from,
+      end: to,
+      driver,
+      usage,
+    },
     verdict,
   )
 }
 
-fn Pool.ask(edit self, take request: Request, verdict: Verdict?) {
-  call = if request.is_takeover {
-    Server.amendments.take_over(request.subject, forgot(request.start, request.end, request.usage))
+fn Pool.ask(edit self, take amendment: LedgerAmendment, verdict: Verdict?) {
+  call = if amendment.is_takeover {
+    Server.amendments.take_over(
+      amendment.subject,
+      forgot(amendment.start, amendment.end, amendment.usage),
+    )
   } else {
-    switching(request.subject, request.usage)
+    switching(amendment.subject, amendment.usage)
   }
 
-  driver = @drivers[names.find(request.driver) else panic("every driver is named")]
-  request.id = driver.send(call) catch refusal {
-    expect not @ledger.may_ask(request) and refusal.kind is :invalid | :forbidden | :not_found
+  driver = @drivers[names.find(amendment.driver) else panic("every driver is named")]
+  amendment.id = driver.send(call) catch refusal {
+    expect not @ledger.may_ask(amendment) and refusal.kind is :invalid | :forbidden | :not_found
     return
   }
 
-  expect @ledger.may_ask(request)
-  @ledger.requests.push(request)
-  if verdict is some(at_once) { @decide(@ledger.requests.size - 1, at_once) }
+  expect @ledger.may_ask(amendment)
+  @ledger.amendments.push(amendment)
+  if verdict is some(at_once) { @decide(@ledger.amendments.size - 1, at_once) }
 }
 
 fn Pool.decide(edit self, at: Int, verdict: Verdict) {
-  Request { id, driver, outcome, .. } = copy @ledger.requests[at]
+  LedgerAmendment { id, driver, outcome, .. } = copy @ledger.amendments[at]
   is_waiting = outcome is :waiting
   match verdict {
     :approve => if attempt(@clerk, Server.review.approve(id), is_waiting) is not none {
       @ledger.approve(at)
     }
     :decline => if attempt(@clerk, Server.review.decline(id, "No"), is_waiting) is not none {
-      @ledger.requests[at].outcome = :declined
+      @ledger.amendments[at].outcome = :declined
     }
     :withdraw(person) => {
       is_allowed = is_waiting and driver == names[person]
       if attempt(@drivers[person], Server.amendments.withdraw(id), is_allowed) is not none {
-        @ledger.requests.remove(at)
+        @ledger.amendments.remove(at)
       }
     }
   }

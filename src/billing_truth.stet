@@ -45,10 +45,10 @@ pub spec fn driven(db: State, driver_id: Str, id: Text, entry: Entry) -> Int {
   }
 }
 
-pub spec fn taken_over(db: State, driver_id: Str, id: Text, request: Amendment) -> Int {
-  if request.kind is not :takeover or request.outcome is not :approved { return 0 }
-  if request.driver_id == driver_id and is_private(db, id, request.usage) {
-    request.span.miles()
+pub spec fn taken_over(db: State, driver_id: Str, id: Text, amendment: Amendment) -> Int {
+  if amendment.kind is not :takeover or amendment.outcome is not :approved { return 0 }
+  if amendment.driver_id == driver_id and is_private(db, id, amendment.usage) {
+    amendment.span.miles()
   } else {
     0
   }

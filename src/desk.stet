@@ -14,6 +14,7 @@ pub data WaitingTrip { line: TripLine, month: YearMonth, overlaps: Bool }
 // A month that's over, but isn't closed.
 pub data DueMonth { car_id: Text, car: Text, readiness: Readiness }
 
+// `requests` has the waiting amendments, under the word that the screen uses.
 pub data Desk {
   trips: List<WaitingTrip> = [],
   requests: List<AmendmentLine> = [],
@@ -21,8 +22,8 @@ pub data Desk {
 }
 
 export query to_do(staff: Staff, now: Now, db: State) -> Desk {
-  request_ids = db.amendments.all_by(it => it.waiting).keys().sorted()
-  var desk = Desk { requests: request_ids.map(id => access.clerk(staff).amendment_line(db, id)) }
+  amendment_ids = db.amendments.all_by(it => it.waiting).keys().sorted()
+  var desk = Desk { requests: amendment_ids.map(id => access.clerk(staff).amendment_line(db, id)) }
   for (car_id, car) in db.cars.all().to_list() {
     for open in sheet.open_sheets(db, car_id, now) {
       desk.trips += waiting_trips(db, access.clerk(staff), open)

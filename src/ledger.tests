@@ -16,7 +16,7 @@ pub data Mile {
 }
 
 // `subject` is the holder that the miles had when they were asked for.
-pub data Request {
+pub data LedgerAmendment {
   id: Text = "",
   subject: Text,
   is_takeover: Bool,
@@ -38,7 +38,7 @@ pub data LedgerCar {
 pub data Ledger {
   cars: List<LedgerCar> = [],
   miles: List<Mile> = [],
-  requests: List<Request> = [],
+  amendments: List<LedgerAmendment> = [],
   issued: List<Int> = [],
 }
 
@@ -54,32 +54,34 @@ pub fn Ledger.may_set_rate(self, car: Int, month: Int) -> Bool {
   month > (@cars[car].covered else -1)
 }
 
-fn Request.has(self, mile: Mile) -> Bool {
+fn LedgerAmendment.has(self, mile: Mile) -> Bool {
   mile.holder == @subject and @start <= mile.reading < @end
 }
 
-pub fn Ledger.may_ask(self, request: Request) -> Bool {
-  wanted = @miles.filter(mile => request.has(mile))
-  wanted.size == request.end - request.start and wanted.all(mile => {
-    is_theirs_to_ask = if request.is_takeover {
+pub fn Ledger.may_ask(self, amendment: LedgerAmendment) -> Bool {
+  wanted = @miles.filter(mile => amendment.has(mile))
+  wanted.size == amendment.end - amendment.start and wanted.all(mile => {
+    is_theirs_to_ask = if amendment.is_takeover {
       mile.driver is none
     } else {
-      mile.driver == request.driver and mile.usage != request.usage
+      mile.driver == amendment.driver and mile.usage != amendment.usage
     }
 
     is_theirs_to_ask
       and mile.month < @cars[mile.car].closed
-      and not @requests.any(other => other.outcome is :waiting and other.has(mile))
+      and not @amendments.any(other => other.outcome is :waiting and other.has(mile))
   })
 }
 
 pub fn Ledger.approve(edit self, at: Int) {
-  @requests[at].outcome = :approved
-  request = copy @requests[at]
+  @amendments[at].outcome = :approved
+  amendment = copy @amendments[at]
   for edit mile in @miles {
-    if not request.has(mile) { continue }
-    mile.usage = request.usage
-    if request.is_takeover { (mile.holder, mile.driver) = (request.id, request.driver) }
+    if not amendment.has(mile) { continue }
+    mile.usage = amendment.usage
+    if amendment.is_takeover {
+      (mile.holder, mile.driver) = (amendment.id, amendment.driver)
+    }
   }
 }
 

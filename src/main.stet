@@ -19,7 +19,7 @@ import ./privacy
 import ./routes
 import ./state { database }
 
-// Nothing else can look inside a trip's note, the reason why it was returned, or a request's
+// Nothing else can look inside a trip's note, the reason why it was returned, or an amendment's
 // reasons.
 claim never uses private_rows.read_as except [access.private_text]
 claim never uses access.private_text except [access.Viewer.trip_line, access.Viewer.amendment_line]

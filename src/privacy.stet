@@ -1,5 +1,5 @@
-// Proves that a trip's note, a request's reason, and the reasons for returning and declining them,
-// make no difference to what another driver is told. Nothing calls this.
+// Proves that a trip's note, an amendment's reason, and the reasons for returning and declining
+// them, make no difference to what another driver is told. Nothing calls this.
 import calls { CallError }
 import server/backend { User }
 import server/private_rows { Private }
@@ -38,7 +38,7 @@ pub fn keeps_notes_private(
   proof_only(identical(without_secrets, with_secrets))
 }
 
-fn request_outcome(db: State, user: User, id: Str) -> Outcome {
+fn amendment_outcome(db: State, user: User, id: Str) -> Outcome {
   :listed(access.viewer(user).amendment_line(db, id) catch refusal { return :refused(refusal) })
 }
 
@@ -47,19 +47,19 @@ pub fn keeps_reasons_private(
   user: User,
   asked_id: Str,
   driver_id: Text,
-  request_id: Text,
+  amendment_id: Text,
   reason: Text,
   decline_reason: Text,
 ) -> ProofOnly<Bool> fails nothing {
   claim result
 
   if user.id == driver_id or user.role >= Role.clerk.rank() { return proof_only(true) }
-  key = (driver_id, request_id)
-  db.request_reasons.remove(key)
+  key = (driver_id, amendment_id)
+  db.amendment_reasons.remove(key)
   db.decline_reasons.remove(key)
-  without_secrets = request_outcome(db, user, asked_id)
-  db.request_reasons.put(key, Private(driver_id, reason))
+  without_secrets = amendment_outcome(db, user, asked_id)
+  db.amendment_reasons.put(key, Private(driver_id, reason))
   db.decline_reasons.put(key, Private(driver_id, decline_reason))
-  with_secrets = request_outcome(db, user, asked_id)
+  with_secrets = amendment_outcome(db, user, asked_id)
   proof_only(identical(without_secrets, with_secrets))
 }

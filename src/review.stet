@@ -1,4 +1,4 @@
-// A clerk's decisions about trips and requests. None of them can change what the driver entered.
+// A clerk's decisions about trips and amendments. None of them can change what the driver entered.
 import calls { Seen }
 import server/backend { Staff, Tx }
 import server/private_rows { Private }
@@ -50,25 +50,25 @@ export mutation return_trip(
   db.return_reasons.put((driver_id, id), Private(driver_id, Text(reason)))
 }
 
-// A request is never edited, so its id is enough to say what the clerk saw.
+// An amendment is never edited, so its id is enough to say what the clerk saw.
 export mutation approve(_clerk: Staff, edit db: State, edit tx: Tx, id: Text) {
-  request = waiting_request(db, id)
-  db.amendments.put(id, Amendment { ..request, outcome: :approved, clerk_id: tx.user_id })
+  amendment = waiting_amendment(db, id)
+  db.amendments.put(id, Amendment { ..amendment, outcome: :approved, clerk_id: tx.user_id })
 }
 
 export mutation decline(_clerk: Staff, edit db: State, edit tx: Tx, id: Text, reason: Reason) {
-  request = waiting_request(db, id)
-  db.amendments.put(id, Amendment { ..request, outcome: :declined, clerk_id: tx.user_id })
-  db.decline_reasons.put((request.driver_id, id), Private(request.driver_id, Text(reason)))
+  amendment = waiting_amendment(db, id)
+  db.amendments.put(id, Amendment { ..amendment, outcome: :declined, clerk_id: tx.user_id })
+  db.decline_reasons.put((amendment.driver_id, id), Private(amendment.driver_id, Text(reason)))
 }
 
-fn waiting_request(db: State, id: Str) -> Amendment {
-  request = db.amendment(id)
-  if request.outcome is not :waiting {
-    fail calls.invalid("That request has already been {request.outcome.name}.")
+fn waiting_amendment(db: State, id: Str) -> Amendment {
+  amendment = db.amendment(id)
+  if amendment.outcome is not :waiting {
+    fail calls.invalid("That request has already been {amendment.outcome.name}.")
   }
 
-  request
+  amendment
 }
 
 fn accept_trips(edit db: State, tx: Tx, ids: [Text]) {

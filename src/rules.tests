@@ -57,7 +57,7 @@ fn write_off(start: Int, end: Int) -> Entry {
   Entry { ..trip_by("clerk", start, end, :accepted), kind: :write_off("Garage") }
 }
 
-// A request for some of the van's write-off.
+// A takeover of some of the van's write-off.
 fn takeover(driver_id: Str, start: Int, end: Int) -> Amendment {
   Amendment {
     kind: :takeover,
@@ -69,13 +69,13 @@ fn takeover(driver_id: Str, start: Int, end: Int) -> Amendment {
   }
 }
 
-// A request to make Cy's approved takeover business.
+// A switch to make Cy's approved takeover business.
 fn switch() -> Amendment {
   Amendment { ..takeover("cy", 4, 6), kind: :switch, subject_id: "approved", usage: :business }
 }
 
-fn answered(request: Amendment, outcome: Outcome = :approved) -> Amendment {
-  Amendment { ..request, outcome, clerk_id: "clerk" }
+fn answered(amendment: Amendment, outcome: Outcome = :approved) -> Amendment {
+  Amendment { ..amendment, outcome, clerk_id: "clerk" }
 }
 
 // Returns the rule that an edit breaks, if any. The user "clerk" is one, and the others are
@@ -279,7 +279,7 @@ test "no mile is accepted twice" {
 
 // ## The limit on what waits
 
-test "nobody who has 500 trips and requests waiting gets another of either" {
+test "nobody who has 500 trips and amendments waiting gets another of either" {
   // Ann has a trip waiting and Bo a claim. Accepted and returned trips don't count.
   ((driver_id, room), extra) = (each(("ann", 499), ("bo", 499), ("clerk", 500)), each(0, 1))
   broken = broken_rule(driver_id, db => {
@@ -291,7 +291,7 @@ test "nobody who has 500 trips and requests waiting gets another of either" {
   expect if extra == 0 {
     broken is none
   } else {
-    broken == "nobody who has 500 trips and requests waiting gets another of either"
+    broken == "nobody who has 500 trips and amendments waiting gets another of either"
   }
 }
 
@@ -303,9 +303,9 @@ test "someone at the limit can't swap a waiting trip for a new one in a single c
   expect waiting_rules.waiting_trips_are_limited(backlog(count), after) == (count == 499)
 }
 
-test "a waiting request counts toward the limit" {
+test "a waiting amendment counts toward the limit" {
   (rule, count) =
-    ("nobody who has 500 trips and requests waiting gets another of either", each(498, 499))
+    ("nobody who has 500 trips and amendments waiting gets another of either", each(498, 499))
   broken = broken_rule("cy", db => {
     for i in 0..count { db.entries.put("{i}", trip_by("cy", 30, 40)) }
     db.amendments.put("new", takeover("cy", 8, 10))
@@ -315,7 +315,7 @@ test "a waiting request counts toward the limit" {
 
   var after = backlog(count + 1)
   after.amendments.insert("new", takeover("ann", 8, 10))
-  expect waiting_rules.waiting_requests_are_limited(backlog(count + 1), after) == (count == 498)
+  expect waiting_rules.waiting_amendments_are_limited(backlog(count + 1), after) == (count == 498)
 }
 
 // ## Closing
@@ -498,8 +498,8 @@ test "no log comes to end in a closed month that has no month-end reading" {
 
 // ## Amendments
 
-test "nobody makes or withdraws a request for someone else" {
-  (rule, other) = ("nobody makes or withdraws a request for someone else", each("bo", "clerk"))
+test "nobody makes or withdraws an amendment for someone else" {
+  (rule, other) = ("nobody makes or withdraws an amendment for someone else", each("bo", "clerk"))
   expect broken_rule("cy", db => db.amendments.put("new", takeover("cy", 8, 10))) is none
   expect broken_rule("cy", db => db.amendments.remove("asked")) is none
   expect broken_rule(other, db => db.amendments.put("new", takeover("cy", 8, 10))) == rule
@@ -509,28 +509,29 @@ test "nobody makes or withdraws a request for someone else" {
     == rule
   for (filed_under, owner) in [("cy", "cy"), (other, "cy"), ("cy", other)] {
     reason = Private(owner, Text("Ill"))
-    expect broken_rule(other, db => db.request_reasons.put((filed_under, "asked"), reason)) == rule
+    expect broken_rule(other, db => db.amendment_reasons.put((filed_under, "asked"), reason))
+      == rule
   }
 }
 
-test "a clerk decides a request once, as it was made, and in their own name" {
-  rule = "a clerk decides a request once, as it was made, and in their own name"
+test "a clerk decides an amendment once, as it was made, and in their own name" {
+  rule = "a clerk decides an amendment once, as it was made, and in their own name"
   fair = answered(takeover("cy", 0, 2), each(:approved, :declined))
   expect broken_rule("clerk", db => db.amendments.put("asked", fair)) is none
   expect broken_rule("cy", db => db.amendments.put("asked", Amendment { ..fair, clerk_id: "cy" }))
     == rule
   expect broken_rule("cy", db => db.amendments.put("asked", takeover("cy", 0, 3))) == rule
-  for (id, request) in [
+  for (id, amendment) in [
     ("asked", Amendment { ..fair, clerk_id: "bo" }),
     ("asked", Amendment { ..fair, usage: :business }),
     ("asked", Amendment { ..fair, driver_id: "bo" }),
     ("approved", answered(takeover("cy", 4, 6), each(:waiting, :declined))),
   ] {
-    expect broken_rule("clerk", db => db.amendments.put(id, request)) == rule
+    expect broken_rule("clerk", db => db.amendments.put(id, amendment)) == rule
   }
 }
 
-test "only its driver is told why a request was declined" {
+test "only its driver is told why an amendment was declined" {
   (filed_under, owner) = (each("cy", "bo"), each("cy", "bo"))
   broken = broken_rule("clerk", db => {
     db.amendments.put("asked", answered(takeover("cy", 0, 2), :declined))
@@ -540,18 +541,18 @@ test "only its driver is told why a request was declined" {
   expect if filed_under == "cy" and owner == "cy" {
     broken is none
   } else {
-    broken == "only its driver is told why a request was declined"
+    broken == "only its driver is told why an amendment was declined"
   }
 }
 
 test "a takeover is of one write-off's miles, in a closed month" {
-  for request in [
+  for amendment in [
     takeover("bo", 8, 11),
     Amendment { ..takeover("bo", 8, 10), car_id: "golf" },
     Amendment { ..takeover("bo", 8, 10), car_id: "golf", subject_id: "accepted" },
     Amendment { ..takeover("bo", 8, 10), subject_id: "nothing" },
   ] {
-    expect broken_rule("bo", db => db.amendments.put("new", request))
+    expect broken_rule("bo", db => db.amendments.put("new", amendment))
       == "a takeover is of one write-off's miles, in a closed month"
   }
 }
@@ -578,14 +579,14 @@ test "a switch is of its driver's own closed miles, and only one waits for them"
     usage: :private,
   }
 
-  for request in [
+  for amendment in [
     Amendment { ..switch(), driver_id: "bo" },
     Amendment { ..switch(), usage: :private },
     Amendment { ..switch(), span: span(4, 5) },
     Amendment { ..switch(), subject_id: "asked", span: span(0, 2) },
     open_trip,
   ] {
-    expect broken_rule(request.driver_id, db => db.amendments.put("new", request)) == rule
+    expect broken_rule(amendment.driver_id, db => db.amendments.put("new", amendment)) == rule
   }
 }
 

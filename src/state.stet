@@ -50,14 +50,14 @@ pub type State {
   pub amendments: store.Table<Text, Amendment, store.InMemory, AmendmentIndexes> = store.Table(),
 
   // These two belong to whoever asked, and their key is their id and the amendment's.
-  pub request_reasons: store.Table<(Text, Text), Private<Text>> = store.Table(),
+  pub amendment_reasons: store.Table<(Text, Text), Private<Text>> = store.Table(),
   pub decline_reasons: store.Table<(Text, Text), Private<Text>> = store.Table(),
 
   // By the first day of the month.
   pub statements: store.Table<Date, Statement> = store.Table(),
 }
 
-pub State is store.Tables
+pub State is store.Tables { amendment_reasons as "request_reasons" }
 
 pub fn State.name_of(self, user_id: Str) -> UserName {
   @names.get(user_id) else panic("every account is made with a name")
@@ -89,11 +89,11 @@ pub fn State.trip(self, id: Str) -> Entry {
   fail calls.not_found("That trip has been deleted.")
 }
 
-// This counts trips, claims and requests, over all cars.
+// This counts trips, claims and amendments, over all cars.
 pub fn State.count_waiting(self, driver_id: Text) -> Int {
-  claim result == @count_waiting_trips(driver_id) + @count_waiting_requests(driver_id)
+  claim result == @count_waiting_trips(driver_id) + @count_waiting_amendments(driver_id)
 
-  @count_waiting_trips(driver_id) + @count_waiting_requests(driver_id)
+  @count_waiting_trips(driver_id) + @count_waiting_amendments(driver_id)
 }
 
 fn State.count_waiting_trips(self, driver_id: Text) -> Int {
@@ -111,7 +111,7 @@ fn State.count_waiting_trips(self, driver_id: Text) -> Int {
   @entries.count_by(it => it.waiting, driver_id)
 }
 
-pub fn State.count_waiting_requests(self, driver_id: Text) -> Int {
+pub fn State.count_waiting_amendments(self, driver_id: Text) -> Int {
   spec counted = @amendments.rows_with(it => it.waiting, driver_id)
   claim result == min(counted.size(), 1 << 50)
   claim every id: Text {
@@ -207,9 +207,9 @@ pub State is saved_state.Stored {
     // This one spans two of those groups. It also has to be named here, since only a function with
     // a `proved require` of its own passes the groups' on, for each mutation to prove.
     kept_limit = tx.keeps_rule(
-      "nobody who has 500 trips and requests waiting gets another of either",
+      "nobody who has 500 trips and amendments waiting gets another of either",
       waiting_rules.waiting_trips_are_limited(before, after)
-        and waiting_rules.waiting_requests_are_limited(before, after),
+        and waiting_rules.waiting_amendments_are_limited(before, after),
     )
     proved require kept_limit
   }

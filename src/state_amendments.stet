@@ -7,12 +7,12 @@ pub fn State.amendment(self, id: Str) -> Amendment {
 
 // Returns a car's waiting and approved amendments that start between two readings, in order.
 pub fn State.standing(self, car_id: Str, from: Int, to: Int) -> List<(Text, Amendment)> {
-  claim every (id, request) in result {
-    @amendments.row(id) == request and request.stands_between(car_id, from, to)
+  claim every (id, amendment) in result {
+    @amendments.row(id) == amendment and amendment.stands_between(car_id, from, to)
   }
 
   claim every id: Text {
-    if @amendments.row(id) is some(request) and request.stands_between(car_id, from, to) {
+    if @amendments.row(id) is some(amendment) and amendment.stands_between(car_id, from, to) {
       any found in result { found.0 == id }
     }
   }
@@ -56,10 +56,10 @@ pub fn State.count_approved_switches(self, subject_id: Text) -> Int {
 }
 
 spec fn State.is_switch(self, id: Str, subject_id: Str, outcome: Outcome) -> Bool {
-  @amendments.row(id) is some(request)
-    and request.kind is :switch
-    and request.subject_id == subject_id
-    and request.outcome == outcome
+  @amendments.row(id) is some(amendment)
+    and amendment.kind is :switch
+    and amendment.subject_id == subject_id
+    and amendment.outcome == outcome
 }
 
 // Returns the trip in a closed month, or the approved takeover, that has this id.
@@ -101,13 +101,13 @@ fn State.trip_holdings(self, entries: [(Text, Entry)]) -> List<Holding> {
   entries.filter_map(((id, entry)) => @trip_holding(id, entry))
 }
 
-fn State.takeover_holdings(self, requests: [(Text, Amendment)]) -> List<Holding> {
+fn State.takeover_holdings(self, amendments: [(Text, Amendment)]) -> List<Holding> {
   claim every driver_id: Text {
     result.sum(held => held.private_miles_of(driver_id))
-      == requests.sum(it => billing.taken_over(self, driver_id, it.0, it.1))
+      == amendments.sum(it => billing.taken_over(self, driver_id, it.0, it.1))
   }
 
-  requests.filter_map(((id, request)) => @takeover_holding(id, request))
+  amendments.filter_map(((id, amendment)) => @takeover_holding(id, amendment))
 }
 
 fn State.trip_holding(self, id: Text, entry: Entry) -> Holding? {
@@ -115,8 +115,8 @@ fn State.trip_holding(self, id: Text, entry: Entry) -> Holding? {
   Holding { driver_id, car_id: entry.car_id, span: entry.span, usage: @usage_now(id, usage) }
 }
 
-fn State.takeover_holding(self, id: Text, request: Amendment) -> Holding? {
-  Amendment { kind, outcome, driver_id, car_id, span, usage, .. } = request
+fn State.takeover_holding(self, id: Text, amendment: Amendment) -> Holding? {
+  Amendment { kind, outcome, driver_id, car_id, span, usage, .. } = amendment
   if kind is not :takeover or outcome is not :approved { return none }
   Holding { driver_id, car_id, span, usage: @usage_now(id, usage) }
 }

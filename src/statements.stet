@@ -14,8 +14,9 @@ import ./statement { Statement }
 
 pub data Issued { clerk: Text, at: Moment }
 
-// `is_first` says that issuing it leaves every earlier month uncharged. The page sends
-// `fingerprint` back with the issue, since a large pool's figures wouldn't fit in a request.
+// `is_first` says that issuing it leaves every earlier month uncharged. `waiting_requests` counts
+// amendments, under the word that the screen uses. The page sends `fingerprint` back with the
+// issue, since a large pool's figures wouldn't fit in a call.
 pub data Preview { obstacles: List<Text>, is_first: Bool, waiting_requests: Int, fingerprint: Text }
 
 pub type Stage = issued(Issued) | preview(Preview)

@@ -13,7 +13,7 @@ pub view TakeoverDialog(write_off_id: Text, span: Span, on.close) {
     label="Take over written-off miles"
     submit="Ask the clerk"
     on.submit={
-      // allow(unchecked-edit): This only adds a request, and the readings are a suggestion.
+      // allow(unchecked-edit): This only adds an amendment, and the readings are a suggestion.
       _ = await Server.amendments.take_over(write_off_id, form)
       toasts.show("Your request is with the clerk.", kind: :success)
       on.close()

@@ -1,4 +1,4 @@
-// Requests to amend closed months, wherever they're listed.
+// Amendments to closed months, wherever they're listed.
 import fields
 import icons { Icon }
 import extra/data_table { Table, actions_column, column }

@@ -10,7 +10,7 @@ import ./trip_table { TripCell, record_of, trip_columns }
 
 view MyTripsScreen() at "/trips" in Shell {
   live lines = await Server.trips.mine()
-  live requests = await Server.amendments.mine()
+  live amendments = await Server.amendments.mine()
   live columns = trip_columns() + [
     column("month", "Month", sortable: false, filter: true, hidden: true, cell_class: "words"),
     column("status", "Status", filter: true),
@@ -48,7 +48,7 @@ view MyTripsScreen() at "/trips" in Shell {
       }
     }
   </DataTable>
-  <AmendmentTable title="My requests to amend closed months" lines={@requests} without="driver"/>
+  <AmendmentTable title="My requests to amend closed months" lines={@amendments} without="driver"/>
 }
 
 view UseMark(line: TripLine) {

@@ -1,4 +1,4 @@
-// The clerk's screen, with every trip and request that's waiting and every month that's due to
+// The clerk's screen, with every trip and amendment that's waiting and every month that's due to
 // close.
 import calls { Seen }
 import icons { Icon }

@@ -1,4 +1,4 @@
-// The rule about how many trips and requests one person may have waiting. `State.rules`
+// The rule about how many trips and amendments one person may have waiting. `State.rules`
 // names it.
 import ../entry { Entry }
 import ../state { State }
@@ -12,10 +12,11 @@ pub fn waiting_trips_are_limited(before: State, after: State) -> Bool {
   })
 }
 
-pub fn waiting_requests_are_limited(before: State, after: State) -> Bool {
-  after.amendments.all_changes(before.amendments, (_, old_request, new_request) => {
-    if old_request is not none { return true }
-    request = new_request else return true
-    before.count_waiting(request.driver_id) < 500 and after.count_waiting(request.driver_id) <= 500
+pub fn waiting_amendments_are_limited(before: State, after: State) -> Bool {
+  after.amendments.all_changes(before.amendments, (_, old_amendment, new_amendment) => {
+    if old_amendment is not none { return true }
+    amendment = new_amendment else return true
+    before.count_waiting(amendment.driver_id) < 500
+      and after.count_waiting(amendment.driver_id) <= 500
   })
 }
