@@ -1,5 +1,5 @@
-// What each driver owes, in the ticket's words. Only claims use this, and it shares no sums with
-// the code that makes a statement.
+// What each driver owes, stated as plainly as it can be. Only claims use this, and it shares no
+// sums with the code that makes a statement.
 part of billing
 
 // A driver's totals over all the statements.

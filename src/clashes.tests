@@ -3,7 +3,7 @@ import calls { Edit, Seen }
 import tasks
 import test_tabs { css }
 import server/scenarios { becomes_true }
-import ./entry { max_short_miles }
+import ./entry { look_back_miles }
 import ./main { play }
 import ./review
 import ./trips
@@ -45,7 +45,7 @@ test "two drivers split a gap, but neither can stretch into the other's part" wi
 }
 
 test "the last mile of a trip can't be claimed, however long the trip is" with scenarios {
-  end = 1000 + each(max_short_miles, max_short_miles + 1, max_short_miles + 2, 900_000)
+  end = 1000 + each(look_back_miles, look_back_miles + 1, look_back_miles + 2, 900_000)
   play(() => {
     Office { ann, bo, car, .. } = open_office()
     _ = logged(ann, car, drive(1000, end))

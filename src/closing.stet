@@ -5,8 +5,8 @@ import server/backend { Staff, Tx }
 import ../share/sign_off { SignOff }
 import ./access
 import ./car { Closing }
+import ./chain_by_month { Sheet }
 import ./rules/closing_rules
-import ./sheet { Sheet }
 import ./sheets
 import ./state { State }
 
@@ -19,7 +19,7 @@ export mutation close(
   seen: Seen<SignOff>,
 ) {
   var car = db.car(car_id)
-  open = sheet.of_open_month(db, car_id, month, tx.now)
+  open = chain_by_month.of_open_month(db, car_id, month, tx.now)
   obstacles = open.readiness(car, tx.now).obstacles()
   if not obstacles.is_empty() {
     fail calls.invalid("The month can't close: {obstacles.join(", ")}.")

@@ -6,7 +6,7 @@ import ../share/readiness { Readiness }
 import ../share/trip { TripLine }
 import ./access
 import ./calendar
-import ./sheet
+import ./chain_by_month
 import ./state { State }
 
 pub data WaitingTrip { line: TripLine, month: YearMonth, overlaps: Bool }
@@ -25,7 +25,7 @@ export query to_do(staff: Staff, now: Now, db: State) -> Desk {
   amendment_ids = db.amendments.all_by(it => it.waiting).keys().sorted()
   var desk = Desk { requests: amendment_ids.map(id => access.clerk(staff).amendment_line(db, id)) }
   for (car_id, car) in db.cars.all().to_list() {
-    for open in sheet.open_sheets(db, car_id, now) {
+    for open in chain_by_month.open_sheets(db, car_id, now) {
       desk.trips += waiting_trips(db, access.clerk(staff), open)
       if calendar.is_over(open.month, now) {
         desk.months.push(DueMonth { car_id, car: car.name, readiness: open.readiness(car, now) })
@@ -36,7 +36,7 @@ export query to_do(staff: Staff, now: Now, db: State) -> Desk {
   desk
 }
 
-fn waiting_trips(db: State, clerk: access.Viewer, open: sheet.Sheet) -> List<WaitingTrip> {
+fn waiting_trips(db: State, clerk: access.Viewer, open: chain_by_month.Sheet) -> List<WaitingTrip> {
   disputed = Set.of(open.overlaps().flat_map(overlap => [overlap.earlier, overlap.later]))
   var waiting = List<WaitingTrip>()
   for i, (id, entry) in open.entries {

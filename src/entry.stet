@@ -59,14 +59,14 @@ pub fn Entry.taken_from_gaps(self, earlier: Entry?) -> List<Span> {
   [@span]
 }
 
-// Few entries are longer than this. Those have an index of their own, so a search for whoever has a
-// mile only goes this far back along the chain.
-pub const max_short_miles = 250
+// A search for whoever has a mile only goes this far back along the chain. The few entries that
+// reach further have an index of their own. It's only for speed, and is no part of any rule.
+pub const look_back_miles = 250
 
 pub data EntryIndexes {
-  chain: store.Index<(Text, Int)>,  // by car and starting reading
-  long: store.Index<(Text, Int)>,   // likewise
-  returned: store.Index<Text>,      // by car
+  chain: store.Index<(Text, Int)>,         // by car and starting reading
+  far_reaching: store.Index<(Text, Int)>,  // likewise
+  returned: store.Index<Text>,             // by car
   driver: store.Index<Text>,
   waiting: store.Index<Text>,  // by driver
 }
@@ -75,7 +75,9 @@ pub EntryIndexes is store.Indexes<Text, Entry> {
   fn add_keys(edit self, _id: Text, entry: Entry) {
     if entry.holds_miles() {
       @chain.add((entry.car_id, entry.span.start))
-      if entry.span.miles() > max_short_miles { @long.add((entry.car_id, entry.span.start)) }
+      if entry.span.miles() > look_back_miles {
+        @far_reaching.add((entry.car_id, entry.span.start))
+      }
     } else {
       @returned.add(entry.car_id)
     }

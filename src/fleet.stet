@@ -6,7 +6,7 @@ import ../share/sheet_rows { Row }
 import ./access { Viewer }
 import ./car { Car }
 import ./cars { CarDetails }
-import ./sheet
+import ./chain_by_month
 import ./sheets
 import ./state { State }
 
@@ -28,7 +28,7 @@ export query overview(user: User, now: Now, db: State) -> List<PoolCar> {
 }
 
 fn pool_car(db: State, viewer: Viewer, id: Str, car: Car, now: Moment) -> PoolCar {
-  open = sheet.open_sheets(db, id, now)
+  open = chain_by_month.open_sheets(db, id, now)
   PoolCar {
     id,
     details: cars.details_of(car),
@@ -36,7 +36,7 @@ fn pool_car(db: State, viewer: Viewer, id: Str, car: Car, now: Moment) -> PoolCa
     open_reading: car.open_reading(),
     odometer: open.last()?.last else car.open_reading(),
     month: open.last_where(it => it.first < it.last)?.month
-      else sheet.months(car, now).last()
+      else chain_by_month.months(car, now).last()
       else car.first_month,
     open_months: open.map(it => OpenMonth {
       month: it.month,

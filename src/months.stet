@@ -4,10 +4,10 @@ import time { YearMonth }
 import server/backend { Staff, Tx }
 import ../share/miles { Reading }
 import ../share/trip { Reason }
+import ./chain_by_month
 import ./clashes
 import ./entry { Entry }
 import ./readings
-import ./sheet
 import ./state { State }
 
 pub data EndReading { reading: Reading? }
@@ -22,7 +22,7 @@ export mutation set_end_reading(
   month: YearMonth,
   change: Edit<EndReading>,
 ) -> EndReading {
-  open = sheet.of_open_month(db, car_id, month, tx.now)
+  open = chain_by_month.of_open_month(db, car_id, month, tx.now)
   key = (car_id, month.last_day())
   entered = change.over(EndReading { reading: db.end_readings.get(key) })
   if entered.reading is some(reading) {
@@ -50,7 +50,7 @@ export mutation write_off(
   details: WriteOffDetails,
 ) -> Text {
   WriteOffDetails { start, end, reason } = details
-  open = sheet.of_open_month(db, car_id, month, tx.now)
+  open = chain_by_month.of_open_month(db, car_id, month, tx.now)
   span = readings.span_between(start, end)
   if start < open.first or end > open.last {
     fail calls.invalid("Some of those miles aren't on this month's sheet.")

@@ -9,10 +9,11 @@ import ./access
 import ./roles { Role }
 import ./state { State }
 
-type Outcome = shown(TripLine) | listed(AmendmentLine) | refused(CallError)
+// What someone is told when they ask to see a trip or an amendment.
+type Answer = trip(TripLine) | amendment(AmendmentLine) | refused(CallError)
 
-fn outcome(db: State, user: User, id: Str) -> Outcome {
-  :shown(access.viewer(user).trip_line(db, id) catch refusal { return :refused(refusal) })
+fn trip_answer(db: State, user: User, id: Str) -> Answer {
+  :trip(access.viewer(user).trip_line(db, id) catch refusal { return :refused(refusal) })
 }
 
 pub fn keeps_notes_private(
@@ -31,15 +32,15 @@ pub fn keeps_notes_private(
   key = (driver_id, trip_id)
   db.notes.remove(key)
   db.return_reasons.remove(key)
-  without_secrets = outcome(db, user, asked_id)
+  without_secrets = trip_answer(db, user, asked_id)
   db.notes.put(key, Private(driver_id, note))
   db.return_reasons.put(key, Private(driver_id, reason))
-  with_secrets = outcome(db, user, asked_id)
+  with_secrets = trip_answer(db, user, asked_id)
   proof_only(identical(without_secrets, with_secrets))
 }
 
-fn amendment_outcome(db: State, user: User, id: Str) -> Outcome {
-  :listed(access.viewer(user).amendment_line(db, id) catch refusal { return :refused(refusal) })
+fn amendment_answer(db: State, user: User, id: Str) -> Answer {
+  :amendment(access.viewer(user).amendment_line(db, id) catch refusal { return :refused(refusal) })
 }
 
 pub fn keeps_reasons_private(
@@ -57,9 +58,9 @@ pub fn keeps_reasons_private(
   key = (driver_id, amendment_id)
   db.amendment_reasons.remove(key)
   db.decline_reasons.remove(key)
-  without_secrets = amendment_outcome(db, user, asked_id)
+  without_secrets = amendment_answer(db, user, asked_id)
   db.amendment_reasons.put(key, Private(driver_id, reason))
   db.decline_reasons.put(key, Private(driver_id, decline_reason))
-  with_secrets = amendment_outcome(db, user, asked_id)
+  with_secrets = amendment_answer(db, user, asked_id)
   proof_only(identical(without_secrets, with_secrets))
 }

@@ -8,7 +8,7 @@ import server/sheets as spreadsheets
 import ../share/sheet_rows { Row, net_miles }
 import ./access
 import ./calendar
-import ./sheet
+import ./chain_by_month
 import ./sheets
 import ./state { State, database }
 
@@ -50,7 +50,7 @@ spec fn CarMonth.is_right(self, staff: Staff, db: State, month: YearMonth, now: 
 
   db.cars.row(@car_id) is some(car)
     and (@car, @plate, @is_closed) == (car.name, car.plate, car.has_closed(month))
-    and sheet.of_month(db, @car_id, month, now) returns saved
+    and chain_by_month.of_month(db, @car_id, month, now) returns saved
     and @miles == saved.last - saved.first
     and sheets.are_right(db, access.clerk(staff), @car_id, saved, @rows)
 }
@@ -70,7 +70,7 @@ export query show(staff: Staff, now: Now, db: State, chosen: YearMonth?) -> Repo
 fn car_months(staff: Staff, db: State, month: YearMonth, now: Moment) -> List<CarMonth> {
   claim if succeeds { is_complete(result, staff, db, month, now) }
 
-  in_pool = db.cars.all().to_list().filter(((_, car)) => sheet.months(car, now).has(month))
+  in_pool = db.cars.all().to_list().filter(((_, car)) => chain_by_month.months(car, now).has(month))
   prove every j in 0..in_pool.size {
     every i in 0..j { in_pool[i].0 != in_pool[j].0 }
   }
@@ -83,7 +83,7 @@ fn car_month(staff: Staff, db: State, car_id: Str, month: YearMonth, now: Moment
     result.car_id == car_id and result.is_right(staff, db, month, now)
   }
 
-  (car, shown) = (db.car(car_id), sheet.of_month(db, car_id, month, now))
+  (car, shown) = (db.car(car_id), chain_by_month.of_month(db, car_id, month, now))
   CarMonth {
     car_id,
     car: car.name,

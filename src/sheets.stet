@@ -1,4 +1,5 @@
-// Shows a month of a car, with its gaps and overlaps among its trips.
+// The queries that show a month's sheet, with its gaps and overlaps among its trips.
+// chain_by_month.stet decides which miles are on it.
 part sheets_truth
 
 import time { YearMonth }
@@ -10,8 +11,8 @@ import ../share/readiness { Readiness }
 import ../share/sheet_rows { Content, Neighbor, Row, Sides, WriteOffLine, net_miles }
 import ../share/trip { TripLine, Usage }
 import ./access { Viewer }
+import ./chain_by_month { Sheet }
 import ./entry { Entry }
-import ./sheet { Sheet }
 import ./state { State }
 
 pub data Closed { clerk: Text, at: Moment }
@@ -38,20 +39,20 @@ pub data SheetPage {
 
 export query show(user: User, now: Now, db: State, car_id: Text, month: YearMonth) -> SheetPage {
   claim if succeeds {
-    sheet.of_month(db, car_id, month, now) returns saved
+    chain_by_month.of_month(db, car_id, month, now) returns saved
       and (result.first, result.last) == (saved.first, saved.last)
       and are_right(db, access.viewer(user), car_id, saved, result.rows)
       and has_each_returned(db, car_id, saved, result.returned)
   }
 
   (viewer, car) = (access.viewer(user), db.car(car_id))
-  shown = sheet.of_month(db, car_id, month, now)
+  shown = chain_by_month.of_month(db, car_id, month, now)
   SheetPage {
     car_id,
     car: car.name,
     plate: car.plate,
     month,
-    months: sheet.months(car, now),
+    months: chain_by_month.months(car, now),
     first: shown.first,
     last: shown.last,
     rows: rows_of(db, viewer, car_id, shown),
@@ -95,8 +96,9 @@ pub data Place { car_id: Text, month: YearMonth }
 export query find_trip(_user: User, now: Now, db: State, id: Text) -> Place {
   Entry { car_id, date, status, .. } = db.trip(id)
   if status is :returned { return Place { car_id, month: date.year_month() } }
-  for month in sheet.months(db.car(car_id), now).reversed() {
-    if sheet.of_month(db, car_id, month, now).entries.any(((other_id, _)) => other_id == id) {
+  for month in chain_by_month.months(db.car(car_id), now).reversed() {
+    if chain_by_month.of_month(db, car_id, month, now).entries
+        .any(((other_id, _)) => other_id == id) {
       return Place { car_id, month }
     }
   }
@@ -122,7 +124,7 @@ export query open_chain(
   others = db.chain(car_id, first).filter(((id, _)) => without != id)
   OpenChain {
     first,
-    last: sheet.open_sheets(db, car_id, now).last()?.last else first,
+    last: chain_by_month.open_sheets(db, car_id, now).last()?.last else first,
     links: others.map(((_, entry)) => Link {
       span: entry.span,
       owner: neighbor(db, viewer, entry),

@@ -109,7 +109,7 @@ test "a gap names the nearest drivers, even if they're in another month" (
   }
 
   golfs = db.entries.all().values().filter(entry => entry.car_id == "golf")
-  for open in sheet.open_sheets(db, "golf", march.first_day().start_of_day()) {
+  for open in chain_by_month.open_sheets(db, "golf", march.first_day().start_of_day()) {
     for row in rows_of(db, access.viewer(backend.fake_user("ann")), "golf", open) {
       :gap(around) = row.content else continue
       before = db.entries.get(around.before?.driver else "")

@@ -17,7 +17,7 @@ import ./amendment { Amendment, AmendmentIndexes, Holding }
 import ./billing
 import ./car { Car }
 import ./chain
-import ./entry { Entry, EntryIndexes, Trip, max_short_miles }
+import ./entry { Entry, EntryIndexes, Trip, look_back_miles }
 import ./roles { Role }
 import ./statement { Statement }
 import ./rules/amendment_rules

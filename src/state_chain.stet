@@ -90,8 +90,8 @@ pub fn State.rival(self, id: Str, car_id: Str, span: Span, among: Among) -> Entr
   }
 
   first = @open_reading(car_id)
-  near = max(first, span.start - max_short_miles)
-  candidates = @long_entries(car_id, first, near) + @chain(car_id, near, span.end)
+  near = max(first, span.start - look_back_miles)
+  candidates = @far_reaching_entries(car_id, first, near) + @chain(car_id, near, span.end)
   found = candidates.first_where(((other_id, other)) => {
     other_id != id and other.span.overlaps(span) and (among is :all or other.status is :accepted)
   })
@@ -99,8 +99,8 @@ pub fn State.rival(self, id: Str, car_id: Str, span: Span, among: Among) -> Entr
   found.map(((_, other)) => other)
 }
 
-// Like `chain`, but returns just the entries that are longer than `max_short_miles`.
-fn State.long_entries(self, car_id: Str, from: Int, to: Int) -> List<(Text, Entry)> {
+// Like `chain`, but returns just the entries that are longer than `look_back_miles`.
+fn State.far_reaching_entries(self, car_id: Str, from: Int, to: Int) -> List<(Text, Entry)> {
   claim every (id, entry) in result {
     @entries.row(id) == entry and entry.is_on_chain(car_id, from, to)
   }
@@ -108,12 +108,12 @@ fn State.long_entries(self, car_id: Str, from: Int, to: Int) -> List<(Text, Entr
   claim every id: Text {
     if @entries.row(id) is some(entry)
         and entry.is_on_chain(car_id, from, to)
-        and entry.span.miles() > max_short_miles {
+        and entry.span.miles() > look_back_miles {
       any found in result { found.0 == id }
     }
   }
 
-  @entries.all_by(it => it.long).from((car_id, from)).before((car_id, to)).to_list()
+  @entries.all_by(it => it.far_reaching).from((car_id, from)).before((car_id, to)).to_list()
 }
 
 // Returns whether a month could close between these readings.

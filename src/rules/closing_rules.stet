@@ -33,11 +33,11 @@ pub fn check(before: State, after: State, edit tx: Tx) {
     tx.keeps_rule("a month closes where its miles end", months_close_at_their_ends(before, after))
   proved require kept_ends
 
-  kept_long_entries = tx.keeps_rule(
+  kept_very_long = tx.keeps_rule(
     "a month-end reading reaches each trip or write-off of over 1,000 miles that closes",
-    long_entries_close_with_a_reading(before, after),
+    very_long_entries_close_with_a_reading(before, after),
   )
-  proved require kept_long_entries
+  proved require kept_very_long
 
   kept_closed = tx.keeps_rule(
     "a closed month never changes",
@@ -95,7 +95,7 @@ pub fn is_the_end(last: Int, month: YearMonth, end_reading: Int, open: [(Text, E
 }
 
 // A digit too many would otherwise be charged for, and would lock the miles that are still to come.
-fn long_entries_close_with_a_reading(before: State, after: State) -> Bool {
+fn very_long_entries_close_with_a_reading(before: State, after: State) -> Bool {
   all_new_closings(before, after, (id, _, closing) => {
     end_reading = after.end_readings.get((id, closing.month.last_day()))
     after.chain(id, closing.first, closing.last).all(((_, entry)) => {

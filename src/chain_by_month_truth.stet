@@ -1,5 +1,5 @@
 // Where a sheet has to start and end, and what has to be on it. Only claims use this.
-part of sheet
+part of chain_by_month
 
 pub spec fn Sheet.is_from(self, db: State, car_id: Str) -> Bool {
   db.has_just(@entries, car_id, @first, @last)

@@ -1,5 +1,5 @@
-// Divides a car's chain into months.
-part sheet_bounds
+// Divides a car's chain into a sheet for each month. sheets.stet has the queries that show them.
+part chain_by_month_truth
 
 import calls
 import time { YearMonth }
