@@ -1,5 +1,6 @@
 // Who may see and do what. An export that's only for clerks takes `Staff`, and every other test of
-// who the user is belongs here.
+// who the user is belongs here. There are two exceptions. Stet's `members` compares ranks itself
+// when an account is changed, and the store's rules and the claims repeat these tests on purpose.
 import calls
 import server/backend { Staff, Tx, User }
 import server/members { Member }
@@ -24,6 +25,27 @@ pub fn is_admin(user: User) -> Bool { user.role >= Role.admin.rank() }
 // The People screen's menus go by this too.
 pub fn may_rename(staff: Staff, member: Member) -> Bool {
   member.id == staff.id or member.role < Role.clerk.rank() or staff.role >= Role.admin.rank()
+}
+
+pub fn check_may_rename(staff: Staff, member: Member) {
+  if not may_rename(staff, member) {
+    fail calls.forbidden("Only an admin can change another clerk's or an admin's name.")
+  }
+}
+
+// Says whose account `members` would let someone change, so that the menus offer just those. It's
+// anyone of a lower rank, or for an admin, anyone else.
+pub fn may_change_account(staff: Staff, member: Member) -> Bool {
+  member.role < staff.role
+    or (member.role == staff.role and staff.role >= Role.admin.rank() and member.id != staff.id)
+}
+
+pub fn check_may_give_roles(staff: Staff) {
+  if staff.role < Role.admin.rank() { fail calls.forbidden("You aren't allowed to do that.") }
+}
+
+pub fn check_may_invite(staff: Staff, role: Role) {
+  if role is not :driver { check_may_give_roles(staff) }
 }
 
 pub fn private_text(reader: Viewer, stored: Private<Text>?) -> Text? {

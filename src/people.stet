@@ -62,8 +62,7 @@ export query list(staff: Staff) -> List<Person> {
     role: roles.with_rank(member.role),
     is_invited: member.invited,
     is_disabled: member.disabled,
-    may_change: member.role < staff.role
-      or (member.role == staff.role and staff.role >= Role.admin.rank() and member.id != staff.id),
+    may_change: access.may_change_account(staff, member),
     may_rename: access.may_rename(staff, member),
   })
 }
@@ -80,7 +79,7 @@ data Invitation { name: UserName, email: Text, role: Role }
 
 Invitation is backend.Change {
   fn save(self, staff: Staff, edit db: State, edit tx: Tx) {
-    if @role is not :driver { roles.check_at_least(staff.role, :admin) }
+    access.check_may_invite(staff, @role)
     member = password_reset.invite(edit tx, @email, members.as_staff(staff), database)
     members.set_role(edit tx, member.id, @role.rank(), members.as_staff(staff), database)
     account.check_name(db, member.id, @name)
@@ -111,15 +110,12 @@ export mutation rename(
   }
 
   member = tx.members.get(id) else fail calls.not_found("There's no such person.")
-  if not access.may_rename(staff, member) {
-    fail calls.forbidden("Only an admin can change another clerk's or an admin's name.")
-  }
-
+  access.check_may_rename(staff, member)
   account.change_name(edit db, id, change)
 }
 
 export mutation set_role(staff: Staff, edit _db: State, edit tx: Tx, id: Text, role: Role) {
-  roles.check_at_least(staff.role, :admin)
+  access.check_may_give_roles(staff)
   members.set_role(edit tx, id, role.rank(), members.as_staff(staff), database)
 }
 
