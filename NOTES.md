@@ -49,10 +49,11 @@ None.
 
 ### Trips
 - Readings are whole miles, from 0 to 999,999, and a trip is at least a mile long. It can't be dated on a day that hasn't begun anywhere in the world.
-- Logging a trip over someone else's miles is allowed, and shows as an overlap, since either could be the wrong one.
+- Logging a trip over someone else's miles is allowed, since either could be the wrong one.
 - A waiting trip can be split at any whole reading strictly between its own, even if it overlaps another, unless it has changed since its driver saw it. Both parts wait, and keep its car, date and note. The driver chooses each one's use. A link to the trip then leads to its first part.
 - A returned trip gives up its miles until it's sent again. It's in no total, and doesn't stop a month from closing, though the clerk is told that it's being left out. It's listed on the sheet for its date and on the one that has its start reading, and each gap that shares miles with it names it. Its driver is reminded of the trip, and not of the gap too.
 - If one of a batch of trips can't be accepted, none is.
+- The sheet says who accepted each trip, and who approved each amendment.
 
 ### Months and cars
 - Each car closes its months separately. A month with no miles can close.
@@ -71,7 +72,6 @@ None.
 - An admin from the settings is called Admin, or if that's taken, Admin 2 and so on.
 
 ### Amendments
-- A clerk may accept their own trips, and approve their own amendments. The sheet says who accepted or approved each.
 - Waiting and approved amendments are listed beneath their sheet for everyone. A driver finds all their own, with the outcomes, under My trips. One that's withdrawn is deleted.
 - Every Switch button names the use that it asks for, and a switch can be switched back by another. Under My trips, a trip that switches have left with the other use says both how it was logged and what it counts as now. The totals there, and the filter by use, go by what was logged.
 

@@ -1,122 +1,93 @@
 # The Shared Car Log
 
-A mileage sheet for pool cars. It chains everyone's trips along the odometer, and shows the miles that nobody has claimed or that two people have logged. Drivers log trips and claim gaps, and can split a waiting trip in two, as for a day that was part business and part private. The fleet clerk accepts or returns trips, writes off what's left, closes each month and downloads its report.
+This is a web app for a company whose people share its cars. Drivers log each trip's odometer readings, and say whether it was business or private. The app lines the trips up, and shows the miles that nobody has claimed or that two people have logged.
 
-Private miles are charged for. A clerk sets each car's rate on its sheet, and previews, issues and downloads each month's statement under Statements. Drivers see their own lines under My charges. On a closed sheet, a driver can ask to take over written-off miles, or to switch their own between business and private. A clerk decides under Review, and the next statement charges or refunds the difference.
+A fleet clerk accepts or returns the trips, writes off what's left, and closes each month once every mile is accounted for. The month's statement then charges each driver for their private miles.
 
-Each person, clerks included, can have at most 500 trips and requests waiting for a clerk, over all cars together. A split adds one, so it needs room too.
+## Your first month
+You need Stet, and Node 22.15 or later. This starts the app with no cars, and saves what you enter in data/:
 
     ADMIN_EMAIL=you@example.com ADMIN_PASSWORD=choose-a-long-one stet run --watch
 
-Sign in at http://127.0.0.1:8081, add a car, and invite its drivers under People. With no mail settings, each invitation's link is printed in the terminal. That command and the tests need Node 22.15 or later, and the tests need Chromium.
+Open http://127.0.0.1:8081, and sign in with that address and password. You're called Admin, and can act as both the driver and the clerk. A month can only close once it's over in UTC, so this example uses last month.
+
+1. Press **Add a car**. Call it Golf, with the plate AB12 CDE. Start its log in last month, with an opening reading of 1000, and press **Add the car**.
+2. Press **Log a trip**. Enter the readings 1000 and 1040, change the date to a day in last month, and press **Log the trip**. That month's sheet opens.
+3. Log a second trip on the same day, from 1070 to 1100, and mark it **Private**. The sheet shows "30 miles unclaimed" between the two.
+4. Press **Claim** beside that gap, mark it **Private**, and press **Claim these miles**. The sheet now has 40 business miles and 60 private ones, and none unclaimed.
+5. Press **Accept** beside each of the three trips, and then the **Close** button. It says "This locks 100 miles, up to 1,100." Press **Close the month**.
+6. Press **Set a rate**, enter 15 pence a private mile, and press **Save the rate**.
+7. Open **Statements**. The preview has one line, for Admin, with "60 miles at 15p = £9.00". Press the **Issue** button, and then **Issue the statement**. **Download CSV** gives payroll the same total, as 9.00.
+
+For real use, invite the drivers under People. With no mail settings, each invitation's link is printed in the terminal. Drivers see their own lines under My charges, and Report has a month's miles for all the cars.
+
+A closed month never changes, but a driver can ask for an *amendment* to what it charges, which the screens also call a request. They can take over written-off miles, or switch their own between business and private. A clerk decides under Review, and the next statement charges or refunds the difference. Each person can have up to 500 trips and amendments waiting for a clerk. NOTES.md has the rest of the rules.
+
+## Mistakes that it can't catch or undo
+- A wrong reading can't be mended once its month has closed. A trip or write-off of over 1,000 miles holds the month up until the month-end reading reaches its end, but smaller slips get through, so check the readings first.
+- A trip that's wrongly dated in an earlier month takes all the miles before it onto that month's sheet. They're then charged at that month's rate, or not at all if it's before the first statement. So look into any trip that's marked "Dated in another month".
+- A rate can't be corrected once a statement has covered it.
+- Approving an amendment takes one click, and is final. Nobody else has to check a clerk's own trips or refunds.
+- Returning a trip can't be undone. It's never charged unless its driver sends it again, so don't return one to someone who is leaving.
+- Two cars can have the same name, and most screens leave out the plate. A Latin A and a Cyrillic А look alike, but count as different in a name or a plate. Payroll should go by the Email column.
+- An email address can't be changed, or given to someone else when its owner leaves.
+- Only the server's log says if an invitation couldn't be sent. Inviting someone again renews their link, but also gives them the role in the form, which starts at "driver".
+- One car's month can be too large to close. One with 5,000 trips and long notes closed, and one with 6,000 didn't.
+
+## What's proved
+The proofs cover what's saved, and the figures that are worked out from it. They assume that Stet's store and sign-in work as they say, and say nothing about data that another version of the app saved.
+
+**No call can save a change that breaks these rules.**
+- Nobody edits or deletes another driver's trip, logs one in their name, or makes or withdraws an amendment for them.
+- Only a clerk or an admin changes a name, a car or a rate, decides on a trip or an amendment, writes off miles, closes a month or issues a statement. Each decision, write-off, closing and statement is saved in their name.
+- In the open months, a claim or a write-off takes only miles that nobody has, and no mile is accepted twice. Of two claims that share a mile, one straight after the other, at most one succeeds.
+- An accepted trip doesn't change until it's returned, and only its driver can send it again.
+- Nobody who has 500 trips and amendments waiting gets another.
+- A car's months close once, in order, when they're over. Each starts where the last one ended, and reaches its month-end reading and the end of all that's dated in it, apart from returned trips. Its readings, trips and write-offs then never change.
+- A car's last month can't close without a month-end reading. No month closes with a trip or write-off of over 1,000 miles that its month-end reading doesn't reach the end of.
+- No car is deleted, and moving its log leaves out no write-off, month-end reading or trip, unless that was returned.
+- A takeover lies within one write-off in a closed month, and no mile is taken over twice. A switch is of its driver's own closed miles. An amendment is decided once, and then never changes.
+- Statements go month by month, each once the months that it covers are closed and have rates. The first needs a car whose log has begun by then. An issued statement's saved miles and rates never change.
+
+**These are proved of the code that does each job.**
+- Logging and claiming save the readings, date and use that were entered. A split neither gains nor loses a mile.
+- A claim to free miles succeeds, and so does a split of an unchanged waiting trip between its readings, if the trip's date and readings pass the usual checks and its driver has fewer than 500 waiting.
+- A sheet's gaps are exactly the miles that nobody has, and every mile that two trips share is in an overlap.
+- The report's totals, and the cells of its CSV, add up to what the odometers show, and give each driver just their own miles. They go by what was logged, and leave out amendments.
+- Each private mile from the first statement's month to the latest's is charged exactly once, at its month's rate, counting approved amendments. My charges gives a driver nobody else's lines.
+- What a driver is shown of someone else's trip or amendment doesn't depend on its note, its reason, or why it was returned or declined.
+
+**These are checked on every call,** and nothing is saved if the check fails.
+- A month closes only if each of its miles belongs to exactly one accepted trip or write-off. What's proved is that this check can't pass a bad month, or be skipped.
+- An approved switch leaves its miles with the use that was asked for.
+- Nobody is given a colleague's name, no car is given another's plate, and a new name or plate has only allowed characters.
+
+`stet prove --list-claims` lists every claim, including smaller ones that are left out here.
+
+## What's only tested
+Everything else is only tested, including these things.
+- Each screen and download gets the right figures and shows them, each button makes the right call, and each refusal has the right words.
+- Each amount is under the right car and month, and so under Charge or Adjustments.
+- The store lists each trip and takeover just once, which the sheets and the charges rest on.
+- Notes, amendments, rates and corrections are saved as they were entered, and a clerk's decision applies to just what they saw.
+- A fair call, such as closing a good month, succeeds.
+- Only the right people can invite, disable or give out roles, or read the report and whole statements. Each query asks on behalf of the real caller, and gives no note away by other means.
+- The right characters are allowed in names and plates, and the right ones count as the same.
+- Statuses and buttons stay in view in any window from 390 pixels up.
+
+The tests run the real page against the real server, with people acting at once, screens that are out of date, lost replies and crashes. They also play generated histories on both the server and a plain model, which have to agree about every mile and penny. They need Chromium. This runs the proofs and the tests:
 
     stet prove --thorough && stet test --thorough --scripts
 
 One test, that no amount is broken across lines on a phone, only runs with `stet test --browser`.
 
-NOTES.md has the rules in a user's words. src/ is the server, site/ is the page, and share/ is what both use. Start reading at src/chain.stet, which finds gaps and overlaps, and then src/state.stet, src/rules/ and src/access.stet. src/billing.stet works out a statement.
+## The code
+The server is in src/, the page is in site/, and share/ has what both use. Start at src/chain.stet, which finds gaps and overlaps, and then read src/state.stet, src/rules/ and src/access.stet. src/billing.stet works out a statement. AGENTS.md says how to make a change.
 
-## Mistakes that it can't catch or undo
-- A month with a trip or write-off of over 1,000 miles closes only if its month-end reading reaches the end of each. Smaller slips still get through, and can't be mended after closing. So check the readings first.
-- A clerk can't undo an approval, a return or an issued rate, which is one that a statement has covered.
-- A new name or plate may have only letters, marks, digits, punctuation, spaces and joiners. Letters of different alphabets can still look alike, such as a Latin A and a Cyrillic А, and count as different.
-
-## What's proved
-Every proof assumes that Stet's store and sign-in work as they say. The proofs cover what's saved, and the figures that are worked out from it. That each screen and download then gets the right figures, and shows them, is only tested.
-
-### Every change to the saved data
-These are proved for every mutation, and are also checked on every call. They say nothing about data that another version of the app saved.
-
-- Nobody edits or deletes another driver's trip, or logs one in their name.
-- In the open months, a claim or a write-off takes only miles that nobody has, and no mile is accepted twice. An ordinary trip can still be logged over anyone's miles.
-- A claim stays a claim. When it's corrected or split it may keep the miles that it had, even if a trip has been logged over them since.
-- An accepted trip doesn't change until it's returned, and only its driver can put a returned one back on the sheet.
-- Nobody who has 500 trips and requests waiting gets another of either. That's over all cars together, and includes claims.
-- Each acceptance, return, write-off, closing, decision on a request and statement is saved in the name of whoever made it.
-- Only a clerk or an admin sets or changes a person's name.
-- Only a clerk accepts, returns, writes off, changes a car or a rate, closes a month, decides a request or issues a statement. No car is deleted.
-- No trip, write-off or month-end reading is dated outside its car's log, or left out when the log's start or end is moved. A returned trip can be left out.
-- Each month of a car's log closes at most once, in order, and only when it's over in UTC.
-- A closed month starts where the one before it ended. It runs at least to its month-end reading, and to the end of every trip and write-off that's dated in it or earlier, apart from returned trips. It only runs further so as not to cut a later trip or write-off in two.
-- No month closes with a trip or write-off of over 1,000 miles that its month-end reading doesn't reach the end of.
-- A car's last month can't close without a month-end reading, and a month that closed without one can't be made its last. A log that already ends that way can stay so.
-- A closed month's readings, trips and write-offs never change. Nothing more can be dated in it, and the car's log can't be moved to leave it out.
-- Nobody makes or withdraws a request for someone else. A request is decided once, as it was made, and then never changes or goes.
-- A takeover lies within one write-off in a closed month. No waiting or approved takeover shares a mile with a new one, so no written-off mile is taken over twice.
-- A switch is of its driver's own closed trip or approved takeover, and none is added while another waits for it.
-- An issued statement's saved miles and rates never change. No rate is set or changed in or before a month that a statement has covered for that car.
-- A month's statement is issued once, when the month is over, and after the first they go month by month. It's only issued if every car's months are closed and have rates, from the first statement's month to this one.
-- The first statement is only issued if some car's log begins in or before its month, and no log is then moved so that none does.
-
-Two more rules are **checked on every call**. An approved switch leaves its miles with the use that was asked for. And a month closes only if each mile between its readings belongs to exactly one accepted trip or write-off, and to no waiting trip. Closing checks the saved rows, and gives up if they fail. What's proved is that the check can't pass a bad month, or be skipped.
-
-### Logging and claiming
-- Logging and claiming save the readings, date and use that were entered, in the caller's name, and claiming saves a claim. Saving the note is only tested.
-- A corrected trip keeps its driver and car, and waits for a clerk. That it has the readings, date, use and note that were entered is only tested.
-- Of two claims that share a mile, one straight after the other, at most one succeeds. The store takes claims that are sent at once in turn.
-- A claim to free miles succeeds if its date and readings pass the checks for any trip, and its driver has fewer than 500 waiting. That those checks pass a fair one is only tested.
-- A correction has to pass those checks too, and come from someone who may change the trip and has seen it as it is. After that, only two things stop it: a claim would gain a mile that someone has, or the trip was returned and its driver has 500 or more waiting.
-
-### Splitting
-- A split neither gains nor loses a mile. The two parts have exactly the trip's miles and share none, and no other trip's readings or status change.
-- A split that succeeds has saved both parts, and one that's refused has changed nothing. That a crash can't leave just one rests on the store, and is tested.
-- Only the caller's own waiting trip is split, and only if its readings, date and use are as they saw them. That a changed note stops it too is only tested.
-- Both parts wait, meet at the reading that was entered, and have the uses that were chosen. They keep the trip's driver, car and date, and are claims just if it was one. That they keep its note is only tested.
-- A driver with fewer than 500 waiting can split their unchanged waiting trip at any reading strictly between its own, even if it overlaps another. That assumes that the trip still passes the checks on dates and readings, which is only tested.
-
-### A month's sheet
-- It has the car's saved trips and write-offs that start between its readings, apart from returned trips, and no others. That the store lists each one just once is only tested.
-- Its trips and write-offs are in the odometer's order when gaps and overlaps are looked for. That its rows are listed in that order, on the screen and in the CSV, is only tested.
-- It lists each returned trip that starts between its readings, or is dated in its month.
-- Each open month starts where the one before it ends, and no trip reaches outside its sheet. For a closed month, that's checked whenever it's read.
-- The gaps are exactly the miles that nobody has. Every mile that two trips share is in an overlap, and the two trips that an overlap names both have its miles.
-- A gap names the driver whose trip ends where it starts, and the one whose trip starts where it ends. At either end of a sheet, it names a trip or write-off of the same car from further that way, if there is one. That this is the nearest one is only tested.
-
-### The mileage report
-The report and its CSV give miles as they were logged, including waiting trips, and leave out amendments. What a driver owes is on the statements.
-
-- The report has each car that was in the pool that month, once, with the rows of its sheet.
-- Each total is the sum of its kind of row. For each car, business, private, written-off and unclaimed miles, less those logged twice, come to the last reading less the first.
-- Everyone who drove is listed once, with the business and private miles of just their own trips on those sheets.
-- The CSV has a line for each row, and its Miles column adds up to what the odometers show. A trip's line has its readings, its driver's name and email address, its use and whether it's accepted, and no other line has a driver. This is proved of the cells. Writing them to the file is only tested.
-- No code calls the functions that change an account's address. Names can change or look alike, so payroll should go by the Email column.
-
-### Charges
-- Each private mile on the sheets from the first statement's month to the latest's is charged exactly once. After each issue, a driver's charges less their refunds come to those miles at those months' rates, counting approved takeovers and switches. Miles on earlier sheets are never charged, whatever a trip's date. That the store lists each trip and takeover just once is only tested.
-- A month's rate is the car's latest that has started by then.
-- When a statement's charges are grouped into lines, a driver gets at most one, and its total is the sum of their charges. Someone with no line has no private miles for that month on it, and nothing to pay or be refunded.
-- My charges gives a driver nobody else's lines.
-
-These are only tested:
-- Statements, My charges and the statement's CSV show all that was charged, and the right number of private miles.
-- Each amount is under the right car and month, and so under Charge or Adjustments.
-- A statement isn't issued if its figures have changed since the clerk saw them.
-- A request, a rate, and a clerk's choice to approve or decline are saved as they were entered.
-
-### Names
-Renaming someone under People changes no other name, and a clerk can't rename another clerk or an admin that way. That they can't do it by inviting them again is only tested.
-
-### Notes
-When a driver is shown someone else's trip or request, what they get doesn't depend on its note, its reason, or why it was returned or declined. Those saved texts can only be read by the code that shows a trip or a request. That each query asks on behalf of the real caller, and gives nothing away by other means, is only tested.
-
-## What's only tested
-Everything else, including:
-- All that the page shows, which call each button makes, and the wording of refusals.
-- Who may invite people, disable them or give out roles, and that only clerks can read the report and whole statements.
-- That a fair request, such as closing a good month, succeeds, and that a clerk's decision applies to just what they saw or entered.
-- The dates and notes in the report's CSV, and its words for the lines that aren't trips.
-- The other rules about dates.
-- That statuses and buttons are in view. That's measured in Chromium, from 390 pixels up, with the longest names, notes and reasons.
-
-That nobody is given a colleague's name, no car is given another's plate, and a new name or plate has only allowed characters, is checked on every call. Which characters are allowed, and which names or plates count as the same, is only tested.
-
-The tests run the real page against the real server, with people acting at once, screens that are out of date, lost replies, crashes and direct calls. src/history.tests plays generated histories on both the server and a plain model. They have to allow the same requests, and agree about every mile in the downloaded files. src/billing.tests does the same for rates, amendments and statements, with a model that charges mile by mile.
-
-## Stet's parts
 The page uses Stet's look, data_table, dialog, menus, toasts, tooltips, avatar and icons. A sheet's chain is a list and not a data_table, since a gap only makes sense between its neighbors, and sorting or filtering would lose them. Months are links in a menu and not tabs, since each has an address and there are more every year.
 
 ## Putting it online
-Stet's pages are experimental, and `stet doc KNOWN.pages` lists their known bugs.
+Stet's pages are experimental, and have been tried mostly in Chromium.
 
 For a hosting service, run `stet release --verify --target x86_64-linux-gnu` and then `stet deploy docker`, which adds a Dockerfile and out/backup. Ship everything in out/, and give it these settings. `stet doc DEPLOY BACKUPS` has the rest.
 - HOST=0.0.0.0 serves other machines, and PORT is 8080 by default. HOSTS lists the names that people call it by, separated by commas, such as notes.example.com or a router's nas.lan or nas.fritz.box. The server refuses any other, apart from an address or a local name such as localhost.
@@ -126,4 +97,4 @@ For a hosting service, run `stet release --verify --target x86_64-linux-gnu` and
 - Any admin can demote or disable another. Clerks can invite and disable drivers.
 - SMTP is the mail relay's HOST:PORT, and SMTP_LOGIN is user:password@HOST if it needs a login. MAIL_FROM is the sender's address, and SITE_URL is where a mail's links lead.
 
-Once a rate or a request has been saved, or a statement issued, a release from before those existed won't start on the data. So take a backup before you upgrade.
+Once a rate or an amendment has been saved, or a statement issued, a release from before those existed won't start on the data. So take a backup before you upgrade.
